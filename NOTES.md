@@ -1,0 +1,21 @@
+# Notes
+
+## Open questions
+- **What does a "repeatable line" repeat?** SPEC.md doesn't say, and hymns do both, so a tune can
+  allow either: its music played a second time with new words, or words sung a second time to new
+  music.
+- **Must all verses take the same variant?** Each verse takes its own best slurs and repeats, as
+  irregular hymns need. So two verses may take different repeats, which their layouts show.
+- **What is the penalty scale, and what is "suitable"?** SPEC.md gives neither. The table in
+  README.md is our own, and no musician has reviewed it. The app can choose the tolerance.
+- **What is "familiar"?** The app rates each tune from 0 to 100 for its congregation.
+
+## Rules that must always hold
+1. We sing every syllable of every verse, in order, and every note has a syllable.
+2. We slur notes, and repeat music or words, only where the tune allows it.
+3. A tune is only as good as its worst verse. If one verse can't be sung to it, we aren't offered it.
+4. The fast search gives exactly the penalties that trying every variant by hand would, and misses
+   no suitable tune.
+5. The syllables we're warned of are exactly those that cost something.
+6. We never sing the same tune twice in a service, or one that doesn't suit its hymn, and we're only
+   told that a service can't be done when it really can't.

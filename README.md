@@ -1,0 +1,2 @@
+# hymnfit
+Fits hymn texts to tunes by syllables and stress.
