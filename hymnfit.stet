@@ -2,6 +2,7 @@
 
 pub module
 
+import ./tunes
 import ./words
 
 pub type Hymn = words.Hymn
@@ -10,3 +11,13 @@ pub type Line = words.Line
 pub type Syllable = words.Syllable
 pub type Stress = words.Stress
 pub type WordsError = words.WordsError
+
+pub type Tune = tunes.Tune
+pub type Section = tunes.Section
+pub type Phrase = tunes.Phrase
+pub type Note = tunes.Note
+pub type Beat = tunes.Beat
+pub type Slur = tunes.Slur
+pub type Repeat = tunes.Repeat
+pub type Familiarity = tunes.Familiarity
+pub type TuneError = tunes.TuneError
