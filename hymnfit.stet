@@ -3,6 +3,7 @@
 pub module
 
 import ./tunes
+import ./underlay
 import ./words
 
 pub type Hymn = words.Hymn
@@ -21,3 +22,5 @@ pub type Slur = tunes.Slur
 pub type Repeat = tunes.Repeat
 pub type Familiarity = tunes.Familiarity
 pub type TuneError = tunes.TuneError
+
+pub type SungSyllable = underlay.SungSyllable
