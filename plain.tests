@@ -1,8 +1,8 @@
 // The plain version, which the package is tested against. It writes out every variant of a tune and
 // scores each one. It calls none of the package's code, and has its own copy of the penalties.
 
-import ./tunes { Beat, Phrase }
-import ./words { Line, Stress }
+import ./tunes { Beat, Phrase, Tune }
+import ./words { Line, Stress, Verse }
 
 pub fn penalty(stress: Stress, beat: Beat) -> Int {
   match stress {
@@ -36,4 +36,50 @@ pub fn line_penalty(line: Line, phrase: Phrase) -> Int? {
       total
     })
     .min()
+}
+
+// One way through a tune: the phrases that are played, and the number of the line that each takes.
+pub data Variant { phrases: List<Phrase> = [], lines: List<Int> = [], line_count: Int = 0 }
+
+fn Variant.with_new_words(self, phrases: [Phrase]) -> Variant {
+  Variant {
+    phrases: @phrases + phrases,
+    lines: @lines + List.filled_by(phrases.size, i => @line_count + i),
+    line_count: @line_count + phrases.size,
+  }
+}
+
+pub fn variants(tune: Tune) -> List<Variant> {
+  var all: List<Variant> = [Variant {}]
+  for section in tune.sections {
+    var longer = List<Variant>()
+    for before in all {
+      once = before.with_new_words(section.phrases)
+      longer.push(once)
+      if section.repeat is :music { longer.push(once.with_new_words(section.phrases)) }
+
+      back = before.line_count - section.phrases.size
+      if section.repeat is :words and back >= 0 {
+        longer.push(Variant { ..before, line_count: back }.with_new_words(section.phrases))
+      }
+    }
+
+    all = longer
+  }
+
+  all
+}
+
+pub fn verse_penalty(verse: Verse, tune: Tune) -> Int? {
+  variants(tune).filter_map(variant => variant_penalty(verse, variant)).min()
+}
+
+fn variant_penalty(verse: Verse, variant: Variant) -> Int? {
+  if variant.line_count != verse.lines.size { return none }
+  var total = 0
+  for i, phrase in variant.phrases {
+    total += try line_penalty(verse.lines[variant.lines[i]], phrase)
+  }
+
+  total
 }

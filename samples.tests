@@ -1,18 +1,19 @@
 // Random words and music for tests. They're short, so that many of them fit each other.
 
 import random { Rng }
-import ./tunes { Beat, Note, Phrase, Slur }
-import ./words { Line, Stress, Syllable }
+import ./tunes { Beat, Note, Phrase, Repeat, Section, Slur, Tune }
+import ./words { Line, Stress, Syllable, Verse }
 
 const slurs: [Slur; 6] = [:unslurred, :unslurred, :optional, :optional, :optional, :required]
 
 // Each syllable and note gets a name of its own, so that a test can tell if two are swapped.
+fn any_syllable(edit rng: Rng) -> Syllable {
+  Syllable { text: "s{rng.below(1_000_000)}", stress: Stress.all[rng.below(3)] }
+}
+
 pub fn any_line(edit rng: Rng, longest: Int) -> Line {
   var syllables = List<Syllable>()
-  for _ in 0..1 + rng.below(longest) {
-    syllables.push(Syllable { text: "s{rng.below(1_000_000)}", stress: Stress.all[rng.below(3)] })
-  }
-
+  for _ in 0..1 + rng.below(longest) { syllables.push(any_syllable(edit rng)) }
   Line { syllables }
 }
 
@@ -24,4 +25,59 @@ pub fn any_phrase(edit rng: Rng, longest: Int) -> Phrase {
   }
 
   Phrase { notes }
+}
+
+pub fn any_verse(edit rng: Rng) -> Verse {
+  var lines = List<Line>()
+  for _ in 0..1 + rng.below(5) { lines.push(any_line(edit rng, 2)) }
+  Verse { lines }
+}
+
+pub fn any_tune(edit rng: Rng) -> Tune {
+  var sections = List<Section>()
+  for _ in 0..1 + rng.below(3) {
+    var phrases = List<Phrase>()
+    for _ in 0..1 + rng.below(2) { phrases.push(any_phrase(edit rng, 4)) }
+    sections.push(Section { phrases, repeat: Repeat.all[rng.below(3)] })
+  }
+
+  Tune { name: "Tune", familiarity: 25 * rng.below(5), sections }
+}
+
+// A verse that can be sung to the tune, by some of its slurs and repeats.
+pub fn verse_for(edit rng: Rng, tune: Tune) -> Verse {
+  var lines = List<Line>()
+  for section in tune.sections {
+    var times = 1
+    if section.repeat is :music { times = 1 + rng.below(2) }
+    if section.repeat is :words and ends_with_words_for(lines, section) { times = rng.below(2) }
+    for _ in 0..times {
+      for phrase in section.phrases { lines.push(line_for(edit rng, phrase)) }
+    }
+  }
+
+  Verse { lines }
+}
+
+fn ends_with_words_for(lines: [Line], section: Section) -> Bool {
+  first = lines.size - section.phrases.size
+  if first < 0 { return false }
+  for i, phrase in section.phrases {
+    fewest = phrase.notes.count(note => note.slur is :unslurred)
+    most = phrase.notes.count(note => note.slur is not :required)
+    if not (fewest <= lines[first + i].syllables.size <= most) { return false }
+  }
+
+  true
+}
+
+fn line_for(edit rng: Rng, phrase: Phrase) -> Line {
+  var syllables = List<Syllable>()
+  for note in phrase.notes {
+    if note.slur is :unslurred or (note.slur is :optional and rng.chance(0.5)) {
+      syllables.push(any_syllable(edit rng))
+    }
+  }
+
+  Line { syllables }
 }

@@ -89,3 +89,23 @@ fn split_mark(marked: Str) -> (Beat, Str) {
   if marked.strip_prefix("+") is some(name) { return (:medium, name) }
   (:weak, marked)
 }
+
+// One time through a section. A tune is sung by making its passes in order.
+pub data Pass { section: Size, kind: PassKind }
+
+// A pass has to take new lines of words, unless it may be skipped or may echo the last ones.
+pub type PassKind = plain | may_skip | may_echo
+
+pub fn passes_of(tune: Tune) -> List<Pass> {
+  var passes = List<Pass>()
+  for index, section in tune.sections {
+    passes.push(Pass {
+      section: index,
+      kind: if section.repeat is :words { :may_echo } else { :plain },
+    })
+
+    if section.repeat is :music { passes.push(Pass { section: index, kind: :may_skip }) }
+  }
+
+  passes
+}
