@@ -2,6 +2,7 @@
 
 pub module
 
+import ./layout
 import ./tunes
 import ./underlay
 import ./words
@@ -23,4 +24,9 @@ pub type Repeat = tunes.Repeat
 pub type Familiarity = tunes.Familiarity
 pub type TuneError = tunes.TuneError
 
+pub type Layout = layout.Layout
+pub type SungVerse = layout.SungVerse
+pub type SungLine = layout.SungLine
 pub type SungSyllable = underlay.SungSyllable
+pub type Awkward = layout.Awkward
+pub type Unsingable = layout.Unsingable

@@ -2,7 +2,7 @@
 // scores each one. It calls none of the package's code, and has its own copy of the penalties.
 
 import ./tunes { Beat, Phrase, Tune }
-import ./words { Line, Stress, Verse }
+import ./words { Hymn, Line, Stress, Verse }
 
 pub fn penalty(stress: Stress, beat: Beat) -> Int {
   match stress {
@@ -82,4 +82,10 @@ fn variant_penalty(verse: Verse, variant: Variant) -> Int? {
   }
 
   total
+}
+
+pub fn hymn_penalty(hymn: Hymn, tune: Tune) -> Int? {
+  var worst = 0
+  for verse in hymn.verses { worst = max(worst, try verse_penalty(verse, tune)) }
+  worst
 }

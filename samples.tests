@@ -2,7 +2,7 @@
 
 import random { Rng }
 import ./tunes { Beat, Note, Phrase, Repeat, Section, Slur, Tune }
-import ./words { Line, Stress, Syllable, Verse }
+import ./words { Hymn, Line, Stress, Syllable, Verse }
 
 const slurs: [Slur; 6] = [:unslurred, :unslurred, :optional, :optional, :optional, :required]
 
@@ -80,4 +80,14 @@ fn line_for(edit rng: Rng, phrase: Phrase) -> Line {
   }
 
   Line { syllables }
+}
+
+// Most of its verses can be sung to the tune.
+pub fn hymn_for(edit rng: Rng, tune: Tune) -> Hymn {
+  var verses = List<Verse>()
+  for _ in 0..1 + rng.below(3) {
+    verses.push(if rng.chance(0.1) { any_verse(edit rng) } else { verse_for(edit rng, tune) })
+  }
+
+  Hymn { title: "Hymn", verses }
 }

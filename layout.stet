@@ -1,0 +1,97 @@
+// Lays a whole hymn under a tune, and finds its worst verse and its awkward syllables.
+
+import ./route { best_route }
+import ./tunes { Beat, Repeat, Tune }
+import ./underlay { SungSyllable, lay_out_line }
+import ./words { Hymn, Syllable, Verse }
+
+// `line` is an index into the verse, and `section` and `phrase` say where in the tune it's sung.
+// `repeated` says whether the words or the music have been heard already.
+pub data SungLine {
+  line: Size,
+  section: Size,
+  phrase: Size,
+  repeated: Repeat,
+  syllables: List<SungSyllable>,
+}
+
+pub data SungVerse { lines: List<SungLine> }
+pub data Layout { verses: List<SungVerse> } where not verses.is_empty()
+
+// A syllable whose stress is at odds with its beat. The three indexes are into the hymn.
+pub data Awkward {
+  verse: Size,
+  line: Size,
+  position: Size,
+  syllable: Syllable,
+  beat: Beat,
+  penalty: Int,
+}
+
+// Holds the index of the first verse that no variant of the tune can carry.
+pub data Unsingable { verse: Size }
+
+Unsingable is Shown {
+  fn text(self) -> Text { "verse {@verse + 1} can't be sung to this tune" }
+}
+
+// Gives each verse the slurs and repeats that have the least penalty.
+pub fn Layout.of(hymn: Hymn, tune: Tune) -> Layout fails Unsingable {
+  var verses = List<SungVerse>()
+  for index, verse in hymn.verses {
+    verses.push(lay_out_verse(verse, tune) else fail Unsingable { verse: index })
+  }
+
+  Layout { verses }
+}
+
+fn lay_out_verse(verse: Verse, tune: Tune) -> SungVerse? {
+  var lines = List<SungLine>()
+  for placed in try best_route(verse, tune) {
+    phrase = tune.sections[placed.section].phrases[placed.phrase]
+    syllables = lay_out_line(verse.lines[placed.line], phrase) else panic("a route's lines all fit")
+    lines.push(SungLine {
+      line: placed.line,
+      section: placed.section,
+      phrase: placed.phrase,
+      repeated: placed.repeated,
+      syllables,
+    })
+  }
+
+  SungVerse { lines }
+}
+
+pub fn SungVerse.penalty(self) -> Int {
+  @lines.sum(line => line.syllables.sum(sung => sung.penalty()))
+}
+
+// The index of the first verse that has the highest penalty.
+pub fn Layout.worst_verse(self) -> Size {
+  @verses.find_max_by(verse => verse.penalty()) else panic("a layout has a verse")
+}
+
+// A pairing is judged by its worst verse.
+pub fn Layout.penalty(self) -> Int { @verses[@worst_verse()].penalty() }
+
+// Lists them in the order that they're sung, so one in a repeated line may be listed twice.
+pub fn Layout.awkward(self) -> List<Awkward> {
+  var found = List<Awkward>()
+  for index, verse in @verses {
+    for line in verse.lines {
+      for position, sung in line.syllables {
+        if sung.penalty() == 0 { continue }
+        found.push(Awkward {
+          verse: index,
+          line: line.line,
+          position,
+          syllable: sung.syllable,
+          beat: sung.notes[0].beat,
+          penalty: sung.penalty(),
+        })
+      }
+    }
+  }
+
+  found
+}

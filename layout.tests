@@ -1,0 +1,72 @@
+import random
+import ./plain
+import ./samples
+
+fn layout_of(marked: Str, music: Str) -> Layout {
+  Layout.of(Hymn.parse("", marked), Tune.parse("", 0, music))
+}
+
+test "each stress costs what the README says on each beat" {
+  expect ["A", "+A", "*A"].map(music => layout_of("la", music).penalty()) == [0, 2, 3]
+  expect ["A", "+A", "*A"].map(music => layout_of("+la", music).penalty()) == [0, 0, 0]
+  expect ["A", "+A", "*A"].map(music => layout_of("*la", music).penalty()) == [4, 0, 0]
+}
+
+test "a hymn is judged by its worst verse, and the first of those in a tie" {
+  layout = layout_of("a *b\n\n*a b\n\na b\n\n*a b", "A *B")
+  expect layout.verses.map(verse => verse.penalty()) == [0, 7, 3, 7]
+  expect layout.penalty() == 7 and layout.worst_verse() == 1
+}
+
+test "one verse that can't be sung rules the tune out" {
+  expect layout_of("a *b\n\na *b\n\na *b c", "A *B") fails Unsingable { verse: 2 }
+}
+
+test "verses may take different slurs and repeats" {
+  layout = layout_of("*a b *c\n\n*a *b\n*c d *e", "repeat music: *A~B *C")
+  expect layout.verses.map(verse => verse.lines.map(line => line.syllables.size)) == [[3], [2, 3]]
+  expect layout.penalty() == 0
+}
+
+test "an awkward syllable in repeated words is traced to the line that it's from" {
+  layout = layout_of("+a +b\n\n+a *men", "A *B\nrepeat words: *C D")
+  syllable = Syllable { text: "men", stress: :stressed }
+  expect layout.awkward()
+    == [Awkward { verse: 1, line: 0, position: 1, syllable, beat: :weak, penalty: 4 }]
+}
+
+test "a layout sings every syllable in order, at the plain version's penalty" (seed: Int) {
+  var rng = random.new(seed)
+  for _ in 0..10 {
+    tune = samples.any_tune(edit rng)
+    hymn = samples.hymn_for(edit rng, tune)
+    layout = Layout.of(hymn, tune) catch e {
+      expect hymn.verses.find_where(verse => plain.verse_penalty(verse, tune) is none) == e.verse
+      continue
+    }
+
+    expect layout.penalty() == plain.hymn_penalty(hymn, tune)
+    expect layout.verses.size == hymn.verses.size
+    for index, verse in hymn.verses {
+      sung = layout.verses[index]
+      expect sung.penalty() == plain.verse_penalty(verse, tune)
+
+      new_words = sung.lines.filter(line => line.repeated is not :words)
+      expect new_words.map(line => line.syllables.map(s => s.syllable))
+        == verse.lines.map(line => line.syllables)
+      for line in sung.lines {
+        section = tune.sections[line.section]
+        expect line.repeated is :no_repeat or line.repeated == section.repeat
+        expect line.syllables.flat_map(s => s.notes) == section.phrases[line.phrase].notes
+      }
+
+      awkward = layout.awkward().filter(found => found.verse == index)
+      expect awkward.sum(found => found.penalty) == sung.penalty()
+      for found in awkward {
+        expect found.syllable == verse.lines[found.line].syllables[found.position]
+        expect found.penalty > 0
+          and found.penalty == plain.penalty(found.syllable.stress, found.beat)
+      }
+    }
+  }
+}
