@@ -1,7 +1,8 @@
 // Lays a whole hymn under a tune, and finds its worst verse and its awkward syllables.
 
+import unicode
 import ./route { best_route }
-import ./tunes { Beat, Repeat, Tune }
+import ./tunes { Beat, Note, Repeat, Tune }
 import ./underlay { SungSyllable, lay_out_line }
 import ./words { Hymn, Syllable, Verse }
 
@@ -94,4 +95,43 @@ pub fn Layout.awkward(self) -> List<Awkward> {
   }
 
   found
+}
+
+// Prints each line's words under its notes, with a ^ under each awkward syllable.
+Layout is Shown {
+  fn text(self) -> Text {
+    var verses = List<Text>()
+    for index, verse in @verses {
+      lines = verse.lines.map(line => line_text(line))
+      verses.push("Verse {index + 1}, penalty {verse.penalty()}\n{lines.join("")}")
+    }
+
+    verses.join("\n")
+  }
+}
+
+fn line_text(line: SungLine) -> Text {
+  var notes = line.syllables.map(sung => sung.notes.map(note => marked_name(note)).join("_"))
+  var words =
+    line.syllables.map(sung => sung.syllable.text + if sung.syllable.ends_word { "" } else { "-" })
+  match line.repeated {
+    :no_repeat => {}
+    :music => notes.push("(music again)")
+    :words => words.push("(words again)")
+  }
+
+  var rows: List<List<Text>> = [notes, words]
+  if line.syllables.any(sung => sung.penalty() > 0) {
+    rows.push(line.syllables.map(sung => if sung.penalty() > 0 { "^" } else { "" }))
+  }
+
+  unicode.format_table(rows, [])
+}
+
+fn marked_name(note: Note) -> Text {
+  match note.beat {
+    :weak => note.name
+    :medium => "+{note.name}"
+    :strong => "*{note.name}"
+  }
 }

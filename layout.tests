@@ -70,3 +70,28 @@ test "a layout sings every syllable in order, at the plain version's penalty" (s
     }
   }
 }
+
+test "words are printed under their notes" {
+  layout = layout_of("*Schö-ner *Herr\n\nA-*men +now", "*C~D E +F\nrepeat words: *G A *B")
+  expect "{layout}" == """
+    Verse 1, penalty 0
+    *C_D   E    +F
+    Schö-  ner  Herr
+    *G     A    *B
+    Schö-  ner  Herr  (words again)
+
+    Verse 2, penalty 14
+    *C_D  E    +F
+    A-    men  now
+    ^     ^
+    *G  A    *B
+    A-  men  now  (words again)
+    ^   ^
+
+    """
+}
+
+test "repeated music is marked" {
+  layout = layout_of("a\nb", "repeat music: C")
+  expect "{layout}" == "Verse 1, penalty 0\nC\na\nC  (music again)\nb\n"
+}
