@@ -3,6 +3,7 @@
 pub module
 
 import ./layout
+import ./tunebook
 import ./tunes
 import ./underlay
 import ./words
@@ -30,3 +31,7 @@ pub type SungLine = layout.SungLine
 pub type SungSyllable = underlay.SungSyllable
 pub type Awkward = layout.Awkward
 pub type Unsingable = layout.Unsingable
+
+pub type Tunebook = tunebook.Tunebook
+pub type Standard = tunebook.Standard
+pub type Pairing = tunebook.Pairing

@@ -1,6 +1,7 @@
 // The plain version, which the package is tested against. It writes out every variant of a tune and
 // scores each one. It calls none of the package's code, and has its own copy of the penalties.
 
+import ./tunebook { Pairing, Standard }
 import ./tunes { Beat, Phrase, Tune }
 import ./words { Hymn, Line, Stress, Verse }
 
@@ -88,4 +89,16 @@ pub fn hymn_penalty(hymn: Hymn, tune: Tune) -> Int? {
   var worst = 0
   for verse in hymn.verses { worst = max(worst, try verse_penalty(verse, tune)) }
   worst
+}
+
+pub fn pairings(hymn: Hymn, tunes: [Tune], standard: Standard) -> List<Pairing> {
+  var found = List<Pairing>()
+  for index, tune in tunes {
+    score = hymn_penalty(hymn, tune) else continue
+    if score <= standard.max_penalty and tune.familiarity >= standard.min_familiarity {
+      found.push(Pairing { tune: index, penalty: score })
+    }
+  }
+
+  found.sorted_by(pairing => (pairing.penalty, 100 - tunes[pairing.tune].familiarity, pairing.tune))
 }

@@ -91,3 +91,16 @@ pub fn hymn_for(edit rng: Rng, tune: Tune) -> Hymn {
 
   Hymn { title: "Hymn", verses }
 }
+
+// A tune that has the same sections and repeats as another, with different notes.
+pub fn tune_like(edit rng: Rng, model: Tune) -> Tune {
+  var tune = Tune { ..model, familiarity: 25 * rng.below(5) }
+  for edit section in tune.sections {
+    for edit phrase in section.phrases {
+      if rng.chance(0.3) { phrase = any_phrase(edit rng, 4) }
+      for edit note in phrase.notes { note.beat = Beat.all[rng.below(3)] }
+    }
+  }
+
+  tune
+}

@@ -1,0 +1,70 @@
+import random
+import ./plain
+import ./samples
+
+fn book_of(tunes: [(Int, Str)]) -> Tunebook {
+  Tunebook(tunes.map(((familiarity, music)) => Tune.parse("", familiarity, music)))
+}
+
+fn found_in(book: Tunebook, marked: Str, standard: Standard) -> List<(Int, Int)> {
+  book.pairings(Hymn.parse("", marked), standard)
+    .map(pairing => (Int(pairing.tune), Int(pairing.penalty)))
+}
+
+test "pairings are ranked by penalty, then familiarity, then their place in the book" {
+  book = book_of([(99, "*A B"), (10, "A *B"), (50, "A +B"), (10, "A *B"), (99, "A *B C")])
+  expect found_in(book, "a *b", Standard {}) == [(2, 0), (1, 0), (3, 0), (0, 7)]
+}
+
+test "both limits of a standard are inclusive" {
+  book = book_of([(40, "*A B")])
+  expect found_in(book, "a *b", Standard { max_penalty: 7, min_familiarity: 40 }) == [(0, 7)]
+  expect found_in(book, "a *b", Standard { max_penalty: 6 }) == []
+  expect found_in(book, "a *b", Standard { min_familiarity: 41 }) == []
+}
+
+test "a tune that nobody knows is only offered on request" {
+  book = book_of([(0, "A")])
+  expect found_in(book, "a", Standard {}) == []
+  expect found_in(book, "a", Standard { min_familiarity: 0 }) == [(0, 0)]
+}
+
+test "one verse that can't be sung rules a tune out, however much is tolerated" {
+  verses = each("a b c\n\na b\n\na b", "a b\n\na b\n\na", "a b\n\na b\na b")
+  max_penalty = each(0, 254, 255, 1 << 56)
+  expect found_in(book_of([(50, "A B")]), verses, Standard { max_penalty }) == []
+}
+
+test "a very large penalty is still exact" {
+  count = each(63, 64, 65, 20_000)
+  book = book_of([(50, "A ".repeat(count) + "*B")])
+  marked = "*a ".repeat(count) + "b"
+  penalty = 4 * count + 3
+  expect found_in(book, marked, Standard { max_penalty: penalty }) == [(0, penalty)]
+  expect found_in(book, marked, Standard { max_penalty: penalty - 1 }) == []
+}
+
+test "a tune may have more variants than could ever be listed" {
+  book = book_of([(50, "repeat music: *A~B\n".repeat(70))])
+  expect found_in(book, "*a\n".repeat(99) + "a b", Standard {}) == [(0, 3)]
+}
+
+expect found_in(book_of([]), "a", Standard {}) == []
+
+test "pairings equal the plain version's" (seed: Int) {
+  var rng = random.new(seed)
+  model = samples.any_tune(edit rng)
+  var tunes = List<Tune>()
+  for _ in 0..rng.below(120) {
+    tunes.push(
+      if rng.chance(0.7) { samples.tune_like(edit rng, model) } else { samples.any_tune(edit rng) }
+    )
+  }
+
+  book = Tunebook(tunes)
+  for max_penalty in [rng.below(8), rng.below(40), 1000] {
+    hymn = samples.hymn_for(edit rng, rng.choice(tunes) else model)
+    standard = Standard { max_penalty, min_familiarity: 25 * rng.below(3) }
+    expect book.pairings(hymn, standard) == plain.pairings(hymn, tunes, standard)
+  }
+}
