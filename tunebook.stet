@@ -1,5 +1,6 @@
 // Finds the tunes that suit a hymn.
 
+import parallel
 import ./layout { Layout }
 import ./tunes { Familiarity, Tune }
 import ./words { Hymn }
@@ -28,4 +29,13 @@ pub fn Tunebook.pairings(self, hymn: Hymn, standard: Standard = Standard {}) -> 
 
   found.sort_by(pairing => (pairing.penalty, -@tunes[pairing.tune].familiarity))
   found
+}
+
+// Returns each hymn's pairings, working on all cores.
+pub fn Tunebook.all_pairings(
+  self,
+  hymns: [Hymn],
+  standard: Standard = Standard {},
+) -> List<List<Pairing>> {
+  parallel.map(hymns, hymn => @pairings(hymn, standard))
 }

@@ -68,3 +68,13 @@ test "pairings equal the plain version's" (seed: Int) {
     expect book.pairings(hymn, standard) == plain.pairings(hymn, tunes, standard)
   }
 }
+
+test "many hymns at once get the pairings that each would alone" {
+  var rng = random.new(1), tunes = List<Tune>(), hymns = List<Hymn>()
+  for _ in 0..40 { tunes.push(samples.any_tune(edit rng)) }
+  for tune in tunes { hymns.push(samples.hymn_for(edit rng, tune)) }
+
+  standard = Standard { max_penalty: 9, min_familiarity: 50 }
+  expect Tunebook(tunes).all_pairings(hymns, standard)
+    == hymns.map(hymn => plain.pairings(hymn, tunes, standard))
+}
