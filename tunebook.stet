@@ -1,7 +1,10 @@
 // Finds the tunes that suit a hymn.
 
 import parallel
+import sorted/numbers
+import ./blocks { Block, pack, too_high }
 import ./layout { Layout }
+import ./scan { Hit, scan }
 import ./tunes { Familiarity, Tune }
 import ./words { Hymn }
 
@@ -12,23 +15,54 @@ pub data Standard { max_penalty: Size = 12, min_familiarity: Familiarity = 1 }
 // `tune` is an index into the tunebook's tunes, and `penalty` is that of the hymn's worst verse.
 pub data Pairing { tune: Size, penalty: Size }
 
-pub type Tunebook { pub readonly tunes: List<Tune> }
+// A tune's rank is its position in `ranking`, which holds their indexes, most familiar first.
+pub type Tunebook { pub readonly tunes: List<Tune>, ranking: List<Size>, blocks: List<Block> }
 
-pub fn Tunebook.new(take tunes: List<Tune>) -> Tunebook { Tunebook { tunes } }
+pub fn Tunebook.new(take tunes: List<Tune>) -> Tunebook {
+  var ranking = List.filled_by(tunes.size, index => Size(index))
+  ranking.sort_by_int(index => -tunes[index].familiarity)
+  blocks = pack(tunes, ranking)
+  Tunebook { tunes, ranking, blocks }
+}
 
 // Returns every tune that suits the hymn, lowest penalty first. Ties go to the more familiar tune,
 // and then to the earlier one.
 pub fn Tunebook.pairings(self, hymn: Hymn, standard: Standard = Standard {}) -> List<Pairing> {
+  scan_limit = u8(min(standard.max_penalty, too_high - 1))
+  hits = scan(@blocks, hymn, scan_limit, standard.min_familiarity)
+  var keys = hits.map(hit => (u64(hit.penalty) << 32) | u64(hit.rank))
+  numbers.sort_u64s(edit keys)
+  var found =
+    keys.map(key => Pairing { tune: @ranking[Int(key & 0xffff_ffff)], penalty: Size(key >> 32) })
+  if standard.max_penalty > scan_limit { found.append(@pairings_beyond(hits, hymn, standard)) }
+  found
+}
+
+// Returns the pairings whose penalties are too high for a lane. With its stresses taken out, a hymn
+// costs nothing on any tune that can carry it, so a second scan says which tunes to score singly.
+fn Tunebook.pairings_beyond(self, hits: [Hit], hymn: Hymn, standard: Standard) -> List<Pairing> {
+  scored = Set.of(hits.map(hit => hit.rank))
+  singable = scan(@blocks, without_stresses(hymn), 0, standard.min_familiarity)
   var found = List<Pairing>()
-  for index, tune in @tunes {
-    if tune.familiarity < standard.min_familiarity { continue }
-    layout = Layout.of(hymn, tune) catch _ { continue }
+  for rank in singable.map(hit => hit.rank).filter(rank => not scored.has(rank)).sorted() {
+    tune = @ranking[rank]
+    layout = Layout.of(hymn, @tunes[tune]) catch _ { panic("the scan found that it can be sung") }
     penalty = layout.penalty()
-    if penalty <= standard.max_penalty { found.push(Pairing { tune: index, penalty }) }
+    if penalty <= standard.max_penalty { found.push(Pairing { tune, penalty }) }
   }
 
-  found.sort_by(pairing => (pairing.penalty, -@tunes[pairing.tune].familiarity))
+  found.sort_by_int(pairing => pairing.penalty)
   found
+}
+
+fn without_stresses(take hymn: Hymn) -> Hymn {
+  for edit verse in hymn.verses {
+    for edit line in verse.lines {
+      for edit syllable in line.syllables { syllable.stress = :light }
+    }
+  }
+
+  hymn
 }
 
 // Returns each hymn's pairings, working on all cores.
