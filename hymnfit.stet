@@ -3,6 +3,7 @@
 pub module
 
 import ./layout
+import ./service
 import ./tunebook
 import ./tunes
 import ./underlay
@@ -35,3 +36,7 @@ pub type Unsingable = layout.Unsingable
 pub type Tunebook = tunebook.Tunebook
 pub type Standard = tunebook.Standard
 pub type Pairing = tunebook.Pairing
+
+pub type Service = service.Service
+pub type TooFewTunes = service.TooFewTunes
+pub type ServiceTooLarge = service.ServiceTooLarge

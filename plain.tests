@@ -102,3 +102,18 @@ pub fn pairings(hymn: Hymn, tunes: [Tune], standard: Standard) -> List<Pairing> 
 
   found.sorted_by(pairing => (pairing.penalty, 100 - tunes[pairing.tune].familiarity, pairing.tune))
 }
+
+// Every way to give each hymn a suitable tune of its own.
+pub fn services(hymns: [Hymn], tunes: [Tune], standard: Standard) -> List<List<Pairing>> {
+  var all: List<List<Pairing>> = [[]]
+  for hymn in hymns {
+    suitable = pairings(hymn, tunes, standard)
+    all = all.flat_map(before => {
+      suitable
+        .filter(next => before.all(used => used.tune != next.tune))
+        .map(next => before + [next])
+    })
+  }
+
+  all
+}

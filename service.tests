@@ -1,0 +1,70 @@
+import random
+import ./plain
+import ./samples
+import ./tunes { Tune }
+
+fn planned(hymns: [Str], tunes: [(Int, Str)], standard: Standard = Standard {}) -> List<Size> {
+  book = Tunebook(tunes.map(((familiarity, music)) => Tune.parse("", familiarity, music)))
+  Service.plan(book, hymns.map(marked => Hymn.parse("", marked)), standard).pairings
+    .map(pairing => pairing.tune)
+}
+
+test "a hymn gives up its best tune to one that has no other" {
+  expect planned(["a b", "a"], [(99, "A~B"), (1, "*A *B")]) == [1, 0]
+}
+
+test "familiarity settles a tie, but never outweighs a penalty" {
+  expect planned(["a"], [(10, "A"), (20, "A")]) == [1]
+  expect planned(["a", "+a"], [(1, "A"), (100, "+A"), (100, "+A")]) is [0, _]
+}
+
+test "hymns that have too few tunes between them are named" {
+  expect planned(["a", "a b", "a"], [(50, "A B"), (50, "A")]) fails TooFewTunes {
+    hymns: [0, 2],
+    tunes: [1],
+  }
+
+  expect planned(["a", "a b"], [(50, "A")]) fails TooFewTunes { hymns: [1], tunes: [] }
+  expect planned(["a"], []) fails TooFewTunes { hymns: [0], tunes: [] }
+  expect "{TooFewTunes { hymns: [0, 2], tunes: [1] }}"
+    == "only 1 tune would do for the hymns at indexes [0, 2]"
+}
+
+test "a cost that the solver can't hold is refused" {
+  book = Tunebook([Tune.parse("", 50, "A")])
+  expect cost_of(Pairing { tune: 0, penalty: 40_000 }, book, 1000) == 4_000_040_050
+  expect cost_of(Pairing { tune: 0, penalty: 50_000 }, book, 1000) fails ServiceTooLarge {}
+}
+
+expect planned([], []) == []
+
+fn total(pairings: [Pairing], tunes: [Tune]) -> (Int, Int) {
+  (
+    pairings.sum(pairing => pairing.penalty),
+    -pairings.sum(pairing => tunes[pairing.tune].familiarity),
+  )
+}
+
+test "a service is the best of all that are possible, and is refused only if none is" (seed: Int) {
+  var rng = random.new(seed)
+  for _ in 0..5 {
+    model = samples.any_tune(edit rng)
+    var tunes = List<Tune>(), hymns = List<Hymn>()
+    for _ in 0..1 + rng.below(8) { tunes.push(samples.tune_like(edit rng, model)) }
+    for _ in 0..1 + rng.below(4) {
+      hymns.push(samples.hymn_for(edit rng, tunes[rng.below(tunes.size)]))
+    }
+
+    standard = Standard { max_penalty: rng.below(40), min_familiarity: 25 * rng.below(2) }
+    possible = plain.services(hymns, tunes, standard)
+    service = Service.plan(Tunebook(tunes), hymns, standard) catch TooFewTunes(shortage) {
+      expect possible.is_empty() and shortage.tunes.size < shortage.hymns.size
+      suitable = shortage.hymns.flat_map(hymn => plain.pairings(hymns[hymn], tunes, standard))
+      expect Set.of(suitable.map(pairing => pairing.tune)) == Set.of(shortage.tunes)
+      continue
+    }
+
+    expect possible.has(service.pairings)
+    expect possible.all(other => total(service.pairings, tunes) <= total(other, tunes))
+  }
+}
