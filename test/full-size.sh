@@ -1,0 +1,6 @@
+#!/bin/sh
+# Searches a collection the size of many hymnals together, with real vector instructions. The
+# benchmark fails if the search disagrees with the layouts that it checks.
+set -e
+stet build bench/main.stet -o tmp/full-size
+tmp/full-size 10000 5000
