@@ -38,6 +38,9 @@ Unsingable is Shown {
 
 // Gives each verse the slurs and repeats that have the least penalty.
 pub fn Layout.of(hymn: Hymn, tune: Tune) -> Layout fails Unsingable {
+  // No verse is left out to make a tune fit.
+  claim if succeeds { result.verses.size == hymn.verses.size }
+
   var verses = List<SungVerse>()
   for index, verse in hymn.verses {
     verses.push(lay_out_verse(verse, tune) else fail Unsingable { verse: index })
@@ -73,7 +76,12 @@ pub fn Layout.worst_verse(self) -> Size {
 }
 
 // A pairing is judged by its worst verse.
-pub fn Layout.penalty(self) -> Int { @verses[@worst_verse()].penalty() }
+pub fn Layout.penalty(self) -> Int {
+  claim every verse in @verses { verse.penalty() <= result }
+  claim any verse in @verses { verse.penalty() == result }
+
+  @verses[@worst_verse()].penalty()
+}
 
 // Lists them in the order that they're sung, so one in a repeated line may be listed twice.
 pub fn Layout.awkward(self) -> List<Awkward> {

@@ -1,6 +1,6 @@
 // Lays one line of words under one phrase of music.
 
-import ./tunes { Beat, Note, Phrase }
+import ./tunes { Beat, Note, Phrase, Slur }
 import ./words { Line, Stress, Syllable }
 
 // What it costs to start a syllable on a beat. The notes that it's then held over cost nothing.
@@ -11,26 +11,44 @@ pub table stress_penalty(stress: Stress, beat: Beat) -> u8 {
   _           | _       => 0
 }
 
+// The search for very high penalties relies on this.
+claim every beat: Beat { stress_penalty(:light, beat) == 0 }
+
 pub data SungSyllable { syllable: Syllable, notes: List<Note> } where not notes.is_empty()
 
 pub fn SungSyllable.penalty(self) -> Int { stress_penalty(@syllable.stress, @notes[0].beat) }
 
 // The least penalty for the rest of a line, from each point in it. A point is a count of syllables
 // that have begun and a count of notes that were slurred, so their sum is the next note's index.
-type Costs { slur_count: Size, cells: List<Int?> }
+type Costs { slur_count: Size, cells: List<List<Int?>> }
 
 // Returns the least penalty for a line, or none if no choice of slurs fits it to the phrase.
 pub fn line_penalty(line: Line, phrase: Phrase) -> Int? { (try Costs.of(line, phrase)).at(0, 0) }
 
 // Returns the layout that has the least penalty. In a tie, it slurs as late as it can.
 pub fn lay_out_line(line: Line, phrase: Phrase) -> List<SungSyllable>? {
+  claim (result is not none) == can_sing(line, phrase, 0, 0)
+  claim if result is some(sung) { sung.map(each => each.syllable) == line.syllables }
+  claim if result is some(sung) { sung.flat_map(each => each.notes) == phrase.notes }
+  claim if result is some(sung) {
+    every each in sung { slurs_are_allowed(each.notes) }
+  }
+
   costs = try Costs.of(line, phrase)
   if costs.at(0, 0) is none { return none }
 
   var sung = List<SungSyllable>()
   for index, note in phrase.notes {
+    invariant sung.size <= index and can_sing(line, phrase, sung.size, index)
+    invariant sung.size <= line.syllables.size and index - sung.size <= costs.slur_count
+    invariant index == 0 or sung.size > 0
+    invariant sung.map(each => each.syllable) == line.syllables[..sung.size]
+    invariant sung.flat_map(each => each.notes) == phrase.notes[..index]
+    invariant every each in sung { slurs_are_allowed(each.notes) }
+
     slurred = index - sung.size
-    if costs.if_begun(line, note, sung.size, slurred) == costs.at(sung.size, slurred) {
+    if_begun = costs.if_begun(line, note, sung.size, slurred)
+    if least(if_begun, costs.if_slurred(note, sung.size, slurred)) == if_begun {
       sung.push(SungSyllable { syllable: line.syllables[sung.size], notes: [note] })
     } else {
       sung[sung.size - 1].notes.push(note)
@@ -41,29 +59,45 @@ pub fn lay_out_line(line: Line, phrase: Phrase) -> List<SungSyllable>? {
 }
 
 fn Costs.of(line: Line, phrase: Phrase) -> Costs? {
+  claim (result is none) == (phrase.notes.size < line.syllables.size)
+  claim if result is some(costs) {
+    costs.has_shape(line, phrase)
+      and every b in 0..costs.cells.size { is_filled(costs.cells[b], line, phrase, b, 0) }
+  }
+
   syllable_count = line.syllables.size
   slur_count = try Size.of(phrase.notes.size - syllable_count)
   var costs = Costs {
     slur_count,
-    cells: List.filled((syllable_count + 1) * (slur_count + 1), none),
+    cells: List.filled(syllable_count + 1, List<Int?>.filled(slur_count + 1, none)),
   }
 
   for begun in reverse 0..syllable_count + 1 {
+    invariant costs.has_shape(line, phrase)
+    invariant every b in begun..syllable_count + 1 { is_filled(costs.cells[b], line, phrase, b, 0) }
+
     for slurred in reverse 0..slur_count + 1 {
+      invariant costs.has_shape(line, phrase)
+      invariant every b in begun + 1..syllable_count + 1 {
+        is_filled(costs.cells[b], line, phrase, b, 0)
+      }
+
+      invariant is_filled(costs.cells[begun], line, phrase, begun, slurred)
+
       cost: Int? = if phrase.notes.get(begun + slurred) is some(note) {
         least(costs.if_begun(line, note, begun, slurred), costs.if_slurred(note, begun, slurred))
       } else {
         0
       }
 
-      costs.cells[begun * (slur_count + 1) + slurred] = cost
+      costs.cells[begun][slurred] = cost
     }
   }
 
   costs
 }
 
-fn Costs.at(self, begun: Int, slurred: Int) -> Int? { @cells[begun * (@slur_count + 1) + slurred] }
+fn Costs.at(self, begun: Int, slurred: Int) -> Int? { @cells[begun][slurred] }
 
 // The least penalty from a point, if its note begins a syllable.
 fn Costs.if_begun(self, line: Line, note: Note, begun: Int, slurred: Int) -> Int? {
@@ -83,4 +117,38 @@ pub fn least(a: Int?, b: Int?) -> Int? {
   first = a else return b
   second = b else return a
   min(first, second)
+}
+
+// Whether some choice of slurs fits the syllables from `begun` on to the notes from `played` on.
+spec fn can_sing(line: Line, phrase: Phrase, begun: Int, played: Int) -> Bool {
+  claim if result {
+    line.syllables.size - begun <= phrase.notes.size - played and begun <= line.syllables.size
+  }
+
+  decreases phrase.notes.size - played
+
+  note = phrase.notes.get(played)
+    else return begun == line.syllables.size and played == phrase.notes.size
+  (note.slur is not :required and can_sing(line, phrase, begun + 1, played + 1))
+    or (note.slur is not :unslurred and can_sing(line, phrase, begun, played + 1))
+}
+
+// Whether the tune lets one syllable be sung over just these notes.
+spec fn slurs_are_allowed(notes: [Note]) -> Bool {
+  every i in 0..notes.size {
+    notes[i].slur != if i == 0 { Slur.required } else { Slur.unslurred }
+  }
+}
+
+spec fn Costs.has_shape(self, line: Line, phrase: Phrase) -> Bool {
+  @slur_count == phrase.notes.size - line.syllables.size
+    and @cells.size == line.syllables.size + 1
+    and every row in @cells { row.size == @slur_count + 1 }
+}
+
+// Whether a row's cells, from `first` on, are right about what can be sung.
+spec fn is_filled(row: [Int?], line: Line, phrase: Phrase, begun: Int, first: Int) -> Bool {
+  every s in max(first, 0)..row.size {
+    (row[s] is not none) == can_sing(line, phrase, begun, begun + s)
+  }
 }
