@@ -73,15 +73,9 @@ fn Costs.of(line: Line, phrase: Phrase) -> Costs? {
   }
 
   for begun in reverse 0..syllable_count + 1 {
-    invariant costs.has_shape(line, phrase)
     invariant every b in begun..syllable_count + 1 { is_filled(costs.cells[b], line, phrase, b, 0) }
 
     for slurred in reverse 0..slur_count + 1 {
-      invariant costs.has_shape(line, phrase)
-      invariant every b in begun + 1..syllable_count + 1 {
-        is_filled(costs.cells[b], line, phrase, b, 0)
-      }
-
       invariant is_filled(costs.cells[begun], line, phrase, begun, slurred)
 
       cost: Int? = if phrase.notes.get(begun + slurred) is some(note) {
