@@ -33,6 +33,10 @@ data Choice { hymn: Size, pairing: Pairing }
 // Returns the suitable tunes that have the least total penalty, and of those, the most familiar.
 pub fn Service.plan(book: Tunebook, hymns: [Hymn], standard: Standard = Standard {}) -> Service
     fails TooFewTunes | ServiceTooLarge {
+  claim if succeeds {
+    result.pairings.size == hymns.size and has_different_tunes(result.pairings)
+  }
+
   // The other hymns can't take all of a hymn's best n tunes, so it never needs a worse one.
   var choices = List<Choice>()
   for index, hymn in hymns {
@@ -42,7 +46,16 @@ pub fn Service.plan(book: Tunebook, hymns: [Hymn], standard: Standard = Standard
   }
 
   costs = choices.map(choice => cost_of(choice.pairing, book, hymns.size))
-  Service { pairings: cheapest_matching(choices, costs, hymns.size, book.tunes.size) }
+  pairings = cheapest_matching(choices, costs, hymns.size, book.tunes.size)
+  if pairings.size != hymns.size or not has_different_tunes(pairings) {
+    panic("a full flow gives each hymn a tune of its own")
+  }
+
+  Service { pairings }
+}
+
+fn has_different_tunes(pairings: [Pairing]) -> Bool {
+  Set.of(pairings.map(pairing => pairing.tune)).size == pairings.size
 }
 
 // One point of penalty outweighs the familiarity of all the service's tunes together.

@@ -68,3 +68,8 @@ test "a service is the best of all that are possible, and is refused only if non
     expect possible.all(other => total(service.pairings, tunes) <= total(other, tunes))
   }
 }
+
+test "the last check notices a tune that's used twice" {
+  expect has_different_tunes([3, 1, 2].map(tune => Pairing { tune, penalty: 0 }))
+  expect not has_different_tunes([3, 1, 3].map(tune => Pairing { tune, penalty: 0 }))
+}
