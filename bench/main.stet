@@ -1,9 +1,10 @@
 // Times a search of every hymn against every tune, on a made-up collection in the usual meters. It
-// then lays out a few hymns under every tune, one at a time, and checks that the search agreed.
-import hymnfit { Hymn, Layout, Pairing, Standard, Tune, Tunebook }
+// then checks a few hymns by laying each under every tune, and plans a very long service.
+import hymnfit { Hymn, Layout, Pairing, Service, Standard, Tune, Tunebook }
 import random { Rng }
 
 const checked_hymn_count = 20
+const service_size = 100
 
 // `foot` is the distance between stresses, and `first_stress` the position of the first in a line.
 data Meter { lines: List<Int>, foot: Int, first_stress: Int }
@@ -120,5 +121,18 @@ fn run(hymn_count: Size, tune_count: Size) -> u8 {
   }
 
   Console.print("checked {checked.size} hymns, a tune at a time, in {Clock.monotonic() - searched}")
+  time_service(book, hymns, found)
   0
+}
+
+// Hymns with few tunes are left out, so that the service is possible.
+fn time_service(book: Tunebook, hymns: [Hymn], found: [List<Pairing>]) {
+  var chosen = List<Hymn>()
+  for index, hymn in hymns {
+    if chosen.size < service_size and found[index].size >= service_size { chosen.push(hymn) }
+  }
+
+  start = Clock.monotonic()
+  service = Service.plan(book, chosen) catch e { panic("each hymn has enough tunes, but {e}") }
+  Console.print("planned {service.pairings.size} hymns in {Clock.monotonic() - start}")
 }
