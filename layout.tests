@@ -95,3 +95,5 @@ test "repeated music is marked" {
   layout = layout_of("a\nb", "repeat music: C")
   expect "{layout}" == "Verse 1, penalty 0\nC\na\nC  (music again)\nb\n"
 }
+
+expect "{Unsingable { verse: 2 }}" == "verse 3 can't be sung to this tune"

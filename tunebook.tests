@@ -78,3 +78,24 @@ test "many hymns at once get the pairings that each would alone" {
   expect Tunebook(tunes).all_pairings(hymns, standard)
     == hymns.map(hymn => plain.pairings(hymn, tunes, standard))
 }
+
+test "penalties on both sides of what a lane can hold are ranked together" {
+  // A hundred stressed syllables cost 4 on each weak beat, and the last one costs 0, 2 or 3.
+  shapes = [
+    (9, 80, ""),
+    (9, 63, "*"),
+    (9, 63, "+"),
+    (50, 63, "*"),
+    (0, 70, ""),
+    (9, 0, ""),
+    (9, 64, ""),
+  ]
+  var tunes = shapes.map(((familiarity, weak, last)) => {
+    Tune.parse("", familiarity, "A ".repeat(weak) + "*A ".repeat(100 - weak) + "{last}B")
+  })
+
+  tunes.push(Tune.parse("", 99, "A"))
+  hymn = Hymn.parse("", "*a ".repeat(100) + "b")
+  standard = Standard { max_penalty: each(253, 254, 255, 256, 1000) }
+  expect Tunebook(tunes).pairings(hymn, standard) == plain.pairings(hymn, tunes, standard)
+}

@@ -24,3 +24,4 @@ test "a slur to nothing, a stray mark or a misspelled repeat is refused" {
 expect Tune.parse("", 0, "A | | B") fails :empty_phrase(1)
 expect Tune.parse("", 0, "repeat words:") fails :empty_phrase(1)
 expect Tune.parse("", 0, "\n") fails :no_notes
+expect "{TuneError.empty_phrase(2)}" == "line 2: a phrase has no notes"

@@ -24,3 +24,4 @@ test "a word that would lose or invent a syllable is refused" {
 }
 
 expect Hymn.parse("", " \n") fails :no_words
+expect "{WordsError.bad_word(3, "a-")}" == "line 3: a- has an empty syllable or a misplaced mark"
