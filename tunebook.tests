@@ -94,6 +94,8 @@ test "penalties on both sides of what a lane can hold are ranked together" {
     Tune.parse("", familiarity, "A ".repeat(weak) + "*A ".repeat(100 - weak) + "{last}B")
   })
 
+  // This one ties with two others and ranks after them, though its slur gives it an earlier lane.
+  tunes.push(Tune.parse("", 1, "A ".repeat(63) + "*A ".repeat(36) + "*A~*B"))
   tunes.push(Tune.parse("", 99, "A"))
   hymn = Hymn.parse("", "*a ".repeat(100) + "b")
   standard = Standard { max_penalty: each(253, 254, 255, 256, 1000) }
