@@ -19,3 +19,17 @@
 5. The syllables we're warned of are exactly those that cost something.
 6. We never sing the same tune twice in a service, or one that doesn't suit its hymn, and we're only
    told that a service can't be done when it really can't.
+
+## Other rules
+- A line of words takes exactly one phrase, and a verse takes the whole tune. Lines aren't split or
+  joined, and two short verses aren't sung as one long one.
+- A section is repeated at most once, and whole. Repeated words are always the latest ones.
+- Slurs and repeats cost nothing. Repeated words are scored each time that they're sung.
+- Of equally good layouts, the one that slurs and repeats latest is chosen.
+- Equally good and equally familiar tunes are listed in the book's order.
+- Each entry in a tunebook counts as a different tune, even if two have the same name or notes.
+- Parsed words can't hold a `-`, `*` or `+` of their own, and a note's name can't hold `*`, `+`,
+  `~`, `_`, `|` or `:`. Anything between spaces is a word, even a lone dash. Records have no such
+  limits.
+- A service fails with `ServiceTooLarge` if its number of hymns times a candidate tune's penalty
+  passes about 40 million, which is more than the solver's costs can hold.

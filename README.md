@@ -1,2 +1,94 @@
 # hymnfit
-Fits hymn texts to tunes by syllables and stress.
+Fits hymn texts to tunes by syllables and stress, so that a congregation can sing new words to a
+melody that it knows. It ranks the tunes that carry every verse, lays the words under the notes,
+points out the awkward syllables, and picks different tunes for a service.
+
+Add it with `stet add DIR church/hymnfit`, where DIR is this folder.
+
+```stet
+import church/hymnfit { Hymn, Layout, Service, Tune, Tunebook }
+
+fn main() {
+  book = Tunebook([
+    Tune.parse("New Britain", 100, "D *G B~G *B A *G E *D | D *G B~G *B A *D"),
+    Tune.parse("St Anne", 80, "G *E A +G C *C B +C | G *C G +A F# *G"),
+  ])
+
+  hymn = Hymn.parse("Our help", """
+    *Un-der the *shad-ow +of thy *throne
+    thy *saints have *dwelt se-*cure
+    """)
+
+  for pairing in book.pairings(hymn) {
+    Console.print("{book.tunes[pairing.tune].name}: {pairing.penalty}")
+  }
+
+  service = Service.plan(book, [hymn])
+  Console.print("{Layout.of(hymn, book.tunes[service.pairings[0].tune])}")
+}
+```
+```text
+New Britain: 7
+St Anne: 7
+Verse 1, penalty 7
+D    *G   B_G  *B     A   *G  E    *D
+Un-  der  the  shad-  ow  of  thy  throne
+^    ^
+D    *G      B_G   *B     A    *D
+thy  saints  have  dwelt  se-  cure
+```
+demo/ has whole hymns and tunes. Build it with `stet build demo/main.stet -o tmp/demo`.
+
+| Call | What it gives |
+|-|-|
+| `Tunebook(tunes)` | The tunes, packed for searching. Make it once. |
+| `book.pairings(hymn, standard)` | Every suitable tune, by lowest penalty and then most familiar. |
+| `book.all_pairings(hymns, standard)` | The same for many hymns, on all cores. |
+| `Layout.of(hymn, tune)` | Each syllable with its notes, and `penalty()`, `worst_verse()` and `awkward()`. It fails with `Unsingable`, which names the verse. |
+| `Service.plan(book, hymns, standard)` | A different tune for each hymn, with the least total penalty and then the most familiarity. It fails with `TooFewTunes`, which names the hymns that are short of tunes. |
+
+The standard can be left out. It's then `Standard { max_penalty: 12, min_familiarity: 1 }`, where
+familiarity is the app's rating from 0 to 100. Results refer to things by their indexes, from 0.
+
+## Words and tunes
+`Hymn` and `Tune` are plain records, which an app can build from its own data, or parse from text.
+
+| In words | Means | In a tune | Means |
+|-|-|-|-|
+| `*la`, `+la`, `la` | stressed, light, unstressed | `*G`, `+G`, `G` | strong, medium, weak beat |
+| `a-men` | two syllables of one word | `G~A`, `G_A` | an optional slur, a required slur |
+| a line | the words for one phrase | a line | a section, with `\|` between its phrases |
+| a blank line | the end of a verse | `repeat music:` | this section may be played twice, to new words |
+| | | `repeat words:` | this section may take the last lines of words again |
+
+A syllable's penalty depends on the beat that it starts on, and it's awkward if that isn't 0. A
+verse's penalty is the sum, with the slurs and repeats that suit it best. A pairing's is that of its
+worst verse.
+
+| | weak | medium | strong |
+|-|-:|-:|-:|
+| unstressed | 0 | 2 | 3 |
+| light | 0 | 0 | 0 |
+| stressed | 4 | 0 | 0 |
+
+## Speed
+The search scores 32 tunes at once, a byte each, and finds the best variant without listing them.
+On a 2 GHz Xeon, bench/ fits 10,000 made-up hymns to 5,000 tunes in about 0.5 s on one core, or
+0.15 s on four. That's some 500 times as fast as laying out each pair. A penalty over 254 doesn't
+fit in a lane, so if your standard allows those, they're worked out at the slower rate.
+
+## What's proved, and what's tested
+Proved, for calls that return:
+- When a line is laid under a phrase, all of its syllables and all of the notes are used, in order,
+  with only the slurs that the tune allows. It's refused only if no choice of slurs would fit.
+- A layout has as many verses as its hymn, and its penalty is the highest of its verses' penalties.
+
+Checked on every call: a service has one tune for each hymn, and none of them twice.
+
+The rest is only tested, on examples and on random hymns and tunes, against a plain version that
+lists every variant and every service (plain.tests):
+- A verse's lines are all sung in order, with only the repeats that the tune allows.
+- The slurs and repeats that are chosen have the least penalty, and the awkward syllables add up to it.
+- The vector search gives exactly the plain version's tunes, penalties and order, so one unsingable
+  verse rules a tune out.
+- A service's tunes suit their hymns, no other choice is better, and it's refused only if none exists.
