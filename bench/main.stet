@@ -1,76 +1,11 @@
 // Times a search of every hymn against every tune, on a made-up collection in the usual meters. It
 // then checks a few hymns by laying each under every tune, and plans a very long service.
 import hymnfit { Hymn, Layout, Pairing, Service, Standard, Tune, Tunebook }
-import random { Rng }
+import random
+import ./hymnals
 
 const checked_hymn_count = 20
 const service_size = 100
-
-// `foot` is the distance between stresses, and `first_stress` the position of the first in a line.
-data Meter { lines: List<Int>, foot: Int, first_stress: Int }
-
-// Most hymns are in a few meters, and the rest are spread over very many.
-fn any_meter(edit rng: Rng) -> Meter {
-  match rng.below(20) {
-    0..=4 => Meter { lines: [8, 6, 8, 6], foot: 2, first_stress: 1 }
-    5..=8 => Meter { lines: [8, 8, 8, 8], foot: 2, first_stress: 1 }
-    9 => Meter { lines: [6, 6, 8, 6], foot: 2, first_stress: 1 }
-    10 | 11 => Meter { lines: [8, 7, 8, 7, 8, 7, 8, 7], foot: 2, first_stress: 0 }
-    12 => Meter { lines: [8, 7, 8, 7, 8, 7], foot: 2, first_stress: 0 }
-    13 => Meter { lines: [7, 7, 7, 7], foot: 2, first_stress: 0 }
-    14 => Meter { lines: [7, 6, 7, 6, 7, 6, 7, 6], foot: 2, first_stress: 1 }
-    15 => Meter { lines: [11, 11, 11, 11], foot: 3, first_stress: 1 }
-    else => {
-      couplet = [4 + rng.below(8), 4 + rng.below(8)]
-      lines = List.filled_by(4 + rng.below(5), line => couplet[line % 2])
-      Meter { lines, foot: 2 + rng.below(2), first_stress: rng.below(2) }
-    }
-  }
-}
-
-fn Meter.is_stressed(self, position: Int) -> Bool { position % @foot == @first_stress }
-
-fn any_hymn(edit rng: Rng) -> Hymn {
-  meter = any_meter(edit rng)
-  var marked = ""
-  for _ in 0..3 + rng.below(5) {
-    for size in meter.lines {
-      extra = Int(rng.chance(0.01))
-      for position in 0..size + extra {
-        is_stressed = meter.is_stressed(position) != rng.chance(0.05)
-        marked.add(if rng.chance(0.25) { "+la " } else if is_stressed { "*la " } else { "la " })
-      }
-
-      marked.add("\n")
-    }
-
-    marked.add("\n")
-  }
-
-  Hymn.parse("Hymn", marked)
-}
-
-fn any_tune(edit rng: Rng) -> Tune {
-  meter = any_meter(edit rng)
-  var marked = ""
-  for line, size in meter.lines {
-    if line % 2 == 1 {
-      marked.add("| ")
-    } else if rng.chance(0.1) {
-      marked.add(if line == 0 { "\nrepeat music: " } else { "\nrepeat words: " })
-    } else {
-      marked.add("\n")
-    }
-
-    for position in 0..size {
-      beat = if not meter.is_stressed(position) { "" } else if position % 4 < 2 { "*" } else { "+" }
-      slur = if rng.chance(0.08) { "~A" } else if rng.chance(0.05) { "_A" } else { "" }
-      marked.add("{beat}G{slur} ")
-    }
-  }
-
-  Tune.parse("Tune", rng.below(101), marked)
-}
 
 fn pairings_by_layout(hymn: Hymn, tunes: [Tune], standard: Standard) -> List<Pairing> {
   var found = List<Pairing>()
@@ -98,8 +33,10 @@ fn usage() -> u8 {
 
 fn run(hymn_count: Size, tune_count: Size) -> u8 {
   var rng = random.new(1), hymns = List<Hymn>(), tunes = List<Tune>()
-  for _ in 0..hymn_count { hymns.push(any_hymn(edit rng)) }
-  for _ in 0..tune_count { tunes.push(any_tune(edit rng)) }
+  for _ in 0..hymn_count { hymns.push(Hymn.parse("Hymn", hymnals.any_words(edit rng))) }
+  for _ in 0..tune_count {
+    tunes.push(Tune.parse("Tune", rng.below(101), hymnals.any_music(edit rng)))
+  }
 
   start = Clock.monotonic()
   book = Tunebook(tunes)
