@@ -1,7 +1,7 @@
 // Lays a whole hymn under a tune, and finds its worst verse and its awkward syllables.
 
 import unicode
-import ./route { best_route }
+import ./route { Placement, best_route, forced_route }
 import ./tunes { Beat, Note, Repeat, Tune }
 import ./underlay { SungSyllable, lay_out_line }
 import ./words { Hymn, Syllable, Verse }
@@ -41,25 +41,39 @@ pub fn Layout.of(hymn: Hymn, tune: Tune) -> Layout fails Unsingable {
   // No verse is left out to make a tune fit.
   claim if succeeds { result.verses.size == hymn.verses.size }
 
+  usual_size = hymn.verses[0].lines.size
+  usual_route = forced_route(usual_size, tune)
   var verses = List<SungVerse>()
+  verses.reserve_exact(hymn.verses.size)
   for index, verse in hymn.verses {
-    verses.push(lay_out_verse(verse, tune) else fail Unsingable { verse: index })
+    sung = if verse.lines.size == usual_size and usual_route is some(route) {
+      lay_out_along(route, verse, tune)
+    } else {
+      lay_out_verse(verse, tune)
+    }
+
+    verses.push(sung else fail Unsingable { verse: index })
   }
 
   Layout { verses }
 }
 
 fn lay_out_verse(verse: Verse, tune: Tune) -> SungVerse? {
+  route = forced_route(verse.lines.size, tune) else try best_route(verse, tune)
+  lay_out_along(route, verse, tune)
+}
+
+fn lay_out_along(route: [Placement], verse: Verse, tune: Tune) -> SungVerse? {
   var lines = List<SungLine>()
-  for placed in try best_route(verse, tune) {
+  lines.reserve_exact(route.size)
+  for placed in route {
     phrase = tune.sections[placed.section].phrases[placed.phrase]
-    syllables = lay_out_line(verse.lines[placed.line], phrase) else panic("a route's lines all fit")
     lines.push(SungLine {
       line: placed.line,
       section: placed.section,
       phrase: placed.phrase,
       repeated: placed.repeated,
-      syllables,
+      syllables: try lay_out_line(verse.lines[placed.line], phrase),
     })
   }
 

@@ -13,6 +13,54 @@ type Move = skip | new_words | echo
 // In a tie, the first of these is made, so that a repeat is put off for as long as it can be.
 const moves: [Move; 3] = [:skip, :new_words, :echo]
 
+// Most often, a verse's number of lines settles every repeat. This returns that route, without
+// looking at whether the lines fit, or none if the repeats have to be weighed or there's no route.
+pub fn forced_route(line_count: Size, tune: Tune) -> List<Placement>? {
+  var required = 0, optional = 0
+  for section in tune.sections {
+    if section.repeat is not :words { required += section.phrases.size }
+    if section.repeat is not :no_repeat { optional += section.phrases.size }
+  }
+
+  // `spare` is how many lines are left for the repeatable sections to take.
+  var route = List<Placement>(), sung = 0, spare = line_count - required
+  route.reserve_exact(required + optional)
+  for index, section in tune.sections {
+    size = section.phrases.size
+    if section.repeat is not :words {
+      sung += size
+      add_pass(edit route, index, size, sung, :no_repeat)
+      if section.repeat is :no_repeat { continue }
+    }
+
+    optional -= size
+    takes_lines = spare >= size
+    if takes_lines and spare <= optional { return none }
+    if takes_lines {
+      (sung, spare) = (sung + size, spare - size)
+      add_pass(
+        edit route,
+        index,
+        size,
+        sung,
+        if section.repeat is :music { :music } else { :no_repeat },
+      )
+    } else if section.repeat is :words {
+      if sung < size { return none }
+      add_pass(edit route, index, size, sung, :words)
+    }
+  }
+
+  if spare == 0 { route } else { none }
+}
+
+// Sings the lines that come before `end` to a section's phrases.
+fn add_pass(edit route: List<Placement>, section: Size, size: Size, end: Int, repeated: Repeat) {
+  for phrase in 0..size {
+    route.push(Placement { line: end - size + phrase, section, phrase, repeated })
+  }
+}
+
 // Returns the route that has the least penalty, or none if the verse can't be sung to the tune.
 pub fn best_route(verse: Verse, tune: Tune) -> List<Placement>? {
   passes = passes_of(tune)
@@ -36,9 +84,7 @@ pub fn best_route(verse: Verse, tune: Tune) -> List<Placement>? {
       :no_repeat
     }
 
-    for phrase in 0..size {
-      route.push(Placement { line: sung - size + phrase, section: pass.section, phrase, repeated })
-    }
+    add_pass(edit route, pass.section, size, sung, repeated)
   }
 
   route

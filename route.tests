@@ -71,3 +71,18 @@ test "a route is one of the tune's variants, and has the least penalty of them" 
     expect total == expected
   }
 }
+
+test "a number of lines settles the repeats, unless two of them could take the same lines" {
+  tune = Tune.parse("", 0, "repeat music: A\nrepeat words: B")
+  expect [0, 1, 2, 3, 4].map(count => forced_route(count, tune)?.size) == [none, 2, none, 3, none]
+}
+
+test "a forced route is the one that weighing the repeats finds" (seed: Int) {
+  var rng = random.new(seed)
+  for _ in 0..20 {
+    tune = samples.any_tune(edit rng)
+    verse = samples.verse_for(edit rng, tune)
+    route = forced_route(verse.lines.size, tune) else continue
+    expect best_route(verse, tune) == route
+  }
+}

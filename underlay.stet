@@ -23,10 +23,52 @@ pub fn SungSyllable.penalty(self) -> Int { stress_penalty(@syllable.stress, @not
 type Costs { slur_count: Size, cells: List<List<Int?>> }
 
 // Returns the least penalty for a line, or none if no choice of slurs fits it to the phrase.
-pub fn line_penalty(line: Line, phrase: Phrase) -> Int? { (try Costs.of(line, phrase)).at(0, 0) }
+pub fn line_penalty(line: Line, phrase: Phrase) -> Int? {
+  var begun = 0, penalty = 0
+  for note in phrase.notes {
+    if note.slur is not :unslurred { continue }
+    syllable = try line.syllables.get(begun)
+    penalty += stress_penalty(syllable.stress, note.beat)
+    begun += 1
+  }
+
+  if begun == line.syllables.size { penalty } else { (try Costs.of(line, phrase)).at(0, 0) }
+}
 
 // Returns the layout that has the least penalty. In a tie, it slurs as late as it can.
-pub fn lay_out_line(line: Line, phrase: Phrase) -> List<SungSyllable>? {
+pub inline fn lay_out_line(line: Line, phrase: Phrase) -> List<SungSyllable>? {
+  tested claim (result is not none) == can_sing(line, phrase, 0, 0)
+  tested claim if result is some(sung) { sung.map(each => each.syllable) == line.syllables }
+  tested claim if result is some(sung) { sung.flat_map(each => each.notes) == phrase.notes }
+  tested claim if result is some(sung) {
+    every each in sung { slurs_are_allowed(each.notes) }
+  }
+
+  with_every_slur(line, phrase) else with_best_slurs(line, phrase)
+}
+
+// Most lines have a syllable for each unslurred note and no more, which leaves nothing to choose.
+// Returns none for any other line.
+inline fn with_every_slur(line: Line, phrase: Phrase) -> List<SungSyllable>? {
+  notes = phrase.notes[..]
+  var sung = List<SungSyllable>(), played = 0
+  sung.reserve_exact(line.syllables.size)
+  for syllable in line.syllables {
+    first = played
+    if first >= notes.size { return none }
+    played += 1
+    while played < notes.size and notes[played].slur is not :unslurred { played += 1 }
+    if played == first + 1 {
+      sung.push(SungSyllable { syllable, notes: [notes[first]] })
+    } else {
+      sung.push(SungSyllable { syllable, notes: notes[first..played] })
+    }
+  }
+
+  if played == notes.size { sung } else { none }
+}
+
+fn with_best_slurs(line: Line, phrase: Phrase) -> List<SungSyllable>? {
   claim (result is not none) == can_sing(line, phrase, 0, 0)
   claim if result is some(sung) { sung.map(each => each.syllable) == line.syllables }
   claim if result is some(sung) { sung.flat_map(each => each.notes) == phrase.notes }

@@ -32,6 +32,7 @@ test "a line gets the plain version's penalty, and a layout that has it" (seed: 
     phrase = samples.any_phrase(edit rng, 9)
     expected = plain.line_penalty(line, phrase)
     expect line_penalty(line, phrase) == expected
+    expect lay_out_line(line, phrase) == with_best_slurs(line, phrase)
 
     sung = lay_out_line(line, phrase) else {
       expect expected is none

@@ -31,9 +31,9 @@ fn rare_meter(number: Int) -> Meter {
 fn Meter.is_stressed(self, position: Int) -> Bool { position % @foot == @first_stress }
 
 const syllables: List<Text> = [
-  "a", "O", "the", "and", "of", "to", "in", "our", "thy", "us", "be", "ev", "er", "ing", "ly", "God",
-  "Lord", "love", "grace", "light", "praise", "throne", "heav'n", "joy", "sing", "glo", "ry", "might",
-  "peace,", "strength", "name;", "shall",
+  "a", "O", "the", "and", "of", "to", "in", "our", "thy", "us", "be", "ev", "er", "ing", "ly",
+  "God", "Lord", "love", "grace", "light", "praise", "throne", "heav'n", "joy", "sing", "glo", "ry",
+  "might", "peace,", "strength", "name;", "shall",
 ]
 
 const pitches: List<Text> = ["C", "D", "E", "F", "F#", "G", "A", "Bb", "B"]
