@@ -1,8 +1,8 @@
 // Lays a whole hymn under a tune, and finds its worst verse and its awkward syllables.
 
-import unicode
+import ./printing { add_line }
 import ./route { Placement, best_route, forced_route }
-import ./tunes { Beat, Note, Repeat, Tune }
+import ./tunes { Beat, Repeat, Tune }
 import ./underlay { SungSyllable, lay_out_line }
 import ./words { Hymn, Syllable, Verse }
 
@@ -121,39 +121,24 @@ pub fn Layout.awkward(self) -> List<Awkward> {
 
 // Prints each line's words under its notes, with a ^ under each awkward syllable.
 Layout is Shown {
-  fn text(self) -> Text {
-    var verses = List<Text>()
-    for index, verse in @verses {
-      lines = verse.lines.map(line => line_text(line))
-      verses.push("Verse {index + 1}, penalty {verse.penalty()}\n{lines.join("")}")
-    }
-
-    verses.join("\n")
-  }
+  fn text(self) -> Text { text_of(@verses) }
 }
 
-fn line_text(line: SungLine) -> Text {
-  var notes = line.syllables.map(sung => sung.notes.map(note => marked_name(note)).join("_"))
-  var words =
-    line.syllables.map(sung => sung.syllable.text + if sung.syllable.ends_word { "" } else { "-" })
-  match line.repeated {
-    :no_repeat => {}
-    :music => notes.push("(music again)")
-    :words => words.push("(words again)")
+// About what a line of a hymn takes, with its notes.
+const usual_line_bytes = 128
+
+simd fn text_of(verses: [SungVerse]) -> Text {
+  var out = List<u8>()
+  out.reserve(usual_line_bytes * verses.sum(verse => verse.lines.size))
+  for index, verse in verses {
+    if index > 0 { out.push('\n') }
+    out.extend("Verse ")
+    out.extend_number(index + 1, 10)
+    out.extend(", penalty ")
+    out.extend_number(verse.penalty(), 10)
+    out.push('\n')
+    for line in verse.lines { add_line(edit out, line) }
   }
 
-  var rows: List<List<Text>> = [notes, words]
-  if line.syllables.any(sung => sung.penalty() > 0) {
-    rows.push(line.syllables.map(sung => if sung.penalty() > 0 { "^" } else { "" }))
-  }
-
-  unicode.format_table(rows, [])
-}
-
-fn marked_name(note: Note) -> Text {
-  match note.beat {
-    :weak => note.name
-    :medium => "+{note.name}"
-    :strong => "*{note.name}"
-  }
+  out.into_text() else panic("only whole texts were added")
 }
