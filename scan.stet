@@ -1,87 +1,279 @@
-// Scores a hymn against a block of tunes at once, with one tune in each lane.
+// Scores a hymn against a shelf of tunes, with one tune in each lane of a block.
 //
-// Two dynamic programs stand in for listing a tune's variants: one chooses the slurs in a line, and
-// the other the repeats in a verse. Bytes hold any penalty that's worth singing, and since nothing
-// is ever subtracted, a sum that stops at too_high leaves all the lower ones exact.
+// Bytes hold any penalty that's worth singing, and since nothing is ever subtracted, a sum that
+// stops at too_high leaves all the lower ones exact.
 
 import masks
-import ./blocks { Block, Column, LineCounts, PackedPass, Row, lane_count, too_high }
-import ./tunes { Familiarity }
-import ./words { Hymn, Line, Syllable, Verse }
+import ./shelves {
+  Codes, Shelf, ShelvedPhrase, StressBits, bit_positions, forms_row, lane_count, max_blocks,
+  stress_bit,
+}
+import ./tunes { Beat, Familiarity }
+import ./underlay { stress_penalty }
+import ./ways { LineCounts, Route, ShelvedPass, Sizes, Step, sizes_of }
+import ./words { Hymn, Line, Stress, Syllable }
+
+// A penalty for each tune of a block.
+pub type Row = [u8; lane_count]
+
+// Also stands for something that can't be sung.
+pub const too_high: u8 = 255
 
 pub type ExactPenalty = u8 where it < too_high
 
-pub data Hit { rank: u32, penalty: u8 }
-
-// Returns the tunes that meet both limits, with their worst verses' penalties, in no set order.
-pub simd fn scan(
-  blocks: [Block],
-  hymn: Hymn,
-  max_penalty: ExactPenalty,
-  min_familiarity: Familiarity,
-) -> List<Hit> {
-  var hits = List<Hit>(), scratch = Scratch.for_hymn(hymn)
-  for block in blocks {
-    var worst: Row = [0; lane_count]
-    for k in 0..lane_count {
-      worst[k] = if block.familiarity[k] >= u8(min_familiarity) { 0 } else { too_high }
-    }
-
-    var suitable = lanes_within(worst, max_penalty)
-    for verse in hymn.verses {
-      if suitable == 0 { break }
-      penalties = verse_penalties(block, verse, suitable, max_penalty, edit scratch)
-      for k in 0..lane_count { worst[k] = max(worst[k], penalties[k]) }
-      suitable = lanes_within(worst, max_penalty)
-    }
-
-    while suitable != 0 {
-      lane = masks.first_set_bit(suitable)
-      hits.push(Hit { rank: block.ranks[lane], penalty: worst[lane] })
-      suitable = masks.clear_first_set_bit(suitable)
-    }
-  }
-
-  hits
-}
-
-type Scratch { by_lines_sung: List<Row>, by_syllable: List<Row> }
-
-fn Scratch.for_hymn(hymn: Hymn) -> Scratch {
-  var most_lines = 0, most_syllables = 0
-  for verse in hymn.verses {
-    most_lines = max(most_lines, verse.lines.size)
-    for line in verse.lines { most_syllables = max(most_syllables, line.syllables.size) }
-  }
-
-  Scratch {
-    by_lines_sung: List.filled(most_lines + 1, unsingable),
-    by_syllable: List.filled(most_syllables, unsingable),
-  }
-}
-
 const unsingable: Row = [too_high; lane_count]
 
-// Gives up, and returns too_high in every lane, once all the wanted lanes are over max_penalty.
-inline fn verse_penalties(
-  block: Block,
-  verse: Verse,
-  wanted: u64,
-  max_penalty: u8,
-  edit scratch: Scratch,
-) -> Row {
-  line_count = verse.lines.size
-  if not (block.line_counts.fewest <= line_count <= block.line_counts.most) { return unsingable }
+// For each stress, its penalty on each beat. A syllable can't begin where there's no note.
+const penalties: [[u8; 16]; 3] = penalty_tables()
 
+fn penalty_tables() -> [[u8; 16]; 3] {
+  var tables = [[too_high; 16]; 3]
+  for stress in Stress.all {
+    for beat in Beat.all {
+      tables[Int(stress)][Int(beat)] = stress_penalty(stress, beat)
+    }
+  }
+
+  tables
+}
+
+// A hymn, with what's asked of it again for each shelf worked out once. `bits` has an item for each
+// line, and each verse says where its own begin.
+pub data Query { verses: List<QueryVerse>, bits: List<StressBits> }
+pub data QueryVerse { lines: [Line], sizes: Sizes, first_line: Size }
+
+pub inline fn Query.of(hymn: Hymn) -> Query {
+  var verses = List<QueryVerse>(), bits = List<StressBits>()
+  verses.reserve_exact(hymn.verses.size)
+  bits.reserve_exact(hymn.verses.sum(verse => verse.lines.size))
+  for verse in hymn.verses {
+    sizes = sizes_of(verse.lines, line => line.syllables.size)
+    verses.push(QueryVerse { lines: verse.lines, sizes, first_line: bits.size })
+    for line in verse.lines {
+      var line_bits: StressBits = 0
+      for syllable in reverse line.syllables.first_items(bit_positions) {
+        line_bits = (line_bits <<% 2) | stress_bit(syllable.stress)
+      }
+
+      bits.push(line_bits)
+    }
+  }
+
+  Query { verses, bits }
+}
+
+// A syllable that costs something in some tune, and the row of the beats that it begins on.
+data Term { row: Size, stress: Stress }
+
+// What a scan works in, which serves for one shelf after another.
+pub type Scanner {
+  // Each block's penalties for the worst verse so far.
+  pub readonly worst: List<Row> = [],
+
+  // Each block's penalties for this verse, on its best route so far.
+  best: List<Row> = [],
+
+  // What there is to add up for this route: single syllables, and lines that have slurs to choose.
+  terms: List<Term> = [],
+  choices: List<Step> = [],
+  by_extras: List<Row> = [],
+  by_lines_sung: List<Row> = [],
+}
+
+pub fn Scanner.new() -> Scanner { Scanner {} }
+
+// Returns a bit for each block that has a tune within both limits. In those blocks, `worst` then
+// has those tunes' penalties, and is over max_penalty in every other lane.
+pub inline fn Scanner.scan(
+  edit self,
+  shelf: Shelf,
+  query: Query,
+  max_penalty: ExactPenalty,
+  min_familiarity: Familiarity,
+) -> u64 {
+  @worst.grow_to(shelf.known.size, unsingable)
+  @best.grow_to(shelf.known.size, unsingable)
+  var live: u64 = 0
+  for block, known in shelf.known {
+    var start = unsingable
+    for k in 0..lane_count {
+      start[k] = if known[k] > u8(min_familiarity) { 0 } else { too_high }
+    }
+
+    @worst[block] = start
+    live |= u64(known[0] > u8(min_familiarity)) << block
+  }
+
+  for verse in query.verses {
+    if live == 0 { break }
+    outcome = match shelf.ways {
+      :listed(routes) =>
+        @score_routes(shelf, routes, verse, query.bits[verse.first_line..], live, max_penalty)
+      :intricate(passes, counts) =>
+        @score_passes(shelf, passes, counts, verse.lines, live, max_penalty)
+    }
+
+    match outcome {
+      :no_route => return 0
+      :costs_nothing => {}
+      :scored => live = @keep_worst(live, max_penalty)
+    }
+  }
+
+  live
+}
+
+// What became of a verse. Only if it was scored are its penalties in `best`.
+type Outcome = no_route | costs_nothing | scored
+
+// Returns the blocks that still have a suitable tune.
+inline fn Scanner.keep_worst(edit self, live: u64, max_penalty: u8) -> u64 {
+  var still_live: u64 = 0
+  for_each_bit(live, block => {
+    worst = greater(@worst[block], @best[block])
+    @worst[block] = worst
+    still_live |= u64(lanes_within(worst, max_penalty) != 0) << block
+  })
+
+  still_live
+}
+
+inline fn Scanner.score_routes(
+  edit self,
+  shelf: Shelf,
+  routes: [Route],
+  verse: QueryVerse,
+  bits: [StressBits],
+  live: u64,
+  max_penalty: u8,
+) -> Outcome {
+  var outcome = Outcome.no_route
+  for route in routes {
+    if not ((route.line_count == verse.lines.size) & route.bounds.admit(verse.sizes)) { continue }
+    if not @list_costs(shelf.phrases, route, verse.lines, bits) { continue }
+    if route.suits_every_form and @terms.is_empty() and @choices.is_empty() {
+      return :costs_nothing
+    }
+
+    for_each_bit(live, block => {
+      rows = shelf.block(block)
+      var cost = looked_up(route.barred, rows[forms_row])
+      for term in @terms { cost = plus(cost, penalties_on(rows[term.row], term.stress)) }
+      if not @choices.is_empty() {
+        cost = @plus_choices(cost, block, shelf.phrases, rows, verse.lines, max_penalty)
+      }
+
+      @best[block] = if outcome is :scored { lesser(@best[block], cost) } else { cost }
+    })
+
+    outcome = :scored
+  }
+
+  outcome
+}
+
+// Fills in `terms` and `choices`, or returns false if a line fits none of the shelf's tunes.
+inline fn Scanner.list_costs(
+  edit self,
+  phrases: [ShelvedPhrase],
+  route: Route,
+  lines: [Line],
+  bits: [StressBits],
+) -> Bool {
+  @terms.clear()
+  @choices.clear()
+  for step in route.steps {
+    phrase = phrases[step.phrase]
+    size = lines[step.line].syllables.size
+    if size == phrase.fewest_syllables and size <= bit_positions {
+      for_each_bit(bits[step.line] & phrase.costly, bit => {
+        stress: Stress = if bit % 2 == 0 { :unstressed } else { :stressed }
+        @terms.push(Term { row: phrase.first_row + bit / 2, stress })
+      })
+    } else if phrase.fewest_syllables <= size <= phrase.most_syllables {
+      @choices.push(step)
+    } else {
+      return false
+    }
+  }
+
+  true
+}
+
+inline fn Scanner.plus_choices(
+  edit self,
+  start: Row,
+  block: Int,
+  phrases: [ShelvedPhrase],
+  rows: [Codes],
+  lines: [Line],
+  max_penalty: u8,
+) -> Row {
+  // Few tunes have enough slurs for several long lines, so counting them rules most blocks out.
+  var cost = start
+  for step in @choices {
+    phrase = phrases[step.phrase]
+    extras = u8(min(lines[step.line].syllables.size - phrase.fewest_syllables, 15))
+    counts = rows[phrase.counts_row()]
+    for k in 0..lane_count {
+      cost[k] = if counts[k] < extras { too_high } else { cost[k] }
+    }
+  }
+
+  for step in @choices {
+    if lanes_within(greater(cost, @worst[block]), max_penalty) == 0 { return unsingable }
+    syllables = lines[step.line].syllables
+    cost = plus(cost, line_penalties(phrases[step.phrase], rows, syllables, edit @by_extras))
+  }
+
+  cost
+}
+
+// Chooses the repeats in a verse by a dynamic program, in place of listing the routes.
+inline fn Scanner.score_passes(
+  edit self,
+  shelf: Shelf,
+  passes: [ShelvedPass],
+  counts: LineCounts,
+  lines: [Line],
+  live: u64,
+  max_penalty: u8,
+) -> Outcome {
+  if not (counts.fewest <= lines.size <= counts.most) { return :no_route }
+  @by_lines_sung.grow_to(lines.size + 1, unsingable)
+  for_each_bit(live, block => {
+    @best[block] = verse_penalties(
+      shelf.phrases,
+      shelf.block(block),
+      passes,
+      lines,
+      max_penalty,
+      edit @by_lines_sung,
+      edit @by_extras,
+    )
+  })
+
+  :scored
+}
+
+// Gives up, and returns too_high in every lane, once all of them are over max_penalty.
+simd fn verse_penalties(
+  phrases: [ShelvedPhrase],
+  rows: [Codes],
+  passes: [ShelvedPass],
+  lines: [Line],
+  max_penalty: u8,
+  edit best: [Row],
+  edit by_extras: List<Row>,
+) -> Row {
   // best[n] is the least penalty for singing n lines in the passes so far. It's only kept for each
   // n from low to high, which are those that leave the later passes a count that they could take.
-  edit best = scratch.by_lines_sung
   var low = 0, high = 0
   best[0] = [0; lane_count]
-  for pass in block.passes {
+  for pass in passes {
     size = pass.phrase_count
-    next_low = max(if pass.kind is :plain { low + size } else { low }, line_count - pass.later.most)
-    next_high = min(high + size, line_count - pass.later.fewest)
+    next_low = max(if pass.kind is :plain { low + size } else { low }, lines.size - pass.later.most)
+    next_high = min(high + size, lines.size - pass.later.fewest)
 
     // Going down lets each entry be replaced in place, as it depends on no higher one.
     var lowest = unsingable
@@ -92,11 +284,11 @@ inline fn verse_penalties(
       if pass.kind is :may_echo and sung <= high { cost = lesser(cost, best[sung]) }
       if sung >= size {
         for p in 0..size {
-          if (lanes_within(cost, max_penalty) & wanted) == 0 { break }
-          line = verse.lines[sung - size + p]
+          if lanes_within(cost, max_penalty) == 0 { break }
+          syllables = lines[sung - size + p].syllables
           cost = plus(
             cost,
-            line_penalties(block, pass.first_phrase + p, line.syllables, edit scratch.by_syllable),
+            line_penalties(phrases[pass.first_phrase + p], rows, syllables, edit by_extras),
           )
         }
       } else {
@@ -108,43 +300,62 @@ inline fn verse_penalties(
       lowest = lesser(lowest, cost)
     }
 
-    if (lanes_within(lowest, max_penalty) & wanted) == 0 { return unsingable }
+    if lanes_within(lowest, max_penalty) == 0 { return unsingable }
     (low, high) = (next_low, next_high)
   }
 
-  best[line_count]
+  best[lines.size]
 }
 
+// Chooses the slurs in a line by a dynamic program. An extra is a syllable that begins on a note
+// which could have been slurred.
 inline fn line_penalties(
-  block: Block,
-  phrase_index: Int,
+  phrase: ShelvedPhrase,
+  rows: [Codes],
   syllables: [Syllable],
-  edit best: [Row],
+  edit best: List<Row>,
 ) -> Row {
-  phrase = block.phrases[phrase_index]
-  count = syllables.size
-  if not (phrase.fewest_syllables <= count <= phrase.column_count) { return unsingable }
+  if not (phrase.fewest_syllables <= syllables.size <= phrase.most_syllables) { return unsingable }
+  extras = syllables.size - phrase.fewest_syllables
+  beats = rows[phrase.first_row..]
 
-  // best[i] is the least penalty for the syllables up to i, with `slurred` notes slurred among
-  // them.
-  columns = block.columns[phrase.first_column..][..phrase.column_count]
-  var cost: Row = [0; lane_count]
-  for i, syllable in syllables {
-    cost = plus(cost, columns[i].begin[Int(syllable.stress)])
-    best[i] = cost
-  }
+  // best[n] is the least penalty for the notes so far, with n extras among them. It's only kept for
+  // each n from low to high, which are those that the slots so far allow and the rest can complete.
+  best.grow_to(extras + 1, unsingable)
+  best[0] = [0; lane_count]
+  var low = 0, high = 0, slot = 0
+  for position in 0..phrase.fewest_syllables {
+    for n in low..high + 1 {
+      best[n] = plus(best[n], penalties_on(beats[position], syllables[position + n].stress))
+    }
 
-  for slurred in 1..columns.size - count + 1 {
-    shifted = columns[slurred..][..count]
-    cost = unsingable
-    for i, syllable in syllables {
-      cost =
-        lesser(plus(cost, shifted[i].begin[Int(syllable.stress)]), plus(best[i], shifted[i].slur))
-      best[i] = cost
+    while slot < phrase.slots.size and phrase.slots[slot] == position + 1 {
+      if high < extras {
+        high += 1
+        best[high] = unsingable
+      }
+
+      for n in reverse low + 1..high + 1 {
+        extra = penalties_on(beats[phrase.fewest_syllables + slot], syllables[position + n].stress)
+        best[n] = lesser(best[n], plus(best[n - 1], extra))
+      }
+
+      slot += 1
+      low = max(low, extras - (phrase.slots.size - slot))
     }
   }
 
-  cost
+  best[extras]
+}
+
+inline fn penalties_on(beats: Codes, stress: Stress) -> Row {
+  looked_up(penalties[Int(stress)], beats)
+}
+
+inline fn looked_up(values: [u8; 16], codes: Codes) -> Row {
+  var found = unsingable
+  for k in 0..lane_count { found[k] = values[Int(codes[k])] }
+  found
 }
 
 inline fn plus(a: Row, b: Row) -> Row {
@@ -159,6 +370,18 @@ inline fn lesser(a: Row, b: Row) -> Row {
   least
 }
 
-inline fn lanes_within(penalties: Row, limit: u8) -> u64 {
-  masks.bitmask_x32(k => penalties[k] <= limit)
+inline fn greater(a: Row, b: Row) -> Row {
+  var most = a
+  for k in 0..lane_count { most[k] = max(a[k], b[k]) }
+  most
+}
+
+pub inline fn lanes_within(row: Row, limit: u8) -> u64 { masks.bitmask_x64(k => row[k] <= limit) }
+
+pub inline fn for_each_bit(mask: u64, visit: fn(Int)) {
+  var rest = mask
+  while rest != 0 {
+    visit(masks.first_set_bit(rest))
+    rest = masks.clear_first_set_bit(rest)
+  }
 }

@@ -1,10 +1,9 @@
 // Finds the tunes that suit a hymn.
 
 import parallel
-import sorted/numbers
-import ./blocks { Block, pack, too_high }
+import ./catalog { Catalog, Hit, penalty_of, rank_of }
 import ./layout { Layout }
-import ./scan { Hit, scan }
+import ./scan { too_high }
 import ./tunes { Familiarity, Tune }
 import ./words { Hymn }
 
@@ -16,24 +15,21 @@ pub data Standard { max_penalty: Size = 12, min_familiarity: Familiarity = 1 }
 pub data Pairing { tune: Size, penalty: Size }
 
 // A tune's rank is its position in `ranking`, which holds their indexes, most familiar first.
-pub type Tunebook { pub readonly tunes: List<Tune>, ranking: List<Size>, blocks: List<Block> }
+pub type Tunebook { pub readonly tunes: List<Tune>, ranking: List<Size>, catalog: Catalog }
 
 pub fn Tunebook.new(take tunes: List<Tune>) -> Tunebook {
   var ranking = List.filled_by(tunes.size, index => Size(index))
   ranking.sort_by_int(index => -tunes[index].familiarity)
-  blocks = pack(tunes, ranking)
-  Tunebook { tunes, ranking, blocks }
+  catalog = Catalog(tunes, ranking)
+  Tunebook { tunes, ranking, catalog }
 }
 
 // Returns every tune that suits the hymn, lowest penalty first. Ties go to the more familiar tune,
 // and then to the earlier one.
 pub fn Tunebook.pairings(self, hymn: Hymn, standard: Standard = Standard {}) -> List<Pairing> {
   scan_limit = u8(min(standard.max_penalty, too_high - 1))
-  hits = scan(@blocks, hymn, scan_limit, standard.min_familiarity)
-  var keys = hits.map(hit => (u64(hit.penalty) << 32) | u64(hit.rank))
-  numbers.sort_u64s(edit keys)
-  var found =
-    keys.map(key => Pairing { tune: @ranking[Int(key & 0xffff_ffff)], penalty: Size(key >> 32) })
+  hits = @catalog.hits(hymn, scan_limit, standard.min_familiarity)
+  var found = hits.map(hit => Pairing { tune: @ranking[rank_of(hit)], penalty: penalty_of(hit) })
   if standard.max_penalty > scan_limit { found.append(@pairings_beyond(hits, hymn, standard)) }
   found
 }
@@ -41,10 +37,10 @@ pub fn Tunebook.pairings(self, hymn: Hymn, standard: Standard = Standard {}) -> 
 // Returns the pairings whose penalties are too high for a lane. With its stresses taken out, a hymn
 // costs nothing on any tune that can carry it, so a second scan says which tunes to score singly.
 fn Tunebook.pairings_beyond(self, hits: [Hit], hymn: Hymn, standard: Standard) -> List<Pairing> {
-  scored = Set.of(hits.map(hit => hit.rank))
-  singable = scan(@blocks, without_stresses(hymn), 0, standard.min_familiarity)
+  scored = Set.of(hits.map(hit => rank_of(hit)))
+  singable = @catalog.hits(without_stresses(hymn), 0, standard.min_familiarity)
   var found = List<Pairing>()
-  for rank in singable.map(hit => hit.rank).filter(rank => not scored.has(rank)).sorted() {
+  for rank in singable.map(hit => rank_of(hit)).filter(rank => not scored.has(rank)) {
     tune = @ranking[rank]
     layout = Layout.of(hymn, @tunes[tune]) catch _ { panic("the scan found that it can be sung") }
     penalty = layout.penalty()

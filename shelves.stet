@@ -1,0 +1,233 @@
+// Packs tunes side by side, one in each lane of a vector, for scan.stet to score.
+//
+// A shelf holds tunes of one meter, which is the number of unslurred notes in each phrase. Those
+// notes line up across the shelf, so a line with just that many syllables is scored by one sum.
+
+import parallel
+import ./tunes { Beat, Phrase, Tune }
+import ./underlay { stress_penalty }
+import ./ways { Ways, form_of, is_intricate, max_forms }
+import ./words { Stress }
+
+pub const lane_count = 64
+
+// This many blocks of lanes make a full shelf. A meter may take several shelves.
+pub const max_blocks = 32
+
+// A number that's small enough to look up in a table with one shuffle.
+pub type Code = u8 where it < 16
+pub type Codes = [Code; lane_count]
+
+// Stands in place of a beat, for a tune that has no note there.
+pub const no_note: Code = 3
+
+// A set of pairs of a position in a line and a stress that can cost something there.
+pub type StressBits = u64
+
+// How many positions StressBits has room for.
+pub const bit_positions = 32
+
+// The bit for a stress at the first position. Each later position is two bits higher.
+pub table stress_bit(stress: Stress) -> StressBits {
+  :unstressed => 1
+  :stressed   => 2
+  :light      => 0
+}
+
+// One phrase of each of a shelf's tunes. In each block, it has a row of beats for each unslurred
+// note, then one for each slot, and then a row that counts each tune's optional slurs, up to 15.
+// A required slur offers no choice and costs nothing, so it has no row.
+pub data ShelvedPhrase {
+  first_row: Size,
+  fewest_syllables: Size,
+  most_syllables: Size,
+
+  // The stresses that cost something in at least one tune, if every slur is taken.
+  costly: StressBits,
+
+  // A slot is a place where some tune has an optional slur. This holds the number of unslurred
+  // notes before each.
+  slots: List<Size>,
+}
+
+pub fn ShelvedPhrase.counts_row(self) -> Int { @first_row + @fewest_syllables + @slots.size }
+
+// A block's first row holds the number of each tune's form, among those on its shelf.
+pub const forms_row = 0
+
+pub data Shelf {
+  // The rank of the tune in each lane, in rising order.
+  ranks: List<u32>,
+
+  // For each block, one more than each tune's familiarity, or 0 in a lane that has no tune.
+  known: List<[u8; lane_count]>,
+  phrases: List<ShelvedPhrase>,
+  ways: Ways,
+  rows_per_block: Size,
+  rows: List<Codes>,
+}
+
+pub inline fn Shelf.block(self, number: Int) -> [Codes] { @rows.chunk(number, @rows_per_block) }
+
+// The tunes that will go on a shelf, and the number of each one's form.
+data Pile { ranks: List<u32> = [], form_numbers: List<Code> = [], forms: List<ways.Form> = [] }
+
+// `ranking` holds the index of each tune, and a tune's position there is its rank.
+pub fn shelve(tunes: [Tune], ranking: [Size]) -> List<Shelf> {
+  parallel.map(piles_of(tunes, ranking), pile => shelf_of(pile, tunes, ranking))
+}
+
+fn piles_of(tunes: [Tune], ranking: [Size]) -> List<Pile> {
+  keys = parallel.map(tunes, tune => (meter_of(tune), form_of(tune)))
+  var piles = List<Pile>(), open_piles = Map<(List<Int>, ways.Form), Int>()
+  for rank, index in ranking {
+    (meter, form) = keys[index]
+
+    // Tunes with so many repeats that their routes aren't listed have to share their form too.
+    edit open =
+      open_piles.get_or_insert((meter, if is_intricate(form) { form } else { [] }), piles.size)
+    if open == piles.size or not piles[open].has_room_for(form) {
+      open = piles.size
+      piles.push(Pile {})
+    }
+
+    piles[open].add(u32(rank), form)
+  }
+
+  piles
+}
+
+fn meter_of(tune: Tune) -> List<Int> {
+  var meter = List<Int>()
+  meter.reserve_exact(tune.sections.sum(section => section.phrases.size))
+  for section in tune.sections {
+    for phrase in section.phrases {
+      meter.push(phrase.notes.count(note => note.slur is :unslurred))
+    }
+  }
+
+  meter
+}
+
+fn Pile.has_room_for(self, form: ways.Form) -> Bool {
+  @ranks.size < max_blocks * lane_count and (@forms.size < max_forms or @forms.has(form))
+}
+
+fn Pile.add(edit self, rank: u32, form: ways.Form) {
+  number = @forms.find(form) else @forms.size
+  if number == @forms.size { @forms.push(form) }
+  @ranks.push(rank)
+  @form_numbers.push(Code(u8(number)))
+}
+
+fn shelf_of(pile: Pile, tunes: [Tune], ranking: [Size]) -> Shelf {
+  meter = meter_of(tunes[ranking[pile.ranks[0]]])
+  var outlines =
+    meter.map(size => Outline { beats: List.filled(size, u8(0)), slots: List.filled(size, 0) })
+  for rank in pile.ranks {
+    for_each_phrase(tunes[ranking[rank]], (index, phrase) => outlines[index].add(phrase))
+  }
+
+  var phrases = List<ShelvedPhrase>(), rows_per_block = forms_row + 1
+  for outline in outlines {
+    phrase = outline.shelved(rows_per_block)
+    rows_per_block = phrase.counts_row() + 1
+    phrases.push(phrase)
+  }
+
+  block_count = pile.ranks.size.ceil_div(lane_count)
+  var known = List.filled(block_count, [u8(0); lane_count])
+  var rows = List<Codes>.filled(block_count * rows_per_block, [no_note; lane_count])
+  for position, rank in pile.ranks {
+    tune = tunes[ranking[rank]]
+    lane = position % lane_count
+    known[position / lane_count][lane] = u8(tune.familiarity + 1)
+    edit block = rows.chunk(position / lane_count, rows_per_block)
+    block[forms_row][lane] = pile.form_numbers[position]
+    for_each_phrase(tune, (index, phrase) => put_phrase(edit block, lane, phrases[index], phrase))
+  }
+
+  Shelf {
+    ranks: pile.ranks,
+    known,
+    ways: Ways.of(pile.forms, phrases),
+    phrases,
+    rows_per_block,
+    rows,
+  }
+}
+
+inline fn for_each_phrase(tune: Tune, visit: fn(Int, Phrase)) {
+  var index = 0
+  for section in tune.sections {
+    for phrase in section.phrases {
+      visit(index, phrase)
+      index += 1
+    }
+  }
+}
+
+// What a shelf's tunes have in one phrase. For each unslurred note, that's a bit for each beat that
+// it falls on, and the most optional slurs that follow it.
+data Outline { beats: List<u8>, slots: List<Int>, most_slurs: Int = 0 }
+
+fn Outline.add(edit self, phrase: Phrase) {
+  var position = -1, in_a_row = 0, slurs = 0
+  for note in phrase.notes {
+    match note.slur {
+      :unslurred => {
+        (position, in_a_row) = (position + 1, 0)
+        @beats[position] |= u8(1) << Int(note.beat)
+      }
+      :optional => {
+        (in_a_row, slurs) = (in_a_row + 1, slurs + 1)
+        @slots[position] = max(@slots[position], in_a_row)
+      }
+      :required => {}
+    }
+  }
+
+  @most_slurs = max(@most_slurs, slurs)
+}
+
+fn Outline.shelved(self, first_row: Size) -> ShelvedPhrase {
+  var costly: StressBits = 0, slots = List<Size>()
+  for position, count in @slots { slots.grow_by(count, position + 1) }
+  for position, beats in @beats.first_items(bit_positions) {
+    for beat in Beat.all {
+      if (beats & (u8(1) << Int(beat))) == 0 { continue }
+      for stress in Stress.all {
+        if stress_penalty(stress, beat) > 0 { costly |= stress_bit(stress) << (2 * position) }
+      }
+    }
+  }
+
+  size = @beats.size
+  ShelvedPhrase {
+    first_row,
+    fewest_syllables: size,
+    most_syllables: size + @most_slurs,
+    costly,
+    slots,
+  }
+}
+
+fn put_phrase(edit block: [Codes], lane: Int, shelved: ShelvedPhrase, phrase: Phrase) {
+  var position = 0, slot = 0, slurs = 0
+  for note in phrase.notes {
+    match note.slur {
+      :unslurred => {
+        block[shelved.first_row + position][lane] = Code(u8(Int(note.beat)))
+        position += 1
+      }
+      :optional => {
+        while shelved.slots[slot] < position { slot += 1 }
+        block[shelved.first_row + shelved.fewest_syllables + slot][lane] = Code(u8(Int(note.beat)))
+        (slot, slurs) = (slot + 1, slurs + 1)
+      }
+      :required => {}
+    }
+  }
+
+  block[shelved.counts_row()][lane] = Code(u8(min(slurs, 15)))
+}
