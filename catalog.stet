@@ -1,7 +1,8 @@
 // Finds the shelves that a hymn might fit, and ranks the tunes on them that suit it.
 
+import masks
 import sorted/numbers
-import ./scan { ExactPenalty, Query, QueryVerse, Scanner, for_each_bit, lanes_within }
+import ./scan { ExactPenalty, Query, QueryVerse, Row, Scanner, for_each_bit, lanes_within }
 import ./shelves { Shelf, lane_count, shelve }
 import ./tunes { Familiarity, Tune }
 import ./ways { SizeBounds }
@@ -10,6 +11,7 @@ import ./words { Hymn }
 // A tune's penalty above its rank, so that the better of two hits is the smaller number.
 pub type Hit = u64
 
+fn hit_of(penalty: u8, rank: u32) -> Hit { (u64(penalty) << 32) | u64(rank) }
 pub fn penalty_of(hit: Hit) -> Size { Size(hit >> 32) }
 pub fn rank_of(hit: Hit) -> Size { Size(hit & 0xffff_ffff) }
 
@@ -56,26 +58,68 @@ inline fn Catalog.shelves_for(self, verse: QueryVerse) -> List<Size> {
   found
 }
 
-// Returns the tunes that meet both limits, with their worst verses' penalties, best first.
+// Up to this many of the best hits are kept in order as they're found. More are sorted at the end.
+const few = 32
+
+// Returns the best `count` tunes that meet both limits, with their worst verses' penalties, best
+// first.
 pub simd fn Catalog.hits(
   self,
   hymn: Hymn,
   max_penalty: ExactPenalty,
   min_familiarity: Familiarity,
+  count: Size,
 ) -> List<Hit> {
   query = Query.of(hymn)
-  var hits = List<Hit>(), scanner = Scanner.new()
+  var hits = List<Hit>(), scanner = Scanner.new(), limit = max_penalty
+  if count == 0 { return hits }
+  hits.reserve(few)
   for index in @shelves_for(query.verses[0]) {
     shelf = @shelves[index]
-    for_each_bit(scanner.scan(shelf, query, max_penalty, min_familiarity), block => {
+    for_each_bit(scanner.scan(shelf, query, limit, min_familiarity), block => {
       worst = scanner.worst[block]
       ranks = shelf.ranks[block * lane_count..]
-      for_each_bit(lanes_within(worst, max_penalty), lane => {
-        hits.push((u64(worst[lane]) << 32) | u64(ranks[lane]))
-      })
+      if count > few {
+        for_each_bit(
+          lanes_within(worst, limit),
+          lane => hits.push(hit_of(worst[lane], ranks[lane])),
+        )
+      } else {
+        keep_best(edit hits, count, worst, ranks, limit)
+        if hits.size == count { limit = ExactPenalty(u8(penalty_of(hits[count - 1]))) }
+      }
     })
   }
 
-  numbers.sort_u64s(edit hits)
+  if count > few {
+    numbers.sort_u64s(edit hits)
+    hits.truncate(count)
+  }
+
   hits
+}
+
+// Merges a block's lanes into the best `count` hits.
+inline fn keep_best(edit hits: List<Hit>, count: Size, worst: Row, ranks: [u32], limit: u8) {
+  var lanes = lanes_within(worst, limit)
+  while lanes != 0 {
+    lane = masks.first_set_bit(lanes)
+    lanes = masks.clear_first_set_bit(lanes)
+    hit = hit_of(worst[lane], ranks[lane])
+    if hits.size < count {
+      hits.push(hit)
+    } else if hit > hits[count - 1] {
+      // Later lanes have later ranks, so they'd need a lower penalty than this one.
+      lanes &= masks.bitmask_x64(k => worst[k] < worst[lane])
+      continue
+    }
+
+    var at = hits.size - 1
+    while at > 0 and hits[at - 1] > hit {
+      hits[at] = hits[at - 1]
+      at -= 1
+    }
+
+    hits[at] = hit
+  }
 }

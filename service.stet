@@ -1,7 +1,7 @@
 // Picks a different tune for each hymn of a service.
 
 import graph { Network }
-import ./tunebook { Pairing, Standard, Tunebook }
+import ./tunebook { Pairing, Standard, Tunebook, best_pairings }
 import ./words { Hymn }
 
 // Holds a pairing for each hymn, in the hymns' order.
@@ -40,13 +40,13 @@ pub fn Service.plan(book: Tunebook, hymns: [Hymn], standard: Standard = Standard
   // The other hymns can't take all of a hymn's best n tunes, so it never needs a worse one.
   var choices = List<Choice>()
   for index, hymn in hymns {
-    for pairing in book.pairings(hymn, standard).first_items(hymns.size) {
+    for pairing in best_pairings(book, hymn, standard, hymns.size) {
       choices.push(Choice { hymn: index, pairing })
     }
   }
 
   costs = choices.map(choice => cost_of(choice.pairing, book, hymns.size))
-  pairings = cheapest_matching(choices, costs, hymns.size, book.tunes.size)
+  pairings = cheapest_matching(choices, costs, hymns.size)
   if pairings.size != hymns.size or not has_different_tunes(pairings) {
     panic("a full flow gives each hymn a tune of its own")
   }
@@ -67,16 +67,19 @@ fn cost_of(pairing: Pairing, book: Tunebook, hymn_count: Size) -> u32 {
 
 // Sends one unit of flow from a source through each hymn, and on through a tune to a sink. The
 // choices are the first edges, and have to be in their hymns' order.
-fn cheapest_matching(
-  choices: [Choice],
-  costs: [u32],
-  hymn_count: Size,
-  tune_count: Size,
-) -> List<Pairing> {
+fn cheapest_matching(choices: [Choice], costs: [u32], hymn_count: Size) -> List<Pairing> {
+  // Only the tunes that are among the choices get a node, in the book's order.
+  var tunes = choices.map(choice => choice.pairing.tune).sorted()
+  tunes.dedup()
+
+  tune_count = tunes.size
   first_tune = hymn_count
   source = first_tune + tune_count
   sink = source + 1
-  var edges = choices.map(choice => (Int(choice.hymn), first_tune + choice.pairing.tune))
+  var edges = choices.map(choice => {
+    (Int(choice.hymn), first_tune + tunes.partition_point(tune => tune < choice.pairing.tune))
+  })
+
   for hymn in 0..hymn_count { edges.push((source, hymn)) }
   for tune in 0..tune_count { edges.push((first_tune + tune, sink)) }
 
@@ -86,7 +89,7 @@ fn cheapest_matching(
   if flow.total < hymn_count {
     fail TooFewTunes {
       hymns: indexes_of_true(flow.is_source_side[..first_tune]),
-      tunes: indexes_of_true(flow.is_source_side[first_tune..source]),
+      tunes: indexes_of_true(flow.is_source_side[first_tune..source]).map(node => tunes[node]),
     }
   }
 

@@ -69,6 +69,62 @@ test "a service is the best of all that are possible, and is refused only if non
   }
 }
 
+// Plans a service from every hymn's whole list of pairings, with a node for every tune in the book.
+// Of equally good services, this is the one that callers have always been given.
+fn plan_in_whole_book(book: Tunebook, hymns: [Hymn], standard: Standard) -> List<Pairing> {
+  source = hymns.size + book.tunes.size
+  var pairings = List<Pairing>(), edges = List<(Int, Int)>(), costs = List<u32>()
+  for index, hymn in hymns {
+    for pairing in book.pairings(hymn, standard).first_items(hymns.size) {
+      pairings.push(pairing)
+      edges.push((index, hymns.size + pairing.tune))
+      costs.push(
+        u32(pairing.penalty * (100 * hymns.size + 1) + 100 - book.tunes[pairing.tune].familiarity)
+      )
+    }
+  }
+
+  for hymn in 0..hymns.size { edges.push((source, hymn)) }
+  for tune in hymns.size..source { edges.push((tune, source + 1)) }
+  costs.grow_to(edges.size, 0)
+  network = Network.from_edges(source + 2, edges) else panic("the network is small")
+  flow =
+    network.min_cost_flow(source, source + 1, List.filled(edges.size, u32(1)), costs, hymns.size)
+
+  var chosen = List<Pairing>()
+  for edge, pairing in pairings {
+    if flow.edge_flows[edge] > 0 { chosen.push(pairing) }
+  }
+
+  chosen
+}
+
+test "ties between services fall as they do in a search of the whole book" (seed: Int) {
+  var rng = random.new(seed), tunes = List<Tune>()
+  for _ in 0..1 + rng.below(150) {
+    music = List.filled_by(1 + rng.below(3), _ => ["A ", "*A ", "+A ", "A~*B "][rng.below(4)])
+    tunes.push(Tune.parse("", 1 + rng.below(3), music.join("")))
+  }
+
+  book = Tunebook(tunes)
+  for most_hymns in [3, 5, 5, 5, 8, 40] {
+    hymns = List.filled_by(1 + rng.below(most_hymns), _ => {
+      Hymn.parse(
+        "",
+        List.filled_by(1 + rng.below(4), _ => ["a ", "*a ", "+a "][rng.below(3)]).join(""),
+      )
+    })
+
+    expected = plan_in_whole_book(book, hymns, Standard {})
+    service = Service.plan(book, hymns) catch TooFewTunes(_) {
+      expect expected.size < hymns.size
+      continue
+    }
+
+    expect service.pairings == expected
+  }
+}
+
 test "the last check notices a tune that's used twice" {
   expect has_different_tunes([3, 1, 2].map(tune => Pairing { tune, penalty: 0 }))
   expect not has_different_tunes([3, 1, 3].map(tune => Pairing { tune, penalty: 0 }))

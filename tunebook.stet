@@ -27,10 +27,20 @@ pub fn Tunebook.new(take tunes: List<Tune>) -> Tunebook {
 // Returns every tune that suits the hymn, lowest penalty first. Ties go to the more familiar tune,
 // and then to the earlier one.
 pub fn Tunebook.pairings(self, hymn: Hymn, standard: Standard = Standard {}) -> List<Pairing> {
+  best_pairings(self, hymn, standard, @tunes.size)
+}
+
+// Returns the first `count` of a hymn's pairings. It isn't a method, which callers would see.
+pub fn best_pairings(book: Tunebook, hymn: Hymn, standard: Standard, count: Size) -> List<Pairing> {
   scan_limit = u8(min(standard.max_penalty, too_high - 1))
-  hits = @catalog.hits(hymn, scan_limit, standard.min_familiarity)
-  var found = hits.map(hit => Pairing { tune: @ranking[rank_of(hit)], penalty: penalty_of(hit) })
-  if standard.max_penalty > scan_limit { found.append(@pairings_beyond(hits, hymn, standard)) }
+  hits = book.catalog.hits(hymn, scan_limit, standard.min_familiarity, count)
+  var found =
+    hits.map(hit => Pairing { tune: book.ranking[rank_of(hit)], penalty: penalty_of(hit) })
+  if standard.max_penalty > scan_limit and found.size < count {
+    found.append(book.pairings_beyond(hits, hymn, standard))
+    found.truncate(count)
+  }
+
   found
 }
 
@@ -38,7 +48,7 @@ pub fn Tunebook.pairings(self, hymn: Hymn, standard: Standard = Standard {}) -> 
 // costs nothing on any tune that can carry it, so a second scan says which tunes to score singly.
 fn Tunebook.pairings_beyond(self, hits: [Hit], hymn: Hymn, standard: Standard) -> List<Pairing> {
   scored = Set.of(hits.map(hit => rank_of(hit)))
-  singable = @catalog.hits(without_stresses(hymn), 0, standard.min_familiarity)
+  singable = @catalog.hits(without_stresses(hymn), 0, standard.min_familiarity, @tunes.size)
   var found = List<Pairing>()
   for rank in singable.map(hit => rank_of(hit)).filter(rank => not scored.has(rank)) {
     tune = @ranking[rank]

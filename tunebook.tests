@@ -65,7 +65,11 @@ test "pairings equal the plain version's" (seed: Int) {
   for max_penalty in [rng.below(8), rng.below(40), 1000] {
     hymn = samples.hymn_for(edit rng, rng.choice(tunes) else model)
     standard = Standard { max_penalty, min_familiarity: 25 * rng.below(3) }
-    expect book.pairings(hymn, standard) == plain.pairings(hymn, tunes, standard)
+    expected = plain.pairings(hymn, tunes, standard)
+    expect book.pairings(hymn, standard) == expected
+    for count in [0, 1, 5, 32, 33] {
+      expect best_pairings(book, hymn, standard, count) == expected.first_items(count)
+    }
   }
 }
 
@@ -99,5 +103,10 @@ test "penalties on both sides of what a lane can hold are ranked together" {
   tunes.push(Tune.parse("", 99, "A"))
   hymn = Hymn.parse("", "*a ".repeat(100) + "b")
   standard = Standard { max_penalty: each(253, 254, 255, 256, 1000) }
-  expect Tunebook(tunes).pairings(hymn, standard) == plain.pairings(hymn, tunes, standard)
+  book = Tunebook(tunes)
+  expected = plain.pairings(hymn, tunes, standard)
+  expect book.pairings(hymn, standard) == expected
+  for count in 0..8 {
+    expect best_pairings(book, hymn, standard, count) == expected.first_items(count)
+  }
 }
