@@ -1,5 +1,7 @@
 // Tunes, with their beat strengths, slurs and repeats.
 
+import ./marked { Syntax, first_bad_group, padded, read_pieces, window }
+
 pub type Beat = weak | medium | strong
 
 // Whether a note carries on the syllable of the note before it.
@@ -40,16 +42,36 @@ TuneError is Shown {
 // is an optional slur and a _ a required one. Each line is a section, whose phrases are divided by
 // a |. It may begin with "repeat music:" or "repeat words:".
 pub fn Tune.parse(take name: Text, familiarity: Familiarity, marked: Str) -> Tune fails TuneError {
-  var sections = List<Section>()
-  for index, line in marked.lines() {
-    if line.is_blank() { continue }
-    (repeat, music) = split_repeat(line.trim())
-    phrases = music.split('|').map(text => parse_phrase(text, index + 1))
-    sections.push(Section { phrases, repeat })
-  }
-
+  sections = parse_sections(padded(marked))
   if sections.is_empty() { fail :no_notes }
   Tune { name, familiarity, sections }
+}
+
+simd fn parse_sections(text: Str) -> List<Section> fails TuneError {
+  var sections = List<Section>(), at = 0, line_number = 0
+  while at < text.size - window {
+    line_number += 1
+    line = text[at..].cut('\n').0
+    end = at + line.size
+    if not line.is_blank() {
+      (repeat, music) = split_repeat(line.trim_start())
+      var phrases = List<Phrase>()
+      at = end - music.size
+      while at <= end {
+        (notes, next) = parse_notes(text, at)
+          else fail :bad_note(line_number, first_bad_group(text[at..], syntax))
+        if notes.is_empty() { fail :empty_phrase(line_number) }
+        phrases.push(Phrase { notes })
+        at = next
+      }
+
+      sections.push(Section { phrases, repeat })
+    }
+
+    at = end + 1
+  }
+
+  sections
 }
 
 fn split_repeat(line: Str) -> (Repeat, Str) {
@@ -58,37 +80,32 @@ fn split_repeat(line: Str) -> (Repeat, Str) {
   (:no_repeat, line)
 }
 
-fn parse_phrase(text: Str, line_number: Int) -> Phrase fails TuneError {
-  var notes = List<Note>()
-  for group in text.words() {
-    var slur = Slur.unslurred
-    for syllable_group in group.split('~') {
-      for marked in syllable_group.split('_') {
-        notes.push(parse_note(marked, slur) else fail :bad_note(line_number, group))
-        slur = :required
-      }
+// Refusing a colon keeps a misspelled "repeat music:" from being read as two notes.
+const syntax = Syntax { stop: '|', joiners: ['~', '_'], reserved: ':' }
 
-      slur = :optional
+// Also returns where the next phrase starts, or returns none if this one has a bad note.
+inline fn parse_notes(text: Str, start: Int) -> (List<Note>, Int)? {
+  read_pieces(text, start, syntax, (take name, around) => {
+    slur: Slur = if around.before == '~' {
+      :optional
+    } else if around.before == '_' {
+      :required
+    } else {
+      :unslurred
     }
-  }
 
-  if notes.is_empty() { fail :empty_phrase(line_number) }
-  Phrase { notes }
+    Note { name, beat: beat_marks[Int(around.first)], slur }
+  })
 }
 
-fn parse_note(marked: Str, slur: Slur) -> Note? {
-  (beat, name) = split_mark(marked)
-
-  // Refusing a colon keeps a misspelled "repeat music:" from being read as two notes.
-  if name.is_empty() or name.has('*') or name.has('+') or name.has(':') { return none }
-  Note { name, beat, slur }
-}
-
-fn split_mark(marked: Str) -> (Beat, Str) {
-  if marked.strip_prefix("*") is some(name) { return (:strong, name) }
-  if marked.strip_prefix("+") is some(name) { return (:medium, name) }
-  (:weak, marked)
-}
+// The beat of a note that begins with each byte.
+const beat_marks: List<Beat> = List.filled_by(256, byte => if byte == '*' {
+  Beat.strong
+} else if byte == '+' {
+  Beat.medium
+} else {
+  Beat.weak
+})
 
 // One time through a section. A tune is sung by making its passes in order.
 pub data Pass { section: Size, kind: PassKind }

@@ -1,3 +1,5 @@
+import random
+
 test "marks give beats and slurs" {
   tune = Tune.parse("Tune", 50, "D *G~F#_+E~D C")
   expect tune.sections[0].phrases[0].notes == [
@@ -25,3 +27,106 @@ expect Tune.parse("", 0, "A | | B") fails :empty_phrase(1)
 expect Tune.parse("", 0, "repeat words:") fails :empty_phrase(1)
 expect Tune.parse("", 0, "\n") fails :no_notes
 expect "{TuneError.empty_phrase(2)}" == "line 2: a phrase has no notes"
+
+// The plain parser, which Tune.parse is tested against.
+fn plain_parse(take name: Text, familiarity: Familiarity, marked: Str) -> Tune fails TuneError {
+  var sections = List<Section>()
+  for index, line in marked.lines() {
+    if line.is_blank() { continue }
+    (repeat, music) = plain_split_repeat(line.trim())
+    phrases = music.split('|').map(text => parse_phrase(text, index + 1))
+    sections.push(Section { phrases, repeat })
+  }
+
+  if sections.is_empty() { fail :no_notes }
+  Tune { name, familiarity, sections }
+}
+
+fn plain_split_repeat(line: Str) -> (Repeat, Str) {
+  if line.strip_prefix("repeat music:") is some(music) { return (:music, music) }
+  if line.strip_prefix("repeat words:") is some(music) { return (:words, music) }
+  (:no_repeat, line)
+}
+
+fn parse_phrase(text: Str, line_number: Int) -> Phrase fails TuneError {
+  var notes = List<Note>()
+  for group in text.words() {
+    var slur = Slur.unslurred
+    for syllable_group in group.split('~') {
+      for marked in syllable_group.split('_') {
+        notes.push(parse_note(marked, slur) else fail :bad_note(line_number, group))
+        slur = :required
+      }
+
+      slur = :optional
+    }
+  }
+
+  if notes.is_empty() { fail :empty_phrase(line_number) }
+  Phrase { notes }
+}
+
+fn parse_note(marked: Str, slur: Slur) -> Note? {
+  (beat, name) = split_mark(marked)
+
+  // Refusing a colon keeps a misspelled "repeat music:" from being read as two notes.
+  if name.is_empty() or name.has('*') or name.has('+') or name.has(':') { return none }
+  Note { name, beat, slur }
+}
+
+fn split_mark(marked: Str) -> (Beat, Str) {
+  if marked.strip_prefix("*") is some(name) { return (:strong, name) }
+  if marked.strip_prefix("+") is some(name) { return (:medium, name) }
+  (:weak, marked)
+}
+
+fn outcome_of(parse: fn() -> Tune fails TuneError) -> (Tune?, TuneError?) {
+  tune = parse() catch e { return (none, e) }
+  (tune, none)
+}
+
+const good_pieces: List<Text> = [
+  "A ",
+  "*G ",
+  "+F#\n",
+  "B~*C ",
+  "D_E~+F ",
+  "B♭ | C",
+  "a-b|c ",
+  "主主主主主主 ",
+  "\nrepeat music: A",
+  "\n repeat words:B ",
+  "\n\n",
+  "\r\n",
+  "\t",
+  "\r",
+  "\u{c}",
+  "\u{b}",
+  "\n\u{a0}\n",
+  "\u{feff}",
+  "w".repeat(70),
+  " ".repeat(63),
+]
+
+const bad_pieces: List<Text> = [
+  "~", "_", "*", "+", ":", "|", "~ ", " _", "* ", "repeat music:", "\nrepeat words:\n",
+]
+
+test "music is read as the plain parser reads it, mistakes and all" (seed: Int) {
+  var rng = random.new(seed)
+  for round in 0..30 {
+    var marked = ""
+    for _ in 0..rng.below(3 + round) {
+      pieces = if rng.chance(0.05) { bad_pieces[..] } else { good_pieces[..] }
+      marked.add(pieces[rng.below(pieces.size)])
+    }
+
+    trace(marked)
+    expect outcome_of(() => Tune.parse("", 0, marked))
+      == outcome_of(() => plain_parse("", 0, marked))
+  }
+}
+
+test "any text at all is read as the plain parser reads it" (marked: Text) {
+  expect outcome_of(() => Tune.parse("", 0, marked)) == outcome_of(() => plain_parse("", 0, marked))
+}

@@ -1,5 +1,7 @@
 // The words of a hymn, with their syllables and stresses marked.
 
+import ./marked { Syntax, first_bad_group, padded, read_pieces, window }
+
 // A light syllable sits well on any beat. Most small words and secondary stresses are light.
 pub type Stress = unstressed | light | stressed
 
@@ -23,42 +25,52 @@ WordsError is Shown {
 // Reads words such as "A-*maz-ing *grace, +how *sweet the *sound". Hyphens divide syllables, a *
 // marks a stressed one and a + a light one. Blank lines divide verses.
 pub fn Hymn.parse(take title: Text, marked: Str) -> Hymn fails WordsError {
-  var verses = List<Verse>(), lines = List<Line>()
-  for index, text in marked.lines() {
-    syllables = parse_syllables(text, index + 1)
-    if not syllables.is_empty() {
-      lines.push(Line { syllables })
-    } else if not lines.is_empty() {
-      verses.push(Verse { lines: replace(edit lines, []) })
-    }
-  }
-
-  if not lines.is_empty() { verses.push(Verse { lines }) }
+  verses = parse_verses(padded(marked))
   if verses.is_empty() { fail :no_words }
   Hymn { title, verses }
 }
 
-fn parse_syllables(text: Str, line_number: Int) -> List<Syllable> fails WordsError {
-  var syllables = List<Syllable>()
-  for word in text.words() {
-    parts = word.split('-').list()
-    for index, part in parts {
-      (stress, letters) = split_mark(part)
-
-      // A mark anywhere else usually means a missing hyphen, which would lose a syllable.
-      if letters.is_empty() or letters.has('*') or letters.has('+') {
-        fail :bad_word(line_number, word)
-      }
-
-      syllables.push(Syllable { text: letters, stress, ends_word: index == parts.size - 1 })
+simd fn parse_verses(text: Str) -> List<Verse> fails WordsError {
+  var verses = List<Verse>(), lines = List<Line>(), at = 0, line_number = 0
+  verses.reserve(8)
+  lines.reserve(8)
+  while at <= text.size - window {
+    line_number += 1
+    (syllables, next) =
+      parse_line(text, at) else fail :bad_word(line_number, first_bad_group(text[at..], syntax))
+    at = next
+    if not syllables.is_empty() {
+      lines.push(Line { syllables })
+    } else if not lines.is_empty() {
+      // The next verse most likely has as many lines.
+      size = lines.size
+      verses.push(Verse { lines: lines.take() })
+      lines.reserve_exact(size)
     }
   }
 
-  syllables
+  if not lines.is_empty() { verses.push(Verse { lines }) }
+  verses
 }
 
-fn split_mark(part: Str) -> (Stress, Str) {
-  if part.strip_prefix("*") is some(letters) { return (:stressed, letters) }
-  if part.strip_prefix("+") is some(letters) { return (:light, letters) }
-  (:unstressed, part)
+const syntax = Syntax { stop: '\n', joiners: ['-', '-'], reserved: none }
+
+// Also returns where the next line starts, or returns none if the line has a bad word.
+inline fn parse_line(text: Str, start: Int) -> (List<Syllable>, Int)? {
+  read_pieces(text, start, syntax, (take letters, around) => {
+    Syllable {
+      text: letters,
+      stress: stress_marks[Int(around.first)],
+      ends_word: around.after != '-',
+    }
+  })
 }
+
+// The stress of a syllable that begins with each byte.
+const stress_marks: List<Stress> = List.filled_by(256, byte => if byte == '*' {
+  Stress.stressed
+} else if byte == '+' {
+  Stress.light
+} else {
+  Stress.unstressed
+})

@@ -1,3 +1,5 @@
+import random
+
 test "marks give stresses, and hyphens divide a word" {
   hymn = Hymn.parse("Grace", "A-*maz-ing +how")
   expect hymn.verses[0].lines[0].syllables == [
@@ -25,3 +27,91 @@ test "a word that would lose or invent a syllable is refused" {
 
 expect Hymn.parse("", " \n") fails :no_words
 expect "{WordsError.bad_word(3, "a-")}" == "line 3: a- has an empty syllable or a misplaced mark"
+
+// The plain parser, which Hymn.parse is tested against.
+fn plain_parse(take title: Text, marked: Str) -> Hymn fails WordsError {
+  var verses = List<Verse>(), lines = List<Line>()
+  for index, text in marked.lines() {
+    syllables = parse_syllables(text, index + 1)
+    if not syllables.is_empty() {
+      lines.push(Line { syllables })
+    } else if not lines.is_empty() {
+      verses.push(Verse { lines: replace(edit lines, []) })
+    }
+  }
+
+  if not lines.is_empty() { verses.push(Verse { lines }) }
+  if verses.is_empty() { fail :no_words }
+  Hymn { title, verses }
+}
+
+fn parse_syllables(text: Str, line_number: Int) -> List<Syllable> fails WordsError {
+  var syllables = List<Syllable>()
+  for word in text.words() {
+    parts = word.split('-').list()
+    for index, part in parts {
+      (stress, letters) = split_mark(part)
+
+      // A mark anywhere else usually means a missing hyphen, which would lose a syllable.
+      if letters.is_empty() or letters.has('*') or letters.has('+') {
+        fail :bad_word(line_number, word)
+      }
+
+      syllables.push(Syllable { text: letters, stress, ends_word: index == parts.size - 1 })
+    }
+  }
+
+  syllables
+}
+
+fn split_mark(part: Str) -> (Stress, Str) {
+  if part.strip_prefix("*") is some(letters) { return (:stressed, letters) }
+  if part.strip_prefix("+") is some(letters) { return (:light, letters) }
+  (:unstressed, part)
+}
+
+fn outcome_of(parse: fn() -> Hymn fails WordsError) -> (Hymn?, WordsError?) {
+  hymn = parse() catch e { return (none, e) }
+  (hymn, none)
+}
+
+const good_pieces: List<Text> = [
+  "a ",
+  "*grace ",
+  "+how\n",
+  "A-*maz-ing ",
+  "schö-ne ",
+  "主-*主主主主主主 ",
+  "fifteen_letters sixteen__letters seventeen_letters ",
+  "\n\n",
+  "\r\n",
+  "\t",
+  "\r",
+  "\u{c}",
+  "\u{b}",
+  "\u{a0}",
+  "\u{feff}",
+  "w".repeat(70),
+  " ".repeat(63),
+  "x",
+]
+
+const bad_pieces: List<Text> = ["-", "*", "+", "- ", " -", "* ", "*-"]
+
+test "words are read as the plain parser reads them, mistakes and all" (seed: Int) {
+  var rng = random.new(seed)
+  for round in 0..30 {
+    var marked = ""
+    for _ in 0..rng.below(3 + round) {
+      pieces = if rng.chance(0.04) { bad_pieces[..] } else { good_pieces[..] }
+      marked.add(pieces[rng.below(pieces.size)])
+    }
+
+    trace(marked)
+    expect outcome_of(() => Hymn.parse("", marked)) == outcome_of(() => plain_parse("", marked))
+  }
+}
+
+test "any text at all is read as the plain parser reads it" (marked: Text) {
+  expect outcome_of(() => Hymn.parse("", marked)) == outcome_of(() => plain_parse("", marked))
+}

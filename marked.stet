@@ -1,0 +1,110 @@
+// What the parsers of marked words and marked music share.
+
+import masks
+
+// How many bytes a parser looks at together.
+pub const window = 64
+
+const padding = "\n".repeat(window)
+
+// Returns the text with no byte order mark, and with newlines after it, so that a whole window can
+// be read from anywhere in it.
+pub fn padded(marked: Str) -> Text {
+  var text = ""
+  text.reserve(marked.size + window)
+  text.add(marked.trim_prefix("\u{feff}"))
+  text.add(padding)
+  text
+}
+
+// A run of pieces ends at `stop` or a newline. The `joiners` divide a group into pieces, and no
+// piece may hold the `reserved` byte, or a mark except as its first byte.
+pub data Syntax { stop: Ascii, joiners: [Ascii; 2], reserved: u8? }
+
+// A piece's first byte, which may be its mark, and the bytes that divide it from its neighbors.
+pub data Around { before: u8, first: u8, after: u8 }
+
+// Reads a line's syllables or a phrase's notes from a padded text, and passes each to `make`
+// without its mark. Also returns the position after the stop. Returns none if a piece is malformed.
+pub inline fn read_pieces<T: Owned>(
+  text: Str,
+  from: Int,
+  syntax: Syntax,
+  make: fn(take Text, Around) -> T,
+) -> (List<T>, Int)? {
+  var pieces = List<T>(), at = from, start = from, before: u8 = ' ', stray_marks = 0
+  loop {
+    bytes = text.bytes[at..at + window]
+    stops = masks.bitmask_x64(k => (bytes[k] == '\n') | (bytes[k] == syntax.stop))
+    in_run = stops ^ (stops -% 1)
+    if syntax.reserved is some(reserved)
+        and (masks.bitmask_x64(k => bytes[k] == reserved) & in_run) != 0 {
+      return none
+    }
+
+    stray_marks += (masks.bitmask_x64(k => is_mark(bytes[k])) & in_run).count_ones()
+    var ends = (masks.bitmask_x64(k => is_gap(bytes[k]) | syntax.joins(bytes[k])) | stops) & in_run
+    pieces.reserve_exact((ends & ~(ends <<% 1) & ~u64(start == at)).count_ones())
+    while ends != 0 {
+      end = at + masks.first_set_bit(ends)
+      ends = masks.clear_first_set_bit(ends)
+      around = Around { before, first: text[start], after: text[end] }
+      mark_size = Int(is_mark(around.first))
+      if start + mark_size < end {
+        pieces.push(make(copy_of(text, start + mark_size, end), around))
+        stray_marks -= mark_size
+      } else if syntax.joins(before) or syntax.joins(around.after) {
+        return none
+      }
+
+      (start, before) = (end + 1, around.after)
+    }
+
+    if stops != 0 {
+      return if stray_marks == 0 { (pieces, start) } else { none }
+    }
+
+    at += window
+  }
+}
+
+// Returns the word, or the group of notes, for which read_pieces refused the run at the text's
+// start.
+pub fn first_bad_group(text: Str, syntax: Syntax) -> Str {
+  for group in text.cut(syntax.stop).0.words() {
+    if syntax.reserved is some(reserved) and group.has(reserved) { return group }
+    for part in group.split(syntax.joiners[0]) {
+      for piece in part.split(syntax.joiners[1]) {
+        // A mark anywhere else usually means a missing hyphen or space, which would lose a piece.
+        letters = piece.strip_prefix("*") else piece.trim_prefix("+")
+        if letters.is_empty() or letters.has('*') or letters.has('+') { return group }
+      }
+    }
+  }
+
+  panic("the run was refused for one of its groups")
+}
+
+inline fn Syntax.joins(self, byte: u8) -> Bool { (byte == @joiners[0]) | (byte == @joiners[1]) }
+
+// The white space that Str.words divides at.
+inline fn is_gap(byte: u8) -> Bool {
+  (byte == ' ') | (byte == '\t') | (byte == '\n') | (byte == '\r') | (byte == 0x0c)
+}
+
+inline fn is_mark(byte: u8) -> Bool { (byte == '*') | (byte == '+') }
+
+// The least room that any Text is given.
+const least_room = 16
+
+// Copies part of a padded text. Copying a fixed size and cutting it short is quicker than a
+// branch on the size, which a processor can't predict.
+inline fn copy_of(text: Str, start: Int, end: Int) -> Text {
+  if end - start > least_room or not text.is_boundary(start + least_room) {
+    return text[start..end]
+  }
+
+  var copied: Text = text[start..start + least_room]
+  copied.truncate(end - start)
+  copied
+}
