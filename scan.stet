@@ -8,8 +8,8 @@ import ./shelves {
   Codes, Shelf, ShelvedPhrase, StressBits, bit_positions, forms_row, lane_count, max_blocks,
   stress_bit,
 }
-import ./tunes { Beat, Familiarity }
-import ./underlay { stress_penalty }
+import ./tunes { Familiarity }
+import ./underlay { penalties }
 import ./ways { LineCounts, Route, ShelvedPass, Sizes, Step, sizes_of }
 import ./words { Hymn, Line, Stress, Syllable }
 
@@ -22,20 +22,6 @@ pub const too_high: u8 = 255
 pub type ExactPenalty = u8 where it < too_high
 
 const unsingable: Row = [too_high; lane_count]
-
-// For each stress, its penalty on each beat. A syllable can't begin where there's no note.
-const penalties: [[u8; 16]; 3] = penalty_tables()
-
-fn penalty_tables() -> [[u8; 16]; 3] {
-  var tables = [[too_high; 16]; 3]
-  for stress in Stress.all {
-    for beat in Beat.all {
-      tables[Int(stress)][Int(beat)] = stress_penalty(stress, beat)
-    }
-  }
-
-  tables
-}
 
 // A hymn, with what's asked of it again for each shelf worked out once. `bits` has an item for each
 // line, and each verse says where its own begin.

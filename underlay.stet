@@ -14,9 +14,24 @@ pub table stress_penalty(stress: Stress, beat: Beat) -> u8 {
 // The search for very high penalties relies on this.
 claim every beat: Beat { stress_penalty(:light, beat) == 0 }
 
+// stress_penalty as an array, since a processor can't predict the table's branches. Each stress has
+// room for 16 beats, so that a vector of them can be looked up with one shuffle.
+pub const penalties: [[u8; 16]; 3] = penalty_array()
+
+fn penalty_array() -> [[u8; 16]; 3] {
+  var array = [[u8(255); 16]; 3]
+  for stress in Stress.all {
+    for beat in Beat.all { array[Int(stress)][Int(beat)] = stress_penalty(stress, beat) }
+  }
+
+  array
+}
+
+inline fn penalty_on(stress: Stress, beat: Beat) -> u8 { penalties[Int(stress)][Int(beat)] }
+
 pub data SungSyllable { syllable: Syllable, notes: List<Note> } where not notes.is_empty()
 
-pub fn SungSyllable.penalty(self) -> Int { stress_penalty(@syllable.stress, @notes[0].beat) }
+pub fn SungSyllable.penalty(self) -> Int { penalty_on(@syllable.stress, @notes[0].beat) }
 
 // The least penalty for the rest of a line, from each point in it. A point is a count of syllables
 // that have begun and a count of notes that were slurred, so their sum is the next note's index.
@@ -28,7 +43,7 @@ pub fn line_penalty(line: Line, phrase: Phrase) -> Int? {
   for note in phrase.notes {
     if note.slur is not :unslurred { continue }
     syllable = try line.syllables.get(begun)
-    penalty += stress_penalty(syllable.stress, note.beat)
+    penalty += penalty_on(syllable.stress, note.beat)
     begun += 1
   }
 
@@ -139,7 +154,7 @@ fn Costs.at(self, begun: Int, slurred: Int) -> Int? { @cells[begun][slurred] }
 fn Costs.if_begun(self, line: Line, note: Note, begun: Int, slurred: Int) -> Int? {
   if note.slur is :required { return none }
   syllable = try line.syllables.get(begun)
-  (try @at(begun + 1, slurred)) + stress_penalty(syllable.stress, note.beat)
+  (try @at(begun + 1, slurred)) + penalty_on(syllable.stress, note.beat)
 }
 
 // The least penalty from a point, if its note carries on a syllable.
