@@ -9,92 +9,84 @@ import ./underlay { SungSyllable }
 const gap = 2
 
 pub inline fn add_line(edit out: List<u8>, line: SungLine) {
-  start = out.size
-  if add_ascii_line(edit out, line) { return }
-  out.truncate(start)
-  out.extend(table_of(line))
+  if not add_usual_line(edit out, line) { out.extend(table_of(line)) }
 }
 
-// Writes what table_of would, in place, on the guess that each byte is a character one column wide.
-// Returns false if that was wrong, or if a row ends in a blank cell or a space.
-inline fn add_ascii_line(edit out: List<u8>, line: SungLine) -> Bool {
-  var width = 0, notes_end = 0, words_end = 0, marks_end = 0
+// A usual line's cells all begin and end within this many columns.
+const usual_width = 160
+
+// One row of a line, with room for a write that goes past its end.
+type Strip = [u8; usual_width + 32]
+
+const blank_strip: Strip = [' '; usual_width + 32]
+
+// Adds what table_of would, if the line is all printable ASCII, isn't very wide, and has no row
+// that ends in a space. Otherwise adds nothing, and returns false.
+inline fn add_usual_line(edit out: List<u8>, line: SungLine) -> Bool {
+  var notes = blank_strip, words = blank_strip, marks = blank_strip
+  var column = 0, notes_end = 0, words_end = 0, marks_end = 0
   for sung in line.syllables {
-    notes_end = width + notes_width(sung.notes)
-    words_end = width + word_width(sung)
-    marks_end = if sung.penalty() > 0 { width + 1 } else { marks_end }
-    width = max(notes_end, words_end) + gap
+    notes_end = put_note(edit notes, column, sung.notes[0]) else return false
+    for note in sung.notes[1..] {
+      notes[notes_end] = '_'
+      notes_end = put_note(edit notes, notes_end + 1, note) else return false
+    }
+
+    words_end = put(edit words, column, sung.syllable.text) else return false
+    words[words_end] = if sung.syllable.ends_word { ' ' } else { '-' }
+    words_end += Int(not sung.syllable.ends_word)
+    if sung.penalty() > 0 {
+      marks[column] = '^'
+      marks_end = column + 1
+    }
+
+    column = max(notes_end, words_end) + gap
   }
 
-  if width == 0 { return false }
-  if line.repeated is :music { notes_end = width + music_again.size }
-  if line.repeated is :words { words_end = width + words_again.size }
-
-  // Each row is followed by a byte for its newline.
-  start = out.size
-  words = notes_end + 1
-  marks = words + words_end + 1
-  out.grow_by(marks + marks_end + Int(marks_end > 0), ' ')
-  edit rows = out[start..]
-  var column = 0
-  for sung in line.syllables {
-    end = put_notes(edit rows, column, sung.notes)
-    text = sung.syllable.text
-    rows[words + column..][..text.size].copy_from(text.bytes)
-    rows[words + column + text.size] = if sung.syllable.ends_word { ' ' } else { '-' }
-    if sung.penalty() > 0 { rows[marks + column] = '^' }
-    column = max(end, column + word_width(sung)) + gap
+  match line.repeated {
+    :no_repeat => {}
+    :music => notes_end = put(edit notes, column, music_again) else return false
+    :words => words_end = put(edit words, column, words_again) else return false
   }
 
-  if line.repeated is :music { rows[width..notes_end].copy_from(music_again.bytes) }
-  if line.repeated is :words {
-    rows[words + width..words + words_end].copy_from(words_again.bytes)
-  }
-
-  if notes_end == 0 or rows[notes_end - 1] == ' ' or rows[marks - 2] == ' ' { return false }
-  if not is_printable_ascii(rows) { return false }
-
-  rows[words - 1] = '\n'
-  rows[marks - 1] = '\n'
-  rows[rows.size - 1] = '\n'
+  if not (is_usual_row(notes, notes_end) and is_usual_row(words, words_end)) { return false }
+  add_row(edit out, edit notes, notes_end)
+  add_row(edit out, edit words, words_end)
+  if marks_end > 0 { add_row(edit out, edit marks, marks_end) }
   true
-}
-
-inline fn is_printable_ascii(bytes: [u8]) -> Bool {
-  var highest: u8 = 0
-  for byte in bytes { highest = max(highest, byte -% ' ') }
-  highest <= '~' - ' '
-}
-
-inline fn word_width(sung: SungSyllable) -> Int {
-  sung.syllable.text.size + Int(not sung.syllable.ends_word)
-}
-
-inline fn notes_width(notes: [Note]) -> Int {
-  var width = -1
-  for note in notes { width += 1 + Int(note.beat is not :weak) + note.name.size }
-  width
 }
 
 // By beat. A weak one has no mark, so its space is written over.
 const beat_marks: [u8; 3] = " +*"
 
-// Returns where the notes end.
-inline fn put_notes(edit row: [u8], start: Int, notes: [Note]) -> Int {
-  var at = start
-  for index, note in notes {
-    if index > 0 {
-      row[at] = '_'
-      at += 1
-    }
+inline fn put_note(edit strip: Strip, at: Int, note: Note) -> Int? {
+  strip[at] = beat_marks[Int(note.beat)]
+  put(edit strip, at + Int(note.beat is not :weak), note.name)
+}
 
-    row[at] = beat_marks[Int(note.beat)]
-    at += Int(note.beat is not :weak)
-    row[at..][..note.name.size].copy_from(note.name.bytes)
-    at += note.name.size
+const spaces: u64 = 0x2020_2020_2020_2020
+
+// Writes text where there are only spaces from `at` on, and returns where it ends.
+inline fn put(edit strip: Strip, at: Int, text: Str) -> Int? {
+  if at + text.size > usual_width { return none }
+  if text.size < 8 {
+    strip.store_le64(at, text.bytes.load_le64_padded() | (spaces <<% (8 * text.size)))
+  } else {
+    strip[at..at + text.size].copy_from(text.bytes)
   }
 
-  at
+  at + text.size
+}
+
+inline fn is_usual_row(strip: Strip, end: Int) -> Bool {
+  var highest: u8 = 0
+  for k in 0..usual_width { highest = max(highest, strip[k] -% ' ') }
+  highest <= '~' - ' ' and end > 0 and strip[end - 1] != ' '
+}
+
+inline fn add_row(edit out: List<u8>, edit strip: Strip, end: Int) {
+  strip[end] = '\n'
+  out.extend(strip[..end + 1])
 }
 
 const music_again = "(music again)"

@@ -29,6 +29,13 @@ pub data Query { verses: List<QueryVerse>, bits: List<StressBits> }
 pub data QueryVerse { lines: [Line], sizes: Sizes, first_line: Size }
 
 pub inline fn Query.of(hymn: Hymn) -> Query {
+  // Asking for all of a hymn's syllables at once overlaps the waits for them.
+  for verse in hymn.verses {
+    for line in verse.lines {
+      for index in 0..12 by 2 { line.syllables.prefetch(index) }
+    }
+  }
+
   var verses = List<QueryVerse>(), bits = List<StressBits>()
   verses.reserve_exact(hymn.verses.size)
   bits.reserve_exact(hymn.verses.sum(verse => verse.lines.size))
@@ -304,6 +311,8 @@ inline fn line_penalties(
   if not (phrase.fewest_syllables <= syllables.size <= phrase.most_syllables) { return unsingable }
   extras = syllables.size - phrase.fewest_syllables
   beats = rows[phrase.first_row..]
+  if extras == 1 { return with_few_extras<2>(phrase, beats, syllables) }
+  if extras == 2 { return with_few_extras<3>(phrase, beats, syllables) }
 
   // best[n] is the least penalty for the notes so far, with n extras among them. It's only kept for
   // each n from low to high, which are those that the slots so far allow and the rest can complete.
@@ -332,6 +341,33 @@ inline fn line_penalties(
   }
 
   best[extras]
+}
+
+// The same program for `counts` - 1 extras, with its rows in registers.
+inline fn with_few_extras<counts>(
+  phrase: ShelvedPhrase,
+  beats: [Codes],
+  syllables: [Syllable],
+) -> Row {
+  var best = [unsingable; counts], slot = 0
+  best[0] = [0; lane_count]
+  for position in 0..phrase.fewest_syllables {
+    near = syllables[position..position + counts]
+    for n in 0..counts {
+      best[n] = plus(best[n], penalties_on(beats[position], near[n].stress))
+    }
+
+    while slot < phrase.slots.size and phrase.slots[slot] == position + 1 {
+      for n in reverse 1..counts {
+        extra = penalties_on(beats[phrase.fewest_syllables + slot], near[n].stress)
+        best[n] = lesser(best[n], plus(best[n - 1], extra))
+      }
+
+      slot += 1
+    }
+  }
+
+  best[counts - 1]
 }
 
 inline fn penalties_on(beats: Codes, stress: Stress) -> Row {
