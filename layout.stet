@@ -41,6 +41,7 @@ pub fn Layout.of(hymn: Hymn, tune: Tune) -> Layout fails Unsingable {
   // No verse is left out to make a tune fit.
   claim if succeeds { result.verses.size == hymn.verses.size }
 
+  words.prefetch(hymn)
   usual_size = hymn.verses[0].lines.size
   usual_route = forced_route(usual_size, tune)
   var verses = List<SungVerse>()

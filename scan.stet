@@ -29,13 +29,7 @@ pub data Query { verses: List<QueryVerse>, bits: List<StressBits> }
 pub data QueryVerse { lines: [Line], sizes: Sizes, first_line: Size }
 
 pub inline fn Query.of(hymn: Hymn) -> Query {
-  // Asking for all of a hymn's syllables at once overlaps the waits for them.
-  for verse in hymn.verses {
-    for line in verse.lines {
-      for index in 0..12 by 2 { line.syllables.prefetch(index) }
-    }
-  }
-
+  words.prefetch(hymn)
   var verses = List<QueryVerse>(), bits = List<StressBits>()
   verses.reserve_exact(hymn.verses.size)
   bits.reserve_exact(hymn.verses.sum(verse => verse.lines.size))

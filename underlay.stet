@@ -1,5 +1,6 @@
 // Lays one line of words under one phrase of music.
 
+import ./copying { copy_of_note, copy_of_syllable }
 import ./tunes { Beat, Note, Phrase, Slur }
 import ./words { Line, Stress, Syllable }
 
@@ -71,12 +72,13 @@ inline fn with_every_slur(line: Line, phrase: Phrase) -> List<SungSyllable>? {
   for syllable in line.syllables {
     first = played
     if first >= notes.size { return none }
+    copied = copy_of_syllable(syllable)
     played += 1
     while played < notes.size and notes[played].slur is not :unslurred { played += 1 }
     if played == first + 1 {
-      sung.push(SungSyllable { syllable, notes: [notes[first]] })
+      sung.push(SungSyllable { syllable: copied, notes: [copy_of_note(notes[first])] })
     } else {
-      sung.push(SungSyllable { syllable, notes: notes[first..played] })
+      sung.push(SungSyllable { syllable: copied, notes: notes[first..played] })
     }
   }
 

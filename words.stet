@@ -10,6 +10,16 @@ pub data Line { syllables: List<Syllable> } where not syllables.is_empty()
 pub data Verse { lines: List<Line> } where not lines.is_empty()
 pub data Hymn { title: Text, verses: List<Verse> } where not verses.is_empty()
 
+// Asking for all of a hymn's syllables at once overlaps the waits for them. A cache line holds two,
+// and few lines have more than 12.
+pub inline fn prefetch(hymn: Hymn) {
+  for verse in hymn.verses {
+    for line in verse.lines {
+      for index in 0..12 by 2 { line.syllables.prefetch(index) }
+    }
+  }
+}
+
 // Line numbers count from 1, as an editor's do.
 pub type WordsError = no_words | bad_word(Int, Text)
 
