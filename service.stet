@@ -46,7 +46,8 @@ pub fn Service.plan(book: Tunebook, hymns: [Hymn], standard: Standard = Standard
   }
 
   costs = choices.map(choice => cost_of(choice.pairing, book, hymns.size))
-  pairings = cheapest_matching(choices, costs, hymns.size)
+  pairings = without_compromise(choices, costs, hymns.size)
+    else cheapest_matching(choices, costs, hymns.size)
   if pairings.size != hymns.size or not has_different_tunes(pairings) {
     panic("a full flow gives each hymn a tune of its own")
   }
@@ -63,6 +64,31 @@ fn cost_of(pairing: Pairing, book: Tunebook, hymn_count: Size) -> u32 {
   unfamiliarity = 100 - book.tunes[pairing.tune].familiarity
   cost = i128(pairing.penalty) * (100 * hymn_count + 1) + unfamiliarity
   u32.of(cost) else fail ServiceTooLarge {}
+}
+
+// Most often, every hymn can have a tune that's as good as its best. This tries for that as the
+// flow would, so that ties fall the same way: the cheapest hymn first, each taking its first free
+// tune.
+fn without_compromise(choices: [Choice], costs: [u32], hymn_count: Size) -> List<Pairing>? {
+  var firsts = List<Int>()
+  for at, choice in choices {
+    if at == 0 or choices[at - 1].hymn != choice.hymn { firsts.push(at) }
+  }
+
+  if firsts.size < hymn_count { return none }
+  firsts.sort_by(first => costs[first])
+  var chosen = List.filled(hymn_count, Pairing { tune: 0, penalty: 0 }), taken = Set<Size>()
+  for first in firsts {
+    hymn = choices[first].hymn
+    at = first + try choices[first..].find_where(
+      choice => choice.hymn != hymn or not taken.has(choice.pairing.tune)
+    )
+    if choices[at].hymn != hymn or costs[at] != costs[first] { return none }
+    chosen[hymn] = choices[at].pairing
+    taken.add(choices[at].pairing.tune)
+  }
+
+  chosen
 }
 
 // Sends one unit of flow from a source through each hymn, and on through a tune to a sink. The
