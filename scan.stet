@@ -305,6 +305,7 @@ inline fn line_penalties(
   if not (phrase.fewest_syllables <= syllables.size <= phrase.most_syllables) { return unsingable }
   extras = syllables.size - phrase.fewest_syllables
   beats = rows[phrase.first_row..]
+  if extras == 0 { return with_every_slur(beats, syllables) }
   if extras == 1 { return with_few_extras<2>(phrase, beats, syllables) }
   if extras == 2 { return with_few_extras<3>(phrase, beats, syllables) }
 
@@ -362,6 +363,15 @@ inline fn with_few_extras<counts>(
   }
 
   best[counts - 1]
+}
+
+inline fn with_every_slur(beats: [Codes], syllables: [Syllable]) -> Row {
+  var cost: Row = [0; lane_count]
+  for position, syllable in syllables {
+    cost = plus(cost, penalties_on(beats[position], syllable.stress))
+  }
+
+  cost
 }
 
 inline fn penalties_on(beats: Codes, stress: Stress) -> Row {
