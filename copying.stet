@@ -12,9 +12,13 @@ pub inline fn copy_of_note(note: Note) -> Note { Note { ..note, name: copy_of<3>
 // An ordinary copy branches on the text's size, which a processor can't predict. For ASCII of up to
 // `room` bytes, this takes the same steps whatever the size.
 inline fn copy_of<room>(text: Str) -> Text {
+  claim result == text
+
   if not (1 <= text.size <= room) { return text }
   var bytes = List<Ascii>.filled(room, 0)
   for k in 0..room {
+    invariant bytes.size == room and every i in 0..min(k, text.size) { bytes[i] == text[i] }
+
     byte = text[min(k, text.size - 1)]
     if byte > 127 { return text }
     bytes[k] = Ascii(byte)

@@ -16,7 +16,8 @@ pub table stress_penalty(stress: Stress, beat: Beat) -> u8 {
 claim every beat: Beat { stress_penalty(:light, beat) == 0 }
 
 // stress_penalty as an array, since a processor can't predict the table's branches. Each stress has
-// room for 16 beats, so that a vector of them can be looked up with one shuffle.
+// room for 16 beats, so that a vector of them can be looked up with one shuffle. The 13 that aren't
+// beats cost 255, which the search takes to mean that a syllable can't begin there.
 pub const penalties: [[u8; 16]; 3] = penalty_array()
 
 fn penalty_array() -> [[u8; 16]; 3] {
@@ -28,7 +29,11 @@ fn penalty_array() -> [[u8; 16]; 3] {
   array
 }
 
-inline fn penalty_on(stress: Stress, beat: Beat) -> u8 { penalties[Int(stress)][Int(beat)] }
+inline fn penalty_on(stress: Stress, beat: Beat) -> u8 {
+  claim result == stress_penalty(stress, beat)
+
+  penalties[Int(stress)][Int(beat)]
+}
 
 pub data SungSyllable { syllable: Syllable, notes: List<Note> } where not notes.is_empty()
 
@@ -53,10 +58,10 @@ pub fn line_penalty(line: Line, phrase: Phrase) -> Int? {
 
 // Returns the layout that has the least penalty. In a tie, it slurs as late as it can.
 pub inline fn lay_out_line(line: Line, phrase: Phrase) -> List<SungSyllable>? {
-  tested claim (result is not none) == can_sing(line, phrase, 0, 0)
-  tested claim if result is some(sung) { sung.map(each => each.syllable) == line.syllables }
-  tested claim if result is some(sung) { sung.flat_map(each => each.notes) == phrase.notes }
-  tested claim if result is some(sung) {
+  claim (result is not none) == can_sing(line, phrase, 0, 0)
+  claim if result is some(sung) { sung.map(each => each.syllable) == line.syllables }
+  claim if result is some(sung) { sung.flat_map(each => each.notes) == phrase.notes }
+  claim if result is some(sung) {
     every each in sung { slurs_are_allowed(each.notes) }
   }
 
@@ -66,15 +71,36 @@ pub inline fn lay_out_line(line: Line, phrase: Phrase) -> List<SungSyllable>? {
 // Most lines have a syllable for each unslurred note and no more, which leaves nothing to choose.
 // Returns none for any other line.
 inline fn with_every_slur(line: Line, phrase: Phrase) -> List<SungSyllable>? {
+  claim if result is some(sung) {
+    can_sing(line, phrase, 0, 0)
+      and sung.map(each => each.syllable) == line.syllables
+      and sung.flat_map(each => each.notes) == phrase.notes
+      and every each in sung { slurs_are_allowed(each.notes) }
+  }
+
   notes = phrase.notes[..]
   var sung = List<SungSyllable>(), played = 0
   sung.reserve_exact(line.syllables.size)
-  for syllable in line.syllables {
+  for begun, syllable in line.syllables {
+    invariant 0 <= played <= notes.size
+    invariant played == notes.size or notes[played].slur is :unslurred
+    invariant if can_sing(line, phrase, begun, played) { can_sing(line, phrase, 0, 0) }
+    invariant sung.map(each => each.syllable) == line.syllables[..begun]
+    invariant sung.flat_map(each => each.notes) == notes[..played]
+    invariant every each in sung { slurs_are_allowed(each.notes) }
+
     first = played
     if first >= notes.size { return none }
     copied = copy_of_syllable(syllable)
     played += 1
-    while played < notes.size and notes[played].slur is not :unslurred { played += 1 }
+    while played < notes.size and notes[played].slur is not :unslurred {
+      invariant first < played <= notes.size
+      invariant every i in first + 1..played { notes[i].slur is not :unslurred }
+      invariant if can_sing(line, phrase, begun + 1, played) { can_sing(line, phrase, 0, 0) }
+
+      played += 1
+    }
+
     if played == first + 1 {
       sung.push(SungSyllable { syllable: copied, notes: [copy_of_note(notes[first])] })
     } else {
