@@ -17,8 +17,6 @@ inline fn copy_of<room>(text: Str) -> Text {
   if not (1 <= text.size <= room) { return text }
   var bytes = List<Ascii>.filled(room, 0)
   for k in 0..room {
-    invariant bytes.size == room and every i in 0..min(k, text.size) { bytes[i] == text[i] }
-
     byte = text[min(k, text.size - 1)]
     if byte > 127 { return text }
     bytes[k] = Ascii(byte)

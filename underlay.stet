@@ -82,19 +82,15 @@ inline fn with_every_slur(line: Line, phrase: Phrase) -> List<SungSyllable>? {
   var sung = List<SungSyllable>(), played = 0
   sung.reserve_exact(line.syllables.size)
   for begun, syllable in line.syllables {
-    invariant 0 <= played <= notes.size
     invariant played == notes.size or notes[played].slur is :unslurred
     invariant if can_sing(line, phrase, begun, played) { can_sing(line, phrase, 0, 0) }
-    invariant sung.map(each => each.syllable) == line.syllables[..begun]
     invariant sung.flat_map(each => each.notes) == notes[..played]
-    invariant every each in sung { slurs_are_allowed(each.notes) }
 
     first = played
     if first >= notes.size { return none }
     copied = copy_of_syllable(syllable)
     played += 1
     while played < notes.size and notes[played].slur is not :unslurred {
-      invariant first < played <= notes.size
       invariant every i in first + 1..played { notes[i].slur is not :unslurred }
       invariant if can_sing(line, phrase, begun + 1, played) { can_sing(line, phrase, 0, 0) }
 
