@@ -72,10 +72,27 @@ worst verse.
 | stressed | 4 | 0 | 0 |
 
 ## Speed
-The search scores 32 tunes at once, a byte each, and finds the best variant without listing them.
-On a 2 GHz Xeon, bench/ fits 10,000 made-up hymns to 5,000 tunes in about 0.5 s on one core, or
-0.15 s on four. That's some 500 times as fast as laying out each pair. A penalty over 254 doesn't
-fit in a lane, so if your standard allows those, they're worked out at the slower rate.
+The search keeps tunes of one meter together and scores 64 of them at once, a byte each. It adds up
+only the syllables that clash with some tune, and chooses slurs only for lines that have extra
+syllables. `Tunebook` and `all_pairings` use all cores.
+
+bench/load.stet times an app's pass over made-up hymnals, which takes about 0.32 s and 235 MB on four
+cores of an AMD EPYC:
+
+| Part of the pass | ms |
+|-|-:|
+| Parse 10,000 hymns and 5,000 tunes | 29 |
+| Make the tunebook | 2 |
+| Find all 5.4 million pairings | 14, or 50 on one core |
+| Make 29,000 layouts with their awkward syllables, and print a third of them | 190 |
+| Copy five hymns and plan a service, 2,000 times | 83 |
+
+A layout owns a copy of each syllable and note, and allocating those is most of its time. Some input
+is slower, and bench/unusual.stet times it:
+- A penalty over 254 doesn't fit in a lane, so if your standard allows those, they're worked out by
+  laying out each pair.
+- Tunes fill a vector only if they share a meter, and with more than four repeats, their sections too.
+- A line that isn't ASCII takes longer to print.
 
 ## What's proved, and what's tested
 Proved, for calls that return:
@@ -92,3 +109,6 @@ lists every variant and every service (plain.tests):
 - The vector search gives exactly the plain version's tunes, penalties and order, so one unsingable
   verse rules a tune out.
 - A service's tunes suit their hymns, no other choice is better, and it's refused only if none exists.
+
+Parsing, printing and the choice among equally good services are only tested too, each against a
+plainer version in its own .tests file or module.
