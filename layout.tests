@@ -22,6 +22,23 @@ test "one verse that can't be sung rules the tune out" {
   expect layout_of("a *b\n\na *b\n\na *b c", "A *B") fails Unsingable { verse: 2 }
 }
 
+test "every verse of a long hymn is laid out and warned of, wherever it is" {
+  count = each(8, 9, 17, 33, 65, 130)
+  tune = Tune.parse("", 0, "A *B")
+  for verse in 0..count {
+    expect Layout.of(samples.hymn_with_odd_verse(count, verse, "a *b c"), tune) fails Unsingable {
+      verse,
+    }
+
+    layout = Layout.of(samples.hymn_with_odd_verse(count, verse, "a b"), tune)
+    syllable = Syllable { text: "b", stress: :unstressed }
+    expect layout.worst_verse() == verse and layout.penalty() == 3
+    expect layout.awkward()
+      == [Awkward { verse, line: 0, position: 1, syllable, beat: :strong, penalty: 3 }]
+    expect "{layout}".count("Verse ") == count and "{layout}".count("^") == 1
+  }
+}
+
 test "verses may take different slurs and repeats" {
   layout = layout_of("*a b *c\n\n*a *b\n*c d *e", "repeat music: *A~B *C")
   expect layout.verses.map(verse => verse.lines.map(line => line.syllables.size)) == [[3], [2, 3]]

@@ -82,14 +82,24 @@ fn line_for(edit rng: Rng, phrase: Phrase) -> Line {
   Line { syllables }
 }
 
-// Most of its verses can be sung to the tune.
+// Most of its verses can be sung to the tune. Some hymns are as long as a metrical psalm.
 pub fn hymn_for(edit rng: Rng, tune: Tune) -> Hymn {
+  count = if rng.chance(0.2) { 4 + rng.below(17) } else { 1 + rng.below(3) }
   var verses = List<Verse>()
-  for _ in 0..1 + rng.below(3) {
-    verses.push(if rng.chance(0.1) { any_verse(edit rng) } else { verse_for(edit rng, tune) })
+  for _ in 0..count {
+    is_stray = rng.chance(min(0.1, 0.3 / F64(count)))
+    verses.push(if is_stray { any_verse(edit rng) } else { verse_for(edit rng, tune) })
   }
 
   Hymn { title: "Hymn", verses }
+}
+
+// A hymn of `count` verses that are all "a *b", but for the one at `odd_index`.
+pub fn hymn_with_odd_verse(count: Int, odd_index: Int, odd_verse: Str) -> Hymn {
+  Hymn.parse(
+    "",
+    "a *b\n\n".repeat(odd_index) + odd_verse + "\n\na *b".repeat(count - odd_index - 1),
+  )
 }
 
 // A tune that has the same sections and repeats as another, with different notes.

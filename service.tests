@@ -30,6 +30,28 @@ test "hymns that have too few tunes between them are named" {
     == "only 1 tune would do for the hymns at indexes [0, 2]"
 }
 
+test "a long service reaches as far down each hymn's tunes as it has to" {
+  count = each(31, 32, 33, 40, 65, 130)
+  hymns = List.filled_by(count, _ => Hymn.parse("", "a *b"))
+  tunes = List.filled_by(count, _ => Tune.parse("", 50, "A *B"))
+  indexes = List.filled_by(count, index => Size(index))
+  expect Service.plan(Tunebook(tunes), hymns).pairings.map(pairing => pairing.tune).sorted()
+    == indexes
+
+  shortage = TooFewTunes { hymns: indexes, tunes: indexes[..count - 1] }
+  expect Service.plan(Tunebook(tunes[1..]), hymns) fails TooFewTunes(found) and found == shortage
+}
+
+test "hymns that compete for the same tunes get the best of them" {
+  count = each(5, 33, 70)
+
+  // The tunes' penalties are 0, 2 and 3 in turn, and no two with the same one are equally familiar.
+  tunes = List.filled_by(2 * count, i => Tune.parse("", 1 + i / 3, ["A", "+A", "*A"][i % 3]))
+  hymns = List.filled_by(count, _ => Hymn.parse("", "a"))
+  best = plain.pairings(hymns[0], tunes, Standard {}).first_items(count)
+  expect Set.of(Service.plan(Tunebook(tunes), hymns).pairings) == Set.of(best)
+}
+
 test "a cost that the solver can't hold is refused" {
   book = Tunebook([Tune.parse("", 50, "A")])
   expect cost_of(Pairing { tune: 0, penalty: 40_000 }, book, 1000) == 4_000_040_050

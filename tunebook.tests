@@ -35,6 +35,34 @@ test "one verse that can't be sung rules a tune out, however much is tolerated" 
   expect found_in(book_of([(50, "A B")]), verses, Standard { max_penalty }) == []
 }
 
+test "every verse of a long hymn counts, wherever it is" {
+  count = each(8, 9, 17, 33, 65, 300)
+  max_penalty = each(12, 1000)
+
+  // The second tune has too many repeats for its routes to be listed.
+  book = book_of([(50, "A *B"), (50, "A *B" + "\nrepeat words: +A +B".repeat(5))])
+  for index in 0..count {
+    unsingable = samples.hymn_with_odd_verse(count, index, "a *b c")
+    expect book.pairings(unsingable, Standard { max_penalty }) == []
+
+    awkward = samples.hymn_with_odd_verse(count, index, "*a b")
+    expect book.pairings(awkward, Standard { max_penalty })
+      == [Pairing { tune: 0, penalty: 7 }, Pairing { tune: 1, penalty: 17 }].filter(
+        pairing => pairing.penalty <= max_penalty
+      )
+  }
+}
+
+test "every line of a long verse counts, wherever it is" {
+  count = each(9, 17, 70)
+  book = book_of([(50, "A *B\n".repeat(count))])
+  for index in 0..count {
+    (before, after) = ("a *b\n".repeat(index), "\na *b".repeat(count - index - 1))
+    expect found_in(book, "{before}a *b c{after}", Standard {}) == []
+    expect found_in(book, "{before}*a b{after}", Standard {}) == [(0, 7)]
+  }
+}
+
 test "a very large penalty is still exact" {
   count = each(63, 64, 65, 20_000)
   book = book_of([(50, "A ".repeat(count) + "*B")])
