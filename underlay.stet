@@ -1,6 +1,9 @@
 // Lays one line of words under one phrase of music.
 
+part proofs/underlay
+
 import ./copying { copy_of_note, copy_of_syllable }
+import ./rules { both, is_no_worse, line_cost, rest_of_line, syllable_cost }
 import ./tunes { Beat, Note, Phrase, Slur }
 import ./words { Line, Stress, Syllable }
 
@@ -30,14 +33,22 @@ fn penalty_array() -> [[u8; 16]; 3] {
 }
 
 inline fn penalty_on(stress: Stress, beat: Beat) -> u8 {
-  claim result == stress_penalty(stress, beat)
+  claim result == stress_penalty(stress, beat) and result == syllable_cost(stress, beat)
 
   penalties[Int(stress)][Int(beat)]
 }
 
 pub data SungSyllable { syllable: Syllable, notes: List<Note> } where not notes.is_empty()
 
-pub fn SungSyllable.penalty(self) -> Int { penalty_on(@syllable.stress, @notes[0].beat) }
+pub fn SungSyllable.penalty(self) -> Int {
+  claim result == @cost()
+
+  penalty_on(@syllable.stress, @notes[0].beat)
+}
+
+pub spec fn SungSyllable.cost(self) -> Int { syllable_cost(@syllable.stress, @notes[0].beat) }
+
+pub spec fn total_cost(sung: [SungSyllable]) -> Int { sung.sum(each => each.cost()) }
 
 // The least penalty for the rest of a line, from each point in it. A point is a count of syllables
 // that have begun and a count of notes that were slurred, so their sum is the next note's index.
@@ -45,8 +56,18 @@ type Costs { slur_count: Size, cells: List<List<Int?>> }
 
 // Returns the least penalty for a line, or none if no choice of slurs fits it to the phrase.
 pub fn line_penalty(line: Line, phrase: Phrase) -> Int? {
+  claim result == line_cost(line, phrase)
+
+  proof needs_unslurred(line.syllables, phrase.notes, 0, 0)
   var begun = 0, penalty = 0
-  for note in phrase.notes {
+  for played, note in phrase.notes {
+    invariant begun == unslurred_count(phrase.notes[..played]) and begun <= line.syllables.size
+    invariant if line.syllables.size <= unslurred_count(phrase.notes) {
+      line_cost(line, phrase)
+        == both(penalty, rest_of_line(line.syllables, phrase.notes, begun, played))
+    }
+
+    proof needs_unslurred(line.syllables, phrase.notes, begun + 1, played + 1)
     if note.slur is not :unslurred { continue }
     syllable = try line.syllables.get(begun)
     penalty += penalty_on(syllable.stress, note.beat)
@@ -65,6 +86,8 @@ pub inline fn lay_out_line(line: Line, phrase: Phrase) -> List<SungSyllable>? {
     every each in sung { slurs_are_allowed(each.notes) }
   }
 
+  claim line_cost(line, phrase) == if result is some(sung) { total_cost(sung) } else { none }
+
   with_every_slur(line, phrase) else with_best_slurs(line, phrase)
 }
 
@@ -78,13 +101,21 @@ inline fn with_every_slur(line: Line, phrase: Phrase) -> List<SungSyllable>? {
       and every each in sung { slurs_are_allowed(each.notes) }
   }
 
+  claim if result is some(sung) { line_cost(line, phrase) == total_cost(sung) }
+
   notes = phrase.notes[..]
+  spec is_tight = line.syllables.size <= unslurred_count(notes)
   var sung = List<SungSyllable>(), played = 0
   sung.reserve_exact(line.syllables.size)
   for begun, syllable in line.syllables {
     invariant played == notes.size or notes[played].slur is :unslurred
     invariant if can_sing(line, phrase, begun, played) { can_sing(line, phrase, 0, 0) }
     invariant sung.flat_map(each => each.notes) == notes[..played]
+    invariant begun == unslurred_count(notes[..played])
+    invariant if is_tight {
+      line_cost(line, phrase)
+        == both(total_cost(sung), rest_of_line(line.syllables, notes, begun, played))
+    }
 
     first = played
     if first >= notes.size { return none }
@@ -93,7 +124,13 @@ inline fn with_every_slur(line: Line, phrase: Phrase) -> List<SungSyllable>? {
     while played < notes.size and notes[played].slur is not :unslurred {
       invariant every i in first + 1..played { notes[i].slur is not :unslurred }
       invariant if can_sing(line, phrase, begun + 1, played) { can_sing(line, phrase, 0, 0) }
+      invariant begun + 1 == unslurred_count(notes[..played])
+      invariant if is_tight {
+        rest_of_line(line.syllables, notes, begun + 1, played)
+          == rest_of_line(line.syllables, notes, begun + 1, first + 1)
+      }
 
+      proof needs_unslurred(line.syllables, notes, begun + 2, played + 1)
       played += 1
     }
 
@@ -115,6 +152,8 @@ fn with_best_slurs(line: Line, phrase: Phrase) -> List<SungSyllable>? {
     every each in sung { slurs_are_allowed(each.notes) }
   }
 
+  claim line_cost(line, phrase) == if result is some(sung) { total_cost(sung) } else { none }
+
   costs = try Costs.of(line, phrase)
   if costs.at(0, 0) is none { return none }
 
@@ -126,6 +165,8 @@ fn with_best_slurs(line: Line, phrase: Phrase) -> List<SungSyllable>? {
     invariant sung.map(each => each.syllable) == line.syllables[..sung.size]
     invariant sung.flat_map(each => each.notes) == phrase.notes[..index]
     invariant every each in sung { slurs_are_allowed(each.notes) }
+    invariant line_cost(line, phrase)
+      == both(total_cost(sung), rest_of_line(line.syllables, phrase.notes, sung.size, index))
 
     slurred = index - sung.size
     if_begun = costs.if_begun(line, note, sung.size, slurred)
@@ -200,12 +241,24 @@ spec fn can_sing(line: Line, phrase: Phrase, begun: Int, played: Int) -> Bool {
     line.syllables.size - begun <= phrase.notes.size - played and begun <= line.syllables.size
   }
 
+  claim if begun >= 0 {
+    result == (rest_of_line(line.syllables, phrase.notes, begun, played) is not none)
+  }
+
   decreases phrase.notes.size - played
 
   note = phrase.notes.get(played)
     else return begun == line.syllables.size and played == phrase.notes.size
   (note.slur is not :required and can_sing(line, phrase, begun + 1, played + 1))
     or (note.slur is not :unslurred and can_sing(line, phrase, begun, played + 1))
+}
+
+// Whether these are all of the line's syllables and all of the phrase's notes, in order, with only
+// the slurs that the tune allows.
+pub spec fn is_underlay(sung: [SungSyllable], line: Line, phrase: Phrase) -> Bool {
+  sung.map(each => each.syllable) == line.syllables
+    and sung.flat_map(each => each.notes) == phrase.notes
+    and every each in sung { slurs_are_allowed(each.notes) }
 }
 
 // Whether the tune lets one syllable be sung over just these notes.
@@ -221,9 +274,11 @@ spec fn Costs.has_shape(self, line: Line, phrase: Phrase) -> Bool {
     and every row in @cells { row.size == @slur_count + 1 }
 }
 
-// Whether a row's cells, from `first` on, are right about what can be sung.
+// Whether a row's cells, from `first` on, have the least costs.
 spec fn is_filled(row: [Int?], line: Line, phrase: Phrase, begun: Int, first: Int) -> Bool {
   every s in max(first, 0)..row.size {
-    (row[s] is not none) == can_sing(line, phrase, begun, begun + s)
+    row[s] == rest_of_line(line.syllables, phrase.notes, begun, begun + s)
   }
 }
+
+pub spec fn unslurred_count(notes: [Note]) -> Int { notes.count(note => note.slur is :unslurred) }
