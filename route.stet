@@ -1,8 +1,14 @@
 // Chooses which of a tune's repeats a verse takes, and so which phrase each line is sung to.
 
-import ./tunes { Pass, Repeat, Tune, passes_of }
+part proofs/route
+
+import ./rules {
+  both, either, ends_with_pass, is_no_worse, is_route, pass_cost, route_cost, run_cost,
+  sections_cost, verse_cost,
+}
+import ./tunes { Pass, Phrase, Repeat, Tune, are_passes, is_pass, pass_after, pass_at, passes_of }
 import ./underlay { least, line_penalty }
-import ./words { Verse }
+import ./words { Line, Verse }
 
 // Says that a line of the verse is sung to a phrase of one of the tune's sections. `repeated` says
 // which of the two, if either, has been heard already.
@@ -16,8 +22,20 @@ const moves: [Move; 3] = [:skip, :new_words, :echo]
 // Most often, a verse's number of lines settles every repeat. This returns that route, without
 // looking at whether the lines fit, or none if the repeats have to be weighed or there's no route.
 pub fn forced_route(line_count: Size, tune: Tune) -> List<Placement>? {
+  claim if result is some(route) { is_route(route, tune, tune.sections.size, line_count) }
+  claim if result is some(route) {
+    every verse: Verse {
+      if verse.lines.size == line_count {
+        route_cost(route, verse.lines, tune) == verse_cost(verse, tune)
+      }
+    }
+  }
+
   var required = 0, optional = 0
-  for section in tune.sections {
+  for index, section in tune.sections {
+    invariant required + required_from(tune, index) == required_from(tune, 0)
+    invariant optional + optional_from(tune, index) == optional_from(tune, 0)
+
     if section.repeat is not :words { required += section.phrases.size }
     if section.repeat is not :no_repeat { optional += section.phrases.size }
   }
@@ -26,11 +44,22 @@ pub fn forced_route(line_count: Size, tune: Tune) -> List<Placement>? {
   var route = List<Placement>(), sung = 0, spare = line_count - required
   route.reserve_exact(required + optional)
   for index, section in tune.sections {
+    invariant optional == optional_from(tune, index)
+    invariant spare == line_count - sung - required_from(tune, index)
+    invariant is_route(route, tune, index, sung)
+    invariant every verse: Verse {
+      is_only_way(route, verse.lines, tune, index, sung, line_count)
+    }
+
     size = section.phrases.size
+    spec (before, sung_before) = (route, sung)
     if section.repeat is not :words {
       sung += size
       add_pass(edit route, index, size, sung, :no_repeat)
-      if section.repeat is :no_repeat { continue }
+      if section.repeat is :no_repeat {
+        proof stays_only_way(before, route, tune, index, sung_before, sung, line_count)
+        continue
+      }
     }
 
     optional -= size
@@ -49,6 +78,8 @@ pub fn forced_route(line_count: Size, tune: Tune) -> List<Placement>? {
       if sung < size { return none }
       add_pass(edit route, index, size, sung, :words)
     }
+
+    proof stays_only_way(before, route, tune, index, sung_before, sung, line_count)
   }
 
   if spare == 0 { route } else { none }
@@ -56,6 +87,9 @@ pub fn forced_route(line_count: Size, tune: Tune) -> List<Placement>? {
 
 // Sings the lines that come before `end` to a section's phrases.
 fn add_pass(edit route: List<Placement>, section: Size, size: Size, end: Int, repeated: Repeat) {
+  claim route.size == (old route).size + size and route[..route.size - size] == old route
+  claim ends_with_pass(route, section, size, end, repeated)
+
   for phrase in 0..size {
     route.push(Placement { line: end - size + phrase, section, phrase, repeated })
   }
@@ -63,12 +97,21 @@ fn add_pass(edit route: List<Placement>, section: Size, size: Size, end: Int, re
 
 // Returns the route that has the least penalty, or none if the verse can't be sung to the tune.
 pub fn best_route(verse: Verse, tune: Tune) -> List<Placement>? {
+  claim if result is some(route) { is_route(route, tune, tune.sections.size, verse.lines.size) }
+  claim verse_cost(verse, tune)
+    == if result is some(route) { route_cost(route, verse.lines, tune) } else { none }
+
   passes = passes_of(tune)
+  proof rest_is_a_bound(verse.lines, tune, passes, passes.size, verse.lines.size)
   costs = costs_from_each_pass(verse, tune, passes)
   if costs[0][0] is none { return none }
 
   var route = List<Placement>(), sung = 0
   for index, pass in passes {
+    invariant 0 <= sung <= verse.lines.size and costs[index][sung] is not none
+    invariant is_route_before(route, tune, pass_at(passes, tune, index), sung)
+    invariant costs[0][0] == both(route_cost(route, verse.lines, tune), costs[index][sung])
+
     move = moves.first_where(move => {
       cost_of(move, verse, tune, pass, sung, costs[index + 1]) == costs[index][sung]
     }) else panic("each cost came from one of the moves")
@@ -85,22 +128,36 @@ pub fn best_route(verse: Verse, tune: Tune) -> List<Placement>? {
     }
 
     add_pass(edit route, pass.section, size, sung, repeated)
+    proof cost_of_last_pass(route, verse.lines, tune, pass.section, sung, repeated)
   }
 
+  proof no_route_is_better(route, verse.lines, tune, tune.sections.size, sung)
   route
 }
 
 // Item [p][n] is the least penalty for the rest of the verse, if n lines were sung before pass p.
 fn costs_from_each_pass(verse: Verse, tune: Tune, passes: [Pass]) -> List<List<Int?>> {
+  proved require are_passes(passes, tune)
+  claim result.size == passes.size + 1
+  claim every p in 0..result.size { is_row(result[p], verse.lines, tune, passes, p) }
+
   line_count = verse.lines.size
   var costs = List.filled(passes.size + 1, List<Int?>.filled(line_count + 1, none))
   costs[passes.size][line_count] = 0
   for index, pass in reverse passes {
-    for sung in 0..=line_count {
-      for move in moves {
-        cost = cost_of(move, verse, tune, pass, sung, costs[index + 1])
-        costs[index][sung] = least(costs[index][sung], cost)
+    invariant every p in index..costs.size { is_row(costs[p], verse.lines, tune, passes, p) }
+
+    for sung in 0..line_count + 1 {
+      invariant every n in 0..sung {
+        costs[index][n] == rest_of_verse(verse.lines, tune, passes, index, n)
       }
+
+      var best: Int? = none
+      for move in moves {
+        best = least(best, cost_of(move, verse, tune, pass, sung, costs[index + 1]))
+      }
+
+      costs[index][sung] = best
     }
   }
 
@@ -109,6 +166,25 @@ fn costs_from_each_pass(verse: Verse, tune: Tune, passes: [Pass]) -> List<List<I
 
 // The least penalty for the rest of the verse if this move is made, or none if it can't be.
 fn cost_of(move: Move, verse: Verse, tune: Tune, pass: Pass, sung: Int, later: [Int?]) -> Int? {
+  proved require pass.section < tune.sections.size,
+    0 <= sung < later.size,
+    later.size == verse.lines.size + 1
+  spec section = tune.sections[pass.section]
+  spec next = sung + section.phrases.size
+  claim result == match move {
+    :skip => if pass.kind is :may_skip { later[sung] } else { none }
+    :new_words => if next < later.size {
+      both(pass_cost(verse.lines, section, next), later[next])
+    } else {
+      none
+    }
+    :echo => if pass.kind is :may_echo {
+      both(pass_cost(verse.lines, section, sung), later[sung])
+    } else {
+      none
+    }
+  }
+
   if move is :skip {
     return if pass.kind is :may_skip { later[sung] } else { none }
   }
@@ -121,6 +197,9 @@ fn cost_of(move: Move, verse: Verse, tune: Tune, pass: Pass, sung: Int, later: [
 
   var cost = try later[end]
   for index, phrase in phrases {
+    invariant cost == both(later[end], run_cost(verse.lines, end - phrases.size, phrases, index))
+
+    proof run_needs_each_line(verse.lines, end - phrases.size, phrases, index + 1, phrases.size)
     cost += try line_penalty(verse.lines[end - phrases.size + index], phrase)
   }
 

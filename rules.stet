@@ -3,8 +3,9 @@
 //
 // A cost is a penalty, or none for something that can't be sung.
 
-import ./tunes { Beat, Note, Phrase }
-import ./words { Line, Stress, Syllable }
+import ./route { Placement }
+import ./tunes { Beat, Note, Phrase, Repeat, Section, Tune }
+import ./words { Line, Stress, Syllable, Verse }
 
 // The cost of singing one thing and then another.
 pub spec fn both(a: Int?, b: Int?) -> Int? { (try a) + (try b) }
@@ -59,4 +60,96 @@ pub spec fn rest_of_line(syllables: [Syllable], notes: [Note], begun: Int, playe
 
   if note.slur is :unslurred { return if_begun }
   either(if_begun, rest_of_line(syllables, notes, begun, played + 1))
+}
+
+// The least cost of a verse over every choice of slurs and repeats.
+pub spec fn verse_cost(verse: Verse, tune: Tune) -> Int? {
+  sections_cost(verse.lines, tune, tune.sections.size, verse.lines.size)
+}
+
+// The least cost of singing the first `sung` lines to the tune's first `count` sections.
+pub spec fn sections_cost(lines: [Line], tune: Tune, count: Int, sung: Int) -> Int? {
+  claim if result is some(cost) { cost >= 0 and sung >= 0 }
+  decreases count
+
+  section = tune.sections.get(count - 1) else return if sung == 0 { 0 } else { none }
+  size = section.phrases.size
+  last = pass_cost(lines, section, sung)
+  once = both(sections_cost(lines, tune, count - 1, sung - size), last)
+  match section.repeat {
+    :no_repeat => once
+    :words => either(once, both(sections_cost(lines, tune, count - 1, sung), last))
+    :music => {
+      before = sections_cost(lines, tune, count - 1, sung - 2 * size)
+      either(once, both(both(before, pass_cost(lines, section, sung - size)), last))
+    }
+  }
+}
+
+// The cost of going once through a section, to the lines that come before `end`.
+pub spec fn pass_cost(lines: [Line], section: Section, end: Int) -> Int? {
+  claim if result is some(cost) { cost >= 0 and section.phrases.size <= end <= lines.size }
+
+  run_cost(lines, end - section.phrases.size, section.phrases, section.phrases.size)
+}
+
+// The cost of singing `count` lines, from `first` on, to the first `count` phrases.
+pub spec fn run_cost(lines: [Line], first: Int, phrases: [Phrase], count: Int) -> Int? {
+  claim if result is some(cost) {
+    cost >= 0 and (count <= 0 or (0 <= first and first + count <= lines.size))
+  }
+
+  decreases count
+
+  if count <= 0 { return 0 }
+  last = line_cost(try lines.get(first + count - 1), try phrases.get(count - 1))
+  both(run_cost(lines, first, phrases, count - 1), last)
+}
+
+// Whether a route is one that the tune allows through its first `count` sections, for a verse's
+// first `sung` lines. Each section takes the next lines, unless it repeats as it's marked.
+pub spec fn is_route(route: [Placement], tune: Tune, count: Int, sung: Int) -> Bool {
+  decreases count
+
+  section = tune.sections.get(count - 1) else return route.is_empty() and sung == 0
+  (index, size) = (count - 1, section.phrases.size)
+  if route.size < size { return false }
+  before = route[..route.size - size]
+  if ends_with_pass(route, index, size, sung, :no_repeat) {
+    return is_route(before, tune, index, sung - size)
+  }
+
+  ends_with_pass(route, index, size, sung, section.repeat)
+    and if section.repeat is :words {
+      is_route(before, tune, index, sung)
+    } else {
+      ends_with_pass(before, index, size, sung - size, :no_repeat)
+        and is_route(before[..before.size - size], tune, index, sung - 2 * size)
+    }
+}
+
+// Whether a route ends with a whole section of `size` phrases, sung to the lines before `end`.
+pub spec fn ends_with_pass(
+  route: [Placement],
+  section: Int,
+  size: Int,
+  end: Int,
+  repeated: Repeat,
+) -> Bool {
+  size <= route.size and every at in max(route.size - size, 0)..route.size {
+    route[at].section == section
+      and route[at].phrase == at - (route.size - size)
+      and route[at].line == end - (route.size - at)
+      and route[at].repeated == repeated
+  }
+}
+
+// The cost of a verse along one route, with the best slurs for each line.
+pub spec fn route_cost(route: [Placement], lines: [Line], tune: Tune) -> Int? {
+  placed = route.last() else return 0
+  phrase = try (try tune.sections.get(placed.section)).phrases.get(placed.phrase)
+  both(
+    route_cost(route[..route.size - 1], lines, tune),
+    line_cost(try lines.get(placed.line), phrase),
+  )
 }
