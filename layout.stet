@@ -1,9 +1,14 @@
 // Lays a whole hymn under a tune, and finds its worst verse and its awkward syllables.
 
+part proofs/layout
+
 import ./printing { add_line }
-import ./route { Placement, best_route, forced_route }
-import ./tunes { Beat, Repeat, Tune }
-import ./underlay { SungSyllable, lay_out_line }
+import ./route { Placement, best_route, forced_route, no_route_is_better, route_needs_each_line }
+import ./rules {
+  ends_with_pass, hymn_cost, is_no_worse, is_route, line_cost, route_cost, verse_cost,
+}
+import ./tunes { Beat, Note, Repeat, Section, Tune }
+import ./underlay { SungSyllable, is_underlay, lay_out_line, no_slurs_are_better, total_cost }
 import ./words { Hymn, Syllable, Verse }
 
 // `line` is an index into the verse, and `section` and `phrase` say where in the tune it's sung.
@@ -41,12 +46,32 @@ pub fn Layout.of(hymn: Hymn, tune: Tune) -> Layout fails Unsingable {
   // No verse is left out to make a tune fit.
   claim if succeeds { result.verses.size == hymn.verses.size }
 
+  // Each verse is sung whole, as the tune allows, and no other slurs or repeats would cost less.
+  claim if succeeds {
+    every v, verse in hymn.verses {
+      result.verses[v].sings(verse, tune) and result.verses[v].cost() == verse_cost(verse, tune)
+    }
+  }
+
+  // A tune is refused just when a verse can't be sung to it, and the first such verse is named.
+  claim fails == (hymn_cost(hymn, tune) is none)
+  claim if fails Unsingable { verse } {
+    verse < hymn.verses.size
+      and verse_cost(hymn.verses[verse], tune) is none
+      and every v in 0..verse { verse_cost(hymn.verses[v], tune) is not none }
+  }
+
   words.prefetch(hymn)
   usual_size = hymn.verses[0].lines.size
   usual_route = forced_route(usual_size, tune)
   var verses = List<SungVerse>()
   verses.reserve_exact(hymn.verses.size)
   for index, verse in hymn.verses {
+    invariant verses.size == index
+    invariant every v in 0..index {
+      verses[v].sings(hymn.verses[v], tune) and verses[v].cost() == verse_cost(hymn.verses[v], tune)
+    }
+
     sung = if verse.lines.size == usual_size and usual_route is some(route) {
       lay_out_along(route, verse, tune)
     } else {
@@ -60,14 +85,28 @@ pub fn Layout.of(hymn: Hymn, tune: Tune) -> Layout fails Unsingable {
 }
 
 fn lay_out_verse(verse: Verse, tune: Tune) -> SungVerse? {
+  claim if result is some(sung) { sung.sings(verse, tune) }
+  claim verse_cost(verse, tune) == if result is some(sung) { sung.cost() } else { none }
+
   route = forced_route(verse.lines.size, tune) else try best_route(verse, tune)
   lay_out_along(route, verse, tune)
 }
 
 fn lay_out_along(route: [Placement], verse: Verse, tune: Tune) -> SungVerse? {
+  proved require is_route(route, tune, tune.sections.size, verse.lines.size)
+  claim if result is some(sung) { sung.sings(verse, tune) }
+  claim route_cost(route, verse.lines, tune)
+    == if result is some(sung) { sung.cost() } else { none }
+
   var lines = List<SungLine>()
   lines.reserve_exact(route.size)
-  for placed in route {
+  for at, placed in route {
+    invariant lines.map(line => line.placement()) == route[..at]
+    invariant every line in lines { line.sings(verse, tune) }
+    invariant route_cost(route[..at], verse.lines, tune)
+      == lines.sum(line => total_cost(line.syllables))
+
+    proof route_needs_each_line(route, verse.lines, tune, at + 1)
     phrase = tune.sections[placed.section].phrases[placed.phrase]
     lines.push(SungLine {
       line: placed.line,
@@ -81,12 +120,37 @@ fn lay_out_along(route: [Placement], verse: Verse, tune: Tune) -> SungVerse? {
   SungVerse { lines }
 }
 
+// Whether this is the verse along a route that the tune allows, with each line under its phrase.
+pub spec fn SungVerse.sings(self, verse: Verse, tune: Tune) -> Bool {
+  is_route(@lines.map(line => line.placement()), tune, tune.sections.size, verse.lines.size)
+    and every line in @lines { line.sings(verse, tune) }
+}
+
+spec fn SungLine.sings(self, verse: Verse, tune: Tune) -> Bool {
+  verse.lines.get(@line) is some(line)
+    and tune.sections.get(@section) is some(section)
+    and section.phrases.get(@phrase) is some(phrase)
+    and is_underlay(@syllables, line, phrase)
+}
+
+spec fn SungLine.placement(self) -> Placement {
+  Placement { line: @line, section: @section, phrase: @phrase, repeated: @repeated }
+}
+
+pub spec fn SungVerse.cost(self) -> Int { @lines.sum(line => total_cost(line.syllables)) }
+
 pub fn SungVerse.penalty(self) -> Int {
+  claim result == @cost()
+
   @lines.sum(line => line.syllables.sum(sung => sung.penalty()))
 }
 
 // The index of the first verse that has the highest penalty.
 pub fn Layout.worst_verse(self) -> Size {
+  claim result < @verses.size
+  claim every verse in @verses { verse.cost() <= @verses[result].cost() }
+  claim every v in 0..result { @verses[v].cost() < @verses[result].cost() }
+
   @verses.find_max_by(verse => verse.penalty()) else panic("a layout has a verse")
 }
 
@@ -94,6 +158,8 @@ pub fn Layout.worst_verse(self) -> Size {
 pub fn Layout.penalty(self) -> Int {
   claim every verse in @verses { verse.penalty() <= result }
   claim any verse in @verses { verse.penalty() == result }
+  claim every verse in @verses { verse.cost() <= result }
+  claim any verse in @verses { verse.cost() == result }
 
   @verses[@worst_verse()].penalty()
 }

@@ -5,7 +5,7 @@
 
 import ./route { Placement }
 import ./tunes { Beat, Note, Phrase, Repeat, Section, Tune }
-import ./words { Line, Stress, Syllable, Verse }
+import ./words { Hymn, Line, Stress, Syllable, Verse }
 
 // The cost of singing one thing and then another.
 pub spec fn both(a: Int?, b: Int?) -> Int? { (try a) + (try b) }
@@ -60,6 +60,27 @@ pub spec fn rest_of_line(syllables: [Syllable], notes: [Note], begun: Int, playe
 
   if note.slur is :unslurred { return if_begun }
   either(if_begun, rest_of_line(syllables, notes, begun, played + 1))
+}
+
+// The cost of a hymn is that of its worst verse.
+pub spec fn hymn_cost(hymn: Hymn, tune: Tune) -> Int? {
+  claim (result is none) == any verse in hymn.verses { verse_cost(verse, tune) is none }
+  claim every verse in hymn.verses { is_no_worse(verse_cost(verse, tune), result) }
+  claim any verse in hymn.verses { verse_cost(verse, tune) == result }
+
+  worst_cost(hymn.verses, tune, hymn.verses.size)
+}
+
+// The cost of the worst of the first `count` verses.
+pub spec fn worst_cost(verses: [Verse], tune: Tune, count: Int) -> Int? {
+  require 0 <= count <= verses.size
+  claim is_no_worse(0, result)
+  claim every v in 0..count { is_no_worse(verse_cost(verses[v], tune), result) }
+  claim count == 0 or any v in 0..count { verse_cost(verses[v], tune) == result }
+  decreases count
+
+  if count == 0 { return 0 }
+  max(try worst_cost(verses, tune, count - 1), try verse_cost(verses[count - 1], tune))
 }
 
 // The least cost of a verse over every choice of slurs and repeats.

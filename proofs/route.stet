@@ -77,6 +77,17 @@ pub proof fn run_needs_each_line(
   }
 }
 
+pub proof fn route_needs_each_line(route: [Placement], lines: [Line], tune: Tune, count: Int) {
+  require 0 <= count <= route.size
+  claim if route_cost(route[..count], lines, tune) is none {
+    route_cost(route, lines, tune) is none
+  }
+
+  decreases route.size - count
+
+  if count < route.size { route_needs_each_line(route, lines, tune, count + 1) }
+}
+
 // How many new lines the sections from `index` on have to take.
 spec fn required_from(tune: Tune, index: Int) -> Int {
   claim result >= 0

@@ -1,0 +1,151 @@
+// What follows for a singer from the claims on Layout.of.
+
+part of layout
+
+// Leaving out repeated words gives the verse's syllables, line for line, and leaving out repeated
+// music gives the tune's notes. Nothing is repeated in a section that doesn't allow it.
+pub proof fn nothing_is_lost(sung: SungVerse, verse: Verse, tune: Tune) {
+  require sung.sings(verse, tune)
+  claim words_of(sung.lines) == verse.lines.map(line => line.syllables)
+  claim music_of(sung.lines) == notes_of(tune.sections)
+  claim every line in sung.lines {
+    line.repeated is :no_repeat or line.repeated == tune.sections[line.section].repeat
+  }
+
+  sections_are_whole(sung.lines, verse, tune, tune.sections.size, verse.lines.size)
+}
+
+spec fn words_of(lines: [SungLine]) -> [[Syllable]] {
+  lines
+    .filter(line => line.repeated is not :words)
+    .map(line => line.syllables.map(each => each.syllable))
+}
+
+spec fn music_of(lines: [SungLine]) -> [[Note]] {
+  lines
+    .filter(line => line.repeated is not :music)
+    .map(line => line.syllables.flat_map(each => each.notes))
+}
+
+spec fn notes_of(sections: [Section]) -> [[Note]] {
+  sections.flat_map(section => section.phrases.map(phrase => phrase.notes))
+}
+
+proof fn sections_are_whole(lines: [SungLine], verse: Verse, tune: Tune, count: Int, sung: Int) {
+  require 0 <= count <= tune.sections.size, every line in lines { line.sings(verse, tune) }
+
+  spec route = lines.map(line => line.placement())
+
+  require is_route(route, tune, count, sung)
+
+  claim 0 <= sung <= verse.lines.size
+    and words_of(lines) == verse.lines[..sung].map(line => line.syllables)
+  claim music_of(lines) == notes_of(tune.sections[..count])
+  claim every line in lines {
+    line.repeated is :no_repeat or line.repeated == tune.sections[line.section].repeat
+  }
+
+  decreases count
+
+  if count > 0 {
+    section = tune.sections[count - 1]
+    (index, size) = (count - 1, section.phrases.size)
+    before = lines[..lines.size - size]
+    prove before.map(line => line.placement()) == route[..route.size - size]
+    prove notes_of(tune.sections[..count])
+      == notes_of(tune.sections[..index]) + section.phrases.map(phrase => phrase.notes)
+    if ends_with_pass(route, index, size, sung, :no_repeat) {
+      pass_is_whole(lines, verse, tune, index, sung, :no_repeat)
+      sections_are_whole(before, verse, tune, index, sung - size)
+    } else {
+      pass_is_whole(lines, verse, tune, index, sung, section.repeat)
+      if section.repeat is :words {
+        sections_are_whole(before, verse, tune, index, sung)
+      } else {
+        pass_is_whole(before, verse, tune, index, sung - size, :no_repeat)
+        prove before[..before.size - size].map(line => line.placement())
+          == route[..route.size - size][..before.size - size]
+        sections_are_whole(before[..before.size - size], verse, tune, index, sung - 2 * size)
+      }
+    }
+  }
+}
+
+proof fn pass_is_whole(
+  lines: [SungLine],
+  verse: Verse,
+  tune: Tune,
+  index: Int,
+  end: Int,
+  repeated: Repeat,
+) {
+  require 0 <= index < tune.sections.size, every line in lines { line.sings(verse, tune) }
+
+  spec phrases = tune.sections[index].phrases
+  spec start = lines.size - phrases.size
+
+  require ends_with_pass(lines.map(line => line.placement()), index, phrases.size, end, repeated)
+
+  claim phrases.size <= end <= verse.lines.size
+  claim every at in start..lines.size {
+    lines[at].section == index and lines[at].repeated == repeated
+  }
+
+  claim words_of(lines)
+    == if repeated is :words {
+      words_of(lines[..start])
+    } else {
+      words_of(lines[..start]) + verse.lines[end - phrases.size..end].map(line => line.syllables)
+    }
+
+  claim music_of(lines)
+    == if repeated is :music {
+      music_of(lines[..start])
+    } else {
+      music_of(lines[..start]) + phrases.map(phrase => phrase.notes)
+    }
+
+  route = lines.map(line => line.placement())
+  prove every at in start..lines.size {
+    lines[at].placement() == route[at] and lines[at].sings(verse, tune)
+  }
+
+  prove lines[start].line == end - phrases.size and lines[lines.size - 1].line == end - 1
+  pass = lines[start..]
+  prove every line in pass { line.repeated == repeated }
+  prove pass.map(line => line.syllables.map(each => each.syllable))
+    == verse.lines[end - phrases.size..end].map(line => line.syllables)
+  prove pass.map(line => line.syllables.flat_map(each => each.notes))
+    == phrases.map(phrase => phrase.notes)
+  prove lines == lines[..start] + pass
+  prove words_of(lines) == words_of(lines[..start]) + words_of(pass)
+  prove music_of(lines) == music_of(lines[..start]) + music_of(pass)
+}
+
+// No way of singing a verse that the tune allows costs less than the one in its layout.
+pub proof fn no_layout_is_better(other: SungVerse, verse: Verse, tune: Tune) {
+  require other.sings(verse, tune)
+  claim is_no_worse(verse_cost(verse, tune), other.cost())
+
+  route = other.lines.map(line => line.placement())
+  no_route_is_better(route, verse.lines, tune, tune.sections.size, verse.lines.size)
+  lines_cost_no_less(other.lines, verse, tune)
+}
+
+proof fn lines_cost_no_less(lines: [SungLine], verse: Verse, tune: Tune) {
+  require every line in lines { line.sings(verse, tune) }
+  claim is_no_worse(
+    route_cost(lines.map(line => line.placement()), verse.lines, tune),
+    lines.sum(line => total_cost(line.syllables)),
+  )
+  decreases lines.size
+
+  if lines.last() is some(last) {
+    lines_cost_no_less(lines[..lines.size - 1], verse, tune)
+    no_slurs_are_better(
+      last.syllables,
+      verse.lines[last.line],
+      tune.sections[last.section].phrases[last.phrase],
+    )
+  }
+}
