@@ -5,7 +5,8 @@ part proofs/layout
 import ./printing { add_line }
 import ./route { Placement, best_route, forced_route, no_route_is_better, route_needs_each_line }
 import ./rules {
-  ends_with_pass, hymn_cost, is_no_worse, is_route, line_cost, route_cost, verse_cost,
+  ends_with_pass, hymn_cost, is_no_worse, is_route, line_cost, route_cost, syllable_cost,
+  verse_cost,
 }
 import ./tunes { Beat, Note, Repeat, Section, Tune }
 import ./underlay { SungSyllable, is_underlay, lay_out_line, no_slurs_are_better, total_cost }
@@ -166,10 +167,19 @@ pub fn Layout.penalty(self) -> Int {
 
 // Lists them in the order that they're sung, so one in a repeated line may be listed twice.
 pub fn Layout.awkward(self) -> List<Awkward> {
+  claim result == awkward_in_verses(self, @verses.size)
+
   var found = List<Awkward>()
   for index, verse in @verses {
-    for line in verse.lines {
+    invariant found == awkward_in_verses(self, index)
+
+    for at, line in verse.lines {
+      invariant found == awkward_in_verses(self, index) + awkward_in_lines(index, verse, at)
+
+      spec before = found
       for position, sung in line.syllables {
+        invariant found == before + awkward_in_line(index, line, position)
+
         if sung.penalty() == 0 { continue }
         found.push(Awkward {
           verse: index,
@@ -184,6 +194,43 @@ pub fn Layout.awkward(self) -> List<Awkward> {
   }
 
   found
+}
+
+// Each syllable that costs something, in the first `count` verses, lines or syllables.
+spec fn awkward_in_verses(layout: Layout, count: Int) -> [Awkward] {
+  decreases count
+
+  verse = layout.verses.get(count - 1) else return []
+  awkward_in_verses(layout, count - 1) + awkward_in_lines(count - 1, verse, verse.lines.size)
+}
+
+spec fn awkward_in_lines(index: Size, verse: SungVerse, count: Int) -> [Awkward] {
+  decreases count
+
+  line = verse.lines.get(count - 1) else return []
+  awkward_in_lines(index, verse, count - 1) + awkward_in_line(index, line, line.syllables.size)
+}
+
+spec fn awkward_in_line(verse: Size, line: SungLine, count: Int) -> [Awkward] {
+  decreases count
+
+  sung = line.syllables.get(count - 1) else return []
+  before = awkward_in_line(verse, line, count - 1)
+  if sung.cost() == 0 { before } else { before + [warning(verse, line, count - 1)] }
+}
+
+spec fn warning(verse: Size, line: SungLine, position: Int) -> Awkward {
+  require 0 <= position < line.syllables.size
+
+  sung = line.syllables[position]
+  Awkward {
+    verse,
+    line: line.line,
+    position,
+    syllable: sung.syllable,
+    beat: sung.notes[0].beat,
+    penalty: sung.cost(),
+  }
 }
 
 // Prints each line's words under its notes, with a ^ under each awkward syllable.

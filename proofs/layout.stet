@@ -149,3 +149,112 @@ proof fn lines_cost_no_less(lines: [SungLine], verse: Verse, tune: Tune) {
     )
   }
 }
+
+// Each warning names a syllable of the hymn that costs something on its beat, and a verse's
+// warnings add up to its whole penalty, so none is missing.
+pub proof fn warnings_are_exact(layout: Layout, hymn: Hymn, tune: Tune) {
+  require layout.verses.size == hymn.verses.size
+  require every v, verse in hymn.verses { layout.verses[v].sings(verse, tune) }
+
+  spec warnings = awkward_in_verses(layout, layout.verses.size)
+  claim every found in warnings { is_true_of(found, hymn) }
+  claim every v, verse in layout.verses { warned_penalty(warnings, v) == verse.cost() }
+
+  verses_are_warned_of(layout, hymn, tune, layout.verses.size)
+}
+
+spec fn is_true_of(found: Awkward, hymn: Hymn) -> Bool {
+  hymn.verses.get(found.verse) is some(verse)
+    and verse.lines.get(found.line) is some(line)
+    and line.syllables.get(found.position) == found.syllable
+    and found.penalty == syllable_cost(found.syllable.stress, found.beat)
+    and found.penalty > 0
+}
+
+spec fn warned_penalty(warnings: [Awkward], verse: Int) -> Int {
+  warnings.sum(found => if found.verse == verse { found.penalty } else { 0 })
+}
+
+proof fn verses_are_warned_of(layout: Layout, hymn: Hymn, tune: Tune, count: Int) {
+  require 0 <= count <= layout.verses.size, layout.verses.size == hymn.verses.size
+  require every v, verse in hymn.verses { layout.verses[v].sings(verse, tune) }
+
+  spec warnings = awkward_in_verses(layout, count)
+  claim every found in warnings { is_true_of(found, hymn) }
+  claim every v, verse in layout.verses {
+    warned_penalty(warnings, v) == if v < count { verse.cost() } else { 0 }
+  } by {
+    if count > 0 {
+      verses_are_warned_of(layout, hymn, tune, count - 1)
+      lines_are_warned_of(
+        count - 1,
+        layout.verses[count - 1],
+        hymn,
+        tune,
+        layout.verses[count - 1].lines.size,
+        v,
+      )
+    }
+  }
+
+  decreases count
+
+  if count > 0 {
+    verses_are_warned_of(layout, hymn, tune, count - 1)
+    lines_are_warned_of(
+      count - 1,
+      layout.verses[count - 1],
+      hymn,
+      tune,
+      layout.verses[count - 1].lines.size,
+      0,
+    )
+  }
+}
+
+proof fn lines_are_warned_of(
+  index: Size,
+  verse: SungVerse,
+  hymn: Hymn,
+  tune: Tune,
+  count: Int,
+  v: Int,
+) {
+  require 0 <= count <= verse.lines.size, index < hymn.verses.size
+  require every line in verse.lines { line.sings(hymn.verses[index], tune) }
+
+  spec warnings = awkward_in_lines(index, verse, count)
+  claim every found in warnings { is_true_of(found, hymn) }
+  claim warned_penalty(warnings, v)
+    == if v == index { verse.lines[..count].sum(line => total_cost(line.syllables)) } else { 0 }
+
+  decreases count
+
+  if count > 0 {
+    line = verse.lines[count - 1]
+    lines_are_warned_of(index, verse, hymn, tune, count - 1, v)
+    line_is_warned_of(index, line, hymn, tune, line.syllables.size, v)
+  }
+}
+
+proof fn line_is_warned_of(
+  index: Size,
+  line: SungLine,
+  hymn: Hymn,
+  tune: Tune,
+  count: Int,
+  v: Int,
+) {
+  require 0 <= count <= line.syllables.size,
+    index < hymn.verses.size,
+    line.sings(hymn.verses[index], tune)
+
+  spec warnings = awkward_in_line(index, line, count)
+  claim every found in warnings { is_true_of(found, hymn) }
+  claim warned_penalty(warnings, v)
+    == if v == index { total_cost(line.syllables[..count]) } else { 0 }
+
+  decreases count
+
+  if count > 0 { line_is_warned_of(index, line, hymn, tune, count - 1, v) }
+}
