@@ -3,9 +3,11 @@
 // A shelf holds tunes of one meter, which is the number of unslurred notes in each phrase. Those
 // notes line up across the shelf, so a line with just that many syllables is scored by one sum.
 
+part proofs/lanes
+
 import parallel
-import ./tunes { Beat, Phrase, Tune }
-import ./underlay { stress_penalty }
+import ./tunes { Beat, Note, Phrase, Tune }
+import ./underlay { stress_penalty, unslurred_count }
 import ./ways { Ways, form_of, is_intricate, max_forms }
 import ./words { Stress }
 
@@ -172,8 +174,28 @@ inline fn for_each_phrase(tune: Tune, visit: fn(Int, Phrase)) {
 data Outline { beats: List<u8>, slots: List<Int>, most_slurs: Int = 0 }
 
 fn Outline.add(edit self, phrase: Phrase) {
+  proved require @is_valid(), @beats.size == unslurred_count(phrase.notes)
+  claim @is_valid() and @includes(old self) and @covers(phrase.notes, phrase.notes.size)
+
   var position = -1, in_a_row = 0, slurs = 0
-  for note in phrase.notes {
+  for played, note in phrase.notes {
+    invariant @includes(old self) and @most_slurs == old @most_slurs
+    invariant position + 1 == unslurred_before(phrase.notes, played)
+      and (played == 0 or position >= 0)
+    invariant in_a_row == slurs_in_a_row(phrase.notes, played)
+      and slurs == optional_before(phrase.notes, played)
+    invariant every i in 0..played { @has_room(phrase.notes, i) }
+    invariant if position >= 0 {
+      in_a_row <= @slots[position] and slurs <= @slots[..position].sum() + in_a_row
+    } else {
+      slurs == 0
+    }
+
+    invariant position < @slots.size
+      and @slots.size == @beats.size
+      and every count in @slots { count >= 0 }
+    invariant @most_slurs <= @slots.sum()
+
     match note.slur {
       :unslurred => {
         (position, in_a_row) = (position + 1, 0)
@@ -191,14 +213,28 @@ fn Outline.add(edit self, phrase: Phrase) {
 }
 
 fn Outline.shelved(self, first_row: Size) -> ShelvedPhrase {
+  proved require @is_valid()
+  claim result.first_row == first_row and result.is_valid() and result.has_outline(self)
+
   var costly: StressBits = 0, slots = List<Size>()
-  for position, count in @slots { slots.grow_by(count, position + 1) }
+  for position, count in @slots {
+    invariant slots.size == @slots[..position].sum()
+    invariant every i in 0..slots.size {
+      1 <= slots[i] <= position and every j in 0..i { slots[j] <= slots[i] }
+    }
+
+    invariant every p in 0..position { slots.count_of(p + 1) == @slots[p] }
+
+    slots.grow_by(count, position + 1)
+  }
+
   for position, beats in @beats.first_items(bit_positions) {
-    for beat in Beat.all {
-      if (beats & (u8(1) << Int(beat))) == 0 { continue }
-      for stress in Stress.all {
-        if stress_penalty(stress, beat) > 0 { costly |= stress_bit(stress) << (2 * position) }
-      }
+    invariant every p in 0..position { has_stresses(costly, p, @beats[p]) }
+
+    spec before = costly
+    costly |= costly_stresses(beats) << (2 * position)
+    prove every p in 0..position { has_stresses(costly, p, @beats[p]) } by {
+      keeps_stresses(before, costly, p, @beats[p])
     }
   }
 
@@ -212,22 +248,83 @@ fn Outline.shelved(self, first_row: Size) -> ShelvedPhrase {
   }
 }
 
+// The stresses that cost something on at least one of a set of beats.
+fn costly_stresses(beats: u8) -> StressBits {
+  claim result < 4 and has_stresses(result, 0, beats)
+
+  var costly: StressBits = 0
+  for beat in Beat.all {
+    if (beats & (u8(1) << Int(beat))) == 0 { continue }
+    for stress in Stress.all {
+      if stress_penalty(stress, beat) > 0 { costly |= stress_bit(stress) }
+    }
+  }
+
+  costly
+}
+
 fn put_phrase(edit block: [Codes], lane: Int, shelved: ShelvedPhrase, phrase: Phrase) {
+  proved require 0 <= lane < lane_count, shelved.has_room_for(phrase)
+  proved require shelved.counts_row() < block.size
+  proved require every row in shelved.first_row..shelved.counts_row() {
+    code_at(block, row, lane) == no_note
+  }
+
+  claim shelved.holds(block, lane, phrase)
+  claim differs_within(block, old block, lane, shelved.first_row, shelved.counts_row() + 1)
+
+  spec notes = phrase.notes
+  first_slot_row = shelved.first_row + shelved.fewest_syllables
   var position = 0, slot = 0, slurs = 0
-  for note in phrase.notes {
+  for played, note in phrase.notes {
+    invariant position == unslurred_before(notes, played)
+      and slurs == optional_before(notes, played)
+    invariant shelved.is_point(position, slot) and (played == 0 or position > 0)
+    invariant shelved.slots[..slot].count_of(position) == slurs_in_a_row(notes, played)
+    invariant not shelved.ends_in_gap(block, lane, position, slot)
+    invariant shelved.spells(block, lane, notes, played, position, slot)
+    invariant shelved.is_costly_up_to(block, lane, position)
+    invariant every s in slot..shelved.slots.size {
+      code_at(block, first_slot_row + s, lane) == no_note
+    }
+
+    invariant differs_within(block, old block, lane, shelved.first_row, shelved.counts_row())
+
+    spec before = block
+    prove shelved.has_room(notes, played)
     match note.slur {
       :unslurred => {
+        while slot < shelved.slots.size and shelved.slots[slot] == position {
+          invariant shelved.is_point(position, slot)
+            and shelved.spells(block, lane, notes, played, position, slot)
+          invariant every s in slot..shelved.slots.size {
+            code_at(block, first_slot_row + s, lane) == no_note
+          }
+
+          slot += 1
+        }
+
         block[shelved.first_row + position][lane] = Code(u8(Int(note.beat)))
+        proof spells_the_same(shelved, before, block, lane, notes, played, position, slot)
         position += 1
       }
       :optional => {
-        while shelved.slots[slot] < position { slot += 1 }
-        block[shelved.first_row + shelved.fewest_syllables + slot][lane] = Code(u8(Int(note.beat)))
+        proof next_slot_is_free(shelved, position, slot)
+        block[first_slot_row + slot][lane] = Code(u8(Int(note.beat)))
+        proof spells_the_same(shelved, before, block, lane, notes, played, position, slot)
         (slot, slurs) = (slot + 1, slurs + 1)
       }
       :required => {}
     }
   }
 
+  spec before = block
+  prove every s in slot..shelved.slots.size + 1 {
+    shelved.spells(block, lane, notes, notes.size, position, s)
+  }
+
   block[shelved.counts_row()][lane] = Code(u8(min(slurs, 15)))
+  proof spells_the_same(
+    shelved, before, block, lane, notes, notes.size, position, shelved.slots.size,
+  )
 }
