@@ -3,7 +3,7 @@
 import masks
 import sorted/numbers
 import ./scan { ExactPenalty, Query, QueryVerse, Row, Scanner, for_each_bit, lanes_within }
-import ./shelves { Shelf, lane_count, shelve }
+import ./shelves { Shelf, is_ranking, lane_count, shelve }
 import ./tunes { Familiarity, Tune }
 import ./ways { SizeBounds }
 import ./words { Hymn }
@@ -30,6 +30,8 @@ pub type Catalog {
 
 // `ranking` holds the index of each tune, and a tune's position there is its rank.
 pub fn Catalog.new(tunes: [Tune], ranking: [Size]) -> Catalog {
+  proved require is_ranking(ranking, tunes)
+
   shelves = shelve(tunes, ranking)
   var by_line_count = List<List<Entry>>(), intricate = List<Size>()
   for index, shelf in shelves {

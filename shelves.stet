@@ -3,12 +3,12 @@
 // A shelf holds tunes of one meter, which is the number of unslurred notes in each phrase. Those
 // notes line up across the shelf, so a line with just that many syllables is scored by one sum.
 
-part proofs/lanes
+part proofs/lanes, proofs/shelves
 
 import parallel
-import ./tunes { Beat, Note, Phrase, Tune }
+import ./tunes { Beat, Note, Phrase, Repeat, Tune, phrases_in, phrases_of, section_in_phrases }
 import ./underlay { stress_penalty, unslurred_count }
-import ./ways { Ways, form_of, is_intricate, max_forms }
+import ./ways { Ways, form_of, is_form_of, is_intricate, max_forms }
 import ./words { Stress }
 
 pub const lane_count = 64
@@ -67,43 +67,77 @@ pub data Shelf {
   ways: Ways,
   rows_per_block: Size,
   rows: List<Codes>,
+
+  // The tune in each lane.
+  tunes: ProofOnly<List<Tune>>,
 }
 
 pub inline fn Shelf.block(self, number: Int) -> [Codes] { @rows.chunk(number, @rows_per_block) }
 
 // The tunes that will go on a shelf, and the number of each one's form.
-data Pile { ranks: List<u32> = [], form_numbers: List<Code> = [], forms: List<ways.Form> = [] }
+data Pile {
+  meter: ProofOnly<List<Int>>,
+  ranks: List<u32> = [],
+  form_numbers: List<Code> = [],
+  forms: List<ways.Form> = [],
+}
 
 // `ranking` holds the index of each tune, and a tune's position there is its rank.
 pub fn shelve(tunes: [Tune], ranking: [Size]) -> List<Shelf> {
-  parallel.map(piles_of(tunes, ranking), pile => shelf_of(pile, tunes, ranking))
+  proved require is_ranking(ranking, tunes)
+  claim are_shelves_of(result, tunes, ranking)
+
+  piles = piles_of(tunes, ranking)
+  shelves = parallel.map(piles, pile => shelf_of(pile, tunes, ranking))
+  prove every i in 0..piles.size {
+    shelves[i].ranks == piles[i].ranks and shelves[i].is_of(tunes, ranking)
+  }
+
+  shelves
 }
 
 fn piles_of(tunes: [Tune], ranking: [Size]) -> List<Pile> {
+  proved require is_ranking(ranking, tunes)
+  claim are_piles_of(result, tunes, ranking, ranking.size)
+
   keys = parallel.map(tunes, tune => (meter_of(tune), form_of(tune)))
   var piles = List<Pile>(), open_piles = Map<(List<Int>, ways.Form), Int>()
   for rank, index in ranking {
+    invariant are_piles_of(piles, tunes, ranking, rank)
+    invariant every key, at in open_piles {
+      0 <= at < piles.size and piles[at].has_key(key.0, key.1)
+    }
+
     (meter, form) = keys[index]
+    spec before = piles
 
     // Tunes with so many repeats that their routes aren't listed have to share their form too.
     edit open =
       open_piles.get_or_insert((meter, if is_intricate(form) { form } else { [] }), piles.size)
     if open == piles.size or not piles[open].has_room_for(form) {
       open = piles.size
-      piles.push(Pile {})
+      piles.push(Pile { meter: proof_only(meter) })
     }
 
     piles[open].add(u32(rank), form)
+    proof stay_piles(before, piles, open, form, tunes, ranking, rank)
   }
 
   piles
 }
 
 fn meter_of(tune: Tune) -> List<Int> {
+  claim is_meter_of(result, tune)
+
   var meter = List<Int>()
   meter.reserve_exact(tune.sections.sum(section => section.phrases.size))
-  for section in tune.sections {
-    for phrase in section.phrases {
+  for s, section in tune.sections {
+    invariant meter == phrases_in(tune, s).map(phrase => unslurred_count(phrase.notes))
+
+    for p, phrase in section.phrases {
+      invariant meter
+        == (phrases_in(tune, s) + section.phrases[..p]).map(each => unslurred_count(each.notes))
+
       meter.push(phrase.notes.count(note => note.slur is :unslurred))
     }
   }
@@ -116,6 +150,8 @@ fn Pile.has_room_for(self, form: ways.Form) -> Bool {
 }
 
 fn Pile.add(edit self, rank: u32, form: ways.Form) {
+  claim @is_with(old self, rank, form)
+
   number = @forms.find(form) else @forms.size
   if number == @forms.size { @forms.push(form) }
   @ranks.push(rank)
@@ -123,30 +159,35 @@ fn Pile.add(edit self, rank: u32, form: ways.Form) {
 }
 
 fn shelf_of(pile: Pile, tunes: [Tune], ranking: [Size]) -> Shelf {
-  meter = meter_of(tunes[ranking[pile.ranks[0]]])
-  var outlines =
-    meter.map(size => Outline { beats: List.filled(size, u8(0)), slots: List.filled(size, 0) })
-  for rank in pile.ranks {
-    for_each_phrase(tunes[ranking[rank]], (index, phrase) => outlines[index].add(phrase))
-  }
+  proved require is_ranking(ranking, tunes), pile.is_of(tunes, ranking, ranking.size)
+  claim result.ranks == pile.ranks and result.is_of(tunes, ranking)
 
-  var phrases = List<ShelvedPhrase>(), rows_per_block = forms_row + 1
-  for outline in outlines {
-    phrase = outline.shelved(rows_per_block)
-    rows_per_block = phrase.counts_row() + 1
-    phrases.push(phrase)
-  }
-
+  spec piled = pile.ranks.map(rank => tunes[ranking[rank]])
+  (phrases, rows_per_block) = shelved_phrases(outlines_of(pile, tunes, ranking))
   block_count = pile.ranks.size.ceil_div(lane_count)
   var known = List.filled(block_count, [u8(0); lane_count])
   var rows = List<Codes>.filled(block_count * rows_per_block, [no_note; lane_count])
-  for position, rank in pile.ranks {
-    tune = tunes[ranking[rank]]
-    lane = position % lane_count
-    known[position / lane_count][lane] = u8(tune.familiarity + 1)
-    edit block = rows.chunk(position / lane_count, rows_per_block)
-    block[forms_row][lane] = pile.form_numbers[position]
-    for_each_phrase(tune, (index, phrase) => put_phrase(edit block, lane, phrases[index], phrase))
+  for number in 0..block_count {
+    invariant every b in 0..number {
+      pile.fills(b, rows.chunk(b, rows_per_block), known[b], phrases, piled)
+    }
+
+    invariant every row in number * rows_per_block..rows.size { rows[row] == [no_note; lane_count] }
+    invariant every b in number..block_count { known[b] == [u8(0); lane_count] }
+
+    spec before = rows
+    fill_block(
+      edit rows.chunk(number, rows_per_block),
+      edit known[number],
+      number,
+      phrases,
+      pile,
+      tunes,
+      ranking,
+    )
+    prove every b in 0..number {
+      rows.chunk(b, rows_per_block) == before.chunk(b, rows_per_block)
+    }
   }
 
   Shelf {
@@ -156,14 +197,149 @@ fn shelf_of(pile: Pile, tunes: [Tune], ranking: [Size]) -> Shelf {
     phrases,
     rows_per_block,
     rows,
+    tunes: proof_only(piled),
   }
 }
 
-inline fn for_each_phrase(tune: Tune, visit: fn(Int, Phrase)) {
+fn outlines_of(pile: Pile, tunes: [Tune], ranking: [Size]) -> List<Outline> {
+  proved require is_ranking(ranking, tunes), pile.is_of(tunes, ranking, ranking.size)
+  claim every outline in result { outline.is_valid() }
+  claim every rank in pile.ranks { cover(result, tunes[ranking[rank]]) }
+
+  meter = meter_of(tunes[ranking[pile.ranks[0]]])
+  var outlines =
+    meter.map(size => Outline { beats: List.filled(size, u8(0)), slots: List.filled(size, 0) })
+  for at, rank in pile.ranks {
+    invariant outlines.size == meter.size
+      and every i, outline in outlines { outline.is_valid() and outline.beats.size == meter[i] }
+    invariant every a in 0..at { cover(outlines, tunes[ranking[pile.ranks[a]]]) }
+
+    spec before = outlines
+    add_to_outlines(edit outlines, tunes[ranking[rank]])
+    prove every a in 0..at { cover(outlines, tunes[ranking[pile.ranks[a]]]) } by {
+      still_cover(before, outlines, tunes[ranking[pile.ranks[a]]])
+    }
+  }
+
+  outlines
+}
+
+fn add_to_outlines(edit outlines: [Outline], tune: Tune) {
+  spec phrases = phrases_of(tune)
+  proved require outlines.size == phrases.size
+  proved require every i, outline in outlines {
+    outline.is_valid() and outline.beats.size == unslurred_count(phrases[i].notes)
+  }
+
+  claim cover(outlines, tune)
+  claim every i, outline in outlines { outline.is_valid() and outline.includes((old outlines)[i]) }
+
   var index = 0
-  for section in tune.sections {
-    for phrase in section.phrases {
-      visit(index, phrase)
+  for s, section in tune.sections {
+    invariant index == phrases_in(tune, s).size and take_in(outlines, old outlines, phrases, index)
+
+    proof section_in_phrases(tune, s, tune.sections.size)
+    for p, phrase in section.phrases {
+      invariant index == phrases_in(tune, s).size + p
+        and take_in(outlines, old outlines, phrases, index)
+
+      outlines[index].add(phrase)
+      index += 1
+    }
+  }
+}
+
+// Also returns how many rows a block needs.
+fn shelved_phrases(outlines: [Outline]) -> (List<ShelvedPhrase>, Size) {
+  proved require every outline in outlines { outline.is_valid() }
+  claim are_apart(result.0, result.1) and result.0.size == outlines.size
+  claim every i, phrase in result.0 { phrase.is_valid() and phrase.has_outline(outlines[i]) }
+  claim every tune: Tune {
+    if cover(outlines, tune) { have_room_for(result.0, tune) }
+  } by {
+    outlines_make_room(outlines, result.0, tune)
+  }
+
+  var phrases = List<ShelvedPhrase>(), rows_per_block = forms_row + 1
+  for outline in outlines {
+    invariant are_apart(phrases, rows_per_block)
+
+    phrase = outline.shelved(rows_per_block)
+    rows_per_block = phrase.counts_row() + 1
+    phrases.push(phrase)
+  }
+
+  (phrases, rows_per_block)
+}
+
+fn fill_block(
+  edit block: [Codes],
+  edit known: [u8; lane_count],
+  number: Int,
+  phrases: [ShelvedPhrase],
+  pile: Pile,
+  tunes: [Tune],
+  ranking: [Size],
+) {
+  spec piled = pile.ranks.map(rank => tunes[ranking[rank]])
+  proved require is_ranking(ranking, tunes),
+    pile.is_of(tunes, ranking, ranking.size),
+    0 <= number * lane_count < pile.ranks.size
+  proved require are_apart(phrases, block.size),
+    every tune in piled { have_room_for(phrases, tune) }
+  proved require known == [u8(0); lane_count], every row in block { row == [no_note; lane_count] }
+  claim pile.fills(number, block, known, phrases, piled)
+
+  first = number * lane_count
+  for lane in 0..min(pile.ranks.size - first, lane_count) {
+    invariant every k in 0..lane {
+      lane_holds(phrases, block, k, piled[first + k])
+        and code_at(block, forms_row, k) == pile.form_numbers[first + k]
+    }
+
+    invariant every k in 0..lane_count {
+      known[k] == if k < lane { piled[first + k].familiarity + 1 } else { 0 }
+    }
+
+    invariant every row in 0..block.size {
+      every k in lane..lane_count { block[row][k] == no_note }
+    }
+
+    spec before = block
+    tune = tunes[ranking[pile.ranks[first + lane]]]
+    known[lane] = u8(tune.familiarity + 1)
+    block[forms_row][lane] = pile.form_numbers[first + lane]
+    put_tune(edit block, lane, phrases, tune)
+    prove every k in 0..lane { lane_holds(phrases, block, k, piled[first + k]) } by {
+      lane_still_holds(phrases, before, block, k, piled[first + k])
+    }
+  }
+}
+
+fn put_tune(edit block: [Codes], lane: Int, phrases: [ShelvedPhrase], tune: Tune) {
+  proved require 0 <= lane < lane_count,
+    are_apart(phrases, block.size),
+    have_room_for(phrases, tune)
+  proved require every row in forms_row + 1..block.size { block[row][lane] == no_note }
+  claim lane_holds(phrases, block, lane, tune)
+  claim differs_within(block, old block, lane, forms_row + 1, block.size)
+
+  var index = 0
+  for s, section in tune.sections {
+    invariant index == phrases_in(tune, s).size
+      and are_put(phrases, block, old block, lane, tune, index)
+
+    proof section_in_phrases(tune, s, tune.sections.size)
+    for p, phrase in section.phrases {
+      invariant index == phrases_in(tune, s).size + p
+        and are_put(phrases, block, old block, lane, tune, index)
+
+      spec before = block
+      put_phrase(edit block, lane, phrases[index], phrase)
+      prove every i in 0..index { phrases[i].holds(block, lane, phrases_of(tune)[i]) } by {
+        still_holds(phrases[i], before, block, lane, phrases_of(tune)[i])
+      }
+
       index += 1
     }
   }
@@ -223,7 +399,7 @@ fn Outline.shelved(self, first_row: Size) -> ShelvedPhrase {
       1 <= slots[i] <= position and every j in 0..i { slots[j] <= slots[i] }
     }
 
-    invariant every p in 0..position { slots.count_of(p + 1) == @slots[p] }
+    invariant every p in 0..position { slots.count(slot => slot == p + 1) == @slots[p] }
 
     slots.grow_by(count, position + 1)
   }
@@ -280,7 +456,7 @@ fn put_phrase(edit block: [Codes], lane: Int, shelved: ShelvedPhrase, phrase: Ph
     invariant position == unslurred_before(notes, played)
       and slurs == optional_before(notes, played)
     invariant shelved.is_point(position, slot) and (played == 0 or position > 0)
-    invariant shelved.slots[..slot].count_of(position) == slurs_in_a_row(notes, played)
+    invariant shelved.slots[..slot].count(each => each == position) == slurs_in_a_row(notes, played)
     invariant not shelved.ends_in_gap(block, lane, position, slot)
     invariant shelved.spells(block, lane, notes, played, position, slot)
     invariant shelved.is_costly_up_to(block, lane, position)

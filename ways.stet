@@ -7,7 +7,15 @@ import ./tunes { PassKind, Repeat, Tune }
 pub type Form = List<(Int, Repeat)>
 
 pub fn form_of(tune: Tune) -> Form {
+  claim is_form_of(result, tune)
+
   tune.sections.map(section => (Int(section.phrases.size), section.repeat))
+}
+
+pub spec fn is_form_of(form: [(Int, Repeat)], tune: Tune) -> Bool {
+  form.size == tune.sections.size and every s, section in tune.sections {
+    form[s].0 == section.phrases.size and form[s].1 == section.repeat
+  }
 }
 
 // A shelf has no more forms than one shuffle can look up.

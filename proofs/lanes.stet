@@ -103,7 +103,9 @@ pub spec fn ShelvedPhrase.is_valid(self) -> Bool {
 spec fn ShelvedPhrase.has_outline(self, outline: Outline) -> Bool {
   @fewest_syllables == outline.beats.size
     and @most_syllables == @fewest_syllables + outline.most_slurs
-    and (every p in 0..outline.slots.size { @slots.count_of(p + 1) == outline.slots[p] })
+    and (every p in 0..outline.slots.size {
+      @slots.count(slot => slot == p + 1) == outline.slots[p]
+    })
     and (every p in 0..min(@fewest_syllables, bit_positions) {
       has_stresses(@costly, p, outline.beats[p])
     })
@@ -122,7 +124,7 @@ spec fn ShelvedPhrase.has_room(self, notes: [Note], i: Int) -> Bool {
   position = unslurred_before(notes, i)
   match notes[i].slur {
     :unslurred => position >= bit_positions or has_costly(@costly, position, Int(notes[i].beat))
-    :optional => @slots.count_of(position) > slurs_in_a_row(notes, i)
+    :optional => @slots.count(slot => slot == position) > slurs_in_a_row(notes, i)
     :required => true
   }
 }
@@ -239,8 +241,9 @@ proof fn spells_the_same(
 
 proof fn next_slot_is_free(shelved: ShelvedPhrase, position: Int, slot: Int) {
   require shelved.is_valid(), shelved.is_point(position, slot)
-  require shelved.slots.count_of(position) > shelved.slots[..slot].count_of(position)
+  require shelved.slots.count(each => each == position)
+    > shelved.slots[..slot].count(each => each == position)
   claim slot < shelved.slots.size and shelved.slots[slot] == position
 
-  prove shelved.slots[slot..].count_of(position) > 0
+  prove shelved.slots[slot..].count(each => each == position) > 0
 }
