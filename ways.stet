@@ -1,7 +1,15 @@
 // Works out, once for each shelf, the ways that a verse can go through its tunes' repeats.
 
+part proofs/ways
+
+import ./route { cost_after_pass, cost_before }
+import ./rules { both, is_no_worse, line_cost, pass_cost, run_cost, verse_cost }
 import ./shelves { ShelvedPhrase }
-import ./tunes { PassKind, Repeat, Tune }
+import ./tunes {
+  Pass, PassKind, Phrase, Repeat, Tune, are_passes, is_pass, pass_after, pass_at, phrases_in,
+  phrases_of, section_in_phrases,
+}
+import ./words { Line, Verse }
 
 // The number of phrases in each of a tune's sections, and the repeat that it allows.
 pub type Form = List<(Int, Repeat)>
@@ -48,9 +56,19 @@ pub data Route {
 pub data LineCounts { fewest: Size, most: Size }
 
 // `later` is how many new lines of words the passes after this one can take.
-pub data ShelvedPass { kind: PassKind, first_phrase: Size, phrase_count: Size, later: LineCounts }
+pub data ShelvedPass {
+  section: Size,
+  kind: PassKind,
+  first_phrase: Size,
+  phrase_count: Size,
+  later: LineCounts,
+}
 
 pub fn Ways.of(forms: [Form], phrases: [ShelvedPhrase]) -> Ways {
+  proved require 1 <= forms.size <= max_forms, forms.size == 1 or not is_intricate(forms[0])
+  claim every number, form in forms { result.serve(number, form) }
+  claim result.have_bounds_from(phrases)
+
   if is_intricate(forms[0]) {
     (passes, line_counts) = passes_in(forms[0])
     return :intricate(passes, line_counts)
@@ -58,33 +76,87 @@ pub fn Ways.of(forms: [Form], phrases: [ShelvedPhrase]) -> Ways {
 
   var routes = List<Route>()
   for number, form in forms {
-    for walk in walks_through(form) {
-      index = routes.find_where(route => route.steps == walk.steps) else routes.size
-      if index == routes.size { routes.push(route_of(walk, phrases)) }
-      routes[index].barred[number] = 0
+    invariant every route in routes {
+      route.has_bounds_from(phrases) and every n in number..max_forms { route.barred[n] == 255 }
+    }
+
+    invariant every n in 0..number { serve_form(routes, n, forms[n]) }
+
+    spec before = routes
+    walks = walks_through(form)
+    allow_walks(edit routes, number, walks, phrases)
+    proof walks_serve(routes, number, form, walks)
+    prove every n in 0..number { serve_form(routes, n, forms[n]) } by {
+      still_serve(before, routes, n, forms[n])
     }
   }
 
-  for edit route in routes {
-    route.suits_every_form = route.barred[..forms.size].all(penalty => penalty == 0)
+  spec before = routes
+  for at in 0..routes.size {
+    invariant every i in 0..routes.size {
+      routes[i].is_like(before[i]) and routes[i].barred == before[i].barred
+    }
+
+    invariant every i in 0..at {
+      if routes[i].suits_every_form {
+        every n in 0..forms.size { routes[i].barred[n] == 0 }
+      }
+    }
+
+    routes[at].suits_every_form = routes[at].barred[..forms.size].all(penalty => penalty == 0)
+  }
+
+  prove every n in 0..forms.size { serve_form(routes, n, forms[n]) } by {
+    still_serve(before, routes, n, forms[n])
   }
 
   :listed(routes)
 }
 
+// Opens each walk's route to the form with this number, and adds the routes that are new.
+fn allow_walks(edit routes: List<Route>, number: Int, walks: [Walk], phrases: [ShelvedPhrase]) {
+  proved require 0 <= number < max_forms
+  proved require every route in routes {
+    route.barred[number] == 255 and route.has_bounds_from(phrases)
+  }
+
+  claim are_open_to(routes, number, walks, walks.size) and change_only(routes, old routes, number)
+  claim every route in routes { route.has_bounds_from(phrases) }
+
+  for at, walk in walks {
+    invariant are_open_to(routes, number, walks, at) and change_only(routes, old routes, number)
+    invariant every route in routes { route.has_bounds_from(phrases) }
+
+    index = routes.find_where(route => route.follows(walk)) else routes.size
+    if index == routes.size { routes.push(route_of(walk, phrases)) }
+    routes[index].barred[number] = 0
+    prove routes[index].follows(walk)
+  }
+}
+
+fn Route.follows(self, walk: Walk) -> Bool {
+  @line_count == walk.line_count and @steps == walk.steps
+}
+
 // Also returns how many lines a whole verse can have.
 fn passes_in(form: Form) -> (List<ShelvedPass>, LineCounts) {
+  claim are_passes_in(result.0, result.1, form)
+
   var passes = List<ShelvedPass>(), later = LineCounts { fewest: 0, most: 0 }
   var first_phrase = form.sum(((size, _)) => size)
-  for (phrase_count, repeat) in reverse form {
+  for section, (phrase_count, repeat) in reverse form {
+    invariant first_phrase == phrases_before(form, section) and later.are_from(passes.last())
+    invariant begins(passes.last(), form, section)
+    invariant every i in 0..passes.size { passes[i].precedes(passes.get(i - 1), form) }
+
     first_phrase -= phrase_count
     if repeat is :music {
-      passes.push(ShelvedPass { kind: :may_skip, first_phrase, phrase_count, later })
+      passes.push(ShelvedPass { section, kind: :may_skip, first_phrase, phrase_count, later })
       later.most += phrase_count
     }
 
     kind: PassKind = if repeat is :words { :may_echo } else { :plain }
-    passes.push(ShelvedPass { kind, first_phrase, phrase_count, later })
+    passes.push(ShelvedPass { section, kind, first_phrase, phrase_count, later })
     later.most += phrase_count
     if kind is :plain { later.fewest += phrase_count }
   }
@@ -96,33 +168,80 @@ fn passes_in(form: Form) -> (List<ShelvedPass>, LineCounts) {
 data Walk { steps: List<Step> = [], line_count: Size = 0 }
 
 fn walks_through(form: Form) -> List<Walk> {
-  var walks: List<Walk> = [Walk {}]
-  for pass in passes_in(form).0 {
-    for index in 0..walks.size {
-      if pass.kind is :may_skip { walks.push(walks[index]) }
-      if pass.kind is :may_echo and walks[index].line_count >= pass.phrase_count {
-        var echo = copy walks[index]
-        echo.sing_last_lines(pass)
-        walks.push(echo)
-      }
+  claim every tune: Tune {
+    if is_form_of(form, tune) { are_walks_before(result, tune, pass_at([], tune, 0)) }
+  }
 
-      walks[index].line_count += pass.phrase_count
-      walks[index].sing_last_lines(pass)
+  (passes, _counts) = passes_in(form)
+  prove every tune: Tune {
+    if is_form_of(form, tune) { are_passes_of(passes, _counts, tune) }
+  } by {
+    passes_of_form(passes, _counts, form, tune)
+  }
+
+  var walks: List<Walk> = [Walk {}]
+  for at, pass in passes {
+    invariant every tune: Tune {
+      if is_form_of(form, tune) {
+        are_walks_before(walks, tune, pass_at(unshelved(passes), tune, at))
+      }
+    }
+
+    spec before = walks
+    make_pass(edit walks, pass)
+    prove every tune: Tune {
+      if is_form_of(form, tune) {
+        are_walks_before(walks, tune, pass_at(unshelved(passes), tune, at + 1))
+      }
+    } by {
+      walks_go_on(before, walks, passes, _counts, at, tune)
     }
   }
 
   walks
 }
 
+// Takes each walk through a pass, in each way that the pass allows.
+fn make_pass(edit walks: List<Walk>, pass: ShelvedPass) {
+  claim go_on_from(walks, old walks, pass, (old walks).size)
+
+  for index in 0..walks.size {
+    invariant go_on_from(walks, old walks, pass, index)
+    invariant every i in index..(old walks).size { walks[i] == (old walks)[i] }
+
+    if pass.kind is :may_skip { walks.push(walks[index]) }
+    if pass.kind is :may_echo and walks[index].line_count >= pass.phrase_count {
+      var echo = copy walks[index]
+      echo.sing_last_lines(pass)
+      walks.push(echo)
+    }
+
+    walks[index].line_count += pass.phrase_count
+    walks[index].sing_last_lines(pass)
+    prove if (old walks)[index].has_choice(pass) {
+      walks[walks.size - 1].is_other_choice((old walks)[index], pass)
+    }
+  }
+}
+
 fn Walk.sing_last_lines(edit self, pass: ShelvedPass) {
+  claim @line_count == old @line_count and @adds_pass_to(old @steps, pass)
+
   for p in 0..pass.phrase_count {
     @steps.push(Step { line: @line_count - pass.phrase_count + p, phrase: pass.first_phrase + p })
   }
 }
 
 fn route_of(walk: Walk, phrases: [ShelvedPhrase]) -> Route {
+  claim result.follows(walk) and result.has_bounds_from(phrases)
+  claim every n in 0..max_forms { result.barred[n] == 255 }
+
   var fewest = [0; sized_lines], most = [Int.max_value(); sized_lines]
   for step in walk.steps {
+    invariant every i in 0..sized_lines {
+      is_bound_from(walk.steps, phrases, i, fewest[i], most[i])
+    }
+
     if step.line >= sized_lines { continue }
     fewest[step.line] = max(fewest[step.line], phrases[step.phrase].fewest_syllables)
     most[step.line] = min(most[step.line], phrases[step.phrase].most_syllables)
@@ -148,8 +267,16 @@ const sized_lines = 8
 const top_bits: u64 = 0x8080_8080_8080_8080
 
 pub inline fn sizes_of<T: Any>(lines: [T], size_of: fn(T) -> Int) -> Sizes {
+  claim every i in 0..sized_lines {
+    size_at(result, i) == if i < lines.size { min(size_of(lines[i]), 127) } else { 0 }
+  }
+
   var sizes: Sizes = 0
   for index, line in lines.first_items(sized_lines) {
+    invariant every i in 0..sized_lines {
+      size_at(sizes, i) == if i < index { min(size_of(lines[i]), 127) } else { 0 }
+    }
+
     sizes |= u64(min(size_of(line), 127)) << (8 * index)
   }
 
@@ -160,5 +287,7 @@ pub data SizeBounds { fewest: Sizes, most: Sizes }
 
 // Each byte keeps its top bit unless a larger size is taken from it.
 pub inline fn SizeBounds.admit(self, sizes: Sizes) -> Bool {
+  claim if @include(sizes) { result }
+
   (((sizes | top_bits) -% @fewest) & ((@most | top_bits) -% sizes) & top_bits) == top_bits
 }
