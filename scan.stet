@@ -3,12 +3,15 @@
 // Bytes hold any penalty that's worth singing, and since nothing is ever subtracted, a sum that
 // stops at too_high leaves all the lower ones exact.
 
+part proofs/scan_lines
+
 import masks
+import ./rules { both, either, is_no_worse, line_cost, rest_of_line, syllable_cost }
 import ./shelves {
-  Codes, Shelf, ShelvedPhrase, StressBits, bit_positions, forms_row, lane_count, max_blocks,
-  stress_bit,
+  code_at, optional_before, unslurred_before, Codes, Shelf, ShelvedPhrase, StressBits,
+  bit_positions, forms_row, lane_count, max_blocks, stress_bit,
 }
-import ./tunes { Familiarity }
+import ./tunes { Familiarity, Note, Phrase }
 import ./underlay { penalties }
 import ./ways { LineCounts, Route, ShelvedPass, Sizes, Step, sizes_of }
 import ./words { Hymn, Line, Stress, Syllable }
@@ -302,30 +305,63 @@ inline fn line_penalties(
   syllables: [Syllable],
   edit best: List<Row>,
 ) -> Row {
+  proved require phrase.is_valid()
+  claim every k in 0..lane_count { result[k] == lane_line_cost(phrase, rows, k, syllables) }
+
   if not (phrase.fewest_syllables <= syllables.size <= phrase.most_syllables) { return unsingable }
   extras = syllables.size - phrase.fewest_syllables
-  beats = rows[phrase.first_row..]
-  if extras == 0 { return with_every_slur(beats, syllables) }
-  if extras == 1 { return with_few_extras<2>(phrase, beats, syllables) }
-  if extras == 2 { return with_few_extras<3>(phrase, beats, syllables) }
+  if extras == 0 { return with_every_slur(phrase, rows, syllables) }
+  if extras == 1 { return with_few_extras<2>(phrase, rows, syllables) }
+  if extras == 2 { return with_few_extras<3>(phrase, rows, syllables) }
 
   // best[n] is the least penalty for the notes so far, with n extras among them. It's only kept for
   // each n from low to high, which are those that the slots so far allow and the rest can complete.
+  beats = rows[phrase.first_row..]
   best.grow_to(extras + 1, unsingable)
   best[0] = [0; lane_count]
   var low = 0, high = 0, slot = 0
   for position in 0..phrase.fewest_syllables {
+    invariant is_after_slots(phrase, position, slot)
+      and is_band(phrase, slot, extras, low, high)
+      and best.size > extras
+    invariant every n in low..high + 1 {
+      is_cost_row(best[n], phrase, rows, syllables, position, slot, n)
+    }
+
     for n in low..high + 1 {
+      invariant every m in low..n {
+        is_cost_row(best[m], phrase, rows, syllables, position + 1, slot, m)
+      }
+
+      invariant every m in n..high + 1 {
+        is_cost_row(best[m], phrase, rows, syllables, position, slot, m)
+      }
+
       best[n] = plus(best[n], penalties_on(beats[position], syllables[position + n].stress))
     }
 
     while slot < phrase.slots.size and phrase.slots[slot] == position + 1 {
+      invariant phrase.is_point(position + 1, slot)
+        and is_band(phrase, slot, extras, low, high)
+        and best.size > extras
+      invariant every n in low..high + 1 {
+        is_cost_row(best[n], phrase, rows, syllables, position + 1, slot, n)
+      }
+
       if high < extras {
         high += 1
         best[high] = unsingable
       }
 
       for n in reverse low + 1..high + 1 {
+        invariant every m in low..n {
+          is_cost_row(best[m], phrase, rows, syllables, position + 1, slot, m)
+        }
+
+        invariant every m in n..high + 1 {
+          is_cost_row(best[m], phrase, rows, syllables, position + 1, slot + 1, m)
+        }
+
         extra = penalties_on(beats[phrase.fewest_syllables + slot], syllables[position + n].stress)
         best[n] = lesser(best[n], plus(best[n - 1], extra))
       }
@@ -341,19 +377,57 @@ inline fn line_penalties(
 // The same program for `counts` - 1 extras, with its rows in registers.
 inline fn with_few_extras<counts>(
   phrase: ShelvedPhrase,
-  beats: [Codes],
+  rows: [Codes],
   syllables: [Syllable],
 ) -> Row {
+  proved require phrase.is_valid()
+  claim is_cost_row(
+    result,
+    phrase,
+    rows,
+    syllables,
+    phrase.fewest_syllables,
+    phrase.slots.size,
+    counts - 1,
+  )
+
+  beats = rows[phrase.first_row..]
   var best = [unsingable; counts], slot = 0
   best[0] = [0; lane_count]
   for position in 0..phrase.fewest_syllables {
+    invariant is_after_slots(phrase, position, slot)
+    invariant every n in 0..counts {
+      is_cost_row(best[n], phrase, rows, syllables, position, slot, n)
+    }
+
     near = syllables[position..position + counts]
     for n in 0..counts {
+      invariant every m in 0..n {
+        is_cost_row(best[m], phrase, rows, syllables, position + 1, slot, m)
+      }
+
+      invariant every m in n..counts {
+        is_cost_row(best[m], phrase, rows, syllables, position, slot, m)
+      }
+
       best[n] = plus(best[n], penalties_on(beats[position], near[n].stress))
     }
 
     while slot < phrase.slots.size and phrase.slots[slot] == position + 1 {
+      invariant phrase.is_point(position + 1, slot)
+      invariant every n in 0..counts {
+        is_cost_row(best[n], phrase, rows, syllables, position + 1, slot, n)
+      }
+
       for n in reverse 1..counts {
+        invariant every m in 0..n {
+          is_cost_row(best[m], phrase, rows, syllables, position + 1, slot, m)
+        }
+
+        invariant every m in n..counts {
+          is_cost_row(best[m], phrase, rows, syllables, position + 1, slot + 1, m)
+        }
+
         extra = penalties_on(beats[phrase.fewest_syllables + slot], near[n].stress)
         best[n] = lesser(best[n], plus(best[n - 1], extra))
       }
@@ -365,9 +439,17 @@ inline fn with_few_extras<counts>(
   best[counts - 1]
 }
 
-inline fn with_every_slur(beats: [Codes], syllables: [Syllable]) -> Row {
+inline fn with_every_slur(phrase: ShelvedPhrase, rows: [Codes], syllables: [Syllable]) -> Row {
+  proved require phrase.is_valid()
+  claim is_cost_row(result, phrase, rows, syllables, syllables.size, phrase.slots.size, 0)
+
+  beats = rows[phrase.first_row..]
   var cost: Row = [0; lane_count]
   for position, syllable in syllables {
+    invariant every k in 0..lane_count {
+      cost[k] == min(slurred_cost(phrase, rows, k, syllables, position), too_high)
+    }
+
     cost = plus(cost, penalties_on(beats[position], syllable.stress))
   }
 
@@ -375,34 +457,49 @@ inline fn with_every_slur(beats: [Codes], syllables: [Syllable]) -> Row {
 }
 
 inline fn penalties_on(beats: Codes, stress: Stress) -> Row {
+  claim every k in 0..lane_count { result[k] == code_cost(stress, beats[k]) }
+
   looked_up(penalties[Int(stress)], beats)
 }
 
 inline fn looked_up(values: [u8; 16], codes: Codes) -> Row {
+  claim every k in 0..lane_count { result[k] == values[codes[k]] }
+
   var found = unsingable
   for k in 0..lane_count { found[k] = values[Int(codes[k])] }
   found
 }
 
 inline fn plus(a: Row, b: Row) -> Row {
+  claim every k in 0..lane_count { result[k] == min(a[k] + b[k], too_high) }
+
   var sum = a
   for k in 0..lane_count { sum[k] = a[k].saturating_add(b[k]) }
   sum
 }
 
 inline fn lesser(a: Row, b: Row) -> Row {
+  claim every k in 0..lane_count { result[k] == min(a[k], b[k]) }
+
   var least = a
   for k in 0..lane_count { least[k] = min(a[k], b[k]) }
   least
 }
 
 inline fn greater(a: Row, b: Row) -> Row {
+  claim every k in 0..lane_count { result[k] == max(a[k], b[k]) }
+
   var most = a
   for k in 0..lane_count { most[k] = max(a[k], b[k]) }
   most
 }
 
-pub inline fn lanes_within(row: Row, limit: u8) -> u64 { masks.bitmask_x64(k => row[k] <= limit) }
+pub inline fn lanes_within(row: Row, limit: u8) -> u64 {
+  claim every k in 0..lane_count { has_bit(result, k) == (row[k] <= limit) }
+  claim (result == 0) == every k in 0..lane_count { row[k] > limit }
+
+  masks.bitmask_x64(k => row[k] <= limit)
+}
 
 pub inline fn for_each_bit(mask: u64, visit: fn(Int)) {
   var rest = mask
