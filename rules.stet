@@ -84,8 +84,10 @@ pub spec fn worst_cost(verses: [Verse], tune: Tune, count: Int) -> Int? {
 }
 
 // The least cost of a verse over every choice of slurs and repeats.
-pub spec fn verse_cost(verse: Verse, tune: Tune) -> Int? {
-  sections_cost(verse.lines, tune, tune.sections.size, verse.lines.size)
+pub spec fn verse_cost(verse: Verse, tune: Tune) -> Int? { lines_cost(verse.lines, tune) }
+
+pub spec fn lines_cost(lines: [Line], tune: Tune) -> Int? {
+  sections_cost(lines, tune, tune.sections.size, lines.size)
 }
 
 // The least cost of singing the first `sung` lines to the tune's first `count` sections.

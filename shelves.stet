@@ -72,7 +72,11 @@ pub data Shelf {
   tunes: ProofOnly<List<Tune>>,
 }
 
-pub inline fn Shelf.block(self, number: Int) -> [Codes] { @rows.chunk(number, @rows_per_block) }
+pub inline fn Shelf.block(self, number: Int) -> [Codes] {
+  claim result == @rows_of(number)
+
+  @rows.chunk(number, @rows_per_block)
+}
 
 // The tunes that will go on a shelf, and the number of each one's form.
 data Pile {
@@ -190,7 +194,7 @@ fn shelf_of(pile: Pile, tunes: [Tune], ranking: [Size]) -> Shelf {
     }
   }
 
-  Shelf {
+  shelf = Shelf {
     ranks: pile.ranks,
     known,
     ways: Ways.of(pile.forms, phrases),
@@ -199,6 +203,17 @@ fn shelf_of(pile: Pile, tunes: [Tune], ranking: [Size]) -> Shelf {
     rows,
     tunes: proof_only(piled),
   }
+
+  prove every b in 0..block_count {
+    every k in 0..lane_count { shelf.has_lane(b, k) }
+  } by {
+    prove shelf.rows_of(b) == shelf.rows.chunk(b, rows_per_block)
+    if pile.form_numbers.get(b * lane_count + k) is some(number) {
+      shelf.ways.serve_each_tune(number, pile.forms[number], piled[b * lane_count + k])
+    }
+  }
+
+  shelf
 }
 
 fn outlines_of(pile: Pile, tunes: [Tune], ranking: [Size]) -> List<Outline> {

@@ -58,7 +58,7 @@ proof fn cost_of_last_pass(
   }
 }
 
-pub proof fn run_needs_each_line(
+proof fn run_needs_each_line(
   lines: [Line],
   first: Int,
   phrases: [Phrase],

@@ -107,6 +107,83 @@ spec fn is_band(phrase: ShelvedPhrase, slot: Int, extras: Int, low: Int, high: I
   low == max(extras - (phrase.slots.size - slot), 0) and high == min(slot, extras)
 }
 
+// Whether a value is a cost, as far as a search with this limit can tell.
+pub spec fn agrees(value: Int, cost: Int?, limit: Int) -> Bool {
+  min(value, limit + 1) == min(capped(cost), limit + 1)
+}
+
+pub spec fn are_blocks_of(live: u64, shelf: Shelf) -> Bool {
+  every block in 0..64 {
+    if has_bit(live, block) { block < shelf.known.size }
+  }
+}
+
+// Whether `best` is what an outcome says it is. It needn't be right for tunes that are already out.
+spec fn is_outcome(
+  outcome: Outcome,
+  best: [Row],
+  worst: [Row],
+  shelf: Shelf,
+  lines: [Line],
+  live: u64,
+  limit: Int,
+) -> Bool {
+  every block in 0..shelf.known.size {
+    every k in 0..lane_count {
+      if shelf.tune_at(block, k) is some(tune) {
+        match outcome {
+          :no_route => lines_cost(lines, tune) is none
+          :costs_nothing => lines_cost(lines, tune) == 0
+          :scored => if has_bit(live, block) and worst.get(block) is some(row) and row[k] <= limit {
+            block < best.size and agrees(best[block][k], lines_cost(lines, tune), limit)
+          }
+        }
+      }
+    }
+  }
+}
+
+proof fn lanes_give_line_costs(shelf: Shelf, block: Int, index: Int, line: Line) {
+  require shelf.is_packed(), 0 <= block < shelf.known.size, 0 <= index < shelf.phrases.size
+  claim every k in 0..lane_count {
+    if shelf.tune_at(block, k) is some(tune) { gives_cost(shelf, block, k, tune, index, line) }
+  } by {
+    prove shelf.has_lane(block, k)
+    if shelf.tune_at(block, k) is some(tune) {
+      lane_gives_line_cost(
+        shelf.phrases[index],
+        shelf.rows_of(block),
+        k,
+        phrases_of(tune)[index],
+        line,
+      )
+    }
+  }
+}
+
+spec fn gives_cost(
+  shelf: Shelf,
+  block: Int,
+  lane: Int,
+  tune: Tune,
+  index: Int,
+  line: Line,
+) -> Bool {
+  shelved = shelf.phrases.get(index) else return false
+  phrase = phrases_of(tune).get(index) else return false
+  rows = shelf.rows_of(block)
+  extras = line.syllables.size - shelved.fewest_syllables
+  lane_line_cost(shelved, rows, lane, line.syllables) == capped(line_cost(line, phrase))
+    and (line_cost(line, phrase) is none
+      or (extras >= 0
+        and line.syllables.size <= shelved.most_syllables
+        and min(extras, 15) <= code_at(
+          rows,
+          shelved.first_row + shelved.fewest_syllables + shelved.slots.size,
+          lane,
+        )))
+}
+
 // A lane that holds a phrase gives the rules' cost for any line.
 proof fn lane_gives_line_cost(
   shelved: ShelvedPhrase,

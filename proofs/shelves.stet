@@ -41,25 +41,43 @@ pub spec fn Shelf.is_of(self, tunes: [Tune], ranking: [Size]) -> Bool {
 }
 
 pub spec fn Shelf.is_packed(self) -> Bool {
-  opaque
-
   @known.size == @tunes.size.ceil_div(lane_count)
     and @known.size <= max_blocks
-    and @rows.size == @known.size * @rows_per_block
+    and (every phrase in @phrases { phrase.is_valid() })
+    and @ways.have_bounds_from(@phrases)
     and (every i in 0..@tunes.size {
-      every j in 0..i { @tunes[j].familiarity >= @tunes[i].familiarity }
+      @tunes[i].familiarity <= @tunes[i - i % lane_count].familiarity
     })
-    and every b in 0..@known.size { @has_block(b, @rows.chunk(b, @rows_per_block), @known[b]) }
+    and every block in 0..@known.size {
+      every k in 0..lane_count { @has_lane(block, k) }
+    }
 }
 
-pub spec fn Shelf.has_block(self, number: Int, rows: [Codes], known: [u8; lane_count]) -> Bool {
-  every k in 0..lane_count {
-    if @tunes.get(number * lane_count + k) is some(tune) {
-      known[k] == tune.familiarity + 1 and lane_holds(@phrases, rows, k, tune)
-    } else {
-      known[k] == 0
-    }
+pub spec fn Shelf.tune_at(self, block: Int, lane: Int) -> Tune? {
+  @tunes.get(block * lane_count + lane)
+}
+
+pub spec fn Shelf.rows_of(self, block: Int) -> [Codes] {
+  opaque
+
+  if block >= 0 and (block + 1) * @rows_per_block <= @rows.size {
+    @rows.chunk(block, @rows_per_block)
+  } else {
+    []
   }
+}
+
+pub spec fn Shelf.form_at(self, block: Int, lane: Int) -> Int {
+  code_at(@rows_of(block), forms_row, lane)
+}
+
+pub spec fn Shelf.has_lane(self, block: Int, lane: Int) -> Bool {
+  require 0 <= block < @known.size, 0 <= lane < lane_count
+
+  tune = @tune_at(block, lane) else return @known[block][lane] == 0
+  @known[block][lane] == tune.familiarity + 1
+    and lane_holds(@phrases, @rows_of(block), lane, tune)
+    and @ways.serve_tune(@form_at(block, lane), tune)
 }
 
 pub spec fn lane_holds(phrases: [ShelvedPhrase], rows: [Codes], lane: Int, tune: Tune) -> Bool {

@@ -12,6 +12,26 @@ pub spec fn Ways.serve(self, number: Int, form: Form) -> Bool {
   }
 }
 
+// The same for one tune.
+pub spec fn Ways.serve_tune(self, number: Int, tune: Tune) -> Bool {
+  opaque
+
+  0 <= number < max_forms and match self {
+    :listed(routes) => (every verse: Verse { serve_verse(routes, number, verse, tune) })
+      and every route in routes {
+        route.barred[number] == 0 or (route.barred[number] == 255 and not route.suits_every_form)
+      }
+    :intricate(passes, counts) => are_passes_of(passes, counts, tune)
+  }
+}
+
+pub proof fn Ways.serve_each_tune(self, number: Int, form: Form, tune: Tune) {
+  require @serve(number, form), is_form_of(form, tune)
+  claim @serve_tune(number, tune)
+
+  if self is :intricate(passes, counts) { passes_of_form(passes, counts, form, tune) }
+}
+
 spec fn serve_form(routes: [Route], number: Int, form: Form) -> Bool {
   require 0 <= number < max_forms
 
