@@ -3,12 +3,13 @@
 // Bytes hold any penalty that's worth singing, and since nothing is ever subtracted, a sum that
 // stops at too_high leaves all the lower ones exact.
 
-part proofs/scan_lines, proofs/scan_passes
+part proofs/scan_lines, proofs/scan_passes, proofs/scan_routes, proofs/scan
 
 import masks
 import ./route { cost_after_pass, cost_before }
 import ./rules {
-  both, either, is_no_worse, line_cost, lines_cost, rest_of_line, run_cost, syllable_cost,
+  both, either, is_no_worse, line_cost, lines_cost, worst_cost, rest_of_line, run_cost,
+  syllable_cost,
 }
 import ./set_bits { set_bits }
 import ./shelves {
@@ -18,9 +19,10 @@ import ./shelves {
 import ./tunes { Familiarity, Note, Phrase, Tune, pass_at, phrases_of, section_in_phrases }
 import ./underlay { penalties }
 import ./ways {
-  LineCounts, Route, ShelvedPass, Sizes, Step, are_passes_of, counts_from, sizes_of, unshelved,
+  max_forms, LineCounts, Route, ShelvedPass, Sizes, Step, are_passes_of, are_sizes_of,
+  same_steps_cost, serve_verse, steps_cost, counts_from, sizes_of, unshelved,
 }
-import ./words { Hymn, Line, Stress, Syllable }
+import ./words { Hymn, Line, Stress, Syllable, Verse }
 
 // A penalty for each tune of a block.
 pub type Row = [u8; lane_count]
@@ -34,28 +36,47 @@ const unsingable: Row = [too_high; lane_count]
 
 // A hymn, with what's asked of it again for each shelf worked out once. `bits` has an item for each
 // line, and each verse says where its own begin.
-pub data Query { verses: List<QueryVerse>, bits: List<StressBits> }
+pub data Query { verses: List<QueryVerse>, bits: List<StressBits>, hymn: ProofOnly<Hymn> }
 pub data QueryVerse { lines: [Line], sizes: Sizes, first_line: Size }
 
 pub inline fn Query.of(hymn: Hymn) -> Query {
+  claim result.hymn == hymn and result.is_valid()
+
   words.prefetch(hymn)
   var verses = List<QueryVerse>(), bits = List<StressBits>()
   verses.reserve_exact(hymn.verses.size)
   bits.reserve_exact(hymn.verses.sum(verse => verse.lines.size))
-  for verse in hymn.verses {
+  for v, verse in hymn.verses {
+    invariant verses.size == v and every u in 0..v { verses[u].is_of(hymn.verses[u], bits) }
+
     sizes = sizes_of(verse.lines, line => line.syllables.size)
+    spec before = bits
     verses.push(QueryVerse { lines: verse.lines, sizes, first_line: bits.size })
-    for line in verse.lines {
-      var line_bits: StressBits = 0
-      for syllable in reverse line.syllables.first_items(bit_positions) {
-        line_bits = (line_bits <<% 2) | stress_bit(syllable.stress)
+    for at, line in verse.lines {
+      invariant bits.size == before.size + at and bits[..before.size] == before
+      invariant every i in 0..at {
+        has_stresses_of(bits[before.size + i], verse.lines[i].syllables, 0)
       }
 
-      bits.push(line_bits)
+      bits.push(stresses_of(line))
     }
   }
 
-  Query { verses, bits }
+  Query { verses, bits, hymn: proof_only(hymn) }
+}
+
+inline fn stresses_of(line: Line) -> StressBits {
+  claim has_stresses_of(result, line.syllables, 0)
+
+  var bits: StressBits = 0
+  for at, syllable in reverse line.syllables.first_items(bit_positions) {
+    invariant has_stresses_of(bits, line.syllables, at)
+
+    proof shifts_in(bits, line.syllables, at)
+    bits = (bits <<% 2) | stress_bit(syllable.stress)
+  }
+
+  bits
 }
 
 // A syllable that costs something in some tune, and the row of the beats that it begins on.
@@ -87,21 +108,21 @@ pub inline fn Scanner.scan(
   max_penalty: ExactPenalty,
   min_familiarity: Familiarity,
 ) -> u64 {
-  @worst.grow_to(shelf.known.size, unsingable)
-  @best.grow_to(shelf.known.size, unsingable)
-  var live: u64 = 0
-  for block, known in shelf.known {
-    var start = unsingable
-    for k in 0..lane_count {
-      start[k] = if known[k] > u8(min_familiarity) { 0 } else { too_high }
+  proved require shelf.is_packed(), query.is_valid()
+  spec search = Search { shelf, hymn: query.hymn, limit: max_penalty, min_familiarity }
+  claim search.has_found(@worst, result, query.hymn.verses.size)
+
+  var live = @start(shelf, min_familiarity)
+  proof search.starts(@worst, live)
+  for v, verse in query.verses {
+    invariant search.has_found(@worst, live, v)
+
+    if live == 0 {
+      proof search.stays_out(@worst, v)
+      break
     }
 
-    @worst[block] = start
-    live |= u64(known[0] > u8(min_familiarity)) << block
-  }
-
-  for verse in query.verses {
-    if live == 0 { break }
+    spec (worst, was_live) = (@worst, live)
     outcome = match shelf.ways {
       :listed(routes) =>
         @score_routes(shelf, routes, verse, query.bits[verse.first_line..], live, max_penalty)
@@ -114,6 +135,40 @@ pub inline fn Scanner.scan(
       :costs_nothing => {}
       :scored => live = @keep_worst(live, max_penalty)
     }
+
+    proof search.takes_verse(v, outcome, @best, worst, was_live, @worst, live)
+  }
+
+  live
+}
+
+// Rules out only the tunes that aren't familiar enough, and returns the blocks that have others.
+inline fn Scanner.start(edit self, shelf: Shelf, min_familiarity: Familiarity) -> u64 {
+  proved require shelf.is_packed()
+  claim @worst.size >= shelf.known.size
+  claim every b in 0..64 {
+    has_bit(result, b) == (b < shelf.known.size and shelf.known[b][0] > min_familiarity)
+  }
+
+  claim every b in 0..shelf.known.size { is_start(@worst[b], shelf.known[b], min_familiarity) }
+
+  @worst.grow_to(shelf.known.size, unsingable)
+  @best.grow_to(shelf.known.size, unsingable)
+  var live: u64 = 0
+  for block, known in shelf.known {
+    invariant every b in 0..64 {
+      has_bit(live, b) == (b < block and shelf.known[b][0] > min_familiarity)
+    }
+
+    invariant every b in 0..block { is_start(@worst[b], shelf.known[b], min_familiarity) }
+
+    var start = unsingable
+    for k in 0..lane_count {
+      start[k] = if known[k] > u8(min_familiarity) { 0 } else { too_high }
+    }
+
+    @worst[block] = start
+    live |= u64(known[0] > u8(min_familiarity)) << block
   }
 
   live
@@ -124,12 +179,34 @@ type Outcome = no_route | costs_nothing | scored
 
 // Returns the blocks that still have a suitable tune.
 inline fn Scanner.keep_worst(edit self, live: u64, max_penalty: u8) -> u64 {
+  claim @best == old @best and @worst.size == (old @worst).size
+  claim every b in 0..64 {
+    if has_bit(live, b) {
+      keeps_worst(@worst, old @worst, @best, b, result, max_penalty)
+    } else {
+      not has_bit(result, b)
+    }
+  }
+
   var still_live: u64 = 0
-  for_each_bit(live, block => {
+  for block in set_bits(live) {
+    invariant _rest.are_from(live)
+    invariant every b in 0..min(@worst.size, 64) {
+      if has_bit(_rest.mask, b) { @worst[b] == (old @worst)[b] }
+    }
+
+    invariant every b in 0..64 {
+      if _rest.have_passed(live, b) {
+        keeps_worst(@worst, old @worst, @best, b, still_live, max_penalty)
+      } else {
+        not has_bit(still_live, b)
+      }
+    }
+
     worst = greater(@worst[block], @best[block])
     @worst[block] = worst
     still_live |= u64(lanes_within(worst, max_penalty) != 0) << block
-  })
+  }
 
   still_live
 }
@@ -143,24 +220,54 @@ inline fn Scanner.score_routes(
   live: u64,
   max_penalty: u8,
 ) -> Outcome {
+  proved require shelf.is_packed(),
+    shelf.ways is :listed(own) and own == routes,
+    are_blocks_of(live, shelf)
+  proved require verse.is_valid(bits), max_penalty < too_high
+  claim @worst == old @worst and @best.size == (old @best).size
+  claim is_outcome(result, @best, @worst, shelf, verse.lines, live, max_penalty)
+
+  spec scan = RouteScan { shelf, routes, lines: verse.lines, worst: @worst, limit: max_penalty }
+  proof scan.finds_verse_costs()
   var outcome = Outcome.no_route
-  for route in routes {
+  for at, route in routes {
+    invariant if outcome is :scored {
+      every b in 0..64 {
+        if has_bit(live, b) { b < @best.size and scan.is_row(@best[b], b, at) }
+      }
+    } else {
+      outcome is :no_route and scan.has_no_route(at)
+    }
+
+    proof bounds_admit(shelf, route, verse)
     if not ((route.line_count == verse.lines.size) & route.bounds.admit(verse.sizes)) { continue }
-    if not @list_costs(shelf.phrases, route, verse.lines, bits) { continue }
+    if not @list_costs(shelf, route, verse.lines, bits) { continue }
     if route.suits_every_form and @terms.is_empty() and @choices.is_empty() {
+      proof scan.costs_nothing(at, @terms, @choices)
       return :costs_nothing
     }
 
-    for_each_bit(live, block => {
-      rows = shelf.block(block)
-      var cost = looked_up(route.barred, rows[forms_row])
-      for term in @terms { cost = plus(cost, penalties_on(rows[term.row], term.stress)) }
-      if not @choices.is_empty() {
-        cost = @plus_choices(cost, block, shelf.phrases, rows, verse.lines, max_penalty)
+    spec before = @best
+    for block in set_bits(live) {
+      invariant _rest.are_from(live) and @best.size == before.size
+      invariant every b in 0..min(@best.size, 64) {
+        if has_bit(_rest.mask, b) { @best[b] == before[b] }
       }
 
+      invariant every b in 0..64 {
+        if _rest.have_passed(live, b) { b < @best.size and scan.is_row(@best[b], b, at + 1) }
+      }
+
+      rows = shelf.block(block)
+      var cost = plus_terms(looked_up(route.barred, rows[forms_row]), rows, @terms)
+      spec start = cost
+      if not @choices.is_empty() {
+        cost = @plus_choices(cost, shelf, block, rows, verse.lines, max_penalty)
+      }
+
+      proof scan.scores_route(at, block, @terms, @choices, start, cost)
       @best[block] = if outcome is :scored { lesser(@best[block], cost) } else { cost }
-    })
+    }
 
     outcome = :scored
   }
@@ -171,24 +278,36 @@ inline fn Scanner.score_routes(
 // Fills in `terms` and `choices`, or returns false if a line fits none of the shelf's tunes.
 inline fn Scanner.list_costs(
   edit self,
-  phrases: [ShelvedPhrase],
+  shelf: Shelf,
   route: Route,
   lines: [Line],
   bits: [StressBits],
 ) -> Bool {
+  proved require shelf.is_packed(), are_bits_of(bits, lines)
+  claim @worst == old @worst and @best == old @best
+  claim if result {
+    add_up_to(@terms, @choices, shelf, route.steps, route.steps.size, lines)
+  } else {
+    fits_no_tune(route.steps, shelf, lines)
+  }
+
   @terms.clear()
   @choices.clear()
-  for step in route.steps {
-    phrase = phrases[step.phrase]
+  for at, step in route.steps {
+    invariant add_up_to(@terms, @choices, shelf, route.steps, at, lines)
+
+    spec (terms, choices) = (@terms, @choices)
+    phrase = shelf.phrases[step.phrase]
     size = lines[step.line].syllables.size
     if size == phrase.fewest_syllables and size <= bit_positions {
-      for_each_bit(bits[step.line] & phrase.costly, bit => {
-        stress: Stress = if bit % 2 == 0 { :unstressed } else { :stressed }
-        @terms.push(Term { row: phrase.first_row + bit / 2, stress })
-      })
+      clashes = bits[step.line] & phrase.costly
+      add_terms(edit @terms, clashes, phrase.first_row)
+      proof terms_add_step(terms, @terms, choices, shelf, route.steps, at, lines, bits[step.line])
     } else if phrase.fewest_syllables <= size <= phrase.most_syllables {
       @choices.push(step)
+      proof choice_adds_step(terms, choices, shelf, route.steps, at, lines)
     } else {
+      proof step_fits_no_tune(route.steps, at, shelf, lines)
       return false
     }
   }
@@ -196,30 +315,88 @@ inline fn Scanner.list_costs(
   true
 }
 
+inline fn add_terms(edit terms: List<Term>, clashes: StressBits, first_row: Size) {
+  claim are_terms_for(terms, (old terms).size, clashes, first_row)
+    and terms[..(old terms).size] == old terms
+
+  spec start = terms.size
+  for bit in set_bits(clashes) {
+    invariant terms.size >= start and terms[..start] == old terms and _rest.are_from(clashes)
+    invariant every b in 0..64 {
+      terms[start..].count(term => term.is_for(b, first_row))
+        == if _rest.have_passed(clashes, b) { 1 } else { 0 }
+    }
+
+    invariant every i in start..terms.size {
+      first_row <= terms[i].row < first_row + bit_positions and terms[i].stress is not :light
+    }
+
+    stress: Stress = if bit % 2 == 0 { :unstressed } else { :stressed }
+    terms.push(Term { row: first_row + bit / 2, stress })
+  }
+}
+
+inline fn plus_terms(start: Row, rows: [Codes], terms: [Term]) -> Row {
+  claim every k in 0..lane_count {
+    result[k] == min(start[k] + terms_cost(terms, rows, k), too_high)
+  }
+
+  var cost = start
+  for at, term in terms {
+    invariant every k in 0..lane_count {
+      cost[k] == min(start[k] + terms_cost(terms[..at], rows, k), too_high)
+    }
+
+    cost = plus(cost, penalties_on(rows[term.row], term.stress))
+  }
+
+  cost
+}
+
 inline fn Scanner.plus_choices(
   edit self,
   start: Row,
+  shelf: Shelf,
   block: Int,
-  phrases: [ShelvedPhrase],
   rows: [Codes],
   lines: [Line],
   max_penalty: u8,
 ) -> Row {
+  proved require shelf.is_packed(),
+    0 <= block < shelf.known.size,
+    rows == shelf.rows_of(block),
+    max_penalty < too_high
+  claim @worst == old @worst
+    and @best == old @best
+    and @terms == old @terms
+    and @choices == old @choices
+  claim adds_choices(result, start, @choices, shelf, block, lines, @worst, max_penalty)
+
   // Few tunes have enough slurs for several long lines, so counting them rules most blocks out.
   var cost = start
-  for step in @choices {
-    phrase = phrases[step.phrase]
-    extras = u8(min(lines[step.line].syllables.size - phrase.fewest_syllables, 15))
-    counts = rows[phrase.counts_row()]
-    for k in 0..lane_count {
-      cost[k] = if counts[k] < extras { too_high } else { cost[k] }
+  for at, step in @choices {
+    invariant has_added(cost, start, @choices, 0, shelf, block, lines)
+
+    phrase = shelf.phrases[step.phrase]
+    line = lines[step.line]
+    proof {
+      lanes_give_line_costs(shelf, block, step.phrase, line)
+      steps_only_grow(@choices, at + 1, shelf, block, lines)
     }
+
+    extras = u8(min(line.syllables.size - phrase.fewest_syllables, 15))
+    cost = where_at_least(rows[phrase.counts_row()], extras, cost)
   }
 
-  for step in @choices {
+  for at, step in @choices {
+    invariant has_added(cost, start, @choices, at, shelf, block, lines)
+
+    proof steps_only_grow(@choices, at, shelf, block, lines)
     if lanes_within(greater(cost, @worst[block]), max_penalty) == 0 { return unsingable }
-    syllables = lines[step.line].syllables
-    cost = plus(cost, line_penalties(phrases[step.phrase], rows, syllables, edit @by_extras))
+    line = lines[step.line]
+    phrase = shelf.phrases[step.phrase]
+    proof lanes_give_line_costs(shelf, block, step.phrase, line)
+    cost = plus(cost, line_penalties(phrase, rows, line.syllables, edit @by_extras))
   }
 
   cost
@@ -556,6 +733,20 @@ inline fn plus(a: Row, b: Row) -> Row {
   var sum = a
   for k in 0..lane_count { sum[k] = a[k].saturating_add(b[k]) }
   sum
+}
+
+// Rules out the lanes whose counts are too low.
+inline fn where_at_least(counts: Codes, least: u8, row: Row) -> Row {
+  claim every k in 0..lane_count {
+    result[k] == if counts[k] < least { too_high } else { row[k] }
+  }
+
+  var kept = row
+  for k in 0..lane_count {
+    kept[k] = if counts[k] < least { too_high } else { row[k] }
+  }
+
+  kept
 }
 
 inline fn lesser(a: Row, b: Row) -> Row {

@@ -205,7 +205,7 @@ spec fn go_on_from(walks: [Walk], before: [Walk], pass: ShelvedPass, count: Int)
     }
 }
 
-proof fn same_steps_cost(a: [Step], b: [Step], count: Int, lines: [Line], tune: Tune) {
+pub proof fn same_steps_cost(a: [Step], b: [Step], count: Int, lines: [Line], tune: Tune) {
   require 0 <= count <= min(a.size, b.size), every i in 0..count { a[i] == b[i] }
   claim steps_cost(a, count, lines, tune) == steps_cost(b, count, lines, tune)
 }

@@ -1,0 +1,135 @@
+// Why keeping each lane's worst verse gives a hymn's cost.
+
+part of scan
+
+pub spec fn Query.is_valid(self) -> Bool {
+  @verses.size == @hymn.verses.size
+    and every v in 0..@verses.size { @verses[v].is_of(@hymn.verses[v], @bits) }
+}
+
+spec fn QueryVerse.is_of(self, verse: Verse, bits: [StressBits]) -> Bool {
+  @lines == verse.lines
+    and are_sizes_of(@sizes, @lines)
+    and @first_line + @lines.size <= bits.size
+    and every i in 0..@lines.size {
+      has_stresses_of(bits[@first_line + i], @lines[i].syllables, 0)
+    }
+}
+
+proof fn shifts_in(bits: StressBits, syllables: [Syllable], at: Int) {
+  require 0 <= at < min(syllables.size, bit_positions), has_stresses_of(bits, syllables, at + 1)
+
+  spec shifted = (bits <<% 2) | stress_bit(syllables[at].stress)
+  claim every p in 0..bit_positions {
+    has_bit(shifted, 2 * p) == has_stress(syllables, at + p, :unstressed)
+      and has_bit(shifted, 2 * p + 1) == has_stress(syllables, at + p, :stressed)
+  } by {
+    if p > 0 {
+      prove has_bit(shifted, 2 * p) == has_bit(bits, 2 * (p - 1))
+      prove has_bit(shifted, 2 * p + 1) == has_bit(bits, 2 * (p - 1) + 1)
+    }
+  }
+}
+
+// What one scan of a shelf is about.
+pub spec data Search { shelf: Shelf, hymn: Hymn, limit: Int, min_familiarity: Int }
+
+// The cost of the first `count` verses, or none for a lane that has no tune that's familiar enough.
+pub spec fn Search.cost(self, block: Int, lane: Int, count: Int) -> Int? {
+  tune = try @shelf.tune_at(block, lane)
+  if tune.familiarity < @min_familiarity or not (0 <= count <= @hymn.verses.size) { return none }
+  worst_cost(@hymn.verses, tune, count)
+}
+
+pub spec fn Search.has_found(self, worst: [Row], live: u64, count: Int) -> Bool {
+  are_blocks_of(live, @shelf)
+    and @shelf.known.size <= worst.size
+    and every block in 0..@shelf.known.size {
+      every k in 0..lane_count {
+        agrees(
+          if has_bit(live, block) { worst[block][k] } else { too_high },
+          @cost(block, k, count),
+          @limit,
+        )
+      }
+    }
+}
+
+spec fn is_start(row: Row, known: Row, min_familiarity: Int) -> Bool {
+  every k in 0..lane_count {
+    row[k] == if known[k] > min_familiarity { 0 } else { too_high }
+  }
+}
+
+// A block's first tune is its most familiar.
+proof fn Search.starts(self, worst: [Row], live: u64) {
+  require @shelf.is_packed(), worst.size >= @shelf.known.size, @min_familiarity >= 0
+  require every b in 0..64 {
+    has_bit(live, b) == (b < @shelf.known.size and @shelf.known[b][0] > @min_familiarity)
+  }
+
+  require every b in 0..@shelf.known.size { is_start(worst[b], @shelf.known[b], @min_familiarity) }
+  claim @has_found(worst, live, 0)
+
+  prove every block in 0..@shelf.known.size {
+    every k in 0..lane_count {
+      agrees(
+        if has_bit(live, block) { worst[block][k] } else { too_high },
+        @cost(block, k, 0),
+        @limit,
+      )
+    }
+  } by {
+    prove @shelf.has_lane(block, k) and @shelf.has_lane(block, 0)
+  }
+}
+
+spec fn keeps_worst(
+  worst: [Row],
+  before: [Row],
+  best: [Row],
+  block: Int,
+  live: u64,
+  limit: Int,
+) -> Bool {
+  0 <= block < min(worst.size, min(before.size, best.size)) and every k in 0..lane_count {
+    worst[block][k] == max(before[block][k], best[block][k])
+      and (has_bit(live, block) or worst[block][k] > limit)
+  }
+}
+
+proof fn Search.takes_verse(
+  self,
+  v: Int,
+  outcome: Outcome,
+  best: [Row],
+  before: [Row],
+  was_live: u64,
+  worst: [Row],
+  live: u64,
+) {
+  require 0 <= v < @hymn.verses.size,
+    0 <= @limit < too_high,
+    @shelf.known.size <= 64,
+    @has_found(before, was_live, v)
+  require is_outcome(outcome, best, before, @shelf, @hymn.verses[v].lines, was_live, @limit),
+    worst.size == before.size
+  require if outcome is :scored {
+    every b in 0..64 {
+      if has_bit(was_live, b) {
+        keeps_worst(worst, before, best, b, live, @limit)
+      } else {
+        not has_bit(live, b)
+      }
+    }
+  } else {
+    outcome is :costs_nothing and worst == before and live == was_live
+  }
+
+  claim @has_found(worst, live, v + 1)
+}
+
+proof fn Search.stays_out(self, worst: [Row], count: Int) {
+  require 0 <= count <= @hymn.verses.size, 0 <= @limit < too_high, @has_found(worst, 0, count)
+  claim @has_found(worst, 0, @hymn.verses.size)
+}
