@@ -1,19 +1,37 @@
 // Finds the shelves that a hymn might fit, and ranks the tunes on them that suit it.
 
+part proofs/catalog
+
 import masks
 import sorted/numbers
-import ./scan { ExactPenalty, Query, QueryVerse, Row, Scanner, for_each_bit, lanes_within }
-import ./shelves { Shelf, is_ranking, lane_count, shelve }
+import ./rules { hymn_cost, lines_cost }
+import ./scan {
+  ExactPenalty, Query, QueryVerse, Row, Scanner, Search, agrees, lanes_within, shelf_is_out,
+}
+import ./set_bits { set_bits }
+import ./shelves { Shelf, are_rising, are_shelves_of, is_ranking, lane_count, shelve }
 import ./tunes { Familiarity, Tune }
-import ./ways { SizeBounds }
+import ./ways { Route, SizeBounds }
 import ./words { Hymn }
 
 // A tune's penalty above its rank, so that the better of two hits is the smaller number.
 pub type Hit = u64
 
-fn hit_of(penalty: u8, rank: u32) -> Hit { (u64(penalty) << 32) | u64(rank) }
+fn hit_of(penalty: u8, rank: u32) -> Hit {
+  claim result == hit_number(penalty, rank)
+
+  (u64(penalty) << 32) | u64(rank)
+}
+
 pub fn penalty_of(hit: Hit) -> Size { Size(hit >> 32) }
-pub fn rank_of(hit: Hit) -> Size { Size(hit & 0xffff_ffff) }
+
+pub fn rank_of(hit: Hit) -> Size {
+  claim hit == hit_number(penalty_of(hit), result) and result < 1 << 32
+
+  Size(hit & 0xffff_ffff)
+}
+
+pub spec fn hit_number(penalty: Int, rank: Int) -> Int { penalty * (1 << 32) + rank }
 
 // One of a shelf's routes.
 data Entry { bounds: SizeBounds, shelf: Size }
@@ -26,34 +44,77 @@ pub type Catalog {
 
   // The shelves whose routes aren't listed.
   intricate: List<Size>,
+  pub readonly tunes: ProofOnly<List<Tune>>,
+  pub readonly ranking: ProofOnly<List<Size>>,
 }
+  claim are_shelves_of(@shelves, @tunes, @ranking)
+  claim lists_intricate(@intricate, @shelves, @shelves.size)
+    and lists_routes(@by_line_count, @shelves, @shelves.size)
 
 // `ranking` holds the index of each tune, and a tune's position there is its rank.
 pub fn Catalog.new(tunes: [Tune], ranking: [Size]) -> Catalog {
   proved require is_ranking(ranking, tunes)
+  claim result.tunes == tunes and result.ranking == ranking
 
   shelves = shelve(tunes, ranking)
   var by_line_count = List<List<Entry>>(), intricate = List<Size>()
   for index, shelf in shelves {
+    invariant lists_intricate(intricate, shelves, index)
+      and lists_routes(by_line_count, shelves, index)
+
     :listed(routes) = shelf.ways else {
       intricate.push(index)
       continue
     }
 
-    for route in routes {
+    spec before = by_line_count
+    for at, route in routes {
+      invariant are_entries(by_line_count, shelves, index + 1)
+        and adds_entries(by_line_count, before)
+      invariant every r in 0..at { lists_route(by_line_count, routes[r], index) }
+
+      spec last = by_line_count
       by_line_count.grow_to(route.line_count + 1, [])
       by_line_count[route.line_count].push(Entry { bounds: route.bounds, shelf: index })
+      prove adds_entries(by_line_count, last)
     }
   }
 
-  Catalog { shelves, by_line_count, intricate }
+  Catalog {
+    shelves,
+    by_line_count,
+    intricate,
+    tunes: proof_only(tunes),
+    ranking: proof_only(ranking),
+  }
 }
 
 // Leaves out only shelves that can't carry the verse.
 inline fn Catalog.shelves_for(self, verse: QueryVerse) -> List<Size> {
+  proved require verse.has_sizes()
+  claim are_different(result) and every index in result { index < @shelves.size }
+  claim every index, shelf in @shelves {
+    result.has(index) or every tune in shelf.tunes { lines_cost(verse.lines, tune) is none }
+  } by {
+    if shelf.ways is :listed(routes) and not result.has(index) {
+      shelf_is_out(shelf, routes, verse)
+    }
+  }
+
   var found = copy @intricate
   entries = @by_line_count.get(verse.lines.size) else return found
-  for entry in entries {
+  for at, entry in entries {
+    invariant are_different(found) and @intricate.is_prefix_of(found)
+    invariant every i in @intricate.size..found.size {
+      at > 0
+        and is_listed(@shelves, found[i])
+        and found[i] <= found[found.size - 1] <= entries[at - 1].shelf
+    }
+
+    invariant every e in 0..at {
+      if entries[e].bounds.include(verse.sizes) { found.has(entries[e].shelf) }
+    }
+
     if entry.bounds.admit(verse.sizes) and found.last() != entry.shelf { found.push(entry.shelf) }
   }
 
@@ -72,56 +133,161 @@ pub simd fn Catalog.hits(
   min_familiarity: Familiarity,
   count: Size,
 ) -> List<Hit> {
+  spec wanted = Wanted { tunes: @tunes, ranking: @ranking, hymn, max_penalty, min_familiarity }
+  claim wanted.are_best(result, count)
+
   query = Query.of(hymn)
-  var hits = List<Hit>(), scanner = Scanner.new(), limit = max_penalty
+  var hits = List<Hit>(), scanner = Scanner.new(), limit: ExactPenalty = max_penalty
   if count == 0 { return hits }
   hits.reserve(few)
-  for index in @shelves_for(query.verses[0]) {
+  indexes = @shelves_for(query.verses[0])
+  for at, index in indexes {
+    invariant are_kept(hits, count) and is_safe_limit(limit, max_penalty, hits, count)
+    invariant wanted.are_from(hits, count, @shelves, indexes, at)
+
     shelf = @shelves[index]
-    for_each_bit(scanner.scan(shelf, query, limit, min_familiarity), block => {
-      worst = scanner.worst[block]
-      ranks = shelf.ranks[block * lane_count..]
-      if count > few {
-        for_each_bit(
-          lanes_within(worst, limit),
-          lane => hits.push(hit_of(worst[lane], ranks[lane])),
-        )
-      } else {
-        keep_best(edit hits, count, worst, ranks, limit)
-        if hits.size == count { limit = ExactPenalty(u8(penalty_of(hits[count - 1]))) }
-      }
-    })
+    live = scanner.scan(shelf, query, limit, min_familiarity)
+    spec (before, scan_limit) = (hits, limit)
+    proof wanted.shelf_is_new(hits, count, @shelves, indexes, at)
+    keep_shelf(edit hits, count, scanner.worst, live, shelf.ranks, edit limit)
+    proof wanted.takes_shelf(
+      hits, before, count, @shelves, indexes, at, scanner.worst, live, scan_limit,
+    )
   }
 
+  proof wanted.has_all(hits, count, @shelves, indexes)
   if count > few {
+    spec unsorted = hits
     numbers.sort_u64s(edit hits)
+    proof wanted.first_are_best(hits, unsorted, count)
     hits.truncate(count)
   }
 
   hits
 }
 
+// Adds the tunes in a shelf's live blocks. Once it has `count` of a few, it lowers the limit to the
+// worst of them.
+inline fn keep_shelf(
+  edit hits: List<Hit>,
+  count: Size,
+  worst: [Row],
+  live: u64,
+  ranks: [u32],
+  edit limit: ExactPenalty,
+) {
+  proved require is_safe_limit(limit, limit, hits, count)
+  proved require count > 0,
+    are_kept(hits, count),
+    are_rising(ranks),
+    has_none_of(hits, ranks, 0, ranks.size)
+  claim are_kept(hits, count)
+    and improves_on(hits, old hits, count)
+    and is_safe_limit(limit, old limit, hits, count)
+  claim takes_blocks(hits, old hits, count, worst, live, 0, ranks, old limit)
+
+  for block in set_bits(live) {
+    invariant _rest.are_from(live)
+      and are_kept(hits, count)
+      and improves_on(hits, old hits, count)
+      and is_safe_limit(limit, old limit, hits, count)
+    invariant takes_blocks(hits, old hits, count, worst, live, _rest.mask, ranks, old limit)
+
+    first = block * lane_count
+    spec before = hits
+    prove has_none_of(hits, ranks, first, first + lane_count)
+    if count > few {
+      keep_all(edit hits, worst[block], ranks, first, limit)
+    } else {
+      keep_best(edit hits, count, worst[block], ranks, first, limit)
+    }
+
+    prove improves_on(hits, before, count)
+      and takes_lanes(hits, before, count, worst[block], 0, ranks, first, old limit)
+    if count <= few and hits.size == count { limit = ExactPenalty(u8(penalty_of(hits[count - 1]))) }
+  }
+}
+
+// Adds each lane that's within the limit. The block's ranks begin at `first`.
+inline fn keep_all(edit hits: List<Hit>, worst: Row, ranks: [u32], first: Int, limit: u8) {
+  proved require are_different(hits),
+    are_rising(ranks),
+    has_none_of(hits, ranks, first, first + lane_count)
+  claim are_different(hits)
+    and (old hits).is_prefix_of(hits)
+    and takes_lanes(hits, old hits, few + 1, worst, 0, ranks, first, limit)
+
+  lanes = lanes_within(worst, limit)
+  for lane in set_bits(lanes) {
+    invariant _rest.are_from(lanes) and are_different(hits) and (old hits).is_prefix_of(hits)
+    invariant takes_lanes(hits, old hits, few + 1, worst, _rest.mask, ranks, first, limit)
+
+    hits.push(hit_of(worst[lane], ranks[first + lane]))
+  }
+}
+
 // Merges a block's lanes into the best `count` hits.
-inline fn keep_best(edit hits: List<Hit>, count: Size, worst: Row, ranks: [u32], limit: u8) {
+inline fn keep_best(
+  edit hits: List<Hit>,
+  count: Size,
+  worst: Row,
+  ranks: [u32],
+  first: Int,
+  limit: u8,
+) {
+  proved require 0 < count <= few,
+    are_kept(hits, count),
+    are_rising(ranks),
+    has_none_of(hits, ranks, first, first + lane_count)
+  claim are_kept(hits, count) and improves_on(hits, old hits, count)
+  claim takes_lanes(hits, old hits, count, worst, 0, ranks, first, limit)
+
   var lanes = lanes_within(worst, limit)
   while lanes != 0 {
+    invariant are_kept(hits, count) and improves_on(hits, old hits, count)
+    invariant every k in 0..lane_count {
+      if has_bit(lanes, k) { worst[k] <= limit }
+    }
+
+    invariant takes_lanes(hits, old hits, count, worst, lanes, ranks, first, limit)
+
     lane = masks.first_set_bit(lanes)
     lanes = masks.clear_first_set_bit(lanes)
-    hit = hit_of(worst[lane], ranks[lane])
-    if hits.size < count {
-      hits.push(hit)
-    } else if hit > hits[count - 1] {
+    hit = hit_of(worst[lane], ranks[first + lane])
+    if hits.size == count and hit > hits[count - 1] {
       // Later lanes have later ranks, so they'd need a lower penalty than this one.
+      prove every k in 0..lane_count {
+        if has_bit(lanes, k) { k > lane }
+      }
+
       lanes &= masks.bitmask_x64(k => worst[k] < worst[lane])
-      continue
+    } else {
+      insert(edit hits, count, hit)
     }
+  }
+}
 
-    var at = hits.size - 1
-    while at > 0 and hits[at - 1] > hit {
-      hits[at] = hits[at - 1]
-      at -= 1
-    }
+// Puts a hit in its place, and drops the last one if there were `count` already.
+inline fn insert(edit hits: List<Hit>, count: Size, hit: Hit) {
+  proved require 0 < count <= few,
+    are_kept(hits, count),
+    not hits.has(hit),
+    hits.size < count or hit < hits[count - 1]
+  claim are_kept(hits, count) and improves_on(hits, old hits, count) and hits.has(hit)
+  claim every kept in hits { kept == hit or (old hits).has(kept) }
 
-    hits[at] = hit
+  if hits.size < count { hits.push(hit) }
+  var at = hits.size - 1
+  while at > 0 and hits[at - 1] > hit {
+    invariant 0 <= at < hits.size and every i in 0..at { hits[i] == (old hits)[i] }
+    invariant every i in at + 1..hits.size { hits[i] == (old hits)[i - 1] and hits[i] > hit }
+
+    hits[at] = hits[at - 1]
+    at -= 1
+  }
+
+  hits[at] = hit
+  prove every i in 0..hits.size - 1 {
+    (old hits)[i] == hits[if i < at { i } else { i + 1 }]
   }
 }

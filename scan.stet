@@ -771,11 +771,3 @@ pub inline fn lanes_within(row: Row, limit: u8) -> u64 {
 
   masks.bitmask_x64(k => row[k] <= limit)
 }
-
-pub inline fn for_each_bit(mask: u64, visit: fn(Int)) {
-  var rest = mask
-  while rest != 0 {
-    visit(masks.first_set_bit(rest))
-    rest = masks.clear_first_set_bit(rest)
-  }
-}

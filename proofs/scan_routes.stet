@@ -3,8 +3,10 @@
 part of scan
 
 spec fn QueryVerse.is_valid(self, bits: [StressBits]) -> Bool {
-  @lines.size > 0 and are_sizes_of(@sizes, @lines) and are_bits_of(bits, @lines)
+  @has_sizes() and are_bits_of(bits, @lines)
 }
+
+pub spec fn QueryVerse.has_sizes(self) -> Bool { @lines.size > 0 and are_sizes_of(@sizes, @lines) }
 
 spec fn are_bits_of(bits: [StressBits], lines: [Line]) -> Bool {
   lines.size <= bits.size
@@ -260,6 +262,29 @@ proof fn step_fits_no_tune(steps: [Step], at: Int, shelf: Shelf, lines: [Line]) 
     if lines.get(steps[at].line) is some(line) and steps[at].phrase < shelf.phrases.size {
       lanes_give_line_costs(shelf, block, steps[at].phrase, line)
     }
+  }
+}
+
+// A shelf none of whose routes admits a verse has no tune that can carry it.
+pub proof fn shelf_is_out(shelf: Shelf, routes: [Route], verse: QueryVerse) {
+  require shelf.is_packed(), shelf.ways is :listed(own) and own == routes, verse.has_sizes()
+  require every route in routes {
+    route.line_count != verse.lines.size or not route.bounds.include(verse.sizes)
+  }
+
+  claim every tune in shelf.tunes { lines_cost(verse.lines, tune) is none }
+
+  scan = RouteScan { shelf, routes, lines: verse.lines, worst: [], limit: 0 }
+  scan.finds_verse_costs()
+  prove every route in routes {
+    route.line_count != verse.lines.size or fits_no_tune(route.steps, shelf, verse.lines)
+  } by {
+    bounds_admit(shelf, route, verse)
+  }
+
+  prove every i in 0..shelf.tunes.size { lines_cost(verse.lines, shelf.tunes[i]) is none } by {
+    prove shelf.tune_at(i / lane_count, i % lane_count) == shelf.tunes[i]
+    prove scan.cost(routes.size, i / lane_count, i % lane_count, shelf.tunes[i]) is none
   }
 }
 

@@ -1,0 +1,353 @@
+// Why the hits that are kept are the best of a whole catalog.
+
+part of catalog
+
+// What a search asks for.
+pub spec data Wanted {
+  tunes: List<Tune>,
+  ranking: List<Size>,
+  hymn: Hymn,
+  max_penalty: Int,
+  min_familiarity: Int,
+}
+
+// The penalty of the tune with this rank, if it meets both limits.
+pub spec fn Wanted.penalty(self, rank: Int) -> Int? {
+  tune = try @tunes.get(try @ranking.get(rank))
+  cost = try hymn_cost(@hymn, tune)
+  if cost <= @max_penalty and tune.familiarity >= @min_familiarity { cost } else { none }
+}
+
+pub spec fn Wanted.is_hit(self, hit: Hit) -> Bool { @penalty(rank_of(hit)) == penalty_of(hit) }
+
+// Whether these are the first `count` of all the hits, in order.
+pub spec fn Wanted.are_best(self, hits: [Hit], count: Int) -> Bool {
+  hits.size <= count
+    and are_in_order(hits)
+    and (every hit in hits { @is_hit(hit) })
+    and every rank in 0..@ranking.size {
+      if @penalty(rank) is some(penalty) {
+        (any hit in hits { rank_of(hit) == rank })
+          or (hits.size == count and every hit in hits {
+            penalty_of(hit) < penalty or (penalty_of(hit) == penalty and rank_of(hit) < rank)
+          })
+      }
+    }
+}
+
+pub spec fn are_in_order(hits: [Hit]) -> Bool {
+  every i in 0..hits.size {
+    every j in 0..i { hits[j] < hits[i] }
+  }
+}
+
+spec fn are_different(numbers: [Int]) -> Bool {
+  every i in 0..numbers.size {
+    every j in 0..i { numbers[j] != numbers[i] }
+  }
+}
+
+spec fn is_listed(shelves: [Shelf], index: Int) -> Bool {
+  shelves.get(index) is some(shelf) and shelf.ways is :listed(_)
+}
+
+// Whether these are the intricate shelves among the first `count`.
+spec fn lists_intricate(intricate: [Size], shelves: [Shelf], count: Int) -> Bool {
+  are_different(intricate)
+    and (every index in intricate { index < count and not is_listed(shelves, index) })
+    and every index in 0..count { is_listed(shelves, index) or intricate.has(index) }
+}
+
+// Whether each route of the first `count` shelves has an entry.
+spec fn lists_routes(by_line_count: [List<Entry>], shelves: [Shelf], count: Int) -> Bool {
+  are_entries(by_line_count, shelves, count) and every index in 0..min(count, shelves.size) {
+    if shelves[index].ways is :listed(routes) {
+      every route in routes { lists_route(by_line_count, route, index) }
+    }
+  }
+}
+
+spec fn lists_route(by_line_count: [List<Entry>], route: Route, shelf: Int) -> Bool {
+  by_line_count.get(route.line_count) is some(entries)
+    and any entry in entries { entry.bounds == route.bounds and entry.shelf == shelf }
+}
+
+spec fn are_entries(by_line_count: [List<Entry>], shelves: [Shelf], count: Int) -> Bool {
+  every entries in by_line_count {
+    every i in 0..entries.size {
+      entries[i].shelf < count
+        and is_listed(shelves, entries[i].shelf)
+        and every j in 0..i { entries[j].shelf <= entries[i].shelf }
+    }
+  }
+}
+
+spec fn adds_entries(by_line_count: [List<Entry>], before: [List<Entry>]) -> Bool {
+  before.size <= by_line_count.size and every n in 0..before.size {
+    before[n].size <= by_line_count[n].size
+      and every i in 0..before[n].size { by_line_count[n][i] == before[n][i] }
+  }
+}
+
+// What's true of the hits all through a search for `count` of them.
+spec fn are_kept(hits: [Hit], count: Int) -> Bool {
+  if count > few { are_different(hits) } else { hits.size <= count and are_in_order(hits) }
+}
+
+// Whether a hit would have to be better than the last of these to be kept.
+spec fn are_full(hits: [Hit], count: Int) -> Bool { 0 < count <= few and hits.size == count }
+
+// Whether a hit is among these, or is too poor to be.
+spec fn account_for(hits: [Hit], count: Int, hit: Int) -> Bool {
+  (any kept in hits { kept == hit }) or (are_full(hits, count) and hits[count - 1] < hit)
+}
+
+spec fn improves_on(hits: [Hit], before: [Hit], count: Int) -> Bool {
+  (every hit in before { account_for(hits, count, hit) })
+    and if are_full(before, count) {
+      are_full(hits, count) and hits[count - 1] <= before[count - 1]
+    } else {
+      true
+    }
+}
+
+// Whether the hits are within a limit, which only leaves out others that are too poor to be kept.
+spec fn is_safe_limit(limit: Int, max_penalty: Int, hits: [Hit], count: Int) -> Bool {
+  (every hit in hits { penalty_of(hit) <= limit })
+    and limit <= max_penalty
+    and (limit == max_penalty or are_full(hits, count))
+}
+
+spec fn has_none_of(hits: [Hit], ranks: [u32], first: Int, end: Int) -> Bool {
+  every hit in hits {
+    every i in max(first, 0)..min(end, ranks.size) { rank_of(hit) != ranks[i] }
+  }
+}
+
+spec fn is_lane_hit(hit: Hit, worst: Row, ranks: [u32], first: Int, lane: Int, limit: Int) -> Bool {
+  0 <= lane < lane_count
+    and worst[lane] <= limit
+    and penalty_of(hit) == worst[lane]
+    and ranks.get(first + lane) is some(rank)
+    and rank_of(hit) == rank
+}
+
+spec fn account_for_lane(
+  hits: [Hit],
+  count: Int,
+  worst: Row,
+  ranks: [u32],
+  first: Int,
+  lane: Int,
+  limit: Int,
+) -> Bool {
+  if 0 <= lane < lane_count and worst[lane] <= limit and ranks.get(first + lane) is some(rank) {
+    account_for(hits, count, hit_number(worst[lane], rank))
+  } else {
+    true
+  }
+}
+
+// Whether the hits have taken in a block's lanes, but for those that are left, and nothing else.
+spec fn takes_lanes(
+  hits: [Hit],
+  before: [Hit],
+  count: Int,
+  worst: Row,
+  left: u64,
+  ranks: [u32],
+  first: Int,
+  limit: Int,
+) -> Bool {
+  (every hit in hits {
+    before.has(hit) or any k in 0..lane_count {
+      not has_bit(left, k) and is_lane_hit(hit, worst, ranks, first, k, limit)
+    }
+  })
+    and every k in 0..lane_count {
+      has_bit(left, k) or account_for_lane(hits, count, worst, ranks, first, k, limit)
+    }
+}
+
+// The same for a shelf's live blocks.
+spec fn takes_blocks(
+  hits: [Hit],
+  before: [Hit],
+  count: Int,
+  worst: [Row],
+  live: u64,
+  left: u64,
+  ranks: [u32],
+  limit: Int,
+) -> Bool {
+  (every hit in hits {
+    before.has(hit) or any b in 0..worst.size {
+      has_bit(live, b)
+        and not has_bit(left, b)
+        and any k in 0..lane_count { is_lane_hit(hit, worst[b], ranks, b * lane_count, k, limit) }
+    }
+  })
+    and every b in 0..worst.size {
+      if has_bit(live, b) and not has_bit(left, b) {
+        every k in 0..lane_count {
+          account_for_lane(hits, count, worst[b], ranks, b * lane_count, k, limit)
+        }
+      }
+    }
+}
+
+spec fn Wanted.accounts_for_rank(self, hits: [Hit], count: Int, rank: Int) -> Bool {
+  if @penalty(rank) is some(penalty) {
+    account_for(hits, count, hit_number(penalty, rank))
+  } else {
+    true
+  }
+}
+
+// Whether the hits are from the first `done` of some shelves, and account for all of their tunes.
+spec fn Wanted.are_from(
+  self,
+  hits: [Hit],
+  count: Int,
+  shelves: [Shelf],
+  indexes: [Size],
+  done: Int,
+) -> Bool {
+  0 <= done <= indexes.size
+    and (every index in indexes { index < shelves.size })
+    and (every hit in hits {
+      @is_hit(hit) and any j in 0..done {
+        any rank in shelves[indexes[j]].ranks { rank == rank_of(hit) }
+      }
+    })
+    and every j in 0..done {
+      every rank in shelves[indexes[j]].ranks { @accounts_for_rank(hits, count, rank) }
+    }
+}
+
+proof fn Wanted.shelf_is_new(
+  self,
+  hits: [Hit],
+  count: Int,
+  shelves: [Shelf],
+  indexes: [Size],
+  at: Int,
+) {
+  require are_shelves_of(shelves, @tunes, @ranking),
+    are_different(indexes),
+    at < indexes.size,
+    @are_from(hits, count, shelves, indexes, at)
+  claim has_none_of(hits, shelves[indexes[at]].ranks, 0, shelves[indexes[at]].ranks.size)
+}
+
+proof fn Wanted.takes_shelf(
+  self,
+  hits: [Hit],
+  before: [Hit],
+  count: Int,
+  shelves: [Shelf],
+  indexes: [Size],
+  at: Int,
+  worst: [Row],
+  live: u64,
+  limit: Int,
+) {
+  require at < indexes.size,
+    @are_from(before, count, shelves, indexes, at),
+    0 <= limit <= @max_penalty < 255
+
+  spec shelf = shelves[indexes[at]]
+  spec search = Search { shelf, hymn: @hymn, limit, min_familiarity: @min_familiarity }
+
+  require shelf.is_of(@tunes, @ranking), search.has_found(worst, live, @hymn.verses.size)
+  require improves_on(hits, before, count), is_safe_limit(limit, @max_penalty, before, count)
+  require takes_blocks(hits, before, count, worst, live, 0, shelf.ranks, limit)
+
+  claim @are_from(hits, count, shelves, indexes, at + 1)
+
+  prove every b in 0..shelf.known.size {
+    every k in 0..lane_count {
+      if shelf.ranks.get(b * lane_count + k) is some(rank) {
+        if has_bit(live, b) and worst[b][k] <= limit {
+          @penalty(rank) == worst[b][k]
+        } else {
+          (@penalty(rank) else 255) > limit
+        }
+      }
+    }
+  } by {
+    prove agrees(
+      if has_bit(live, b) { worst[b][k] } else { 255 },
+      search.cost(b, k, @hymn.verses.size),
+      limit,
+    )
+  }
+
+  prove every i in 0..shelf.ranks.size { @accounts_for_rank(hits, count, shelf.ranks[i]) } by {
+    (b, k) = (i / lane_count, i % lane_count)
+    prove shelf.ranks.get(b * lane_count + k) == shelf.ranks[i]
+    prove if has_bit(live, b) {
+      account_for_lane(hits, count, worst[b], shelf.ranks, b * lane_count, k, limit)
+    }
+  }
+
+  prove every hit in hits {
+    before.has(hit) or (@is_hit(hit) and any rank in shelf.ranks { rank == rank_of(hit) })
+  }
+
+  prove every j in 0..at {
+    every rank in shelves[indexes[j]].ranks { @accounts_for_rank(hits, count, rank) }
+  } by {
+    prove @accounts_for_rank(before, count, rank)
+  }
+}
+
+spec fn Wanted.are_enough(self, hits: [Hit], count: Int) -> Bool {
+  @ranking.size <= 1 << 32
+    and (every hit in hits { @is_hit(hit) })
+    and every rank in 0..@ranking.size { @accounts_for_rank(hits, count, rank) }
+}
+
+proof fn Wanted.has_all(self, hits: [Hit], count: Int, shelves: [Shelf], indexes: [Size]) {
+  require are_shelves_of(shelves, @tunes, @ranking),
+    @are_from(hits, count, shelves, indexes, indexes.size),
+    are_kept(hits, count)
+  require every index, shelf in shelves {
+    indexes.has(index)
+      or every tune in shelf.tunes { lines_cost(@hymn.verses[0].lines, tune) is none }
+  }
+
+  claim @are_enough(hits, count)
+  claim if count <= few { @are_best(hits, count) }
+
+  prove every rank in 0..@ranking.size {
+    rank < 1 << 32 and @accounts_for_rank(hits, count, rank)
+  } by {
+    if shelves.find_where(shelf => shelf.ranks.has(rank)) is some(index)
+        and shelves[index].ranks.find_where(each => each == rank) is some(i) {
+      prove @tunes.get(@ranking[rank]) == shelves[index].tunes[i]
+    }
+  }
+
+  prove if @ranking.size > 0 {
+    @accounts_for_rank(hits, count, @ranking.size - 1) and @ranking.size <= 1 << 32
+  }
+}
+
+proof fn Wanted.first_are_best(self, hits: [Hit], unsorted: [Hit], count: Int) {
+  require count > few,
+    @are_enough(unsorted, count),
+    are_different(unsorted),
+    is_permutation(hits, unsorted)
+  require every i in 1..hits.size { hits[i - 1] <= hits[i] }
+  claim @are_best(hits[..min(count, hits.size)], count)
+
+  prove are_different(hits)
+  prove every i in 0..hits.size {
+    every j in 0..i { hits[j] <= hits[i] }
+  }
+
+  prove are_in_order(hits)
+  prove every hit in unsorted { hits.has(hit) }
+  prove @are_enough(hits, count)
+}
