@@ -151,3 +151,16 @@ test "the last check notices a tune that's used twice" {
   expect has_different_tunes([3, 1, 2].map(tune => Pairing { tune, penalty: 0 }))
   expect not has_different_tunes([3, 1, 3].map(tune => Pairing { tune, penalty: 0 }))
 }
+
+test "the other checks notice a wrong pick or a false shortage" {
+  choices = [(0, 5), (1, 5), (1, 6)].map(((hymn, tune)) => Choice {
+    hymn,
+    pairing: Pairing { tune, penalty: 0 },
+  })
+
+  expect is_one_for_each_hymn([0, 2], choices, 2)
+  expect not is_one_for_each_hymn([1, 2], choices, 2) and not is_one_for_each_hymn([0], choices, 2)
+  expect TooFewTunes { hymns: [0, 1], tunes: [5] }.is_true_of(choices[..2])
+  expect not TooFewTunes { hymns: [0, 1], tunes: [5] }.is_true_of(choices)
+  expect not TooFewTunes { hymns: [0, 1], tunes: [5, 6] }.is_true_of(choices)
+}
