@@ -54,6 +54,8 @@ pub fn Layout.of(hymn: Hymn, tune: Tune) -> Layout fails Unsingable {
     }
   }
 
+  claim if succeeds { result.penalty() == hymn_cost(hymn, tune) }
+
   // A tune is refused just when a verse can't be sung to it, and the first such verse is named.
   claim fails == (hymn_cost(hymn, tune) is none)
   claim if fails Unsingable { verse } {

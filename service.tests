@@ -164,3 +164,11 @@ test "the other checks notice a wrong pick or a false shortage" {
   expect not TooFewTunes { hymns: [0, 1], tunes: [5] }.is_true_of(choices)
   expect not TooFewTunes { hymns: [0, 1], tunes: [5, 6] }.is_true_of(choices)
 }
+
+test "a service is only too large once its costs outgrow the solver" {
+  hymn = Hymn.parse("", "*a ".repeat(10_800))
+  hymns = [hymn] + List.filled_by(999, _ => Hymn.parse("", "a"))
+  book = Tunebook([Tune.parse("", 50, "A ".repeat(10_800))])
+  expect Service.plan(book, hymns, Standard { max_penalty: 43_200 }) fails ServiceTooLarge {}
+  expect Service.plan(book, hymns[..990], Standard { max_penalty: 43_200 }) fails TooFewTunes { .. }
+}
