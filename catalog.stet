@@ -59,9 +59,6 @@ pub fn Catalog.new(tunes: [Tune], ranking: [Size]) -> Catalog {
   shelves = shelve(tunes, ranking)
   var by_line_count = List<List<Entry>>(), intricate = List<Size>()
   for index, shelf in shelves {
-    invariant lists_intricate(intricate, shelves, index)
-      and lists_routes(by_line_count, shelves, index)
-
     :listed(routes) = shelf.ways else {
       intricate.push(index)
       continue
@@ -73,10 +70,8 @@ pub fn Catalog.new(tunes: [Tune], ranking: [Size]) -> Catalog {
         and adds_entries(by_line_count, before)
       invariant every r in 0..at { lists_route(by_line_count, routes[r], index) }
 
-      spec last = by_line_count
       by_line_count.grow_to(route.line_count + 1, [])
       by_line_count[route.line_count].push(Entry { bounds: route.bounds, shelf: index })
-      prove adds_entries(by_line_count, last)
     }
   }
 
@@ -104,7 +99,6 @@ inline fn Catalog.shelves_for(self, verse: QueryVerse) -> List<Size> {
   var found = copy @intricate
   entries = @by_line_count.get(verse.lines.size) else return found
   for at, entry in entries {
-    invariant are_different(found) and @intricate.is_prefix_of(found)
     invariant every i in @intricate.size..found.size {
       at > 0
         and is_listed(@shelves, found[i])
@@ -142,13 +136,11 @@ pub simd fn Catalog.hits(
   hits.reserve(few)
   indexes = @shelves_for(query.verses[0])
   for at, index in indexes {
-    invariant are_kept(hits, count) and is_safe_limit(limit, max_penalty, hits, count)
     invariant wanted.are_from(hits, count, @shelves, indexes, at)
 
     shelf = @shelves[index]
     live = scanner.scan(shelf, query, limit, min_familiarity)
     spec (before, scan_limit) = (hits, limit)
-    proof wanted.shelf_is_new(hits, count, @shelves, indexes, at)
     keep_shelf(edit hits, count, scanner.worst, live, shelf.ranks, edit limit)
     proof wanted.takes_shelf(
       hits, before, count, @shelves, indexes, at, scanner.worst, live, scan_limit,
@@ -194,16 +186,12 @@ inline fn keep_shelf(
     invariant takes_blocks(hits, old hits, count, worst, live, _rest.mask, ranks, old limit)
 
     first = block * lane_count
-    spec before = hits
-    prove has_none_of(hits, ranks, first, first + lane_count)
     if count > few {
       keep_all(edit hits, worst[block], ranks, first, limit)
     } else {
       keep_best(edit hits, count, worst[block], ranks, first, limit)
     }
 
-    prove improves_on(hits, before, count)
-      and takes_lanes(hits, before, count, worst[block], 0, ranks, first, old limit)
     if count <= few and hits.size == count { limit = ExactPenalty(u8(penalty_of(hits[count - 1]))) }
   }
 }
@@ -279,15 +267,9 @@ inline fn insert(edit hits: List<Hit>, count: Size, hit: Hit) {
   if hits.size < count { hits.push(hit) }
   var at = hits.size - 1
   while at > 0 and hits[at - 1] > hit {
-    invariant 0 <= at < hits.size and every i in 0..at { hits[i] == (old hits)[i] }
-    invariant every i in at + 1..hits.size { hits[i] == (old hits)[i - 1] and hits[i] > hit }
-
     hits[at] = hits[at - 1]
     at -= 1
   }
 
   hits[at] = hit
-  prove every i in 0..hits.size - 1 {
-    (old hits)[i] == hits[if i < at { i } else { i + 1 }]
-  }
 }

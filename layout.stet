@@ -70,7 +70,6 @@ pub fn Layout.of(hymn: Hymn, tune: Tune) -> Layout fails Unsingable {
   var verses = List<SungVerse>()
   verses.reserve_exact(hymn.verses.size)
   for index, verse in hymn.verses {
-    invariant verses.size == index
     invariant every v in 0..index {
       verses[v].sings(hymn.verses[v], tune) and verses[v].cost() == verse_cost(hymn.verses[v], tune)
     }
@@ -105,7 +104,6 @@ fn lay_out_along(route: [Placement], verse: Verse, tune: Tune) -> SungVerse? {
   lines.reserve_exact(route.size)
   for at, placed in route {
     invariant lines.map(line => line.placement()) == route[..at]
-    invariant every line in lines { line.sings(verse, tune) }
     invariant route_cost(route[..at], verse.lines, tune)
       == lines.sum(line => total_cost(line.syllables))
 

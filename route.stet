@@ -47,6 +47,8 @@ pub fn forced_route(line_count: Size, tune: Tune) -> List<Placement>? {
     invariant optional == optional_from(tune, index)
     invariant spare == line_count - sung - required_from(tune, index)
     invariant is_route(route, tune, index, sung)
+
+    // Any other way to get this far would leave too many lines for the rest, or too few.
     invariant every verse: Verse {
       is_only_way(route, verse.lines, tune, index, sung, line_count)
     }

@@ -19,8 +19,8 @@ import ./shelves {
 import ./tunes { Familiarity, Note, Phrase, Tune, pass_at, phrases_of, section_in_phrases }
 import ./underlay { penalties }
 import ./ways {
-  max_forms, LineCounts, Route, ShelvedPass, Sizes, Step, are_passes_of, are_sizes_of,
-  same_steps_cost, serve_verse, steps_cost, counts_from, sizes_of, unshelved,
+  max_forms, LineCounts, Route, ShelvedPass, Sizes, Step, are_passes_of, are_sizes_of, serve_verse,
+  steps_cost, counts_from, sizes_of, unshelved,
 }
 import ./words { Hymn, Line, Stress, Syllable, Verse }
 
@@ -72,7 +72,6 @@ inline fn stresses_of(line: Line) -> StressBits {
   for at, syllable in reverse line.syllables.first_items(bit_positions) {
     invariant has_stresses_of(bits, line.syllables, at)
 
-    proof shifts_in(bits, line.syllables, at)
     bits = (bits <<% 2) | stress_bit(syllable.stress)
   }
 
@@ -115,6 +114,7 @@ pub inline fn Scanner.scan(
   var live = @start(shelf, min_familiarity)
   proof search.starts(@worst, live)
   for v, verse in query.verses {
+    // Each lane has the worst of the verses so far, or is over the limit just if that is.
     invariant search.has_found(@worst, live, v)
 
     if live == 0 {
@@ -156,12 +156,6 @@ inline fn Scanner.start(edit self, shelf: Shelf, min_familiarity: Familiarity) -
   @best.grow_to(shelf.known.size, unsingable)
   var live: u64 = 0
   for block, known in shelf.known {
-    invariant every b in 0..64 {
-      has_bit(live, b) == (b < block and shelf.known[b][0] > min_familiarity)
-    }
-
-    invariant every b in 0..block { is_start(@worst[b], shelf.known[b], min_familiarity) }
-
     var start = unsingable
     for k in 0..lane_count {
       start[k] = if known[k] > u8(min_familiarity) { 0 } else { too_high }
@@ -294,6 +288,7 @@ inline fn Scanner.list_costs(
   @terms.clear()
   @choices.clear()
   for at, step in route.steps {
+    // In every lane, what's listed costs what the steps so far do.
     invariant add_up_to(@terms, @choices, shelf, route.steps, at, lines)
 
     spec (terms, choices) = (@terms, @choices)
@@ -325,10 +320,6 @@ inline fn add_terms(edit terms: List<Term>, clashes: StressBits, first_row: Size
     invariant every b in 0..64 {
       terms[start..].count(term => term.is_for(b, first_row))
         == if _rest.have_passed(clashes, b) { 1 } else { 0 }
-    }
-
-    invariant every i in start..terms.size {
-      first_row <= terms[i].row < first_row + bit_positions and terms[i].stress is not :light
     }
 
     stress: Stress = if bit % 2 == 0 { :unstressed } else { :stressed }
@@ -538,8 +529,6 @@ inline fn plus_pass(
   if first_line < 0 { return unsingable }
   var cost = start
   for p in 0..pass.phrase_count {
-    invariant adds_pass(cost, start, shelf, block, pass, lines, end, p, max_penalty)
-
     if lanes_within(cost, max_penalty) == 0 {
       proof stays_too_high(cost, start, shelf, block, pass, lines, end, p, max_penalty)
       break
@@ -590,10 +579,6 @@ inline fn line_penalties(
         is_cost_row(best[m], phrase, rows, syllables, position + 1, slot, m)
       }
 
-      invariant every m in n..high + 1 {
-        is_cost_row(best[m], phrase, rows, syllables, position, slot, m)
-      }
-
       best[n] = plus(best[n], penalties_on(beats[position], syllables[position + n].stress))
     }
 
@@ -601,9 +586,6 @@ inline fn line_penalties(
       invariant phrase.is_point(position + 1, slot)
         and is_band(phrase, slot, extras, low, high)
         and best.size > extras
-      invariant every n in low..high + 1 {
-        is_cost_row(best[n], phrase, rows, syllables, position + 1, slot, n)
-      }
 
       if high < extras {
         high += 1
@@ -611,10 +593,6 @@ inline fn line_penalties(
       }
 
       for n in reverse low + 1..high + 1 {
-        invariant every m in low..n {
-          is_cost_row(best[m], phrase, rows, syllables, position + 1, slot, m)
-        }
-
         invariant every m in n..high + 1 {
           is_cost_row(best[m], phrase, rows, syllables, position + 1, slot + 1, m)
         }
@@ -703,10 +681,6 @@ inline fn with_every_slur(phrase: ShelvedPhrase, rows: [Codes], syllables: [Syll
   beats = rows[phrase.first_row..]
   var cost: Row = [0; lane_count]
   for position, syllable in syllables {
-    invariant every k in 0..lane_count {
-      cost[k] == min(slurred_cost(phrase, rows, k, syllables, position), too_high)
-    }
-
     cost = plus(cost, penalties_on(beats[position], syllable.stress))
   }
 

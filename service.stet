@@ -3,9 +3,7 @@
 part proofs/service
 
 import graph { Network }
-import ./tunebook {
-  Pairing, Standard, Tunebook, are_best_pairings, best_are_different, best_pairings, suited_cost,
-}
+import ./tunebook { Pairing, Standard, Tunebook, are_best_pairings, best_pairings, suited_cost }
 import ./tunes { Tune }
 import ./words { Hymn }
 
@@ -115,20 +113,11 @@ fn choices_for(book: Tunebook, hymns: [Hymn], standard: Standard) -> List<Choice
     best = best_pairings(book, hymn, standard, hymns.size)
     for at, pairing in best {
       invariant choices.size == before.size + at and choices[..before.size] == before
-      invariant every i in 0..at {
-        choices[before.size + i] == Choice { hymn: index, pairing: best[i] }
-      }
 
       choices.push(Choice { hymn: index, pairing })
     }
 
-    prove every i in 0..best.size { choices.has(Choice { hymn: index, pairing: best[i] }) }
     proof best_are_enough(choices, index, best, book.tunes, hymn, standard, hymns.size)
-    prove every h in 0..index {
-      are_enough(choices, h, book.tunes, hymns[h], standard, hymns.size)
-    } by {
-      still_enough(choices, before, h, book.tunes, hymns[h], standard, hymns.size)
-    }
   }
 
   choices

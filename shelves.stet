@@ -91,13 +91,7 @@ pub fn shelve(tunes: [Tune], ranking: [Size]) -> List<Shelf> {
   proved require is_ranking(ranking, tunes)
   claim are_shelves_of(result, tunes, ranking)
 
-  piles = piles_of(tunes, ranking)
-  shelves = parallel.map(piles, pile => shelf_of(pile, tunes, ranking))
-  prove every i in 0..piles.size {
-    shelves[i].ranks == piles[i].ranks and shelves[i].is_of(tunes, ranking)
-  }
-
-  shelves
+  parallel.map(piles_of(tunes, ranking), pile => shelf_of(pile, tunes, ranking))
 }
 
 fn piles_of(tunes: [Tune], ranking: [Size]) -> List<Pile> {
@@ -172,14 +166,8 @@ fn shelf_of(pile: Pile, tunes: [Tune], ranking: [Size]) -> Shelf {
   var known = List.filled(block_count, [u8(0); lane_count])
   var rows = List<Codes>.filled(block_count * rows_per_block, [no_note; lane_count])
   for number in 0..block_count {
-    invariant every b in 0..number {
-      pile.fills(b, rows.chunk(b, rows_per_block), known[b], phrases, piled)
-    }
-
     invariant every row in number * rows_per_block..rows.size { rows[row] == [no_note; lane_count] }
-    invariant every b in number..block_count { known[b] == [u8(0); lane_count] }
 
-    spec before = rows
     fill_block(
       edit rows.chunk(number, rows_per_block),
       edit known[number],
@@ -189,9 +177,6 @@ fn shelf_of(pile: Pile, tunes: [Tune], ranking: [Size]) -> Shelf {
       tunes,
       ranking,
     )
-    prove every b in 0..number {
-      rows.chunk(b, rows_per_block) == before.chunk(b, rows_per_block)
-    }
   }
 
   shelf = Shelf {
@@ -254,10 +239,7 @@ fn add_to_outlines(edit outlines: [Outline], tune: Tune) {
     invariant index == phrases_in(tune, s).size and take_in(outlines, old outlines, phrases, index)
 
     proof section_in_phrases(tune, s, tune.sections.size)
-    for p, phrase in section.phrases {
-      invariant index == phrases_in(tune, s).size + p
-        and take_in(outlines, old outlines, phrases, index)
-
+    for phrase in section.phrases {
       outlines[index].add(phrase)
       index += 1
     }
@@ -277,8 +259,6 @@ fn shelved_phrases(outlines: [Outline]) -> (List<ShelvedPhrase>, Size) {
 
   var phrases = List<ShelvedPhrase>(), rows_per_block = forms_row + 1
   for outline in outlines {
-    invariant are_apart(phrases, rows_per_block)
-
     phrase = outline.shelved(rows_per_block)
     rows_per_block = phrase.counts_row() + 1
     phrases.push(phrase)
@@ -310,10 +290,6 @@ fn fill_block(
     invariant every k in 0..lane {
       lane_holds(phrases, block, k, piled[first + k])
         and code_at(block, forms_row, k) == pile.form_numbers[first + k]
-    }
-
-    invariant every k in 0..lane_count {
-      known[k] == if k < lane { piled[first + k].familiarity + 1 } else { 0 }
     }
 
     invariant every row in 0..block.size {
@@ -370,7 +346,6 @@ fn Outline.add(edit self, phrase: Phrase) {
 
   var position = -1, in_a_row = 0, slurs = 0
   for played, note in phrase.notes {
-    invariant @includes(old self) and @most_slurs == old @most_slurs
     invariant position + 1 == unslurred_before(phrase.notes, played)
       and (played == 0 or position >= 0)
     invariant in_a_row == slurs_in_a_row(phrase.notes, played)
@@ -385,7 +360,6 @@ fn Outline.add(edit self, phrase: Phrase) {
     invariant position < @slots.size
       and @slots.size == @beats.size
       and every count in @slots { count >= 0 }
-    invariant @most_slurs <= @slots.sum()
 
     match note.slur {
       :unslurred => {
@@ -422,11 +396,7 @@ fn Outline.shelved(self, first_row: Size) -> ShelvedPhrase {
   for position, beats in @beats.first_items(bit_positions) {
     invariant every p in 0..position { has_stresses(costly, p, @beats[p]) }
 
-    spec before = costly
     costly |= costly_stresses(beats) << (2 * position)
-    prove every p in 0..position { has_stresses(costly, p, @beats[p]) } by {
-      keeps_stresses(before, costly, p, @beats[p])
-    }
   }
 
   size = @beats.size
@@ -468,29 +438,23 @@ fn put_phrase(edit block: [Codes], lane: Int, shelved: ShelvedPhrase, phrase: Ph
   first_slot_row = shelved.first_row + shelved.fewest_syllables
   var position = 0, slot = 0, slurs = 0
   for played, note in phrase.notes {
+    // The rows so far have just the notes so far.
+    invariant shelved.spells(block, lane, notes, played, position, slot)
     invariant position == unslurred_before(notes, played)
       and slurs == optional_before(notes, played)
-    invariant shelved.is_point(position, slot) and (played == 0 or position > 0)
     invariant shelved.slots[..slot].count(each => each == position) == slurs_in_a_row(notes, played)
     invariant not shelved.ends_in_gap(block, lane, position, slot)
-    invariant shelved.spells(block, lane, notes, played, position, slot)
     invariant shelved.is_costly_up_to(block, lane, position)
     invariant every s in slot..shelved.slots.size {
       code_at(block, first_slot_row + s, lane) == no_note
     }
 
-    invariant differs_within(block, old block, lane, shelved.first_row, shelved.counts_row())
-
     spec before = block
-    prove shelved.has_room(notes, played)
     match note.slur {
       :unslurred => {
         while slot < shelved.slots.size and shelved.slots[slot] == position {
           invariant shelved.is_point(position, slot)
             and shelved.spells(block, lane, notes, played, position, slot)
-          invariant every s in slot..shelved.slots.size {
-            code_at(block, first_slot_row + s, lane) == no_note
-          }
 
           slot += 1
         }

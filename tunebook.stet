@@ -112,9 +112,7 @@ pub fn best_pairings(book: Tunebook, hymn: Hymn, standard: Standard, count: Size
   spec within = Standard { ..standard, max_penalty: scan_limit }
   proof hits_are_pairings(found, hits, book.tunes, book.ranking, hymn, within, count)
   if standard.max_penalty > scan_limit and found.size < count {
-    beyond = book.pairings_beyond(hits, hymn, standard)
-    proof joined_are_best(found, beyond, book.tunes, hymn, standard, count)
-    found.append(beyond)
+    found.append(book.pairings_beyond(hits, hymn, standard))
     found.truncate(count)
   }
 
@@ -159,7 +157,6 @@ fn Tunebook.pairings_beyond(self, hits: [Hit], hymn: Hymn, standard: Standard) -
     tune = @ranking[rank_of(hit)]
     layout = Layout.of(hymn, @tunes[tune]) catch _ { panic("the scan found that it can be sung") }
     penalty = layout.penalty()
-    prove hymn_cost(hymn, @tunes[tune]) == penalty
     if penalty <= standard.max_penalty { found.push(Pairing { tune, penalty }) }
   }
 

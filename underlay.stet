@@ -58,7 +58,6 @@ type Costs { slur_count: Size, cells: List<List<Int?>> }
 pub fn line_penalty(line: Line, phrase: Phrase) -> Int? {
   claim result == line_cost(line, phrase)
 
-  proof needs_unslurred(line.syllables, phrase.notes, 0, 0)
   var begun = 0, penalty = 0
   for played, note in phrase.notes {
     invariant begun == unslurred_count(phrase.notes[..played]) and begun <= line.syllables.size
@@ -109,7 +108,6 @@ inline fn with_every_slur(line: Line, phrase: Phrase) -> List<SungSyllable>? {
   sung.reserve_exact(line.syllables.size)
   for begun, syllable in line.syllables {
     invariant played == notes.size or notes[played].slur is :unslurred
-    invariant if can_sing(line, phrase, begun, played) { can_sing(line, phrase, 0, 0) }
     invariant sung.flat_map(each => each.notes) == notes[..played]
     invariant begun == unslurred_count(notes[..played])
     invariant if is_tight {
@@ -122,8 +120,6 @@ inline fn with_every_slur(line: Line, phrase: Phrase) -> List<SungSyllable>? {
     copied = copy_of_syllable(syllable)
     played += 1
     while played < notes.size and notes[played].slur is not :unslurred {
-      invariant every i in first + 1..played { notes[i].slur is not :unslurred }
-      invariant if can_sing(line, phrase, begun + 1, played) { can_sing(line, phrase, 0, 0) }
       invariant begun + 1 == unslurred_count(notes[..played])
       invariant if is_tight {
         rest_of_line(line.syllables, notes, begun + 1, played)

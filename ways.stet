@@ -82,32 +82,13 @@ pub fn Ways.of(forms: [Form], phrases: [ShelvedPhrase]) -> Ways {
 
     invariant every n in 0..number { serve_form(routes, n, forms[n]) }
 
-    spec before = routes
     walks = walks_through(form)
     allow_walks(edit routes, number, walks, phrases)
     proof walks_serve(routes, number, form, walks)
-    prove every n in 0..number { serve_form(routes, n, forms[n]) } by {
-      still_serve(before, routes, n, forms[n])
-    }
   }
 
-  spec before = routes
-  for at in 0..routes.size {
-    invariant every i in 0..routes.size {
-      routes[i].is_like(before[i]) and routes[i].barred == before[i].barred
-    }
-
-    invariant every i in 0..at {
-      if routes[i].suits_every_form {
-        every n in 0..forms.size { routes[i].barred[n] == 0 }
-      }
-    }
-
-    routes[at].suits_every_form = routes[at].barred[..forms.size].all(penalty => penalty == 0)
-  }
-
-  prove every n in 0..forms.size { serve_form(routes, n, forms[n]) } by {
-    still_serve(before, routes, n, forms[n])
+  for edit route in routes {
+    route.suits_every_form = route.barred[..forms.size].all(penalty => penalty == 0)
   }
 
   :listed(routes)
@@ -123,14 +104,10 @@ fn allow_walks(edit routes: List<Route>, number: Int, walks: [Walk], phrases: [S
   claim are_open_to(routes, number, walks, walks.size) and change_only(routes, old routes, number)
   claim every route in routes { route.has_bounds_from(phrases) }
 
-  for at, walk in walks {
-    invariant are_open_to(routes, number, walks, at) and change_only(routes, old routes, number)
-    invariant every route in routes { route.has_bounds_from(phrases) }
-
+  for walk in walks {
     index = routes.find_where(route => route.follows(walk)) else routes.size
     if index == routes.size { routes.push(route_of(walk, phrases)) }
     routes[index].barred[number] = 0
-    prove routes[index].follows(walk)
   }
 }
 
@@ -206,7 +183,6 @@ fn make_pass(edit walks: List<Walk>, pass: ShelvedPass) {
   claim go_on_from(walks, old walks, pass, (old walks).size)
 
   for index in 0..walks.size {
-    invariant go_on_from(walks, old walks, pass, index)
     invariant every i in index..(old walks).size { walks[i] == (old walks)[i] }
 
     if pass.kind is :may_skip { walks.push(walks[index]) }
@@ -218,9 +194,6 @@ fn make_pass(edit walks: List<Walk>, pass: ShelvedPass) {
 
     walks[index].line_count += pass.phrase_count
     walks[index].sing_last_lines(pass)
-    prove if (old walks)[index].has_choice(pass) {
-      walks[walks.size - 1].is_other_choice((old walks)[index], pass)
-    }
   }
 }
 
@@ -273,10 +246,6 @@ pub inline fn sizes_of<T: Any>(lines: [T], size_of: fn(T) -> Int) -> Sizes {
 
   var sizes: Sizes = 0
   for index, line in lines.first_items(sized_lines) {
-    invariant every i in 0..sized_lines {
-      size_at(sizes, i) == if i < index { min(size_of(lines[i]), 127) } else { 0 }
-    }
-
     sizes |= u64(min(size_of(line), 127)) << (8 * index)
   }
 

@@ -225,21 +225,6 @@ spec fn Wanted.are_from(
     }
 }
 
-proof fn Wanted.shelf_is_new(
-  self,
-  hits: [Hit],
-  count: Int,
-  shelves: [Shelf],
-  indexes: [Size],
-  at: Int,
-) {
-  require are_shelves_of(shelves, @tunes, @ranking),
-    are_different(indexes),
-    at < indexes.size,
-    @are_from(hits, count, shelves, indexes, at)
-  claim has_none_of(hits, shelves[indexes[at]].ranks, 0, shelves[indexes[at]].ranks.size)
-}
-
 proof fn Wanted.takes_shelf(
   self,
   hits: [Hit],
@@ -265,40 +250,11 @@ proof fn Wanted.takes_shelf(
 
   claim @are_from(hits, count, shelves, indexes, at + 1)
 
-  prove every b in 0..shelf.known.size {
-    every k in 0..lane_count {
-      if shelf.ranks.get(b * lane_count + k) is some(rank) {
-        if has_bit(live, b) and worst[b][k] <= limit {
-          @penalty(rank) == worst[b][k]
-        } else {
-          (@penalty(rank) else 255) > limit
-        }
-      }
-    }
-  } by {
-    prove agrees(
-      if has_bit(live, b) { worst[b][k] } else { 255 },
-      search.cost(b, k, @hymn.verses.size),
-      limit,
-    )
-  }
-
   prove every i in 0..shelf.ranks.size { @accounts_for_rank(hits, count, shelf.ranks[i]) } by {
     (b, k) = (i / lane_count, i % lane_count)
-    prove shelf.ranks.get(b * lane_count + k) == shelf.ranks[i]
     prove if has_bit(live, b) {
       account_for_lane(hits, count, worst[b], shelf.ranks, b * lane_count, k, limit)
     }
-  }
-
-  prove every hit in hits {
-    before.has(hit) or (@is_hit(hit) and any rank in shelf.ranks { rank == rank_of(hit) })
-  }
-
-  prove every j in 0..at {
-    every rank in shelves[indexes[j]].ranks { @accounts_for_rank(hits, count, rank) }
-  } by {
-    prove @accounts_for_rank(before, count, rank)
   }
 }
 
@@ -319,19 +275,6 @@ proof fn Wanted.has_all(self, hits: [Hit], count: Int, shelves: [Shelf], indexes
 
   claim @are_enough(hits, count)
   claim if count <= few { @are_best(hits, count) }
-
-  prove every rank in 0..@ranking.size {
-    rank < 1 << 32 and @accounts_for_rank(hits, count, rank)
-  } by {
-    if shelves.find_where(shelf => shelf.ranks.has(rank)) is some(index)
-        and shelves[index].ranks.find_where(each => each == rank) is some(i) {
-      prove @tunes.get(@ranking[rank]) == shelves[index].tunes[i]
-    }
-  }
-
-  prove if @ranking.size > 0 {
-    @accounts_for_rank(hits, count, @ranking.size - 1) and @ranking.size <= 1 << 32
-  }
 }
 
 proof fn Wanted.first_are_best(self, hits: [Hit], unsorted: [Hit], count: Int) {
@@ -342,12 +285,7 @@ proof fn Wanted.first_are_best(self, hits: [Hit], unsorted: [Hit], count: Int) {
   require every i in 1..hits.size { hits[i - 1] <= hits[i] }
   claim @are_best(hits[..min(count, hits.size)], count)
 
-  prove are_different(hits)
   prove every i in 0..hits.size {
     every j in 0..i { hits[j] <= hits[i] }
   }
-
-  prove are_in_order(hits)
-  prove every hit in unsorted { hits.has(hit) }
-  prove @are_enough(hits, count)
 }

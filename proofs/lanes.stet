@@ -54,13 +54,6 @@ spec fn has_stresses(costly: StressBits, position: Int, beats: u8) -> Bool {
     and (not has_bit(beats, 2) or has_costly(costly, position, 2))
 }
 
-proof fn keeps_stresses(before: StressBits, after: StressBits, position: Int, beats: u8) {
-  require 0 <= position < bit_positions,
-    before & after == before,
-    has_stresses(before, position, beats)
-  claim has_stresses(after, position, beats)
-}
-
 spec fn Outline.is_valid(self) -> Bool {
   @slots.size == @beats.size
     and 0 <= @most_slurs <= @slots.sum()
@@ -244,6 +237,4 @@ proof fn next_slot_is_free(shelved: ShelvedPhrase, position: Int, slot: Int) {
   require shelved.slots.count(each => each == position)
     > shelved.slots[..slot].count(each => each == position)
   claim slot < shelved.slots.size and shelved.slots[slot] == position
-
-  prove shelved.slots[slot..].count(each => each == position) > 0
 }

@@ -51,9 +51,6 @@ proof fn sections_are_whole(lines: [SungLine], verse: Verse, tune: Tune, count: 
     section = tune.sections[count - 1]
     (index, size) = (count - 1, section.phrases.size)
     before = lines[..lines.size - size]
-    prove before.map(line => line.placement()) == route[..route.size - size]
-    prove notes_of(tune.sections[..count])
-      == notes_of(tune.sections[..index]) + section.phrases.map(phrase => phrase.notes)
     if ends_with_pass(route, index, size, sung, :no_repeat) {
       pass_is_whole(lines, verse, tune, index, sung, :no_repeat)
       sections_are_whole(before, verse, tune, index, sung - size)
@@ -63,8 +60,6 @@ proof fn sections_are_whole(lines: [SungLine], verse: Verse, tune: Tune, count: 
         sections_are_whole(before, verse, tune, index, sung)
       } else {
         pass_is_whole(before, verse, tune, index, sung - size, :no_repeat)
-        prove before[..before.size - size].map(line => line.placement())
-          == route[..route.size - size][..before.size - size]
         sections_are_whole(before[..before.size - size], verse, tune, index, sung - 2 * size)
       }
     }

@@ -187,8 +187,6 @@ proof fn stays_only_way(
         :no_repeat,
       )
     }
-
-    prove is_only_way(before, verse.lines, tune, index, sung_before, line_count)
   }
 }
 

@@ -16,21 +16,6 @@ spec fn QueryVerse.is_of(self, verse: Verse, bits: [StressBits]) -> Bool {
     }
 }
 
-proof fn shifts_in(bits: StressBits, syllables: [Syllable], at: Int) {
-  require 0 <= at < min(syllables.size, bit_positions), has_stresses_of(bits, syllables, at + 1)
-
-  spec shifted = (bits <<% 2) | stress_bit(syllables[at].stress)
-  claim every p in 0..bit_positions {
-    has_bit(shifted, 2 * p) == has_stress(syllables, at + p, :unstressed)
-      and has_bit(shifted, 2 * p + 1) == has_stress(syllables, at + p, :stressed)
-  } by {
-    if p > 0 {
-      prove has_bit(shifted, 2 * p) == has_bit(bits, 2 * (p - 1))
-      prove has_bit(shifted, 2 * p + 1) == has_bit(bits, 2 * (p - 1) + 1)
-    }
-  }
-}
-
 // What one scan of a shelf is about.
 pub spec data Search { shelf: Shelf, hymn: Hymn, limit: Int, min_familiarity: Int }
 
@@ -70,18 +55,6 @@ proof fn Search.starts(self, worst: [Row], live: u64) {
 
   require every b in 0..@shelf.known.size { is_start(worst[b], @shelf.known[b], @min_familiarity) }
   claim @has_found(worst, live, 0)
-
-  prove every block in 0..@shelf.known.size {
-    every k in 0..lane_count {
-      agrees(
-        if has_bit(live, block) { worst[block][k] } else { too_high },
-        @cost(block, k, 0),
-        @limit,
-      )
-    }
-  } by {
-    prove @shelf.has_lane(block, k) and @shelf.has_lane(block, 0)
-  }
 }
 
 spec fn keeps_worst(

@@ -148,7 +148,6 @@ proof fn lanes_give_line_costs(shelf: Shelf, block: Int, index: Int, line: Line)
   claim every k in 0..lane_count {
     if shelf.tune_at(block, k) is some(tune) { gives_cost(shelf, block, k, tune, index, line) }
   } by {
-    prove shelf.has_lane(block, k)
     if shelf.tune_at(block, k) is some(tune) {
       lane_gives_line_cost(
         shelf.phrases[index],

@@ -196,7 +196,6 @@ proof fn passes_are_each_tunes(
       }
     }
   } by {
-    prove shelf.has_lane(block, k)
     if shelf.tune_at(block, k) is some(tune) {
       prove are_passes_of(passes, counts, tune)
       if not (counts.fewest <= lines.size <= counts.most) {
@@ -258,7 +257,6 @@ proof fn PassScan.starts(self) {
   claim @is_valid() and @is_band(0, 0, 0) and @is_row([0; lane_count], 0, 0)
 
   if @shelf.ways is :intricate(_, counts) {
-    passes_are_each_tunes(@shelf, @passes, counts, @lines)
     if @shelf.tune_at(@block, 0) is some(tune) { prove are_passes_of(@passes, counts, tune) }
   }
 }
@@ -288,8 +286,6 @@ proof fn PassScan.band_moves(
     next_low <= n <= next_high or not may_finish(@passes, @lines, at + 1, n) or @is_out(at + 1, n)
   } by {
     @rows_move(at, n)
-    prove n < pass.phrase_count or @is_out(at, n - pass.phrase_count)
-    prove pass.kind is :plain or @is_out(at, n)
   }
 }
 
@@ -340,11 +336,6 @@ proof fn PassScan.row_moves(
   claim @is_row(row, at + 1, sung)
 
   @rows_move(at, sung)
-  prove if low <= earlier {
-    @is_row(best[earlier], at, earlier)
-  } else {
-    earlier < 0 or @is_out(at, earlier)
-  }
 
   prove if sung <= high {
     @is_row(best[sung], at, sung)

@@ -179,15 +179,12 @@ proof fn terms_add_step(
       add_up_in(terms, choices, shelf, steps, at + 1, lines, block, k)
     }
   } by {
-    prove shelf.has_lane(block, k) and add_up_in(before, choices, shelf, steps, at, lines, block, k)
     if shelf.tune_at(block, k) is some(tune) {
       (rows, added) = (shelf.rows_of(block), terms[before.size..])
-      prove phrase.holds(rows, k, phrases_of(tune)[steps[at].phrase])
       lane_gives_line_cost(phrase, rows, k, phrases_of(tune)[steps[at].phrase], line)
       terms_give_slurred_cost(added, phrase, rows, k, line.syllables, bits, bit_positions)
       prove terms_cost(added, rows, k)
         == cost_below_bit(added, rows, k, phrase.first_row, 2 * bit_positions)
-      prove terms_cost(terms, rows, k) == terms_cost(before, rows, k) + terms_cost(added, rows, k)
     }
   }
 }
@@ -207,9 +204,6 @@ proof fn choice_adds_step(
     }
   } by {
     prove add_up_in(terms, choices, shelf, steps, at, lines, block, k)
-    if shelf.tune_at(block, k) is some(tune) {
-      same_steps_cost(choices + [steps[at]], choices, choices.size, lines, tune)
-    }
   }
 }
 
@@ -257,7 +251,6 @@ proof fn step_fits_no_tune(steps: [Step], at: Int, shelf: Shelf, lines: [Line]) 
       }
     }
   } by {
-    prove shelf.has_lane(block, k)
     steps_only_grow(steps, at + 1, shelf, block, lines)
     if lines.get(steps[at].line) is some(line) and steps[at].phrase < shelf.phrases.size {
       lanes_give_line_costs(shelf, block, steps[at].phrase, line)
@@ -284,7 +277,6 @@ pub proof fn shelf_is_out(shelf: Shelf, routes: [Route], verse: QueryVerse) {
 
   prove every i in 0..shelf.tunes.size { lines_cost(verse.lines, shelf.tunes[i]) is none } by {
     prove shelf.tune_at(i / lane_count, i % lane_count) == shelf.tunes[i]
-    prove scan.cost(routes.size, i / lane_count, i % lane_count, shelf.tunes[i]) is none
   }
 }
 
@@ -408,7 +400,6 @@ proof fn RouteScan.finds_verse_costs(self) {
       }
     }
   } by {
-    prove @shelf.has_lane(block, k)
     if @shelf.tune_at(block, k) is some(tune) {
       prove serve_verse(@routes, @shelf.form_at(block, k), Verse { lines: @lines }, tune)
     }
@@ -427,12 +418,6 @@ proof fn RouteScan.costs_nothing(self, at: Int, terms: [Term], choices: [Step]) 
   claim every block in 0..@shelf.known.size {
     every k in 0..lane_count {
       if @shelf.tune_at(block, k) is some(tune) { @cost(@routes.size, block, k, tune) == 0 }
-    }
-  } by {
-    prove @shelf.has_lane(block, k)
-      and add_up_in(terms, choices, @shelf, route.steps, route.steps.size, @lines, block, k)
-    if @shelf.tune_at(block, k) is some(tune) {
-      prove route.cost(@shelf.form_at(block, k), @lines, tune) == 0
     }
   }
 }
@@ -468,8 +453,5 @@ proof fn RouteScan.scores_route(
   } by {
     prove @shelf.has_lane(block, k)
       and add_up_in(terms, choices, @shelf, route.steps, route.steps.size, @lines, block, k)
-    if @shelf.tune_at(block, k) is some(tune) {
-      prove route.barred[@shelf.form_at(block, k)] is 0 | 255
-    }
   }
 }

@@ -41,7 +41,6 @@ proof fn best_are_enough(
   require every pairing in best { choices.has(Choice { hymn: index, pairing }) }
   claim are_enough(choices, index, tunes, hymn, standard, count)
 
-  best_are_different(best, tunes, hymn, standard, count)
   prove every listed: List<Size> {
     if listed.size < count and has_all_choices(listed, choices, index) {
       has_all_suited(listed, tunes, hymn, standard)
@@ -49,19 +48,6 @@ proof fn best_are_enough(
   } by {
     pigeonhole(best, pairing => pairing.tune, listed)
   }
-}
-
-proof fn still_enough(
-  choices: [Choice],
-  before: [Choice],
-  index: Int,
-  tunes: [Tune],
-  hymn: Hymn,
-  standard: Standard,
-  count: Int,
-) {
-  require before.is_prefix_of(choices), are_enough(before, index, tunes, hymn, standard, count)
-  claim are_enough(choices, index, tunes, hymn, standard, count)
 }
 
 proof fn few_indexes(indexes: [Size], end: Int) {
@@ -79,7 +65,6 @@ proof fn rules_out_services(
 ) {
   require is_real(shortage, tunes, hymns, standard)
   claim every other: List<Pairing> { not is_service(other, tunes, hymns, standard) } by {
-    prove every h in shortage.hymns { h < other.size and shortage.tunes.has(other[h].tune) }
     pigeonhole(shortage.hymns.map(h => other[h].tune), tune => tune, shortage.tunes)
   }
 }

@@ -152,12 +152,6 @@ proof fn stay_piles(
   require pile.forms.is_empty() or pile.forms[0] == form or not is_intricate(pile.forms[0])
 
   claim are_piles_of(piles, tunes, ranking, rank + 1)
-
-  prove piles[at].is_of(tunes, ranking, rank + 1)
-  prove piles[at].ranks.has(rank)
-  prove every i in 0..before.size {
-    every r in before[i].ranks { piles[i].ranks.has(r) }
-  }
 }
 
 spec fn Pile.fills(

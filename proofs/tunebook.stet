@@ -13,23 +13,10 @@ spec fn ranks_all(ranking: [Size], tunes: [Tune]) -> Bool {
     }
 }
 
-// A hymn's best pairings are all for different tunes.
-pub proof fn best_are_different(
-  found: [Pairing],
-  tunes: [Tune],
-  hymn: Hymn,
-  standard: Standard,
-  count: Int,
-) {
-  require are_best_pairings(found, tunes, hymn, standard, count)
-  claim found.all_distinct(pairing => pairing.tune)
-}
-
 proof fn best_are_all(found: [Pairing], tunes: [Tune], hymn: Hymn, standard: Standard) {
   require are_best_pairings(found, tunes, hymn, standard, tunes.size)
   claim are_pairings(found, tunes, hymn, standard)
 
-  best_are_different(found, tunes, hymn, standard, tunes.size)
   pigeonhole_in_range(found, pairing => pairing.tune, 0, tunes.size)
 }
 
@@ -56,11 +43,6 @@ proof fn hits_are_pairings(
   }
 
   claim are_best_pairings(found, tunes, hymn, standard, count)
-
-  prove are_suited_in_order(found, tunes, hymn, standard)
-  prove every rank in 0..ranking.size {
-    wanted.penalty(rank) == suited_cost(tunes, ranking[rank], hymn, standard)
-  }
 }
 
 spec fn is_beyond(pairing: Pairing, tunes: [Tune], hymn: Hymn, standard: Standard) -> Bool {
@@ -88,37 +70,6 @@ spec fn are_pairings_beyond(
   are_suited_in_order(found, tunes, hymn, standard)
     and (every pairing in found { pairing.penalty >= too_high })
     and every index in 0..tunes.size { has_if_beyond(found, index, tunes, hymn, standard) }
-}
-
-proof fn joined_are_best(
-  found: [Pairing],
-  beyond: [Pairing],
-  tunes: [Tune],
-  hymn: Hymn,
-  standard: Standard,
-  count: Int,
-) {
-  require standard.max_penalty >= too_high,
-    found.size < count,
-    are_pairings_beyond(beyond, tunes, hymn, standard)
-  require are_best_pairings(
-    found,
-    tunes,
-    hymn,
-    Standard { ..standard, max_penalty: too_high - 1 },
-    count,
-  )
-
-  spec joined = found + beyond
-  claim are_best_pairings(joined[..min(count, joined.size)], tunes, hymn, standard, count)
-
-  prove are_suited_in_order(joined, tunes, hymn, standard)
-  prove every index in 0..tunes.size {
-    suited_cost(tunes, index, hymn, standard) is none
-      or any pairing in joined { pairing.tune == index }
-  } by {
-    prove has_if_beyond(beyond, index, tunes, hymn, standard)
-  }
 }
 
 spec fn is_light_copy(light: Hymn, hymn: Hymn) -> Bool {
@@ -183,7 +134,6 @@ proof fn light_sections_are_free(light: [Line], lines: [Line], tune: Tune, count
   if tune.sections.get(count - 1) is some(section) {
     size = section.phrases.size
     light_run_is_free(light, lines, sung - size, section.phrases, size)
-    light_run_is_free(light, lines, sung - 2 * size, section.phrases, size)
     light_sections_are_free(light, lines, tune, count - 1, sung)
     light_sections_are_free(light, lines, tune, count - 1, sung - size)
     light_sections_are_free(light, lines, tune, count - 1, sung - 2 * size)
@@ -228,9 +178,7 @@ proof fn finds_singable(
     }
   } by {
     light_hymn_is_free(light, hymn, tunes[ranking[rank]])
-    prove wanted.penalty(rank) == 0
   }
 
-  prove every hit in hits { penalty_of(hit) == 0 and rank_of(hit) < ranking.size }
   pigeonhole_in_range(hits, hit => rank_of(hit), 0, ranking.size)
 }

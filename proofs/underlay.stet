@@ -39,16 +39,7 @@ proof fn costs_no_less(sung: [SungSyllable], line: Line, phrase: Phrase, begun: 
   if begun > 0 {
     costs_no_less(sung, line, phrase, begun - 1)
     before = sung[..begun - 1].flat_map(each => each.notes)
-    held = sung[begun - 1].notes
-    prove sung[..begun].flat_map(each => each.notes) == before + held
-    flat_map_join(sung[..begun], sung[begun..], each => each.notes)
-    prove phrase.notes == before + held + sung[begun..].flat_map(each => each.notes)
-    prove every i in 0..held.size { phrase.notes[before.size + i] == held[i] }
-    prove every at in before.size + 1..played { phrase.notes[at].slur is not :unslurred }
-    prove phrase.notes[before.size] == held[0]
-      and line.syllables[begun - 1] == sung[begun - 1].syllable
     may_hold(line.syllables, phrase.notes, begun, before.size + 1, played)
-    prove total_cost(sung[..begun]) == total_cost(sung[..begun - 1]) + sung[begun - 1].cost()
   }
 }
 

@@ -205,7 +205,7 @@ spec fn go_on_from(walks: [Walk], before: [Walk], pass: ShelvedPass, count: Int)
     }
 }
 
-pub proof fn same_steps_cost(a: [Step], b: [Step], count: Int, lines: [Line], tune: Tune) {
+proof fn same_steps_cost(a: [Step], b: [Step], count: Int, lines: [Line], tune: Tune) {
   require 0 <= count <= min(a.size, b.size), every i in 0..count { a[i] == b[i] }
   claim steps_cost(a, count, lines, tune) == steps_cost(b, count, lines, tune)
 }
@@ -277,35 +277,12 @@ proof fn walks_go_on_for(
   prove every j in 0..walks.size {
     is_no_worse(cost_before(lines, tune, next, walks[j].line_count), walks[j].cost(lines, tune))
   } by {
-    cost_after_pass(lines, tune, pass, walks[j].line_count)
-    if j < before.size {
-      cost_of_added_pass(walks[j], before[j], shelved, lines, tune)
-    } else if before.first_where(walk => walks[j].is_other_choice(walk, shelved)) is some(walk) {
+    if before.first_where(walk => walks[j].is_other_choice(walk, shelved)) is some(walk) {
       if pass.kind is :may_echo { cost_of_added_pass(walks[j], walk, shelved, lines, tune) }
     }
   }
 
-  prove every sung in 0..lines.size + 1 { has_best_walk(walks, lines, tune, next, sung) } by {
-    cost_after_pass(lines, tune, pass, sung)
-    earlier = sung - shelved.phrase_count
-    prove has_best_walk(before, lines, tune, pass, earlier)
-      and has_best_walk(before, lines, tune, pass, sung)
-    if before.find_where(
-      walk => walk.line_count == earlier
-        and walk.cost(lines, tune) == cost_before(lines, tune, pass, earlier)
-    ) is some(i) {
-      cost_of_added_pass(walks[i], before[i], shelved, lines, tune)
-    }
-
-    if before.first_where(
-      walk => walk.line_count == sung
-        and walk.cost(lines, tune) == cost_before(lines, tune, pass, sung)
-    ) is some(best) {
-      if walks.first_where(walk => walk.is_other_choice(best, shelved)) is some(other) {
-        if pass.kind is :may_echo { cost_of_added_pass(other, best, shelved, lines, tune) }
-      }
-    }
-  }
+  prove every sung in 0..lines.size + 1 { has_best_walk(walks, lines, tune, next, sung) }
 }
 
 // Whether the routes that are open to a form are just those of the first `count` walks.
@@ -348,31 +325,6 @@ proof fn walks_serve(routes: [Route], number: Int, form: Form, walks: [Walk]) {
   prove every tune: Tune {
     if is_form_of(form, tune) {
       every verse: Verse { serve_verse(routes, number, verse, tune) }
-    }
-  } by {
-    prove every verse: Verse { serve_verse(routes, number, verse, tune) } by {
-      prove are_walks_for(walks, verse.lines, tune, pass_at([], tune, 0))
-      prove has_best_walk(walks, verse.lines, tune, pass_at([], tune, 0), verse.lines.size)
-    }
-  }
-}
-
-proof fn still_serve(before: [Route], routes: [Route], number: Int, form: Form) {
-  require 0 <= number < max_forms, serve_form(before, number, form), before.size <= routes.size
-  require every i in 0..before.size {
-    routes[i].is_like(before[i]) and routes[i].barred[number] == before[i].barred[number]
-  }
-
-  require every i in before.size..routes.size { routes[i].barred[number] == 255 }
-  claim serve_form(routes, number, form)
-
-  prove every tune: Tune {
-    if is_form_of(form, tune) {
-      every verse: Verse { serve_verse(routes, number, verse, tune) }
-    }
-  } by {
-    prove every verse: Verse { serve_verse(routes, number, verse, tune) } by {
-      prove serve_verse(before, number, verse, tune)
     }
   }
 }
