@@ -95,20 +95,39 @@ is slower, and bench/unusual.stet times it:
 - A line that isn't ASCII takes longer to print.
 
 ## What's proved, and what's tested
-Proved, for calls that return:
-- When a line is laid under a phrase, all of its syllables and all of the notes are used, in order,
-  with only the slurs that the tune allows. It's refused only if no choice of slurs would fit.
-- A layout has as many verses as its hymn, and its penalty is the highest of its verses' penalties.
+The proofs compare the code with rules.stet, a short plain version of the penalties, slurs and
+repeats. They cover hymns, tunes and books of any size. They start from `Hymn` and `Tune` records,
+and are about calls that return or fail, so it's only tested that a call ends without a panic.
 
-Checked on every call: a service has one tune for each hymn, and none of them twice.
+**The search** (`pairings` and `all_pairings`) is proved, from packing the book to ranking:
+- It gives every suitable tune, once, and no other, in the order described above.
+- Each penalty is exactly the plain version's for the hymn's worst verse. One unsingable verse rules
+  a tune out.
 
-The rest is only tested, on examples and on random hymns and tunes, against a plain version that
-lists every variant and every service (plain.tests):
-- A verse's lines are all sung in order, with only the repeats that the tune allows.
-- The slurs and repeats that are chosen have the least penalty, and the awkward syllables add up to it.
-- The vector search gives exactly the plain version's tunes, penalties and order, so one unsingable
-  verse rules a tune out.
-- A service's tunes suit their hymns, no other choice is better, and it's refused only if none exists.
+**A layout** is proved:
+- Each verse has all of its syllables and all of the tune's notes, in order, with only the slurs and
+  repeats that the tune allows.
+- No other slurs and repeats that the tune allows would give a verse a lower penalty. The layout's
+  penalty is that of its worst verse, and the same as the search's.
+- It's refused just when a verse can't be sung, and then names the first such verse.
+- The awkward syllables are exactly those that cost something, and add up to each verse's penalty.
 
-Parsing, printing and the choice among equally good services are only tested too, each against a
-plainer version in its own .tests file or module.
+**A service** is partly proved. Its tunes are picked from each hymn's best few, by a shortcut or by a
+graph library, and the picking isn't proved. So it's checked on every call that each hymn got one of
+its own candidates and no tune is used twice, or else that the hymns in a refusal outnumber their
+candidates. A failed check panics. From those checks, it's proved that:
+- Each tune suits its hymn, and has its true penalty.
+- `TooFewTunes` lists more hymns than tunes, and every tune that suits one of those hymns, so no
+  service exists.
+- `ServiceTooLarge` can't happen with up to 20,000 hymns, if their number times the standard's
+  `max_penalty` is at most 40 million.
+
+The rest is only tested, on examples and on random input, against plainer versions (plain.tests, and
+each module's own tests):
+- No other service has a lower total penalty, or the same with more familiarity, and a refusal lists
+  no tune that suits none of its hymns.
+- Which of several equally good layouts or services is chosen.
+- Parsing and printing.
+
+plain.tests lists every variant and every service, and shares nothing with rules.stet. The tests
+compare the search and the layouts with it too, in case rules.stet itself is wrong.
