@@ -40,7 +40,7 @@ inline fn add_usual_line(edit out: List<u8>, line: SungLine) -> Bool {
       marks_end = column + 1
     }
 
-    column = max(notes_end, words_end) + gap
+    column = max(max(notes_end, words_end), marks_end) + gap
   }
 
   match line.repeated {

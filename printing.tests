@@ -51,3 +51,15 @@ test "a line is printed as the general table would print it, whatever it holds" 
 
   expect printed.utf8() == expected
 }
+
+test "a ^ takes a column, even under a syllable and a note that have no text" {
+  syllables = ["", "la"].map(text => SungSyllable {
+    syllable: Syllable { text, stress: :stressed },
+    notes: [Note { name: text, beat: :weak }],
+  })
+
+  line = SungLine { line: 0, section: 0, phrase: 0, repeated: :no_repeat, syllables }
+  var printed = List<u8>()
+  add_line(edit printed, line)
+  expect printed.utf8() == "   la\n   la\n^  ^\n" and printed.utf8() == table_of(line)
+}
