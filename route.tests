@@ -43,6 +43,12 @@ test "the repeat that's taken is the one that suits the stresses" {
   expect route_text("*a\nb\nc", music) == "0>0 1>1 2>1(music)"
 }
 
+test "in a tie, the later repeat is taken" {
+  expect route_text("a\nb\nc", "repeat music: A\nrepeat music: B") == "0>0 1>1 2>1(music)"
+  expect route_text("a\nb", "A\nrepeat words: B\nrepeat words: C") == "0>0 1>1 1>2(words)"
+  expect route_text("a\nb", "repeat music: A\nrepeat words: B") == "0>0 1>1"
+}
+
 test "a route is one of the tune's variants, and has the least penalty of them" (seed: Int) {
   var rng = random.new(seed)
   for round in 0..20 {

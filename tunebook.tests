@@ -23,6 +23,8 @@ test "both limits of a standard are inclusive" {
   expect found_in(book, "a *b", Standard { min_familiarity: 41 }) == []
 }
 
+expect Standard {} == Standard { max_penalty: 12, min_familiarity: 1 }
+
 test "a tune that nobody knows is only offered on request" {
   book = book_of([(0, "A")])
   expect found_in(book, "a", Standard {}) == []
