@@ -20,6 +20,20 @@ test "punctuation and other alphabets stay in their syllables" {
   expect hymn.verses[0].lines[0].syllables.map(s => s.text) == ["'Tis", "heav'n,", "schö", "ne"]
 }
 
+fn syllables_in(marked: Str) -> List<Text> {
+  Hymn.parse("", marked).verses[0].lines[0].syllables.map(syllable => syllable.text)
+}
+
+test "punctuation that stands alone isn't a syllable" {
+  expect syllables_in("*grace — how *sweet !") == ["grace—", "how", "sweet!"]
+  expect syllables_in("… il *dit : « Ve-*nez »") == ["…il", "dit:", "«Ve", "nez»"]
+}
+
+test "a dash or a typeset hyphen doesn't make two syllables one" {
+  expect syllables_in("*grace—how *sweet–the") == ["grace—", "how", "sweet–", "the"]
+  expect Hymn.parse("", "A\u{2010}*maz\u{2011}ing") == Hymn.parse("", "A-*maz-ing")
+}
+
 test "a word that would lose or invent a syllable is refused" {
   word = each("a--b", "a-", "-", "*", "a*maz-ing", "*+a")
   expect Hymn.parse("", "fine\n\n{word}") fails :bad_word(3, found) and found == word
