@@ -1,4 +1,5 @@
-import random
+import random { Rng }
+import unicode
 
 test "marks give stresses, and hyphens divide a word" {
   hymn = Hymn.parse("Grace", "A-*maz-ing +how")
@@ -41,6 +42,67 @@ test "a word that would lose or invent a syllable is refused" {
 
 expect Hymn.parse("", " \n") fails :no_words
 expect "{WordsError.bad_word(3, "a-")}" == "line 3: a- has an empty syllable or a misplaced mark"
+
+// Every character of these Unicode categories, but for those in `except`.
+fn chars_in(categories: [Str], except: Str) -> List<Char> {
+  var chars = List<Char>()
+  for category in categories {
+    ranges = unicode.category_ranges(category) else panic("it's a category")
+    for range in ranges.chunks(2) {
+      for code in range[0]..=range[1] { chars.push(Char.of(u32(code)) else continue) }
+    }
+  }
+
+  chars.filter(char => not except.contains("{char}"))
+}
+
+const hyphens = "-\u{2010}\u{2011}"
+const all_dashes: List<Char> = chars_in(["Pd"], hyphens)
+const all_punctuation: List<Char> = chars_in(["P", "Sm"], "*+&" + hyphens)
+const sounds: List<Text> = ["a", "grace", "'tis", "heav’n", "schö", "主", "&", "7"]
+
+fn one_of(edit rng: Rng, chars: [Char]) -> Char { chars[rng.below(chars.size)] }
+
+fn any_syllables(edit rng: Rng) -> List<Syllable> {
+  count = 1 + rng.below(20)
+  List.filled_by(count, index => Syllable {
+    text: sounds[rng.below(sounds.size)],
+    stress: Stress.all[rng.below(3)],
+    ends_word: index == count - 1 or rng.chance(0.7),
+  })
+}
+
+// Writes a line out as a printer might, with any punctuation around its words.
+fn punctuated(edit rng: Rng, syllables: [Syllable]) -> Text {
+  var marked = if rng.chance(0.2) { "{one_of(edit rng, all_punctuation)} " } else { "" }
+  for syllable in syllables {
+    marked.add(["", "+", "*"][Int(syllable.stress)] + syllable.text)
+    (sign, dash) = (one_of(edit rng, all_punctuation), one_of(edit rng, all_dashes))
+    endings: List<Text> = if syllable.ends_word {
+      [" ", "{sign} ", " {sign} ", " {sign}{dash} {sign} ", "{dash}", "{sign}{dash}{dash}"]
+    } else {
+      hyphens.char_list().map(hyphen => "{hyphen}")
+    }
+
+    marked.add(endings[rng.below(endings.size)])
+  }
+
+  marked
+}
+
+test "a line has the syllables that it was written from, however it's punctuated" (seed: Int) {
+  var rng = random.new(seed)
+  written = any_syllables(edit rng)
+  marked = punctuated(edit rng, written)
+  trace(marked)
+  found = Hymn.parse("", marked).verses[0].lines[0].syllables
+  expect found.map(s => (s.stress, s.ends_word)) == written.map(s => (s.stress, s.ends_word))
+  for index, syllable in written { expect found[index].text.contains(syllable.text) }
+
+  // The punctuation is all still there to print.
+  expect found.flat_map(syllable => syllable.text.char_list())
+    == marked.char_list().filter(char => not " *+{hyphens}".contains("{char}"))
+}
 
 // The plain parser, which Hymn.parse is tested against.
 fn plain_parse(take title: Text, marked: Str) -> Hymn fails WordsError {
