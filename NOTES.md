@@ -29,7 +29,11 @@
 - Equally good and equally familiar tunes are listed in the book's order.
 - Each entry in a tunebook counts as a different tune, even if two have the same name or notes.
 - Parsed words can't hold a `-`, `*` or `+` of their own, and a note's name can't hold `*`, `+`,
-  `~`, `_`, `|` or `:`. Anything between spaces is a word, even a lone dash. Records have no such
-  limits.
+  `~`, `_`, `|` or `:`. Records have no such limits.
+- A typeset hyphen counts as a `-`, and any other dash ends the word before it, with or without a
+  space.
+- Punctuation or a symbol that stands alone isn't sung, apart from `&`. It joins the syllable before
+  it, with no space, or the next one if it begins the line or opens a bracket or a quotation. It's
+  refused if it's marked or hyphenated as a syllable, or if the line has nothing else.
 - A service fails with `ServiceTooLarge` if its number of hymns times a candidate tune's penalty
   passes about 40 million, which is more than the solver's costs can hold.

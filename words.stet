@@ -1,6 +1,9 @@
 // The words of a hymn, with their syllables and stresses marked.
 
 import ./marked { Syntax, first_bad_group, padded, read_pieces, window }
+import ./punctuation {
+  first_unsingable_word, has_typeset_dash, is_silent, with_plain_dashes, with_punctuation_joined,
+}
 
 // A light syllable sits well on any beat. Most small words and secondary stresses are light.
 pub type Stress = unstressed | light | stressed
@@ -35,7 +38,9 @@ WordsError is Shown {
 // Reads words such as "A-*maz-ing *grace, +how *sweet the *sound". Hyphens divide syllables, a *
 // marks a stressed one and a + a light one. Blank lines divide verses.
 pub fn Hymn.parse(take title: Text, marked: Str) -> Hymn fails WordsError {
-  verses = parse_verses(padded(marked))
+  var text = padded(marked)
+  if has_typeset_dash(text) { text = with_plain_dashes(text) }
+  verses = parse_verses(text)
   if verses.is_empty() { fail :no_words }
   Hymn { title, verses }
 }
@@ -48,8 +53,12 @@ simd fn parse_verses(text: Str) -> List<Verse> fails WordsError {
     line_number += 1
     (syllables, next) =
       parse_line(text, at) else fail :bad_word(line_number, first_bad_group(text[at..], syntax))
+    line = text[at..next]
     at = next
-    if not syllables.is_empty() {
+    if syllables.any(syllable => is_silent(syllable.text)) {
+      if first_unsingable_word(line) is some(word) { fail :bad_word(line_number, word) }
+      lines.push(Line { syllables: with_punctuation_joined(syllables) })
+    } else if not syllables.is_empty() {
       lines.push(Line { syllables })
     } else if not lines.is_empty() {
       // The next verse most likely has as many lines.

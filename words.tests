@@ -40,6 +40,13 @@ test "a word that would lose or invent a syllable is refused" {
   expect Hymn.parse("", "fine\n\n{word}") fails :bad_word(3, found) and found == word
 }
 
+test "punctuation can't be marked or hyphenated as a syllable, or be a whole line" {
+  (line, word) = each(("a *— b", "*—"), ("a-, b", "a-,"), ("b (-a", "(-a"), ("… !", "…"))
+  expect Hymn.parse("", "fine\n{line}") fails :bad_word(2, found) and found == word
+}
+
+expect syllables_in("*—and & (a —)") == ["—and", "&", "(a—)"]
+
 expect Hymn.parse("", " \n") fails :no_words
 expect "{WordsError.bad_word(3, "a-")}" == "line 3: a- has an empty syllable or a misplaced mark"
 
@@ -108,7 +115,7 @@ test "a line has the syllables that it was written from, however it's punctuated
 fn plain_parse(take title: Text, marked: Str) -> Hymn fails WordsError {
   var verses = List<Verse>(), lines = List<Line>()
   for index, text in marked.lines() {
-    syllables = parse_syllables(text, index + 1)
+    syllables = parse_syllables(plain_words(text), index + 1)
     if not syllables.is_empty() {
       lines.push(Line { syllables })
     } else if not lines.is_empty() {
@@ -121,9 +128,59 @@ fn plain_parse(take title: Text, marked: Str) -> Hymn fails WordsError {
   Hymn { title, verses }
 }
 
-fn parse_syllables(text: Str, line_number: Int) -> List<Syllable> fails WordsError {
+fn has_sound(text: Str) -> Bool {
+  text.chars.any(char => char == '&' or not unicode.is_punctuation_or_symbol(char))
+}
+
+fn is_dash(char: Char) -> Bool { unicode.category(char) is :dash_punctuation }
+
+// A word ends at a space, or where dashes follow one of its syllables.
+fn plain_words(line: Str) -> List<Text> {
+  var words = List<Text>()
+  for spaced in line.replace("\u{2010}", "-").replace("\u{2011}", "-").words() {
+    var word = ""
+    for char in spaced.chars {
+      part = word.split('-').last() else ""
+      if has_sound(part)
+          and is_dash(part.char_list()[part.char_count() - 1])
+          and not is_dash(char) {
+        words.push(replace(edit word, ""))
+      }
+
+      word.push_char(char)
+    }
+
+    words.push(word)
+  }
+
+  words
+}
+
+fn parse_syllables(words: [Text], line_number: Int) -> List<Syllable> fails WordsError {
+  pieces = parse_pieces(words, line_number)
+  for word in words {
+    is_marked = word.has('*') or word.has('+') or word.has('-')
+    if not words.any(has_sound) or (is_marked and not word.split('-').all(has_sound)) {
+      fail :bad_word(line_number, word)
+    }
+  }
+
+  // Each piece's text goes to the syllable whose number this is.
+  var syllables = pieces.filter(piece => has_sound(piece.text)).map(s => Syllable { ..s, text: "" })
+  var number = 0, sung = 0
+  for piece in pieces {
+    opens = piece.text.chars.any(char => unicode.category(char).label is "Ps" | "Pi")
+    if has_sound(piece.text) or opens { number = min(sung, syllables.size - 1) }
+    if has_sound(piece.text) { sung += 1 }
+    syllables[number].text.add(piece.text)
+  }
+
+  syllables
+}
+
+fn parse_pieces(words: [Text], line_number: Int) -> List<Syllable> fails WordsError {
   var syllables = List<Syllable>()
-  for word in text.words() {
+  for word in words {
     parts = word.split('-').list()
     for index, part in parts {
       (stress, letters) = split_mark(part)
@@ -170,6 +227,12 @@ const good_pieces: List<Text> = [
   "w".repeat(70),
   " ".repeat(63),
   "x",
+  "—",
+  " – ",
+  "a\u{2011}b",
+  " !",
+  " « ",
+  "& ",
 ]
 
 const bad_pieces: List<Text> = ["-", "*", "+", "- ", " -", "* ", "*-"]
