@@ -18,6 +18,11 @@ test "each line is a section of phrases, which may allow a repeat" {
   expect tune.sections.map(section => section.phrases.size) == [2, 1, 1]
 }
 
+test "pasted music keeps its notes and sections" {
+  pasted = each("A\u{a0}B\nC", "A B \u{200b}\nC", "A B\rC", "A B\u{2028}C")
+  expect Tune.parse("", 0, pasted) == Tune.parse("", 0, "A B\nC")
+}
+
 test "a slur to nothing, a stray mark or a misspelled repeat is refused" {
   notes = each("~A", "A_", "A~_B", "*", "A*B", "*+A", "musik:")
   expect Tune.parse("", 0, "A\nB {notes}") fails :bad_note(2, found) and found == notes

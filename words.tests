@@ -16,6 +16,19 @@ test "any run of blank lines divides verses" {
   expect hymn.verses.map(verse => verse.lines.size) == [2, 1]
 }
 
+test "pasted words keep their syllables, lines and verses" {
+  pasted = each(
+    "*grace\u{a0}how\n*sweet\n\nthe",
+    "*grace how \u{a0}\n*sweet\n\u{a0}\nthe",
+    "*grace how\n*sweet\n\u{feff}\nthe",
+    "*grace how\r*sweet\r\rthe",
+    "*grace how\u{b}*sweet\u{2028}\u{2029}the",
+    "*grace how\r\r\n*sweet\r\r\n\r\r\nthe",
+  )
+
+  expect Hymn.parse("", pasted) == Hymn.parse("", "*grace how\n*sweet\n\nthe")
+}
+
 test "punctuation and other alphabets stay in their syllables" {
   hymn = Hymn.parse("", "'Tis *heav'n, *schö-ne")
   expect hymn.verses[0].lines[0].syllables.map(s => s.text) == ["'Tis", "heav'n,", "schö", "ne"]
