@@ -30,6 +30,8 @@
 - Each entry in a tunebook counts as a different tune, even if two have the same name or notes.
 - Parsed words can't hold a `-`, `*` or `+` of their own, and a note's name can't hold `*`, `+`,
   `~`, `_`, `|` or `:`. Records have no such limits.
+- In words and music, any of Unicode's spaces is a space, and any of its line breaks but a form feed
+  ends a line. An invisible character is dropped if it begins a word or follows punctuation.
 - A typeset hyphen counts as a `-`, and any other dash ends the word before it, with or without a
   space.
 - Punctuation or a symbol that stands alone isn't sung, apart from `&`. It joins the syllable before

@@ -1,20 +1,64 @@
 // What the parsers of marked words and marked music share.
 
 import masks
+import unicode
 
 // How many bytes a parser looks at together.
 pub const window = 64
 
 const padding = "\n".repeat(window)
 
-// Returns the text with no byte order mark, and with newlines after it, so that a whole window can
-// be read from anywhere in it.
+// Returns the text with only plain spaces and line breaks, and with newlines after it, so that a
+// whole window can be read from anywhere in it.
 pub fn padded(marked: Str) -> Text {
   var text = ""
   text.reserve(marked.size + window)
-  text.add(marked.trim_prefix("\u{feff}"))
+  if is_plain(marked) {
+    text.add(marked)
+  } else {
+    for line in marked.split('\n') { add_plain_line(edit text, line.trim_end_chars("\r")) }
+  }
+
   text.add(padding)
   text
+}
+
+// Whether it's all printable ASCII and newlines.
+simd fn is_plain(marked: Str) -> Bool {
+  var highest: u8 = 0
+  for byte in marked.bytes {
+    highest = max(highest, if byte == '\n' { 0 } else { byte -% ' ' })
+  }
+
+  highest <= '~' - ' '
+}
+
+// An invisible character is kept only within a word, where some scripts need one. Anywhere else it
+// could pass for a syllable or a note.
+fn add_plain_line(edit text: Text, line: Str) {
+  var previous: Char = ' '
+  for written in line.chars {
+    char = plain_char(written)
+    if not is_invisible(char) {
+      previous = char
+    } else if previous.is_space() or unicode.is_punctuation_or_symbol(previous) {
+      continue
+    }
+
+    text.push_char(char)
+  }
+
+  text.push('\n')
+}
+
+inline fn plain_char(char: Char) -> Char {
+  if char is '\r' | '\u{b}' | '\u{85}' | '\u{2028}' | '\u{2029}' { return '\n' }
+  if char.is_space() { ' ' } else { char }
+}
+
+inline fn is_invisible(char: Char) -> Bool {
+  if char is ' '..='~' | '\n' { return false }
+  unicode.is_default_ignorable(char) or unicode.category(char) is :control
 }
 
 // A run of pieces ends at `stop` or a newline. The `joiners` divide a group into pieces, and no
@@ -87,10 +131,8 @@ pub fn first_bad_group(text: Str, syntax: Syntax) -> Str {
 
 inline fn Syntax.joins(self, byte: u8) -> Bool { (byte == @joiners[0]) | (byte == @joiners[1]) }
 
-// The white space that Str.words divides at.
-inline fn is_gap(byte: u8) -> Bool {
-  (byte == ' ') | (byte == '\t') | (byte == '\n') | (byte == '\r') | (byte == 0x0c)
-}
+// A padded text has no other white space.
+inline fn is_gap(byte: u8) -> Bool { (byte == ' ') | (byte == '\n') }
 
 inline fn is_mark(byte: u8) -> Bool { (byte == '*') | (byte == '+') }
 

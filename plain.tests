@@ -1,6 +1,7 @@
 // The plain version, which the package is tested against. It writes out every variant of a tune and
 // scores each one. It calls none of the package's code, and has its own copy of the penalties.
 
+import unicode
 import ./tunebook { Pairing, Standard }
 import ./tunes { Beat, Phrase, Tune }
 import ./words { Hymn, Line, Stress, Verse }
@@ -116,4 +117,30 @@ pub fn services(hymns: [Hymn], tunes: [Tune], standard: Standard) -> List<List<P
   }
 
   all
+}
+
+// The lines of marked words or music, with plain spaces, for the plain parsers to read.
+pub fn lines_of(marked: Str) -> List<Text> {
+  var text: Text = marked
+  while text.contains("\r\n") { text = text.replace("\r\n", "\n") }
+  for line_break in ["\r", "\u{b}", "\u{85}", "\u{2028}", "\u{2029}"] {
+    text = text.replace(line_break, "\n")
+  }
+
+  text.split('\n').map(line => {
+    unicode.words(line).map(word => without_strays(word)).filter(word => word != "").join(" ")
+  })
+}
+
+// Leaves out the invisible characters that begin a word or follow punctuation.
+fn without_strays(word: Str) -> Text {
+  var kept = List<Char>()
+  for char in word.chars {
+    is_visible = not unicode.is_default_ignorable(char) and unicode.category(char).label != "Cc"
+    if is_visible or (kept.last() is some(last) and not unicode.is_punctuation_or_symbol(last)) {
+      kept.push(char)
+    }
+  }
+
+  Text.from_chars(kept)
 }

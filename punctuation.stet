@@ -27,7 +27,7 @@ pub fn with_plain_dashes(marked: Str) -> Text {
   var text = "", place = Place.before_syllable
   for written in marked.chars {
     char: Char = if written is '\u{2010}' | '\u{2011}' { '-' } else { written }
-    if char is '-' | ' ' | '\t' | '\n' | '\r' | '\u{c}' {
+    if char is '-' | ' ' | '\n' {
       place = :before_syllable
     } else if is_typeset_dash(char) {
       if place is :in_syllable { place = :after_dash }

@@ -75,8 +75,9 @@ simd fn parse_sections(text: Str) -> List<Section> fails TuneError {
 }
 
 fn split_repeat(line: Str) -> (Repeat, Str) {
-  if line.strip_prefix("repeat music:") is some(music) { return (:music, music) }
-  if line.strip_prefix("repeat words:") is some(music) { return (:words, music) }
+  rest = (line.strip_prefix("repeat ") else "").trim_start()
+  if rest.strip_prefix("music:") is some(music) { return (:music, music) }
+  if rest.strip_prefix("words:") is some(music) { return (:words, music) }
   (:no_repeat, line)
 }
 

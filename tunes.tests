@@ -1,4 +1,5 @@
 import random
+import ./plain
 
 test "marks give beats and slurs" {
   tune = Tune.parse("Tune", 50, "D *G~F#_+E~D C")
@@ -18,6 +19,8 @@ test "each line is a section of phrases, which may allow a repeat" {
   expect tune.sections.map(section => section.phrases.size) == [2, 1, 1]
 }
 
+expect Tune.parse("", 0, "repeat  words: A") == Tune.parse("", 0, "repeat words: A")
+
 test "pasted music keeps its notes and sections" {
   pasted = each("A\u{a0}B\nC", "A B \u{200b}\nC", "A B\rC", "A B\u{2028}C")
   expect Tune.parse("", 0, pasted) == Tune.parse("", 0, "A B\nC")
@@ -36,7 +39,7 @@ expect "{TuneError.empty_phrase(2)}" == "line 2: a phrase has no notes"
 // The plain parser, which Tune.parse is tested against.
 fn plain_parse(take name: Text, familiarity: Familiarity, marked: Str) -> Tune fails TuneError {
   var sections = List<Section>()
-  for index, line in marked.lines() {
+  for index, line in plain.lines_of(marked) {
     if line.is_blank() { continue }
     (repeat, music) = plain_split_repeat(line.trim())
     phrases = music.split('|').map(text => parse_phrase(text, index + 1))

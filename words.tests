@@ -1,5 +1,6 @@
 import random { Rng }
 import unicode
+import ./plain
 
 test "marks give stresses, and hyphens divide a word" {
   hymn = Hymn.parse("Grace", "A-*maz-ing +how")
@@ -37,6 +38,8 @@ test "punctuation and other alphabets stay in their syllables" {
 fn syllables_in(marked: Str) -> List<Text> {
   Hymn.parse("", marked).verses[0].lines[0].syllables.map(syllable => syllable.text)
 }
+
+test "a joiner inside a word is kept" { expect syllables_in("می\u{200c}رود") == ["می\u{200c}رود"] }
 
 test "punctuation that stands alone isn't a syllable" {
   expect syllables_in("*grace — how *sweet !") == ["grace—", "how", "sweet!"]
@@ -127,7 +130,7 @@ test "a line has the syllables that it was written from, however it's punctuated
 // The plain parser, which Hymn.parse is tested against.
 fn plain_parse(take title: Text, marked: Str) -> Hymn fails WordsError {
   var verses = List<Verse>(), lines = List<Line>()
-  for index, text in marked.lines() {
+  for index, text in plain.lines_of(marked) {
     syllables = parse_syllables(plain_words(text), index + 1)
     if not syllables.is_empty() {
       lines.push(Line { syllables })
