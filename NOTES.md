@@ -1,6 +1,16 @@
 # Notes
 
 ## Open questions
+- **When are two tunes the same?** Each entry in a tunebook counts as a different tune, even if two
+  have the same name and notes. So a book that joins two hymnals can give a service one melody
+  twice, against rule 6, and is likely to, since the copies tie. For now the app has to merge them.
+  We could match tunes by name and notes, which misses one in another key, or take an id from the app.
+- **Should text that isn't sung be refused?** A verse number such as `1.` is read as a syllable, and
+  `repeat music` without its colon as two notes. Either changes the meter with no warning. Refusing
+  them would also refuse a number that's sung, or a note named `repeat`.
+- **Should a refrain or a double tune be understood?** A refrain that's written once counts as a
+  verse, and usually rules out every tune, so it has to be written into each verse. A tune that takes
+  two short verses at a time isn't offered for them.
 - **What does a "repeatable line" repeat?** SPEC.md doesn't say, and hymns do both, so a tune can
   allow either: its music played a second time with new words, or words sung a second time to new
   music.
@@ -8,7 +18,8 @@
   irregular hymns need. So two verses may take different repeats, which their layouts show.
 - **What is the penalty scale, and what is "suitable"?** SPEC.md gives neither. The table in
   README.md is our own, and no musician has reviewed it. The app can choose the tolerance.
-- **What is "familiar"?** The app rates each tune from 0 to 100 for its congregation.
+- **What is "familiar"?** The app rates each tune from 0 to 100 for its congregation. That only
+  breaks ties, so a tune rated 1 comes before one rated 100 whose penalty is any higher.
 
 ## Rules that must always hold
 1. We sing every syllable of every verse, in order, and every note has a syllable.
@@ -27,7 +38,6 @@
 - Slurs and repeats cost nothing. Repeated words are scored each time that they're sung.
 - Of equally good layouts, the one that slurs and repeats latest is chosen.
 - Equally good and equally familiar tunes are listed in the book's order.
-- Each entry in a tunebook counts as a different tune, even if two have the same name or notes.
 - Parsed words can't hold a `-`, `*` or `+` of their own, and a note's name can't hold `*`, `+`,
   `~`, `_`, `|` or `:`. Records have no such limits.
 - In words and music, any of Unicode's spaces is a space, and any of its line breaks but a form feed

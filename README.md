@@ -50,6 +50,8 @@ demo/ has whole hymns and tunes. Build it with `stet build demo/main.stet -o tmp
 The standard can be left out. It's then `Standard { max_penalty: 12, min_familiarity: 1 }`, where
 familiarity is the app's rating from 0 to 100. Results refer to things by their indexes, from 0.
 
+Put each melody in the book once. Two entries count as two tunes, so a service may be given both.
+
 ## Words and tunes
 `Hymn` and `Tune` are plain records, which an app can build from its own data, or parse from text.
 
@@ -60,6 +62,9 @@ familiarity is the app's rating from 0 to 100. Results refer to things by their 
 | a line | the words for one phrase | a line | a section, with `\|` between its phrases |
 | a blank line | the end of a verse | `repeat music:` | this section may be played twice, to new words |
 | | | `repeat words:` | this section may take the last lines of words again |
+
+Punctuation isn't sung, but anything with a letter or a digit is. So leave out verse numbers and
+headings, and write a refrain into each verse.
 
 A syllable's penalty depends on the beat that it starts on, and it's awkward if that isn't 0. A
 verse's penalty is the sum, with the slurs and repeats that suit it best. A pairing's is that of its
@@ -92,7 +97,7 @@ is slower, and bench/unusual.stet times it:
 - A penalty over 254 doesn't fit in a lane, so if your standard allows those, they're worked out by
   laying out each pair.
 - Tunes fill a vector only if they share a meter, and with more than four repeats, their sections too.
-- A line that isn't ASCII takes longer to print.
+- Text that isn't ASCII takes longer to parse and to print.
 
 ## What's proved, and what's tested
 The proofs compare the code with rules.stet, a short plain version of the penalties, slurs and
@@ -114,8 +119,8 @@ and are about calls that return or fail, so it's only tested that a call ends wi
 
 **A service** is partly proved. Its tunes are picked from each hymn's best few, by a shortcut or by a
 graph library, and the picking isn't proved. So it's checked on every call that each hymn got one of
-its own candidates and no tune is used twice, or else that the hymns in a refusal outnumber their
-candidates. A failed check panics. From those checks, it's proved that:
+its own candidates and no entry of the book is used twice, or else that the hymns in a refusal
+outnumber their candidates. A failed check panics. From those checks, it's proved that:
 - Each tune suits its hymn, and has its true penalty.
 - `TooFewTunes` lists more hymns than tunes, and every tune that suits one of those hymns, so no
   service exists.
@@ -127,7 +132,8 @@ each module's own tests):
 - No other service has a lower total penalty, or the same with more familiarity, and a refusal lists
   no tune that suits none of its hymns.
 - Which of several equally good layouts or services is chosen.
-- Parsing and printing.
+- Parsing and printing. Parsing is also tested on known syllables and notes, written out with any of
+  Unicode's spaces and line breaks, and for words, its punctuation.
 
 plain.tests lists every variant and every service, and shares nothing with rules.stet. The tests
 compare the search and the layouts with it too, in case rules.stet itself is wrong.
