@@ -12,7 +12,7 @@ const service_size = 5
 const pass_count = 10
 
 // `services` holds the indexes of each service's hymns.
-data Input { words: List<Text>, music: List<(Int, Text)>, services: List<List<Int>> }
+data Input { words: List<Text>, music: List<(Text, Int, Text)>, services: List<List<Int>> }
 
 type Stage = parse | pack | search | lay_out | plan | free
 
@@ -35,8 +35,8 @@ fn Tally.lap(edit self, stage: Stage) {
 fn made_up_input() -> Input {
   var rng = random.new(1), input = Input { words: [], music: [], services: [] }
   for _ in 0..hymn_count { input.words.push(hymnals.any_words(edit rng)) }
-  for _ in 0..tune_count {
-    input.music.push((rng.below(101), hymnals.any_music(edit rng)))
+  for index in 0..tune_count {
+    input.music.push(("Tune {index}", rng.below(101), hymnals.any_music(edit rng)))
   }
 
   for _ in 0..service_count {
@@ -48,7 +48,7 @@ fn made_up_input() -> Input {
 
 fn make_pass(input: Input, edit tally: Tally) {
   hymns = input.words.map(marked => Hymn.parse("Hymn", marked))
-  tunes = input.music.map(((familiarity, marked)) => Tune.parse("Tune", familiarity, marked))
+  tunes = input.music.map(((name, familiarity, marked)) => Tune.parse(name, familiarity, marked))
   tally.lap(:parse)
 
   book = Tunebook(tunes)

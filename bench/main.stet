@@ -34,8 +34,8 @@ fn usage() -> u8 {
 fn run(hymn_count: Size, tune_count: Size) -> u8 {
   var rng = random.new(1), hymns = List<Hymn>(), tunes = List<Tune>()
   for _ in 0..hymn_count { hymns.push(Hymn.parse("Hymn", hymnals.any_words(edit rng))) }
-  for _ in 0..tune_count {
-    tunes.push(Tune.parse("Tune", rng.below(101), hymnals.any_music(edit rng)))
+  for index in 0..tune_count {
+    tunes.push(Tune.parse("Tune {index}", rng.below(101), hymnals.any_music(edit rng)))
   }
 
   start = Clock.monotonic()

@@ -87,7 +87,10 @@ fn any_music(edit rng: Rng, kind: Kind) -> Text {
 // Returns a number that depends on all of the answers.
 fn make_pass(words: [Text], music: [Text], standard: Standard) -> Int {
   hymns = words.map(marked => Hymn.parse("Hymn", marked))
-  book = Tunebook(music.map(marked => Tune.parse("Tune", 1 + marked.size % 100, marked)))
+  book = Tunebook(List.filled_by(music.size, index => {
+    Tune.parse("Tune {index}", 1 + music[index].size % 100, music[index])
+  }))
+
   var total = 0
   for hymn in hymns {
     pairings = book.pairings(hymn, standard)
