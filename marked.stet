@@ -56,7 +56,7 @@ inline fn plain_char(char: Char) -> Char {
   if char.is_space() { ' ' } else { char }
 }
 
-inline fn is_invisible(char: Char) -> Bool {
+pub inline fn is_invisible(char: Char) -> Bool {
   if char is ' '..='~' | '\n' { return false }
   unicode.is_default_ignorable(char) or unicode.category(char) is :control
 }

@@ -104,14 +104,19 @@ pub fn pairings(hymn: Hymn, tunes: [Tune], standard: Standard) -> List<Pairing> 
   found.sorted_by(pairing => (pairing.penalty, 100 - tunes[pairing.tune].familiarity, pairing.tune))
 }
 
-// Every way to give each hymn a suitable tune of its own.
-pub fn services(hymns: [Hymn], tunes: [Tune], standard: Standard) -> List<List<Pairing>> {
+// Every way to give each hymn a suitable melody of its own. `melodies` says which one each tune is.
+pub fn services(
+  hymns: [Hymn],
+  tunes: [Tune],
+  melodies: [Int],
+  standard: Standard,
+) -> List<List<Pairing>> {
   var all: List<List<Pairing>> = [[]]
   for hymn in hymns {
     suitable = pairings(hymn, tunes, standard)
     all = all.flat_map(before => {
       suitable
-        .filter(next => before.all(used => used.tune != next.tune))
+        .filter(next => before.all(used => melodies[used.tune] != melodies[next.tune]))
         .map(next => before + [next])
     })
   }

@@ -1,6 +1,7 @@
 // Random words and music for tests. They're short, so that many of them fit each other.
 
 import random { Rng }
+import unicode
 import ./tunes { Beat, Note, Phrase, Repeat, Section, Slur, Tune }
 import ./words { Hymn, Line, Stress, Syllable, Verse }
 
@@ -113,4 +114,60 @@ pub fn tune_like(edit rng: Rng, model: Tune) -> Tune {
   }
 
   tune
+}
+
+// Every character of these Unicode categories, but for those in `except`.
+pub fn chars_in(categories: [Str], except: Str) -> List<Char> {
+  var chars = List<Char>()
+  for category in categories {
+    ranges = unicode.category_ranges(category) else panic("it's a category")
+    for range in ranges.chunks(2) {
+      for code in range[0]..=range[1] { chars.push(Char.of(u32(code)) else continue) }
+    }
+  }
+
+  chars.filter(char => not except.contains("{char}"))
+}
+
+pub fn one_of(edit rng: Rng, chars: [Char]) -> Char { chars[rng.below(chars.size)] }
+
+// These all differ, if only by a digit, an accent or a flat.
+const melody_names: List<Text> = [
+  "oldhundredth", "old100th", "old104th", "württemberg", "wurttemberg", "chantine", "chantine♭",
+  "φῶςἱλαρόν", "großergott", "茉莉花",
+]
+
+const name_fillers: List<List<Char>> = [
+  " .,'-`\t\n\u{ad}\u{200b}\u{feff}".char_list(),
+  chars_in(["Z"], ""),
+  chars_in(["P"], ""),
+]
+
+// Writes a name as some hymnal might, with any capitals, spaces and punctuation.
+fn any_spelling(edit rng: Rng, name: Str) -> Text {
+  var written = ""
+  for letter in name.char_list().map(char => "{char}") + [""] {
+    while rng.chance(0.2) {
+      written.push_char(one_of(edit rng, name_fillers[rng.below(name_fillers.size)]))
+    }
+
+    written.add(if rng.chance(0.5) { unicode.upper(letter) } else { letter })
+  }
+
+  if rng.chance(0.5) { unicode.nfd(written) } else { written }
+}
+
+// Names the tunes at random, and returns a number for each, which is shared by those of one melody.
+pub fn name_melodies(edit rng: Rng, edit tunes: [Tune]) -> List<Int> {
+  var names = copy melody_names, melodies = List<Int>()
+  rng.shuffle(edit names)
+  name_count = 1 + rng.below(names.size)
+  for index, edit tune in tunes {
+    is_nameless = rng.chance(0.15)
+    melody = if is_nameless { name_count + index } else { rng.below(name_count) }
+    tune.name = any_spelling(edit rng, if is_nameless { "" } else { names[melody] })
+    melodies.push(melody)
+  }
+
+  melodies
 }

@@ -3,6 +3,7 @@
 part proofs/service
 
 import graph { Network }
+import ./melodies { is_same_melody }
 import ./tunebook { Pairing, Standard, Tunebook, are_best_pairings, best_pairings, suited_cost }
 import ./tunes { Tune }
 import ./words { Hymn }
@@ -66,11 +67,13 @@ pub fn Service.plan(book: Tunebook, hymns: [Hymn], standard: Standard = Standard
   Service { pairings }
 }
 
-// Whether each hymn has a tune that suits it, with its true penalty, and no two have the same one.
+// Whether each hymn has a tune that suits it, with its true penalty, and no two share a melody.
 spec fn is_service(pairings: [Pairing], tunes: [Tune], hymns: [Hymn], standard: Standard) -> Bool {
   pairings.size == hymns.size and every h, pairing in pairings {
     suited_cost(tunes, pairing.tune, hymns[h], standard) == pairing.penalty
-      and every other in 0..h { pairings[other].tune != pairing.tune }
+      and every other in 0..h {
+        not is_same_melody(tunes, pairings[other].tune, pairing.tune)
+      }
   }
 }
 

@@ -69,7 +69,7 @@ fn total(pairings: [Pairing], tunes: [Tune]) -> (Int, Int) {
 
 test "a service is the best of all that are possible, and is refused only if none is" (seed: Int) {
   var rng = random.new(seed)
-  for _ in 0..5 {
+  for round in 0..10 {
     model = samples.any_tune(edit rng)
     var tunes = List<Tune>(), hymns = List<Hymn>()
     for _ in 0..1 + rng.below(8) { tunes.push(samples.tune_like(edit rng, model)) }
@@ -77,12 +77,19 @@ test "a service is the best of all that are possible, and is refused only if non
       hymns.push(samples.hymn_for(edit rng, tunes[rng.below(tunes.size)]))
     }
 
+    // In half of the books, no two names match.
+    var melodies = List.filled_by(tunes.size, index => index)
+    for index, edit tune in tunes { tune.name = "Tune {index}" }
+    if round % 2 == 1 { melodies = samples.name_melodies(edit rng, edit tunes) }
+
     standard = Standard { max_penalty: rng.below(40), min_familiarity: 25 * rng.below(2) }
-    possible = plain.services(hymns, tunes, standard)
+    possible = plain.services(hymns, tunes, melodies, standard)
     service = Service.plan(Tunebook(tunes), hymns, standard) catch TooFewTunes(shortage) {
-      expect possible.is_empty() and shortage.tunes.size < shortage.hymns.size
+      melody_count = Set.of(shortage.tunes.map(tune => melodies[tune])).size
+      expect possible.is_empty() and melody_count < shortage.hymns.size
+      expect "{shortage}".starts_with("only {melody_count} tune")
       suitable = shortage.hymns.flat_map(hymn => plain.pairings(hymns[hymn], tunes, standard))
-      expect Set.of(suitable.map(pairing => pairing.tune)) == Set.of(shortage.tunes)
+      expect Set.of(suitable.map(pairing => pairing.tune)).keys().sorted() == shortage.tunes
       continue
     }
 

@@ -1,6 +1,7 @@
 import random { Rng }
 import unicode
 import ./plain
+import ./samples { chars_in, one_of }
 
 test "marks give stresses, and hyphens divide a word" {
   hymn = Hymn.parse("Grace", "A-*maz-ing +how")
@@ -66,25 +67,10 @@ expect syllables_in("*—and & (a —)") == ["—and", "&", "(a—)"]
 expect Hymn.parse("", " \n") fails :no_words
 expect "{WordsError.bad_word(3, "a-")}" == "line 3: a- has an empty syllable or a misplaced mark"
 
-// Every character of these Unicode categories, but for those in `except`.
-fn chars_in(categories: [Str], except: Str) -> List<Char> {
-  var chars = List<Char>()
-  for category in categories {
-    ranges = unicode.category_ranges(category) else panic("it's a category")
-    for range in ranges.chunks(2) {
-      for code in range[0]..=range[1] { chars.push(Char.of(u32(code)) else continue) }
-    }
-  }
-
-  chars.filter(char => not except.contains("{char}"))
-}
-
 const hyphens = "-\u{2010}\u{2011}"
 const all_dashes: List<Char> = chars_in(["Pd"], hyphens)
 const all_punctuation: List<Char> = chars_in(["P", "Sm"], "*+&" + hyphens)
 const sounds: List<Text> = ["a", "grace", "'tis", "heav’n", "schö", "主", "&", "7"]
-
-fn one_of(edit rng: Rng, chars: [Char]) -> Char { chars[rng.below(chars.size)] }
 
 fn any_syllables(edit rng: Rng) -> List<Syllable> {
   count = 1 + rng.below(20)
