@@ -1,10 +1,6 @@
 # Notes
 
 ## Open questions
-- **When are two tunes the same?** Each entry in a tunebook counts as a different tune, even if two
-  have the same name and notes. So a book that joins two hymnals can give a service one melody
-  twice, against rule 6, and is likely to, since the copies tie. For now the app has to merge them.
-  We could match tunes by name and notes, which misses one in another key, or take an id from the app.
 - **Should text that isn't sung be refused?** A verse number such as `1.` is read as a syllable, and
   `repeat music` without its colon as two notes. Either changes the meter with no warning. Refusing
   them would also refuse a number that's sung, or a note named `repeat`.
@@ -28,7 +24,7 @@
 4. The fast search gives exactly the penalties that trying every variant by hand would, and misses
    no suitable tune.
 5. The syllables we're warned of are exactly those that cost something.
-6. We never sing the same tune twice in a service, or one that doesn't suit its hymn, and we're only
+6. We never sing one melody twice in a service, or a tune that doesn't suit its hymn, and we're only
    told that a service can't be done when it really can't.
 
 ## Other rules
@@ -38,6 +34,9 @@
 - Slurs and repeats cost nothing. Repeated words are scored each time that they're sung.
 - Of equally good layouts, the one that slurs and repeats latest is chosen.
 - Equally good and equally familiar tunes are listed in the book's order.
+- In matching names, invisible characters and all of ASCII's signs, such as `#`, are ignored like
+  punctuation. Accents and other symbols, such as `♭`, count. Capitals pair as Unicode's do by
+  default, so `ß` matches `SS`, and Turkish `ı` doesn't match `I`.
 - Parsed words can't hold a `-`, `*` or `+` of their own, and a note's name can't hold `*`, `+`,
   `~`, `_`, `|` or `:`. Records have no such limits.
 - In words and music, any of Unicode's spaces is a space, and any of its line breaks but a form feed

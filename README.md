@@ -1,7 +1,7 @@
 # hymnfit
 Fits hymn texts to tunes by syllables and stress, so that a congregation can sing new words to a
 melody that it knows. It ranks the tunes that carry every verse, lays the words under the notes,
-points out the awkward syllables, and picks different tunes for a service.
+points out the awkward syllables, and picks different melodies for a service.
 
 Add it with `stet add DIR church/hymnfit`, where DIR is this folder.
 
@@ -45,12 +45,16 @@ demo/ has whole hymns and tunes. Build it with `stet build demo/main.stet -o tmp
 | `book.pairings(hymn, standard)` | Every suitable tune, by lowest penalty and then most familiar. |
 | `book.all_pairings(hymns, standard)` | The same for many hymns, on all cores. |
 | `Layout.of(hymn, tune)` | Each syllable with its notes, and `penalty()`, `worst_verse()` and `awkward()`. It fails with `Unsingable`, which names the verse. |
-| `Service.plan(book, hymns, standard)` | A different tune for each hymn, with the least total penalty and then the most familiarity. It fails with `TooFewTunes`, which names the hymns that are short of tunes. |
+| `Service.plan(book, hymns, standard)` | A different melody for each hymn, with the least total penalty and then the most familiarity. It fails with `TooFewTunes`, which lists the `hymns` that are short of melodies and all the `tunes` that suit them. Its `melody_count()` and its message count the melodies among those. |
 
 The standard can be left out. It's then `Standard { max_penalty: 12, min_familiarity: 1 }`, where
 familiarity is the app's rating from 0 to 100. Results refer to things by their indexes, from 0.
 
-Put each melody in the book once. Two entries count as two tunes, so a service may be given both.
+A book may hold a melody several times, as joined hymnals do. Two entries are the same melody when
+their names match, ignoring capitals, spaces and punctuation, whatever their notes or familiarity. A
+name that has nothing else in it matches no other. The search lists every suitable entry, and a
+service uses at most one of each melody. Only names are compared, so **one melody under two names
+counts as two, and two melodies that share a name must be named apart.**
 
 ## Words and tunes
 `Hymn` and `Tune` are plain records, which an app can build from its own data, or parse from text.
@@ -119,18 +123,19 @@ and are about calls that return or fail, so it's only tested that a call ends wi
 
 **A service** is partly proved. Its tunes are picked from each hymn's best few, by a shortcut or by a
 graph library, and the picking isn't proved. So it's checked on every call that each hymn got one of
-its own candidates and no entry of the book is used twice, or else that the hymns in a refusal
-outnumber their candidates. A failed check panics. From those checks, it's proved that:
-- Each tune suits its hymn, and has its true penalty.
-- `TooFewTunes` lists more hymns than tunes, and every tune that suits one of those hymns, so no
-  service exists.
+its own candidates and no melody is used twice, or else that the hymns in a refusal outnumber their
+candidates' melodies. A failed check panics. From those checks, it's proved that:
+- Each tune suits its hymn, and has its true penalty, and no two are the same melody.
+- `TooFewTunes` lists just the entries that suit one of its hymns, and counts their melodies. The
+  hymns outnumber those, so no service exists.
 - `ServiceTooLarge` can't happen with up to 20,000 hymns, if their number times the standard's
   `max_penalty` is at most 40 million.
 
 The rest is only tested, on examples and on random input, against plainer versions (plain.tests, and
 each module's own tests):
-- No other service has a lower total penalty, or the same with more familiarity, and a refusal lists
-  no tune that suits none of its hymns.
+- Taking the capitals, spaces and punctuation out of a name. The proofs take entries to be the same
+  melody when what's left is the same, and isn't empty.
+- No other service has a lower total penalty, or the same with more familiarity.
 - Which of several equally good layouts or services is chosen.
 - Parsing and printing. Parsing is also tested on known syllables and notes, written out with any of
   Unicode's spaces and line breaks, and for words, its punctuation.

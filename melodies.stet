@@ -11,6 +11,54 @@ pub spec fn is_same_melody(tunes: [Tune], a: Int, b: Int) -> Bool {
 
 spec fn key_at(tunes: [Tune], index: Int) -> Text? { melody_key((try tunes.get(index)).name) }
 
+// Whether each entry has a number, which it shares with just the other entries of its melody.
+pub spec fn are_melodies_of(melodies: [Size], tunes: [Tune]) -> Bool {
+  melodies.size == tunes.size and every a in 0..tunes.size {
+    every b in 0..tunes.size { (melodies[a] == melodies[b]) == is_same_melody(tunes, a, b) }
+  }
+}
+
+// Numbers each entry's melody by the first entry that has it.
+pub fn melodies_of(tunes: [Tune]) -> List<Size> {
+  claim are_melodies_of(result, tunes)
+
+  var melodies = List<Size>(), firsts = Map<Text, Size>()
+  for index, tune in tunes {
+    invariant melodies.size == index
+    invariant every key, first in firsts { first < index and key_at(tunes, first) == key }
+    invariant every i in 0..index {
+      if key_at(tunes, i) is some(key) { firsts.get(key) == melodies[i] } else { melodies[i] == i }
+    }
+
+    melodies.push(
+      if melody_key(tune.name) is some(key) { firsts.get_or_insert(key, index) } else { index }
+    )
+  }
+
+  melodies
+}
+
+// The melodies of the entries at these indexes.
+pub spec fn melodies_among(entries: [Size], melodies: [Size]) -> SpecSet<Size> {
+  claim every index in entries {
+    if index < melodies.size { result.has(melodies[index]) }
+  }
+
+  claim every melody in result.keys() {
+    any index in entries { melodies.get(index) == melody }
+  }
+
+  SpecSet.of(entries.filter_map(index => melodies.get(index)))
+}
+
+pub fn count_melodies(entries: [Size], melodies: [Size]) -> Size {
+  claim result == melodies_among(entries, melodies).size()
+
+  found = Set.of(entries.map(index => melodies[index]))
+  prove SpecSet.of(found.keys()) == melodies_among(entries, melodies)
+  found.size
+}
+
 // Returns a name without its capitals, spaces and punctuation, or none if that leaves nothing.
 fn melody_key(name: Str) -> Text? {
   var key = ""

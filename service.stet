@@ -1,23 +1,26 @@
-// Picks a different tune for each hymn of a service.
+// Picks a different melody for each hymn of a service.
 
 part proofs/service
 
 import graph { Network }
-import ./melodies { is_same_melody }
-import ./tunebook { Pairing, Standard, Tunebook, are_best_pairings, best_pairings, suited_cost }
+import ./melodies { count_melodies, is_same_melody, melodies_among }
+import ./tunebook { Pairing, Standard, Tunebook, best_pairings, suited_cost }
 import ./tunes { Tune }
 import ./words { Hymn }
 
 // Holds a pairing for each hymn, in the hymns' order.
 pub data Service { pairings: List<Pairing> }
 
-// These hymns outnumber the tunes that suit any of them, so the service needs other words or a
-// looser standard. Both lists hold indexes, in rising order.
-pub data TooFewTunes { hymns: List<Size>, tunes: List<Size> }
+// These hymns outnumber the melodies that suit any of them, so the service needs other words or a
+// looser standard. Both lists hold indexes, in rising order. `tunes` has every entry that suits one
+// of the hymns, and `duplicate_count` of them are the same melody as an earlier one.
+pub data TooFewTunes { hymns: List<Size>, tunes: List<Size>, duplicate_count: Size = 0 }
+
+pub fn TooFewTunes.melody_count(self) -> Int { @tunes.size - @duplicate_count }
 
 TooFewTunes is Shown {
   fn text(self) -> Text {
-    "only {@tunes.size.with_noun("tune", "tunes")} would do for the hymns at indexes {@hymns}"
+    "only {@melody_count().with_noun("tune", "tunes")} would do for the hymns at indexes {@hymns}"
   }
 }
 
@@ -31,37 +34,46 @@ ServiceTooLarge is Shown {
   }
 }
 
-// One of the tunes that a hymn could have.
-data Choice { hymn: Size, pairing: Pairing }
+// One of the melodies that a hymn could have, with the entry that suits the hymn best.
+data Choice { hymn: Size, melody: Size, pairing: Pairing }
 
 // Returns the suitable tunes that have the least total penalty, and of those, the most familiar.
 pub fn Service.plan(book: Tunebook, hymns: [Hymn], standard: Standard = Standard {}) -> Service
     fails TooFewTunes | ServiceTooLarge {
   claim if succeeds {
-    result.pairings.size == hymns.size and has_different_tunes(result.pairings)
+    result.pairings.size == hymns.size
+      and result.pairings.all_distinct(pairing => book.melodies[pairing.tune])
   }
 
   claim if succeeds { is_service(result.pairings, book.tunes, hymns, standard) }
 
-  // A refusal names hymns that really are short of tunes, so no service could have been planned.
-  claim if fails TooFewTunes(shortage) { is_real(shortage, book.tunes, hymns, standard) }
+  // A refusal names hymns that really are short of melodies, so no service could have been planned.
+  claim if fails TooFewTunes(shortage) { is_real(shortage, book, hymns, standard) }
   claim if fails TooFewTunes(_) {
     every other: List<Pairing> { not is_service(other, book.tunes, hymns, standard) }
   } by {
-    if fails TooFewTunes(shortage) { rules_out_services(shortage, book.tunes, hymns, standard) }
+    if fails TooFewTunes(shortage) { rules_out_services(shortage, book, hymns, standard) }
   }
 
   claim if hymns.size <= 20_000 and hymns.size * standard.max_penalty <= 40_000_000 {
     never fails ServiceTooLarge
   }
 
-  choices = choices_for(book, hymns, standard)
+  candidates = hymns.map(hymn => candidates_for(book, hymn, standard, hymns.size))
+  choices = choices_from(candidates, book.melodies)
   costs = choices.map(choice => cost_of(choice.pairing, book, hymns.size))
   picks = without_compromise(choices, costs, hymns.size)
-    else cheapest_matching(choices, costs, hymns.size)
+    else (cheapest_matching(choices, costs, hymns.size) catch Crowded(crowded) {
+      shortage = shortage_of(crowded.hymns, candidates, book.melodies)
+        else panic("a flow falls short only where hymns do")
+      proof shortage_is_real(shortage, candidates, book, hymns, standard)
+      fail shortage
+    })
+
   pairings = picks.map(at => choices[at].pairing)
-  if not (is_one_for_each_hymn(picks, choices, hymns.size) and has_different_tunes(pairings)) {
-    panic("a full flow gives each hymn a tune of its own")
+  if not (is_one_for_each_hymn(picks, choices, hymns.size)
+      and has_different_melodies(pairings, book.melodies)) {
+    panic("a full flow gives each hymn a melody of its own")
   }
 
   Service { pairings }
@@ -77,11 +89,20 @@ spec fn is_service(pairings: [Pairing], tunes: [Tune], hymns: [Hymn], standard: 
   }
 }
 
-// Whether it lists more hymns than tunes, and every tune that suits one of those hymns.
-spec fn is_real(shortage: TooFewTunes, tunes: [Tune], hymns: [Hymn], standard: Standard) -> Bool {
-  shortage.tunes.size < shortage.hymns.size
-    and are_indexes(shortage.hymns, hymns.size)
-    and every h in shortage.hymns { has_all_suited(shortage.tunes, tunes, hymns[h], standard) }
+// Whether it lists just the entries that suit one of its hymns, and counts their melodies, and the
+// hymns outnumber those.
+spec fn is_real(shortage: TooFewTunes, book: Tunebook, hymns: [Hymn], standard: Standard) -> Bool {
+  are_indexes(shortage.hymns, hymns.size)
+    and (every h in shortage.hymns {
+      has_all_suited(shortage.tunes, book.tunes, hymns[h], standard)
+    })
+    and (every index in shortage.tunes {
+      any h in shortage.hymns {
+        suited_cost(book.tunes, index, hymns[h], standard) is not none
+      }
+    })
+    and shortage.melody_count() == melodies_among(shortage.tunes, book.melodies).size()
+    and shortage.melody_count() < shortage.hymns.size
 }
 
 spec fn are_indexes(indexes: [Size], end: Int) -> Bool {
@@ -96,31 +117,44 @@ spec fn has_all_suited(listed: [Size], tunes: [Tune], hymn: Hymn, standard: Stan
   }
 }
 
-// The other hymns can't take all of a hymn's best n tunes, so it never needs a worse one.
-fn choices_for(book: Tunebook, hymns: [Hymn], standard: Standard) -> List<Choice> {
-  claim result.size <= hymns.size * hymns.size
-  claim every choice in result { choice.suits(book.tunes, hymns, standard) }
-  claim every h, hymn in hymns {
-    are_enough(result, h, book.tunes, hymn, standard, hymns.size)
+// Returns enough of a hymn's best pairings to have `count` melodies, or else all of them. The other
+// hymns can't take all of those melodies, so it never needs a worse one.
+fn candidates_for(book: Tunebook, hymn: Hymn, standard: Standard, count: Size) -> List<Pairing> {
+  claim are_candidates(result, book, hymn, standard, count)
+
+  var wanted = count
+  loop {
+    best = best_pairings(book, hymn, standard, wanted)
+    if best.size < wanted
+        or count_melodies(best.map(pairing => pairing.tune), book.melodies) >= count {
+      return best
+    }
+
+    wanted *= 2
   }
+}
 
-  var choices = List<Choice>()
-  for index, hymn in hymns {
-    invariant choices.size <= index * hymns.size
-    invariant every choice in choices { choice.suits(book.tunes, hymns, standard) }
-    invariant every h in 0..index {
-      are_enough(choices, h, book.tunes, hymns[h], standard, hymns.size)
+// Gives each hymn as many of its melodies as there are hymns. Candidates come best first, so a
+// melody's later entries would never do better than its first.
+fn choices_from(candidates: [List<Pairing>], melodies: [Size]) -> List<Choice> {
+  claim result.size <= candidates.size * candidates.size
+  claim every choice in result { choice.is_among(candidates) }
+
+  var choices = List<Choice>(), seen = Set<Size>()
+  for hymn, best in candidates {
+    invariant choices.size <= hymn * candidates.size
+    invariant every choice in choices { choice.is_among(candidates) }
+
+    seen.clear()
+    for pairing in best {
+      invariant seen.size <= candidates.size and choices.size <= hymn * candidates.size + seen.size
+      invariant every choice in choices { choice.is_among(candidates) }
+
+      melody = melodies[pairing.tune]
+      if seen.size < candidates.size and seen.add(melody) {
+        choices.push(Choice { hymn, melody, pairing })
+      }
     }
-
-    spec before = choices
-    best = best_pairings(book, hymn, standard, hymns.size)
-    for at, pairing in best {
-      invariant choices.size == before.size + at and choices[..before.size] == before
-
-      choices.push(Choice { hymn: index, pairing })
-    }
-
-    proof best_are_enough(choices, index, best, book.tunes, hymn, standard, hymns.size)
   }
 
   choices
@@ -138,10 +172,10 @@ fn is_one_for_each_hymn(picks: [Int], choices: [Choice], hymn_count: Size) -> Bo
   picks.size == hymn_count
 }
 
-fn has_different_tunes(pairings: [Pairing]) -> Bool {
-  claim if result { pairings.all_distinct(pairing => pairing.tune) }
+fn has_different_melodies(pairings: [Pairing], melodies: [Size]) -> Bool {
+  claim if result { pairings.all_distinct(pairing => melodies[pairing.tune]) }
 
-  Set.of(pairings.map(pairing => pairing.tune)).size == pairings.size
+  Set.of(pairings.map(pairing => melodies[pairing.tune])).size == pairings.size
 }
 
 // One point of penalty outweighs the familiarity of all the service's tunes together.
@@ -153,7 +187,7 @@ fn cost_of(pairing: Pairing, book: Tunebook, hymn_count: Size) -> u32 {
 
 // Most often, every hymn can have a tune that's as good as its best. This tries for that as the
 // flow would, so that ties fall the same way: the cheapest hymn first, each taking its first free
-// tune. It returns the position of each hymn's choice.
+// melody. It returns the position of each hymn's choice.
 fn without_compromise(choices: [Choice], costs: [u32], hymn_count: Size) -> List<Int>? {
   var firsts = List<Int>()
   for at, choice in choices {
@@ -166,55 +200,46 @@ fn without_compromise(choices: [Choice], costs: [u32], hymn_count: Size) -> List
   for first in firsts {
     hymn = choices[first].hymn
     at = first + try choices[first..].find_where(
-      choice => choice.hymn != hymn or not taken.has(choice.pairing.tune)
+      choice => choice.hymn != hymn or not taken.has(choice.melody)
     )
     if choices[at].hymn != hymn or costs[at] != costs[first] { return none }
     picks[hymn] = at
-    taken.add(choices[at].pairing.tune)
+    taken.add(choices[at].melody)
   }
 
   picks
 }
 
-// Sends one unit of flow from a source through each hymn, and on through a tune to a sink. The
+// Hymns that outnumber the melodies among their choices.
+data Crowded { hymns: List<Size> }
+
+// Sends one unit of flow from a source through each hymn, and on through a melody to a sink. The
 // choices are the first edges, and have to be in their hymns' order.
 fn cheapest_matching(choices: [Choice], costs: [u32], hymn_count: Size) -> List<Int> {
   proved require every choice in choices { choice.hymn < hymn_count }
-  claim if fails TooFewTunes(shortage) {
-    shortage.hymns.size <= hymn_count
-      and are_indexes(shortage.hymns, hymn_count)
-      and shortage.is_true_of(choices)
-  }
-
+  claim if fails Crowded(crowded) { are_indexes(crowded.hymns, hymn_count) }
   claim if hymn_count <= 20_000 and choices.size <= 400_000_000 { never fails ServiceTooLarge }
 
-  // Only the tunes that are among the choices get a node, in the book's order.
-  var tunes = choices.map(choice => choice.pairing.tune).sorted()
-  tunes.dedup()
+  // Only the melodies that are among the choices get a node, in the book's order.
+  var melodies = choices.map(choice => choice.melody).sorted()
+  melodies.dedup()
 
-  tune_count = tunes.size
-  first_tune = hymn_count
-  source = first_tune + tune_count
+  melody_count = melodies.size
+  first_melody = hymn_count
+  source = first_melody + melody_count
   sink = source + 1
   var edges = choices.map(choice => {
-    (Int(choice.hymn), first_tune + tunes.partition_point(tune => tune < choice.pairing.tune))
+    (Int(choice.hymn), first_melody + melodies.partition_point(melody => melody < choice.melody))
   })
 
   for hymn in 0..hymn_count { edges.push((source, hymn)) }
-  for tune in 0..tune_count { edges.push((first_tune + tune, sink)) }
+  for melody in 0..melody_count { edges.push((first_melody + melody, sink)) }
 
   network = Network.from_edges(sink + 1, edges) else fail ServiceTooLarge {}
-  all_costs = costs + List.filled(hymn_count + tune_count, u32(0))
+  all_costs = costs + List.filled(hymn_count + melody_count, u32(0))
   flow = network.min_cost_flow(source, sink, List.filled(edges.size, u32(1)), all_costs, hymn_count)
   if flow.total < hymn_count {
-    shortage = TooFewTunes {
-      hymns: indexes_of_true(flow.is_source_side[..first_tune]),
-      tunes: indexes_of_true(flow.is_source_side[first_tune..source]).map(node => tunes[node]),
-    }
-
-    if not shortage.is_true_of(choices) { panic("a flow falls short only where hymns do") }
-    proof few_indexes(shortage.hymns, hymn_count)
-    fail shortage
+    fail Crowded { hymns: indexes_of_true(flow.is_source_side[..first_melody]) }
   }
 
   var picks = List<Int>()
@@ -225,15 +250,21 @@ fn cheapest_matching(choices: [Choice], costs: [u32], hymn_count: Size) -> List<
   picks
 }
 
-// Whether the hymns outnumber the tunes, and have no choices but those.
-fn TooFewTunes.is_true_of(self, choices: [Choice]) -> Bool {
-  claim if result {
-    @tunes.size < @hymns.size and every h in @hymns { has_all_choices(@tunes, choices, h) }
+// Lists these hymns' candidates, or returns none if they have a melody for each hymn.
+fn shortage_of(
+  take hymns: List<Size>,
+  candidates: [List<Pairing>],
+  melodies: [Size],
+) -> TooFewTunes? {
+  claim if result is some(shortage) {
+    shortage.hymns == old hymns and shortage.is_true_of(candidates, melodies)
   }
 
-  (hymns, tunes) = (Set.of(@hymns), Set.of(@tunes))
-  @tunes.size < @hymns.size
-    and choices.all(choice => not hymns.has(choice.hymn) or tunes.has(choice.pairing.tune))
+  tunes =
+    Set.of(hymns.flat_map(hymn => candidates[hymn].map(pairing => pairing.tune))).keys().sorted()
+  melody_count = count_melodies(tunes, melodies)
+  if melody_count >= hymns.size { return none }
+  TooFewTunes { hymns, duplicate_count: tunes.size - melody_count, tunes }
 }
 
 fn indexes_of_true(flags: [Bool]) -> List<Size> {

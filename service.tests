@@ -22,10 +22,16 @@ test "hymns that have too few tunes between them are named" {
   expect planned(["a", "a b", "a"], [(50, "A B"), (50, "A")]) fails TooFewTunes {
     hymns: [0, 2],
     tunes: [1],
+    duplicate_count: 0,
   }
 
-  expect planned(["a", "a b"], [(50, "A")]) fails TooFewTunes { hymns: [1], tunes: [] }
-  expect planned(["a"], []) fails TooFewTunes { hymns: [0], tunes: [] }
+  expect planned(["a", "a b"], [(50, "A")]) fails TooFewTunes {
+    hymns: [1],
+    tunes: [],
+    duplicate_count: 0,
+  }
+
+  expect planned(["a"], []) fails TooFewTunes { hymns: [0], tunes: [], duplicate_count: 0 }
   expect "{TooFewTunes { hymns: [0, 2], tunes: [1] }}"
     == "only 1 tune would do for the hymns at indexes [0, 2]"
 }
@@ -50,6 +56,24 @@ test "hymns that compete for the same tunes get the best of them" {
   hymns = List.filled_by(count, _ => Hymn.parse("", "a"))
   best = plain.pairings(hymns[0], tunes, Standard {}).first_items(count)
   expect Set.of(Service.plan(Tunebook(tunes), hymns).pairings) == Set.of(best)
+}
+
+test "a hymn reaches past any number of entries of the melodies that others take" {
+  (count, copies) = (each(2, 5, 33), each(2, 3, 70))
+
+  // Each melody is less familiar than the one before it, and its last entry is its best known.
+  tunes = List.filled_by(count * copies, i => {
+    Tune.parse("Tune {i / copies}", 99 - 2 * (i / copies) + Int((i + 1) % copies == 0), "A")
+  })
+
+  book = Tunebook(tunes)
+  hymns = List.filled_by(count + 1, _ => Hymn.parse("", "a"))
+  expect Service.plan(book, hymns[..count]).pairings.map(pairing => pairing.tune).sorted()
+    == List.filled_by(count, melody => Size((melody + 1) * copies - 1))
+  expect Service.plan(book, hymns) fails TooFewTunes(shortage)
+    and shortage.hymns.size == count + 1
+    and shortage.tunes == List.filled_by(tunes.size, index => Size(index))
+    and shortage.melody_count() == count
 }
 
 test "a cost that the solver can't hold is refused" {
@@ -154,22 +178,24 @@ test "ties between services fall as they do in a search of the whole book" (seed
   }
 }
 
-test "the last check notices a tune that's used twice" {
-  expect has_different_tunes([3, 1, 2].map(tune => Pairing { tune, penalty: 0 }))
-  expect not has_different_tunes([3, 1, 3].map(tune => Pairing { tune, penalty: 0 }))
+test "the last check notices a melody that's used twice" {
+  melodies: List<Size> = [0, 1, 2, 3, 1]
+  expect has_different_melodies([3, 1, 2].map(tune => Pairing { tune, penalty: 0 }), melodies)
+  expect not has_different_melodies([3, 1, 3].map(tune => Pairing { tune, penalty: 0 }), melodies)
+  expect not has_different_melodies([3, 1, 4].map(tune => Pairing { tune, penalty: 0 }), melodies)
 }
 
 test "the other checks notice a wrong pick or a false shortage" {
-  choices = [(0, 5), (1, 5), (1, 6)].map(((hymn, tune)) => Choice {
-    hymn,
-    pairing: Pairing { tune, penalty: 0 },
-  })
-
+  (first, second) = (Pairing { tune: 0, penalty: 0 }, Pairing { tune: 1, penalty: 0 })
+  candidates: List<List<Pairing>> = [[first], [first, second]]
+  choices = choices_from(candidates, [0, 1])
   expect is_one_for_each_hymn([0, 2], choices, 2)
   expect not is_one_for_each_hymn([1, 2], choices, 2) and not is_one_for_each_hymn([0], choices, 2)
-  expect TooFewTunes { hymns: [0, 1], tunes: [5] }.is_true_of(choices[..2])
-  expect not TooFewTunes { hymns: [0, 1], tunes: [5] }.is_true_of(choices)
-  expect not TooFewTunes { hymns: [0, 1], tunes: [5, 6] }.is_true_of(choices)
+  expect shortage_of([0, 1], [[first], [first]], [0, 1])
+    == TooFewTunes { hymns: [0, 1], tunes: [0] }
+  expect shortage_of([0, 1], candidates, [0, 1]) is none
+  expect shortage_of([0, 1], candidates, [0, 0])
+    == TooFewTunes { hymns: [0, 1], tunes: [0, 1], duplicate_count: 1 }
 }
 
 test "a service is only too large once its costs outgrow the solver" {

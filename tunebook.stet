@@ -5,6 +5,7 @@ part proofs/tunebook
 import parallel
 import ./catalog { Catalog, Hit, Wanted, penalty_of, rank_of }
 import ./layout { Layout }
+import ./melodies { are_melodies_of, melodies_of }
 import ./rules { hymn_cost, rest_of_line, run_cost, sections_cost, verse_cost }
 import ./scan { too_high }
 import ./tunes { Familiarity, Note, Phrase, Tune }
@@ -18,7 +19,14 @@ pub data Standard { max_penalty: Size = 12, min_familiarity: Familiarity = 1 }
 pub data Pairing { tune: Size, penalty: Size }
 
 // A tune's rank is its position in `ranking`, which holds their indexes, most familiar first.
-pub type Tunebook { pub readonly tunes: List<Tune>, ranking: List<Size>, catalog: Catalog }
+// `melodies` has a number for each tune, which the entries of one melody share.
+pub type Tunebook {
+  pub readonly tunes: List<Tune>,
+  internal readonly melodies: List<Size>,
+  ranking: List<Size>,
+  catalog: Catalog,
+}
+  claim are_melodies_of(@melodies, @tunes)
   claim ranks_all(@ranking, @tunes) and @catalog.tunes == @tunes and @catalog.ranking == @ranking
 
 pub fn Tunebook.new(take tunes: List<Tune>) -> Tunebook {
@@ -27,7 +35,8 @@ pub fn Tunebook.new(take tunes: List<Tune>) -> Tunebook {
   var ranking = List.filled_by(tunes.size, index => Size(index))
   ranking.sort_by_int(index => -tunes[index].familiarity)
   catalog = Catalog(tunes, ranking)
-  Tunebook { tunes, ranking, catalog }
+  melodies = melodies_of(tunes)
+  Tunebook { tunes, melodies, ranking, catalog }
 }
 
 // Returns every tune that suits the hymn, lowest penalty first. Ties go to the more familiar tune,

@@ -1,70 +1,90 @@
-// Why hymns that are short of choices are short of tunes, and then have no service.
+// Why hymns that are short of candidates are short of melodies, and then have no service.
 
 part of service
 
-spec fn Choice.suits(self, tunes: [Tune], hymns: [Hymn], standard: Standard) -> Bool {
-  hymns.get(@hymn) is some(hymn)
-    and suited_cost(tunes, @pairing.tune, hymn, standard) == @pairing.penalty
+spec fn Choice.is_among(self, candidates: [List<Pairing>]) -> Bool {
+  candidates.get(@hymn) is some(best) and best.has(@pairing)
 }
 
-spec fn has_all_choices(listed: [Size], choices: [Choice], hymn: Int) -> Bool {
-  every choice in choices { choice.hymn != hymn or listed.has(choice.pairing.tune) }
-}
-
-// Whether a list of fewer than `count` tunes can only have all of a hymn's choices by having all
-// the tunes that suit it.
-spec fn are_enough(
-  choices: [Choice],
-  index: Int,
-  tunes: [Tune],
+// Whether these all suit the hymn, and are all that do unless they have `count` melodies.
+spec fn are_candidates(
+  best: [Pairing],
+  book: Tunebook,
   hymn: Hymn,
   standard: Standard,
   count: Int,
 ) -> Bool {
-  every listed: List<Size> {
-    if listed.size < count and has_all_choices(listed, choices, index) {
-      has_all_suited(listed, tunes, hymn, standard)
-    }
-  }
+  (every pairing in best {
+    suited_cost(book.tunes, pairing.tune, hymn, standard) == pairing.penalty
+  })
+    and (melodies_among(best.map(pairing => pairing.tune), book.melodies).size() >= count
+      or has_all_suited(best.map(pairing => pairing.tune), book.tunes, hymn, standard))
 }
 
-proof fn best_are_enough(
-  choices: [Choice],
-  index: Size,
-  best: [Pairing],
-  tunes: [Tune],
-  hymn: Hymn,
+// Whether it lists just its hymns' candidates, and the hymns outnumber their melodies.
+spec fn TooFewTunes.is_true_of(self, candidates: [List<Pairing>], melodies: [Size]) -> Bool {
+  (every h in @hymns {
+    h < candidates.size and every pairing in candidates[h] { @tunes.has(pairing.tune) }
+  })
+    and (every index in @tunes {
+      index < melodies.size and any h in @hymns {
+        any pairing in candidates[h] { pairing.tune == index }
+      }
+    })
+    and @melody_count() == melodies_among(@tunes, melodies).size()
+    and @melody_count() < @hymns.size
+}
+
+proof fn shortage_is_real(
+  shortage: TooFewTunes,
+  candidates: [List<Pairing>],
+  book: Tunebook,
+  hymns: [Hymn],
   standard: Standard,
-  count: Int,
 ) {
-  require are_best_pairings(best, tunes, hymn, standard, count)
-  require every pairing in best { choices.has(Choice { hymn: index, pairing }) }
-  claim are_enough(choices, index, tunes, hymn, standard, count)
+  require candidates.size == hymns.size,
+    are_indexes(shortage.hymns, hymns.size),
+    shortage.is_true_of(candidates, book.melodies)
+  require every h, hymn in hymns {
+    are_candidates(candidates[h], book, hymn, standard, hymns.size)
+  }
 
-  prove every listed: List<Size> {
-    if listed.size < count and has_all_choices(listed, choices, index) {
-      has_all_suited(listed, tunes, hymn, standard)
-    }
+  claim is_real(shortage, book, hymns, standard)
+
+  pigeonhole_in_range(shortage.hymns, h => h, 0, hymns.size)
+  prove every h in shortage.hymns {
+    has_all_suited(shortage.tunes, book.tunes, hymns[h], standard)
   } by {
-    pigeonhole(best, pairing => pairing.tune, listed)
+    spec own = candidates[h].map(pairing => pairing.tune)
+    prove every index in own { shortage.tunes.has(index) }
+    fewer_melodies(own, shortage.tunes, book.melodies)
   }
 }
 
-proof fn few_indexes(indexes: [Size], end: Int) {
-  require end >= 0, are_indexes(indexes, end)
-  claim indexes.size <= end
+proof fn fewer_melodies(part: [Size], whole: [Size], melodies: [Size]) {
+  require every index in part { whole.has(index) }
+  claim melodies_among(part, melodies).size() <= melodies_among(whole, melodies).size()
 
-  pigeonhole_in_range(indexes, index => index, 0, end)
+  pigeonhole(
+    melodies_among(part, melodies).keys(),
+    melody => melody,
+    melodies_among(whole, melodies).keys(),
+  )
 }
 
 proof fn rules_out_services(
   shortage: TooFewTunes,
-  tunes: [Tune],
+  book: Tunebook,
   hymns: [Hymn],
   standard: Standard,
 ) {
-  require is_real(shortage, tunes, hymns, standard)
-  claim every other: List<Pairing> { not is_service(other, tunes, hymns, standard) } by {
-    pigeonhole(shortage.hymns.map(h => other[h].tune), tune => tune, shortage.tunes)
+  require is_real(shortage, book, hymns, standard)
+  claim every other: List<Pairing> { not is_service(other, book.tunes, hymns, standard) } by {
+    if is_service(other, book.tunes, hymns, standard) {
+      prove every h in shortage.hymns { shortage.tunes.has(other[h].tune) }
+      spec sung = shortage.hymns.map(h => book.melodies[other[h].tune])
+      prove sung.all_distinct(melody => melody)
+      pigeonhole(sung, melody => melody, melodies_among(shortage.tunes, book.melodies).keys())
+    }
   }
 }
