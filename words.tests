@@ -62,6 +62,21 @@ test "punctuation can't be marked or hyphenated as a syllable, or be a whole lin
   expect Hymn.parse("", "fine\n{line}") fails :bad_word(2, found) and found == word
 }
 
+const grace = "A-*maz-ing *grace, +how *sweet the *sound\nthat *saved a *wretch like *me"
+const help = "O *God, our *help in *a-ges *past,\nour *hope for *years to *come"
+
+test "a verse number, or a number in figures, is refused" {
+  (marked, line, word) = each(
+    ("1. {grace}", 1, "1."),
+    ("{grace}\n\nVerse 2\n{help}", 4, "2"),
+    ("*10,000 *tongues", 1, "*10,000"),
+  )
+
+  expect Hymn.parse("", marked) fails error and "{error}".starts_with("line {line}: {word} ")
+}
+
+expect syllables_in("*ten *thou-sand *tongues").size == 4
+
 expect syllables_in("*—and & (a —)") == ["—and", "&", "(a—)"]
 
 expect Hymn.parse("", " \n") fails :no_words
