@@ -85,7 +85,7 @@ expect "{WordsError.bad_word(3, "a-")}" == "line 3: a- has an empty syllable or 
 const hyphens = "-\u{2010}\u{2011}"
 const all_dashes: List<Char> = chars_in(["Pd"], hyphens)
 const all_punctuation: List<Char> = chars_in(["P", "Sm"], "*+&" + hyphens)
-const sounds: List<Text> = ["a", "grace", "'tis", "heav’n", "schö", "主", "&", "7"]
+const sounds: List<Text> = ["a", "grace", "'tis", "heav’n", "schö", "主", "&", "7th"]
 
 fn any_syllables(edit rng: Rng) -> List<Syllable> {
   count = 1 + rng.below(20)
@@ -126,6 +126,45 @@ test "a line has the syllables that it was written from, however it's punctuated
   // The punctuation is all still there to print.
   expect found.flat_map(syllable => syllable.text.char_list())
     == marked.char_list().filter(char => not " *+{hyphens}".contains("{char}"))
+}
+
+const digits: List<List<Char>> = [
+  "0123456789".char_list(),
+  chars_in(["Nd"], ""),
+  chars_in(["No"], ""),
+]
+
+const signs: List<Char> = all_punctuation.filter(char => not all_dashes.has(char))
+
+// Digits of any kind, with any punctuation among them.
+fn any_number(edit rng: Rng) -> Text {
+  kind = digits[rng.below(digits.size)]
+  var chars = List.filled_by(1 + rng.below(3), _ => one_of(edit rng, kind))
+  for _ in 0..rng.below(3) { chars.push(one_of(edit rng, signs)) }
+  rng.shuffle(edit chars)
+  Text.from_chars(chars)
+}
+
+fn any_words_or_none(edit rng: Rng) -> Text {
+  if rng.chance(0.3) { return "" }
+  syllables = any_syllables(edit rng)
+  punctuated(edit rng, syllables)
+}
+
+test "a number is refused wherever it is, unless its syllable has a letter" (seed: Int) {
+  var rng = random.new(seed)
+  lines = List.filled_by(rng.below(4), _ => any_words_or_none(edit rng) + "\n")
+  before = lines.join("") + any_words_or_none(edit rng)
+  after = any_words_or_none(edit rng)
+  lead = ["", "a-"][rng.below(2)] + ["", "+", "*"][rng.below(3)] + any_number(edit rng)
+  tail = ["", "-*fold"][rng.below(2)]
+  marked = "{before} {lead}{tail} {after}"
+  trace(marked)
+  expect Hymn.parse("", marked) fails error
+    and "{error}".starts_with("line {lines.size + 1}: {lead}{tail} ")
+
+  letter = ["a", "É", "主"][rng.below(3)]
+  _ = Hymn.parse("", "{before} {lead}{letter}{tail} {after}")
 }
 
 // The plain parser, which Hymn.parse is tested against.
