@@ -1,9 +1,8 @@
 # Notes
 
 ## Open questions
-- **Should text that isn't sung be refused?** A verse number such as `1.` is read as a syllable, and
-  `repeat music` without its colon as two notes. Either changes the meter with no warning. Refusing
-  them would also refuse a number that's sung, or a note named `repeat`.
+- **Should text that isn't sung be refused?** `repeat music` without its colon is read as two notes,
+  which changes the meter with no warning.
 - **Should a refrain or a double tune be understood?** A refrain that's written once counts as a
   verse, and usually rules out every tune, so it has to be written into each verse. A tune that takes
   two short verses at a time isn't offered for them.
@@ -46,5 +45,7 @@
 - Punctuation or a symbol that stands alone isn't sung, apart from `&`. It joins the syllable before
   it, with no space, or the next one if it begins the line or opens a bracket or a quotation. It's
   refused if it's marked or hyphenated as a syllable, or if the line has nothing else.
+- A digit may be of any script, or a figure such as `²`, `①` or `½`. A number that shares its syllable
+  with a letter, as in `7th` or `1.O`, is accepted.
 - A service fails with `ServiceTooLarge` if its number of hymns times a candidate tune's penalty
   passes about 40 million, which is more than the solver's costs can hold.

@@ -67,8 +67,9 @@ counts as two, and two melodies that share a name must be named apart.**
 | a blank line | the end of a verse | `repeat music:` | this section may be played twice, to new words |
 | | | `repeat words:` | this section may take the last lines of words again |
 
-Punctuation isn't sung, but anything with a letter or a digit is. So leave out verse numbers and
-headings, and write a refrain into each verse.
+Punctuation isn't sung, but anything with a letter is. So leave out headings, and write a refrain
+into each verse. Parsing refuses a syllable that has a digit and no letter, so leave out verse
+numbers too, and spell out a number that's sung.
 
 A syllable's penalty depends on the beat that it starts on, and it's awkward if that isn't 0. A
 verse's penalty is the sum, with the slurs and repeats that suit it best. A pairing's is that of its
@@ -138,7 +139,7 @@ each module's own tests):
 - No other service has a lower total penalty, or the same with more familiarity.
 - Which of several equally good layouts or services is chosen.
 - Parsing and printing. Parsing is also tested on known syllables and notes, written out with any of
-  Unicode's spaces and line breaks, and for words, its punctuation.
+  Unicode's spaces and line breaks, and for words, its punctuation and digits.
 
 plain.tests lists every variant and every service, and shares nothing with rules.stet. The tests
 compare the search and the layouts with it too, in case rules.stet itself is wrong.

@@ -1,12 +1,15 @@
-// Keeps the punctuation in marked words from being sung, or from making two syllables one.
+// Keeps the punctuation and numbers in marked words from being sung, and dashes from making two
+// syllables one.
 
 import unicode
 import ./words { Syllable }
 
-// Whether a text has nothing in it to sing.
-pub inline fn is_silent(text: Str) -> Bool {
-  not (text.get(0) is some(byte) and byte.is_letter()) and text.chars.all(is_silent_char)
+pub inline fn has_letter(text: Str) -> Bool {
+  (text.get(0) is some(byte) and byte.is_letter()) or text.chars.any(unicode.is_letter)
 }
+
+// Whether a text has nothing in it to sing.
+fn is_silent(text: Str) -> Bool { text.chars.all(is_silent_char) }
 
 // An ampersand is sung, as "and".
 fn is_silent_char(char: Char) -> Bool { char != '&' and unicode.is_punctuation_or_symbol(char) }
@@ -56,6 +59,16 @@ pub fn first_unsingable_word(line: Str) -> Str? {
 }
 
 const syllable_marks = ascii_set("*+-")
+
+// Returns the first word of a line that has a syllable with a digit and no letter.
+pub fn first_number(line: Str) -> Str? {
+  line.words().first_where(word => {
+    word.split('-').any(part => part.chars.any(is_digit) and not has_letter(part))
+  })
+}
+
+// Verse numbers are often printed raised or circled, which Unicode classes as other numbers.
+fn is_digit(char: Char) -> Bool { unicode.category(char) is :decimal_number | :other_number }
 
 // Joins each silent piece of a line to the syllable before it, or to the next one if it begins the
 // line or opens a bracket or a quotation. At least one of the pieces has to be a syllable.

@@ -2,7 +2,8 @@
 
 import ./marked { Syntax, first_bad_group, padded, read_pieces, window }
 import ./punctuation {
-  first_unsingable_word, has_typeset_dash, is_silent, with_plain_dashes, with_punctuation_joined,
+  first_number, first_unsingable_word, has_letter, has_typeset_dash, with_plain_dashes,
+  with_punctuation_joined,
 }
 
 // A light syllable sits well on any beat. Most small words and secondary stresses are light.
@@ -24,13 +25,17 @@ pub inline fn prefetch(hymn: Hymn) {
 }
 
 // Line numbers count from 1, as an editor's do.
-pub type WordsError = no_words | bad_word(Int, Text)
+pub type WordsError = no_words | bad_word(Int, Text) | number(Int, Text)
 
 WordsError is Shown {
   fn text(self) -> Text {
     match self {
       :no_words => "the hymn has no words"
       :bad_word(line, word) => "line {line}: {word} has an empty syllable or a misplaced mark"
+      :number(line, word) => {
+        advice = "leave out verse numbers, and spell out a number that's sung"
+        "line {line}: {word} has a number, so {advice}"
+      }
     }
   }
 }
@@ -55,8 +60,9 @@ simd fn parse_verses(text: Str) -> List<Verse> fails WordsError {
       parse_line(text, at) else fail :bad_word(line_number, first_bad_group(text[at..], syntax))
     line = text[at..next]
     at = next
-    if syllables.any(syllable => is_silent(syllable.text)) {
+    if syllables.any(syllable => not has_letter(syllable.text)) {
       if first_unsingable_word(line) is some(word) { fail :bad_word(line_number, word) }
+      if first_number(line) is some(word) { fail :number(line_number, word) }
       lines.push(Line { syllables: with_punctuation_joined(syllables) })
     } else if not syllables.is_empty() {
       lines.push(Line { syllables })

@@ -82,6 +82,9 @@ expect syllables_in("*—and & (a —)") == ["—and", "&", "(a—)"]
 expect Hymn.parse("", " \n") fails :no_words
 expect "{WordsError.bad_word(3, "a-")}" == "line 3: a- has an empty syllable or a misplaced mark"
 
+expect "{WordsError.number(1, "1.")}"
+  == "line 1: 1. has a number, so leave out verse numbers, and spell out a number that's sung"
+
 const hyphens = "-\u{2010}\u{2011}"
 const all_dashes: List<Char> = chars_in(["Pd"], hyphens)
 const all_punctuation: List<Char> = chars_in(["P", "Sm"], "*+&" + hyphens)
@@ -221,6 +224,16 @@ fn parse_syllables(words: [Text], line_number: Int) -> List<Syllable> fails Word
     }
   }
 
+  for word in words {
+    for part in word.split('-') {
+      labels = part.char_list().map(char => unicode.category(char).label)
+      if labels.any(label => label is "Nd" | "No")
+          and not labels.any(label => label.starts_with("L")) {
+        fail :number(line_number, word)
+      }
+    }
+  }
+
   // Each piece's text goes to the syllable whose number this is.
   var syllables = pieces.filter(piece => has_sound(piece.text)).map(s => Syllable { ..s, text: "" })
   var number = 0, sung = 0
@@ -289,9 +302,10 @@ const good_pieces: List<Text> = [
   " !",
   " « ",
   "& ",
+  "7th ",
 ]
 
-const bad_pieces: List<Text> = ["-", "*", "+", "- ", " -", "* ", "*-"]
+const bad_pieces: List<Text> = ["-", "*", "+", "- ", " -", "* ", "*-", "1", "2. ", " ³ "]
 
 test "words are read as the plain parser reads them, mistakes and all" (seed: Int) {
   var rng = random.new(seed)
