@@ -31,6 +31,19 @@ test "a slur to nothing, a stray mark or a misspelled repeat is refused" {
   expect Tune.parse("", 0, "A\nB {notes}") fails :bad_note(2, found) and found == notes
 }
 
+test "a repeat that lacks its colon isn't played as notes" {
+  (music, line, notes) =
+    each(("repeat music G *A B *C", 1, "repeat"), ("G *A B *C\nD *E Repeat", 2, "Repeat"))
+  expect Tune.parse("", 0, music) fails error and "{error}".starts_with("line {line}: {notes} ")
+}
+
+test "a repeat with its colon, and notes named by digits, are read as written" {
+  (music, repeat) = each(("repeat music: G *A B *C", Repeat.music), ("*1 2 +3 4", Repeat.no_repeat))
+  expect Tune.parse("", 0, music).sections is [section]
+    and section.repeat == repeat
+    and section.phrases.map(phrase => phrase.notes.size) == [4]
+}
+
 expect Tune.parse("", 0, "A | | B") fails :empty_phrase(1)
 expect Tune.parse("", 0, "repeat words:") fails :empty_phrase(1)
 expect Tune.parse("", 0, "\n") fails :no_notes
