@@ -1,4 +1,4 @@
-import random
+import random { Rng }
 import ./plain
 
 test "marks give beats and slurs" {
@@ -48,6 +48,35 @@ expect Tune.parse("", 0, "A | | B") fails :empty_phrase(1)
 expect Tune.parse("", 0, "repeat words:") fails :empty_phrase(1)
 expect Tune.parse("", 0, "\n") fails :no_notes
 expect "{TuneError.empty_phrase(2)}" == "line 2: a phrase has no notes"
+
+fn any_of(edit rng: Rng, texts: [Text]) -> Text { texts[rng.below(texts.size)] }
+
+// Each of these can follow any other, and be followed by a note.
+const openings: List<Text> = [
+  "A ", "*G~B♭ ", "+1 | ", "D|", "E_F\n", "G\n\n", "G\nrepeat music: ", "G\n repeat words:",
+  "re-peat ",
+]
+
+test "no note is named repeat, wherever it is and however it's written" (seed: Int) {
+  var rng = random.new(seed), name = ""
+  for letter in "repeat".chars {
+    name.add(any_of(edit rng, ["{letter}", "{letter}".upper_ascii()]))
+    if rng.chance(0.05) { name.add(any_of(edit rng, ["\u{ad}", "\u{200b}"])) }
+  }
+
+  before = List.filled_by(rng.below(30), _ => any_of(edit rng, openings)).join("")
+  lead = any_of(edit rng, ["", "", "A~", "*A_"]) + any_of(edit rng, ["", "+", "*"])
+  tail = any_of(edit rng, ["", "", "~B", "_+B"])
+  after = any_of(edit rng, ["", " music A", " words A", "|A", "\nA"])
+  marked = "{before}{lead}{name}{tail}{after}"
+  trace(marked)
+  expect Tune.parse("", 0, marked) fails error
+    and "{error}".starts_with("line {before.count("\n") + 1}: {lead}{name}{tail} ")
+
+  // A longer name is only a name.
+  longer = any_of(edit rng, ["{name}s", "un{name}"])
+  _ = Tune.parse("", 0, "{before}{lead}{longer}{tail}{after}")
+}
 
 // The plain parser, which Tune.parse is tested against.
 fn plain_parse(take name: Text, familiarity: Familiarity, marked: Str) -> Tune fails TuneError {
