@@ -1,8 +1,6 @@
 # Notes
 
 ## Open questions
-- **Should text that isn't sung be refused?** `repeat music` without its colon is read as two notes,
-  which changes the meter with no warning.
 - **Should a refrain or a double tune be understood?** A refrain that's written once counts as a
   verse, and usually rules out every tune, so it has to be written into each verse. A tune that takes
   two short verses at a time isn't offered for them.
@@ -47,5 +45,6 @@
   refused if it's marked or hyphenated as a syllable, or if the line has nothing else.
 - A digit may be of any script, or a figure such as `²`, `①` or `½`. A number that shares its syllable
   with a letter, as in `7th` or `1.O`, is accepted.
+- A note's name counts as `repeat` even with invisible characters in it, but not with punctuation.
 - A service fails with `ServiceTooLarge` if its number of hymns times a candidate tune's penalty
   passes about 40 million, which is more than the solver's costs can hold.

@@ -141,11 +141,15 @@ pub fn lines_of(marked: Str) -> List<Text> {
 fn without_strays(word: Str) -> Text {
   var kept = List<Char>()
   for char in word.chars {
-    is_visible = not unicode.is_default_ignorable(char) and unicode.category(char).label != "Cc"
-    if is_visible or (kept.last() is some(last) and not unicode.is_punctuation_or_symbol(last)) {
+    if is_visible(char)
+        or (kept.last() is some(last) and not unicode.is_punctuation_or_symbol(last)) {
       kept.push(char)
     }
   }
 
   Text.from_chars(kept)
+}
+
+pub fn is_visible(char: Char) -> Bool {
+  not unicode.is_default_ignorable(char) and unicode.category(char).label != "Cc"
 }

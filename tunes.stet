@@ -1,6 +1,6 @@
 // Tunes, with their beat strengths, slurs and repeats.
 
-import ./marked { Syntax, first_bad_group, padded, read_pieces, window }
+import ./marked { Syntax, first_bad_group, is_invisible, padded, read_pieces, window }
 
 pub type Beat = weak | medium | strong
 
@@ -26,7 +26,7 @@ pub data Tune { name: Text, familiarity: Familiarity, sections: List<Section> }
   where not sections.is_empty()
 
 // Line numbers count from 1, as an editor's do.
-pub type TuneError = no_notes | empty_phrase(Int) | bad_note(Int, Text)
+pub type TuneError = no_notes | empty_phrase(Int) | bad_note(Int, Text) | stray_repeat(Int, Text)
 
 TuneError is Shown {
   fn text(self) -> Text {
@@ -34,6 +34,10 @@ TuneError is Shown {
       :no_notes => "the tune has no notes"
       :empty_phrase(line) => "line {line}: a phrase has no notes"
       :bad_note(line, notes) => "line {line}: {notes} has an unnamed note or a misplaced mark"
+      :stray_repeat(line, notes) => {
+        advice = `begin a line with "repeat music:" or "repeat words:"`
+        "line {line}: {notes} has a note named repeat, so rename it or {advice}"
+      }
     }
   }
 }
@@ -65,6 +69,10 @@ simd fn parse_sections(text: Str) -> List<Section> fails TuneError {
         at = next
       }
 
+      if phrases.any(phrase => phrase.notes.any(note => is_repeat(note.name))) {
+        fail :stray_repeat(line_number, first_group_with_repeat(music))
+      }
+
       sections.push(Section { phrases, repeat })
     }
 
@@ -80,6 +88,21 @@ fn split_repeat(line: Str) -> (Repeat, Str) {
   if rest.strip_prefix("words:") is some(music) { return (:words, music) }
   (:no_repeat, line)
 }
+
+// Whether a note's name reads as "repeat". Its size and first letter rule most names out quickly.
+inline fn is_repeat(name: Str) -> Bool {
+  if name.size < "repeat".size or name[0].lower_ascii() != 'r' { return false }
+  Text.from_chars(name.chars.filter(char => not is_invisible(char))).equals_no_case_ascii("repeat")
+}
+
+fn first_group_with_repeat(music: Str) -> Str {
+  music.split_in(between_groups)
+      .first_where(group => group.split_in(between_names).any(name => is_repeat(name)))
+    else panic("one of its notes is named repeat")
+}
+
+const between_groups = ascii_set(" |")
+const between_names = ascii_set("~_*+")
 
 // Refusing a colon keeps a misspelled "repeat music:" from being read as two notes.
 const syntax = Syntax { stop: '|', joiners: ['~', '_'], reserved: ':' }

@@ -49,6 +49,10 @@ expect Tune.parse("", 0, "repeat words:") fails :empty_phrase(1)
 expect Tune.parse("", 0, "\n") fails :no_notes
 expect "{TuneError.empty_phrase(2)}" == "line 2: a phrase has no notes"
 
+expect "{TuneError.stray_repeat(1, "A~Repeat")}"
+  == "line 1: A~Repeat has a note named repeat, so rename it or "
+    + `begin a line with "repeat music:" or "repeat words:"`
+
 fn any_of(edit rng: Rng, texts: [Text]) -> Text { texts[rng.below(texts.size)] }
 
 // Each of these can follow any other, and be followed by a note.
@@ -85,6 +89,15 @@ fn plain_parse(take name: Text, familiarity: Familiarity, marked: Str) -> Tune f
     if line.is_blank() { continue }
     (repeat, music) = plain_split_repeat(line.trim())
     phrases = music.split('|').map(text => parse_phrase(text, index + 1))
+    for group in music.replace("|", " ").words() {
+      for marked_note in group.replace("_", "~").split('~') {
+        visible = split_mark(marked_note).1.char_list().filter(char => plain.is_visible(char))
+        if Text.from_chars(visible).lower_ascii() == "repeat" {
+          fail :stray_repeat(index + 1, group)
+        }
+      }
+    }
+
     sections.push(Section { phrases, repeat })
   }
 
@@ -160,6 +173,7 @@ const good_pieces: List<Text> = [
 
 const bad_pieces: List<Text> = [
   "~", "_", "*", "+", ":", "|", "~ ", " _", "* ", "repeat music:", "\nrepeat words:\n",
+  "\nrepeat music ", "REPEAT",
 ]
 
 test "music is read as the plain parser reads it, mistakes and all" (seed: Int) {
