@@ -1,11 +1,13 @@
 // Times a search of every hymn against every tune, on a made-up collection in the usual meters. It
-// then checks a few hymns by laying each under every tune, and plans a very long service.
+// then checks a few hymns by laying each under every tune, and plans a very long service,
+// both from the book and from several copies of it.
 import hymnfit { Hymn, Layout, Pairing, Service, Standard, Tune, Tunebook }
 import random
 import ./hymnals
 
 const checked_hymn_count = 20
 const service_size = 100
+const copy_count = 3
 
 fn pairings_by_layout(hymn: Hymn, tunes: [Tune], standard: Standard) -> List<Pairing> {
   var found = List<Pairing>()
@@ -59,17 +61,34 @@ fn run(hymn_count: Size, tune_count: Size) -> u8 {
 
   Console.print("checked {checked.size} hymns, a tune at a time, in {Clock.monotonic() - searched}")
   time_service(book, hymns, found)
-  0
 }
 
 // Hymns with few tunes are left out, so that the service is possible.
-fn time_service(book: Tunebook, hymns: [Hymn], found: [List<Pairing>]) {
+fn time_service(book: Tunebook, hymns: [Hymn], found: [List<Pairing>]) -> u8 {
   var chosen = List<Hymn>()
   for index, hymn in hymns {
     if chosen.size < service_size and found[index].size >= service_size { chosen.push(hymn) }
   }
 
+  alone = timed_totals(book, chosen)
+  joined = Tunebook(List.filled(copy_count, book.tunes).flat_map(tunes => tunes))
+  if timed_totals(joined, chosen) != alone {
+    Log.line("more copies of the same melodies changed how good a service is")
+    return 1
+  }
+
+  0
+}
+
+// Plans a service, and returns its total penalty and familiarity.
+fn timed_totals(book: Tunebook, hymns: [Hymn]) -> (Int, Int) {
   start = Clock.monotonic()
-  service = Service.plan(book, chosen) catch e { panic("each hymn has enough tunes, but {e}") }
-  Console.print("planned {service.pairings.size} hymns in {Clock.monotonic() - start}")
+  service = Service.plan(book, hymns) catch e { panic("each hymn has enough tunes, but {e}") }
+  Console.print(
+    "planned {hymns.size} hymns from {book.tunes.size} tunes in {Clock.monotonic() - start}"
+  )
+  (
+    service.pairings.sum(pairing => pairing.penalty),
+    service.pairings.sum(pairing => book.tunes[pairing.tune].familiarity),
+  )
 }
