@@ -1,18 +1,7 @@
 # Notes
 
 ## Open questions
-- **Should a refrain or a double tune be understood?** A refrain that's written once counts as a
-  verse, and usually rules out every tune, so it has to be written into each verse. A tune that takes
-  two short verses at a time isn't offered for them.
-- **What does a "repeatable line" repeat?** SPEC.md doesn't say, and hymns do both, so a tune can
-  allow either: its music played a second time with new words, or words sung a second time to new
-  music.
-- **Must all verses take the same variant?** Each verse takes its own best slurs and repeats, as
-  irregular hymns need. So two verses may take different repeats, which their layouts show.
-- **What is the penalty scale, and what is "suitable"?** SPEC.md gives neither. The table in
-  README.md is our own, and no musician has reviewed it. The app can choose the tolerance.
-- **What is "familiar"?** The app rates each tune from 0 to 100 for its congregation. That only
-  breaks ties, so a tune rated 1 comes before one rated 100 whose penalty is any higher.
+None.
 
 ## Rules that must always hold
 1. We sing every syllable of every verse, in order, and every note has a syllable.
@@ -27,6 +16,13 @@
 ## Other rules
 - A line of words takes exactly one phrase, and a verse takes the whole tune. Lines aren't split or
   joined, and two short verses aren't sung as one long one.
+- Refrains and double tunes aren't understood. A refrain that's written once counts as a verse.
+- A tune may allow either kind of repeat: its music played a second time with new words, or words
+  sung a second time to new music.
+- Each verse takes its own best slurs and repeats, so two verses may take different ones.
+- The penalties and the default standard are those in README.md.
+- Familiarity is the app's rating, and only breaks ties. An app that wants better-known tunes raises
+  its standard's `min_familiarity`.
 - A section is repeated at most once, and whole. Repeated words are always the latest ones.
 - Slurs and repeats cost nothing. Repeated words are scored each time that they're sung.
 - Of equally good layouts, the one that slurs and repeats latest is chosen.
