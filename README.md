@@ -93,7 +93,7 @@ cores of an AMD EPYC:
 | Part of the pass | ms |
 |-|-:|
 | Parse 10,000 hymns and 5,000 tunes | 29 |
-| Make the tunebook | 2 |
+| Make the tunebook | 3 |
 | Find all 5.4 million pairings | 14, or 50 on one core |
 | Make 29,000 layouts with their awkward syllables, and print a third of them | 190 |
 | Copy five hymns and plan a service, 2,000 times | 83 |
