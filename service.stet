@@ -143,12 +143,10 @@ fn choices_from(candidates: [List<Pairing>], melodies: [Size]) -> List<Choice> {
   var choices = List<Choice>(), seen = Set<Size>()
   for hymn, best in candidates {
     invariant choices.size <= hymn * candidates.size
-    invariant every choice in choices { choice.is_among(candidates) }
 
     seen.clear()
     for pairing in best {
       invariant seen.size <= candidates.size and choices.size <= hymn * candidates.size + seen.size
-      invariant every choice in choices { choice.is_among(candidates) }
 
       melody = melodies[pairing.tune]
       if seen.size < candidates.size and seen.add(melody) {

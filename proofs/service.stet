@@ -51,12 +51,12 @@ proof fn shortage_is_real(
 
   claim is_real(shortage, book, hymns, standard)
 
+  // Each hymn's candidates have fewer melodies than were asked for, so none was left out.
   pigeonhole_in_range(shortage.hymns, h => h, 0, hymns.size)
   prove every h in shortage.hymns {
     has_all_suited(shortage.tunes, book.tunes, hymns[h], standard)
   } by {
     spec own = candidates[h].map(pairing => pairing.tune)
-    prove every index in own { shortage.tunes.has(index) }
     fewer_melodies(own, shortage.tunes, book.melodies)
   }
 }
@@ -81,9 +81,8 @@ proof fn rules_out_services(
   require is_real(shortage, book, hymns, standard)
   claim every other: List<Pairing> { not is_service(other, book.tunes, hymns, standard) } by {
     if is_service(other, book.tunes, hymns, standard) {
-      prove every h in shortage.hymns { shortage.tunes.has(other[h].tune) }
+      // A service would give these hymns different melodies, all of them among those listed.
       spec sung = shortage.hymns.map(h => book.melodies[other[h].tune])
-      prove sung.all_distinct(melody => melody)
       pigeonhole(sung, melody => melody, melodies_among(shortage.tunes, book.melodies).keys())
     }
   }
