@@ -70,7 +70,8 @@ counts as two, and two melodies that share a name must be named apart.**
 Punctuation isn't sung, but anything with a letter is. So leave out headings, and write a refrain
 into each verse. Parsing refuses a syllable that has a digit and no letter, so leave out verse
 numbers too, and spell out a number that's sung. It also refuses a note named `repeat`, in any
-capitals, which is usually a repeat that lacks its colon. Records that an app builds have neither limit.
+capitals, which is usually a repeat that lacks its colon. Records that an app builds have neither
+limit.
 
 A syllable's penalty depends on the beat that it starts on, and it's awkward if that isn't 0. A
 verse's penalty is the sum, with the slurs and repeats that suit it best. A pairing's is that of its
