@@ -1,22 +1,38 @@
 # Notes
 
 ## Open questions
-None.
+- Should `second half` without its colon be refused, as a note named `repeat` is? It's read as two
+  notes, since music that's accepted today has to keep its pairings.
 
 ## Rules that must always hold
-1. We sing every syllable of every verse, in order, and every note has a syllable.
-2. We slur notes, and repeat music or words, only where the tune allows it.
+1. We sing every syllable of every verse, in order, with any refrain after each, and every note has
+   a syllable.
+2. We slur notes, and repeat music or words, only where the tune allows it. Starting the tune or a
+   half again isn't a repeat.
 3. A tune is only as good as its worst verse. If one verse can't be sung to it, we aren't offered it.
 4. The fast search gives exactly the penalties that trying every variant by hand would, and misses
    no suitable tune.
 5. The syllables we're warned of are exactly those that cost something.
 6. We never sing one melody twice in a service, or a tune that doesn't suit its hymn, and we're only
    told that a service can't be done when it really can't.
+7. No verse is dropped, moved or sung twice to make a tune fit, and we never stop halfway through a
+   tune.
+8. Doubling only adds pairings. A tune that can carry a hymn as written is sung that way, with the
+   same penalty and layout, whatever doubling would cost.
 
 ## Other rules
-- A line of words takes exactly one phrase, and a verse takes the whole tune. Lines aren't split or
-  joined, and two short verses aren't sung as one long one.
-- Refrains and double tunes aren't understood. A refrain that's written once counts as a verse.
+- A line of words takes exactly one phrase. Lines aren't split or joined.
+- All of a hymn's verses are sung in one way: as written, in pairs or twice through, whichever is the
+  first that can carry every verse. If that way costs too much, the tune isn't offered.
+- Twice through, each time takes its own repeats, and the second may begin by repeating words from the
+  first. In pairs, repeated words never come from another verse.
+- A refrain is fitted and scored as the last lines of each verse, so it may take other slurs, or
+  another half of the tune, from one verse to the next.
+- `Refrain` is printed once in a verse, even if the refrain's first line is sung again.
+- A refrain's heading may have spaces around it or before its colon, and invisible characters in it.
+  With a mark, a hyphen or anything else on its line, as in `*Cho-rus`, it's sung. A heading right
+  below another is refused as a second refrain.
+- `second half:` is written in small letters, as `repeat music:` is, and is refused otherwise.
 - A tune may allow either kind of repeat: its music played a second time with new words, or words
   sung a second time to new music.
 - Each verse takes its own best slurs and repeats, so two verses may take different ones.
