@@ -89,7 +89,8 @@ inline fn Catalog.shelves_for(self, verse: QueryVerse) -> List<Size> {
   proved require verse.has_sizes()
   claim are_different(result) and every index in result { index < @shelves.size }
   claim every index, shelf in @shelves {
-    result.has(index) or every tune in shelf.tunes { lines_cost(verse.lines, tune) is none }
+    result.has(index)
+      or every tune in shelf.tunes { lines_cost(verse.lines, tune.sections) is none }
   } by {
     if shelf.ways is :listed(routes) and not result.has(index) {
       shelf_is_out(shelf, routes, verse)

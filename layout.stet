@@ -10,7 +10,7 @@ import ./rules {
 }
 import ./tunes { Beat, Note, Repeat, Section, Tune }
 import ./underlay { SungSyllable, is_underlay, lay_out_line, no_slurs_are_better, total_cost }
-import ./words { Hymn, Syllable, Verse }
+import ./words { Hymn, Line, Syllable, Verse }
 
 // `line` is an index into the verse, and `section` and `phrase` say where in the tune it's sung.
 // `repeated` says whether the words or the music have been heard already.
@@ -66,7 +66,8 @@ pub fn Layout.of(hymn: Hymn, tune: Tune) -> Layout fails Unsingable {
 
   words.prefetch(hymn)
   usual_size = hymn.verses[0].lines.size
-  usual_route = forced_route(usual_size, tune)
+  sections: List<read Section> = tune.sections.map(section => section)
+  usual_route = forced_route(usual_size, sections)
   var verses = List<SungVerse>()
   verses.reserve_exact(hymn.verses.size)
   for index, verse in hymn.verses {
@@ -90,24 +91,26 @@ fn lay_out_verse(verse: Verse, tune: Tune) -> SungVerse? {
   claim if result is some(sung) { sung.sings(verse, tune) }
   claim verse_cost(verse, tune) == if result is some(sung) { sung.cost() } else { none }
 
-  route = forced_route(verse.lines.size, tune) else try best_route(verse, tune)
+  lines: List<read Line> = verse.lines.map(line => line)
+  sections: List<read Section> = tune.sections.map(section => section)
+  route = forced_route(lines.size, sections) else try best_route(lines, sections)
   lay_out_along(route, verse, tune)
 }
 
 fn lay_out_along(route: [Placement], verse: Verse, tune: Tune) -> SungVerse? {
-  proved require is_route(route, tune, tune.sections.size, verse.lines.size)
+  proved require is_route(route, tune.sections, tune.sections.size, verse.lines.size)
   claim if result is some(sung) { sung.sings(verse, tune) }
-  claim route_cost(route, verse.lines, tune)
+  claim route_cost(route, verse.lines, tune.sections)
     == if result is some(sung) { sung.cost() } else { none }
 
   var lines = List<SungLine>()
   lines.reserve_exact(route.size)
   for at, placed in route {
     invariant lines.map(line => line.placement()) == route[..at]
-    invariant route_cost(route[..at], verse.lines, tune)
+    invariant route_cost(route[..at], verse.lines, tune.sections)
       == lines.sum(line => total_cost(line.syllables))
 
-    proof route_needs_each_line(route, verse.lines, tune, at + 1)
+    proof route_needs_each_line(route, verse.lines, tune.sections, at + 1)
     phrase = tune.sections[placed.section].phrases[placed.phrase]
     lines.push(SungLine {
       line: placed.line,
@@ -123,8 +126,12 @@ fn lay_out_along(route: [Placement], verse: Verse, tune: Tune) -> SungVerse? {
 
 // Whether this is the verse along a route that the tune allows, with each line under its phrase.
 pub spec fn SungVerse.sings(self, verse: Verse, tune: Tune) -> Bool {
-  is_route(@lines.map(line => line.placement()), tune, tune.sections.size, verse.lines.size)
-    and every line in @lines { line.sings(verse, tune) }
+  is_route(
+    @lines.map(line => line.placement()),
+    tune.sections,
+    tune.sections.size,
+    verse.lines.size,
+  ) and every line in @lines { line.sings(verse, tune) }
 }
 
 spec fn SungLine.sings(self, verse: Verse, tune: Tune) -> Bool {

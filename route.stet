@@ -3,12 +3,14 @@
 part proofs/route
 
 import ./rules {
-  both, either, ends_with_pass, is_no_worse, is_route, pass_cost, route_cost, run_cost,
-  sections_cost, verse_cost,
+  both, either, ends_with_pass, is_no_worse, is_route, lines_cost, pass_cost, route_cost, run_cost,
+  sections_cost,
 }
-import ./tunes { Pass, Phrase, Repeat, Tune, are_passes, is_pass, pass_after, pass_at, passes_of }
+import ./tunes {
+  Pass, Phrase, Repeat, Section, are_passes, is_pass, pass_after, pass_at, passes_of,
+}
 import ./underlay { least, line_penalty }
-import ./words { Line, Verse }
+import ./words { Line }
 
 // Says that a line of the verse is sung to a phrase of one of the tune's sections. `repeated` says
 // which of the two, if either, has been heard already.
@@ -21,20 +23,20 @@ const moves: [Move; 3] = [:skip, :new_words, :echo]
 
 // Most often, a verse's number of lines settles every repeat. This returns that route, without
 // looking at whether the lines fit, or none if the repeats have to be weighed or there's no route.
-pub fn forced_route(line_count: Size, tune: Tune) -> List<Placement>? {
-  claim if result is some(route) { is_route(route, tune, tune.sections.size, line_count) }
+pub fn forced_route(line_count: Size, sections: [read Section]) -> List<Placement>? {
+  claim if result is some(route) { is_route(route, sections, sections.size, line_count) }
   claim if result is some(route) {
-    every verse: Verse {
-      if verse.lines.size == line_count {
-        route_cost(route, verse.lines, tune) == verse_cost(verse, tune)
+    every lines: [Line] {
+      if lines.size == line_count {
+        route_cost(route, lines, sections) == lines_cost(lines, sections)
       }
     }
   }
 
   var required = 0, optional = 0
-  for index, section in tune.sections {
-    invariant required + required_from(tune, index) == required_from(tune, 0)
-    invariant optional + optional_from(tune, index) == optional_from(tune, 0)
+  for index, section in sections {
+    invariant required + required_from(sections, index) == required_from(sections, 0)
+    invariant optional + optional_from(sections, index) == optional_from(sections, 0)
 
     if section.repeat is not :words { required += section.phrases.size }
     if section.repeat is not :no_repeat { optional += section.phrases.size }
@@ -43,15 +45,13 @@ pub fn forced_route(line_count: Size, tune: Tune) -> List<Placement>? {
   // `spare` is how many lines are left for the repeatable sections to take.
   var route = List<Placement>(), sung = 0, spare = line_count - required
   route.reserve_exact(required + optional)
-  for index, section in tune.sections {
-    invariant optional == optional_from(tune, index)
-    invariant spare == line_count - sung - required_from(tune, index)
-    invariant is_route(route, tune, index, sung)
+  for index, section in sections {
+    invariant optional == optional_from(sections, index)
+    invariant spare == line_count - sung - required_from(sections, index)
+    invariant is_route(route, sections, index, sung)
 
     // Any other way to get this far would leave too many lines for the rest, or too few.
-    invariant every verse: Verse {
-      is_only_way(route, verse.lines, tune, index, sung, line_count)
-    }
+    invariant every lines: [Line] { is_only_way(route, lines, sections, index, sung, line_count) }
 
     size = section.phrases.size
     spec (before, sung_before) = (route, sung)
@@ -59,7 +59,7 @@ pub fn forced_route(line_count: Size, tune: Tune) -> List<Placement>? {
       sung += size
       add_pass(edit route, index, size, sung, :no_repeat)
       if section.repeat is :no_repeat {
-        proof stays_only_way(before, route, tune, index, sung_before, sung, line_count)
+        proof stays_only_way(before, route, sections, index, sung_before, sung, line_count)
         continue
       }
     }
@@ -81,7 +81,7 @@ pub fn forced_route(line_count: Size, tune: Tune) -> List<Placement>? {
       add_pass(edit route, index, size, sung, :words)
     }
 
-    proof stays_only_way(before, route, tune, index, sung_before, sung, line_count)
+    proof stays_only_way(before, route, sections, index, sung_before, sung, line_count)
   }
 
   if spare == 0 { route } else { none }
@@ -98,28 +98,28 @@ fn add_pass(edit route: List<Placement>, section: Size, size: Size, end: Int, re
 }
 
 // Returns the route that has the least penalty, or none if the verse can't be sung to the tune.
-pub fn best_route(verse: Verse, tune: Tune) -> List<Placement>? {
-  claim if result is some(route) { is_route(route, tune, tune.sections.size, verse.lines.size) }
-  claim verse_cost(verse, tune)
-    == if result is some(route) { route_cost(route, verse.lines, tune) } else { none }
+pub fn best_route(lines: [read Line], sections: [read Section]) -> List<Placement>? {
+  claim if result is some(route) { is_route(route, sections, sections.size, lines.size) }
+  claim lines_cost(lines, sections)
+    == if result is some(route) { route_cost(route, lines, sections) } else { none }
 
-  passes = passes_of(tune)
-  proof rest_is_a_bound(verse.lines, tune, passes, passes.size, verse.lines.size)
-  costs = costs_from_each_pass(verse, tune, passes)
+  passes = passes_of(sections)
+  proof rest_is_a_bound(lines, sections, passes, passes.size, lines.size)
+  costs = costs_from_each_pass(lines, sections, passes)
   if costs[0][0] is none { return none }
 
   var route = List<Placement>(), sung = 0
   for index, pass in passes {
-    invariant 0 <= sung <= verse.lines.size and costs[index][sung] is not none
-    invariant is_route_before(route, tune, pass_at(passes, tune, index), sung)
-    invariant costs[0][0] == both(route_cost(route, verse.lines, tune), costs[index][sung])
+    invariant 0 <= sung <= lines.size and costs[index][sung] is not none
+    invariant is_route_before(route, sections, pass_at(passes, sections, index), sung)
+    invariant costs[0][0] == both(route_cost(route, lines, sections), costs[index][sung])
 
     move = moves.first_where(move => {
-      cost_of(move, verse, tune, pass, sung, costs[index + 1]) == costs[index][sung]
+      cost_of(move, lines, sections, pass, sung, costs[index + 1]) == costs[index][sung]
     }) else panic("each cost came from one of the moves")
 
     if move is :skip { continue }
-    size = tune.sections[pass.section].phrases.size
+    size = sections[pass.section].phrases.size
     if move is :new_words { sung += size }
     repeated: Repeat = if move is :echo {
       :words
@@ -130,33 +130,37 @@ pub fn best_route(verse: Verse, tune: Tune) -> List<Placement>? {
     }
 
     add_pass(edit route, pass.section, size, sung, repeated)
-    proof cost_of_last_pass(route, verse.lines, tune, pass.section, sung, repeated)
+    proof cost_of_last_pass(route, lines, sections, pass.section, sung, repeated)
   }
 
-  proof no_route_is_better(route, verse.lines, tune, tune.sections.size, sung)
+  proof no_route_is_better(route, lines, sections, sections.size, sung)
   route
 }
 
 // Item [p][n] is the least penalty for the rest of the verse, if n lines were sung before pass p.
-fn costs_from_each_pass(verse: Verse, tune: Tune, passes: [Pass]) -> List<List<Int?>> {
-  proved require are_passes(passes, tune)
+fn costs_from_each_pass(
+  lines: [read Line],
+  sections: [read Section],
+  passes: [Pass],
+) -> List<List<Int?>> {
+  proved require are_passes(passes, sections)
   claim result.size == passes.size + 1
-  claim every p in 0..result.size { is_row(result[p], verse.lines, tune, passes, p) }
+  claim every p in 0..result.size { is_row(result[p], lines, sections, passes, p) }
 
-  line_count = verse.lines.size
+  line_count = lines.size
   var costs = List.filled(passes.size + 1, List<Int?>.filled(line_count + 1, none))
   costs[passes.size][line_count] = 0
   for index, pass in reverse passes {
-    invariant every p in index..costs.size { is_row(costs[p], verse.lines, tune, passes, p) }
+    invariant every p in index..costs.size { is_row(costs[p], lines, sections, passes, p) }
 
     for sung in 0..line_count + 1 {
       invariant every n in 0..sung {
-        costs[index][n] == rest_of_verse(verse.lines, tune, passes, index, n)
+        costs[index][n] == rest_of_verse(lines, sections, passes, index, n)
       }
 
       var best: Int? = none
       for move in moves {
-        best = least(best, cost_of(move, verse, tune, pass, sung, costs[index + 1]))
+        best = least(best, cost_of(move, lines, sections, pass, sung, costs[index + 1]))
       }
 
       costs[index][sung] = best
@@ -167,21 +171,26 @@ fn costs_from_each_pass(verse: Verse, tune: Tune, passes: [Pass]) -> List<List<I
 }
 
 // The least penalty for the rest of the verse if this move is made, or none if it can't be.
-fn cost_of(move: Move, verse: Verse, tune: Tune, pass: Pass, sung: Int, later: [Int?]) -> Int? {
-  proved require pass.section < tune.sections.size,
-    0 <= sung < later.size,
-    later.size == verse.lines.size + 1
-  spec section = tune.sections[pass.section]
+fn cost_of(
+  move: Move,
+  lines: [read Line],
+  sections: [read Section],
+  pass: Pass,
+  sung: Int,
+  later: [Int?],
+) -> Int? {
+  proved require pass.section < sections.size, 0 <= sung < later.size, later.size == lines.size + 1
+  spec section = sections[pass.section]
   spec next = sung + section.phrases.size
   claim result == match move {
     :skip => if pass.kind is :may_skip { later[sung] } else { none }
     :new_words => if next < later.size {
-      both(pass_cost(verse.lines, section, next), later[next])
+      both(pass_cost(lines, section, next), later[next])
     } else {
       none
     }
     :echo => if pass.kind is :may_echo {
-      both(pass_cost(verse.lines, section, sung), later[sung])
+      both(pass_cost(lines, section, sung), later[sung])
     } else {
       none
     }
@@ -193,16 +202,16 @@ fn cost_of(move: Move, verse: Verse, tune: Tune, pass: Pass, sung: Int, later: [
 
   if move is :echo and pass.kind is not :may_echo { return none }
 
-  phrases = tune.sections[pass.section].phrases
+  phrases = sections[pass.section].phrases
   end = if move is :new_words { sung + phrases.size } else { sung }
-  if not (phrases.size <= end <= verse.lines.size) { return none }
+  if not (phrases.size <= end <= lines.size) { return none }
 
   var cost = try later[end]
   for index, phrase in phrases {
-    invariant cost == both(later[end], run_cost(verse.lines, end - phrases.size, phrases, index))
+    invariant cost == both(later[end], run_cost(lines, end - phrases.size, phrases, index))
 
-    proof run_needs_each_line(verse.lines, end - phrases.size, phrases, index + 1, phrases.size)
-    cost += try line_penalty(verse.lines[end - phrases.size + index], phrase)
+    proof run_needs_each_line(lines, end - phrases.size, phrases, index + 1, phrases.size)
+    cost += try line_penalty(lines[end - phrases.size + index], phrase)
   }
 
   cost

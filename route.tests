@@ -1,11 +1,20 @@
 import random
 import ./plain
 import ./samples
-import ./words { Hymn }
+import ./tunes { Tune }
+import ./words { Hymn, Verse }
+
+fn best_for(verse: Verse, tune: Tune) -> List<Placement>? {
+  best_route(verse.lines.map(line => line), tune.sections.map(section => section))
+}
+
+fn forced_for(line_count: Size, tune: Tune) -> List<Placement>? {
+  forced_route(line_count, tune.sections.map(section => section))
+}
 
 // Writes each line's number and its section's, as in "0>0 1>0(music)".
 fn route_text(marked: Str, music: Str) -> Text? {
-  route = try best_route(Hymn.parse("", marked).verses[0], Tune.parse("", 0, music))
+  route = try best_for(Hymn.parse("", marked).verses[0], Tune.parse("", 0, music))
   route
     .map(placed => {
       "{placed.line}>{placed.section}{if placed.repeated is :no_repeat { "" } else { "({placed.repeated.name})" }}"
@@ -60,7 +69,7 @@ test "a route is one of the tune's variants, and has the least penalty of them" 
     }
 
     expected = plain.verse_penalty(verse, tune)
-    route = best_route(verse, tune) else {
+    route = best_for(verse, tune) else {
       expect expected is none and round % 2 == 1
       continue
     }
@@ -80,7 +89,7 @@ test "a route is one of the tune's variants, and has the least penalty of them" 
 
 test "a number of lines settles the repeats, unless two of them could take the same lines" {
   tune = Tune.parse("", 0, "repeat music: A\nrepeat words: B")
-  expect [0, 1, 2, 3, 4].map(count => forced_route(count, tune)?.size) == [none, 2, none, 3, none]
+  expect [0, 1, 2, 3, 4].map(count => forced_for(count, tune)?.size) == [none, 2, none, 3, none]
 }
 
 test "a forced route is the one that weighing the repeats finds" (seed: Int) {
@@ -88,7 +97,7 @@ test "a forced route is the one that weighing the repeats finds" (seed: Int) {
   for _ in 0..20 {
     tune = samples.any_tune(edit rng)
     verse = samples.verse_for(edit rng, tune)
-    route = forced_route(verse.lines.size, tune) else continue
-    expect best_route(verse, tune) == route
+    route = forced_for(verse.lines.size, tune) else continue
+    expect best_for(verse, tune) == route
   }
 }

@@ -84,26 +84,26 @@ pub spec fn worst_cost(verses: [Verse], tune: Tune, count: Int) -> Int? {
 }
 
 // The least cost of a verse over every choice of slurs and repeats.
-pub spec fn verse_cost(verse: Verse, tune: Tune) -> Int? { lines_cost(verse.lines, tune) }
+pub spec fn verse_cost(verse: Verse, tune: Tune) -> Int? { lines_cost(verse.lines, tune.sections) }
 
-pub spec fn lines_cost(lines: [Line], tune: Tune) -> Int? {
-  sections_cost(lines, tune, tune.sections.size, lines.size)
+pub spec fn lines_cost(lines: [Line], sections: [Section]) -> Int? {
+  sections_cost(lines, sections, sections.size, lines.size)
 }
 
-// The least cost of singing the first `sung` lines to the tune's first `count` sections.
-pub spec fn sections_cost(lines: [Line], tune: Tune, count: Int, sung: Int) -> Int? {
+// The least cost of singing the first `sung` lines to the first `count` sections.
+pub spec fn sections_cost(lines: [Line], sections: [Section], count: Int, sung: Int) -> Int? {
   claim if result is some(cost) { cost >= 0 and sung >= 0 }
   decreases count
 
-  section = tune.sections.get(count - 1) else return if sung == 0 { 0 } else { none }
+  section = sections.get(count - 1) else return if sung == 0 { 0 } else { none }
   size = section.phrases.size
   last = pass_cost(lines, section, sung)
-  once = both(sections_cost(lines, tune, count - 1, sung - size), last)
+  once = both(sections_cost(lines, sections, count - 1, sung - size), last)
   match section.repeat {
     :no_repeat => once
-    :words => either(once, both(sections_cost(lines, tune, count - 1, sung), last))
+    :words => either(once, both(sections_cost(lines, sections, count - 1, sung), last))
     :music => {
-      before = sections_cost(lines, tune, count - 1, sung - 2 * size)
+      before = sections_cost(lines, sections, count - 1, sung - 2 * size)
       either(once, both(both(before, pass_cost(lines, section, sung - size)), last))
     }
   }
@@ -129,25 +129,25 @@ pub spec fn run_cost(lines: [Line], first: Int, phrases: [Phrase], count: Int) -
   both(run_cost(lines, first, phrases, count - 1), last)
 }
 
-// Whether a route is one that the tune allows through its first `count` sections, for a verse's
-// first `sung` lines. Each section takes the next lines, unless it repeats as it's marked.
-pub spec fn is_route(route: [Placement], tune: Tune, count: Int, sung: Int) -> Bool {
+// Whether a route is one that the first `count` sections allow, for a verse's first `sung`
+// lines. Each section takes the next lines, unless it repeats as it's marked.
+pub spec fn is_route(route: [Placement], sections: [Section], count: Int, sung: Int) -> Bool {
   decreases count
 
-  section = tune.sections.get(count - 1) else return route.is_empty() and sung == 0
+  section = sections.get(count - 1) else return route.is_empty() and sung == 0
   (index, size) = (count - 1, section.phrases.size)
   if route.size < size { return false }
   before = route[..route.size - size]
   if ends_with_pass(route, index, size, sung, :no_repeat) {
-    return is_route(before, tune, index, sung - size)
+    return is_route(before, sections, index, sung - size)
   }
 
   ends_with_pass(route, index, size, sung, section.repeat)
     and if section.repeat is :words {
-      is_route(before, tune, index, sung)
+      is_route(before, sections, index, sung)
     } else {
       ends_with_pass(before, index, size, sung - size, :no_repeat)
-        and is_route(before[..before.size - size], tune, index, sung - 2 * size)
+        and is_route(before[..before.size - size], sections, index, sung - 2 * size)
     }
 }
 
@@ -168,11 +168,11 @@ pub spec fn ends_with_pass(
 }
 
 // The cost of a verse along one route, with the best slurs for each line.
-pub spec fn route_cost(route: [Placement], lines: [Line], tune: Tune) -> Int? {
+pub spec fn route_cost(route: [Placement], lines: [Line], sections: [Section]) -> Int? {
   placed = route.last() else return 0
-  phrase = try (try tune.sections.get(placed.section)).phrases.get(placed.phrase)
+  phrase = try (try sections.get(placed.section)).phrases.get(placed.phrase)
   both(
-    route_cost(route[..route.size - 1], lines, tune),
+    route_cost(route[..route.size - 1], lines, sections),
     line_cost(try lines.get(placed.line), phrase),
   )
 }

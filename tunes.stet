@@ -162,12 +162,12 @@ pub data Pass { section: Size, kind: PassKind }
 // A pass has to take new lines of words, unless it may be skipped or may echo the last ones.
 pub type PassKind = plain | may_skip | may_echo
 
-pub fn passes_of(tune: Tune) -> List<Pass> {
-  claim are_passes(result, tune)
+pub fn passes_of(sections: [read Section]) -> List<Pass> {
+  claim are_passes(result, sections)
 
   var passes = List<Pass>()
-  for index, section in tune.sections {
-    invariant leads_to(passes, tune, first_pass(tune, index))
+  for index, section in sections {
+    invariant leads_to(passes, sections, first_pass(sections, index))
 
     passes.push(Pass {
       section: index,
@@ -180,44 +180,47 @@ pub fn passes_of(tune: Tune) -> List<Pass> {
   passes
 }
 
-// Whether these are all of the tune's passes, in order.
-pub spec fn are_passes(passes: [Pass], tune: Tune) -> Bool {
-  leads_to(passes, tune, first_pass(tune, tune.sections.size))
+// Whether these are all of the sections' passes, in order.
+pub spec fn are_passes(passes: [Pass], sections: [Section]) -> Bool {
+  leads_to(passes, sections, first_pass(sections, sections.size))
 }
 
 // Whether these are all the passes that come before `next`.
-spec fn leads_to(passes: [Pass], tune: Tune, next: Pass) -> Bool {
-  (passes.get(0) else next) == first_pass(tune, 0) and every p in 0..passes.size {
-    is_pass(passes[p], tune) and (passes.get(p + 1) else next) == pass_after(passes[p], tune)
+spec fn leads_to(passes: [Pass], sections: [Section], next: Pass) -> Bool {
+  (passes.get(0) else next) == first_pass(sections, 0) and every p in 0..passes.size {
+    is_pass(passes[p], sections)
+      and (passes.get(p + 1) else next) == pass_after(passes[p], sections)
   }
 }
 
-pub spec fn is_pass(pass: Pass, tune: Tune) -> Bool {
-  tune.sections.get(pass.section) is some(section) and match pass.kind {
-    :plain => section.repeat is not :words
-    :may_skip => section.repeat is :music
-    :may_echo => section.repeat is :words
-  }
+pub spec fn is_pass(pass: Pass, sections: [Section]) -> Bool {
+  sections.size <= Size.max_items()
+    and sections.get(pass.section) is some(section)
+    and match pass.kind {
+      :plain => section.repeat is not :words
+      :may_skip => section.repeat is :music
+      :may_echo => section.repeat is :words
+    }
 }
 
 // The end of the tune counts as a plain pass through the section after its last.
-pub spec fn first_pass(tune: Tune, section: Size) -> Pass {
+pub spec fn first_pass(sections: [Section], section: Size) -> Pass {
   Pass {
     section,
-    kind: if tune.sections.get(section)?.repeat == Repeat.words { :may_echo } else { :plain },
+    kind: if sections.get(section)?.repeat == Repeat.words { :may_echo } else { :plain },
   }
 }
 
-pub spec fn pass_after(pass: Pass, tune: Tune) -> Pass {
-  require is_pass(pass, tune)
+pub spec fn pass_after(pass: Pass, sections: [Section]) -> Pass {
+  require is_pass(pass, sections)
 
-  if pass.kind is :plain and tune.sections[pass.section].repeat is :music {
+  if pass.kind is :plain and sections[pass.section].repeat is :music {
     Pass { ..pass, kind: :may_skip }
   } else {
-    first_pass(tune, pass.section + 1)
+    first_pass(sections, pass.section + 1)
   }
 }
 
-pub spec fn pass_at(passes: [Pass], tune: Tune, index: Int) -> Pass {
-  passes.get(index) else first_pass(tune, tune.sections.size)
+pub spec fn pass_at(passes: [Pass], sections: [Section], index: Int) -> Pass {
+  passes.get(index) else first_pass(sections, sections.size)
 }

@@ -146,7 +146,9 @@ data Walk { steps: List<Step> = [], line_count: Size = 0 }
 
 fn walks_through(form: Form) -> List<Walk> {
   claim every tune: Tune {
-    if is_form_of(form, tune) { are_walks_before(result, tune, pass_at([], tune, 0)) }
+    if is_form_of(form, tune) {
+      are_walks_before(result, tune, pass_at([], tune.sections, 0))
+    }
   }
 
   (passes, _counts) = passes_in(form)
@@ -160,7 +162,7 @@ fn walks_through(form: Form) -> List<Walk> {
   for at, pass in passes {
     invariant every tune: Tune {
       if is_form_of(form, tune) {
-        are_walks_before(walks, tune, pass_at(unshelved(passes), tune, at))
+        are_walks_before(walks, tune, pass_at(unshelved(passes), tune.sections, at))
       }
     }
 
@@ -168,7 +170,7 @@ fn walks_through(form: Form) -> List<Walk> {
     make_pass(edit walks, pass)
     prove every tune: Tune {
       if is_form_of(form, tune) {
-        are_walks_before(walks, tune, pass_at(unshelved(passes), tune, at + 1))
+        are_walks_before(walks, tune, pass_at(unshelved(passes), tune.sections, at + 1))
       }
     } by {
       walks_go_on(before, walks, passes, _counts, at, tune)

@@ -36,7 +36,7 @@ proof fn sections_are_whole(lines: [SungLine], verse: Verse, tune: Tune, count: 
 
   spec route = lines.map(line => line.placement())
 
-  require is_route(route, tune, count, sung)
+  require is_route(route, tune.sections, count, sung)
 
   claim 0 <= sung <= verse.lines.size
     and words_of(lines) == verse.lines[..sung].map(line => line.syllables)
@@ -123,14 +123,14 @@ pub proof fn no_layout_is_better(other: SungVerse, verse: Verse, tune: Tune) {
   claim is_no_worse(verse_cost(verse, tune), other.cost())
 
   route = other.lines.map(line => line.placement())
-  no_route_is_better(route, verse.lines, tune, tune.sections.size, verse.lines.size)
+  no_route_is_better(route, verse.lines, tune.sections, tune.sections.size, verse.lines.size)
   lines_cost_no_less(other.lines, verse, tune)
 }
 
 proof fn lines_cost_no_less(lines: [SungLine], verse: Verse, tune: Tune) {
   require every line in lines { line.sings(verse, tune) }
   claim is_no_worse(
-    route_cost(lines.map(line => line.placement()), verse.lines, tune),
+    route_cost(lines.map(line => line.placement()), verse.lines, tune.sections),
     lines.sum(line => total_cost(line.syllables)),
   )
   decreases lines.size

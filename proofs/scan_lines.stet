@@ -132,10 +132,10 @@ spec fn is_outcome(
     every k in 0..lane_count {
       if shelf.tune_at(block, k) is some(tune) {
         match outcome {
-          :no_route => lines_cost(lines, tune) is none
-          :costs_nothing => lines_cost(lines, tune) == 0
+          :no_route => lines_cost(lines, tune.sections) is none
+          :costs_nothing => lines_cost(lines, tune.sections) == 0
           :scored => if has_bit(live, block) and worst.get(block) is some(row) and row[k] <= limit {
-            block < best.size and agrees(best[block][k], lines_cost(lines, tune), limit)
+            block < best.size and agrees(best[block][k], lines_cost(lines, tune.sections), limit)
           }
         }
       }

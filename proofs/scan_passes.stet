@@ -4,7 +4,9 @@ part of scan
 
 spec fn is_verse_row(row: Row, shelf: Shelf, block: Int, lines: [Line], limit: Int) -> Bool {
   every k in 0..lane_count {
-    if shelf.tune_at(block, k) is some(tune) { agrees(row[k], lines_cost(lines, tune), limit) }
+    if shelf.tune_at(block, k) is some(tune) {
+      agrees(row[k], lines_cost(lines, tune.sections), limit)
+    }
   }
 }
 
@@ -100,7 +102,7 @@ spec fn cost_so_far(
   count: Int,
   sung: Int,
 ) -> Int? {
-  cost_before(lines, tune, pass_at(unshelved(passes), tune, count), sung)
+  cost_before(lines, tune.sections, pass_at(unshelved(passes), tune.sections, count), sung)
 }
 
 // Whether the cost after a pass comes from the costs before it, as verse_penalties works it out.
@@ -133,7 +135,7 @@ proof fn cost_moves(
   claim moves_on(passes, lines, tune, at, sung)
 
   pass = passes[at]
-  cost_after_pass(lines, tune, unshelved(passes)[at], sung)
+  cost_after_pass(lines, tune.sections, unshelved(passes)[at], sung)
   section_in_phrases(tune, pass.section, tune.sections.size)
   prove every count in 0..pass.phrase_count + 1 {
     part_of_pass(tune, pass, lines, sung, count)
@@ -192,7 +194,8 @@ proof fn passes_are_each_tunes(
     every k in 0..lane_count {
       if shelf.tune_at(block, k) is some(tune) {
         are_passes_of(passes, counts, tune)
-          and (counts.fewest <= lines.size <= counts.most or lines_cost(lines, tune) is none)
+          and (counts.fewest <= lines.size <= counts.most
+            or lines_cost(lines, tune.sections) is none)
       }
     }
   } by {
@@ -351,7 +354,9 @@ proof fn PassScan.gives_up(self, best: [Row], at: Int, low: Int, high: Int) {
   }
 
   claim every k in 0..lane_count {
-    if @shelf.tune_at(@block, k) is some(tune) { is_no_worse(@limit + 1, lines_cost(@lines, tune)) }
+    if @shelf.tune_at(@block, k) is some(tune) {
+      is_no_worse(@limit + 1, lines_cost(@lines, tune.sections))
+    }
   } by {
     if @shelf.tune_at(@block, k) is some(tune) and @shelf.ways is :intricate(_, counts) {
       stays_above(@passes, counts, @lines, tune, at, @passes.size, @lines.size, @limit + 1)

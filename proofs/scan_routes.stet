@@ -265,7 +265,7 @@ pub proof fn shelf_is_out(shelf: Shelf, routes: [Route], verse: QueryVerse) {
     route.line_count != verse.lines.size or not route.bounds.include(verse.sizes)
   }
 
-  claim every tune in shelf.tunes { lines_cost(verse.lines, tune) is none }
+  claim every tune in shelf.tunes { lines_cost(verse.lines, tune.sections) is none }
 
   scan = RouteScan { shelf, routes, lines: verse.lines, worst: [], limit: 0 }
   scan.finds_verse_costs()
@@ -275,7 +275,9 @@ pub proof fn shelf_is_out(shelf: Shelf, routes: [Route], verse: QueryVerse) {
     bounds_admit(shelf, route, verse)
   }
 
-  prove every i in 0..shelf.tunes.size { lines_cost(verse.lines, shelf.tunes[i]) is none } by {
+  prove every i in 0..shelf.tunes.size {
+    lines_cost(verse.lines, shelf.tunes[i].sections) is none
+  } by {
     prove shelf.tune_at(i / lane_count, i % lane_count) == shelf.tunes[i]
   }
 }
@@ -396,7 +398,7 @@ proof fn RouteScan.finds_verse_costs(self) {
   claim every block in 0..@shelf.known.size {
     every k in 0..lane_count {
       if @shelf.tune_at(block, k) is some(tune) {
-        @cost(@routes.size, block, k, tune) == lines_cost(@lines, tune)
+        @cost(@routes.size, block, k, tune) == lines_cost(@lines, tune.sections)
       }
     }
   } by {

@@ -128,7 +128,8 @@ proof fn light_run_is_free(
 
 proof fn light_sections_are_free(light: [Line], lines: [Line], tune: Tune, count: Int, sung: Int) {
   require are_light_lines(light, lines)
-  claim sections_cost(light, tune, count, sung) == for_free(sections_cost(lines, tune, count, sung))
+  claim sections_cost(light, tune.sections, count, sung)
+    == for_free(sections_cost(lines, tune.sections, count, sung))
   decreases count
 
   if tune.sections.get(count - 1) is some(section) {

@@ -123,7 +123,7 @@ pub spec fn unshelved(passes: [ShelvedPass]) -> [Pass] {
 }
 
 pub spec fn are_passes_of(passes: [ShelvedPass], counts: LineCounts, tune: Tune) -> Bool {
-  are_passes(unshelved(passes), tune)
+  are_passes(unshelved(passes), tune.sections)
     and counts.are_from(passes.first())
     and every p, pass in passes {
       tune.sections.get(pass.section) is some(section)
@@ -152,12 +152,12 @@ spec fn are_walks_before(walks: [Walk], tune: Tune, pass: Pass) -> Bool {
 
 spec fn are_walks_for(walks: [Walk], lines: [Line], tune: Tune, pass: Pass) -> Bool {
   (every walk in walks {
-    is_no_worse(cost_before(lines, tune, pass, walk.line_count), walk.cost(lines, tune))
+    is_no_worse(cost_before(lines, tune.sections, pass, walk.line_count), walk.cost(lines, tune))
   }) and every sung in 0..lines.size + 1 { has_best_walk(walks, lines, tune, pass, sung) }
 }
 
 spec fn has_best_walk(walks: [Walk], lines: [Line], tune: Tune, pass: Pass, sung: Int) -> Bool {
-  cost = cost_before(lines, tune, pass, sung)
+  cost = cost_before(lines, tune.sections, pass, sung)
   cost is none or any walk in walks { walk.line_count == sung and walk.cost(lines, tune) == cost }
 }
 
@@ -248,11 +248,11 @@ proof fn walks_go_on(
   require are_passes_of(passes, counts, tune),
     0 <= at < passes.size,
     go_on_from(walks, before, passes[at], before.size)
-  require are_walks_before(before, tune, pass_at(unshelved(passes), tune, at))
-  claim are_walks_before(walks, tune, pass_at(unshelved(passes), tune, at + 1))
+  require are_walks_before(before, tune, pass_at(unshelved(passes), tune.sections, at))
+  claim are_walks_before(walks, tune, pass_at(unshelved(passes), tune.sections, at + 1))
 
   prove every verse: Verse {
-    are_walks_for(walks, verse.lines, tune, pass_at(unshelved(passes), tune, at + 1))
+    are_walks_for(walks, verse.lines, tune, pass_at(unshelved(passes), tune.sections, at + 1))
   } by {
     walks_go_on_for(before, walks, passes[at], unshelved(passes)[at], verse.lines, tune)
   }
@@ -266,16 +266,19 @@ proof fn walks_go_on_for(
   lines: [Line],
   tune: Tune,
 ) {
-  require is_pass(pass, tune), pass.section == shelved.section, pass.kind == shelved.kind
+  require is_pass(pass, tune.sections), pass.section == shelved.section, pass.kind == shelved.kind
   require shelved.phrase_count == tune.sections[pass.section].phrases.size,
     shelved.first_phrase == phrases_in(tune, pass.section).size
   require go_on_from(walks, before, shelved, before.size), are_walks_for(before, lines, tune, pass)
 
-  spec next = pass_after(pass, tune)
+  spec next = pass_after(pass, tune.sections)
   claim are_walks_for(walks, lines, tune, next)
 
   prove every j in 0..walks.size {
-    is_no_worse(cost_before(lines, tune, next, walks[j].line_count), walks[j].cost(lines, tune))
+    is_no_worse(
+      cost_before(lines, tune.sections, next, walks[j].line_count),
+      walks[j].cost(lines, tune),
+    )
   } by {
     if before.first_where(walk => walks[j].is_other_choice(walk, shelved)) is some(walk) {
       if pass.kind is :may_echo { cost_of_added_pass(walks[j], walk, shelved, lines, tune) }
@@ -317,7 +320,7 @@ spec fn change_only(routes: [Route], before: [Route], number: Int) -> Bool {
 proof fn walks_serve(routes: [Route], number: Int, form: Form, walks: [Walk]) {
   require 0 <= number < max_forms, are_open_to(routes, number, walks, walks.size)
   require every tune: Tune {
-    if is_form_of(form, tune) { are_walks_before(walks, tune, pass_at([], tune, 0)) }
+    if is_form_of(form, tune) { are_walks_before(walks, tune, pass_at([], tune.sections, 0)) }
   }
 
   claim serve_form(routes, number, form)
