@@ -5,27 +5,30 @@ part proofs/layout
 import ./printing { add_line }
 import ./route { Placement, best_route, forced_route, no_route_is_better, route_needs_each_line }
 import ./rules {
-  ends_with_pass, hymn_cost, is_no_worse, is_route, line_cost, route_cost, syllable_cost,
-  verse_cost,
+  ends_with_pass, hymn_cost, is_no_worse, is_route, line_cost, lines_cost, lines_of, route_cost,
+  syllable_cost, verse_cost,
 }
 import ./tunes { Beat, Note, Repeat, Section, Tune }
 import ./underlay { SungSyllable, is_underlay, lay_out_line, no_slurs_are_better, total_cost }
-import ./words { Hymn, Line, Syllable, Verse }
+import ./words { Hymn, Line, Syllable, with_refrain }
 
-// `line` is an index into the verse, and `section` and `phrase` say where in the tune it's sung.
-// `repeated` says whether the words or the music have been heard already.
+// `line` is an index into the verse, which goes on into the refrain. `section` and `phrase` say
+// where in the tune it's sung, and `repeated` whether the words or the music have been heard
+// already.
 pub data SungLine {
   line: Size,
   section: Size,
   phrase: Size,
   repeated: Repeat,
   syllables: List<SungSyllable>,
+  is_refrain: Bool = false,
 }
 
 pub data SungVerse { lines: List<SungLine> }
 pub data Layout { verses: List<SungVerse> } where not verses.is_empty()
 
-// A syllable whose stress is at odds with its beat. The three indexes are into the hymn.
+// A syllable whose stress is at odds with its beat. The three indexes are into the hymn, and a
+// refrain's lines are numbered on from the verse's.
 pub data Awkward {
   verse: Size,
   line: Size,
@@ -49,9 +52,7 @@ pub fn Layout.of(hymn: Hymn, tune: Tune) -> Layout fails Unsingable {
 
   // Each verse is sung whole, as the tune allows, and no other slurs or repeats would cost less.
   claim if succeeds {
-    every v, verse in hymn.verses {
-      result.verses[v].sings(verse, tune) and result.verses[v].cost() == verse_cost(verse, tune)
-    }
+    every v, sung in result.verses { sung.is_best_for(hymn, v, tune) }
   }
 
   claim if succeeds { result.penalty() == hymn_cost(hymn, tune) }
@@ -60,25 +61,24 @@ pub fn Layout.of(hymn: Hymn, tune: Tune) -> Layout fails Unsingable {
   claim fails == (hymn_cost(hymn, tune) is none)
   claim if fails Unsingable { verse } {
     verse < hymn.verses.size
-      and verse_cost(hymn.verses[verse], tune) is none
-      and every v in 0..verse { verse_cost(hymn.verses[v], tune) is not none }
+      and verse_cost(hymn, verse, tune) is none
+      and every v in 0..verse { verse_cost(hymn, v, tune) is not none }
   }
 
   words.prefetch(hymn)
-  usual_size = hymn.verses[0].lines.size
   sections: List<read Section> = tune.sections.map(section => section)
+  usual_size = hymn.verses[0].lines.size + hymn.refrain.size
   usual_route = forced_route(usual_size, sections)
   var verses = List<SungVerse>()
   verses.reserve_exact(hymn.verses.size)
   for index, verse in hymn.verses {
-    invariant every v in 0..index {
-      verses[v].sings(hymn.verses[v], tune) and verses[v].cost() == verse_cost(hymn.verses[v], tune)
-    }
+    invariant verses.size == index and every v, sung in verses { sung.is_best_for(hymn, v, tune) }
 
-    sung = if verse.lines.size == usual_size and usual_route is some(route) {
-      lay_out_along(route, verse, tune)
+    lines = with_refrain(verse, hymn.refrain)
+    sung = if lines.size == usual_size and usual_route is some(route) {
+      lay_out_along(route, lines, verse.lines.size, tune)
     } else {
-      lay_out_verse(verse, tune)
+      lay_out_verse(lines, verse.lines.size, tune)
     }
 
     verses.push(sung else fail Unsingable { verse: index })
@@ -87,55 +87,74 @@ pub fn Layout.of(hymn: Hymn, tune: Tune) -> Layout fails Unsingable {
   Layout { verses }
 }
 
-fn lay_out_verse(verse: Verse, tune: Tune) -> SungVerse? {
-  claim if result is some(sung) { sung.sings(verse, tune) }
-  claim verse_cost(verse, tune) == if result is some(sung) { sung.cost() } else { none }
+fn lay_out_verse(verse: [read Line], refrain_start: Size, tune: Tune) -> SungVerse? {
+  claim if result is some(sung) {
+    sung.sings(verse, tune) and sung.has_refrain_from(refrain_start)
+  }
 
-  lines: List<read Line> = verse.lines.map(line => line)
+  claim lines_cost(verse, tune.sections) == if result is some(sung) { sung.cost() } else { none }
+
   sections: List<read Section> = tune.sections.map(section => section)
-  route = forced_route(lines.size, sections) else try best_route(lines, sections)
-  lay_out_along(route, verse, tune)
+  route = forced_route(verse.size, sections) else try best_route(verse, sections)
+  lay_out_along(route, verse, refrain_start, tune)
 }
 
-fn lay_out_along(route: [Placement], verse: Verse, tune: Tune) -> SungVerse? {
-  proved require is_route(route, tune.sections, tune.sections.size, verse.lines.size)
-  claim if result is some(sung) { sung.sings(verse, tune) }
-  claim route_cost(route, verse.lines, tune.sections)
+fn lay_out_along(
+  route: [Placement],
+  verse: [read Line],
+  refrain_start: Size,
+  tune: Tune,
+) -> SungVerse? {
+  proved require is_route(route, tune.sections, tune.sections.size, verse.size)
+  claim if result is some(sung) {
+    sung.sings(verse, tune) and sung.has_refrain_from(refrain_start)
+  }
+
+  claim route_cost(route, verse, tune.sections)
     == if result is some(sung) { sung.cost() } else { none }
 
   var lines = List<SungLine>()
   lines.reserve_exact(route.size)
   for at, placed in route {
     invariant lines.map(line => line.placement()) == route[..at]
-    invariant route_cost(route[..at], verse.lines, tune.sections)
+    invariant route_cost(route[..at], verse, tune.sections)
       == lines.sum(line => total_cost(line.syllables))
 
-    proof route_needs_each_line(route, verse.lines, tune.sections, at + 1)
+    proof route_needs_each_line(route, verse, tune.sections, at + 1)
     phrase = tune.sections[placed.section].phrases[placed.phrase]
     lines.push(SungLine {
       line: placed.line,
       section: placed.section,
       phrase: placed.phrase,
       repeated: placed.repeated,
-      syllables: try lay_out_line(verse.lines[placed.line], phrase),
+      syllables: try lay_out_line(verse[placed.line], phrase),
+      is_refrain: placed.line >= refrain_start,
     })
   }
 
   SungVerse { lines }
 }
 
-// Whether this is the verse along a route that the tune allows, with each line under its phrase.
-pub spec fn SungVerse.sings(self, verse: Verse, tune: Tune) -> Bool {
-  is_route(
-    @lines.map(line => line.placement()),
-    tune.sections,
-    tune.sections.size,
-    verse.lines.size,
-  ) and every line in @lines { line.sings(verse, tune) }
+// Whether this sings one of a hymn's verses and then its refrain, at the least cost.
+spec fn SungVerse.is_best_for(self, hymn: Hymn, v: Int, tune: Tune) -> Bool {
+  hymn.verses.get(v) is some(verse)
+    and @sings(lines_of(hymn, v), tune)
+    and @has_refrain_from(verse.lines.size)
+    and @cost() == verse_cost(hymn, v, tune)
 }
 
-spec fn SungLine.sings(self, verse: Verse, tune: Tune) -> Bool {
-  verse.lines.get(@line) is some(line)
+spec fn SungVerse.has_refrain_from(self, start: Int) -> Bool {
+  every line in @lines { line.is_refrain == (line.line >= start) }
+}
+
+// Whether this is the verse along a route that the tune allows, with each line under its phrase.
+pub spec fn SungVerse.sings(self, verse: [Line], tune: Tune) -> Bool {
+  is_route(@lines.map(line => line.placement()), tune.sections, tune.sections.size, verse.size)
+    and every line in @lines { line.sings(verse, tune) }
+}
+
+spec fn SungLine.sings(self, verse: [Line], tune: Tune) -> Bool {
+  verse.get(@line) is some(line)
     and tune.sections.get(@section) is some(section)
     and section.phrases.get(@phrase) is some(phrase)
     and is_underlay(@syllables, line, phrase)
@@ -258,7 +277,11 @@ simd fn text_of(verses: [SungVerse]) -> Text {
     out.extend(", penalty ")
     out.extend_number(verse.penalty(), 10)
     out.push('\n')
-    for line in verse.lines { add_line(edit out, line) }
+    refrain_start = verse.lines.find_where(line => line.is_refrain)
+    for at, line in verse.lines {
+      if at == refrain_start { out.extend("Refrain\n") }
+      add_line(edit out, line)
+    }
   }
 
   out.into_text() else panic("only whole texts were added")

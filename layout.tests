@@ -57,14 +57,15 @@ test "a layout sings every syllable in order, at the plain version's penalty" (s
   for _ in 0..10 {
     tune = samples.any_tune(edit rng)
     hymn = samples.hymn_for(edit rng, tune)
+    verses = plain.written_out(hymn)
     layout = Layout.of(hymn, tune) catch e {
-      expect hymn.verses.find_where(verse => plain.verse_penalty(verse, tune) is none) == e.verse
+      expect verses.find_where(verse => plain.verse_penalty(verse, tune) is none) == e.verse
       continue
     }
 
     expect layout.penalty() == plain.hymn_penalty(hymn, tune)
     expect layout.verses.size == hymn.verses.size
-    for index, verse in hymn.verses {
+    for index, verse in verses {
       sung = layout.verses[index]
       expect sung.penalty() == plain.verse_penalty(verse, tune)
 
@@ -73,6 +74,7 @@ test "a layout sings every syllable in order, at the plain version's penalty" (s
         == verse.lines.map(line => line.syllables)
       for line in sung.lines {
         section = tune.sections[line.section]
+        expect line.is_refrain == (line.line >= hymn.verses[index].lines.size)
         expect line.repeated is :no_repeat or line.repeated == section.repeat
         expect line.syllables.flat_map(s => s.notes) == section.phrases[line.phrase].notes
       }
@@ -111,6 +113,13 @@ test "words are printed under their notes" {
 test "repeated music is marked" {
   layout = layout_of("a\nb", "repeat music: C")
   expect "{layout}" == "Verse 1, penalty 0\nC\na\nC  (music again)\nb\n"
+}
+
+test "a refrain is headed once in each verse, even if its words are repeated" {
+  hymn = Hymn { ..Hymn.parse("", "a\n\nb"), refrain: Hymn.parse("", "c").verses[0].lines }
+  expect "{Layout.of(hymn, Tune.parse("", 0, "A | B\nrepeat words: C"))}"
+    == "Verse 1, penalty 0\nA\na\nRefrain\nB\nc\nC\nc  (words again)\n\n"
+      + "Verse 2, penalty 0\nA\nb\nRefrain\nB\nc\nC\nc  (words again)\n"
 }
 
 expect "{Unsingable { verse: 2 }}" == "verse 3 can't be sung to this tune"

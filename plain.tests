@@ -86,9 +86,14 @@ fn variant_penalty(verse: Verse, variant: Variant) -> Int? {
   total
 }
 
+// Each verse with the refrain written at its end.
+pub fn written_out(hymn: Hymn) -> List<Verse> {
+  hymn.verses.map(verse => Verse { lines: verse.lines + hymn.refrain })
+}
+
 pub fn hymn_penalty(hymn: Hymn, tune: Tune) -> Int? {
   var worst = 0
-  for verse in hymn.verses { worst = max(worst, try verse_penalty(verse, tune)) }
+  for verse in written_out(hymn) { worst = max(worst, try verse_penalty(verse, tune)) }
   worst
 }
 

@@ -5,7 +5,7 @@
 
 import ./route { Placement }
 import ./tunes { Beat, Note, Phrase, Repeat, Section, Tune }
-import ./words { Hymn, Line, Stress, Syllable, Verse }
+import ./words { Hymn, Line, Stress, Syllable }
 
 // The cost of singing one thing and then another.
 pub spec fn both(a: Int?, b: Int?) -> Int? { (try a) + (try b) }
@@ -64,27 +64,35 @@ pub spec fn rest_of_line(syllables: [Syllable], notes: [Note], begun: Int, playe
 
 // The cost of a hymn is that of its worst verse.
 pub spec fn hymn_cost(hymn: Hymn, tune: Tune) -> Int? {
-  claim (result is none) == any verse in hymn.verses { verse_cost(verse, tune) is none }
-  claim every verse in hymn.verses { is_no_worse(verse_cost(verse, tune), result) }
-  claim any verse in hymn.verses { verse_cost(verse, tune) == result }
+  claim (result is none) == any v in 0..hymn.verses.size { verse_cost(hymn, v, tune) is none }
+  claim every v in 0..hymn.verses.size { is_no_worse(verse_cost(hymn, v, tune), result) }
+  claim any v in 0..hymn.verses.size { verse_cost(hymn, v, tune) == result }
 
-  worst_cost(hymn.verses, tune, hymn.verses.size)
+  worst_cost(hymn, tune, hymn.verses.size)
 }
 
 // The cost of the worst of the first `count` verses.
-pub spec fn worst_cost(verses: [Verse], tune: Tune, count: Int) -> Int? {
-  require 0 <= count <= verses.size
+pub spec fn worst_cost(hymn: Hymn, tune: Tune, count: Int) -> Int? {
+  require 0 <= count <= hymn.verses.size
   claim is_no_worse(0, result)
-  claim every v in 0..count { is_no_worse(verse_cost(verses[v], tune), result) }
-  claim count == 0 or any v in 0..count { verse_cost(verses[v], tune) == result }
+  claim every v in 0..count { is_no_worse(verse_cost(hymn, v, tune), result) }
+  claim count == 0 or any v in 0..count { verse_cost(hymn, v, tune) == result }
   decreases count
 
   if count == 0 { return 0 }
-  max(try worst_cost(verses, tune, count - 1), try verse_cost(verses[count - 1], tune))
+  max(try worst_cost(hymn, tune, count - 1), try verse_cost(hymn, count - 1, tune))
 }
 
 // The least cost of a verse over every choice of slurs and repeats.
-pub spec fn verse_cost(verse: Verse, tune: Tune) -> Int? { lines_cost(verse.lines, tune.sections) }
+pub spec fn verse_cost(hymn: Hymn, v: Int, tune: Tune) -> Int? {
+  lines_cost(lines_of(hymn, v), tune.sections)
+}
+
+// A verse is sung as if the refrain were written at its end.
+pub spec fn lines_of(hymn: Hymn, v: Int) -> [Line] {
+  verse = hymn.verses.get(v) else return []
+  verse.lines + hymn.refrain
+}
 
 pub spec fn lines_cost(lines: [Line], sections: [Section]) -> Int? {
   sections_cost(lines, sections, sections.size, lines.size)

@@ -92,7 +92,19 @@ pub fn hymn_for(edit rng: Rng, tune: Tune) -> Hymn {
     verses.push(if is_stray { any_verse(edit rng) } else { verse_for(edit rng, tune) })
   }
 
-  Hymn { title: "Hymn", verses }
+  hymn = Hymn { title: "Hymn", verses }
+  if rng.chance(0.3) { ending_in_refrain(edit rng, hymn) } else { hymn }
+}
+
+// Makes a refrain of the first verse's last lines, and takes as many off the end of every verse.
+fn ending_in_refrain(edit rng: Rng, hymn: Hymn) -> Hymn {
+  shortest = hymn.verses.map(verse => verse.lines.size).min() else panic("a hymn has a verse")
+  size = rng.below(shortest)
+  Hymn {
+    ..hymn,
+    verses: hymn.verses.map(verse => Verse { lines: verse.lines[..verse.lines.size - size] }),
+    refrain: hymn.verses[0].lines.last_items(size),
+  }
 }
 
 // A hymn of `count` verses that are all "a *b", but for the one at `odd_index`.

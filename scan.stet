@@ -8,7 +8,7 @@ part proofs/scan_lines, proofs/scan_passes, proofs/scan_routes, proofs/scan
 import masks
 import ./route { cost_after_pass, cost_before }
 import ./rules {
-  both, either, is_no_worse, line_cost, lines_cost, worst_cost, rest_of_line, run_cost,
+  both, either, is_no_worse, line_cost, lines_cost, lines_of, worst_cost, rest_of_line, run_cost,
   syllable_cost,
 }
 import ./set_bits { set_bits }
@@ -22,7 +22,7 @@ import ./ways {
   max_forms, LineCounts, Route, ShelvedPass, Sizes, Step, are_passes_of, are_sizes_of, serve_verse,
   steps_cost, counts_from, sizes_of, unshelved,
 }
-import ./words { Hymn, Line, Stress, Syllable, Verse }
+import ./words { Hymn, Line, Stress, Syllable, Verse, with_refrain }
 
 // A penalty for each tune of a block.
 pub type Row = [u8; lane_count]
@@ -37,7 +37,7 @@ const unsingable: Row = [too_high; lane_count]
 // A hymn, with what's asked of it again for each shelf worked out once. `bits` has an item for each
 // line, and each verse says where its own begin.
 pub data Query { verses: List<QueryVerse>, bits: List<StressBits>, hymn: ProofOnly<Hymn> }
-pub data QueryVerse { lines: [Line], sizes: Sizes, first_line: Size }
+pub data QueryVerse { lines: List<read Line>, sizes: Sizes, first_line: Size }
 
 pub inline fn Query.of(hymn: Hymn) -> Query {
   claim result.hymn == hymn and result.is_valid()
@@ -45,21 +45,24 @@ pub inline fn Query.of(hymn: Hymn) -> Query {
   words.prefetch(hymn)
   var verses = List<QueryVerse>(), bits = List<StressBits>()
   verses.reserve_exact(hymn.verses.size)
-  bits.reserve_exact(hymn.verses.sum(verse => verse.lines.size))
+  bits.reserve_exact(hymn.verses.sum(verse => verse.lines.size + hymn.refrain.size))
   for v, verse in hymn.verses {
-    invariant verses.size == v and every u in 0..v { verses[u].is_of(hymn.verses[u], bits) }
+    invariant verses.size == v and every u in 0..v { verses[u].is_of(lines_of(hymn, u), bits) }
 
-    sizes = sizes_of(verse.lines, line => line.syllables.size)
+    lines = with_refrain(verse, hymn.refrain)
+    first_line = bits.size
     spec before = bits
-    verses.push(QueryVerse { lines: verse.lines, sizes, first_line: bits.size })
-    for at, line in verse.lines {
+    for at, line in lines {
       invariant bits.size == before.size + at and bits[..before.size] == before
       invariant every i in 0..at {
-        has_stresses_of(bits[before.size + i], verse.lines[i].syllables, 0)
+        has_stresses_of(bits[before.size + i], lines[i].syllables, 0)
       }
 
       bits.push(stresses_of(line))
     }
+
+    sizes = sizes_of(lines, line => line.syllables.size)
+    verses.push(QueryVerse { lines, sizes, first_line })
   }
 
   Query { verses, bits, hymn: proof_only(hymn) }
@@ -274,7 +277,7 @@ inline fn Scanner.list_costs(
   edit self,
   shelf: Shelf,
   route: Route,
-  lines: [Line],
+  lines: [read Line],
   bits: [StressBits],
 ) -> Bool {
   proved require shelf.is_packed(), are_bits_of(bits, lines)
@@ -350,7 +353,7 @@ inline fn Scanner.plus_choices(
   shelf: Shelf,
   block: Int,
   rows: [Codes],
-  lines: [Line],
+  lines: [read Line],
   max_penalty: u8,
 ) -> Row {
   proved require shelf.is_packed(),
@@ -399,7 +402,7 @@ inline fn Scanner.score_passes(
   shelf: Shelf,
   passes: [ShelvedPass],
   counts: LineCounts,
-  lines: [Line],
+  lines: [read Line],
   live: u64,
   max_penalty: u8,
 ) -> Outcome {
@@ -440,7 +443,7 @@ simd fn verse_penalties(
   shelf: Shelf,
   block: Int,
   passes: [ShelvedPass],
-  lines: [Line],
+  lines: [read Line],
   max_penalty: u8,
   edit best: [Row],
   edit by_extras: List<Row>,
@@ -514,7 +517,7 @@ inline fn plus_pass(
   block: Int,
   rows: [Codes],
   pass: ShelvedPass,
-  lines: [Line],
+  lines: [read Line],
   end: Int,
   max_penalty: u8,
   edit by_extras: List<Row>,

@@ -6,7 +6,7 @@ import parallel
 import ./catalog { Catalog, Hit, Wanted, penalty_of, rank_of }
 import ./layout { Layout }
 import ./melodies { are_melodies_of, melodies_of }
-import ./rules { hymn_cost, rest_of_line, run_cost, sections_cost, verse_cost }
+import ./rules { hymn_cost, lines_of, rest_of_line, run_cost, sections_cost, verse_cost }
 import ./scan { too_high }
 import ./tunes { Familiarity, Note, Phrase, Tune }
 import ./words { Hymn, Line, Syllable, Verse }
@@ -180,6 +180,7 @@ fn without_stresses(hymn: Hymn) -> Hymn {
   Hymn {
     title: hymn.title,
     verses: hymn.verses.map(verse => Verse { lines: verse.lines.map(line => all_light(line)) }),
+    refrain: hymn.refrain.map(line => all_light(line)),
   }
 }
 

@@ -74,6 +74,15 @@ test "a very large penalty is still exact" {
   expect found_in(book, marked, Standard { max_penalty: penalty - 1 }) == []
 }
 
+test "a refrain counts toward every verse, however high its penalty" {
+  count = each(1, 100)
+  book = book_of([(50, "*A | " + "A ".repeat(count))])
+  refrain = Hymn.parse("", "*a ".repeat(count)).verses[0].lines
+  hymn = Hymn { ..Hymn.parse("", "*a\n\na"), refrain }
+  expect book.pairings(hymn, Standard { max_penalty: 1000 })
+    == [Pairing { tune: 0, penalty: 4 * count + 3 }]
+}
+
 test "a tune may have more variants than could ever be listed" {
   book = book_of([(50, "repeat music: *A~B\n".repeat(70))])
   expect found_in(book, "*a\n".repeat(99) + "a b", Standard {}) == [(0, 3)]

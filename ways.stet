@@ -3,7 +3,7 @@
 part proofs/ways
 
 import ./route { cost_after_pass, cost_before }
-import ./rules { both, is_no_worse, line_cost, pass_cost, run_cost, verse_cost }
+import ./rules { both, is_no_worse, line_cost, lines_cost, pass_cost, run_cost }
 import ./shelves { ShelvedPhrase }
 import ./tunes {
   Pass, PassKind, Phrase, Repeat, Tune, are_passes, is_pass, pass_after, pass_at, phrases_in,

@@ -12,7 +12,21 @@ pub type Stress = unstressed | light | stressed
 pub data Syllable { text: Text, stress: Stress, ends_word: Bool = true }
 pub data Line { syllables: List<Syllable> } where not syllables.is_empty()
 pub data Verse { lines: List<Line> } where not lines.is_empty()
-pub data Hymn { title: Text, verses: List<Verse> } where not verses.is_empty()
+
+// The refrain is sung after every verse, and is empty if the hymn has none.
+pub data Hymn { title: Text, verses: List<Verse>, refrain: List<Line> = [] }
+  where not verses.is_empty()
+
+// The lines that are sung for a verse.
+pub inline fn with_refrain(verse: Verse, refrain: [Line]) -> List<read Line> {
+  claim result == verse.lines + refrain
+
+  var lines = List<read Line>()
+  lines.reserve_exact(verse.lines.size + refrain.size)
+  for line in verse.lines { lines.push(line) }
+  for line in refrain { lines.push(line) }
+  lines
+}
 
 // Asking for all of a hymn's syllables at once overlaps the waits for them. A cache line holds two,
 // and few lines have more than 12.

@@ -270,7 +270,7 @@ proof fn Wanted.has_all(self, hits: [Hit], count: Int, shelves: [Shelf], indexes
     are_kept(hits, count)
   require every index, shelf in shelves {
     indexes.has(index)
-      or every tune in shelf.tunes { lines_cost(@hymn.verses[0].lines, tune.sections) is none }
+      or every tune in shelf.tunes { lines_cost(lines_of(@hymn, 0), tune.sections) is none }
   }
 
   claim @are_enough(hits, count)

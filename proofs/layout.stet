@@ -4,15 +4,15 @@ part of layout
 
 // Leaving out repeated words gives the verse's syllables, line for line, and leaving out repeated
 // music gives the tune's notes. Nothing is repeated in a section that doesn't allow it.
-pub proof fn nothing_is_lost(sung: SungVerse, verse: Verse, tune: Tune) {
+pub proof fn nothing_is_lost(sung: SungVerse, verse: [Line], tune: Tune) {
   require sung.sings(verse, tune)
-  claim words_of(sung.lines) == verse.lines.map(line => line.syllables)
+  claim words_of(sung.lines) == verse.map(line => line.syllables)
   claim music_of(sung.lines) == notes_of(tune.sections)
   claim every line in sung.lines {
     line.repeated is :no_repeat or line.repeated == tune.sections[line.section].repeat
   }
 
-  sections_are_whole(sung.lines, verse, tune, tune.sections.size, verse.lines.size)
+  sections_are_whole(sung.lines, verse, tune, tune.sections.size, verse.size)
 }
 
 spec fn words_of(lines: [SungLine]) -> [[Syllable]] {
@@ -31,15 +31,14 @@ spec fn notes_of(sections: [Section]) -> [[Note]] {
   sections.flat_map(section => section.phrases.map(phrase => phrase.notes))
 }
 
-proof fn sections_are_whole(lines: [SungLine], verse: Verse, tune: Tune, count: Int, sung: Int) {
+proof fn sections_are_whole(lines: [SungLine], verse: [Line], tune: Tune, count: Int, sung: Int) {
   require 0 <= count <= tune.sections.size, every line in lines { line.sings(verse, tune) }
 
   spec route = lines.map(line => line.placement())
 
   require is_route(route, tune.sections, count, sung)
 
-  claim 0 <= sung <= verse.lines.size
-    and words_of(lines) == verse.lines[..sung].map(line => line.syllables)
+  claim 0 <= sung <= verse.size and words_of(lines) == verse[..sung].map(line => line.syllables)
   claim music_of(lines) == notes_of(tune.sections[..count])
   claim every line in lines {
     line.repeated is :no_repeat or line.repeated == tune.sections[line.section].repeat
@@ -68,7 +67,7 @@ proof fn sections_are_whole(lines: [SungLine], verse: Verse, tune: Tune, count: 
 
 proof fn pass_is_whole(
   lines: [SungLine],
-  verse: Verse,
+  verse: [Line],
   tune: Tune,
   index: Int,
   end: Int,
@@ -81,7 +80,7 @@ proof fn pass_is_whole(
 
   require ends_with_pass(lines.map(line => line.placement()), index, phrases.size, end, repeated)
 
-  claim phrases.size <= end <= verse.lines.size
+  claim phrases.size <= end <= verse.size
   claim every at in start..lines.size {
     lines[at].section == index and lines[at].repeated == repeated
   }
@@ -90,7 +89,7 @@ proof fn pass_is_whole(
     == if repeated is :words {
       words_of(lines[..start])
     } else {
-      words_of(lines[..start]) + verse.lines[end - phrases.size..end].map(line => line.syllables)
+      words_of(lines[..start]) + verse[end - phrases.size..end].map(line => line.syllables)
     }
 
   claim music_of(lines)
@@ -109,7 +108,7 @@ proof fn pass_is_whole(
   pass = lines[start..]
   prove every line in pass { line.repeated == repeated }
   prove pass.map(line => line.syllables.map(each => each.syllable))
-    == verse.lines[end - phrases.size..end].map(line => line.syllables)
+    == verse[end - phrases.size..end].map(line => line.syllables)
   prove pass.map(line => line.syllables.flat_map(each => each.notes))
     == phrases.map(phrase => phrase.notes)
   prove lines == lines[..start] + pass
@@ -118,19 +117,19 @@ proof fn pass_is_whole(
 }
 
 // No way of singing a verse that the tune allows costs less than the one in its layout.
-pub proof fn no_layout_is_better(other: SungVerse, verse: Verse, tune: Tune) {
+pub proof fn no_layout_is_better(other: SungVerse, verse: [Line], tune: Tune) {
   require other.sings(verse, tune)
-  claim is_no_worse(verse_cost(verse, tune), other.cost())
+  claim is_no_worse(lines_cost(verse, tune.sections), other.cost())
 
   route = other.lines.map(line => line.placement())
-  no_route_is_better(route, verse.lines, tune.sections, tune.sections.size, verse.lines.size)
+  no_route_is_better(route, verse, tune.sections, tune.sections.size, verse.size)
   lines_cost_no_less(other.lines, verse, tune)
 }
 
-proof fn lines_cost_no_less(lines: [SungLine], verse: Verse, tune: Tune) {
+proof fn lines_cost_no_less(lines: [SungLine], verse: [Line], tune: Tune) {
   require every line in lines { line.sings(verse, tune) }
   claim is_no_worse(
-    route_cost(lines.map(line => line.placement()), verse.lines, tune.sections),
+    route_cost(lines.map(line => line.placement()), verse, tune.sections),
     lines.sum(line => total_cost(line.syllables)),
   )
   decreases lines.size
@@ -139,7 +138,7 @@ proof fn lines_cost_no_less(lines: [SungLine], verse: Verse, tune: Tune) {
     lines_cost_no_less(lines[..lines.size - 1], verse, tune)
     no_slurs_are_better(
       last.syllables,
-      verse.lines[last.line],
+      verse[last.line],
       tune.sections[last.section].phrases[last.phrase],
     )
   }
@@ -149,7 +148,7 @@ proof fn lines_cost_no_less(lines: [SungLine], verse: Verse, tune: Tune) {
 // warnings add up to its whole penalty, so none is missing.
 pub proof fn warnings_are_exact(layout: Layout, hymn: Hymn, tune: Tune) {
   require layout.verses.size == hymn.verses.size
-  require every v, verse in hymn.verses { layout.verses[v].sings(verse, tune) }
+  require every v, sung in layout.verses { sung.sings(lines_of(hymn, v), tune) }
 
   spec warnings = awkward_in_verses(layout, layout.verses.size)
   claim every found in warnings { is_true_of(found, hymn) }
@@ -159,8 +158,7 @@ pub proof fn warnings_are_exact(layout: Layout, hymn: Hymn, tune: Tune) {
 }
 
 spec fn is_true_of(found: Awkward, hymn: Hymn) -> Bool {
-  hymn.verses.get(found.verse) is some(verse)
-    and verse.lines.get(found.line) is some(line)
+  lines_of(hymn, found.verse).get(found.line) is some(line)
     and line.syllables.get(found.position) == found.syllable
     and found.penalty == syllable_cost(found.syllable.stress, found.beat)
     and found.penalty > 0
@@ -172,7 +170,7 @@ spec fn warned_penalty(warnings: [Awkward], verse: Int) -> Int {
 
 proof fn verses_are_warned_of(layout: Layout, hymn: Hymn, tune: Tune, count: Int) {
   require 0 <= count <= layout.verses.size, layout.verses.size == hymn.verses.size
-  require every v, verse in hymn.verses { layout.verses[v].sings(verse, tune) }
+  require every v, sung in layout.verses { sung.sings(lines_of(hymn, v), tune) }
 
   spec warnings = awkward_in_verses(layout, count)
   claim every found in warnings { is_true_of(found, hymn) }
@@ -216,7 +214,7 @@ proof fn lines_are_warned_of(
   v: Int,
 ) {
   require 0 <= count <= verse.lines.size, index < hymn.verses.size
-  require every line in verse.lines { line.sings(hymn.verses[index], tune) }
+  require every line in verse.lines { line.sings(lines_of(hymn, index), tune) }
 
   spec warnings = awkward_in_lines(index, verse, count)
   claim every found in warnings { is_true_of(found, hymn) }
@@ -242,7 +240,7 @@ proof fn line_is_warned_of(
 ) {
   require 0 <= count <= line.syllables.size,
     index < hymn.verses.size,
-    line.sings(hymn.verses[index], tune)
+    line.sings(lines_of(hymn, index), tune)
 
   spec warnings = awkward_in_line(index, line, count)
   claim every found in warnings { is_true_of(found, hymn) }

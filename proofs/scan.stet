@@ -4,11 +4,11 @@ part of scan
 
 pub spec fn Query.is_valid(self) -> Bool {
   @verses.size == @hymn.verses.size
-    and every v in 0..@verses.size { @verses[v].is_of(@hymn.verses[v], @bits) }
+    and every v in 0..@verses.size { @verses[v].is_of(lines_of(@hymn, v), @bits) }
 }
 
-spec fn QueryVerse.is_of(self, verse: Verse, bits: [StressBits]) -> Bool {
-  @lines == verse.lines
+spec fn QueryVerse.is_of(self, lines: [Line], bits: [StressBits]) -> Bool {
+  @lines == lines
     and are_sizes_of(@sizes, @lines)
     and @first_line + @lines.size <= bits.size
     and every i in 0..@lines.size {
@@ -23,7 +23,7 @@ pub spec data Search { shelf: Shelf, hymn: Hymn, limit: Int, min_familiarity: In
 pub spec fn Search.cost(self, block: Int, lane: Int, count: Int) -> Int? {
   tune = try @shelf.tune_at(block, lane)
   if tune.familiarity < @min_familiarity or not (0 <= count <= @hymn.verses.size) { return none }
-  worst_cost(@hymn.verses, tune, count)
+  worst_cost(@hymn, tune, count)
 }
 
 pub spec fn Search.has_found(self, worst: [Row], live: u64, count: Int) -> Bool {
@@ -85,7 +85,7 @@ proof fn Search.takes_verse(
     0 <= @limit < too_high,
     @shelf.known.size <= 64,
     @has_found(before, was_live, v)
-  require is_outcome(outcome, best, before, @shelf, @hymn.verses[v].lines, was_live, @limit),
+  require is_outcome(outcome, best, before, @shelf, lines_of(@hymn, v), was_live, @limit),
     worst.size == before.size
   require if outcome is :scored {
     every b in 0..64 {

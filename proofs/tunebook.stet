@@ -74,6 +74,7 @@ spec fn are_pairings_beyond(
 
 spec fn is_light_copy(light: Hymn, hymn: Hymn) -> Bool {
   light.verses.size == hymn.verses.size
+    and are_light_lines(light.refrain, hymn.refrain)
     and every v, verse in hymn.verses { are_light_lines(light.verses[v].lines, verse.lines) }
 }
 
@@ -146,10 +147,10 @@ proof fn light_hymn_is_free(light: Hymn, hymn: Hymn, tune: Tune) {
   claim hymn_cost(light, tune) == for_free(hymn_cost(hymn, tune))
 
   prove every v in 0..hymn.verses.size {
-    verse_cost(light.verses[v], tune) == for_free(verse_cost(hymn.verses[v], tune))
+    verse_cost(light, v, tune) == for_free(verse_cost(hymn, v, tune))
   } by {
-    lines = hymn.verses[v].lines
-    light_sections_are_free(light.verses[v].lines, lines, tune, tune.sections.size, lines.size)
+    lines = lines_of(hymn, v)
+    light_sections_are_free(lines_of(light, v), lines, tune, tune.sections.size, lines.size)
   }
 }
 

@@ -46,7 +46,7 @@ spec fn serve_form(routes: [Route], number: Int, form: Form) -> Bool {
 pub spec fn serve_verse(routes: [Route], number: Int, verse: Verse, tune: Tune) -> Bool {
   require 0 <= number < max_forms
 
-  cost = verse_cost(verse, tune)
+  cost = lines_cost(verse.lines, tune.sections)
   (every route in routes { is_no_worse(cost, route.cost(number, verse.lines, tune)) })
     and (cost is none or any route in routes { route.cost(number, verse.lines, tune) == cost })
 }
