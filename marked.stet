@@ -61,6 +61,10 @@ pub inline fn is_invisible(char: Char) -> Bool {
   unicode.is_default_ignorable(char) or unicode.category(char) is :control
 }
 
+pub fn without_invisibles(text: Str) -> Text {
+  Text.from_chars(text.chars.filter(char => not is_invisible(char)))
+}
+
 // A run of pieces ends at `stop` or a newline. The `joiners` divide a group into pieces, and no
 // piece may hold the `reserved` byte, or a mark except as its first byte.
 pub data Syntax { stop: Ascii, joiners: [Ascii; 2], reserved: u8? }

@@ -61,7 +61,7 @@ const words_pieces: List<Text> = [
 
 test "words are the same, whatever their spaces and line breaks" (seed: Int) {
   var rng = random.new(seed)
-  typed = typed_from(edit rng, words_pieces)
+  typed = typed_from(edit rng, words_pieces) + "\nRefrain :\na"
   expect Hymn.parse("", pasted(edit rng, typed)) == Hymn.parse("", typed)
 }
 

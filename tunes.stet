@@ -1,6 +1,6 @@
 // Tunes, with their beat strengths, slurs and repeats.
 
-import ./marked { Syntax, first_bad_group, is_invisible, padded, read_pieces, window }
+import ./marked { Syntax, first_bad_group, padded, read_pieces, window, without_invisibles }
 
 pub type Beat = weak | medium | strong
 
@@ -92,7 +92,7 @@ fn split_repeat(line: Str) -> (Repeat, Str) {
 // Whether a note's name reads as "repeat". Its size and first letter rule most names out quickly.
 inline fn is_repeat(name: Str) -> Bool {
   if name.size < "repeat".size or name[0].lower_ascii() != 'r' { return false }
-  Text.from_chars(name.chars.filter(char => not is_invisible(char))).equals_no_case_ascii("repeat")
+  without_invisibles(name).equals_no_case_ascii("repeat")
 }
 
 fn first_group_with_repeat(music: Str) -> Str {

@@ -1,6 +1,6 @@
 // The words of a hymn, with their syllables and stresses marked.
 
-import ./marked { Syntax, first_bad_group, padded, read_pieces, window }
+import ./marked { Syntax, first_bad_group, padded, read_pieces, window, without_invisibles }
 import ./punctuation {
   first_number, first_unsingable_word, has_letter, has_typeset_dash, with_plain_dashes,
   with_punctuation_joined,
@@ -39,7 +39,13 @@ pub inline fn prefetch(hymn: Hymn) {
 }
 
 // Line numbers count from 1, as an editor's do.
-pub type WordsError = no_words | bad_word(Int, Text) | number(Int, Text)
+pub type WordsError =
+  | no_words
+  | bad_word(Int, Text)
+  | number(Int, Text)
+  | early_refrain(Int)
+  | empty_refrain(Int)
+  | second_refrain(Int)
 
 WordsError is Shown {
   fn text(self) -> Text {
@@ -50,22 +56,30 @@ WordsError is Shown {
         advice = "leave out verse numbers, and spell out a number that's sung"
         "line {line}: {word} has a number, so {advice}"
       }
+      :early_refrain(line) => "line {line}: the refrain has to come after a verse"
+      :empty_refrain(line) => "line {line}: the refrain has no words below its heading"
+      :second_refrain(line) => "line {line}: the hymn already has a refrain, so write it only once"
     }
   }
 }
 
 // Reads words such as "A-*maz-ing *grace, +how *sweet the *sound". Hyphens divide syllables, a *
-// marks a stressed one and a + a light one. Blank lines divide verses.
+// marks a stressed one and a + a light one. Blank lines divide verses, and a line that says
+// only "Refrain" or "Chorus" begins the refrain.
 pub fn Hymn.parse(take title: Text, marked: Str) -> Hymn fails WordsError {
   var text = padded(marked)
   if has_typeset_dash(text) { text = with_plain_dashes(text) }
-  verses = parse_verses(text)
+  (verses, refrain) = parse_verses(text)
   if verses.is_empty() { fail :no_words }
-  Hymn { title, verses }
+  Hymn { title, verses, refrain }
 }
 
-simd fn parse_verses(text: Str) -> List<Verse> fails WordsError {
+// Also returns the refrain.
+simd fn parse_verses(text: Str) -> (List<Verse>, List<Line>) fails WordsError {
   var verses = List<Verse>(), lines = List<Line>(), at = 0, line_number = 0
+
+  // The refrain is read as a verse, and taken out at the end.
+  var heading: Heading? = none
   verses.reserve(8)
   lines.reserve(8)
   while at <= text.size - window {
@@ -74,7 +88,12 @@ simd fn parse_verses(text: Str) -> List<Verse> fails WordsError {
       parse_line(text, at) else fail :bad_word(line_number, first_bad_group(text[at..], syntax))
     line = text[at..next]
     at = next
-    if syllables.any(syllable => not has_letter(syllable.text)) {
+    if 1 <= syllables.size <= 2 and is_refrain_heading(line) {
+      if heading is not none { fail :second_refrain(line_number) }
+      if not lines.is_empty() { verses.push(Verse { lines: lines.take() }) }
+      if verses.is_empty() { fail :early_refrain(line_number) }
+      heading = Heading { line_number, verses_above: verses.size }
+    } else if syllables.any(syllable => not has_letter(syllable.text)) {
       if first_unsingable_word(line) is some(word) { fail :bad_word(line_number, word) }
       if first_number(line) is some(word) { fail :number(line_number, word) }
       lines.push(Line { syllables: with_punctuation_joined(syllables) })
@@ -85,11 +104,26 @@ simd fn parse_verses(text: Str) -> List<Verse> fails WordsError {
       size = lines.size
       verses.push(Verse { lines: lines.take() })
       lines.reserve_exact(size)
+    } else if heading?.verses_above == verses.size {
+      break  // The refrain is empty.
     }
   }
 
   if not lines.is_empty() { verses.push(Verse { lines }) }
-  verses
+  found = heading else return (verses, [])
+  if found.verses_above == verses.size { fail :empty_refrain(found.line_number) }
+  refrain = verses.remove(found.verses_above).lines
+  (verses, refrain)
+}
+
+data Heading { line_number: Int, verses_above: Size }
+
+// Its first letter rules most lines out quickly.
+fn is_refrain_heading(line: Str) -> Bool {
+  if line.trim_start()[0].lower_ascii() is not 'r' | 'c' { return false }
+  visible = without_invisibles(line)
+  word = visible.trim().trim_suffix(":").trim_end()
+  word.equals_no_case_ascii("refrain") or word.equals_no_case_ascii("chorus")
 }
 
 const syntax = Syntax { stop: '\n', joiners: ['-', '-'], reserved: none }

@@ -85,6 +85,37 @@ expect "{WordsError.bad_word(3, "a-")}" == "line 3: a- has an empty syllable or 
 expect "{WordsError.number(1, "1.")}"
   == "line 1: 1. has a number, so leave out verse numbers, and spell out a number that's sung"
 
+test "a heading begins the refrain, which isn't a verse" {
+  heading =
+    each("Refrain", "Chorus:", "rEFRAIN:", " CHORUS\u{a0}: ", "\u{feff}Re\u{ad}frain\u{200b}")
+  gap = each("\n", "\n\n")
+  hymn = Hymn.parse("", "a\n\nb{gap}{heading}\nc\nd\n\ne")
+  expect hymn.verses == Hymn.parse("", "a\n\nb\n\ne").verses
+  expect hymn.refrain == Hymn.parse("", "c\nd").verses[0].lines
+}
+
+test "a line that holds more than a heading is sung" {
+  line = each("*Chorus", "Re-frain", "Refrain, O", "Refrain: la", "Chorus::", "Chorus.", "Refrains")
+  hymn = Hymn.parse("", "a\n{line}\nb")
+  expect hymn.refrain == [] and hymn.verses.map(verse => verse.lines.size) == [3]
+}
+
+test "a refrain is refused by its heading's line if it's early, empty or a second one" {
+  (x, y) = ("a-*bide with *me", "*ho-ly, *ho-ly")
+  expect Hymn.parse("", "Refrain:\n{y}\n\n{x}") fails :early_refrain(1)
+  expect Hymn.parse("", "\nChorus") fails :early_refrain(2)
+  expect Hymn.parse("", "{x}\nRefrain:\n\n{y}") fails :empty_refrain(2)
+  expect Hymn.parse("", "{x}\n\nRefrain" + each("", "\n")) fails :empty_refrain(3)
+  expect Hymn.parse("", "{x}\nRefrain:\n{y}\n\n{x}\nChorus\n{y}") fails :second_refrain(6)
+  expect Hymn.parse("", "{x}\nRefrain\nChorus\n{y}") fails :second_refrain(3)
+}
+
+expect "{WordsError.early_refrain(1)}" == "line 1: the refrain has to come after a verse"
+expect "{WordsError.empty_refrain(2)}" == "line 2: the refrain has no words below its heading"
+
+expect "{WordsError.second_refrain(6)}"
+  == "line 6: the hymn already has a refrain, so write it only once"
+
 const hyphens = "-\u{2010}\u{2011}"
 const all_dashes: List<Char> = chars_in(["Pd"], hyphens)
 const all_punctuation: List<Char> = chars_in(["P", "Sm"], "*+&" + hyphens)
@@ -172,19 +203,34 @@ test "a number is refused wherever it is, unless its syllable has a letter" (see
 
 // The plain parser, which Hymn.parse is tested against.
 fn plain_parse(take title: Text, marked: Str) -> Hymn fails WordsError {
-  var verses = List<Verse>(), lines = List<Line>()
-  for index, text in plain.lines_of(marked) {
-    syllables = parse_syllables(plain_words(text), index + 1)
-    if not syllables.is_empty() {
-      lines.push(Line { syllables })
-    } else if not lines.is_empty() {
+  var verses = List<Verse>(), lines = List<Line>(), refrain = List<Line>(), is_in_refrain = false
+  texts = plain.lines_of(marked) + [""]
+  for index, text in texts {
+    is_heading = is_plain_heading(text)
+    if (is_heading or text == "") and not lines.is_empty() {
       verses.push(Verse { lines: replace(edit lines, []) })
+    }
+
+    if is_heading {
+      if is_in_refrain or not refrain.is_empty() { fail :second_refrain(index + 1) }
+      if verses.is_empty() { fail :early_refrain(index + 1) }
+      if texts[index + 1] == "" { fail :empty_refrain(index + 1) }
+      is_in_refrain = true
+    } else if text == "" {
+      is_in_refrain = false
+    } else {
+      line = Line { syllables: parse_syllables(plain_words(text), index + 1) }
+      if is_in_refrain { refrain.push(line) } else { lines.push(line) }
     }
   }
 
-  if not lines.is_empty() { verses.push(Verse { lines }) }
   if verses.is_empty() { fail :no_words }
-  Hymn { title, verses }
+  Hymn { title, verses, refrain }
+}
+
+fn is_plain_heading(text: Str) -> Bool {
+  visible = Text.from_chars(text.char_list().filter(char => plain.is_visible(char))).lower_ascii()
+  ["refrain", "chorus"].any(word => ["", ":", " :"].any(colon => visible == "{word}{colon}"))
 }
 
 fn has_sound(text: Str) -> Bool {
@@ -303,6 +349,9 @@ const good_pieces: List<Text> = [
   " « ",
   "& ",
   "7th ",
+  "\nRefrain\nla ",
+  "\nchorus",
+  ":\n",
 ]
 
 const bad_pieces: List<Text> = ["-", "*", "+", "- ", " -", "* ", "*-", "1", "2. ", " ³ "]
