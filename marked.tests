@@ -69,6 +69,6 @@ const music_pieces: List<Text> = ["A ", "*G~B♭ ", "+C | D ", "E_F\n", "G\n\n"]
 
 test "music is the same, whatever its spaces and line breaks" (seed: Int) {
   var rng = random.new(seed)
-  typed = typed_from(edit rng, music_pieces) + "\nrepeat words: A"
+  typed = typed_from(edit rng, music_pieces) + "\nsecond half:\nrepeat words: A"
   expect Tune.parse("", 0, pasted(edit rng, typed)) == Tune.parse("", 0, typed)
 }

@@ -22,11 +22,23 @@ pub data Section { phrases: List<Phrase>, repeat: Repeat = :no_repeat } where no
 // How well the congregation knows a tune, where 0 is not at all.
 pub type Familiarity = Int where 0 <= it <= 100
 
-pub data Tune { name: Text, familiarity: Familiarity, sections: List<Section> }
+// `second_half` is the index of the section that begins that half, if the tune marks its halves.
+pub data Tune {
+  name: Text,
+  familiarity: Familiarity,
+  sections: List<Section>,
+  second_half: Size? = none,
+}
   where not sections.is_empty()
+    and if second_half is some(half) { 0 < half < sections.size } else { true }
 
 // Line numbers count from 1, as an editor's do.
-pub type TuneError = no_notes | empty_phrase(Int) | bad_note(Int, Text) | stray_repeat(Int, Text)
+pub type TuneError =
+  | no_notes
+  | empty_phrase(Int)
+  | bad_note(Int, Text)
+  | stray_repeat(Int, Text)
+  | stray_half(Int)
 
 TuneError is Shown {
   fn text(self) -> Text {
@@ -38,26 +50,34 @@ TuneError is Shown {
         advice = `begin a line with "repeat music:" or "repeat words:"`
         "line {line}: {notes} has a note named repeat, so rename it or {advice}"
       }
+      :stray_half(line) => "line {line}: the second half can be marked once, between two sections"
     }
   }
 }
 
 // Reads music such as "D *G B_G *B A *G~F# E *D". A * marks a strong beat and a + a medium one. A ~
 // is an optional slur and a _ a required one. Each line is a section, whose phrases are divided by
-// a |. It may begin with "repeat music:" or "repeat words:".
+// a |. It may begin with "repeat music:" or "repeat words:". A line that says only "second half:"
+// marks where that half begins.
 pub fn Tune.parse(take name: Text, familiarity: Familiarity, marked: Str) -> Tune fails TuneError {
-  sections = parse_sections(padded(marked))
+  (sections, second_half) = parse_sections(padded(marked))
   if sections.is_empty() { fail :no_notes }
-  Tune { name, familiarity, sections }
+  Tune { name, familiarity, sections, second_half }
 }
 
-simd fn parse_sections(text: Str) -> List<Section> fails TuneError {
+// Also returns where the second half begins.
+simd fn parse_sections(text: Str) -> (List<Section>, Size?) fails TuneError {
   var sections = List<Section>(), at = 0, line_number = 0
+  var second_half: Size? = none, half_line_number = 0
   while at < text.size - window {
     line_number += 1
     line = text[at..].cut('\n').0
     end = at + line.size
-    if not line.is_blank() {
+    if is_half_mark(line) {
+      if sections.is_empty() or second_half is not none { fail :stray_half(line_number) }
+      second_half = sections.size
+      half_line_number = line_number
+    } else if not line.is_blank() {
       (repeat, music) = split_repeat(line.trim_start())
       var phrases = List<Phrase>()
       at = end - music.size
@@ -79,7 +99,12 @@ simd fn parse_sections(text: Str) -> List<Section> fails TuneError {
     at = end + 1
   }
 
-  sections
+  if second_half == sections.size { fail :stray_half(half_line_number) }
+  (sections, second_half)
+}
+
+fn is_half_mark(line: Str) -> Bool {
+  line.trim_start().strip_prefix("second ") is some(rest) and rest.trim() == "half:"
 }
 
 fn split_repeat(line: Str) -> (Repeat, Str) {

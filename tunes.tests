@@ -44,6 +44,25 @@ test "a repeat with its colon, and notes named by digits, are read as written" {
     and section.phrases.map(phrase => phrase.notes.size) == [4]
 }
 
+test "a line may mark where the second half begins" {
+  mark = each("second half:", "\n  second\u{a0} half: \r\n")
+  expect Tune.parse("", 0, "A | B\nC\n{mark}\nD")
+    == Tune { ..Tune.parse("", 0, "A | B\nC\nD"), second_half: 2 }
+}
+
+test "the second half is marked once, between two sections, on a line of its own" {
+  expect Tune.parse("", 0, "second half:\nG *A") fails :stray_half(1)
+  expect Tune.parse("", 0, "second half:") fails :stray_half(1)
+  expect Tune.parse("", 0, "G *A\nsecond half:" + each("", "\n\n")) fails :stray_half(2)
+  expect Tune.parse("", 0, "G\nsecond half:\nA\nsecond half:\nB") fails :stray_half(4)
+  expect Tune.parse("", 0, "G\nsecond half: A") fails :bad_note(2, "half:")
+  expect Tune.parse("", 0, "G\nSecond half:\nA") fails :bad_note(2, "half:")
+}
+
+expect "{TuneError.stray_half(4)}"
+  == "line 4: the second half can be marked once, between two sections"
+
+expect Tune.parse("", 0, "A").second_half is none
 expect Tune.parse("", 0, "A | | B") fails :empty_phrase(1)
 expect Tune.parse("", 0, "repeat words:") fails :empty_phrase(1)
 expect Tune.parse("", 0, "\n") fails :no_notes
@@ -84,9 +103,15 @@ test "no note is named repeat, wherever it is and however it's written" (seed: I
 
 // The plain parser, which Tune.parse is tested against.
 fn plain_parse(take name: Text, familiarity: Familiarity, marked: Str) -> Tune fails TuneError {
-  var sections = List<Section>()
+  var sections = List<Section>(), marks = List<(Int, Size)>()
   for index, line in plain.lines_of(marked) {
     if line.is_blank() { continue }
+    if line == "second half:" {
+      marks.push((index + 1, sections.size))
+      if sections.is_empty() or marks.size > 1 { fail :stray_half(index + 1) }
+      continue
+    }
+
     (repeat, music) = plain_split_repeat(line.trim())
     phrases = music.split('|').map(text => parse_phrase(text, index + 1))
     for group in music.replace("|", " ").words() {
@@ -102,7 +127,9 @@ fn plain_parse(take name: Text, familiarity: Familiarity, marked: Str) -> Tune f
   }
 
   if sections.is_empty() { fail :no_notes }
-  Tune { name, familiarity, sections }
+  [(line_number, second_half)] = marks else return Tune { name, familiarity, sections }
+  if second_half == sections.size { fail :stray_half(line_number) }
+  Tune { name, familiarity, sections, second_half }
 }
 
 fn plain_split_repeat(line: Str) -> (Repeat, Str) {
@@ -159,6 +186,7 @@ const good_pieces: List<Text> = [
   "主主主主主主 ",
   "\nrepeat music: A",
   "\n repeat words:B ",
+  "\nsecond half:\n",
   "\n\n",
   "\r\n",
   "\t",
@@ -173,7 +201,7 @@ const good_pieces: List<Text> = [
 
 const bad_pieces: List<Text> = [
   "~", "_", "*", "+", ":", "|", "~ ", " _", "* ", "repeat music:", "\nrepeat words:\n",
-  "\nrepeat music ", "REPEAT",
+  "\nrepeat music ", "REPEAT", "second half:",
 ]
 
 test "music is read as the plain parser reads it, mistakes and all" (seed: Int) {
