@@ -4,7 +4,7 @@ part proofs/catalog
 
 import masks
 import sorted/numbers
-import ./rules { hymn_cost, lines_cost, lines_of }
+import ./rules { lines_cost, lines_of, way_cost }
 import ./scan {
   ExactPenalty, Query, QueryVerse, Row, Scanner, Search, agrees, lanes_within, shelf_is_out,
 }

@@ -2,6 +2,7 @@
 
 pub module
 
+import ./doubling
 import ./layout
 import ./service
 import ./tunebook
@@ -25,6 +26,9 @@ pub type Slur = tunes.Slur
 pub type Repeat = tunes.Repeat
 pub type Familiarity = tunes.Familiarity
 pub type TuneError = tunes.TuneError
+
+pub type Way = doubling.Way
+pub type Part = doubling.Part
 
 pub type Layout = layout.Layout
 pub type SungVerse = layout.SungVerse

@@ -1,9 +1,45 @@
 // Real hymns and tunes, through the calls that an app makes.
 
+const st_anne = """
+  G *E A +G C *C B +C | G *C G +A F# *G
+  B *C A +D B *C A +B | G *A C +D B *C
+  """
+
+const joy = """
+  *E E +F G *G F +E D | *C C +D E *E D +D
+  *E E +F G *G F +E D | *C C +D E *D C +C
+  second half:
+  *D D +E C *D E~F +E C | *D E~F +E D *C D +G
+  *E E +F G *G F +E D | *C C +D E *D C +C
+  """
+
+const small = "G *A B *C\nsecond half:\n*D E *F G"
+
 const dix = """
   repeat music: *G F#~G +A G *C C +B | *E F# +G E *D D +D
   *B A +G B *D C +B | *E F# +G C *B A +G
   """
+
+const midnight = """
+  It *came up-+on the *mid-night *clear,
+  that *glo-rious *song of *old,
+  from *an-gels *bend-ing *near the *earth
+  to *touch their *harps of *gold:
+  *Peace on the *earth, good *will to *men,
+  from *heav'n's all-*gra-cious *King.
+  The *world in *sol-emn *still-ness *lay
+  to *hear the *an-gels *sing.
+  """
+
+const calls = """
+  *Je-sus *calls us *o'er the *tu-mult
+  +of our *life's +wild, *rest-less *sea;
+  *day by *day his *sweet +voice *sound-eth,
+  *say-ing, *Chris-tian, *fol-low +me.
+  """
+
+const x = "a-*bide with *me"
+const y = "*ho-ly, *ho-ly"
 
 const beauty = """
   +For the *beau-ty +of the *earth,
@@ -21,6 +57,65 @@ const lord = """
 fn hymn_of(verses: [Str]) -> Hymn { Hymn.parse("", verses.join("\n\n")) }
 
 fn tune_of(music: Str) -> Tune { Tune.parse("", 50, music) }
+
+fn layout_of(verses: [Str], music: Str) -> Layout { Layout.of(hymn_of(verses), tune_of(music)) }
+
+fn headings_of(layout: Layout) -> List<Text> {
+  "{layout}".lines().filter(line => line.starts_with("Verse ")).map(line => copy line)
+}
+
+fn first_lines(verse: Str, count: Int) -> Text { verse.lines()[..count].join("\n") }
+
+test "an eight-line verse goes twice through a four-line tune" {
+  layout = layout_of([midnight], st_anne)
+  expect layout.way is :twice_through and headings_of(layout) == ["Verse 1, tune twice, penalty 7"]
+  expect layout.verses[0].lines[4]
+    is SungLine { line: 4, section: 0, phrase: 0, repeated: :no_repeat, .. }
+  expect not "{layout}".contains("again")
+  expect layout.awkward().map(found => (found.line, found.syllable.text, found.penalty))
+    == [(4, "Peace", 4), (4, "on", 3)]
+  expect layout_of(["*{midnight}"], st_anne).penalty() == 11
+}
+
+test "four-line verses go in pairs, and an odd last one takes the second half again" {
+  layout = layout_of([calls, calls, calls], joy)
+  expect layout.way is :in_pairs
+    and headings_of(layout) == [
+      "Verse 1, first half, penalty 0",
+      "Verse 2, second half, penalty 0",
+      "Verse 3, second half, penalty 0",
+    ]
+
+  expect layout.verses.map(verse => verse.lines.map(line => line.section))
+    == [[0, 0, 1, 1], [2, 2, 3, 3], [2, 2, 3, 3]]
+  expect not "{layout}".contains("again")
+}
+
+test "paired verses each keep their own penalty" {
+  expect layout_of([x, y, x], small).verses.map(verse => verse.penalty()) == [0, 0, 14]
+  expect layout_of([y, x], small).penalty() == 14
+  expect headings_of(layout_of(["{x}\n{y}"], small)) == ["Verse 1, penalty 0"]
+}
+
+test "a hymn is laid out as written if it can be, though pairs would cost less" {
+  layout = layout_of([x, y], "G *A B *C\nsecond half:\nrepeat words: *D E *F G")
+  expect layout.way is :as_written and layout.verses.map(verse => verse.penalty()) == [14, 14]
+}
+
+test "a refrain may take the second time through" {
+  layout = layout_of(["{x}\nRefrain\n{y}"], "G *A B *C")
+  expect layout.way is :twice_through and layout.penalty() == 14
+}
+
+test "a refusal names the latest verse that stops a way" {
+  expect layout_of([midnight, midnight, first_lines(midnight, 7)], st_anne) fails Unsingable {
+    verse: 2,
+  }
+
+  expect layout_of([first_lines(midnight, 4), midnight], st_anne) fails Unsingable { verse: 1 }
+  expect layout_of([calls, calls, first_lines(calls, 3)], joy) fails Unsingable { verse: 2 }
+  expect layout_of([calls], joy) fails Unsingable { verse: 0 }
+}
 
 test "a refrain is sung, scored and warned of after every verse" {
   heading = each("\n\nRefrain:", "\n\nCHORUS", "\nRefrain:")

@@ -59,15 +59,23 @@ test "a layout sings every syllable in order, at the plain version's penalty" (s
     hymn = samples.hymn_for(edit rng, tune)
     verses = plain.written_out(hymn)
     layout = Layout.of(hymn, tune) catch e {
-      expect verses.find_where(verse => plain.verse_penalty(verse, tune) is none) == e.verse
+      stops = plain.ways
+        .filter_map(way => plain.verse_penalties(hymn, tune, way))
+        .map(penalties => penalties.find(none) else panic("a way carries every verse"))
+      expect stops.max() == e.verse
       continue
     }
 
-    expect layout.penalty() == plain.hymn_penalty(hymn, tune)
+    expect plain.sung(hymn, tune) == (layout.way, layout.penalty())
     expect layout.verses.size == hymn.verses.size
+    parts = try plain.tunes_by_verse(verses.size, tune, layout.way)
     for index, verse in verses {
       sung = layout.verses[index]
-      expect sung.penalty() == plain.verse_penalty(verse, tune)
+      expect sung.penalty() == plain.verse_penalty(verse, parts[index])
+
+      new_music = sung.lines.filter(line => line.repeated is not :music)
+      expect new_music.map(line => tune.sections[line.section].phrases[line.phrase])
+        == parts[index].sections.flat_map(section => section.phrases)
 
       new_words = sung.lines.filter(line => line.repeated is not :words)
       expect new_words.map(line => line.syllables.map(s => s.syllable))
@@ -113,6 +121,26 @@ test "words are printed under their notes" {
 test "repeated music is marked" {
   layout = layout_of("a\nb", "repeat music: C")
   expect "{layout}" == "Verse 1, penalty 0\nC\na\nC  (music again)\nb\n"
+}
+
+// Each line's number, its section's, and what's repeated.
+fn places_in(verse: SungVerse) -> List<(Size, Size, Repeat)> {
+  verse.lines.map(line => (line.line, line.section, line.repeated))
+}
+
+test "the second time through may repeat words from the first, and takes its own repeats" {
+  echoed = layout_of("a\nb\nc", "repeat words: A\nB").verses[0]
+  expect places_in(echoed)
+    == [(0, 0, :no_repeat), (1, 1, :no_repeat), (1, 0, :words), (2, 1, :no_repeat)]
+  expect echoed.lines.map(line => line.is_second_time) == [false, false, true, true]
+  expect places_in(layout_of("a\nb\nc", "repeat music: A").verses[0])
+    == [(0, 0, :no_repeat), (1, 0, :no_repeat), (2, 0, :music)]
+}
+
+test "a half never repeats words from another verse" {
+  music = "A B\nsecond half:\nrepeat words: C D\nE"
+  expect layout_of("a b\n\nc d\ne", music).way is :in_pairs
+  expect layout_of("a b\n\ne", music) fails Unsingable { verse: 1 }
 }
 
 test "a refrain is headed once in each verse, even if its words are repeated" {

@@ -2,8 +2,9 @@
 // scores each one. It calls none of the package's code, and has its own copy of the penalties.
 
 import unicode
+import ./doubling { Way }
 import ./tunebook { Pairing, Standard }
-import ./tunes { Beat, Phrase, Tune }
+import ./tunes { Beat, Phrase, Section, Tune }
 import ./words { Hymn, Line, Stress, Verse }
 
 pub fn penalty(stress: Stress, beat: Beat) -> Int {
@@ -91,16 +92,51 @@ pub fn written_out(hymn: Hymn) -> List<Verse> {
   hymn.verses.map(verse => Verse { lines: verse.lines + hymn.refrain })
 }
 
-pub fn hymn_penalty(hymn: Hymn, tune: Tune) -> Int? {
+// The tune that each verse is sung to, written out, or none if a way doesn't apply.
+pub fn tunes_by_verse(count: Int, tune: Tune, way: Way) -> List<Tune>? {
+  music: List<List<Section>> = match way {
+    :as_written => List.filled(count, tune.sections)
+    :twice_through => List.filled(count, tune.sections + tune.sections)
+    :in_pairs => {
+      half = try tune.second_half
+      if count < 2 { return none }
+      pair: List<List<Section>> = [tune.sections[..half], tune.sections[half..]]
+      List.filled(count / 2, pair).flat_map(each => each) + List.filled(count % 2, pair[1])
+    }
+  }
+
+  music.map(sections => Tune { name: "", familiarity: 0, sections })
+}
+
+// Each verse's penalty, or none if a way doesn't apply.
+pub fn verse_penalties(hymn: Hymn, tune: Tune, way: Way) -> List<Int?>? {
+  tunes = try tunes_by_verse(hymn.verses.size, tune, way)
+  verses = written_out(hymn)
+  List.filled_by(verses.size, v => verse_penalty(verses[v], tunes[v]))
+}
+
+pub fn way_penalty(hymn: Hymn, tune: Tune, way: Way) -> Int? {
+  tunes = try tunes_by_verse(hymn.verses.size, tune, way)
   var worst = 0
-  for verse in written_out(hymn) { worst = max(worst, try verse_penalty(verse, tune)) }
+  for v, verse in written_out(hymn) { worst = max(worst, try verse_penalty(verse, tunes[v])) }
   worst
+}
+
+pub const ways: [Way; 3] = [:as_written, :in_pairs, :twice_through]
+
+// The first way that carries the hymn, and its penalty.
+pub fn sung(hymn: Hymn, tune: Tune) -> (Way, Int)? {
+  for way in ways {
+    if way_penalty(hymn, tune, way) is some(score) { return (way, score) }
+  }
+
+  none
 }
 
 pub fn pairings(hymn: Hymn, tunes: [Tune], standard: Standard) -> List<Pairing> {
   var found = List<Pairing>()
   for index, tune in tunes {
-    score = hymn_penalty(hymn, tune) else continue
+    score = way_penalty(hymn, tune, :as_written) else continue
     if score <= standard.max_penalty and tune.familiarity >= standard.min_familiarity {
       found.push(Pairing { tune: index, penalty: score })
     }

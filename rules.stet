@@ -3,6 +3,7 @@
 //
 // A cost is a penalty, or none for something that can't be sung.
 
+import ./doubling { Part, Way }
 import ./route { Placement }
 import ./tunes { Beat, Note, Phrase, Repeat, Section, Tune }
 import ./words { Hymn, Line, Stress, Syllable }
@@ -62,30 +63,60 @@ pub spec fn rest_of_line(syllables: [Syllable], notes: [Note], begun: Int, playe
   either(if_begun, rest_of_line(syllables, notes, begun, played + 1))
 }
 
-// The cost of a hymn is that of its worst verse.
+// The cost of a hymn, in the way that it's sung.
 pub spec fn hymn_cost(hymn: Hymn, tune: Tune) -> Int? {
-  claim (result is none) == any v in 0..hymn.verses.size { verse_cost(hymn, v, tune) is none }
-  claim every v in 0..hymn.verses.size { is_no_worse(verse_cost(hymn, v, tune), result) }
-  claim any v in 0..hymn.verses.size { verse_cost(hymn, v, tune) == result }
+  way_cost(hymn, tune, try way_of(hymn, tune))
+}
 
-  worst_cost(hymn, tune, hymn.verses.size)
+// The first way that can carry every verse.
+pub spec fn way_of(hymn: Hymn, tune: Tune) -> Way? {
+  if way_cost(hymn, tune, :as_written) is not none { return Way.as_written }
+  if way_cost(hymn, tune, :in_pairs) is not none { return Way.in_pairs }
+  if way_cost(hymn, tune, :twice_through) is not none { return Way.twice_through }
+  none
+}
+
+// The cost of a way is that of its worst verse.
+pub spec fn way_cost(hymn: Hymn, tune: Tune, way: Way) -> Int? {
+  if is_allowed(way, hymn, tune) { worst_cost(hymn, tune, way, hymn.verses.size) } else { none }
+}
+
+pub spec fn is_allowed(way: Way, hymn: Hymn, tune: Tune) -> Bool {
+  if way is :in_pairs { hymn.verses.size >= 2 and tune.second_half is not none } else { true }
 }
 
 // The cost of the worst of the first `count` verses.
-pub spec fn worst_cost(hymn: Hymn, tune: Tune, count: Int) -> Int? {
+pub spec fn worst_cost(hymn: Hymn, tune: Tune, way: Way, count: Int) -> Int? {
   require 0 <= count <= hymn.verses.size
   claim is_no_worse(0, result)
-  claim every v in 0..count { is_no_worse(verse_cost(hymn, v, tune), result) }
-  claim count == 0 or any v in 0..count { verse_cost(hymn, v, tune) == result }
+  claim every v in 0..count { is_no_worse(verse_cost(hymn, v, tune, way), result) }
+  claim count == 0 or any v in 0..count { verse_cost(hymn, v, tune, way) == result }
   decreases count
 
   if count == 0 { return 0 }
-  max(try worst_cost(hymn, tune, count - 1), try verse_cost(hymn, count - 1, tune))
+  max(try worst_cost(hymn, tune, way, count - 1), try verse_cost(hymn, count - 1, tune, way))
 }
 
 // The least cost of a verse over every choice of slurs and repeats.
-pub spec fn verse_cost(hymn: Hymn, v: Int, tune: Tune) -> Int? {
-  lines_cost(lines_of(hymn, v), tune.sections)
+pub spec fn verse_cost(hymn: Hymn, v: Int, tune: Tune, way: Way) -> Int? {
+  lines_cost(lines_of(hymn, v), sections_of(tune, part_of(way, v, hymn.verses.size)))
+}
+
+// In pairs, verses take the halves by turns, but the last one always takes the second.
+pub spec fn part_of(way: Way, v: Int, verse_count: Int) -> Part {
+  if way is :as_written { return :whole }
+  if way is :twice_through { return :twice }
+  if v % 2 != 0 or v + 1 == verse_count { :second_half } else { :first_half }
+}
+
+// Each part is sung like a tune of its own.
+pub spec fn sections_of(tune: Tune, part: Part) -> [Section] {
+  match part {
+    :whole => tune.sections
+    :first_half => if tune.second_half is some(half) { tune.sections[..half] } else { [] }
+    :second_half => if tune.second_half is some(half) { tune.sections[half..] } else { [] }
+    :twice => tune.sections + tune.sections
+  }
 }
 
 // A verse is sung as if the refrain were written at its end.

@@ -2,6 +2,7 @@
 
 import random { Rng }
 import unicode
+import ./plain
 import ./tunes { Beat, Note, Phrase, Repeat, Section, Slur, Tune }
 import ./words { Hymn, Line, Stress, Syllable, Verse }
 
@@ -42,7 +43,16 @@ pub fn any_tune(edit rng: Rng) -> Tune {
     sections.push(Section { phrases, repeat: Repeat.all[rng.below(3)] })
   }
 
-  Tune { name: "Tune", familiarity: 25 * rng.below(5), sections }
+  Tune {
+    name: "Tune",
+    familiarity: 25 * rng.below(5),
+    second_half: any_half(edit rng, sections.size),
+    sections,
+  }
+}
+
+pub fn any_half(edit rng: Rng, section_count: Int) -> Size? {
+  if section_count > 1 and rng.chance(0.7) { 1 + rng.below(section_count - 1) } else { none }
 }
 
 // A verse that can be sung to the tune, by some of its slurs and repeats.
@@ -83,13 +93,15 @@ fn line_for(edit rng: Rng, phrase: Phrase) -> Line {
   Line { syllables }
 }
 
-// Most of its verses can be sung to the tune. Some hymns are as long as a metrical psalm.
+// Most of its verses can be sung to the tune, in one way or another. Some hymns are as long as a
+// metrical psalm.
 pub fn hymn_for(edit rng: Rng, tune: Tune) -> Hymn {
   count = if rng.chance(0.2) { 4 + rng.below(17) } else { 1 + rng.below(3) }
+  way = if rng.chance(0.5) { plain.ways[0] } else { plain.ways[1 + rng.below(2)] }
   var verses = List<Verse>()
-  for _ in 0..count {
+  for music in plain.tunes_by_verse(count, tune, way) else List.filled(count, tune) {
     is_stray = rng.chance(min(0.1, 0.3 / F64(count)))
-    verses.push(if is_stray { any_verse(edit rng) } else { verse_for(edit rng, tune) })
+    verses.push(if is_stray { any_verse(edit rng) } else { verse_for(edit rng, music) })
   }
 
   hymn = Hymn { title: "Hymn", verses }

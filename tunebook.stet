@@ -6,7 +6,7 @@ import parallel
 import ./catalog { Catalog, Hit, Wanted, penalty_of, rank_of }
 import ./layout { Layout }
 import ./melodies { are_melodies_of, melodies_of }
-import ./rules { hymn_cost, lines_of, rest_of_line, run_cost, sections_cost, verse_cost }
+import ./rules { lines_of, rest_of_line, run_cost, sections_cost, verse_cost, way_cost }
 import ./scan { too_high }
 import ./tunes { Familiarity, Note, Phrase, Tune }
 import ./words { Hymn, Line, Syllable, Verse }
@@ -52,7 +52,7 @@ pub fn Tunebook.pairings(self, hymn: Hymn, standard: Standard = Standard {}) -> 
 // The penalty of a hymn's worst verse on a tune, if the tune suits it.
 pub spec fn suited_cost(tunes: [Tune], index: Int, hymn: Hymn, standard: Standard) -> Int? {
   tune = try tunes.get(index)
-  cost = try hymn_cost(hymn, tune)
+  cost = try way_cost(hymn, tune, :as_written)
   if cost <= standard.max_penalty and tune.familiarity >= standard.min_familiarity {
     cost
   } else {

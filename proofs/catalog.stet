@@ -14,7 +14,7 @@ pub spec data Wanted {
 // The penalty of the tune with this rank, if it meets both limits.
 pub spec fn Wanted.penalty(self, rank: Int) -> Int? {
   tune = try @tunes.get(try @ranking.get(rank))
-  cost = try hymn_cost(@hymn, tune)
+  cost = try way_cost(@hymn, tune, :as_written)
   if cost <= @max_penalty and tune.familiarity >= @min_familiarity { cost } else { none }
 }
 

@@ -3,16 +3,19 @@
 part of layout
 
 // Leaving out repeated words gives the verse's syllables, line for line, and leaving out repeated
-// music gives the tune's notes. Nothing is repeated in a section that doesn't allow it.
+// music gives the notes of its part of the tune. Nothing is repeated in a section that doesn't
+// allow it.
 pub proof fn nothing_is_lost(sung: SungVerse, verse: [Line], tune: Tune) {
   require sung.sings(verse, tune)
+
+  spec sections = sections_of(tune, sung.part)
   claim words_of(sung.lines) == verse.map(line => line.syllables)
-  claim music_of(sung.lines) == notes_of(tune.sections)
+  claim music_of(sung.lines) == notes_of(sections)
   claim every line in sung.lines {
     line.repeated is :no_repeat or line.repeated == tune.sections[line.section].repeat
   }
 
-  sections_are_whole(sung.lines, verse, tune, tune.sections.size, verse.size)
+  sections_are_whole(sung.lines, verse, tune, sung.part, sections.size, verse.size)
 }
 
 spec fn words_of(lines: [SungLine]) -> [[Syllable]] {
@@ -31,15 +34,25 @@ spec fn notes_of(sections: [Section]) -> [[Note]] {
   sections.flat_map(section => section.phrases.map(phrase => phrase.notes))
 }
 
-proof fn sections_are_whole(lines: [SungLine], verse: [Line], tune: Tune, count: Int, sung: Int) {
-  require 0 <= count <= tune.sections.size, every line in lines { line.sings(verse, tune) }
+proof fn sections_are_whole(
+  lines: [SungLine],
+  verse: [Line],
+  tune: Tune,
+  part: Part,
+  count: Int,
+  sung: Int,
+) {
+  spec sections = sections_of(tune, part)
 
-  spec route = lines.map(line => line.placement())
+  require 0 <= count <= sections.size,
+    every line in lines { line.sings(verse, tune) and line.is_in(tune, part) }
 
-  require is_route(route, tune.sections, count, sung)
+  spec route = lines.map(line => line.placement(tune, part))
+
+  require is_route(route, sections, count, sung)
 
   claim 0 <= sung <= verse.size and words_of(lines) == verse[..sung].map(line => line.syllables)
-  claim music_of(lines) == notes_of(tune.sections[..count])
+  claim music_of(lines) == notes_of(sections[..count])
   claim every line in lines {
     line.repeated is :no_repeat or line.repeated == tune.sections[line.section].repeat
   }
@@ -47,19 +60,19 @@ proof fn sections_are_whole(lines: [SungLine], verse: [Line], tune: Tune, count:
   decreases count
 
   if count > 0 {
-    section = tune.sections[count - 1]
+    section = sections[count - 1]
     (index, size) = (count - 1, section.phrases.size)
     before = lines[..lines.size - size]
     if ends_with_pass(route, index, size, sung, :no_repeat) {
-      pass_is_whole(lines, verse, tune, index, sung, :no_repeat)
-      sections_are_whole(before, verse, tune, index, sung - size)
+      pass_is_whole(lines, verse, tune, part, index, sung, :no_repeat)
+      sections_are_whole(before, verse, tune, part, index, sung - size)
     } else {
-      pass_is_whole(lines, verse, tune, index, sung, section.repeat)
+      pass_is_whole(lines, verse, tune, part, index, sung, section.repeat)
       if section.repeat is :words {
-        sections_are_whole(before, verse, tune, index, sung)
+        sections_are_whole(before, verse, tune, part, index, sung)
       } else {
-        pass_is_whole(before, verse, tune, index, sung - size, :no_repeat)
-        sections_are_whole(before[..before.size - size], verse, tune, index, sung - 2 * size)
+        pass_is_whole(before, verse, tune, part, index, sung - size, :no_repeat)
+        sections_are_whole(before[..before.size - size], verse, tune, part, index, sung - 2 * size)
       }
     }
   }
@@ -69,20 +82,30 @@ proof fn pass_is_whole(
   lines: [SungLine],
   verse: [Line],
   tune: Tune,
+  part: Part,
   index: Int,
   end: Int,
   repeated: Repeat,
 ) {
-  require 0 <= index < tune.sections.size, every line in lines { line.sings(verse, tune) }
+  spec sections = sections_of(tune, part)
 
-  spec phrases = tune.sections[index].phrases
+  require 0 <= index < sections.size,
+    every line in lines { line.sings(verse, tune) and line.is_in(tune, part) }
+
+  spec phrases = sections[index].phrases
   spec start = lines.size - phrases.size
 
-  require ends_with_pass(lines.map(line => line.placement()), index, phrases.size, end, repeated)
+  require ends_with_pass(
+    lines.map(line => line.placement(tune, part)),
+    index,
+    phrases.size,
+    end,
+    repeated,
+  )
 
   claim phrases.size <= end <= verse.size
   claim every at in start..lines.size {
-    lines[at].section == index and lines[at].repeated == repeated
+    tune.sections.get(lines[at].section) == sections[index] and lines[at].repeated == repeated
   }
 
   claim words_of(lines)
@@ -99,9 +122,9 @@ proof fn pass_is_whole(
       music_of(lines[..start]) + phrases.map(phrase => phrase.notes)
     }
 
-  route = lines.map(line => line.placement())
+  route = lines.map(line => line.placement(tune, part))
   prove every at in start..lines.size {
-    lines[at].placement() == route[at] and lines[at].sings(verse, tune)
+    lines[at].placement(tune, part) == route[at] and lines[at].sings(verse, tune)
   }
 
   prove lines[start].line == end - phrases.size and lines[lines.size - 1].line == end - 1
@@ -116,26 +139,39 @@ proof fn pass_is_whole(
   prove music_of(lines) == music_of(lines[..start]) + music_of(pass)
 }
 
-// No way of singing a verse that the tune allows costs less than the one in its layout.
-pub proof fn no_layout_is_better(other: SungVerse, verse: [Line], tune: Tune) {
-  require other.sings(verse, tune)
-  claim is_no_worse(lines_cost(verse, tune.sections), other.cost())
-
-  route = other.lines.map(line => line.placement())
-  no_route_is_better(route, verse, tune.sections, tune.sections.size, verse.size)
-  lines_cost_no_less(other.lines, verse, tune)
+// A hymn begins at the start of its tune and ends at the end, and a first half is always followed
+// by the second.
+pub proof fn never_stops_halfway(layout: Layout, hymn: Hymn, tune: Tune) {
+  require layout.verses.size == hymn.verses.size, way_of(hymn, tune) == layout.way
+  require every v, sung in layout.verses { sung.is_best_for(hymn, v, tune, layout.way) }
+  claim layout.verses[0].part is not :second_half
+  claim every v, sung in layout.verses {
+    if sung.part is :first_half { layout.verses.get(v + 1)?.part == Part.second_half }
+  }
 }
 
-proof fn lines_cost_no_less(lines: [SungLine], verse: [Line], tune: Tune) {
-  require every line in lines { line.sings(verse, tune) }
+// No way of singing a verse that its part allows costs less than the one in its layout.
+pub proof fn no_layout_is_better(other: SungVerse, verse: [Line], tune: Tune) {
+  require other.sings(verse, tune)
+
+  spec sections = sections_of(tune, other.part)
+  claim is_no_worse(lines_cost(verse, sections), other.cost())
+
+  route = other.lines.map(line => line.placement(tune, other.part))
+  no_route_is_better(route, verse, sections, sections.size, verse.size)
+  lines_cost_no_less(other.lines, verse, tune, other.part)
+}
+
+proof fn lines_cost_no_less(lines: [SungLine], verse: [Line], tune: Tune, part: Part) {
+  require every line in lines { line.sings(verse, tune) and line.is_in(tune, part) }
   claim is_no_worse(
-    route_cost(lines.map(line => line.placement()), verse, tune.sections),
+    route_cost(lines.map(line => line.placement(tune, part)), verse, sections_of(tune, part)),
     lines.sum(line => total_cost(line.syllables)),
   )
   decreases lines.size
 
   if lines.last() is some(last) {
-    lines_cost_no_less(lines[..lines.size - 1], verse, tune)
+    lines_cost_no_less(lines[..lines.size - 1], verse, tune, part)
     no_slurs_are_better(
       last.syllables,
       verse[last.line],

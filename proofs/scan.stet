@@ -23,7 +23,7 @@ pub spec data Search { shelf: Shelf, hymn: Hymn, limit: Int, min_familiarity: In
 pub spec fn Search.cost(self, block: Int, lane: Int, count: Int) -> Int? {
   tune = try @shelf.tune_at(block, lane)
   if tune.familiarity < @min_familiarity or not (0 <= count <= @hymn.verses.size) { return none }
-  worst_cost(@hymn, tune, count)
+  worst_cost(@hymn, tune, :as_written, count)
 }
 
 pub spec fn Search.has_found(self, worst: [Row], live: u64, count: Int) -> Bool {

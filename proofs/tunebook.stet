@@ -144,10 +144,10 @@ proof fn light_sections_are_free(light: [Line], lines: [Line], tune: Tune, count
 
 proof fn light_hymn_is_free(light: Hymn, hymn: Hymn, tune: Tune) {
   require is_light_copy(light, hymn)
-  claim hymn_cost(light, tune) == for_free(hymn_cost(hymn, tune))
+  claim way_cost(light, tune, :as_written) == for_free(way_cost(hymn, tune, :as_written))
 
   prove every v in 0..hymn.verses.size {
-    verse_cost(light, v, tune) == for_free(verse_cost(hymn, v, tune))
+    verse_cost(light, v, tune, :as_written) == for_free(verse_cost(hymn, v, tune, :as_written))
   } by {
     lines = lines_of(hymn, v)
     light_sections_are_free(lines_of(light, v), lines, tune, tune.sections.size, lines.size)
@@ -175,7 +175,7 @@ proof fn finds_singable(
 
   claim every rank in 0..ranking.size {
     if tunes[ranking[rank]].familiarity >= min_familiarity
-        and hymn_cost(hymn, tunes[ranking[rank]]) is not none {
+        and way_cost(hymn, tunes[ranking[rank]], :as_written) is not none {
       any hit in hits { rank_of(hit) == rank }
     }
   } by {
