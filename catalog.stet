@@ -1,4 +1,4 @@
-// Finds the shelves that a hymn might fit, and ranks the tunes on them that suit it.
+// Finds the racks that a hymn might fit, and ranks the tunes on them that suit it.
 
 part proofs/catalog
 
@@ -9,7 +9,7 @@ import ./scan {
   ExactPenalty, Query, QueryVerse, Row, Scanner, Search, agrees, lanes_within, shelf_is_out,
 }
 import ./set_bits { set_bits }
-import ./shelves { Shelf, are_rising, are_shelves_of, is_ranking, lane_count, shelve }
+import ./shelves { Rack, are_rising, are_racks_of, is_ranking, lane_count, shelve }
 import ./tunes { Familiarity, Tune }
 import ./ways { Route, SizeBounds }
 import ./words { Hymn }
@@ -33,50 +33,49 @@ pub fn rank_of(hit: Hit) -> Size {
 
 pub spec fn hit_number(penalty: Int, rank: Int) -> Int { penalty * (1 << 32) + rank }
 
-// One of a shelf's routes.
-data Entry { bounds: SizeBounds, shelf: Size }
+// One of a rack's routes.
+data Entry { bounds: SizeBounds, rack: Size }
 
 pub type Catalog {
-  shelves: List<Shelf>,
+  racks: List<Rack>,
 
-  // Every listed route, by its number of lines and then in the shelves' order.
+  // Every listed route, by its number of lines and then in the racks' order.
   by_line_count: List<List<Entry>>,
 
-  // The shelves whose routes aren't listed.
+  // The racks whose routes aren't listed.
   intricate: List<Size>,
   pub readonly tunes: ProofOnly<List<Tune>>,
   pub readonly ranking: ProofOnly<List<Size>>,
 }
-  claim are_shelves_of(@shelves, @tunes, @ranking)
-  claim lists_intricate(@intricate, @shelves, @shelves.size)
-    and lists_routes(@by_line_count, @shelves, @shelves.size)
+  claim are_racks_of(@racks, @tunes, @ranking)
+  claim lists_intricate(@intricate, @racks, @racks.size)
+    and lists_routes(@by_line_count, @racks, @racks.size)
 
 // `ranking` holds the index of each tune, and a tune's position there is its rank.
 pub fn Catalog.new(tunes: [Tune], ranking: [Size]) -> Catalog {
   proved require is_ranking(ranking, tunes)
   claim result.tunes == tunes and result.ranking == ranking
 
-  shelves = shelve(tunes, ranking)
+  racks = shelve(tunes, ranking)
   var by_line_count = List<List<Entry>>(), intricate = List<Size>()
-  for index, shelf in shelves {
-    :listed(routes) = shelf.ways else {
+  for index, rack in racks {
+    :listed(routes) = rack.whole.ways else {
       intricate.push(index)
       continue
     }
 
     spec before = by_line_count
     for at, route in routes {
-      invariant are_entries(by_line_count, shelves, index + 1)
-        and adds_entries(by_line_count, before)
+      invariant are_entries(by_line_count, racks, index + 1) and adds_entries(by_line_count, before)
       invariant every r in 0..at { lists_route(by_line_count, routes[r], index) }
 
       by_line_count.grow_to(route.line_count + 1, [])
-      by_line_count[route.line_count].push(Entry { bounds: route.bounds, shelf: index })
+      by_line_count[route.line_count].push(Entry { bounds: route.bounds, rack: index })
     }
   }
 
   Catalog {
-    shelves,
+    racks,
     by_line_count,
     intricate,
     tunes: proof_only(tunes),
@@ -84,16 +83,16 @@ pub fn Catalog.new(tunes: [Tune], ranking: [Size]) -> Catalog {
   }
 }
 
-// Leaves out only shelves that can't carry the verse.
-inline fn Catalog.shelves_for(self, verse: QueryVerse) -> List<Size> {
+// Leaves out only racks that can't carry the verse.
+inline fn Catalog.racks_for(self, verse: QueryVerse) -> List<Size> {
   proved require verse.has_sizes()
-  claim are_different(result) and every index in result { index < @shelves.size }
-  claim every index, shelf in @shelves {
+  claim are_different(result) and every index in result { index < @racks.size }
+  claim every index, rack in @racks {
     result.has(index)
-      or every tune in shelf.tunes { lines_cost(verse.lines, tune.sections) is none }
+      or every tune in rack.whole.tunes { lines_cost(verse.lines, tune.sections) is none }
   } by {
-    if shelf.ways is :listed(routes) and not result.has(index) {
-      shelf_is_out(shelf, routes, verse)
+    if rack.whole.ways is :listed(routes) and not result.has(index) {
+      shelf_is_out(rack.whole, routes, verse)
     }
   }
 
@@ -102,15 +101,15 @@ inline fn Catalog.shelves_for(self, verse: QueryVerse) -> List<Size> {
   for at, entry in entries {
     invariant every i in @intricate.size..found.size {
       at > 0
-        and is_listed(@shelves, found[i])
-        and found[i] <= found[found.size - 1] <= entries[at - 1].shelf
+        and is_listed(@racks, found[i])
+        and found[i] <= found[found.size - 1] <= entries[at - 1].rack
     }
 
     invariant every e in 0..at {
-      if entries[e].bounds.include(verse.sizes) { found.has(entries[e].shelf) }
+      if entries[e].bounds.include(verse.sizes) { found.has(entries[e].rack) }
     }
 
-    if entry.bounds.admit(verse.sizes) and found.last() != entry.shelf { found.push(entry.shelf) }
+    if entry.bounds.admit(verse.sizes) and found.last() != entry.rack { found.push(entry.rack) }
   }
 
   found
@@ -135,20 +134,20 @@ pub simd fn Catalog.hits(
   var hits = List<Hit>(), scanner = Scanner.new(), limit: ExactPenalty = max_penalty
   if count == 0 { return hits }
   hits.reserve(few)
-  indexes = @shelves_for(query.verses[0])
+  indexes = @racks_for(query.verses[0])
   for at, index in indexes {
-    invariant wanted.are_from(hits, count, @shelves, indexes, at)
+    invariant wanted.are_from(hits, count, @racks, indexes, at)
 
-    shelf = @shelves[index]
-    live = scanner.scan(shelf, query, limit, min_familiarity)
+    rack = @racks[index]
+    live = scanner.scan(rack, :as_written, query, limit, min_familiarity)
     spec (before, scan_limit) = (hits, limit)
-    keep_shelf(edit hits, count, scanner.worst, live, shelf.ranks, edit limit)
+    keep_shelf(edit hits, count, scanner.worst, live, rack.ranks, edit limit)
     proof wanted.takes_shelf(
-      hits, before, count, @shelves, indexes, at, scanner.worst, live, scan_limit,
+      hits, before, count, @racks, indexes, at, scanner.worst, live, scan_limit,
     )
   }
 
-  proof wanted.has_all(hits, count, @shelves, indexes)
+  proof wanted.has_all(hits, count, @racks, indexes)
   if count > few {
     spec unsorted = hits
     numbers.sort_u64s(edit hits)

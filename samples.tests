@@ -127,9 +127,11 @@ pub fn hymn_with_odd_verse(count: Int, odd_index: Int, odd_verse: Str) -> Hymn {
   )
 }
 
-// A tune that has the same sections and repeats as another, with different notes.
+// A tune that has the same sections and repeats as another, with different notes, and now and then
+// different halves.
 pub fn tune_like(edit rng: Rng, model: Tune) -> Tune {
   var tune = Tune { ..model, familiarity: 25 * rng.below(5) }
+  if rng.chance(0.2) { tune.second_half = any_half(edit rng, tune.sections.size) }
   for edit section in tune.sections {
     for edit phrase in section.phrases {
       if rng.chance(0.3) { phrase = any_phrase(edit rng, 4) }

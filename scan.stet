@@ -6,14 +6,15 @@
 part proofs/scan_lines, proofs/scan_passes, proofs/scan_routes, proofs/scan
 
 import masks
+import ./doubling { Part, Way, part_for }
 import ./route { cost_after_pass, cost_before }
 import ./rules {
-  both, either, is_no_worse, line_cost, lines_cost, lines_of, worst_cost, rest_of_line, run_cost,
-  syllable_cost,
+  both, either, is_no_worse, is_allowed, line_cost, lines_cost, lines_of, part_of, verse_cost,
+  worst_cost, rest_of_line, run_cost, syllable_cost,
 }
 import ./set_bits { set_bits }
 import ./shelves {
-  Codes, Shelf, ShelvedPhrase, StressBits, bit_positions, code_at, forms_row, lane_count,
+  Codes, Rack, Shelf, ShelvedPhrase, StressBits, bit_positions, code_at, forms_row, lane_count,
   max_blocks, optional_before, stress_bit, unslurred_before,
 }
 import ./tunes { Familiarity, Note, Phrase, Tune, pass_at, phrases_of, section_in_phrases }
@@ -101,20 +102,29 @@ pub type Scanner {
 
 pub fn Scanner.new() -> Scanner { Scanner {} }
 
-// Returns a bit for each block that has a tune within both limits. In those blocks, `worst` then
-// has those tunes' penalties, and is over max_penalty in every other lane.
+// Returns a bit for each block that has a tune within both limits, sung in this way. In those
+// blocks, `worst` then has those tunes' penalties, and is over max_penalty in every other lane.
 pub inline fn Scanner.scan(
   edit self,
-  shelf: Shelf,
+  rack: Rack,
+  way: Way,
   query: Query,
   max_penalty: ExactPenalty,
   min_familiarity: Familiarity,
 ) -> u64 {
-  proved require shelf.is_packed(), query.is_valid()
-  spec search = Search { shelf, hymn: query.hymn, limit: max_penalty, min_familiarity }
+  proved require rack.is_packed(), query.is_valid()
+  spec search = Search {
+    shelf: rack.whole,
+    hymn: query.hymn,
+    way,
+    limit: max_penalty,
+    min_familiarity,
+  }
+
   claim search.has_found(@worst, result, query.hymn.verses.size)
 
-  var live = @start(shelf, min_familiarity)
+  if way is :in_pairs and (rack.halves is none or query.verses.size < 2) { return 0 }
+  var live = @start(rack.whole, min_familiarity)
   proof search.starts(@worst, live)
   for v, verse in query.verses {
     // Each lane has the worst of the verses so far, or is over the limit just if that is.
@@ -125,6 +135,7 @@ pub inline fn Scanner.scan(
       break
     }
 
+    shelf = rack.shelf(part_for(way, v, query.verses.size)) else panic("the tunes have halves")
     spec (worst, was_live) = (@worst, live)
     outcome = match shelf.ways {
       :listed(routes) =>
@@ -139,7 +150,7 @@ pub inline fn Scanner.scan(
       :scored => live = @keep_worst(live, max_penalty)
     }
 
-    proof search.takes_verse(v, outcome, @best, worst, was_live, @worst, live)
+    proof search.takes_verse(v, shelf, outcome, @best, worst, was_live, @worst, live)
   }
 
   live

@@ -2,13 +2,16 @@
 //
 // A shelf holds tunes of one meter, which is the number of unslurred notes in each phrase. Those
 // notes line up across the shelf, so a line with just that many syllables is scored by one sum.
+// A rack has a shelf for each part of those tunes that a verse may be sung to.
 
-part proofs/lanes, proofs/shelves
+part proofs/lanes, proofs/racks, proofs/shelves
 
 import parallel
+import ./doubling { Part }
+import ./rules { sections_of }
 import ./tunes { Beat, Note, Phrase, Repeat, Tune, phrases_in, phrases_of, section_in_phrases }
 import ./underlay { stress_penalty, unslurred_count }
-import ./ways { Ways, form_of, is_form_of, is_intricate, max_forms }
+import ./ways { Ways, form_of, is_form_of, is_intricate, is_intricate_twice, max_forms }
 import ./words { Stress }
 
 pub const lane_count = 64
@@ -58,15 +61,12 @@ pub fn ShelvedPhrase.counts_row(self) -> Int { @first_row + @fewest_syllables + 
 pub const forms_row = 0
 
 pub data Shelf {
-  // The rank of the tune in each lane, in rising order.
-  ranks: List<u32>,
-
   // For each block, one more than each tune's familiarity, or 0 in a lane that has no tune.
   known: List<[u8; lane_count]>,
   phrases: List<ShelvedPhrase>,
   ways: Ways,
   rows_per_block: Size,
-  rows: List<Codes>,
+  rows: Frozen<List<Codes>>,
 
   // The tune in each lane.
   tunes: ProofOnly<List<Tune>>,
@@ -78,43 +78,70 @@ pub inline fn Shelf.block(self, number: Int) -> [Codes] {
   @rows.chunk(number, @rows_per_block)
 }
 
-// The tunes that will go on a shelf, and the number of each one's form.
+// Its shelves have each tune in the same lane, and share their rows.
+pub data Rack {
+  // The rank of the tune in each lane, in rising order.
+  ranks: List<u32>,
+  whole: Shelf,
+  twice: Shelf,
+  halves: Halves?,
+}
+
+pub data Halves { first: Shelf, second: Shelf }
+
+pub inline fn Rack.shelf(self, part: Part) -> read Shelf? {
+  match part {
+    :whole => @whole
+    :first_half => if @halves is some(halves) { halves.first } else { none }
+    :second_half => if @halves is some(halves) { halves.second } else { none }
+    :twice => @twice
+  }
+}
+
+// How many sections and phrases a tune has in its first half.
+data Split { sections: Size, phrases: Size }
+
+// The tunes that will go on a rack, and the number of each one's form.
 data Pile {
   meter: ProofOnly<List<Int>>,
+  split: Split?,
   ranks: List<u32> = [],
   form_numbers: List<Code> = [],
   forms: List<ways.Form> = [],
 }
 
 // `ranking` holds the index of each tune, and a tune's position there is its rank.
-pub fn shelve(tunes: [Tune], ranking: [Size]) -> List<Shelf> {
+pub fn shelve(tunes: [Tune], ranking: [Size]) -> List<Rack> {
   proved require is_ranking(ranking, tunes)
-  claim are_shelves_of(result, tunes, ranking)
+  claim are_racks_of(result, tunes, ranking)
 
-  parallel.map(piles_of(tunes, ranking), pile => shelf_of(pile, tunes, ranking))
+  parallel.map(piles_of(tunes, ranking), pile => rack_of(pile, tunes, ranking))
 }
 
 fn piles_of(tunes: [Tune], ranking: [Size]) -> List<Pile> {
   proved require is_ranking(ranking, tunes)
   claim are_piles_of(result, tunes, ranking, ranking.size)
 
-  keys = parallel.map(tunes, tune => (meter_of(tune), form_of(tune)))
-  var piles = List<Pile>(), open_piles = Map<(List<Int>, ways.Form), Int>()
+  keys = parallel.map(tunes, tune => (meter_of(tune), split_of(tune), form_of(tune)))
+  var piles = List<Pile>(), open_piles = Map<(List<Int>, Split?, ways.Form), Int>()
   for rank, index in ranking {
     invariant are_piles_of(piles, tunes, ranking, rank)
     invariant every key, at in open_piles {
-      0 <= at < piles.size and piles[at].has_key(key.0, key.1)
+      0 <= at < piles.size and piles[at].has_key(key.0, key.1, key.2)
     }
 
-    (meter, form) = keys[index]
+    (meter, split, form) = keys[index]
     spec before = piles
 
-    // Tunes with so many repeats that their routes aren't listed have to share their form too.
-    edit open =
-      open_piles.get_or_insert((meter, if is_intricate(form) { form } else { [] }), piles.size)
+    // Tunes with so many repeats that their routes aren't listed, at least twice through, have to
+    // share their form too.
+    edit open = open_piles.get_or_insert(
+      (meter, split, if is_intricate_twice(form) { form } else { [] }),
+      piles.size,
+    )
     if open == piles.size or not piles[open].has_room_for(form) {
       open = piles.size
-      piles.push(Pile { meter: proof_only(meter) })
+      piles.push(Pile { meter: proof_only(meter), split })
     }
 
     piles[open].add(u32(rank), form)
@@ -143,6 +170,20 @@ fn meter_of(tune: Tune) -> List<Int> {
   meter
 }
 
+fn split_of(tune: Tune) -> Split? {
+  claim is_split_of(result, tune)
+
+  half = try tune.second_half
+  var phrases = 0
+  for s in 0..half {
+    invariant phrases == phrases_in(tune, s).size
+
+    phrases += tune.sections[s].phrases.size
+  }
+
+  Split { sections: half, phrases }
+}
+
 fn Pile.has_room_for(self, form: ways.Form) -> Bool {
   @ranks.size < max_blocks * lane_count and (@forms.size < max_forms or @forms.has(form))
 }
@@ -156,11 +197,53 @@ fn Pile.add(edit self, rank: u32, form: ways.Form) {
   @form_numbers.push(Code(u8(number)))
 }
 
-fn shelf_of(pile: Pile, tunes: [Tune], ranking: [Size]) -> Shelf {
+fn rack_of(pile: Pile, tunes: [Tune], ranking: [Size]) -> Rack {
   proved require is_ranking(ranking, tunes), pile.is_of(tunes, ranking, ranking.size)
   claim result.ranks == pile.ranks and result.is_of(tunes, ranking)
 
+  whole = shelf_of(pile, tunes, ranking)
+  twice = whole.for_part(:twice, pile)
+  halves: Halves? = if pile.split is none {
+    none
+  } else {
+    Halves { first: whole.for_part(:first_half, pile), second: whole.for_part(:second_half, pile) }
+  }
+
+  Rack { ranks: pile.ranks, whole, twice, halves }
+}
+
+// A shelf on which a part of each tune is a tune of its own.
+fn Shelf.for_part(self, part: Part, pile: Pile) -> Shelf {
+  proved require @is_packed(), @has_forms_of(pile), part is :twice or pile.split is not none
+  claim result.is_part_of(self, part)
+
+  forms = pile.forms.map(form => cut(form, part, pile.split?.sections))
+  phrases = cut(@phrases, part, pile.split?.phrases)
+  Shelf {
+    known: @known,
+    ways: Ways.of(forms, phrases),
+    phrases,
+    rows_per_block: @rows_per_block,
+    rows: @rows,
+    tunes: proof_only(@tunes.map(tune => as_tune(tune, part))),
+  }
+}
+
+// What a part has of a tune's sections or phrases, if `half` of them are in its first half.
+fn cut<T: Copy>(items: [T], part: Part, half: Size?) -> List<T> {
+  match part {
+    :whole => items
+    :first_half => items[..half else panic("the tune has halves")]
+    :second_half => items[(half else panic("the tune has halves"))..]
+    :twice => items + items
+  }
+}
+
+fn shelf_of(pile: Pile, tunes: [Tune], ranking: [Size]) -> Shelf {
   spec piled = pile.ranks.map(rank => tunes[ranking[rank]])
+  proved require is_ranking(ranking, tunes), pile.is_of(tunes, ranking, ranking.size)
+  claim result.is_packed() and result.tunes == piled and result.has_forms_of(pile)
+
   (phrases, rows_per_block) = shelved_phrases(outlines_of(pile, tunes, ranking))
   block_count = pile.ranks.size.ceil_div(lane_count)
   var known = List.filled(block_count, [u8(0); lane_count])
@@ -180,12 +263,11 @@ fn shelf_of(pile: Pile, tunes: [Tune], ranking: [Size]) -> Shelf {
   }
 
   shelf = Shelf {
-    ranks: pile.ranks,
     known,
     ways: Ways.of(pile.forms, phrases),
     phrases,
     rows_per_block,
-    rows,
+    rows: Frozen.of(rows),
     tunes: proof_only(piled),
   }
 

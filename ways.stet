@@ -32,9 +32,12 @@ pub const max_forms = 16
 // Each repeat doubles a tune's routes, so with more than this many they aren't listed.
 const max_listed_repeats = 4
 
-pub fn is_intricate(form: Form) -> Bool {
-  form.count(((_, repeat)) => repeat is not :no_repeat) > max_listed_repeats
-}
+pub fn is_intricate(form: Form) -> Bool { repeat_count(form) > max_listed_repeats }
+
+// Whether the form is intricate when it's written out twice.
+pub fn is_intricate_twice(form: Form) -> Bool { 2 * repeat_count(form) > max_listed_repeats }
+
+fn repeat_count(form: Form) -> Int { form.count(((_, repeat)) => repeat is not :no_repeat) }
 
 // An intricate form has a shelf to itself, whose passes the search chooses among.
 pub type Ways = listed(List<Route>) | intricate(List<ShelvedPass>, LineCounts)

@@ -47,37 +47,37 @@ spec fn are_different(numbers: [Int]) -> Bool {
   }
 }
 
-spec fn is_listed(shelves: [Shelf], index: Int) -> Bool {
-  shelves.get(index) is some(shelf) and shelf.ways is :listed(_)
+spec fn is_listed(racks: [Rack], index: Int) -> Bool {
+  racks.get(index) is some(rack) and rack.whole.ways is :listed(_)
 }
 
-// Whether these are the intricate shelves among the first `count`.
-spec fn lists_intricate(intricate: [Size], shelves: [Shelf], count: Int) -> Bool {
+// Whether these are the intricate racks among the first `count`.
+spec fn lists_intricate(intricate: [Size], racks: [Rack], count: Int) -> Bool {
   are_different(intricate)
-    and (every index in intricate { index < count and not is_listed(shelves, index) })
-    and every index in 0..count { is_listed(shelves, index) or intricate.has(index) }
+    and (every index in intricate { index < count and not is_listed(racks, index) })
+    and every index in 0..count { is_listed(racks, index) or intricate.has(index) }
 }
 
-// Whether each route of the first `count` shelves has an entry.
-spec fn lists_routes(by_line_count: [List<Entry>], shelves: [Shelf], count: Int) -> Bool {
-  are_entries(by_line_count, shelves, count) and every index in 0..min(count, shelves.size) {
-    if shelves[index].ways is :listed(routes) {
+// Whether each route of the first `count` racks has an entry.
+spec fn lists_routes(by_line_count: [List<Entry>], racks: [Rack], count: Int) -> Bool {
+  are_entries(by_line_count, racks, count) and every index in 0..min(count, racks.size) {
+    if racks[index].whole.ways is :listed(routes) {
       every route in routes { lists_route(by_line_count, route, index) }
     }
   }
 }
 
-spec fn lists_route(by_line_count: [List<Entry>], route: Route, shelf: Int) -> Bool {
+spec fn lists_route(by_line_count: [List<Entry>], route: Route, rack: Int) -> Bool {
   by_line_count.get(route.line_count) is some(entries)
-    and any entry in entries { entry.bounds == route.bounds and entry.shelf == shelf }
+    and any entry in entries { entry.bounds == route.bounds and entry.rack == rack }
 }
 
-spec fn are_entries(by_line_count: [List<Entry>], shelves: [Shelf], count: Int) -> Bool {
+spec fn are_entries(by_line_count: [List<Entry>], racks: [Rack], count: Int) -> Bool {
   every entries in by_line_count {
     every i in 0..entries.size {
-      entries[i].shelf < count
-        and is_listed(shelves, entries[i].shelf)
-        and every j in 0..i { entries[j].shelf <= entries[i].shelf }
+      entries[i].rack < count
+        and is_listed(racks, entries[i].rack)
+        and every j in 0..i { entries[j].rack <= entries[i].rack }
     }
   }
 }
@@ -169,7 +169,7 @@ spec fn takes_lanes(
     }
 }
 
-// The same for a shelf's live blocks.
+// The same for a rack's live blocks.
 spec fn takes_blocks(
   hits: [Hit],
   before: [Hit],
@@ -204,24 +204,24 @@ spec fn Wanted.accounts_for_rank(self, hits: [Hit], count: Int, rank: Int) -> Bo
   }
 }
 
-// Whether the hits are from the first `done` of some shelves, and account for all of their tunes.
+// Whether the hits are from the first `done` of some racks, and account for all of their tunes.
 spec fn Wanted.are_from(
   self,
   hits: [Hit],
   count: Int,
-  shelves: [Shelf],
+  racks: [Rack],
   indexes: [Size],
   done: Int,
 ) -> Bool {
   0 <= done <= indexes.size
-    and (every index in indexes { index < shelves.size })
+    and (every index in indexes { index < racks.size })
     and (every hit in hits {
       @is_hit(hit) and any j in 0..done {
-        any rank in shelves[indexes[j]].ranks { rank == rank_of(hit) }
+        any rank in racks[indexes[j]].ranks { rank == rank_of(hit) }
       }
     })
     and every j in 0..done {
-      every rank in shelves[indexes[j]].ranks { @accounts_for_rank(hits, count, rank) }
+      every rank in racks[indexes[j]].ranks { @accounts_for_rank(hits, count, rank) }
     }
 }
 
@@ -230,7 +230,7 @@ proof fn Wanted.takes_shelf(
   hits: [Hit],
   before: [Hit],
   count: Int,
-  shelves: [Shelf],
+  racks: [Rack],
   indexes: [Size],
   at: Int,
   worst: [Row],
@@ -238,22 +238,28 @@ proof fn Wanted.takes_shelf(
   limit: Int,
 ) {
   require at < indexes.size,
-    @are_from(before, count, shelves, indexes, at),
+    @are_from(before, count, racks, indexes, at),
     0 <= limit <= @max_penalty < 255
 
-  spec shelf = shelves[indexes[at]]
-  spec search = Search { shelf, hymn: @hymn, limit, min_familiarity: @min_familiarity }
+  spec rack = racks[indexes[at]]
+  spec search = Search {
+    shelf: rack.whole,
+    hymn: @hymn,
+    way: :as_written,
+    limit,
+    min_familiarity: @min_familiarity,
+  }
 
-  require shelf.is_of(@tunes, @ranking), search.has_found(worst, live, @hymn.verses.size)
+  require rack.is_of(@tunes, @ranking), search.has_found(worst, live, @hymn.verses.size)
   require improves_on(hits, before, count), is_safe_limit(limit, @max_penalty, before, count)
-  require takes_blocks(hits, before, count, worst, live, 0, shelf.ranks, limit)
+  require takes_blocks(hits, before, count, worst, live, 0, rack.ranks, limit)
 
-  claim @are_from(hits, count, shelves, indexes, at + 1)
+  claim @are_from(hits, count, racks, indexes, at + 1)
 
-  prove every i in 0..shelf.ranks.size { @accounts_for_rank(hits, count, shelf.ranks[i]) } by {
+  prove every i in 0..rack.ranks.size { @accounts_for_rank(hits, count, rack.ranks[i]) } by {
     (b, k) = (i / lane_count, i % lane_count)
     prove if has_bit(live, b) {
-      account_for_lane(hits, count, worst[b], shelf.ranks, b * lane_count, k, limit)
+      account_for_lane(hits, count, worst[b], rack.ranks, b * lane_count, k, limit)
     }
   }
 }
@@ -264,13 +270,13 @@ spec fn Wanted.are_enough(self, hits: [Hit], count: Int) -> Bool {
     and every rank in 0..@ranking.size { @accounts_for_rank(hits, count, rank) }
 }
 
-proof fn Wanted.has_all(self, hits: [Hit], count: Int, shelves: [Shelf], indexes: [Size]) {
-  require are_shelves_of(shelves, @tunes, @ranking),
-    @are_from(hits, count, shelves, indexes, indexes.size),
+proof fn Wanted.has_all(self, hits: [Hit], count: Int, racks: [Rack], indexes: [Size]) {
+  require are_racks_of(racks, @tunes, @ranking),
+    @are_from(hits, count, racks, indexes, indexes.size),
     are_kept(hits, count)
-  require every index, shelf in shelves {
+  require every index, rack in racks {
     indexes.has(index)
-      or every tune in shelf.tunes { lines_cost(lines_of(@hymn, 0), tune.sections) is none }
+      or every tune in rack.whole.tunes { lines_cost(lines_of(@hymn, 0), tune.sections) is none }
   }
 
   claim @are_enough(hits, count)

@@ -17,18 +17,18 @@ spec fn QueryVerse.is_of(self, lines: [Line], bits: [StressBits]) -> Bool {
 }
 
 // What one scan of a shelf is about.
-pub spec data Search { shelf: Shelf, hymn: Hymn, limit: Int, min_familiarity: Int }
+pub spec data Search { shelf: Shelf, hymn: Hymn, way: Way, limit: Int, min_familiarity: Int }
 
 // The cost of the first `count` verses, or none for a lane that has no tune that's familiar enough.
 pub spec fn Search.cost(self, block: Int, lane: Int, count: Int) -> Int? {
   tune = try @shelf.tune_at(block, lane)
   if tune.familiarity < @min_familiarity or not (0 <= count <= @hymn.verses.size) { return none }
-  worst_cost(@hymn, tune, :as_written, count)
+  if is_allowed(@way, @hymn, tune) { worst_cost(@hymn, tune, @way, count) } else { none }
 }
 
 pub spec fn Search.has_found(self, worst: [Row], live: u64, count: Int) -> Bool {
   are_blocks_of(live, @shelf)
-    and @shelf.known.size <= worst.size
+    and (live == 0 or @shelf.known.size <= worst.size)
     and every block in 0..@shelf.known.size {
       every k in 0..lane_count {
         agrees(
@@ -49,6 +49,7 @@ spec fn is_start(row: Row, known: Row, min_familiarity: Int) -> Bool {
 // A block's first tune is its most familiar.
 proof fn Search.starts(self, worst: [Row], live: u64) {
   require @shelf.is_packed(), worst.size >= @shelf.known.size, @min_familiarity >= 0
+  require every tune in @shelf.tunes { is_allowed(@way, @hymn, tune) }
   require every b in 0..64 {
     has_bit(live, b) == (b < @shelf.known.size and @shelf.known[b][0] > @min_familiarity)
   }
@@ -74,6 +75,7 @@ spec fn keeps_worst(
 proof fn Search.takes_verse(
   self,
   v: Int,
+  shelf: Shelf,
   outcome: Outcome,
   best: [Row],
   before: [Row],
@@ -85,7 +87,8 @@ proof fn Search.takes_verse(
     0 <= @limit < too_high,
     @shelf.known.size <= 64,
     @has_found(before, was_live, v)
-  require is_outcome(outcome, best, before, @shelf, lines_of(@hymn, v), was_live, @limit),
+  require shelf.is_part_of(@shelf, part_of(@way, v, @hymn.verses.size))
+  require is_outcome(outcome, best, before, shelf, lines_of(@hymn, v), was_live, @limit),
     worst.size == before.size
   require if outcome is :scored {
     every b in 0..64 {

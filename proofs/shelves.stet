@@ -11,14 +11,14 @@ pub spec fn is_ranking(ranking: [Size], tunes: [Tune]) -> Bool {
   }
 }
 
-// Whether each tune is on one shelf, and on no other.
-pub spec fn are_shelves_of(shelves: [Shelf], tunes: [Tune], ranking: [Size]) -> Bool {
-  (every shelf in shelves { shelf.is_of(tunes, ranking) })
+// Whether each tune is on one rack, and on no other.
+pub spec fn are_racks_of(racks: [Rack], tunes: [Tune], ranking: [Size]) -> Bool {
+  (every rack in racks { rack.is_of(tunes, ranking) })
     and (every rank in 0..ranking.size {
-      any shelf in shelves { shelf.ranks.has(rank) }
+      any rack in racks { rack.ranks.has(rank) }
     })
-    and every i in 0..shelves.size {
-      every j in 0..i { have_no_rank_in_common(shelves[i].ranks, shelves[j].ranks) }
+    and every i in 0..racks.size {
+      every j in 0..i { have_no_rank_in_common(racks[i].ranks, racks[j].ranks) }
     }
 }
 
@@ -34,10 +34,13 @@ pub spec fn are_rising(ranks: [u32]) -> Bool {
   }
 }
 
-pub spec fn Shelf.is_of(self, tunes: [Tune], ranking: [Size]) -> Bool {
-  @is_packed() and @tunes.size == @ranks.size and are_rising(@ranks) and every i, rank in @ranks {
-    rank < ranking.size and tunes.get(ranking[rank]) == @tunes[i]
-  }
+pub spec fn Rack.is_of(self, tunes: [Tune], ranking: [Size]) -> Bool {
+  @is_packed()
+    and @whole.tunes.size == @ranks.size
+    and are_rising(@ranks)
+    and every i, rank in @ranks {
+      rank < ranking.size and tunes.get(ranking[rank]) == @whole.tunes[i]
+    }
 }
 
 pub spec fn Shelf.is_packed(self) -> Bool {
@@ -105,24 +108,29 @@ spec fn Pile.is_of(self, tunes: [Tune], ranking: [Size], count: Int) -> Bool {
     and @form_numbers.size == @ranks.size
     and are_rising(@ranks)
     and 1 <= @forms.size <= max_forms
-    and (@forms.size == 1 or not is_intricate(@forms[0]))
+    and (@forms.size == 1 or not is_intricate_twice(@forms[0]))
     and every i, rank in @ranks {
       rank < count
         and ranking.get(rank) is some(index)
         and tunes.get(index) is some(tune)
         and is_meter_of(@meter, tune)
+        and is_split_of(@split, tune)
         and @forms.get(@form_numbers[i]) is some(form)
         and is_form_of(form, tune)
     }
 }
 
-spec fn Pile.has_key(self, meter: [Int], form: [(Int, Repeat)]) -> Bool {
-  @meter == meter and @forms.size > 0 and (@forms[0] == form or not is_intricate(@forms[0]))
+spec fn Pile.has_key(self, meter: [Int], split: Split?, form: [(Int, Repeat)]) -> Bool {
+  @meter == meter
+    and @split == split
+    and @forms.size > 0
+    and (@forms[0] == form or not is_intricate_twice(@forms[0]))
 }
 
 spec fn Pile.is_with(self, before: Pile, rank: Int, form: ways.Form) -> Bool {
   size = before.form_numbers.size
   @meter == before.meter
+    and @split == before.split
     and @ranks == before.ranks + [rank]
     and @forms == (if before.forms.has(form) { before.forms } else { before.forms + [form] })
     and @form_numbers.size == size + 1
@@ -145,11 +153,12 @@ proof fn stay_piles(
   require 0 <= at <= before.size, piles.size == max(before.size, at + 1)
   require every i in 0..before.size { i == at or piles[i] == before[i] }
 
-  spec pile = before.get(at) else Pile { meter: piles[at].meter }
+  spec pile = before.get(at) else Pile { meter: piles[at].meter, split: piles[at].split }
 
   require piles[at].is_with(pile, rank, form), pile.has_room_for(form)
   require is_meter_of(pile.meter, tunes[ranking[rank]]), is_form_of(form, tunes[ranking[rank]])
-  require pile.forms.is_empty() or pile.forms[0] == form or not is_intricate(pile.forms[0])
+  require is_split_of(pile.split, tunes[ranking[rank]])
+  require pile.forms.is_empty() or pile.forms[0] == form or not is_intricate_twice(pile.forms[0])
 
   claim are_piles_of(piles, tunes, ranking, rank + 1)
 }
