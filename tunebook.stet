@@ -6,10 +6,11 @@ import parallel
 import ./catalog { Catalog, Hit, Wanted, penalty_of, rank_of }
 import ./layout { Layout }
 import ./melodies { are_melodies_of, melodies_of }
-import ./rules { lines_of, rest_of_line, run_cost, sections_cost, verse_cost, way_cost }
+import ./rules { way_cost }
 import ./scan { too_high }
-import ./tunes { Familiarity, Note, Phrase, Tune }
-import ./words { Hymn, Line, Syllable, Verse }
+import ./tunes { Familiarity, Tune }
+import ./words { Hymn }
+import ./stressless { is_light_copy, light_hymn_is_free, without_stresses }
 
 // What a tune has to meet to suit a hymn. The default allows a verse one reversed pair of stresses
 // and a little more, and leaves out the tunes that nobody knows.
@@ -128,8 +129,8 @@ pub fn best_pairings(book: Tunebook, hymn: Hymn, standard: Standard, count: Size
   found
 }
 
-// Returns the pairings whose penalties are too high for a lane. With its stresses taken out, a hymn
-// costs nothing on any tune that can carry it, so a second scan says which tunes to score singly.
+// Returns the pairings whose penalties are too high for a lane. A second scan, without the hymn's
+// stresses, says which tunes to score singly.
 fn Tunebook.pairings_beyond(self, hits: [Hit], hymn: Hymn, standard: Standard) -> List<Pairing> {
   spec wanted = Wanted {
     tunes: @tunes,
@@ -172,22 +173,6 @@ fn Tunebook.pairings_beyond(self, hits: [Hit], hymn: Hymn, standard: Standard) -
   prove every index in 0..@tunes.size { has_if_beyond(found, index, @tunes, hymn, standard) }
   found.sort_by_int(pairing => pairing.penalty)
   found
-}
-
-fn without_stresses(hymn: Hymn) -> Hymn {
-  claim is_light_copy(result, hymn)
-
-  Hymn {
-    title: hymn.title,
-    verses: hymn.verses.map(verse => Verse { lines: verse.lines.map(line => all_light(line)) }),
-    refrain: hymn.refrain.map(line => all_light(line)),
-  }
-}
-
-fn all_light(line: Line) -> Line {
-  claim are_light_syllables(result.syllables, line.syllables)
-
-  Line { syllables: line.syllables.map(syllable => Syllable { ..syllable, stress: :light }) }
 }
 
 // Returns each hymn's pairings, working on all cores.

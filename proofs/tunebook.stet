@@ -72,88 +72,6 @@ spec fn are_pairings_beyond(
     and every index in 0..tunes.size { has_if_beyond(found, index, tunes, hymn, standard) }
 }
 
-spec fn is_light_copy(light: Hymn, hymn: Hymn) -> Bool {
-  light.verses.size == hymn.verses.size
-    and are_light_lines(light.refrain, hymn.refrain)
-    and every v, verse in hymn.verses { are_light_lines(light.verses[v].lines, verse.lines) }
-}
-
-spec fn are_light_lines(light: [Line], lines: [Line]) -> Bool {
-  light.size == lines.size
-    and every i, line in lines { are_light_syllables(light[i].syllables, line.syllables) }
-}
-
-spec fn are_light_syllables(light: [Syllable], syllables: [Syllable]) -> Bool {
-  light.size == syllables.size and every syllable in light { syllable.stress is :light }
-}
-
-spec fn for_free(cost: Int?) -> Int? {
-  if cost is none { none } else { 0 }
-}
-
-proof fn light_line_is_free(
-  light: [Syllable],
-  syllables: [Syllable],
-  notes: [Note],
-  begun: Int,
-  played: Int,
-) {
-  require are_light_syllables(light, syllables)
-  claim rest_of_line(light, notes, begun, played)
-    == for_free(rest_of_line(syllables, notes, begun, played))
-  decreases notes.size - played
-
-  if 0 <= played < notes.size {
-    light_line_is_free(light, syllables, notes, begun, played + 1)
-    light_line_is_free(light, syllables, notes, begun + 1, played + 1)
-  }
-}
-
-proof fn light_run_is_free(
-  light: [Line],
-  lines: [Line],
-  first: Int,
-  phrases: [Phrase],
-  count: Int,
-) {
-  require are_light_lines(light, lines)
-  claim run_cost(light, first, phrases, count) == for_free(run_cost(lines, first, phrases, count))
-  decreases count
-
-  last = first + count - 1
-  if 0 < count <= phrases.size and 0 <= last < lines.size {
-    light_run_is_free(light, lines, first, phrases, count - 1)
-    light_line_is_free(light[last].syllables, lines[last].syllables, phrases[count - 1].notes, 0, 0)
-  }
-}
-
-proof fn light_sections_are_free(light: [Line], lines: [Line], tune: Tune, count: Int, sung: Int) {
-  require are_light_lines(light, lines)
-  claim sections_cost(light, tune.sections, count, sung)
-    == for_free(sections_cost(lines, tune.sections, count, sung))
-  decreases count
-
-  if tune.sections.get(count - 1) is some(section) {
-    size = section.phrases.size
-    light_run_is_free(light, lines, sung - size, section.phrases, size)
-    light_sections_are_free(light, lines, tune, count - 1, sung)
-    light_sections_are_free(light, lines, tune, count - 1, sung - size)
-    light_sections_are_free(light, lines, tune, count - 1, sung - 2 * size)
-  }
-}
-
-proof fn light_hymn_is_free(light: Hymn, hymn: Hymn, tune: Tune) {
-  require is_light_copy(light, hymn)
-  claim way_cost(light, tune, :as_written) == for_free(way_cost(hymn, tune, :as_written))
-
-  prove every v in 0..hymn.verses.size {
-    verse_cost(light, v, tune, :as_written) == for_free(verse_cost(hymn, v, tune, :as_written))
-  } by {
-    lines = lines_of(hymn, v)
-    light_sections_are_free(lines_of(light, v), lines, tune, tune.sections.size, lines.size)
-  }
-}
-
 // A search for a hymn without its stresses finds each familiar tune that can carry it, by rank.
 proof fn finds_singable(
   hits: [Hit],
@@ -179,7 +97,7 @@ proof fn finds_singable(
       any hit in hits { rank_of(hit) == rank }
     }
   } by {
-    light_hymn_is_free(light, hymn, tunes[ranking[rank]])
+    light_hymn_is_free(light, hymn, tunes[ranking[rank]], :as_written)
   }
 
   pigeonhole_in_range(hits, hit => rank_of(hit), 0, ranking.size)
