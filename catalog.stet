@@ -4,15 +4,18 @@ part proofs/catalog
 
 import masks
 import sorted/numbers
-import ./rules { lines_cost, lines_of, way_cost }
+import ./doubling { Part, Way, part_for }
+import ./rules { lines_cost, lines_of, sections_of, way_cost, way_of }
 import ./scan {
-  ExactPenalty, Query, QueryVerse, Row, Scanner, Search, agrees, lanes_within, shelf_is_out,
+  ExactPenalty, Query, QueryVerse, Row, Scanner, Search, agrees, are_blocks_of, is_without,
+  lanes_within, shelf_is_out, too_high,
 }
 import ./set_bits { set_bits }
 import ./shelves { Rack, are_rising, are_racks_of, is_ranking, lane_count, shelve }
+import ./stressless { is_light_copy, light_hymn_is_free, without_stresses }
 import ./tunes { Familiarity, Tune }
 import ./ways { Route, SizeBounds }
-import ./words { Hymn }
+import ./words { Hymn, Line }
 
 // A tune's penalty above its rank, so that the better of two hits is the smaller number.
 pub type Hit = u64
@@ -36,20 +39,26 @@ pub spec fn hit_number(penalty: Int, rank: Int) -> Int { penalty * (1 << 32) + r
 // One of a rack's routes.
 data Entry { bounds: SizeBounds, rack: Size }
 
-pub type Catalog {
-  racks: List<Rack>,
-
+// Finds the racks whose tunes might carry a verse in one of their parts.
+data Index {
   // Every listed route, by its number of lines and then in the racks' order.
   by_line_count: List<List<Entry>>,
 
   // The racks whose routes aren't listed.
   intricate: List<Size>,
+}
+
+pub type Catalog {
+  racks: List<Rack>,
+
+  // For each way, the index of the part that it begins with.
+  indexes: List<Index>,
   pub readonly tunes: ProofOnly<List<Tune>>,
   pub readonly ranking: ProofOnly<List<Size>>,
 }
   claim are_racks_of(@racks, @tunes, @ranking)
-  claim lists_intricate(@intricate, @racks, @racks.size)
-    and lists_routes(@by_line_count, @racks, @racks.size)
+  claim @indexes.size == 3
+    and every way: Way { @indexes[Int(way)].lists(@racks, opening_part(way)) }
 
 // `ranking` holds the index of each tune, and a tune's position there is its rank.
 pub fn Catalog.new(tunes: [Tune], ranking: [Size]) -> Catalog {
@@ -57,16 +66,34 @@ pub fn Catalog.new(tunes: [Tune], ranking: [Size]) -> Catalog {
   claim result.tunes == tunes and result.ranking == ranking
 
   racks = shelve(tunes, ranking)
+  indexes = Way.all.map(way => Index.of(racks, opening_part(way)))
+  Catalog { racks, indexes, tunes: proof_only(tunes), ranking: proof_only(ranking) }
+}
+
+table opening_part(way: Way) -> Part {
+  :as_written    => :whole
+  :in_pairs      => :first_half
+  :twice_through => :twice
+}
+
+fn Index.of(racks: [Rack], part: Part) -> Index {
+  claim result.lists(racks, part)
+
   var by_line_count = List<List<Entry>>(), intricate = List<Size>()
   for index, rack in racks {
-    :listed(routes) = rack.whole.ways else {
+    invariant lists_intricate(intricate, racks, part, index)
+      and lists_routes(by_line_count, racks, part, index)
+
+    shelf = rack.shelf(part) else continue
+    :listed(routes) = shelf.ways else {
       intricate.push(index)
       continue
     }
 
     spec before = by_line_count
     for at, route in routes {
-      invariant are_entries(by_line_count, racks, index + 1) and adds_entries(by_line_count, before)
+      invariant are_entries(by_line_count, racks, part, index + 1)
+        and adds_entries(by_line_count, before)
       invariant every r in 0..at { lists_route(by_line_count, routes[r], index) }
 
       by_line_count.grow_to(route.line_count + 1, [])
@@ -74,34 +101,27 @@ pub fn Catalog.new(tunes: [Tune], ranking: [Size]) -> Catalog {
     }
   }
 
-  Catalog {
-    racks,
-    by_line_count,
-    intricate,
-    tunes: proof_only(tunes),
-    ranking: proof_only(ranking),
-  }
+  Index { by_line_count, intricate }
 }
 
-// Leaves out only racks that can't carry the verse.
-inline fn Catalog.racks_for(self, verse: QueryVerse) -> List<Size> {
+// Leaves out only racks on which a way can't begin with the verse.
+inline fn Catalog.racks_for(self, verse: QueryVerse, way: Way) -> List<Size> {
+  spec part = opening_part(way)
   proved require verse.has_sizes()
   claim are_different(result) and every index in result { index < @racks.size }
-  claim every index, rack in @racks {
-    result.has(index)
-      or every tune in rack.whole.tunes { lines_cost(verse.lines, tune.sections) is none }
-  } by {
-    if rack.whole.ways is :listed(routes) and not result.has(index) {
-      shelf_is_out(rack.whole, routes, verse)
+  claim every index, rack in @racks { result.has(index) or is_out(rack, part, verse.lines) } by {
+    if rack.shelf(part) is some(shelf) and shelf.ways is :listed(routes) and not result.has(index) {
+      shelf_is_out(shelf, routes, verse)
     }
   }
 
-  var found = copy @intricate
-  entries = @by_line_count.get(verse.lines.size) else return found
+  Index { by_line_count, intricate } = @indexes[Int(way)]
+  var found = copy intricate
+  entries = by_line_count.get(verse.lines.size) else return found
   for at, entry in entries {
-    invariant every i in @intricate.size..found.size {
+    invariant every i in intricate.size..found.size {
       at > 0
-        and is_listed(@racks, found[i])
+        and is_listed(@racks, part, found[i])
         and found[i] <= found[found.size - 1] <= entries[at - 1].rack
     }
 
@@ -118,28 +138,42 @@ inline fn Catalog.racks_for(self, verse: QueryVerse) -> List<Size> {
 // Up to this many of the best hits are kept in order as they're found. More are sorted at the end.
 const few = 32
 
-// Returns the best `count` tunes that meet both limits, with their worst verses' penalties, best
-// first.
+// Returns the best `count` tunes that are sung in this way and meet both limits, with their worst
+// verses' penalties, best first.
 pub simd fn Catalog.hits(
   self,
-  hymn: Hymn,
+  query: Query,
+  way: Way,
   max_penalty: ExactPenalty,
   min_familiarity: Familiarity,
   count: Size,
 ) -> List<Hit> {
-  spec wanted = Wanted { tunes: @tunes, ranking: @ranking, hymn, max_penalty, min_familiarity }
+  spec wanted = Wanted {
+    tunes: @tunes,
+    ranking: @ranking,
+    hymn: query.hymn,
+    way,
+    max_penalty,
+    min_familiarity,
+  }
+
+  proved require query.is_valid()
   claim wanted.are_best(result, count)
 
-  query = Query.of(hymn)
   var hits = List<Hit>(), scanner = Scanner.new(), limit: ExactPenalty = max_penalty
+  var rivals = Rivals {}
   if count == 0 { return hits }
-  hits.reserve(few)
-  indexes = @racks_for(query.verses[0])
+  indexes = @racks_for(query.verses[0], way)
+  if not indexes.is_empty() { hits.reserve(few) }
   for at, index in indexes {
-    invariant wanted.are_from(hits, count, @racks, indexes, at)
+    invariant wanted.are_from(hits, count, @racks, indexes, at) and rivals.are_for(query.hymn)
 
     rack = @racks[index]
-    live = scanner.scan(rack, :as_written, query, limit, min_familiarity)
+    live = scanner.scan(rack, way, query, limit, min_familiarity)
+    if way is not :as_written and live != 0 {
+      rivals.rule_out(edit scanner, live, rack, way, query, min_familiarity)
+    }
+
     spec (before, scan_limit) = (hits, limit)
     keep_shelf(edit hits, count, scanner.worst, live, rack.ranks, edit limit)
     proof wanted.takes_shelf(
@@ -156,6 +190,26 @@ pub simd fn Catalog.hits(
   }
 
   hits
+}
+
+// Finds the tunes that an earlier way can carry, at any penalty.
+type Rivals { scanner: Scanner = Scanner.new(), light: Hymn? = none }
+
+simd fn Rivals.rule_out(
+  edit self,
+  edit scanner: Scanner,
+  live: u64,
+  rack: Rack,
+  way: Way,
+  query: Query,
+  min_familiarity: Familiarity,
+) {
+  if @light is none { @light = without_stresses(query.hymn) }
+  light = Query.of(@light else panic("it was just made"))
+  for earlier in Way.all[..Int(way)] {
+    carried = @scanner.scan(rack, earlier, light, 0, min_familiarity)
+    scanner.rule_out(live, @scanner.worst, carried)
+  }
 }
 
 // Adds the tunes in a shelf's live blocks. Once it has `count` of a few, it lowers the limit to the

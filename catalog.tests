@@ -27,7 +27,12 @@ fn tune_in(edit rng: Rng, meter: [Int], slur_chance: F64) -> Tune {
     }
   }
 
-  Tune { name: "Tune", familiarity: 25 * rng.below(5), sections }
+  Tune {
+    name: "Tune",
+    familiarity: 25 * rng.below(5),
+    second_half: samples.any_half(edit rng, sections.size),
+    sections,
+  }
 }
 
 fn agrees_with_plain(edit rng: Rng, tunes: [Tune], max_penalty: Size) -> Bool {

@@ -66,6 +66,15 @@ fn headings_of(layout: Layout) -> List<Text> {
 
 fn first_lines(verse: Str, count: Int) -> Text { verse.lines()[..count].join("\n") }
 
+// The way and the penalty of each pairing with a book of one tune.
+fn offers(verses: [Str], music: Str, standard: Standard = Standard {}) -> List<(Way, Size)> {
+  Tunebook([tune_of(music)])
+    .pairings(hymn_of(verses), standard)
+    .map(pairing => (pairing.way, pairing.penalty))
+}
+
+const undoubled = Standard { allows_doubling: false }
+
 test "an eight-line verse goes twice through a four-line tune" {
   layout = layout_of([midnight], st_anne)
   expect layout.way is :twice_through and headings_of(layout) == ["Verse 1, tune twice, penalty 7"]
@@ -75,6 +84,10 @@ test "an eight-line verse goes twice through a four-line tune" {
   expect layout.awkward().map(found => (found.line, found.syllable.text, found.penalty))
     == [(4, "Peace", 4), (4, "on", 3)]
   expect layout_of(["*{midnight}"], st_anne).penalty() == 11
+
+  expect offers([midnight], st_anne) == [(:twice_through, 7)]
+  expect offers(["*{midnight}"], st_anne) == [(:twice_through, 11)]
+  expect offers([midnight], st_anne, undoubled) == []
 }
 
 test "four-line verses go in pairs, and an odd last one takes the second half again" {
@@ -89,22 +102,38 @@ test "four-line verses go in pairs, and an odd last one takes the second half ag
   expect layout.verses.map(verse => verse.lines.map(line => line.section))
     == [[0, 0, 1, 1], [2, 2, 3, 3], [2, 2, 3, 3]]
   expect not "{layout}".contains("again")
+
+  expect offers([calls, calls, calls], joy) == [(:in_pairs, 0)]
+  expect offers([calls], joy) == []
+  expect offers([calls, calls, calls], joy, undoubled) == []
+  expect offers([calls, calls, calls], joy.replace("second half:", "")) == []
 }
 
 test "paired verses each keep their own penalty" {
   expect layout_of([x, y, x], small).verses.map(verse => verse.penalty()) == [0, 0, 14]
   expect layout_of([y, x], small).penalty() == 14
   expect headings_of(layout_of(["{x}\n{y}"], small)) == ["Verse 1, penalty 0"]
+
+  expect offers([x, y], small) == [(:in_pairs, 0)]
+  expect offers([x, y, y], small) == [(:in_pairs, 0)]
+  expect offers([x, y, x, y], small) == [(:in_pairs, 0)]
+  expect offers([x, y, x], small) == []
+  expect offers(["{x}\n{y}"], small) == [(:as_written, 0)]
 }
 
-test "a hymn is laid out as written if it can be, though pairs would cost less" {
-  layout = layout_of([x, y], "G *A B *C\nsecond half:\nrepeat words: *D E *F G")
+test "a hymn is sung as written if it can be, though pairs would cost less" {
+  music = "G *A B *C\nsecond half:\nrepeat words: *D E *F G"
+  layout = layout_of([x, y], music)
   expect layout.way is :as_written and layout.verses.map(verse => verse.penalty()) == [14, 14]
+  expect offers([x, y], music) == []
+  expect offers([x, y], music, Standard { max_penalty: 14 }) == [(:as_written, 14)]
 }
 
 test "a refrain may take the second time through" {
   layout = layout_of(["{x}\nRefrain\n{y}"], "G *A B *C")
   expect layout.way is :twice_through and layout.penalty() == 14
+  expect offers(["{x}\nRefrain\n{y}"], "G *A B *C", Standard { max_penalty: 14 })
+    == [(:twice_through, 14)]
 }
 
 test "a refusal names the latest verse that stops a way" {
@@ -135,4 +164,26 @@ test "a refrain is sung, scored and warned of after every verse" {
 
   written_out = Layout.of(hymn_of(["{beauty}\n{lord}", "{beauty}\n{lord}"]), tune_of(dix))
   expect "{layout}" == "{written_out}".replace("lies,\n", "lies,\nRefrain\n")
+}
+
+test "a service may mix the ways, and still uses each melody once" {
+  book = Tunebook([
+    Tune.parse("St Anne", 80, st_anne),
+    Tune.parse("ST. ANNE", 80, st_anne),
+    Tune.parse("Joy", 95, joy),
+  ])
+
+  hymns = [hymn_of([midnight]), hymn_of([calls, calls])]
+  expect Service.plan(book, hymns).pairings is [
+    Pairing { tune: 0 | 1, penalty: 7, way: :twice_through },
+    Pairing { tune: 2, penalty: 0, way: :in_pairs },
+  ]
+
+  expect Service.plan(book, hymns, undoubled) fails TooFewTunes { .. }
+  expect Service.plan(book, [hymns[0], hymn_of([first_lines(midnight, 4)])]) fails TooFewTunes(
+    shortage
+  )
+    and shortage.hymns == [0, 1]
+    and shortage.tunes == [0, 1]
+    and "{shortage}".starts_with("only 1 tune would do")
 }

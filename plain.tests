@@ -1,5 +1,6 @@
-// The plain version, which the package is tested against. It writes out every variant of a tune and
-// scores each one. It calls none of the package's code, and has its own copy of the penalties.
+// The plain version, which the package is tested against. It writes out every variant of a tune
+// that fits, and scores each one. It calls none of the package's code, and has its own copy of the
+// penalties.
 
 import unicode
 import ./doubling { Way }
@@ -42,49 +43,57 @@ pub fn line_penalty(line: Line, phrase: Phrase) -> Int? {
 }
 
 // One way through a tune: the phrases that are played, and the number of the line that each takes.
-pub data Variant { phrases: List<Phrase> = [], lines: List<Int> = [], line_count: Int = 0 }
+pub data Variant {
+  phrases: List<Phrase> = [],
+  lines: List<Int> = [],
+  line_count: Int = 0,
+  penalty: Int = 0,
+}
 
-fn Variant.with_new_words(self, phrases: [Phrase]) -> Variant {
+// Returns none if the verse's next lines don't fit the phrases.
+fn Variant.with_new_words(self, verse: Verse, phrases: [Phrase]) -> Variant? {
+  var total = @penalty
+  for i, phrase in phrases {
+    total += try line_penalty(try verse.lines.get(@line_count + i), phrase)
+  }
+
   Variant {
     phrases: @phrases + phrases,
     lines: @lines + List.filled_by(phrases.size, i => @line_count + i),
     line_count: @line_count + phrases.size,
+    penalty: total,
   }
 }
 
-pub fn variants(tune: Tune) -> List<Variant> {
+// Every variant that can carry the verse.
+pub fn variants(verse: Verse, tune: Tune) -> List<Variant> {
   var all: List<Variant> = [Variant {}]
   for section in tune.sections {
     var longer = List<Variant>()
     for before in all {
-      once = before.with_new_words(section.phrases)
-      longer.push(once)
-      if section.repeat is :music { longer.push(once.with_new_words(section.phrases)) }
+      if before.with_new_words(verse, section.phrases) is some(once) {
+        longer.push(once)
+        if section.repeat is :music and once.with_new_words(verse, section.phrases) is some(twice) {
+          longer.push(twice)
+        }
+      }
 
       back = before.line_count - section.phrases.size
-      if section.repeat is :words and back >= 0 {
-        longer.push(Variant { ..before, line_count: back }.with_new_words(section.phrases))
+      if section.repeat is :words
+          and Variant { ..before, line_count: back }.with_new_words(verse, section.phrases)
+            is some(echo) {
+        longer.push(echo)
       }
     }
 
     all = longer
   }
 
-  all
+  all.filter(variant => variant.line_count == verse.lines.size)
 }
 
 pub fn verse_penalty(verse: Verse, tune: Tune) -> Int? {
-  variants(tune).filter_map(variant => variant_penalty(verse, variant)).min()
-}
-
-fn variant_penalty(verse: Verse, variant: Variant) -> Int? {
-  if variant.line_count != verse.lines.size { return none }
-  var total = 0
-  for i, phrase in variant.phrases {
-    total += try line_penalty(verse.lines[variant.lines[i]], phrase)
-  }
-
-  total
+  variants(verse, tune).map(variant => variant.penalty).min()
 }
 
 // Each verse with the refrain written at its end.
@@ -136,9 +145,10 @@ pub fn sung(hymn: Hymn, tune: Tune) -> (Way, Int)? {
 pub fn pairings(hymn: Hymn, tunes: [Tune], standard: Standard) -> List<Pairing> {
   var found = List<Pairing>()
   for index, tune in tunes {
-    score = way_penalty(hymn, tune, :as_written) else continue
+    (way, score) = sung(hymn, tune) else continue
+    if way is not :as_written and not standard.allows_doubling { continue }
     if score <= standard.max_penalty and tune.familiarity >= standard.min_familiarity {
-      found.push(Pairing { tune: index, penalty: score })
+      found.push(Pairing { tune: index, penalty: score, way })
     }
   }
 

@@ -76,7 +76,8 @@ test "a route is one of the tune's variants, and has the least penalty of them" 
 
     phrases = route.map(placed => tune.sections[placed.section].phrases[placed.phrase])
     lines = route.map(placed => Int(placed.line))
-    expect plain.variants(tune).has(plain.Variant { phrases, lines, line_count: verse.lines.size })
+    expect plain.variants(verse, tune)
+      .any(variant => variant.phrases == phrases and variant.lines == lines)
 
     var total = 0
     for i, phrase in phrases {

@@ -37,7 +37,7 @@ const unsingable: Row = [too_high; lane_count]
 
 // A hymn, with what's asked of it again for each shelf worked out once. `bits` has an item for each
 // line, and each verse says where its own begin.
-pub data Query { verses: List<QueryVerse>, bits: List<StressBits>, hymn: ProofOnly<Hymn> }
+pub data Query { verses: List<QueryVerse>, bits: List<StressBits>, hymn: read Hymn }
 pub data QueryVerse { lines: List<read Line>, sizes: Sizes, first_line: Size }
 
 pub inline fn Query.of(hymn: Hymn) -> Query {
@@ -66,7 +66,7 @@ pub inline fn Query.of(hymn: Hymn) -> Query {
     verses.push(QueryVerse { lines, sizes, first_line })
   }
 
-  Query { verses, bits, hymn: proof_only(hymn) }
+  Query { verses, bits, hymn }
 }
 
 inline fn stresses_of(line: Line) -> StressBits {
@@ -154,6 +154,31 @@ pub inline fn Scanner.scan(
   }
 
   live
+}
+
+// Rules out the tunes in the live blocks that another scan of the rack found to cost nothing.
+pub inline fn Scanner.rule_out(edit self, live: u64, other: [Row], other_live: u64) {
+  claim @worst.size == (old @worst).size
+  claim every b in 0..min(@worst.size, 64) {
+    if has_bit(live & other_live, b) {
+      b < other.size and is_without(@worst[b], (old @worst)[b], other[b])
+    } else {
+      @worst[b] == (old @worst)[b]
+    }
+  }
+
+  for block in set_bits(live & other_live) {
+    invariant _rest.are_from(live & other_live) and @worst.size == (old @worst).size
+    invariant every b in 0..min(@worst.size, 64) {
+      if _rest.have_passed(live & other_live, b) {
+        b < other.size and is_without(@worst[b], (old @worst)[b], other[b])
+      } else {
+        @worst[b] == (old @worst)[b]
+      }
+    }
+
+    @worst[block] = without(@worst[block], other[block])
+  }
 }
 
 // Rules out only the tunes that aren't familiar enough, and returns the blocks that have others.
@@ -732,6 +757,18 @@ inline fn where_at_least(counts: Codes, least: u8, row: Row) -> Row {
   var kept = row
   for k in 0..lane_count {
     kept[k] = if counts[k] < least { too_high } else { row[k] }
+  }
+
+  kept
+}
+
+// Rules out the lanes in which the other row is 0.
+inline fn without(row: Row, other: Row) -> Row {
+  claim is_without(result, row, other)
+
+  var kept = row
+  for k in 0..lane_count {
+    kept[k] = if other[k] == 0 { too_high } else { row[k] }
   }
 
   kept

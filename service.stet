@@ -4,7 +4,7 @@ part proofs/service
 
 import graph { Network }
 import ./melodies { count_melodies, is_same_melody, melodies_among }
-import ./tunebook { Pairing, Standard, Tunebook, best_pairings, suited_cost }
+import ./tunebook { Pairing, Standard, Tunebook, best_pairings, is_suited, suited_cost }
 import ./tunes { Tune }
 import ./words { Hymn }
 
@@ -79,13 +79,13 @@ pub fn Service.plan(book: Tunebook, hymns: [Hymn], standard: Standard = Standard
   Service { pairings }
 }
 
-// Whether each hymn has a tune that suits it, with its true penalty, and no two share a melody.
+// Whether each hymn has a tune that suits it, with its true penalty and way, and no two share a
+// melody.
 spec fn is_service(pairings: [Pairing], tunes: [Tune], hymns: [Hymn], standard: Standard) -> Bool {
   pairings.size == hymns.size and every h, pairing in pairings {
-    suited_cost(tunes, pairing.tune, hymns[h], standard) == pairing.penalty
-      and every other in 0..h {
-        not is_same_melody(tunes, pairings[other].tune, pairing.tune)
-      }
+    is_suited(pairing, tunes, hymns[h], standard) and every other in 0..h {
+      not is_same_melody(tunes, pairings[other].tune, pairing.tune)
+    }
   }
 }
 

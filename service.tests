@@ -106,7 +106,12 @@ test "a service is the best of all that are possible, and is refused only if non
     for index, edit tune in tunes { tune.name = "Tune {index}" }
     if round % 2 == 1 { melodies = samples.name_melodies(edit rng, edit tunes) }
 
-    standard = Standard { max_penalty: rng.below(40), min_familiarity: 25 * rng.below(2) }
+    standard = Standard {
+      max_penalty: rng.below(40),
+      min_familiarity: 25 * rng.below(2),
+      allows_doubling: rng.chance(0.8),
+    }
+
     possible = plain.services(hymns, tunes, melodies, standard)
     service = Service.plan(Tunebook(tunes), hymns, standard) catch TooFewTunes(shortage) {
       melody_count = Set.of(shortage.tunes.map(tune => melodies[tune])).size

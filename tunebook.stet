@@ -4,20 +4,26 @@ part proofs/tunebook
 
 import parallel
 import ./catalog { Catalog, Hit, Wanted, penalty_of, rank_of }
+import ./doubling { Way }
 import ./layout { Layout }
 import ./melodies { are_melodies_of, melodies_of }
-import ./rules { way_cost }
-import ./scan { too_high }
+import ./rules { hymn_cost, way_of }
+import ./scan { ExactPenalty, Query, too_high }
 import ./tunes { Familiarity, Tune }
 import ./words { Hymn }
 import ./stressless { is_light_copy, light_hymn_is_free, without_stresses }
 
 // What a tune has to meet to suit a hymn. The default allows a verse one reversed pair of stresses
-// and a little more, and leaves out the tunes that nobody knows.
-pub data Standard { max_penalty: Size = 12, min_familiarity: Familiarity = 1 }
+// and a little more, and leaves out the tunes that nobody knows. Without doubling, a tune only
+// suits a hymn that it carries as written.
+pub data Standard {
+  max_penalty: Size = 12,
+  min_familiarity: Familiarity = 1,
+  allows_doubling: Bool = true,
+}
 
 // `tune` is an index into the tunebook's tunes, and `penalty` is that of the hymn's worst verse.
-pub data Pairing { tune: Size, penalty: Size }
+pub data Pairing { tune: Size, penalty: Size, way: Way = :as_written }
 
 // A tune's rank is its position in `ranking`, which holds their indexes, most familiar first.
 // `melodies` has a number for each tune, which the entries of one melody share.
@@ -53,12 +59,19 @@ pub fn Tunebook.pairings(self, hymn: Hymn, standard: Standard = Standard {}) -> 
 // The penalty of a hymn's worst verse on a tune, if the tune suits it.
 pub spec fn suited_cost(tunes: [Tune], index: Int, hymn: Hymn, standard: Standard) -> Int? {
   tune = try tunes.get(index)
-  cost = try way_cost(hymn, tune, :as_written)
+  cost = try hymn_cost(hymn, tune)
+  if not standard.allows_doubling and way_of(hymn, tune) != Way.as_written { return none }
   if cost <= standard.max_penalty and tune.familiarity >= standard.min_familiarity {
     cost
   } else {
     none
   }
+}
+
+// Whether a pairing's tune suits the hymn, with just its penalty and in just its way.
+pub spec fn is_suited(pairing: Pairing, tunes: [Tune], hymn: Hymn, standard: Standard) -> Bool {
+  suited_cost(tunes, pairing.tune, hymn, standard) == pairing.penalty
+    and way_of(hymn, tunes[pairing.tune]) == pairing.way
 }
 
 // Whether these are just the tunes that suit a hymn, each with its penalty, in order.
@@ -95,7 +108,7 @@ spec fn are_suited_in_order(
   standard: Standard,
 ) -> Bool {
   every i, pairing in found {
-    suited_cost(tunes, pairing.tune, hymn, standard) == pairing.penalty
+    is_suited(pairing, tunes, hymn, standard)
       and every j in 0..i { comes_before(found[j], pairing.tune, pairing.penalty, tunes) }
   }
 }
@@ -115,59 +128,101 @@ spec fn wins_tie(a: Int, b: Int, tunes: [Tune]) -> Bool {
 pub fn best_pairings(book: Tunebook, hymn: Hymn, standard: Standard, count: Size) -> List<Pairing> {
   claim are_best_pairings(result, book.tunes, hymn, standard, count)
 
-  scan_limit = u8(min(standard.max_penalty, too_high - 1))
-  hits = book.catalog.hits(hymn, scan_limit, standard.min_familiarity, count)
-  var found =
-    hits.map(hit => Pairing { tune: book.ranking[rank_of(hit)], penalty: penalty_of(hit) })
-  spec within = Standard { ..standard, max_penalty: scan_limit }
-  proof hits_are_pairings(found, hits, book.tunes, book.ranking, hymn, within, count)
-  if standard.max_penalty > scan_limit and found.size < count {
-    found.append(book.pairings_beyond(hits, hymn, standard))
+  within = Standard { ..standard, max_penalty: min(standard.max_penalty, too_high - 1) }
+  var found = book.scanned(hymn, within, count)
+  if standard.max_penalty > within.max_penalty and found.size < count {
+    found.append(book.pairings_beyond(found, hymn, standard))
     found.truncate(count)
   }
 
   found
 }
 
-// Returns the pairings whose penalties are too high for a lane. A second scan, without the hymn's
-// stresses, says which tunes to score singly.
-fn Tunebook.pairings_beyond(self, hits: [Hit], hymn: Hymn, standard: Standard) -> List<Pairing> {
-  spec wanted = Wanted {
-    tunes: @tunes,
-    ranking: @ranking,
-    hymn,
-    max_penalty: too_high - 1,
-    min_familiarity: standard.min_familiarity,
+// The same, for a standard whose penalties fit in a lane.
+fn Tunebook.scanned(self, hymn: Hymn, standard: Standard, count: Size) -> List<Pairing> {
+  proved require standard.max_penalty < too_high
+  claim are_best_pairings(result, @tunes, hymn, standard, count)
+
+  query = Query.of(hymn)
+  limit = ExactPenalty(u8(standard.max_penalty))
+  var found = List<Pairing>()
+  for way in Way.all {
+    if way is not :as_written and not standard.allows_doubling { break }
+    hits = @catalog.hits(query, way, limit, standard.min_familiarity, count)
+    more = hits.map(hit => Pairing { tune: @ranking[rank_of(hit)], penalty: penalty_of(hit), way })
+    found = merged(found, more, @tunes)
+    found.truncate(count)
   }
 
-  proved require wanted.are_best(hits, hits.size + 1)
+  found
+}
+
+// Joins two lists of pairings that are each in order.
+fn merged(take a: List<Pairing>, take b: List<Pairing>, tunes: [Tune]) -> List<Pairing> {
+  if a.is_empty() { return b }
+  if b.is_empty() { return a }
+
+  var all = List<Pairing>(), i = 0, j = 0
+  all.reserve_exact(a.size + b.size)
+  while i < a.size or j < b.size {
+    if j == b.size or (i < a.size and is_better(a[i], b[j], tunes)) {
+      all.push(a[i])
+      i += 1
+    } else {
+      all.push(b[j])
+      j += 1
+    }
+  }
+
+  all
+}
+
+inline fn is_better(a: Pairing, b: Pairing, tunes: [Tune]) -> Bool {
+  claim result == comes_before(a, b.tune, b.penalty, tunes)
+
+  if a.penalty != b.penalty { return a.penalty < b.penalty }
+  (first, second) = (tunes[a.tune].familiarity, tunes[b.tune].familiarity)
+  first > second or (first == second and a.tune < b.tune)
+}
+
+// Returns the pairings whose penalties are too high for a lane. A second scan, without the hymn's
+// stresses, says which tunes to score singly.
+fn Tunebook.pairings_beyond(
+  self,
+  within: [Pairing],
+  hymn: Hymn,
+  standard: Standard,
+) -> List<Pairing> {
+  proved require are_pairings(within, @tunes, hymn, Standard {
+    ..standard,
+    max_penalty: too_high - 1,
+  })
+
   claim are_pairings_beyond(result, @tunes, hymn, standard)
 
-  scored = Set.of(hits.map(hit => rank_of(hit)))
+  scored = Set.of(within.map(pairing => pairing.tune))
   unmarked = without_stresses(hymn)
-  singable = @catalog.hits(unmarked, 0, standard.min_familiarity, @tunes.size)
-  proof finds_singable(singable, @tunes, @ranking, hymn, unmarked, standard.min_familiarity)
-  prove every rank in 0..@tunes.size { scored.has(rank) == (wanted.penalty(rank) is not none) }
+  singable = @scanned(unmarked, Standard { ..standard, max_penalty: 0 }, @tunes.size)
+  proof finds_singable(singable, @tunes, hymn, unmarked, standard)
   var found = List<Pairing>()
-  for at, hit in singable {
+  for at, candidate in singable {
     spec done = singable[..at]
 
     invariant every i, pairing in found {
       is_beyond(pairing, @tunes, hymn, standard)
-        and (any each in done { @ranking.get(rank_of(each)) == pairing.tune })
+        and (any each in done { each.tune == pairing.tune })
         and every j in 0..i { wins_tie(found[j].tune, pairing.tune, @tunes) }
     }
 
-    invariant every each in done {
-      @ranking.get(rank_of(each)) is some(index)
-        and has_if_beyond(found, index, @tunes, hymn, standard)
+    invariant every each in done { has_if_beyond(found, each.tune, @tunes, hymn, standard) }
+
+    if scored.has(candidate.tune) { continue }
+    layout = Layout.of(hymn, @tunes[candidate.tune]) catch _ {
+      panic("the scan found that it can be sung")
     }
 
-    if scored.has(rank_of(hit)) { continue }
-    tune = @ranking[rank_of(hit)]
-    layout = Layout.of(hymn, @tunes[tune]) catch _ { panic("the scan found that it can be sung") }
     penalty = layout.penalty()
-    if penalty <= standard.max_penalty { found.push(Pairing { tune, penalty }) }
+    if penalty <= standard.max_penalty { found.push(Pairing { ..candidate, penalty }) }
   }
 
   prove every index in 0..@tunes.size { has_if_beyond(found, index, @tunes, hymn, standard) }

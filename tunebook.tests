@@ -23,7 +23,7 @@ test "both limits of a standard are inclusive" {
   expect found_in(book, "a *b", Standard { min_familiarity: 41 }) == []
 }
 
-expect Standard {} == Standard { max_penalty: 12, min_familiarity: 1 }
+expect Standard {} == Standard { max_penalty: 12, min_familiarity: 1, allows_doubling: true }
 
 test "a tune that nobody knows is only offered on request" {
   book = book_of([(0, "A")])
@@ -83,6 +83,62 @@ test "a refrain counts toward every verse, however high its penalty" {
     == [Pairing { tune: 0, penalty: 4 * count + 3 }]
 }
 
+test "a tune that can carry a hymn as written isn't offered in pairs, however much it costs" {
+  // In pairs it costs nothing. As written, each syllable falls once on a weak beat.
+  count = each(1, 4, 63, 64, 100)
+  book =
+    book_of([(50, "*A ".repeat(count) + "\nsecond half:\nrepeat words: " + "A ".repeat(count))])
+  hymn = Hymn.parse("", "*a ".repeat(count) + "\n\n" + "+a ".repeat(count))
+  expect book.pairings(hymn, Standard { max_penalty: 4 * count - 1 }) == []
+  expect book.pairings(hymn, Standard { max_penalty: 4 * count })
+    == [Pairing { tune: 0, penalty: 4 * count }]
+}
+
+test "nor is one that can carry it in pairs offered twice through" {
+  // A half takes 4, 7, 10, 13 or 16 lines, so the whole tune can't take 16. Twice through costs
+  // nothing, but in pairs three stressed lines fall on weak beats.
+  count = each(1, 30)
+  (weak, strong) = ("A ".repeat(count), "*A ".repeat(count))
+  half = "{strong}|{weak}|{weak}|{weak}\n" + "repeat words: {weak}|{weak}|{weak}\n".repeat(4)
+  verse = ("*a ".repeat(count) + "\n" + ("+a ".repeat(count) + "\n").repeat(3)).repeat(4)
+  hymn = Hymn.parse("", "{verse}\n{verse}")
+  book = book_of([(50, "{half}second half:\n{half}"), (50, half + half)])
+  twice = Pairing { tune: 1, penalty: 0, way: :twice_through }
+  expect book.pairings(hymn, Standard { max_penalty: 12 * count - 1 }) == [twice]
+  expect book.pairings(hymn, Standard { max_penalty: 12 * count })
+    == [twice, Pairing { tune: 0, penalty: 12 * count, way: :in_pairs }]
+  expect Layout.of(hymn, book.tunes[0]).way is :in_pairs
+}
+
+test "doubled pairings are ranked among the rest, on both sides of what a lane can hold" {
+  (weak, strong) = ("A ".repeat(40), "*A ".repeat(40))
+  music = [
+    weak,
+    "{weak}\n{weak}",
+    "{strong}\n{strong}",
+    strong,
+    "{weak}|{weak}\nsecond half:\n{weak}|{strong}",
+  ]
+  book = book_of(music.map(each => (50, each[..])))
+  verse = ("*a ".repeat(40) + "\n").repeat(2)
+  hymn = Hymn.parse("", "{verse}\n{verse}")
+  expected = [
+    Pairing { tune: 2, penalty: 0 },
+    Pairing { tune: 3, penalty: 0, way: :twice_through },
+    Pairing { tune: 0, penalty: 320, way: :twice_through },
+    Pairing { tune: 1, penalty: 320 },
+    Pairing { tune: 4, penalty: 320, way: :in_pairs },
+  ]
+
+  for count in 0..7 {
+    expect best_pairings(book, hymn, Standard { max_penalty: 320 }, count)
+      == expected.first_items(count)
+  }
+
+  expect book.pairings(hymn, Standard { max_penalty: 320, allows_doubling: false })
+    == expected.filter(pairing => pairing.way is :as_written)
+}
+
 test "a tune may have more variants than could ever be listed" {
   book = book_of([(50, "repeat music: *A~B\n".repeat(70))])
   expect found_in(book, "*a\n".repeat(99) + "a b", Standard {}) == [(0, 3)]
@@ -103,7 +159,12 @@ test "pairings equal the plain version's" (seed: Int) {
   book = Tunebook(tunes)
   for max_penalty in [rng.below(8), rng.below(40), 1000] {
     hymn = samples.hymn_for(edit rng, rng.choice(tunes) else model)
-    standard = Standard { max_penalty, min_familiarity: 25 * rng.below(3) }
+    standard = Standard {
+      max_penalty,
+      min_familiarity: 25 * rng.below(3),
+      allows_doubling: rng.chance(0.8),
+    }
+
     expected = plain.pairings(hymn, tunes, standard)
     expect book.pairings(hymn, standard) == expected
     for count in [0, 1, 5, 32, 33] {

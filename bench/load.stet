@@ -1,6 +1,7 @@
 // Times an app's whole pass over the joined hymnals of many churches, written as a plain caller
-// would. With `answers` it makes one pass and prints every result, to compare two builds by.
-import hymnfit { Hymn, Layout, Pairing, Service, TooFewTunes, Tune, Tunebook }
+// would. With `answers` it makes one pass and prints every result, to compare two builds by. With
+// `undoubled` it turns doubling off.
+import hymnfit { Hymn, Layout, Pairing, Service, Standard, TooFewTunes, Tune, Tunebook }
 import random
 import ./hymnals
 
@@ -46,7 +47,7 @@ fn made_up_input() -> Input {
   input
 }
 
-fn make_pass(input: Input, edit tally: Tally) {
+fn make_pass(input: Input, standard: Standard, edit tally: Tally) {
   hymns = input.words.map(marked => Hymn.parse("Hymn", marked))
   tunes = input.music.map(((name, familiarity, marked)) => Tune.parse(name, familiarity, marked))
   tally.lap(:parse)
@@ -54,14 +55,17 @@ fn make_pass(input: Input, edit tally: Tally) {
   book = Tunebook(tunes)
   tally.lap(:pack)
 
-  found = book.all_pairings(hymns)
+  found = book.all_pairings(hymns, standard)
   tally.pairings += found.sum(pairings => pairings.size)
   tally.lap(:search)
 
   for index, hymn in hymns { lay_out(hymn, book, found[index], edit tally) }
   tally.lap(:lay_out)
 
-  for chosen in input.services { plan(book, chosen.map(index => hymns[index]), edit tally) }
+  for chosen in input.services {
+    plan(book, chosen.map(index => hymns[index]), standard, edit tally)
+  }
+
   tally.lap(:plan)
 }
 
@@ -79,8 +83,8 @@ fn lay_out(hymn: Hymn, book: Tunebook, pairings: [Pairing], edit tally: Tally) {
   }
 }
 
-fn plan(book: Tunebook, hymns: [Hymn], edit tally: Tally) {
-  service = Service.plan(book, hymns) catch TooFewTunes(shortage) {
+fn plan(book: Tunebook, hymns: [Hymn], standard: Standard, edit tally: Tally) {
+  service = Service.plan(book, hymns, standard) catch TooFewTunes(shortage) {
     if tally.prints_answers { Console.print("{shortage.hymns} {shortage.tunes}") }
     return
   }
@@ -91,10 +95,11 @@ fn plan(book: Tunebook, hymns: [Hymn], edit tally: Tally) {
 
 fn main() {
   input = made_up_input()
+  standard = Standard { allows_doubling: not Env.args().has("undoubled") }
   start = Clock.monotonic()
-  var tally = Tally { prints_answers: Env.args() is ["answers"], last_lap: start }
+  var tally = Tally { prints_answers: Env.args().has("answers"), last_lap: start }
   for _ in 0..if tally.prints_answers { 1 } else { pass_count } {
-    make_pass(input, edit tally)
+    make_pass(input, standard, edit tally)
     tally.lap(:free)
   }
 

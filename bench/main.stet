@@ -14,9 +14,10 @@ fn pairings_by_layout(hymn: Hymn, tunes: [Tune], standard: Standard) -> List<Pai
   for index, tune in tunes {
     if tune.familiarity < standard.min_familiarity { continue }
     layout = Layout.of(hymn, tune) catch _ { continue }
-    if layout.way is not :as_written { continue }
     penalty = layout.penalty()
-    if penalty <= standard.max_penalty { found.push(Pairing { tune: index, penalty }) }
+    if penalty <= standard.max_penalty {
+      found.push(Pairing { tune: index, penalty, way: layout.way })
+    }
   }
 
   found.sorted_by(pairing => (pairing.penalty, -tunes[pairing.tune].familiarity))

@@ -7,14 +7,16 @@ pub spec data Wanted {
   tunes: List<Tune>,
   ranking: List<Size>,
   hymn: Hymn,
+  way: Way,
   max_penalty: Int,
   min_familiarity: Int,
 }
 
-// The penalty of the tune with this rank, if it meets both limits.
+// The penalty of the tune with this rank, if it's sung in this way and meets both limits.
 pub spec fn Wanted.penalty(self, rank: Int) -> Int? {
   tune = try @tunes.get(try @ranking.get(rank))
-  cost = try way_cost(@hymn, tune, :as_written)
+  if way_of(@hymn, tune) != @way { return none }
+  cost = try way_cost(@hymn, tune, @way)
   if cost <= @max_penalty and tune.familiarity >= @min_familiarity { cost } else { none }
 }
 
@@ -47,21 +49,42 @@ spec fn are_different(numbers: [Int]) -> Bool {
   }
 }
 
-spec fn is_listed(racks: [Rack], index: Int) -> Bool {
-  racks.get(index) is some(rack) and rack.whole.ways is :listed(_)
+spec fn is_listed(racks: [Rack], part: Part, index: Int) -> Bool {
+  racks.get(index) is some(rack) and rack.shelf(part) is some(shelf) and shelf.ways is :listed(_)
+}
+
+spec fn is_intricate(racks: [Rack], part: Part, index: Int) -> Bool {
+  racks.get(index) is some(rack)
+    and rack.shelf(part) is some(shelf)
+    and shelf.ways is :intricate(_, _)
+}
+
+spec fn Index.lists(self, racks: [Rack], part: Part) -> Bool {
+  lists_intricate(@intricate, racks, part, racks.size)
+    and lists_routes(@by_line_count, racks, part, racks.size)
+}
+
+// Whether none of a rack's tunes has a part that can carry these lines.
+spec fn is_out(rack: Rack, part: Part, lines: [Line]) -> Bool {
+  shelf = rack.shelf(part) else return true
+  every tune in shelf.tunes { lines_cost(lines, tune.sections) is none }
+}
+
+spec fn Rivals.are_for(self, hymn: Hymn) -> Bool {
+  if @light is some(light) { is_light_copy(light, hymn) } else { true }
 }
 
 // Whether these are the intricate racks among the first `count`.
-spec fn lists_intricate(intricate: [Size], racks: [Rack], count: Int) -> Bool {
+spec fn lists_intricate(intricate: [Size], racks: [Rack], part: Part, count: Int) -> Bool {
   are_different(intricate)
-    and (every index in intricate { index < count and not is_listed(racks, index) })
-    and every index in 0..count { is_listed(racks, index) or intricate.has(index) }
+    and (every index in intricate { index < count and is_intricate(racks, part, index) })
+    and every index in 0..count { intricate.has(index) or not is_intricate(racks, part, index) }
 }
 
 // Whether each route of the first `count` racks has an entry.
-spec fn lists_routes(by_line_count: [List<Entry>], racks: [Rack], count: Int) -> Bool {
-  are_entries(by_line_count, racks, count) and every index in 0..min(count, racks.size) {
-    if racks[index].whole.ways is :listed(routes) {
+spec fn lists_routes(by_line_count: [List<Entry>], racks: [Rack], part: Part, count: Int) -> Bool {
+  are_entries(by_line_count, racks, part, count) and every index in 0..min(count, racks.size) {
+    if racks[index].shelf(part) is some(shelf) and shelf.ways is :listed(routes) {
       every route in routes { lists_route(by_line_count, route, index) }
     }
   }
@@ -72,11 +95,11 @@ spec fn lists_route(by_line_count: [List<Entry>], route: Route, rack: Int) -> Bo
     and any entry in entries { entry.bounds == route.bounds and entry.rack == rack }
 }
 
-spec fn are_entries(by_line_count: [List<Entry>], racks: [Rack], count: Int) -> Bool {
+spec fn are_entries(by_line_count: [List<Entry>], racks: [Rack], part: Part, count: Int) -> Bool {
   every entries in by_line_count {
     every i in 0..entries.size {
       entries[i].rack < count
-        and is_listed(racks, entries[i].rack)
+        and is_listed(racks, part, entries[i].rack)
         and every j in 0..i { entries[j].rack <= entries[i].rack }
     }
   }
@@ -245,7 +268,7 @@ proof fn Wanted.takes_shelf(
   spec search = Search {
     shelf: rack.whole,
     hymn: @hymn,
-    way: :as_written,
+    way: @way,
     limit,
     min_familiarity: @min_familiarity,
   }
@@ -275,8 +298,7 @@ proof fn Wanted.has_all(self, hits: [Hit], count: Int, racks: [Rack], indexes: [
     @are_from(hits, count, racks, indexes, indexes.size),
     are_kept(hits, count)
   require every index, rack in racks {
-    indexes.has(index)
-      or every tune in rack.whole.tunes { lines_cost(lines_of(@hymn, 0), tune.sections) is none }
+    indexes.has(index) or is_out(rack, opening_part(@way), lines_of(@hymn, 0))
   }
 
   claim @are_enough(hits, count)

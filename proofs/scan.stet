@@ -40,6 +40,12 @@ pub spec fn Search.has_found(self, worst: [Row], live: u64, count: Int) -> Bool 
     }
 }
 
+pub spec fn is_without(row: Row, before: Row, other: Row) -> Bool {
+  every k in 0..lane_count {
+    row[k] == if other[k] == 0 { too_high } else { before[k] }
+  }
+}
+
 spec fn is_start(row: Row, known: Row, min_familiarity: Int) -> Bool {
   every k in 0..lane_count {
     row[k] == if known[k] > min_familiarity { 0 } else { too_high }

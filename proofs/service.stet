@@ -14,9 +14,7 @@ spec fn are_candidates(
   standard: Standard,
   count: Int,
 ) -> Bool {
-  (every pairing in best {
-    suited_cost(book.tunes, pairing.tune, hymn, standard) == pairing.penalty
-  })
+  (every pairing in best { is_suited(pairing, book.tunes, hymn, standard) })
     and (melodies_among(best.map(pairing => pairing.tune), book.melodies).size() >= count
       or has_all_suited(best.map(pairing => pairing.tune), book.tunes, hymn, standard))
 }

@@ -26,6 +26,7 @@ proof fn hits_are_pairings(
   tunes: [Tune],
   ranking: [Size],
   hymn: Hymn,
+  way: Way,
   standard: Standard,
   count: Int,
 ) {
@@ -33,6 +34,7 @@ proof fn hits_are_pairings(
     tunes,
     ranking,
     hymn,
+    way,
     max_penalty: standard.max_penalty,
     min_familiarity: standard.min_familiarity,
   }
@@ -46,8 +48,7 @@ proof fn hits_are_pairings(
 }
 
 spec fn is_beyond(pairing: Pairing, tunes: [Tune], hymn: Hymn, standard: Standard) -> Bool {
-  suited_cost(tunes, pairing.tune, hymn, standard) == pairing.penalty
-    and pairing.penalty >= too_high
+  is_suited(pairing, tunes, hymn, standard) and pairing.penalty >= too_high
 }
 
 spec fn has_if_beyond(
@@ -72,33 +73,39 @@ spec fn are_pairings_beyond(
     and every index in 0..tunes.size { has_if_beyond(found, index, tunes, hymn, standard) }
 }
 
-// A search for a hymn without its stresses finds each familiar tune that can carry it, by rank.
+// A search for a hymn without its stresses finds each tune that suits it at any penalty, in the way
+// that it's sung, and in the order in which ties are settled.
 proof fn finds_singable(
-  hits: [Hit],
+  found: [Pairing],
   tunes: [Tune],
-  ranking: [Size],
   hymn: Hymn,
   light: Hymn,
-  min_familiarity: Int,
+  standard: Standard,
 ) {
-  spec wanted = Wanted { tunes, ranking, hymn: light, max_penalty: 0, min_familiarity }
+  spec free = Standard { ..standard, max_penalty: 0 }
 
-  require ranks_all(ranking, tunes), is_light_copy(light, hymn), wanted.are_best(hits, tunes.size)
+  require is_light_copy(light, hymn), are_best_pairings(found, tunes, light, free, tunes.size)
 
-  claim every i, hit in hits {
-    rank_of(hit) < ranking.size
-      and tunes[ranking[rank_of(hit)]].familiarity >= min_familiarity
-      and every j in 0..i { rank_of(hits[j]) < rank_of(hit) }
+  claim every i, pairing in found {
+    tunes.get(pairing.tune) is some(tune)
+      and tune.familiarity >= standard.min_familiarity
+      and way_of(hymn, tune) == pairing.way
+      and (standard.allows_doubling or pairing.way is :as_written)
+      and every j in 0..i { wins_tie(found[j].tune, pairing.tune, tunes) }
   }
 
-  claim every rank in 0..ranking.size {
-    if tunes[ranking[rank]].familiarity >= min_familiarity
-        and way_cost(hymn, tunes[ranking[rank]], :as_written) is not none {
-      any hit in hits { rank_of(hit) == rank }
-    }
+  claim every index in 0..tunes.size {
+    suited_cost(tunes, index, hymn, standard) is none
+      or any pairing in found { pairing.tune == index }
+  }
+
+  best_are_all(found, tunes, light, free)
+  prove every index in 0..tunes.size {
+    way_of(light, tunes[index]) == way_of(hymn, tunes[index])
+      and hymn_cost(light, tunes[index]) is none | some(0)
   } by {
-    light_hymn_is_free(light, hymn, tunes[ranking[rank]], :as_written)
+    light_hymn_is_free(light, hymn, tunes[index], :as_written)
+    light_hymn_is_free(light, hymn, tunes[index], :in_pairs)
+    light_hymn_is_free(light, hymn, tunes[index], :twice_through)
   }
-
-  pigeonhole_in_range(hits, hit => rank_of(hit), 0, ranking.size)
 }
