@@ -39,36 +39,23 @@ pub spec fn hit_number(penalty: Int, rank: Int) -> Int { penalty * (1 << 32) + r
 // One of a rack's routes.
 data Entry { bounds: SizeBounds, rack: Size }
 
-// Finds the racks whose tunes might carry a verse in one of their parts.
-data Index {
-  // Every listed route, by its number of lines and then in the racks' order.
+// It's searched for the tunes that are sung in one way.
+pub type Catalog {
+  pub readonly way: Way,
+  racks: Frozen<List<Rack>>,
+
+  // Every listed route of the part that the way begins with, by its number of lines and then in the
+  // racks' order.
   by_line_count: List<List<Entry>>,
 
   // The racks whose routes aren't listed.
   intricate: List<Size>,
-}
-
-pub type Catalog {
-  racks: List<Rack>,
-
-  // For each way, the index of the part that it begins with.
-  indexes: List<Index>,
   pub readonly tunes: ProofOnly<List<Tune>>,
   pub readonly ranking: ProofOnly<List<Size>>,
 }
-  claim are_racks_of(@racks, @tunes, @ranking)
-  claim @indexes.size == 3
-    and every way: Way { @indexes[Int(way)].lists(@racks, opening_part(way)) }
-
-// `ranking` holds the index of each tune, and a tune's position there is its rank.
-pub fn Catalog.new(tunes: [Tune], ranking: [Size]) -> Catalog {
-  proved require is_ranking(ranking, tunes)
-  claim result.tunes == tunes and result.ranking == ranking
-
-  racks = shelve(tunes, ranking)
-  indexes = Way.all.map(way => Index.of(racks, opening_part(way)))
-  Catalog { racks, indexes, tunes: proof_only(tunes), ranking: proof_only(ranking) }
-}
+  claim are_racks_of(@racks, @tunes, @ranking) and serve(@racks, @way)
+  claim lists_intricate(@intricate, @racks, opening_part(@way), @racks.size)
+    and lists_routes(@by_line_count, @racks, opening_part(@way), @racks.size)
 
 table opening_part(way: Way) -> Part {
   :as_written    => :whole
@@ -76,9 +63,32 @@ table opening_part(way: Way) -> Part {
   :twice_through => :twice
 }
 
-fn Index.of(racks: [Rack], part: Part) -> Index {
-  claim result.lists(racks, part)
+// Returns one for each way. `ranking` holds the index of each tune, and a tune's position there is
+// its rank.
+pub fn catalogs_of(tunes: [Tune], ranking: [Size]) -> List<Catalog> {
+  proved require is_ranking(ranking, tunes)
+  claim are_catalogs_of(result, tunes, ranking)
 
+  written = Frozen.of(shelve(tunes, ranking, is_doubled: false))
+  doubled = Frozen.of(shelve(tunes, ranking, is_doubled: true))
+  [
+    Catalog.of(:as_written, written, tunes, ranking),
+    Catalog.of(:in_pairs, doubled, tunes, ranking),
+    Catalog.of(:twice_through, doubled, tunes, ranking),
+  ]
+}
+
+pub spec fn are_catalogs_of(catalogs: [Catalog], tunes: [Tune], ranking: [Size]) -> Bool {
+  catalogs.size == 3 and every at, catalog in catalogs {
+    Int(catalog.way) == at and catalog.tunes == tunes and catalog.ranking == ranking
+  }
+}
+
+fn Catalog.of(way: Way, take racks: Frozen<List<Rack>>, tunes: [Tune], ranking: [Size]) -> Catalog {
+  proved require are_racks_of(racks, tunes, ranking), serve(racks, way)
+  claim result.way == way and result.tunes == tunes and result.ranking == ranking
+
+  part = opening_part(way)
   var by_line_count = List<List<Entry>>(), intricate = List<Size>()
   for index, rack in racks {
     invariant lists_intricate(intricate, racks, part, index)
@@ -101,12 +111,19 @@ fn Index.of(racks: [Rack], part: Part) -> Index {
     }
   }
 
-  Index { by_line_count, intricate }
+  Catalog {
+    way,
+    racks,
+    by_line_count,
+    intricate,
+    tunes: proof_only(tunes),
+    ranking: proof_only(ranking),
+  }
 }
 
-// Leaves out only racks on which a way can't begin with the verse.
-inline fn Catalog.racks_for(self, verse: QueryVerse, way: Way) -> List<Size> {
-  spec part = opening_part(way)
+// Leaves out only racks on which the way can't begin with the verse.
+inline fn Catalog.racks_for(self, verse: QueryVerse) -> List<Size> {
+  spec part = opening_part(@way)
   proved require verse.has_sizes()
   claim are_different(result) and every index in result { index < @racks.size }
   claim every index, rack in @racks { result.has(index) or is_out(rack, part, verse.lines) } by {
@@ -115,11 +132,10 @@ inline fn Catalog.racks_for(self, verse: QueryVerse, way: Way) -> List<Size> {
     }
   }
 
-  Index { by_line_count, intricate } = @indexes[Int(way)]
-  var found = copy intricate
-  entries = by_line_count.get(verse.lines.size) else return found
+  var found = copy @intricate
+  entries = @by_line_count.get(verse.lines.size) else return found
   for at, entry in entries {
-    invariant every i in intricate.size..found.size {
+    invariant every i in @intricate.size..found.size {
       at > 0
         and is_listed(@racks, part, found[i])
         and found[i] <= found[found.size - 1] <= entries[at - 1].rack
@@ -138,12 +154,11 @@ inline fn Catalog.racks_for(self, verse: QueryVerse, way: Way) -> List<Size> {
 // Up to this many of the best hits are kept in order as they're found. More are sorted at the end.
 const few = 32
 
-// Returns the best `count` tunes that are sung in this way and meet both limits, with their worst
+// Returns the best `count` tunes that are sung in its way and meet both limits, with their worst
 // verses' penalties, best first.
 pub simd fn Catalog.hits(
   self,
   query: Query,
-  way: Way,
   max_penalty: ExactPenalty,
   min_familiarity: Familiarity,
   count: Size,
@@ -152,7 +167,7 @@ pub simd fn Catalog.hits(
     tunes: @tunes,
     ranking: @ranking,
     hymn: query.hymn,
-    way,
+    way: @way,
     max_penalty,
     min_familiarity,
   }
@@ -163,15 +178,15 @@ pub simd fn Catalog.hits(
   var hits = List<Hit>(), scanner = Scanner.new(), limit: ExactPenalty = max_penalty
   var rivals = Rivals {}
   if count == 0 { return hits }
-  indexes = @racks_for(query.verses[0], way)
+  indexes = @racks_for(query.verses[0])
   if not indexes.is_empty() { hits.reserve(few) }
   for at, index in indexes {
     invariant wanted.are_from(hits, count, @racks, indexes, at) and rivals.are_for(query.hymn)
 
     rack = @racks[index]
-    live = scanner.scan(rack, way, query, limit, min_familiarity)
-    if way is not :as_written and live != 0 {
-      rivals.rule_out(edit scanner, live, rack, way, query, min_familiarity)
+    live = scanner.scan(rack, @way, query, limit, min_familiarity)
+    if @way is not :as_written and live != 0 {
+      rivals.rule_out(edit scanner, live, rack, @way, query, min_familiarity)
     }
 
     spec (before, scan_limit) = (hits, limit)

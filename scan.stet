@@ -112,7 +112,7 @@ pub inline fn Scanner.scan(
   max_penalty: ExactPenalty,
   min_familiarity: Familiarity,
 ) -> u64 {
-  proved require rack.is_packed(), query.is_valid()
+  proved require rack.is_packed(), rack.is_doubled() or way is :as_written, query.is_valid()
   spec search = Search {
     shelf: rack.whole,
     hymn: query.hymn,
@@ -135,7 +135,8 @@ pub inline fn Scanner.scan(
       break
     }
 
-    shelf = rack.shelf(part_for(way, v, query.verses.size)) else panic("the tunes have halves")
+    shelf =
+      rack.shelf(part_for(way, v, query.verses.size)) else panic("the rack has this way's parts")
     spec (worst, was_live) = (@worst, live)
     outcome = match shelf.ways {
       :listed(routes) =>

@@ -9,7 +9,7 @@ test "a rack gives each way's penalties, whether or not an earlier way would do"
   tunes = List
     .filled_by(1 + rng.below(20), _ => samples.tune_like(edit rng, model))
     .sorted_by(tune => -tune.familiarity)
-  racks = shelve(tunes, List.filled_by(tunes.size, index => Size(index)))
+  racks = shelve(tunes, List.filled_by(tunes.size, index => Size(index)), is_doubled: true)
   for _ in 0..3 {
     hymn = samples.hymn_for(edit rng, tunes[rng.below(tunes.size)])
     query = Query.of(hymn)

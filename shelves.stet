@@ -78,13 +78,14 @@ pub inline fn Shelf.block(self, number: Int) -> [Codes] {
   @rows.chunk(number, @rows_per_block)
 }
 
-// Its shelves have each tune in the same lane, and share their rows.
+// Its shelves have each tune in the same lane, and share their rows. Only a rack that was packed
+// for doubling has more than the whole tunes.
 pub data Rack {
   // The rank of the tune in each lane, in rising order.
   ranks: List<u32>,
   whole: Shelf,
-  twice: Shelf,
-  halves: Halves?,
+  twice: Shelf? = none,
+  halves: Halves? = none,
 }
 
 pub data Halves { first: Shelf, second: Shelf }
@@ -94,7 +95,7 @@ pub inline fn Rack.shelf(self, part: Part) -> read Shelf? {
     :whole => @whole
     :first_half => if @halves is some(halves) { halves.first } else { none }
     :second_half => if @halves is some(halves) { halves.second } else { none }
-    :twice => @twice
+    :twice => if @twice is some(twice) { twice } else { none }
   }
 }
 
@@ -104,28 +105,36 @@ data Split { sections: Size, phrases: Size }
 // The tunes that will go on a rack, and the number of each one's form.
 data Pile {
   meter: ProofOnly<List<Int>>,
+  is_doubled: Bool,
   split: Split?,
   ranks: List<u32> = [],
   form_numbers: List<Code> = [],
   forms: List<ways.Form> = [],
 }
 
-// `ranking` holds the index of each tune, and a tune's position there is its rank.
-pub fn shelve(tunes: [Tune], ranking: [Size]) -> List<Rack> {
+// `ranking` holds the index of each tune, and a tune's position there is its rank. Fewer tunes can
+// share a rack for doubling, so a search of them as written is quicker on racks of its own.
+pub fn shelve(tunes: [Tune], ranking: [Size], is_doubled: Bool) -> List<Rack> {
   proved require is_ranking(ranking, tunes)
   claim are_racks_of(result, tunes, ranking)
+  claim every rack in result { rack.is_doubled() == is_doubled }
 
-  parallel.map(piles_of(tunes, ranking), pile => rack_of(pile, tunes, ranking))
+  parallel.map(piles_of(tunes, ranking, is_doubled), pile => rack_of(pile, tunes, ranking))
 }
 
-fn piles_of(tunes: [Tune], ranking: [Size]) -> List<Pile> {
+fn piles_of(tunes: [Tune], ranking: [Size], is_doubled: Bool) -> List<Pile> {
   proved require is_ranking(ranking, tunes)
   claim are_piles_of(result, tunes, ranking, ranking.size)
+  claim every pile in result { pile.is_doubled == is_doubled }
 
-  keys = parallel.map(tunes, tune => (meter_of(tune), split_of(tune), form_of(tune)))
+  keys = parallel.map(
+    tunes,
+    tune => (meter_of(tune), if is_doubled { split_of(tune) } else { none }, form_of(tune)),
+  )
   var piles = List<Pile>(), open_piles = Map<(List<Int>, Split?, ways.Form), Int>()
   for rank, index in ranking {
     invariant are_piles_of(piles, tunes, ranking, rank)
+    invariant every pile in piles { pile.is_doubled == is_doubled }
     invariant every key, at in open_piles {
       0 <= at < piles.size and piles[at].has_key(key.0, key.1, key.2)
     }
@@ -133,15 +142,11 @@ fn piles_of(tunes: [Tune], ranking: [Size]) -> List<Pile> {
     (meter, split, form) = keys[index]
     spec before = piles
 
-    // Tunes with so many repeats that their routes aren't listed, at least twice through, have to
-    // share their form too.
-    edit open = open_piles.get_or_insert(
-      (meter, split, if is_intricate_twice(form) { form } else { [] }),
-      piles.size,
-    )
+    own_form: ways.Form = if needs_own_pile(form, is_doubled) { form } else { [] }
+    edit open = open_piles.get_or_insert((meter, split, own_form), piles.size)
     if open == piles.size or not piles[open].has_room_for(form) {
       open = piles.size
-      piles.push(Pile { meter: proof_only(meter), split })
+      piles.push(Pile { meter: proof_only(meter), is_doubled, split })
     }
 
     piles[open].add(u32(rank), form)
@@ -149,6 +154,11 @@ fn piles_of(tunes: [Tune], ranking: [Size]) -> List<Pile> {
   }
 
   piles
+}
+
+// Tunes with so many repeats that their routes aren't listed have to share their form too.
+fn needs_own_pile(form: ways.Form, is_doubled: Bool) -> Bool {
+  if is_doubled { is_intricate_twice(form) } else { is_intricate(form) }
 }
 
 fn meter_of(tune: Tune) -> List<Int> {
@@ -200,8 +210,11 @@ fn Pile.add(edit self, rank: u32, form: ways.Form) {
 fn rack_of(pile: Pile, tunes: [Tune], ranking: [Size]) -> Rack {
   proved require is_ranking(ranking, tunes), pile.is_of(tunes, ranking, ranking.size)
   claim result.ranks == pile.ranks and result.is_of(tunes, ranking)
+  claim result.is_doubled() == pile.is_doubled
 
   whole = shelf_of(pile, tunes, ranking)
+  if not pile.is_doubled { return Rack { ranks: pile.ranks, whole } }
+
   twice = whole.for_part(:twice, pile)
   halves: Halves? = if pile.split is none {
     none
@@ -242,7 +255,8 @@ fn cut<T: Copy>(items: [T], part: Part, half: Size?) -> List<T> {
 fn shelf_of(pile: Pile, tunes: [Tune], ranking: [Size]) -> Shelf {
   spec piled = pile.ranks.map(rank => tunes[ranking[rank]])
   proved require is_ranking(ranking, tunes), pile.is_of(tunes, ranking, ranking.size)
-  claim result.is_packed() and result.tunes == piled and result.has_forms_of(pile)
+  claim result.is_packed() and result.tunes == piled
+  claim if pile.is_doubled { result.has_forms_of(pile) }
 
   (phrases, rows_per_block) = shelved_phrases(outlines_of(pile, tunes, ranking))
   block_count = pile.ranks.size.ceil_div(lane_count)

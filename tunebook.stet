@@ -3,7 +3,7 @@
 part proofs/tunebook
 
 import parallel
-import ./catalog { Catalog, Hit, Wanted, penalty_of, rank_of }
+import ./catalog { Catalog, Hit, Wanted, are_catalogs_of, catalogs_of, penalty_of, rank_of }
 import ./doubling { Way }
 import ./layout { Layout }
 import ./melodies { are_melodies_of, melodies_of }
@@ -31,19 +31,19 @@ pub type Tunebook {
   pub readonly tunes: List<Tune>,
   internal readonly melodies: List<Size>,
   ranking: List<Size>,
-  catalog: Catalog,
+  catalogs: List<Catalog>,
 }
   claim are_melodies_of(@melodies, @tunes)
-  claim ranks_all(@ranking, @tunes) and @catalog.tunes == @tunes and @catalog.ranking == @ranking
+  claim ranks_all(@ranking, @tunes) and are_catalogs_of(@catalogs, @tunes, @ranking)
 
 pub fn Tunebook.new(take tunes: List<Tune>) -> Tunebook {
   claim result.tunes == tunes
 
   var ranking = List.filled_by(tunes.size, index => Size(index))
   ranking.sort_by_int(index => -tunes[index].familiarity)
-  catalog = Catalog(tunes, ranking)
+  catalogs = catalogs_of(tunes, ranking)
   melodies = melodies_of(tunes)
-  Tunebook { tunes, melodies, ranking, catalog }
+  Tunebook { tunes, melodies, ranking, catalogs }
 }
 
 // Returns every tune that suits the hymn, lowest penalty first. Ties go to the more familiar tune,
@@ -146,9 +146,10 @@ fn Tunebook.scanned(self, hymn: Hymn, standard: Standard, count: Size) -> List<P
   query = Query.of(hymn)
   limit = ExactPenalty(u8(standard.max_penalty))
   var found = List<Pairing>()
-  for way in Way.all {
+  for catalog in @catalogs {
+    way = catalog.way
     if way is not :as_written and not standard.allows_doubling { break }
-    hits = @catalog.hits(query, way, limit, standard.min_familiarity, count)
+    hits = catalog.hits(query, limit, standard.min_familiarity, count)
     more = hits.map(hit => Pairing { tune: @ranking[rank_of(hit)], penalty: penalty_of(hit), way })
     found = merged(found, more, @tunes)
     found.truncate(count)

@@ -59,9 +59,8 @@ spec fn is_intricate(racks: [Rack], part: Part, index: Int) -> Bool {
     and shelf.ways is :intricate(_, _)
 }
 
-spec fn Index.lists(self, racks: [Rack], part: Part) -> Bool {
-  lists_intricate(@intricate, racks, part, racks.size)
-    and lists_routes(@by_line_count, racks, part, racks.size)
+spec fn serve(racks: [Rack], way: Way) -> Bool {
+  way is :as_written or every rack in racks { rack.is_doubled() }
 }
 
 // Whether none of a rack's tunes has a part that can carry these lines.
@@ -295,6 +294,7 @@ spec fn Wanted.are_enough(self, hits: [Hit], count: Int) -> Bool {
 
 proof fn Wanted.has_all(self, hits: [Hit], count: Int, racks: [Rack], indexes: [Size]) {
   require are_racks_of(racks, @tunes, @ranking),
+    serve(racks, @way),
     @are_from(hits, count, racks, indexes, indexes.size),
     are_kept(hits, count)
   require every index, rack in racks {

@@ -2,9 +2,12 @@
 
 part of shelves
 
+pub spec fn Rack.is_doubled(self) -> Bool { @twice is not none }
+
 pub spec fn Rack.is_packed(self) -> Bool {
+  twice = @twice else return @whole.is_packed() and @halves is none
   @whole.is_packed()
-    and @twice.is_part_of(@whole, :twice)
+    and twice.is_part_of(@whole, :twice)
     and if @halves is some(halves) {
       halves.first.is_part_of(@whole, :first_half)
         and halves.second.is_part_of(@whole, :second_half)

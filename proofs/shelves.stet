@@ -108,13 +108,13 @@ spec fn Pile.is_of(self, tunes: [Tune], ranking: [Size], count: Int) -> Bool {
     and @form_numbers.size == @ranks.size
     and are_rising(@ranks)
     and 1 <= @forms.size <= max_forms
-    and (@forms.size == 1 or not is_intricate_twice(@forms[0]))
+    and (@forms.size == 1 or not needs_own_pile(@forms[0], @is_doubled))
     and every i, rank in @ranks {
       rank < count
         and ranking.get(rank) is some(index)
         and tunes.get(index) is some(tune)
         and is_meter_of(@meter, tune)
-        and is_split_of(@split, tune)
+        and (is_split_of(@split, tune) or not @is_doubled)
         and @forms.get(@form_numbers[i]) is some(form)
         and is_form_of(form, tune)
     }
@@ -124,12 +124,13 @@ spec fn Pile.has_key(self, meter: [Int], split: Split?, form: [(Int, Repeat)]) -
   @meter == meter
     and @split == split
     and @forms.size > 0
-    and (@forms[0] == form or not is_intricate_twice(@forms[0]))
+    and (@forms[0] == form or not needs_own_pile(@forms[0], @is_doubled))
 }
 
 spec fn Pile.is_with(self, before: Pile, rank: Int, form: ways.Form) -> Bool {
   size = before.form_numbers.size
   @meter == before.meter
+    and @is_doubled == before.is_doubled
     and @split == before.split
     and @ranks == before.ranks + [rank]
     and @forms == (if before.forms.has(form) { before.forms } else { before.forms + [form] })
@@ -153,12 +154,14 @@ proof fn stay_piles(
   require 0 <= at <= before.size, piles.size == max(before.size, at + 1)
   require every i in 0..before.size { i == at or piles[i] == before[i] }
 
-  spec pile = before.get(at) else Pile { meter: piles[at].meter, split: piles[at].split }
+  spec pile = before.get(at) else Pile { ..piles[at], ranks: [], form_numbers: [], forms: [] }
 
   require piles[at].is_with(pile, rank, form), pile.has_room_for(form)
   require is_meter_of(pile.meter, tunes[ranking[rank]]), is_form_of(form, tunes[ranking[rank]])
-  require is_split_of(pile.split, tunes[ranking[rank]])
-  require pile.forms.is_empty() or pile.forms[0] == form or not is_intricate_twice(pile.forms[0])
+  require is_split_of(pile.split, tunes[ranking[rank]]) or not pile.is_doubled
+  require pile.forms.is_empty()
+    or pile.forms[0] == form
+    or not needs_own_pile(pile.forms[0], pile.is_doubled)
 
   claim are_piles_of(piles, tunes, ranking, rank + 1)
 }
