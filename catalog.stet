@@ -7,12 +7,10 @@ import sorted/numbers
 import ./doubling { Part, Way, part_for }
 import ./rules { lines_cost, lines_of, sections_of, way_cost, way_of }
 import ./scan {
-  ExactPenalty, Query, QueryVerse, Row, Scanner, Search, agrees, are_blocks_of, is_without,
-  lanes_within, shelf_is_out, too_high,
+  ExactPenalty, Query, QueryVerse, Row, Scanner, Search, agrees, lanes_within, shelf_is_out,
 }
 import ./set_bits { set_bits }
 import ./shelves { Rack, are_rising, are_racks_of, is_ranking, lane_count, shelve }
-import ./stressless { is_light_copy, light_hymn_is_free, without_stresses }
 import ./tunes { Familiarity, Tune }
 import ./ways { Route, SizeBounds }
 import ./words { Hymn, Line }
@@ -176,17 +174,25 @@ pub simd fn Catalog.hits(
   claim wanted.are_best(result, count)
 
   var hits = List<Hit>(), scanner = Scanner.new(), limit: ExactPenalty = max_penalty
-  var rivals = Rivals {}
   if count == 0 { return hits }
   indexes = @racks_for(query.verses[0])
-  if not indexes.is_empty() { hits.reserve(few) }
+  if indexes.is_empty() {
+    proof wanted.has_all(hits, count, @racks, indexes)
+    return hits
+  }
+
+  hits.reserve(few)
+  stand_ins: List<Line> = if @way is :as_written { [] } else { query.stand_ins() }
+  light: Query? = if @way is :as_written { none } else { query.with_stand_ins(stand_ins) }
+  var prober = Scanner.new()
   for at, index in indexes {
-    invariant wanted.are_from(hits, count, @racks, indexes, at) and rivals.are_for(query.hymn)
+    invariant wanted.are_from(hits, count, @racks, indexes, at)
 
     rack = @racks[index]
-    live = scanner.scan(rack, @way, query, limit, min_familiarity)
-    if @way is not :as_written and live != 0 {
-      rivals.rule_out(edit scanner, live, rack, @way, query, min_familiarity)
+    live = if light is some(probe) {
+      scanner.scan_doubled(edit prober, rack, @way, query, probe, limit, min_familiarity)
+    } else {
+      scanner.scan(rack, :as_written, query, limit, min_familiarity)
     }
 
     spec (before, scan_limit) = (hits, limit)
@@ -205,26 +211,6 @@ pub simd fn Catalog.hits(
   }
 
   hits
-}
-
-// Finds the tunes that an earlier way can carry, at any penalty.
-type Rivals { scanner: Scanner = Scanner.new(), light: Hymn? = none }
-
-simd fn Rivals.rule_out(
-  edit self,
-  edit scanner: Scanner,
-  live: u64,
-  rack: Rack,
-  way: Way,
-  query: Query,
-  min_familiarity: Familiarity,
-) {
-  if @light is none { @light = without_stresses(query.hymn) }
-  light = Query.of(@light else panic("it was just made"))
-  for earlier in Way.all[..Int(way)] {
-    carried = @scanner.scan(rack, earlier, light, 0, min_familiarity)
-    scanner.rule_out(live, @scanner.worst, carried)
-  }
 }
 
 // Adds the tunes in a shelf's live blocks. Once it has `count` of a few, it lowers the limit to the

@@ -10,12 +10,15 @@ import ./doubling { Part, Way, part_for }
 import ./route { cost_after_pass, cost_before }
 import ./rules {
   both, either, is_no_worse, is_allowed, line_cost, lines_cost, lines_of, part_of, verse_cost,
-  worst_cost, rest_of_line, run_cost, syllable_cost,
+  way_cost, worst_cost, rest_of_line, run_cost, syllable_cost,
 }
 import ./set_bits { set_bits }
 import ./shelves {
   Codes, Rack, Shelf, ShelvedPhrase, StressBits, bit_positions, code_at, forms_row, lane_count,
   max_blocks, optional_before, stress_bit, unslurred_before,
+}
+import ./stressless {
+  all_light, for_free, is_light_copy, is_stand_in, light_copy, light_hymn_is_free,
 }
 import ./tunes { Familiarity, Note, Phrase, Tune, pass_at, phrases_of, section_in_phrases }
 import ./underlay { penalties }
@@ -37,7 +40,7 @@ const unsingable: Row = [too_high; lane_count]
 
 // A hymn, with what's asked of it again for each shelf worked out once. `bits` has an item for each
 // line, and each verse says where its own begin.
-pub data Query { verses: List<QueryVerse>, bits: List<StressBits>, hymn: read Hymn }
+pub data Query { verses: List<QueryVerse>, bits: List<StressBits>, hymn: ProofOnly<Hymn> }
 pub data QueryVerse { lines: List<read Line>, sizes: Sizes, first_line: Size }
 
 pub inline fn Query.of(hymn: Hymn) -> Query {
@@ -66,7 +69,45 @@ pub inline fn Query.of(hymn: Hymn) -> Query {
     verses.push(QueryVerse { lines, sizes, first_line })
   }
 
-  Query { verses, bits, hymn }
+  Query { verses, bits, hymn: proof_only(hymn) }
+}
+
+// A line without stresses for each size that the hymn's lines have.
+pub fn Query.stand_ins(self) -> List<Line> {
+  claim every line in result { is_stand_in(line) }
+
+  var found = List<Line>()
+  for verse in @verses {
+    for line in verse.lines {
+      if not found.any(other => other.syllables.size == line.syllables.size) {
+        found.push(all_light(line))
+      }
+    }
+  }
+
+  found
+}
+
+// The query for the hymn without its stresses, which is made without copying the hymn.
+pub fn Query.with_stand_ins(self, stand_ins: [Line]) -> Query {
+  from stand_ins, self
+  proved require @is_valid(), every line in stand_ins { is_stand_in(line) }
+  claim result.is_valid() and is_light_copy(result.hymn, @hymn)
+
+  verses = @verses.map(verse => QueryVerse {
+    lines: verse.lines.map(line => stand_in_for(line, stand_ins)),
+    sizes: verse.sizes,
+    first_line: verse.first_line,
+  })
+
+  Query { verses, bits: List.filled(@bits.size, 0), hymn: proof_only(light_copy(@hymn)) }
+}
+
+inline fn stand_in_for(line: Line, stand_ins: [Line]) -> read Line {
+  from stand_ins
+
+  stand_ins.first_where(other => other.syllables.size == line.syllables.size)
+    else panic("each size has a stand-in")
 }
 
 inline fn stresses_of(line: Line) -> StressBits {
@@ -117,16 +158,98 @@ pub inline fn Scanner.scan(
     shelf: rack.whole,
     hymn: query.hymn,
     way,
+    rivals: 0,
     limit: max_penalty,
     min_familiarity,
   }
 
   claim search.has_found(@worst, result, query.hymn.verses.size)
 
-  if way is :in_pairs and (rack.halves is none or query.verses.size < 2) { return 0 }
-  var live = @start(rack.whole, min_familiarity)
+  if not can_try(way, query, rack) { return 0 }
+  live = @start(rack.whole, min_familiarity)
   proof search.starts(@worst, live)
-  for v, verse in query.verses {
+  @score_verses(rack, way, query, 0, query.verses.size, live, max_penalty, proof_only(search))
+}
+
+// The same for just the tunes that no earlier way can carry, at any penalty. The prober finds those
+// that one can, from the hymn without its stresses.
+pub simd fn Scanner.scan_doubled(
+  edit self,
+  edit prober: Scanner,
+  rack: Rack,
+  way: Way,
+  query: Query,
+  light: Query,
+  max_penalty: ExactPenalty,
+  min_familiarity: Familiarity,
+) -> u64 {
+  proved require rack.is_packed(), rack.is_doubled(), query.is_valid()
+  proved require light.is_valid(), is_light_copy(light.hymn, query.hymn)
+  spec search = Search {
+    shelf: rack.whole,
+    hymn: query.hymn,
+    way,
+    rivals: Int(way),
+    limit: max_penalty,
+    min_familiarity,
+  }
+
+  claim search.has_found(@worst, result, query.hymn.verses.size)
+
+  if not can_try(way, query, rack) { return 0 }
+  var live = @start(rack.whole, min_familiarity)
+  proof Search { ..search, rivals: 0 }.starts(@worst, live)
+
+  // The first verse rules most racks out, and of the rest, an earlier way often carries every tune.
+  live = @score_verses(
+    rack,
+    way,
+    query,
+    0,
+    1,
+    live,
+    max_penalty,
+    proof_only(Search { ..search, rivals: 0 }),
+  )
+  for rivals in 0..Int(way) {
+    invariant Search { ..search, rivals }.has_found(@worst, live, 1)
+
+    if live == 0 { return 0 }
+    carried = prober.scan(rack, Way.all[rivals], light, 0, min_familiarity)
+    spec (worst, was_live) = (@worst, live)
+    live = @rule_out(live, prober.worst, carried, max_penalty)
+    proof Search { ..search, rivals }.takes_rival(
+      light.hymn, prober.worst, carried, worst, was_live, @worst, live,
+    )
+  }
+
+  @score_verses(rack, way, query, 1, query.verses.size, live, max_penalty, proof_only(search))
+}
+
+inline fn can_try(way: Way, query: Query, rack: Rack) -> Bool {
+  way is not :in_pairs or (query.verses.size > 1 and rack.halves is not none)
+}
+
+inline fn Scanner.score_verses(
+  edit self,
+  rack: Rack,
+  way: Way,
+  query: Query,
+  first: Size,
+  end: Size,
+  first_live: u64,
+  max_penalty: ExactPenalty,
+  search: ProofOnly<Search>,
+) -> u64 {
+  proved require rack.is_packed(), query.is_valid(), search.has_found(@worst, first_live, first)
+  proved require search.shelf == rack.whole,
+    search.hymn == query.hymn,
+    search.way == way,
+    search.limit == max_penalty
+  claim search.has_found(@worst, result, end)
+
+  var live = first_live
+  for v in first..end {
     // Each lane has the worst of the verses so far, or is over the limit just if that is.
     invariant search.has_found(@worst, live, v)
 
@@ -135,6 +258,7 @@ pub inline fn Scanner.scan(
       break
     }
 
+    verse = query.verses[v]
     shelf =
       rack.shelf(part_for(way, v, query.verses.size)) else panic("the rack has this way's parts")
     spec (worst, was_live) = (@worst, live)
@@ -157,29 +281,39 @@ pub inline fn Scanner.scan(
   live
 }
 
-// Rules out the tunes in the live blocks that another scan of the rack found to cost nothing.
-pub inline fn Scanner.rule_out(edit self, live: u64, other: [Row], other_live: u64) {
+// Rules out the tunes that another scan of the rack found to cost nothing, and returns the blocks
+// that still have a suitable tune.
+inline fn Scanner.rule_out(
+  edit self,
+  live: u64,
+  other: [Row],
+  other_live: u64,
+  max_penalty: u8,
+) -> u64 {
   claim @worst.size == (old @worst).size
-  claim every b in 0..min(@worst.size, 64) {
-    if has_bit(live & other_live, b) {
-      b < other.size and is_without(@worst[b], (old @worst)[b], other[b])
-    } else {
-      @worst[b] == (old @worst)[b]
-    }
+  claim rules_out(@worst, result, old @worst, live, other, live & other_live, 0, max_penalty)
+
+  contested = live & other_live
+  var still_live = live
+  for block in set_bits(contested) {
+    invariant _rest.are_from(contested) and @worst.size == (old @worst).size
+    invariant rules_out(
+      @worst,
+      still_live,
+      old @worst,
+      live,
+      other,
+      contested,
+      _rest.mask,
+      max_penalty,
+    )
+
+    worst = without(@worst[block], other[block])
+    @worst[block] = worst
+    if lanes_within(worst, max_penalty) == 0 { still_live &= ~(u64(1) << block) }
   }
 
-  for block in set_bits(live & other_live) {
-    invariant _rest.are_from(live & other_live) and @worst.size == (old @worst).size
-    invariant every b in 0..min(@worst.size, 64) {
-      if _rest.have_passed(live & other_live, b) {
-        b < other.size and is_without(@worst[b], (old @worst)[b], other[b])
-      } else {
-        @worst[b] == (old @worst)[b]
-      }
-    }
-
-    @worst[block] = without(@worst[block], other[block])
-  }
+  still_live
 }
 
 // Rules out only the tunes that aren't familiar enough, and returns the blocks that have others.

@@ -11,7 +11,9 @@ import ./doubling { Part }
 import ./rules { sections_of }
 import ./tunes { Beat, Note, Phrase, Repeat, Tune, phrases_in, phrases_of, section_in_phrases }
 import ./underlay { stress_penalty, unslurred_count }
-import ./ways { Ways, form_of, is_form_of, is_intricate, is_intricate_twice, max_forms }
+import ./ways {
+  Ways, form_of, is_form_of, is_intricate, is_intricate_twice, max_forms, repeat_count,
+}
 import ./words { Stress }
 
 pub const lane_count = 64
@@ -131,7 +133,7 @@ fn piles_of(tunes: [Tune], ranking: [Size], is_doubled: Bool) -> List<Pile> {
     tunes,
     tune => (meter_of(tune), if is_doubled { split_of(tune) } else { none }, form_of(tune)),
   )
-  var piles = List<Pile>(), open_piles = Map<(List<Int>, Split?, ways.Form), Int>()
+  var piles = List<Pile>(), open_piles = Map<(List<Int>, Split?, ways.Form, Int), Int>()
   for rank, index in ranking {
     invariant are_piles_of(piles, tunes, ranking, rank)
     invariant every pile in piles { pile.is_doubled == is_doubled }
@@ -143,7 +145,11 @@ fn piles_of(tunes: [Tune], ranking: [Size], is_doubled: Bool) -> List<Pile> {
     spec before = piles
 
     own_form: ways.Form = if needs_own_pile(form, is_doubled) { form } else { [] }
-    edit open = open_piles.get_or_insert((meter, split, own_form), piles.size)
+
+    // Doubling multiplies the routes through a tune's repeats, and a block is scored along each
+    // route that any of its tunes has. So that's quicker if the few with more repeats are apart.
+    repeats = if is_doubled { repeat_count(form) } else { 0 }
+    edit open = open_piles.get_or_insert((meter, split, own_form, repeats), piles.size)
     if open == piles.size or not piles[open].has_room_for(form) {
       open = piles.size
       piles.push(Pile { meter: proof_only(meter), is_doubled, split })

@@ -21,8 +21,8 @@ pub fn without_stresses(hymn: Hymn) -> Hymn {
   }
 }
 
-fn all_light(line: Line) -> Line {
-  claim are_light_syllables(result.syllables, line.syllables)
+pub fn all_light(line: Line) -> Line {
+  claim is_stand_in(result) and result.syllables.size == line.syllables.size
 
   Line { syllables: line.syllables.map(_ => Syllable { text: "", stress: :light }) }
 }

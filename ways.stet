@@ -37,7 +37,7 @@ pub fn is_intricate(form: Form) -> Bool { repeat_count(form) > max_listed_repeat
 // Whether the form is intricate when it's written out twice.
 pub fn is_intricate_twice(form: Form) -> Bool { 2 * repeat_count(form) > max_listed_repeats }
 
-fn repeat_count(form: Form) -> Int { form.count(((_, repeat)) => repeat is not :no_repeat) }
+pub fn repeat_count(form: Form) -> Int { form.count(((_, repeat)) => repeat is not :no_repeat) }
 
 // An intricate form has a shelf to itself, whose passes the search chooses among.
 pub type Ways = listed(List<Route>) | intricate(List<ShelvedPass>, LineCounts)

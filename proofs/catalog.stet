@@ -69,10 +69,6 @@ spec fn is_out(rack: Rack, part: Part, lines: [Line]) -> Bool {
   every tune in shelf.tunes { lines_cost(lines, tune.sections) is none }
 }
 
-spec fn Rivals.are_for(self, hymn: Hymn) -> Bool {
-  if @light is some(light) { is_light_copy(light, hymn) } else { true }
-}
-
 // Whether these are the intricate racks among the first `count`.
 spec fn lists_intricate(intricate: [Size], racks: [Rack], part: Part, count: Int) -> Bool {
   are_different(intricate)
@@ -268,6 +264,7 @@ proof fn Wanted.takes_shelf(
     shelf: rack.whole,
     hymn: @hymn,
     way: @way,
+    rivals: Int(@way),
     limit,
     min_familiarity: @min_familiarity,
   }

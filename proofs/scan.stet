@@ -16,13 +16,25 @@ spec fn QueryVerse.is_of(self, lines: [Line], bits: [StressBits]) -> Bool {
     }
 }
 
-// What one scan of a shelf is about.
-pub spec data Search { shelf: Shelf, hymn: Hymn, way: Way, limit: Int, min_familiarity: Int }
+// What one scan of a rack is about. It leaves out the tunes that the first `rivals` ways can carry.
+pub spec data Search {
+  shelf: Shelf,
+  hymn: Hymn,
+  way: Way,
+  rivals: Int,
+  limit: Int,
+  min_familiarity: Int,
+}
 
 // The cost of the first `count` verses, or none for a lane that has no tune that's familiar enough.
 pub spec fn Search.cost(self, block: Int, lane: Int, count: Int) -> Int? {
   tune = try @shelf.tune_at(block, lane)
   if tune.familiarity < @min_familiarity or not (0 <= count <= @hymn.verses.size) { return none }
+  if (@rivals > 0 and way_cost(@hymn, tune, :as_written) is not none)
+      or (@rivals > 1 and way_cost(@hymn, tune, :in_pairs) is not none) {
+    return none
+  }
+
   if is_allowed(@way, @hymn, tune) { worst_cost(@hymn, tune, @way, count) } else { none }
 }
 
@@ -40,9 +52,60 @@ pub spec fn Search.has_found(self, worst: [Row], live: u64, count: Int) -> Bool 
     }
 }
 
-pub spec fn is_without(row: Row, before: Row, other: Row) -> Bool {
+spec fn is_without(row: Row, before: Row, other: Row) -> Bool {
   every k in 0..lane_count {
     row[k] == if other[k] == 0 { too_high } else { before[k] }
+  }
+}
+
+// Whether the contested blocks, but for those that are left, have lost the other scan's tunes.
+spec fn rules_out(
+  worst: [Row],
+  live: u64,
+  before: [Row],
+  was_live: u64,
+  other: [Row],
+  contested: u64,
+  left: u64,
+  limit: Int,
+) -> Bool {
+  worst.size == before.size and every b in 0..64 {
+    if has_bit(contested, b) and not has_bit(left, b) {
+      b < min(worst.size, other.size)
+        and is_without(worst[b], before[b], other[b])
+        and (has_bit(live, b) or every k in 0..lane_count { worst[b][k] > limit })
+    } else {
+      has_bit(live, b) == has_bit(was_live, b) and (b >= worst.size or worst[b] == before[b])
+    }
+  }
+}
+
+proof fn Search.takes_rival(
+  self,
+  light: Hymn,
+  other: [Row],
+  carried: u64,
+  before: [Row],
+  was_live: u64,
+  worst: [Row],
+  live: u64,
+) {
+  require 0 <= @rivals < 2,
+    0 <= @limit < too_high,
+    @shelf.known.size <= 64,
+    is_light_copy(light, @hymn)
+
+  spec probe = Search { ..self, hymn: light, way: Way.all[@rivals], rivals: 0, limit: 0 }
+
+  require @has_found(before, was_live, 0), probe.has_found(other, carried, light.verses.size)
+  require rules_out(worst, live, before, was_live, other, was_live & carried, 0, @limit)
+
+  claim Search { ..self, rivals: @rivals + 1 }.has_found(worst, live, 0)
+
+  prove every tune in @shelf.tunes {
+    way_cost(light, tune, probe.way) == for_free(way_cost(@hymn, tune, probe.way))
+  } by {
+    light_hymn_is_free(light, @hymn, tune, probe.way)
   }
 }
 
@@ -54,7 +117,7 @@ spec fn is_start(row: Row, known: Row, min_familiarity: Int) -> Bool {
 
 // A block's first tune is its most familiar.
 proof fn Search.starts(self, worst: [Row], live: u64) {
-  require @shelf.is_packed(), worst.size >= @shelf.known.size, @min_familiarity >= 0
+  require @shelf.is_packed(), worst.size >= @shelf.known.size, @min_familiarity >= 0, @rivals == 0
   require every tune in @shelf.tunes { is_allowed(@way, @hymn, tune) }
   require every b in 0..64 {
     has_bit(live, b) == (b < @shelf.known.size and @shelf.known[b][0] > @min_familiarity)

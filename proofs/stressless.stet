@@ -17,6 +17,24 @@ spec fn are_light_syllables(light: [Syllable], syllables: [Syllable]) -> Bool {
   light.size == syllables.size and every syllable in light { syllable.stress is :light }
 }
 
+pub spec fn is_stand_in(line: Line) -> Bool {
+  every syllable in line.syllables { syllable == Syllable { text: "", stress: :light } }
+}
+
+pub spec fn light_copy(hymn: Hymn) -> Hymn {
+  claim is_light_copy(result, hymn)
+
+  Hymn {
+    title: "",
+    verses: hymn.verses.map(verse => Verse { lines: verse.lines.map(line => stand_in(line)) }),
+    refrain: hymn.refrain.map(line => stand_in(line)),
+  }
+}
+
+pub spec fn stand_in(line: Line) -> Line {
+  Line { syllables: line.syllables.map(_ => Syllable { text: "", stress: :light }) }
+}
+
 pub spec fn for_free(cost: Int?) -> Int? {
   if cost is none { none } else { 0 }
 }
