@@ -47,6 +47,10 @@ pub fn sections_for(tune: Tune, part: Part) -> List<read Section> {
 
 // Where one of a part's sections is in the tune as given.
 pub inline fn index_in_tune(tune: Tune, part: Part, index: Size) -> Size {
+  claim if sections_of(tune, part).get(index) is some(section) {
+    tune.sections.get(result) == section
+  }
+
   match part {
     :whole | :first_half => index
     :second_half => (tune.second_half else panic("the half has this section")) + index

@@ -4,7 +4,9 @@ part proofs/layout
 
 import ./doubling { Part, Way, can_try, index_in_tune, part_for, sections_for }
 import ./printing { add_line }
-import ./route { Placement, best_route, forced_route, no_route_is_better, route_needs_each_line }
+import ./route {
+  Placement, best_route, forced_route, no_route_is_better, route_needs_each_line, stays_in_sections,
+}
 import ./rules {
   ends_with_pass, hymn_cost, is_allowed, is_no_worse, is_route, line_cost, lines_cost, lines_of,
   part_of, route_cost, sections_of, syllable_cost, verse_cost, way_cost, way_of,
@@ -174,8 +176,14 @@ fn lay_out_along(
     invariant lines.map(line => line.placement(tune, part)) == route[..at]
     invariant route_cost(route[..at], verse, sections)
       == lines.sum(line => total_cost(line.syllables))
+    invariant every line in lines {
+      line.sings(verse, tune)
+        and line.is_in(tune, part)
+        and line.is_refrain == (line.line >= refrain_start)
+    }
 
     proof route_needs_each_line(route, verse, sections, at + 1)
+    proof stays_in_sections(route, sections, sections.size, verse.size)
     section = index_in_tune(tune, part, placed.section)
     phrase = tune.sections[section].phrases[placed.phrase]
     lines.push(SungLine {

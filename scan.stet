@@ -214,7 +214,11 @@ pub simd fn Scanner.scan_doubled(
   for rivals in 0..Int(way) {
     invariant Search { ..search, rivals }.has_found(@worst, live, 1)
 
-    if live == 0 { return 0 }
+    if live == 0 {
+      proof Search { ..search, rivals }.stays_out(@worst, 1, Int(way), query.verses.size)
+      return 0
+    }
+
     carried = prober.scan(rack, Way.all[rivals], light, 0, min_familiarity)
     spec (worst, was_live) = (@worst, live)
     live = @rule_out(live, prober.worst, carried, max_penalty)
@@ -241,6 +245,7 @@ inline fn Scanner.score_verses(
   max_penalty: ExactPenalty,
   search: ProofOnly<Search>,
 ) -> u64 {
+  proved require first <= end <= query.verses.size, has_parts_for(rack, way)
   proved require rack.is_packed(), query.is_valid(), search.has_found(@worst, first_live, first)
   proved require search.shelf == rack.whole,
     search.hymn == query.hymn,
@@ -254,7 +259,7 @@ inline fn Scanner.score_verses(
     invariant search.has_found(@worst, live, v)
 
     if live == 0 {
-      proof search.stays_out(@worst, v)
+      proof search.stays_out(@worst, v, search.rivals, end)
       break
     }
 

@@ -238,7 +238,8 @@ fn Shelf.for_part(self, part: Part, pile: Pile) -> Shelf {
 
   forms = pile.forms.map(form => cut(form, part, pile.split?.sections))
   phrases = cut(@phrases, part, pile.split?.phrases)
-  Shelf {
+  proof repeats_of_part(pile.forms[0], forms[0], part, pile.split?.sections)
+  shelf = Shelf {
     known: @known,
     ways: Ways.of(forms, phrases),
     phrases,
@@ -246,10 +247,15 @@ fn Shelf.for_part(self, part: Part, pile: Pile) -> Shelf {
     rows: @rows,
     tunes: proof_only(@tunes.map(tune => as_tune(tune, part))),
   }
+
+  proof shelf.holds_part(self, part, pile, forms)
+  shelf
 }
 
 // What a part has of a tune's sections or phrases, if `half` of them are in its first half.
-fn cut<T: Copy>(items: [T], part: Part, half: Size?) -> List<T> {
+fn cut<T: Copy + Equal>(items: [T], part: Part, half: Size?) -> List<T> {
+  claim is_cut(result, items, part, half)
+
   match part {
     :whole => items
     :first_half => items[..half else panic("the tune has halves")]

@@ -146,12 +146,17 @@ fn Tunebook.scanned(self, hymn: Hymn, standard: Standard, count: Size) -> List<P
   query = Query.of(hymn)
   limit = ExactPenalty(u8(standard.max_penalty))
   var found = List<Pairing>()
-  for catalog in @catalogs {
+  for at, catalog in @catalogs {
+    invariant are_best_in(0, at, found, @tunes, hymn, standard, count)
+
     way = catalog.way
     if way is not :as_written and not standard.allows_doubling { break }
     hits = catalog.hits(query, limit, standard.min_familiarity, count)
     more = hits.map(hit => Pairing { tune: @ranking[rank_of(hit)], penalty: penalty_of(hit), way })
+    proof hits_are_pairings(more, hits, @tunes, @ranking, hymn, way, standard, count)
+    spec (earlier, own) = (found, more)
     found = merged(found, more, @tunes)
+    proof merged_are_best(found, earlier, own, at, @tunes, hymn, standard, count)
     found.truncate(count)
   }
 
@@ -160,12 +165,30 @@ fn Tunebook.scanned(self, hymn: Hymn, standard: Standard, count: Size) -> List<P
 
 // Joins two lists of pairings that are each in order.
 fn merged(take a: List<Pairing>, take b: List<Pairing>, tunes: [Tune]) -> List<Pairing> {
+  proved require are_in_order(a, tunes), are_in_order(b, tunes)
+  proved require every first in a {
+    every second in b { first.tune != second.tune }
+  }
+
+  claim is_merge_of(result, old a, old b, tunes)
+
   if a.is_empty() { return b }
   if b.is_empty() { return a }
 
   var all = List<Pairing>(), i = 0, j = 0
   all.reserve_exact(a.size + b.size)
   while i < a.size or j < b.size {
+    invariant 0 <= i <= a.size
+      and 0 <= j <= b.size
+      and all.size == i + j
+      and are_in_order(all, tunes)
+    invariant every pairing in all { a.has(pairing) or b.has(pairing) }
+    invariant takes_in(all, a, i, tunes) and takes_in(all, b, j, tunes)
+    invariant every pairing in all {
+      (i == a.size or precedes(pairing, a[i], tunes))
+        and (j == b.size or precedes(pairing, b[j], tunes))
+    }
+
     if j == b.size or (i < a.size and is_better(a[i], b[j], tunes)) {
       all.push(a[i])
       i += 1
@@ -179,7 +202,8 @@ fn merged(take a: List<Pairing>, take b: List<Pairing>, tunes: [Tune]) -> List<P
 }
 
 inline fn is_better(a: Pairing, b: Pairing, tunes: [Tune]) -> Bool {
-  claim result == comes_before(a, b.tune, b.penalty, tunes)
+  proved require a.tune < tunes.size, b.tune < tunes.size
+  claim result == precedes(a, b, tunes)
 
   if a.penalty != b.penalty { return a.penalty < b.penalty }
   (first, second) = (tunes[a.tune].familiarity, tunes[b.tune].familiarity)

@@ -54,3 +54,118 @@ spec fn Shelf.has_forms_of(self, pile: Pile) -> Bool {
       }
     }
 }
+
+spec fn is_cut<T: Exact>(own: [T], all: [T], part: Part, half: Size?) -> Bool {
+  match part {
+    :whole => own == all
+    :first_half => half is some(count) and count <= all.size and own == all[..count]
+    :second_half => half is some(count) and count <= all.size and own == all[count..]
+    :twice => own == all + all
+  }
+}
+
+proof fn repeats_of_part(form: ways.Form, cut_form: ways.Form, part: Part, half: Size?) {
+  require is_cut(cut_form, form, part, half)
+  claim is_intricate_twice(form) or not is_intricate(cut_form)
+
+  if half is some(count) and count <= form.size { prove form == form[..count] + form[count..] }
+}
+
+// A tune's first sections have its first phrases, and so on.
+proof fn phrases_of_run(own: Tune, all: Tune, first: Int, start: Int, count: Int) {
+  require 0 <= first,
+    0 <= start,
+    0 <= count,
+    first + count <= own.sections.size,
+    start + count <= all.sections.size
+  require every s in 0..count { own.sections[first + s] == all.sections[start + s] }
+
+  spec (a, b) = (phrases_in(own, first + count), phrases_in(all, start + count))
+  spec (a_start, b_start) = (phrases_in(own, first), phrases_in(all, start))
+  claim b_start.size <= b.size and b[..b_start.size] == b_start and a == a_start + b[b_start.size..]
+
+  decreases count
+
+  if count > 0 {
+    prove own.sections[first + count - 1] == all.sections[start + count - 1]
+    phrases_of_run(own, all, first, start, count - 1)
+  }
+}
+
+proof fn phrases_of_part(own: Tune, tune: Tune, part: Part, split: Split?) {
+  require own.sections == sections_of(tune, part), is_split_of(split, tune)
+  claim is_cut(phrases_of(own), phrases_of(tune), part, split?.phrases)
+
+  count = tune.sections.size
+  if part is :whole | :twice { phrases_of_run(own, tune, 0, 0, count) }
+  if part is :twice { phrases_of_run(own, tune, count, 0, count) }
+  if tune.second_half is some(half) {
+    phrases_of_run(tune, tune, half, half, count - half)
+    if part is :first_half { phrases_of_run(own, tune, 0, 0, half) }
+    if part is :second_half { phrases_of_run(own, tune, 0, half, count - half) }
+  }
+}
+
+proof fn form_of_part(own_form: ways.Form, form: ways.Form, tune: Tune, part: Part, split: Split?) {
+  require is_form_of(form, tune),
+    is_split_of(split, tune),
+    is_cut(own_form, form, part, split?.sections)
+  require own_form.size <= Size.max_items()
+  claim as_tune(tune, part).sections == sections_of(tune, part)
+  claim is_form_of(own_form, as_tune(tune, part))
+}
+
+proof fn lane_holds_part(
+  own_phrases: [ShelvedPhrase],
+  phrases: [ShelvedPhrase],
+  rows: [Codes],
+  lane: Int,
+  own: Tune,
+  tune: Tune,
+  part: Part,
+  half: Size?,
+) {
+  require lane_holds(phrases, rows, lane, tune), is_cut(own_phrases, phrases, part, half)
+  require is_cut(phrases_of(own), phrases_of(tune), part, half)
+  claim lane_holds(own_phrases, rows, lane, own)
+}
+
+proof fn Shelf.holds_part(self, whole: Shelf, part: Part, pile: Pile, forms: [ways.Form]) {
+  require whole.is_packed(), whole.has_forms_of(pile)
+  require @known == whole.known, @rows_per_block == whole.rows_per_block, @rows == whole.rows
+  require @tunes == whole.tunes.map(tune => as_tune(tune, part))
+  require is_cut(@phrases, whole.phrases, part, pile.split?.phrases),
+    @ways.have_bounds_from(@phrases)
+  require forms.size == pile.forms.size,
+    every number, form in forms {
+      is_cut(form, pile.forms[number], part, pile.split?.sections)
+        and form.size <= Size.max_items()
+        and @ways.serve(number, form)
+    }
+
+  claim @is_part_of(whole, part)
+
+  prove every b in 0..@known.size {
+    every k in 0..lane_count {
+      @has_lane(b, k)
+        and if whole.tune_at(b, k) is some(tune) {
+          as_tune(tune, part).sections == sections_of(tune, part)
+        } else {
+          true
+        }
+    }
+  } by {
+    prove whole.has_lane(b, k) and @rows_of(b) == whole.rows_of(b)
+    if whole.tune_at(b, k) is some(tune) {
+      (own, number) = (as_tune(tune, part), whole.form_at(b, k))
+      form_of_part(forms[number], pile.forms[number], tune, part, pile.split)
+      phrases_of_part(own, tune, part, pile.split)
+      lane_holds_part(@phrases, whole.phrases, @rows_of(b), k, own, tune, part, pile.split?.phrases)
+      @ways.serve_each_tune(number, forms[number], own)
+    }
+  }
+
+  prove every i in 0..@tunes.size { @tunes[i].sections == sections_of(whole.tunes[i], part) } by {
+    prove whole.tune_at(i / lane_count, i % lane_count) == whole.tunes[i]
+  }
+}

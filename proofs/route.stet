@@ -32,6 +32,24 @@ pub proof fn no_route_is_better(
   }
 }
 
+pub proof fn stays_in_sections(route: [Placement], sections: [Section], count: Int, sung: Int) {
+  require is_route(route, sections, count, sung)
+  claim every placed in route { placed.section < count }
+  decreases count
+
+  if sections.get(count - 1) is some(section) {
+    (index, size) = (count - 1, section.phrases.size)
+    before = route[..route.size - size]
+    if ends_with_pass(route, index, size, sung, :no_repeat) {
+      stays_in_sections(before, sections, index, sung - size)
+    } else if section.repeat is :words {
+      stays_in_sections(before, sections, index, sung)
+    } else {
+      stays_in_sections(before[..before.size - size], sections, index, sung - 2 * size)
+    }
+  }
+}
+
 proof fn cost_of_last_pass(
   route: [Placement],
   lines: [Line],

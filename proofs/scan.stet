@@ -97,10 +97,10 @@ proof fn Search.takes_rival(
 
   spec probe = Search { ..self, hymn: light, way: Way.all[@rivals], rivals: 0, limit: 0 }
 
-  require @has_found(before, was_live, 0), probe.has_found(other, carried, light.verses.size)
+  require @has_found(before, was_live, 1), probe.has_found(other, carried, light.verses.size)
   require rules_out(worst, live, before, was_live, other, was_live & carried, 0, @limit)
 
-  claim Search { ..self, rivals: @rivals + 1 }.has_found(worst, live, 0)
+  claim Search { ..self, rivals: @rivals + 1 }.has_found(worst, live, 1)
 
   prove every tune in @shelf.tunes {
     way_cost(light, tune, probe.way) == for_free(way_cost(@hymn, tune, probe.way))
@@ -174,7 +174,17 @@ proof fn Search.takes_verse(
   claim @has_found(worst, live, v + 1)
 }
 
-proof fn Search.stays_out(self, worst: [Row], count: Int) {
-  require 0 <= count <= @hymn.verses.size, 0 <= @limit < too_high, @has_found(worst, 0, count)
-  claim @has_found(worst, 0, @hymn.verses.size)
+// More verses and more rivals can only rule more tunes out.
+proof fn Search.stays_out(self, worst: [Row], count: Int, rivals: Int, end: Int) {
+  require 0 <= count <= end <= @hymn.verses.size, @rivals <= rivals
+  require 0 <= @limit < too_high, @has_found(worst, 0, count)
+  claim Search { ..self, rivals }.has_found(worst, 0, end)
+}
+
+spec fn has_parts_for(rack: Rack, way: Way) -> Bool {
+  match way {
+    :as_written => true
+    :in_pairs => rack.halves is not none
+    :twice_through => rack.twice is not none
+  }
 }

@@ -20,6 +20,116 @@ proof fn best_are_all(found: [Pairing], tunes: [Tune], hymn: Hymn, standard: Sta
   pigeonhole_in_range(found, pairing => pairing.tune, 0, tunes.size)
 }
 
+// Whether these are the best `count` of the pairings whose ways are from `first` up to `end`.
+spec fn are_best_in(
+  first: Int,
+  end: Int,
+  found: [Pairing],
+  tunes: [Tune],
+  hymn: Hymn,
+  standard: Standard,
+  count: Int,
+) -> Bool {
+  found.size <= count
+    and are_suited_in_order(found, tunes, hymn, standard)
+    and (every pairing in found { first <= Int(pairing.way) < end })
+    and every index in 0..tunes.size {
+      if suited_cost(tunes, index, hymn, standard) is some(cost)
+          and way_of(hymn, tunes[index]) is some(way)
+          and first <= Int(way) < end {
+        account_for(found, index, cost, tunes, count)
+      }
+    }
+}
+
+// Whether a tune is among the pairings, or is too poor to be.
+spec fn account_for(found: [Pairing], index: Int, cost: Int, tunes: [Tune], count: Int) -> Bool {
+  (any pairing in found { pairing.tune == index })
+    or (found.size == count
+      and every pairing in found { comes_before(pairing, index, cost, tunes) })
+}
+
+spec fn precedes(a: Pairing, b: Pairing, tunes: [Tune]) -> Bool {
+  comes_before(a, b.tune, b.penalty, tunes)
+}
+
+spec fn are_in_order(found: [Pairing], tunes: [Tune]) -> Bool {
+  every i in 0..found.size {
+    found[i].tune < tunes.size and every j in 0..i { precedes(found[j], found[i], tunes) }
+  }
+}
+
+// Whether a merge has a list's first `count` pairings, and is no worse than it in any of those
+// places.
+spec fn takes_in(all: [Pairing], part: [Pairing], count: Int, tunes: [Tune]) -> Bool {
+  0 <= count <= min(part.size, all.size) and every i in 0..count {
+    all.has(part[i]) and (all[i] == part[i] or precedes(all[i], part[i], tunes))
+  }
+}
+
+spec fn is_merge_of(all: [Pairing], a: [Pairing], b: [Pairing], tunes: [Tune]) -> Bool {
+  are_in_order(all, tunes)
+    and (every pairing in all { a.has(pairing) or b.has(pairing) })
+    and takes_in(all, a, a.size, tunes)
+    and takes_in(all, b, b.size, tunes)
+}
+
+proof fn merged_are_best(
+  all: [Pairing],
+  earlier: [Pairing],
+  own: [Pairing],
+  way: Int,
+  tunes: [Tune],
+  hymn: Hymn,
+  standard: Standard,
+  count: Int,
+) {
+  require 0 <= way, is_merge_of(all, earlier, own, tunes)
+  require are_best_in(0, way, earlier, tunes, hymn, standard, count)
+  require are_best_in(way, way + 1, own, tunes, hymn, standard, count)
+
+  spec best = all[..min(count, all.size)]
+  claim are_best_in(0, way + 1, best, tunes, hymn, standard, count)
+
+  prove every index in 0..tunes.size {
+    if suited_cost(tunes, index, hymn, standard) is some(cost)
+        and way_of(hymn, tunes[index]) is some(sung)
+        and Int(sung) <= way {
+      account_for(best, index, cost, tunes, count)
+    }
+  } by {
+    if suited_cost(tunes, index, hymn, standard) is some(cost)
+        and way_of(hymn, tunes[index]) is some(sung)
+        and Int(sung) <= way {
+      still_accounts_for(
+        all,
+        if Int(sung) < way { earlier } else { own },
+        index,
+        cost,
+        tunes,
+        count,
+      )
+    }
+  }
+}
+
+proof fn still_accounts_for(
+  all: [Pairing],
+  part: [Pairing],
+  index: Int,
+  cost: Int,
+  tunes: [Tune],
+  count: Int,
+) {
+  require count >= 0, are_in_order(all, tunes), takes_in(all, part, part.size, tunes)
+  require account_for(part, index, cost, tunes, count)
+  require every pairing in part {
+    if pairing.tune == index { pairing.penalty == cost }
+  }
+
+  claim account_for(all[..min(count, all.size)], index, cost, tunes, count)
+}
+
 proof fn hits_are_pairings(
   found: [Pairing],
   hits: [Hit],
@@ -41,10 +151,14 @@ proof fn hits_are_pairings(
 
   require ranks_all(ranking, tunes), wanted.are_best(hits, count), found.size == hits.size
   require every i, hit in hits {
-    ranking.get(rank_of(hit)) == found[i].tune and found[i].penalty == penalty_of(hit)
+    ranking.get(rank_of(hit)) == found[i].tune
+      and found[i].penalty == penalty_of(hit)
+      and found[i].way == way
   }
 
-  claim are_best_pairings(found, tunes, hymn, standard, count)
+  require way is :as_written or standard.allows_doubling
+
+  claim are_best_in(Int(way), Int(way) + 1, found, tunes, hymn, standard, count)
 }
 
 spec fn is_beyond(pairing: Pairing, tunes: [Tune], hymn: Hymn, standard: Standard) -> Bool {
