@@ -77,6 +77,7 @@ pub fn Layout.of(hymn: Hymn, tune: Tune) -> Layout fails Unsingable {
   words.prefetch(hymn)
   var latest: Size = 0
   for at, way in Way.all {
+    // No way so far gets past the latest verse, and one of them stops there.
     invariant every w in 0..at { stops_by(latest, hymn, tune, Way.all[w]) }
     invariant if at == 0 {
       latest == 0

@@ -198,7 +198,6 @@ pub simd fn Scanner.scan_doubled(
 
   if not can_try(way, query, rack) { return 0 }
   var live = @start(rack.whole, min_familiarity)
-  proof Search { ..search, rivals: 0 }.starts(@worst, live)
 
   // The first verse rules most racks out, and of the rest, an earlier way often carries every tune.
   live = @score_verses(
@@ -212,6 +211,7 @@ pub simd fn Scanner.scan_doubled(
     proof_only(Search { ..search, rivals: 0 }),
   )
   for rivals in 0..Int(way) {
+    // The tunes that are left have carried the first verse, and no way so far carries the hymn.
     invariant Search { ..search, rivals }.has_found(@worst, live, 1)
 
     if live == 0 {

@@ -191,11 +191,7 @@ fn split_of(tune: Tune) -> Split? {
 
   half = try tune.second_half
   var phrases = 0
-  for s in 0..half {
-    invariant phrases == phrases_in(tune, s).size
-
-    phrases += tune.sections[s].phrases.size
-  }
+  for s in 0..half { phrases += tune.sections[s].phrases.size }
 
   Split { sections: half, phrases }
 }

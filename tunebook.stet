@@ -178,11 +178,6 @@ fn merged(take a: List<Pairing>, take b: List<Pairing>, tunes: [Tune]) -> List<P
   var all = List<Pairing>(), i = 0, j = 0
   all.reserve_exact(a.size + b.size)
   while i < a.size or j < b.size {
-    invariant 0 <= i <= a.size
-      and 0 <= j <= b.size
-      and all.size == i + j
-      and are_in_order(all, tunes)
-    invariant every pairing in all { a.has(pairing) or b.has(pairing) }
     invariant takes_in(all, a, i, tunes) and takes_in(all, b, j, tunes)
     invariant every pairing in all {
       (i == a.size or precedes(pairing, a[i], tunes))

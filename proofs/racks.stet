@@ -67,8 +67,6 @@ spec fn is_cut<T: Exact>(own: [T], all: [T], part: Part, half: Size?) -> Bool {
 proof fn repeats_of_part(form: ways.Form, cut_form: ways.Form, part: Part, half: Size?) {
   require is_cut(cut_form, form, part, half)
   claim is_intricate_twice(form) or not is_intricate(cut_form)
-
-  if half is some(count) and count <= form.size { prove form == form[..count] + form[count..] }
 }
 
 // A tune's first sections have its first phrases, and so on.
@@ -86,10 +84,7 @@ proof fn phrases_of_run(own: Tune, all: Tune, first: Int, start: Int, count: Int
 
   decreases count
 
-  if count > 0 {
-    prove own.sections[first + count - 1] == all.sections[start + count - 1]
-    phrases_of_run(own, all, first, start, count - 1)
-  }
+  if count > 0 { phrases_of_run(own, all, first, start, count - 1) }
 }
 
 proof fn phrases_of_part(own: Tune, tune: Tune, part: Part, split: Split?) {
@@ -113,21 +108,6 @@ proof fn form_of_part(own_form: ways.Form, form: ways.Form, tune: Tune, part: Pa
   require own_form.size <= Size.max_items()
   claim as_tune(tune, part).sections == sections_of(tune, part)
   claim is_form_of(own_form, as_tune(tune, part))
-}
-
-proof fn lane_holds_part(
-  own_phrases: [ShelvedPhrase],
-  phrases: [ShelvedPhrase],
-  rows: [Codes],
-  lane: Int,
-  own: Tune,
-  tune: Tune,
-  part: Part,
-  half: Size?,
-) {
-  require lane_holds(phrases, rows, lane, tune), is_cut(own_phrases, phrases, part, half)
-  require is_cut(phrases_of(own), phrases_of(tune), part, half)
-  claim lane_holds(own_phrases, rows, lane, own)
 }
 
 proof fn Shelf.holds_part(self, whole: Shelf, part: Part, pile: Pile, forms: [ways.Form]) {
@@ -160,7 +140,6 @@ proof fn Shelf.holds_part(self, whole: Shelf, part: Part, pile: Pile, forms: [wa
       (own, number) = (as_tune(tune, part), whole.form_at(b, k))
       form_of_part(forms[number], pile.forms[number], tune, part, pile.split)
       phrases_of_part(own, tune, part, pile.split)
-      lane_holds_part(@phrases, whole.phrases, @rows_of(b), k, own, tune, part, pile.split?.phrases)
       @ways.serve_each_tune(number, forms[number], own)
     }
   }

@@ -97,37 +97,7 @@ proof fn merged_are_best(
         and Int(sung) <= way {
       account_for(best, index, cost, tunes, count)
     }
-  } by {
-    if suited_cost(tunes, index, hymn, standard) is some(cost)
-        and way_of(hymn, tunes[index]) is some(sung)
-        and Int(sung) <= way {
-      still_accounts_for(
-        all,
-        if Int(sung) < way { earlier } else { own },
-        index,
-        cost,
-        tunes,
-        count,
-      )
-    }
   }
-}
-
-proof fn still_accounts_for(
-  all: [Pairing],
-  part: [Pairing],
-  index: Int,
-  cost: Int,
-  tunes: [Tune],
-  count: Int,
-) {
-  require count >= 0, are_in_order(all, tunes), takes_in(all, part, part.size, tunes)
-  require account_for(part, index, cost, tunes, count)
-  require every pairing in part {
-    if pairing.tune == index { pairing.penalty == cost }
-  }
-
-  claim account_for(all[..min(count, all.size)], index, cost, tunes, count)
 }
 
 proof fn hits_are_pairings(
