@@ -137,6 +137,12 @@ test "the second time through may repeat words from the first, and takes its own
     == [(0, 0, :no_repeat), (1, 0, :no_repeat), (2, 0, :music)]
 }
 
+test "a very long tune is doubled without weighing every line against every section" {
+  (half, lines) = ("A\n".repeat(20_000), "a\n".repeat(20_000))
+  expect layout_of(lines + lines, half).way is :twice_through
+  expect layout_of("{lines}\n{lines}", "{half}second half:\n{half}").way is :in_pairs
+}
+
 test "a half never repeats words from another verse" {
   music = "A B\nsecond half:\nrepeat words: C D\nE"
   expect layout_of("a b\n\nc d\ne", music).way is :in_pairs

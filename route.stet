@@ -33,17 +33,10 @@ pub fn forced_route(line_count: Size, sections: [read Section]) -> List<Placemen
     }
   }
 
-  var required = 0, optional = 0
-  for index, section in sections {
-    invariant required + required_from(sections, index) == required_from(sections, 0)
-    invariant optional + optional_from(sections, index) == optional_from(sections, 0)
-
-    if section.repeat is not :words { required += section.phrases.size }
-    if section.repeat is not :no_repeat { optional += section.phrases.size }
-  }
+  (required, all_optional) = line_counts(sections)
 
   // `spare` is how many lines are left for the repeatable sections to take.
-  var route = List<Placement>(), sung = 0, spare = line_count - required
+  var route = List<Placement>(), sung = 0, spare = line_count - required, optional = all_optional
   route.reserve_exact(required + optional)
   for index, section in sections {
     invariant optional == optional_from(sections, index)
@@ -87,6 +80,22 @@ pub fn forced_route(line_count: Size, sections: [read Section]) -> List<Placemen
   if spare == 0 { route } else { none }
 }
 
+// How many new lines the sections have to take, and how many more they may.
+fn line_counts(sections: [read Section]) -> (Int, Int) {
+  claim result.0 == required_from(sections, 0) and result.1 == optional_from(sections, 0)
+
+  var required = 0, optional = 0
+  for index, section in sections {
+    invariant required + required_from(sections, index) == required_from(sections, 0)
+    invariant optional + optional_from(sections, index) == optional_from(sections, 0)
+
+    if section.repeat is not :words { required += section.phrases.size }
+    if section.repeat is not :no_repeat { optional += section.phrases.size }
+  }
+
+  (required, optional)
+}
+
 // Sings the lines that come before `end` to a section's phrases.
 fn add_pass(edit route: List<Placement>, section: Size, size: Size, end: Int, repeated: Repeat) {
   claim route.size == (old route).size + size and route[..route.size - size] == old route
@@ -102,6 +111,12 @@ pub fn best_route(lines: [read Line], sections: [read Section]) -> List<Placemen
   claim if result is some(route) { is_route(route, sections, sections.size, lines.size) }
   claim lines_cost(lines, sections)
     == if result is some(route) { route_cost(route, lines, sections) } else { none }
+
+  // A way that doesn't suit a verse most often has the wrong number of lines, and weighing the
+  // repeats would take time and room for each line at each section.
+  (required, optional) = line_counts(sections)
+  proof needs_line_count(lines, sections, sections.size, lines.size)
+  if not (required <= lines.size <= required + optional) { return none }
 
   passes = passes_of(sections)
   proof rest_is_a_bound(lines, sections, passes, passes.size, lines.size)

@@ -131,6 +131,24 @@ spec fn optional_from(sections: [Section], index: Int) -> Int {
     + if section.repeat is :no_repeat { 0 } else { section.phrases.size }
 }
 
+proof fn needs_line_count(lines: [Line], sections: [Section], count: Int, sung: Int) {
+  require 0 <= count <= sections.size
+
+  spec required = required_from(sections, 0) - required_from(sections, count)
+  spec optional = optional_from(sections, 0) - optional_from(sections, count)
+  claim sections_cost(lines, sections, count, sung) is none
+    or required <= sung <= required + optional
+
+  decreases count
+
+  if count > 0 {
+    size = sections[count - 1].phrases.size
+    needs_line_count(lines, sections, count - 1, sung)
+    needs_line_count(lines, sections, count - 1, sung - size)
+    needs_line_count(lines, sections, count - 1, sung - 2 * size)
+  }
+}
+
 // Whether no other way through the first `count` sections leaves a number of lines that the later
 // ones could take.
 spec fn is_only_way(
