@@ -1,11 +1,11 @@
-// Times a search of every hymn against every tune, on a made-up collection in the usual meters. It
-// then checks a few hymns by laying each under every tune, and plans a very long service,
-// both from the book and from several copies of it.
-import hymnfit { Hymn, Layout, Pairing, Service, Standard, Tune, Tunebook }
+// Times a search of every hymn against every tune, with and without doubling, on a made-up
+// collection in the usual meters and their doubles. It then checks a few hymns by laying each under
+// every tune, and plans a very long service, both from the book and from several copies of it.
+import hymnfit { Hymn, Layout, Pairing, Service, Standard, Tune, Tunebook, Verse, Way }
 import random
 import ./hymnals
 
-const checked_hymn_count = 20
+const checked_hymn_count = 200
 const service_size = 100
 const copy_count = 3
 
@@ -23,6 +23,31 @@ fn pairings_by_layout(hymn: Hymn, tunes: [Tune], standard: Standard) -> List<Pai
   found.sorted_by(pairing => (pairing.penalty, -tunes[pairing.tune].familiarity))
 }
 
+// A quarter of the hymns have verses of twice the usual length, and a third have a refrain.
+fn any_hymn(edit rng: random.Rng) -> Hymn {
+  var hymn = Hymn.parse("Hymn", hymnals.any_words(edit rng))
+  if rng.chance(0.25) {
+    hymn.verses = hymn.verses.map(verse => Verse { lines: verse.lines + verse.lines })
+  }
+
+  if rng.chance(1.0 / 3.0) {
+    hymn.refrain = hymn.verses[0].lines.last_items(2)
+    for edit verse in hymn.verses { verse.lines.truncate(verse.lines.size - 2) }
+  }
+
+  hymn
+}
+
+// A quarter of the tunes have two halves of the usual length.
+fn any_tune(edit rng: random.Rng, name: Str) -> Tune {
+  music = hymnals.any_music(edit rng)
+  Tune.parse(
+    name,
+    rng.below(101),
+    if rng.chance(0.25) { "{music}\nsecond half:{music}" } else { music },
+  )
+}
+
 fn main() -> u8 {
   [hymn_count, tune_count] = Env.args().map(arg => arg.to_int()) else return usage()
   run(try_size(hymn_count) else return usage(), try_size(tune_count) else return usage())
@@ -37,22 +62,22 @@ fn usage() -> u8 {
 
 fn run(hymn_count: Size, tune_count: Size) -> u8 {
   var rng = random.new(1), hymns = List<Hymn>(), tunes = List<Tune>()
-  for _ in 0..hymn_count { hymns.push(Hymn.parse("Hymn", hymnals.any_words(edit rng))) }
-  for index in 0..tune_count {
-    tunes.push(Tune.parse("Tune {index}", rng.below(101), hymnals.any_music(edit rng)))
-  }
+  for _ in 0..hymn_count { hymns.push(any_hymn(edit rng)) }
+  for index in 0..tune_count { tunes.push(any_tune(edit rng, "Tune {index}")) }
 
   start = Clock.monotonic()
   book = Tunebook(tunes)
   built = Clock.monotonic()
   Console.print("packed {tune_count} tunes in {built - start}")
 
-  found = book.all_pairings(hymns)
-  searched = Clock.monotonic()
-  Console.print(
-    "found {found.sum(list => list.size)} pairings for {hymn_count} hymns in {searched - built}"
-  )
+  undoubled = timed_pairings(book, hymns, Standard { allows_doubling: false })
+  found = timed_pairings(book, hymns, Standard {})
+  if undoubled != found.map(pairings => pairings.filter(pairing => pairing.way is :as_written)) {
+    Log.line("doubling changed the pairings as written")
+    return 1
+  }
 
+  searched = Clock.monotonic()
   checked = hymns.first_items(checked_hymn_count)
   for index, hymn in checked {
     if found[index] != pairings_by_layout(hymn, book.tunes, Standard {}) {
@@ -63,6 +88,15 @@ fn run(hymn_count: Size, tune_count: Size) -> u8 {
 
   Console.print("checked {checked.size} hymns, a tune at a time, in {Clock.monotonic() - searched}")
   time_service(book, hymns, found)
+}
+
+fn timed_pairings(book: Tunebook, hymns: [Hymn], standard: Standard) -> List<List<Pairing>> {
+  start = Clock.monotonic()
+  found = book.all_pairings(hymns, standard)
+  time = Clock.monotonic() - start
+  counts = Way.all.map(way => "{found.sum(list => list.count(each => each.way == way))} {way.name}")
+  Console.print("found pairings for {hymns.size} hymns in {time}: {counts.join(", ")}")
+  found
 }
 
 // Hymns with few tunes are left out, so that the service is possible.
