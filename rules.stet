@@ -65,6 +65,19 @@ pub spec fn rest_of_line(syllables: [Syllable], notes: [Note], begun: Int, playe
 
 // The cost of a hymn, in the way that it's sung.
 pub spec fn hymn_cost(hymn: Hymn, tune: Tune) -> Int? {
+  claim (result is none) == every way in Way.all {
+    not is_allowed(way, hymn, tune)
+      or any v in 0..hymn.verses.size { verse_cost(hymn, v, tune, way) is none }
+  }
+
+  claim if way_of(hymn, tune) is some(way) {
+    (every v in 0..hymn.verses.size { is_no_worse(verse_cost(hymn, v, tune, way), result) })
+      and any v in 0..hymn.verses.size { verse_cost(hymn, v, tune, way) == result }
+  }
+
+  // Doubling never changes what a hymn costs on a tune that can carry it as written.
+  claim if worst_cost(hymn, tune, :as_written, hymn.verses.size) is some(cost) { result == cost }
+
   way_cost(hymn, tune, try way_of(hymn, tune))
 }
 
