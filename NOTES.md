@@ -9,7 +9,8 @@
    a syllable.
 2. We slur notes, and repeat music or words, only where the tune allows it. Starting the tune or a
    half again isn't a repeat.
-3. A tune is only as good as its worst verse. If one verse can't be sung to it, we aren't offered it.
+3. A tune is only as good as its worst verse. If one verse can't be sung to it, we aren't offered
+   it.
 4. The fast search gives exactly the penalties that trying every variant by hand would, and misses
    no suitable tune.
 5. The syllables we're warned of are exactly those that cost something.
@@ -22,10 +23,10 @@
 
 ## Other rules
 - A line of words takes exactly one phrase. Lines aren't split or joined.
-- All of a hymn's verses are sung in one way: as written, in pairs or twice through, whichever is the
-  first that can carry every verse. If that way costs too much, the tune isn't offered.
-- Twice through, each time takes its own repeats, and the second may begin by repeating words from the
-  first. In pairs, repeated words never come from another verse.
+- All of a hymn's verses are sung in one way: as written, in pairs or twice through, whichever is
+  the first that can carry every verse. If that way costs too much, the tune isn't offered.
+- Twice through, each time takes its own repeats, and the second may begin by repeating words from
+  the first. In pairs, repeated words never come from another verse.
 - A refrain is fitted and scored as the last lines of each verse, so it may take other slurs, or
   another half of the tune, from one verse to the next.
 - `Refrain` is printed once in a verse, even if the refrain's first line is sung again.
@@ -55,8 +56,8 @@
 - Punctuation or a symbol that stands alone isn't sung, apart from `&`. It joins the syllable before
   it, with no space, or the next one if it begins the line or opens a bracket or a quotation. It's
   refused if it's marked or hyphenated as a syllable, or if the line has nothing else.
-- A digit may be of any script, or a figure such as `²`, `①` or `½`. A number that shares its syllable
-  with a letter, as in `7th` or `1.O`, is accepted.
+- A digit may be of any script, or a figure such as `²`, `①` or `½`. A number that shares its
+  syllable with a letter, as in `7th` or `1.O`, is accepted.
 - A note's name counts as `repeat` even with invisible characters in it, but not with punctuation.
 - A service fails with `ServiceTooLarge` if its number of hymns times a candidate tune's penalty
   passes about 40 million, which is more than the solver's costs can hold.

@@ -42,13 +42,14 @@ demo/ has whole hymns and tunes. Build it with `stet build demo/main.stet -o tmp
 | Call | What it gives |
 |-|-|
 | `Tunebook(tunes)` | The tunes, packed for searching. Make it once. |
-| `book.pairings(hymn, standard)` | Every suitable tune, by lowest penalty and then most familiar. |
+| `book.pairings(hymn, standard)` | Every suitable tune, with its `penalty` and `way`, by lowest penalty and then most familiar. |
 | `book.all_pairings(hymns, standard)` | The same for many hymns, on all cores. |
-| `Layout.of(hymn, tune)` | Each syllable with its notes, and `penalty()`, `worst_verse()` and `awkward()`. It fails with `Unsingable`, which names the verse. |
+| `Layout.of(hymn, tune)` | Each syllable with its notes, and `way`, `penalty()`, `worst_verse()` and `awkward()`. It fails with `Unsingable`, which names the verse. |
 | `Service.plan(book, hymns, standard)` | A different melody for each hymn, with the least total penalty and then the most familiarity. It fails with `TooFewTunes`, which lists the `hymns` that are short of melodies and all the `tunes` that suit them. Its `melody_count()` and its message count the melodies among those. |
 
-The standard can be left out. It's then `Standard { max_penalty: 12, min_familiarity: 1 }`, where
-familiarity is the app's rating from 0 to 100. Results refer to things by their indexes, from 0.
+The standard can be left out. It's then
+`Standard { max_penalty: 12, min_familiarity: 1, allows_doubling: true }`, where familiarity is the
+app's rating from 0 to 100. Results refer to things by their indexes, from 0.
 
 A book may hold a melody several times, as joined hymnals do. Two entries are the same melody when
 their names match, ignoring capitals, spaces and punctuation, whatever their notes or familiarity. A
@@ -65,13 +66,22 @@ counts as two, and two melodies that share a name must be named apart.**
 | `a-men` | two syllables of one word | `G~A`, `G_A` | an optional slur, a required slur |
 | a line | the words for one phrase | a line | a section, with `\|` between its phrases |
 | a blank line | the end of a verse | `repeat music:` | this section may be played twice, to new words |
-| | | `repeat words:` | this section may take the last lines of words again |
+| `Refrain` or `Chorus` | the refrain begins below | `repeat words:` | this section may take the last lines of words again |
+| | | `second half:` | that half begins below |
 
-Punctuation isn't sung, but anything with a letter is. So leave out headings, and write a refrain
-into each verse. Parsing refuses a syllable that has a digit and no letter, so leave out verse
-numbers too, and spell out a number that's sung. It also refuses a note named `repeat`, in any
-capitals, which is usually a repeat that lacks its colon. Records that an app builds have neither
-limit.
+Punctuation isn't sung, but anything with a letter is. So leave out headings, apart from the
+refrain's. Parsing refuses a syllable that has a digit and no letter, so leave out verse numbers
+too, and spell out a number that's sung. It also refuses a note named `repeat`, in any capitals,
+which is usually a repeat that lacks its colon. Records that an app builds have neither limit.
+
+A refrain is written once, after a verse, and runs to the next blank line. Its heading has a line to
+itself, in any capitals, with or without a colon. It's sung after every verse, and is fitted, scored
+and warned of as if it were written at the end of each. Parsing refuses a second refrain, an empty
+one, and one before the first verse. In a record, it's the hymn's `refrain`. A layout numbers its
+lines on from the verse's, marks them `is_refrain`, and prints `Refrain` above the first.
+
+`second half:` has a line to itself too, once, between two sections. In a record, the tune's
+`second_half` is the index of the section that begins that half, which can't be the first.
 
 A syllable's penalty depends on the beat that it starts on, and it's awkward if that isn't 0. A
 verse's penalty is the sum, with the slurs and repeats that suit it best. A pairing's is that of its
@@ -83,52 +93,83 @@ worst verse.
 | light | 0 | 0 | 0 |
 | stressed | 4 | 0 | 0 |
 
+## Three ways to sing a hymn
+All of a hymn's verses are sung in the first of these ways that can carry every one of them,
+whatever its penalty.
+
+| `way` | Each verse takes | Its `part` | Its printed heading adds |
+|-|-|-|-|
+| `:as_written` | The whole tune. | `:whole` | |
+| `:in_pairs` | The two halves by turns, and an odd last verse the second half again. It needs two verses, and a tune that marks its halves. | `:first_half` or `:second_half` | `first half` or `second half` |
+| `:twice_through` | The tune twice, as if its sections were written out twice. | `:twice` | `tune twice` |
+
+Each verse keeps its own penalty, so both times through are added together, and paired verses
+aren't. A layout's sections are those of the tune as given. Starting it again isn't a repeat, and a
+line's `is_second_time` says which time it's in.
+
+With `allows_doubling: false`, the search and the service offer only pairings as written. A layout
+always tries all three ways. If none will do, each that applies has a first verse that it can't
+carry, and `Unsingable` names the latest of those.
+
 ## Speed
 The search keeps tunes of one meter together and scores 64 of them at once, a byte each. It adds up
 only the syllables that clash with some tune, and chooses slurs only for lines that have extra
 syllables. `Tunebook` and `all_pairings` use all cores.
 
-bench/load.stet times an app's pass over made-up hymnals, which takes about 0.32 s and 235 MB on four
-cores of an AMD EPYC:
+bench/load.stet times an app's pass over made-up hymnals, which takes about 0.36 s and 250 MB on
+four cores of an AMD EPYC:
 
 | Part of the pass | ms |
 |-|-:|
-| Parse 10,000 hymns and 5,000 tunes | 29 |
-| Make the tunebook | 3 |
-| Find all 5.4 million pairings | 14, or 50 on one core |
-| Make 29,000 layouts with their awkward syllables, and print a third of them | 190 |
-| Copy five hymns and plan a service, 2,000 times | 83 |
+| Parse 10,000 hymns and 5,000 tunes | 28 |
+| Make the tunebook | 6 |
+| Find all 5.5 million pairings | 21, and about 3.5 times that on one core |
+| Make 29,000 layouts with their awkward syllables, and print a third of them | 194 |
+| Copy five hymns and plan a service, 2,000 times | 109 |
+
+With doubling off, the search and the services take about three quarters as long. Few of those
+pairings are doubled. In bench/main.stet a third are, and the search takes about two and a half
+times as long as with doubling off.
 
 A layout owns a copy of each syllable and note, and allocating those is most of its time. Some input
 is slower, and bench/unusual.stet times it:
 - A penalty over 254 doesn't fit in a lane, so if your standard allows those, they're worked out by
   laying out each pair.
-- Tunes fill a vector only if they share a meter, and with more than four repeats, their sections too.
+- Tunes fill a vector only if they share a meter, and with more than four repeats, their sections
+  too. For doubling that's more than two, and they have to share their halves and number of repeats.
+- Doubling multiplies the ways through a tune's repeats. In a book of a few similar meters where
+  most sections may be repeated, it has made searching and planning take about five times as long.
 - Text that isn't ASCII takes longer to parse and to print.
 
 ## What's proved, and what's tested
-The proofs compare the code with rules.stet, a short plain version of the penalties, slurs and
-repeats. They cover hymns, tunes and books of any size. They start from `Hymn` and `Tune` records,
-and are about calls that return or fail, so it's only tested that a call ends without a panic.
+The proofs compare the code with rules.stet, a short plain version of the penalties, slurs, repeats,
+refrains and ways. They cover hymns, tunes and books of any size. They start from `Hymn` and `Tune`
+records, and are about calls that return or fail, so it's only tested that a call ends without a
+panic.
 
 **The search** (`pairings` and `all_pairings`) is proved, from packing the book to ranking:
 - It gives every suitable tune, once, and no other, in the order described above.
+- Each way is the first that can carry every verse, and with doubling off, it's as written.
 - Each penalty is exactly the plain version's for the hymn's worst verse. One unsingable verse rules
-  a tune out.
+  a way out. Doubling never changes the penalty on a tune that can carry the hymn as written.
 
 **A layout** is proved:
-- Each verse has all of its syllables and all of the tune's notes, in order, with only the slurs and
-  repeats that the tune allows.
-- No other slurs and repeats that the tune allows would give a verse a lower penalty. The layout's
-  penalty is that of its worst verse, and the same as the search's.
-- It's refused just when a verse can't be sung, and then names the first such verse.
+- It has each verse once, in order, and takes the first way that can carry them all. It begins at
+  the start of the tune, and a first half is always followed by a second.
+- Each verse has all of its syllables and then the refrain's, and all the notes of its part of the
+  tune, in order, with only the slurs and repeats that the tune allows. Each line has its place in
+  the tune as given, and is marked just if it's the refrain's.
+- No other slurs and repeats that the tune allows would give a verse a lower penalty in that way.
+  The layout's penalty is that of its worst verse, and the same as the search's.
+- It's refused just when no way can carry every verse, and then names the latest verse that's the
+  first to stop a way.
 - The awkward syllables are exactly those that cost something, and add up to each verse's penalty.
 
-**A service** is partly proved. Its tunes are picked from each hymn's best few, by a shortcut or by a
-graph library, and the picking isn't proved. So it's checked on every call that each hymn got one of
-its own candidates and no melody is used twice, or else that the hymns in a refusal outnumber their
-candidates' melodies. A failed check panics. From those checks, it's proved that:
-- Each tune suits its hymn, and has its true penalty, and no two are the same melody.
+**A service** is partly proved. Its tunes are picked from each hymn's best few, by a shortcut or by
+a graph library, and the picking isn't proved. So it's checked on every call that each hymn got one
+of its own candidates and no melody is used twice, or else that the hymns in a refusal outnumber
+their candidates' melodies. A failed check panics. From those checks, it's proved that:
+- Each tune suits its hymn, and has its true penalty and way, and no two are the same melody.
 - `TooFewTunes` lists just the entries that suit one of its hymns, and counts their melodies. The
   hymns outnumber those, so no service exists.
 - `ServiceTooLarge` can't happen with up to 20,000 hymns, if their number times the standard's
@@ -143,5 +184,5 @@ each module's own tests):
 - Parsing and printing. Parsing is also tested on known syllables and notes, written out with any of
   Unicode's spaces and line breaks, and for words, its punctuation and digits.
 
-plain.tests lists every variant and every service, and shares nothing with rules.stet. The tests
-compare the search and the layouts with it too, in case rules.stet itself is wrong.
+plain.tests lists every variant that fits and every service, and shares nothing with rules.stet. The
+tests compare the search and the layouts with it too, in case rules.stet itself is wrong.

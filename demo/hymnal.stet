@@ -75,6 +75,8 @@ const for_the_beauty = """
   +for the *beau-ty +of the *skies,
   +for the *love which +from our *birth
   *o-ver +and a-*round us *lies,
+
+  Refrain:
   *Lord of *all, to *thee we *raise
   *this our *sac-ri-+fice of *praise.
   """
