@@ -1,8 +1,11 @@
 # Notes
 
 ## Open questions
-- Should `second half` without its colon be refused, as a note named `repeat` is? It's read as two
-  notes, since music that's accepted today has to keep its pairings.
+- Should a chosen tune be let off the standard? Rule 6 says that we never sing a tune that doesn't
+  suit its hymn, so the service is refused if a choice costs too much, is too little known, or needs
+  doubling that's turned off. An app can loosen its standard, but only for the whole service.
+- May one melody be chosen for two places, as for a hymn that's sung twice? Rule 6 forbids that too,
+  so it's refused.
 
 ## Rules that must always hold
 1. We sing every syllable of every verse, in order, with any refrain after each, and every note has
@@ -20,6 +23,8 @@
    tune.
 8. Doubling only adds pairings. A tune that can carry a hymn as written is sung that way, with the
    same penalty and layout, whatever doubling would cost.
+9. A tune that we've chosen is never swapped for another entry, even of the same melody, however
+   much better that would fit. If it can't be kept, the service is refused.
 
 ## Other rules
 - A line of words takes exactly one phrase. Lines aren't split or joined.
@@ -34,6 +39,8 @@
   With a mark, a hyphen or anything else on its line, as in `*Cho-rus`, it's sung. A heading right
   below another is refused as a second refrain.
 - `second half:` is written in small letters, as `repeat music:` is, and is refused otherwise.
+- A line of music that holds only `second half`, in any capitals and without its colon, is refused,
+  whatever spaces or invisible characters it has. With a mark or another note, it's read as notes.
 - A tune may allow either kind of repeat: its music played a second time with new words, or words
   sung a second time to new music.
 - Each verse takes its own best slurs and repeats, so two verses may take different ones.
@@ -59,5 +66,7 @@
 - A digit may be of any script, or a figure such as `²`, `①` or `½`. A number that shares its
   syllable with a letter, as in `7th` or `1.O`, is accepted.
 - A note's name counts as `repeat` even with invisible characters in it, but not with punctuation.
+- A choice that isn't an index of the book is reported before any other fault in a service. Then
+  comes the first choice that can't be kept, and only then a shortage of tunes.
 - A service fails with `ServiceTooLarge` if its number of hymns times a candidate tune's penalty
   passes about 40 million, which is more than the solver's costs can hold.
