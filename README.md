@@ -80,8 +80,9 @@ and warned of as if it were written at the end of each. Parsing refuses a second
 one, and one before the first verse. In a record, it's the hymn's `refrain`. A layout numbers its
 lines on from the verse's, marks them `is_refrain`, and prints `Refrain` above the first.
 
-`second half:` has a line to itself too, once, between two sections. In a record, the tune's
-`second_half` is the index of the section that begins that half, which can't be the first.
+`second half:` has a line to itself too, once, between two sections. Parsing refuses a line that
+holds only those words without the colon, in any capitals. In a record, the tune's `second_half` is
+the index of the section that begins that half, which can't be the first.
 
 A syllable's penalty depends on the beat that it starts on, and it's awkward if that isn't 0. A
 verse's penalty is the sum, with the slurs and repeats that suit it best. A pairing's is that of its

@@ -45,6 +45,9 @@ TuneError is Shown {
     match self {
       :no_notes => "the tune has no notes"
       :empty_phrase(line) => "line {line}: a phrase has no notes"
+      :bad_note(line, notes) if is_bare_half_mark(notes) => {
+        "line {line}: {notes} lacks its colon, so write " + `"second half:"`
+      }
       :bad_note(line, notes) => "line {line}: {notes} has an unnamed note or a misplaced mark"
       :stray_repeat(line, notes) => {
         advice = `begin a line with "repeat music:" or "repeat words:"`
@@ -77,6 +80,8 @@ simd fn parse_sections(text: Str) -> (List<Section>, Size?) fails TuneError {
       if sections.is_empty() or second_half is not none { fail :stray_half(line_number) }
       second_half = sections.size
       half_line_number = line_number
+    } else if is_bare_half_mark(line) {
+      fail :bad_note(line_number, line.words().list().join(" "))
     } else if not line.is_blank() {
       (repeat, music) = split_repeat(line.trim_start())
       var phrases = List<Phrase>()
@@ -89,7 +94,7 @@ simd fn parse_sections(text: Str) -> (List<Section>, Size?) fails TuneError {
         at = next
       }
 
-      if phrases.any(phrase => phrase.notes.any(note => is_repeat(note.name))) {
+      if phrases.any(phrase => phrase.notes.any(note => reads_as(note.name, "repeat"))) {
         fail :stray_repeat(line_number, first_group_with_repeat(music))
       }
 
@@ -107,6 +112,12 @@ fn is_half_mark(line: Str) -> Bool {
   line.trim_start().strip_prefix("second ") is some(rest) and rest.trim() == "half:"
 }
 
+// Whether a line holds only "second half", which is surely a slip, and not two notes.
+fn is_bare_half_mark(line: Str) -> Bool {
+  (first, rest) = line.trim_start().cut(' ')
+  reads_as(first, "second") and rest is some(last) and reads_as(last.trim(), "half")
+}
+
 fn split_repeat(line: Str) -> (Repeat, Str) {
   rest = (line.strip_prefix("repeat ") else "").trim_start()
   if rest.strip_prefix("music:") is some(music) { return (:music, music) }
@@ -114,15 +125,16 @@ fn split_repeat(line: Str) -> (Repeat, Str) {
   (:no_repeat, line)
 }
 
-// Whether a note's name reads as "repeat". Its size and first letter rule most names out quickly.
-inline fn is_repeat(name: Str) -> Bool {
-  if name.size < "repeat".size or name[0].lower_ascii() != 'r' { return false }
-  without_invisibles(name).equals_no_case_ascii("repeat")
+// Whether a note's name reads as a word that's given in small letters. Its size and first letter
+// rule most names out quickly.
+inline fn reads_as(name: Str, word: Str) -> Bool {
+  if name.size < word.size or name[0].lower_ascii() != word[0] { return false }
+  without_invisibles(name).equals_no_case_ascii(word)
 }
 
 fn first_group_with_repeat(music: Str) -> Str {
   music.split_in(between_groups)
-      .first_where(group => group.split_in(between_names).any(name => is_repeat(name)))
+      .first_where(group => group.split_in(between_names).any(name => reads_as(name, "repeat")))
     else panic("one of its notes is named repeat")
 }
 

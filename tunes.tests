@@ -59,6 +59,31 @@ test "the second half is marked once, between two sections, on a line of its own
   expect Tune.parse("", 0, "G\nSecond half:\nA") fails :bad_note(2, "half:")
 }
 
+test "a half mark that lacks its colon isn't played as notes" {
+  mark = each("second half", "Second Half", "SECOND HALF", "sec\u{ad}ond\u{200b} half")
+  expect Tune.parse("", 0, "G *A\n{mark}\nB *C") fails :bad_note(2, found) and found == mark
+
+  pasted = "G *A\r\n\r\n\t{mark.replace(" ", " \u{a0} ")} \r\n"
+  expect Tune.parse("", 0, pasted) fails :bad_note(3, found) and found == mark
+  expect Tune.parse("", 0, mark) fails error
+    and "{error}" == "line 1: {mark} lacks its colon, so write " + `"second half:"`
+}
+
+test "notes named second and half are read as written, with anything else on their line" {
+  (music, count) = each(
+    ("second half G", 3),
+    ("G second half", 3),
+    ("*second half", 2),
+    ("second~half", 2),
+    ("second halfway", 2),
+    ("repeat music: second half", 2),
+    ("second", 1),
+  )
+
+  expect Tune.parse("", 0, music).sections is [section]
+    and section.phrases.map(phrase => phrase.notes.size) == [count]
+}
+
 expect "{TuneError.stray_half(4)}"
   == "line 4: the second half can be marked once, between two sections"
 
@@ -111,6 +136,9 @@ fn plain_parse(take name: Text, familiarity: Familiarity, marked: Str) -> Tune f
       if sections.is_empty() or marks.size > 1 { fail :stray_half(index + 1) }
       continue
     }
+
+    seen = Text.from_chars(line.char_list().filter(char => plain.is_visible(char)))
+    if seen.lower_ascii() == "second half" { fail :bad_note(index + 1, line) }
 
     (repeat, music) = plain_split_repeat(line.trim())
     phrases = music.split('|').map(text => parse_phrase(text, index + 1))
@@ -201,7 +229,7 @@ const good_pieces: List<Text> = [
 
 const bad_pieces: List<Text> = [
   "~", "_", "*", "+", ":", "|", "~ ", " _", "* ", "repeat music:", "\nrepeat words:\n",
-  "\nrepeat music ", "REPEAT", "second half:",
+  "\nrepeat music ", "REPEAT", "second half:", "\nsecond half\n", "\nSecond Half",
 ]
 
 test "music is read as the plain parser reads it, mistakes and all" (seed: Int) {
