@@ -35,7 +35,7 @@ ServiceTooLarge is Shown {
 }
 
 // One of the melodies that a hymn could have, with the entry that suits the hymn best.
-data Choice { hymn: Size, melody: Size, pairing: Pairing }
+data Offer { hymn: Size, melody: Size, pairing: Pairing }
 
 // Returns the suitable tunes that have the least total penalty, and of those, the most familiar.
 pub fn Service.plan(book: Tunebook, hymns: [Hymn], standard: Standard = Standard {}) -> Service
@@ -60,18 +60,18 @@ pub fn Service.plan(book: Tunebook, hymns: [Hymn], standard: Standard = Standard
   }
 
   candidates = hymns.map(hymn => candidates_for(book, hymn, standard, hymns.size))
-  choices = choices_from(candidates, book.melodies)
-  costs = choices.map(choice => cost_of(choice.pairing, book, hymns.size))
-  picks = without_compromise(choices, costs, hymns.size)
-    else (cheapest_matching(choices, costs, hymns.size) catch Crowded(crowded) {
+  offers = offers_from(candidates, book.melodies)
+  costs = offers.map(offer => cost_of(offer.pairing, book, hymns.size))
+  picks = without_compromise(offers, costs, hymns.size)
+    else (cheapest_matching(offers, costs, hymns.size) catch Crowded(crowded) {
       shortage = shortage_of(crowded.hymns, candidates, book.melodies)
         else panic("a flow falls short only where hymns do")
       proof shortage_is_real(shortage, candidates, book, hymns, standard)
       fail shortage
     })
 
-  pairings = picks.map(at => choices[at].pairing)
-  if not (is_one_for_each_hymn(picks, choices, hymns.size)
+  pairings = picks.map(at => offers[at].pairing)
+  if not (is_one_for_each_hymn(picks, offers, hymns.size)
       and has_different_melodies(pairings, book.melodies)) {
     panic("a full flow gives each hymn a melody of its own")
   }
@@ -136,35 +136,35 @@ fn candidates_for(book: Tunebook, hymn: Hymn, standard: Standard, count: Size) -
 
 // Gives each hymn as many of its melodies as there are hymns. Candidates come best first, so a
 // melody's later entries would never do better than its first.
-fn choices_from(candidates: [List<Pairing>], melodies: [Size]) -> List<Choice> {
+fn offers_from(candidates: [List<Pairing>], melodies: [Size]) -> List<Offer> {
   claim result.size <= candidates.size * candidates.size
-  claim every choice in result { choice.is_among(candidates) }
+  claim every offer in result { offer.is_among(candidates) }
 
-  var choices = List<Choice>(), seen = Set<Size>()
+  var offers = List<Offer>(), seen = Set<Size>()
   for hymn, best in candidates {
-    invariant choices.size <= hymn * candidates.size
+    invariant offers.size <= hymn * candidates.size
 
     seen.clear()
     for pairing in best {
-      invariant seen.size <= candidates.size and choices.size <= hymn * candidates.size + seen.size
+      invariant seen.size <= candidates.size and offers.size <= hymn * candidates.size + seen.size
 
       melody = melodies[pairing.tune]
       if seen.size < candidates.size and seen.add(melody) {
-        choices.push(Choice { hymn, melody, pairing })
+        offers.push(Offer { hymn, melody, pairing })
       }
     }
   }
 
-  choices
+  offers
 }
 
-fn is_one_for_each_hymn(picks: [Int], choices: [Choice], hymn_count: Size) -> Bool {
+fn is_one_for_each_hymn(picks: [Int], offers: [Offer], hymn_count: Size) -> Bool {
   claim if result {
-    picks.size == hymn_count and every h, at in picks { choices.get(at)?.hymn == h }
+    picks.size == hymn_count and every h, at in picks { offers.get(at)?.hymn == h }
   }
 
   for hymn, at in picks {
-    if choices[at].hymn != hymn { return false }
+    if offers[at].hymn != hymn { return false }
   }
 
   picks.size == hymn_count
@@ -185,49 +185,48 @@ fn cost_of(pairing: Pairing, book: Tunebook, hymn_count: Size) -> u32 {
 
 // Most often, every hymn can have a tune that's as good as its best. This tries for that as the
 // flow would, so that ties fall the same way: the cheapest hymn first, each taking its first free
-// melody. It returns the position of each hymn's choice.
-fn without_compromise(choices: [Choice], costs: [u32], hymn_count: Size) -> List<Int>? {
+// melody. It returns the position of each hymn's offer.
+fn without_compromise(offers: [Offer], costs: [u32], hymn_count: Size) -> List<Int>? {
   var firsts = List<Int>()
-  for at, choice in choices {
-    if at == 0 or choices[at - 1].hymn != choice.hymn { firsts.push(at) }
+  for at, offer in offers {
+    if at == 0 or offers[at - 1].hymn != offer.hymn { firsts.push(at) }
   }
 
   if firsts.size < hymn_count { return none }
   firsts.sort_by(first => costs[first])
   var picks = List.filled(hymn_count, 0), taken = Set<Size>()
   for first in firsts {
-    hymn = choices[first].hymn
-    at = first + try choices[first..].find_where(
-      choice => choice.hymn != hymn or not taken.has(choice.melody)
-    )
-    if choices[at].hymn != hymn or costs[at] != costs[first] { return none }
+    hymn = offers[first].hymn
+    at = first
+      + try offers[first..].find_where(offer => offer.hymn != hymn or not taken.has(offer.melody))
+    if offers[at].hymn != hymn or costs[at] != costs[first] { return none }
     picks[hymn] = at
-    taken.add(choices[at].melody)
+    taken.add(offers[at].melody)
   }
 
   picks
 }
 
-// Hymns that outnumber the melodies among their choices.
+// Hymns that outnumber the melodies among their offers.
 data Crowded { hymns: List<Size> }
 
 // Sends one unit of flow from a source through each hymn, and on through a melody to a sink. The
-// choices are the first edges, and have to be in their hymns' order.
-fn cheapest_matching(choices: [Choice], costs: [u32], hymn_count: Size) -> List<Int> {
-  proved require every choice in choices { choice.hymn < hymn_count }
+// offers are the first edges, and have to be in their hymns' order.
+fn cheapest_matching(offers: [Offer], costs: [u32], hymn_count: Size) -> List<Int> {
+  proved require every offer in offers { offer.hymn < hymn_count }
   claim if fails Crowded(crowded) { are_indexes(crowded.hymns, hymn_count) }
-  claim if hymn_count <= 20_000 and choices.size <= 400_000_000 { never fails ServiceTooLarge }
+  claim if hymn_count <= 20_000 and offers.size <= 400_000_000 { never fails ServiceTooLarge }
 
-  // Only the melodies that are among the choices get a node, in the book's order.
-  var melodies = choices.map(choice => choice.melody).sorted()
+  // Only the melodies that are among the offers get a node, in the book's order.
+  var melodies = offers.map(offer => offer.melody).sorted()
   melodies.dedup()
 
   melody_count = melodies.size
   first_melody = hymn_count
   source = first_melody + melody_count
   sink = source + 1
-  var edges = choices.map(choice => {
-    (Int(choice.hymn), first_melody + melodies.partition_point(melody => melody < choice.melody))
+  var edges = offers.map(offer => {
+    (Int(offer.hymn), first_melody + melodies.partition_point(melody => melody < offer.melody))
   })
 
   for hymn in 0..hymn_count { edges.push((source, hymn)) }
@@ -241,7 +240,7 @@ fn cheapest_matching(choices: [Choice], costs: [u32], hymn_count: Size) -> List<
   }
 
   var picks = List<Int>()
-  for edge in 0..choices.size {
+  for edge in 0..offers.size {
     if flow.edge_flows[edge] > 0 { picks.push(edge) }
   }
 

@@ -193,9 +193,9 @@ test "the last check notices a melody that's used twice" {
 test "the other checks notice a wrong pick or a false shortage" {
   (first, second) = (Pairing { tune: 0, penalty: 0 }, Pairing { tune: 1, penalty: 0 })
   candidates: List<List<Pairing>> = [[first], [first, second]]
-  choices = choices_from(candidates, [0, 1])
-  expect is_one_for_each_hymn([0, 2], choices, 2)
-  expect not is_one_for_each_hymn([1, 2], choices, 2) and not is_one_for_each_hymn([0], choices, 2)
+  offers = offers_from(candidates, [0, 1])
+  expect is_one_for_each_hymn([0, 2], offers, 2)
+  expect not is_one_for_each_hymn([1, 2], offers, 2) and not is_one_for_each_hymn([0], offers, 2)
   expect shortage_of([0, 1], [[first], [first]], [0, 1])
     == TooFewTunes { hymns: [0, 1], tunes: [0] }
   expect shortage_of([0, 1], candidates, [0, 1]) is none

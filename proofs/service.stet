@@ -2,7 +2,7 @@
 
 part of service
 
-spec fn Choice.is_among(self, candidates: [List<Pairing>]) -> Bool {
+spec fn Offer.is_among(self, candidates: [List<Pairing>]) -> Bool {
   candidates.get(@hymn) is some(best) and best.has(@pairing)
 }
 
