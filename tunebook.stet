@@ -250,6 +250,23 @@ fn Tunebook.pairings_beyond(
   found
 }
 
+// Returns a hymn's pairing with one entry, if that suits it. It isn't a method either.
+pub fn pairing_with(book: Tunebook, hymn: Hymn, index: Size, standard: Standard) -> Pairing? {
+  proved require index < book.tunes.size
+  claim (result is none) == (suited_cost(book.tunes, index, hymn, standard) is none)
+  claim if result is some(pairing) {
+    pairing.tune == index and is_suited(pairing, book.tunes, hymn, standard)
+  }
+
+  tune = book.tunes[index]
+  if tune.familiarity < standard.min_familiarity { return none }
+  layout = Layout.of(hymn, tune) catch _ { return none }
+  if layout.way is not :as_written and not standard.allows_doubling { return none }
+  penalty = layout.penalty()
+  if penalty > standard.max_penalty { return none }
+  Pairing { tune: index, penalty, way: layout.way }
+}
+
 // Returns each hymn's pairings, working on all cores.
 pub fn Tunebook.all_pairings(
   self,

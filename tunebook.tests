@@ -170,6 +170,11 @@ test "pairings equal the plain version's" (seed: Int) {
     for count in [0, 1, 5, 32, 33] {
       expect best_pairings(book, hymn, standard, count) == expected.first_items(count)
     }
+
+    for index in 0..tunes.size {
+      expect pairing_with(book, hymn, index, standard)
+        == expected.first_where(pairing => pairing.tune == index)
+    }
   }
 }
 
