@@ -2,6 +2,7 @@
 
 pub module
 
+import ./choices
 import ./doubling
 import ./layout
 import ./service
@@ -42,5 +43,6 @@ pub type Standard = tunebook.Standard
 pub type Pairing = tunebook.Pairing
 
 pub type Service = service.Service
+pub type ChoiceError = choices.ChoiceError
 pub type TooFewTunes = service.TooFewTunes
 pub type ServiceTooLarge = service.ServiceTooLarge

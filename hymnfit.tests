@@ -187,3 +187,104 @@ test "a service may mix the ways, and still uses each melody once" {
     and shortage.tunes == [0, 1]
     and "{shortage}".starts_with("only 1 tune would do")
 }
+
+const z = "a-*bide +with *me"
+const w = "*praise"
+
+fn trees() -> Tunebook {
+  Tunebook([
+    Tune.parse("Ash", 90, "G *A B *C"),
+    Tune.parse("Birch", 60, "G *A B +C"),
+    Tune.parse("Cedar", 80, "G *A +B *C"),
+    Tune.parse("Dale", 70, "*D E *F G"),
+    Tune.parse("Elm", 50, "*D E +F G"),
+  ])
+}
+
+const ash = 0
+const birch = 1
+const cedar = 2
+const dale = 3
+const elm = 4
+
+// Plans a service of hymns that each have one verse.
+fn around(verses: [Str], chosen: [Int?], standard: Standard = Standard {}) -> List<Pairing> {
+  Service.plan_around(trees(), verses.map(verse => hymn_of([verse])), chosen, standard).pairings
+}
+
+fn sung_to(tune: Size, penalty: Size = 0) -> Pairing { Pairing { tune, penalty } }
+
+test "a chosen tune is kept, though another would fit better" {
+  expect around([x], []) == [sung_to(ash)]
+  expect around([x], [cedar]) == [sung_to(cedar, 2)]
+}
+
+test "the other hymns are planned around a choice" {
+  expect around([x, z], [none, none]) == [sung_to(ash), sung_to(cedar)]
+  expect around([x, z], [none, ash]) == [sung_to(birch), sung_to(ash)]
+  expect around([x, z], [cedar, none]) == [sung_to(cedar, 2), sung_to(ash)]
+}
+
+test "every hymn may have a choice, or only some" {
+  expect around([x, y, z], [birch, elm, ash]) == [sung_to(birch), sung_to(elm), sung_to(ash)]
+  expect around([x, y, z], [none, elm, none]) == [sung_to(ash), sung_to(elm), sung_to(cedar)]
+}
+
+test "a choice belongs to its place, when a hymn is sung twice" {
+  expect around([x, x], [birch, none]) == [sung_to(birch), sung_to(ash)]
+  expect around([x, x], [none, birch]) == [sung_to(ash), sung_to(birch)]
+}
+
+test "a chosen tune has its own way and penalty" {
+  expect around(["{x}\n{x}"], [cedar]) == [Pairing { tune: cedar, penalty: 4, way: :twice_through }]
+}
+
+test "the first choice that isn't in the book is refused" {
+  expect around([x, y, z], [ash, 5, 9]) fails :not_in_book(1)
+}
+
+test "a shortage gives hymns by their places in the whole service" {
+  expect around([y, w], [elm, none]) fails TooFewTunes { hymns: [1], tunes: [], duplicate_count: 0 }
+}
+
+test "a choice that takes a melody that another hymn needs is named with that hymn" {
+  book = Tunebook([
+    Tune.parse("Ash", 90, "G *A B *C"),
+    Tune.parse("Birch", 60, "G *A B +C"),
+    Tune.parse("Dale", 70, "*D E *F G"),
+    Tune.parse("BIRCH", 60, "*G"),
+  ])
+
+  hymns = [hymn_of([y]), hymn_of([x]), hymn_of([w])]
+  expect Service.plan(book, hymns).pairings.map(pairing => pairing.tune) == [2, 0, 3]
+  expect Service.plan_around(book, hymns, [none, 1]) fails TooFewTunes {
+    hymns: [1, 2],
+    tunes: [1, 3],
+    duplicate_count: 1,
+  }
+}
+
+test "a chosen entry isn't swapped for a better one of its melody, which no other hymn gets" {
+  book = Tunebook([
+    Tune.parse("Ash", 90, "G *A B *C"),
+    Tune.parse("ASH", 10, "G *A +B *C"),
+    Tune.parse("Birch", 60, "G *A B +C"),
+  ])
+
+  expect Service.plan_around(book, [hymn_of([x]), hymn_of([x])], [none, 1]).pairings
+    == [sung_to(2), sung_to(1, 2)]
+}
+
+test "a choice that can't be kept is refused, and not swapped" {
+  expect around([y, x], [none, dale]) fails :unsuitable(1)
+  expect around(["{x}\n{x}"], [cedar], undoubled) fails :unsuitable(0)
+  expect around([x, y, x], [ash, none, ash]) fails :same_melody(0, 2)
+}
+
+// An app may list what planning fails with, so a new kind of failure would break it.
+fn plan_as_before(book: Tunebook, hymns: [Hymn]) -> Service fails TooFewTunes | ServiceTooLarge {
+  Service.plan(book, hymns, Standard {})
+}
+
+expect plan_as_before(trees(), [hymn_of([x]), hymn_of([z])]).pairings
+  == [sung_to(ash), sung_to(cedar)]

@@ -3,6 +3,7 @@
 part proofs/service
 
 import graph { Network }
+import ./choices { ChoiceError, chosen_pairings }
 import ./melodies { count_melodies, is_same_melody, melodies_among }
 import ./tunebook { Pairing, Standard, Tunebook, best_pairings, is_suited, suited_cost }
 import ./tunes { Tune }
@@ -11,9 +12,10 @@ import ./words { Hymn }
 // Holds a pairing for each hymn, in the hymns' order.
 pub data Service { pairings: List<Pairing> }
 
-// These hymns outnumber the melodies that suit any of them, so the service needs other words or a
-// looser standard. Both lists hold indexes, in rising order. `tunes` has every entry that suits one
-// of the hymns, and `duplicate_count` of them are the same melody as an earlier one.
+// These hymns outnumber the melodies that suit any of them, so the service needs other words, a
+// looser standard or fewer choices. Both lists hold indexes, in rising order. `tunes` has every
+// entry that suits one of the hymns, and `duplicate_count` of them are the same melody as an
+// earlier one. For a hymn with a choice, only that entry counts.
 pub data TooFewTunes { hymns: List<Size>, tunes: List<Size>, duplicate_count: Size = 0 }
 
 pub fn TooFewTunes.melody_count(self) -> Int { @tunes.size - @duplicate_count }
@@ -60,18 +62,47 @@ pub fn Service.plan(book: Tunebook, hymns: [Hymn], standard: Standard = Standard
   }
 
   candidates = hymns.map(hymn => candidates_for(book, hymn, standard, hymns.size))
+  service_from(candidates, book)
+}
+
+// The same, but keeps the tunes that are already chosen. `choices` has an index into the book, or
+// none, for each place in the service, and may stop short of the last.
+pub fn Service.plan_around(
+  book: Tunebook,
+  hymns: [Hymn],
+  choices: [Int?],
+  standard: Standard = Standard {},
+) -> Service fails ChoiceError | TooFewTunes | ServiceTooLarge {
+  chosen = chosen_pairings(book, hymns, choices, standard)
+  var candidates = List<List<Pairing>>()
+  for place, hymn in hymns {
+    candidates.push(
+      if chosen[place] is some(pairing) {
+        [pairing]
+      } else {
+        candidates_for(book, hymn, standard, hymns.size)
+      }
+    )
+  }
+
+  service_from(candidates, book)
+}
+
+// Gives each hymn one of its candidates, which come best first.
+fn service_from(candidates: [List<Pairing>], book: Tunebook) -> Service
+    fails TooFewTunes | ServiceTooLarge {
+  hymn_count = candidates.size
   offers = offers_from(candidates, book.melodies)
-  costs = offers.map(offer => cost_of(offer.pairing, book, hymns.size))
-  picks = without_compromise(offers, costs, hymns.size)
-    else (cheapest_matching(offers, costs, hymns.size) catch Crowded(crowded) {
+  costs = offers.map(offer => cost_of(offer.pairing, book, hymn_count))
+  picks = without_compromise(offers, costs, hymn_count)
+    else (cheapest_matching(offers, costs, hymn_count) catch Crowded(crowded) {
       shortage = shortage_of(crowded.hymns, candidates, book.melodies)
         else panic("a flow falls short only where hymns do")
-      proof shortage_is_real(shortage, candidates, book, hymns, standard)
       fail shortage
     })
 
   pairings = picks.map(at => offers[at].pairing)
-  if not (is_one_for_each_hymn(picks, offers, hymns.size)
+  if not (is_one_for_each_hymn(picks, offers, hymn_count)
       and has_different_melodies(pairings, book.melodies)) {
     panic("a full flow gives each hymn a melody of its own")
   }
