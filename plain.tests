@@ -175,6 +175,17 @@ pub fn services(
   all
 }
 
+// The services in which each hymn with a choice has that very entry.
+pub fn keeping(choices: [Int?], all: [List<Pairing>]) -> List<List<Pairing>> {
+  all.filter(service => {
+    for place, choice in choices {
+      if choice is some(index) and service[place].tune != index { return false }
+    }
+
+    true
+  })
+}
+
 // The lines of marked words or music, with plain spaces, for the plain parsers to read.
 pub fn lines_of(marked: Str) -> List<Text> {
   var text: Text = marked

@@ -127,6 +127,85 @@ test "a service is the best of all that are possible, and is refused only if non
   }
 }
 
+// Most are tunes that suit their hymns, but some are any entry at all.
+fn any_choices(edit rng: random.Rng, suitable: [List<Pairing>], tune_count: Int) -> List<Int?> {
+  var chosen = List<Int?>()
+  for pairings in suitable {
+    chosen.push(
+      if rng.chance(0.5) {
+        none
+      } else if rng.chance(0.1) {
+        rng.below(tune_count)
+      } else {
+        rng.choice(pairings).map(pairing => Int(pairing.tune))
+      }
+    )
+  }
+
+  chosen
+}
+
+test "a service is the best that keeps its choices, and is refused only if none does" (seed: Int) {
+  var rng = random.new(seed)
+  for _ in 0..10 {
+    model = samples.any_tune(edit rng)
+    var tunes = List<Tune>(), hymns = List<Hymn>()
+    for _ in 0..1 + rng.below(10) { tunes.push(samples.tune_like(edit rng, model)) }
+    for _ in 0..1 + rng.below(4) {
+      hymns.push(samples.hymn_for(edit rng, tunes[rng.below(tunes.size)]))
+    }
+
+    melodies = samples.name_melodies(edit rng, edit tunes)
+    standard = Standard {
+      max_penalty: rng.below(60),
+      min_familiarity: 25 * rng.below(2),
+      allows_doubling: rng.chance(0.8),
+    }
+
+    suitable = hymns.map(hymn => plain.pairings(hymn, tunes, standard))
+    chosen = any_choices(edit rng, suitable, tunes.size)
+    open = List.filled_by(hymns.size, h => {
+      suitable[h].filter(pairing => chosen[h] is none or chosen[h] == Int(pairing.tune))
+    })
+
+    possible = plain.keeping(chosen, plain.services(hymns, tunes, melodies, standard))
+    service = Service.plan_around(Tunebook(tunes), hymns, chosen, standard) catch refusal {
+      expect possible.is_empty()
+      match refusal {
+        ChoiceError(:unsuitable(h)) => expect chosen[h] is not none and open[h].is_empty()
+        ChoiceError(:same_melody(a, b)) => {
+          expect a < b and melodies[open[a][0].tune] == melodies[open[b][0].tune]
+          expect chosen[a] is not none and chosen[b] is not none
+        }
+        TooFewTunes(shortage) => {
+          entries = shortage.hymns.flat_map(h => open[h].map(pairing => pairing.tune))
+          expect shortage.tunes == Set.of(entries).keys().sorted()
+          expect shortage.melody_count() == Set.of(entries.map(tune => melodies[tune])).size
+          expect shortage.melody_count() < shortage.hymns.size
+        }
+        else => panic("nothing else is wrong, but {refusal}")
+      }
+
+      continue
+    }
+
+    expect possible.has(service.pairings)
+    expect possible.all(other => total(service.pairings, tunes) <= total(other, tunes))
+  }
+}
+
+test "a hymn reaches past all the melodies that are chosen for others" {
+  (count, copies) = (each(2, 33, 70), each(1, 3))
+  tunes = List.filled_by(count * copies, i => Tune.parse("Tune {i / copies}", 99 - i / copies, "A"))
+  hymns = List.filled_by(count, _ => Hymn.parse("", "a"))
+
+  // The first hymn is free. The rest have the last entries of all but the least known melody.
+  chosen = List<Int?>.filled_by(count, h => if h == 0 { none } else { h * copies - 1 })
+  expect Service.plan_around(Tunebook(tunes), hymns, chosen).pairings
+      .map(pairing => Int(pairing.tune))
+    == List.filled_by(count, h => chosen[h] else (count - 1) * copies)
+}
+
 // Plans a service from every hymn's whole list of pairings, with a node for every tune in the book.
 // Of equally good services, this is the one that callers have always been given.
 fn plan_in_whole_book(book: Tunebook, hymns: [Hymn], standard: Standard) -> List<Pairing> {
@@ -174,12 +253,15 @@ test "ties between services fall as they do in a search of the whole book" (seed
     })
 
     expected = plan_in_whole_book(book, hymns, Standard {})
-    service = Service.plan(book, hymns) catch TooFewTunes(_) {
+    nothing = List<Int?>.filled(rng.below(hymns.size + 1), none)
+    service = Service.plan(book, hymns) catch TooFewTunes(shortage) {
       expect expected.size < hymns.size
+      expect Service.plan_around(book, hymns, nothing) fails TooFewTunes(same) and same == shortage
       continue
     }
 
     expect service.pairings == expected
+    expect Service.plan_around(book, hymns, nothing) == service
   }
 }
 
