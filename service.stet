@@ -3,7 +3,7 @@
 part proofs/service
 
 import graph { Network }
-import ./choices { ChoiceError, chosen_pairings }
+import ./choices { ChoiceError, are_in_book, choice_at, chosen_pairings, keeps_choices }
 import ./melodies { count_melodies, is_same_melody, melodies_among }
 import ./tunebook { Pairing, Standard, Tunebook, best_pairings, is_suited, suited_cost }
 import ./tunes { Tune }
@@ -50,11 +50,11 @@ pub fn Service.plan(book: Tunebook, hymns: [Hymn], standard: Standard = Standard
   claim if succeeds { is_service(result.pairings, book.tunes, hymns, standard) }
 
   // A refusal names hymns that really are short of melodies, so no service could have been planned.
-  claim if fails TooFewTunes(shortage) { is_real(shortage, book, hymns, standard) }
+  claim if fails TooFewTunes(shortage) { is_real(shortage, book, hymns, [], standard) }
   claim if fails TooFewTunes(_) {
     every other: List<Pairing> { not is_service(other, book.tunes, hymns, standard) }
   } by {
-    if fails TooFewTunes(shortage) { rules_out_services(shortage, book, hymns, standard) }
+    if fails TooFewTunes(shortage) { rules_out_services(shortage, book, hymns, [], standard) }
   }
 
   claim if hymns.size <= 20_000 and hymns.size * standard.max_penalty <= 40_000_000 {
@@ -62,6 +62,7 @@ pub fn Service.plan(book: Tunebook, hymns: [Hymn], standard: Standard = Standard
   }
 
   candidates = hymns.map(hymn => candidates_for(book, hymn, standard, hymns.size))
+  proof shortages_are_real(candidates, book, hymns, [], standard)
   service_from(candidates, book)
 }
 
@@ -73,9 +74,33 @@ pub fn Service.plan_around(
   choices: [Int?],
   standard: Standard = Standard {},
 ) -> Service fails ChoiceError | TooFewTunes | ServiceTooLarge {
+  // A chosen tune is never swapped, and never excuses a service from the rules.
+  claim if succeeds { keeps_choices(result.pairings, choices) }
+  claim if succeeds { is_service(result.pairings, book.tunes, hymns, standard) }
+
+  // A refusal names a real fault, so no service could have kept the choices.
+  claim if not are_in_book(choices, choices.size, book.tunes) { fails ChoiceError(:not_in_book(_)) }
+  claim if fails ChoiceError(error) { error.is_real(book.tunes, hymns, choices, standard) }
+  claim if fails TooFewTunes(shortage) { is_real(shortage, book, hymns, choices, standard) }
+  claim if fails ChoiceError(_) or fails TooFewTunes(_) {
+    every other: List<Pairing> {
+      not (is_service(other, book.tunes, hymns, standard) and keeps_choices(other, choices))
+    }
+  } by {
+    if fails TooFewTunes(shortage) { rules_out_services(shortage, book, hymns, choices, standard) }
+  }
+
+  claim if hymns.size <= 20_000 and hymns.size * standard.max_penalty <= 40_000_000 {
+    never fails ServiceTooLarge
+  }
+
   chosen = chosen_pairings(book, hymns, choices, standard)
   var candidates = List<List<Pairing>>()
   for place, hymn in hymns {
+    invariant candidates.size == place and every h, best in candidates {
+      are_candidates(best, book, hymns[h], choice_at(choices, h), standard, hymns.size)
+    }
+
     candidates.push(
       if chosen[place] is some(pairing) {
         [pairing]
@@ -85,12 +110,29 @@ pub fn Service.plan_around(
     )
   }
 
+  proof shortages_are_real(candidates, book, hymns, choices, standard)
   service_from(candidates, book)
 }
 
 // Gives each hymn one of its candidates, which come best first.
 fn service_from(candidates: [List<Pairing>], book: Tunebook) -> Service
     fails TooFewTunes | ServiceTooLarge {
+  claim if succeeds {
+    result.pairings.size == candidates.size
+      and result.pairings.all_distinct(pairing => book.melodies[pairing.tune])
+      and every h, pairing in result.pairings { candidates[h].has(pairing) }
+  }
+
+  claim if fails TooFewTunes(shortage) {
+    are_indexes(shortage.hymns, candidates.size) and shortage.is_true_of(candidates, book.melodies)
+  }
+
+  claim if candidates.size <= 20_000 and every best in candidates {
+    every pairing in best { candidates.size * pairing.penalty <= 40_000_000 }
+  } {
+    never fails ServiceTooLarge
+  }
+
   hymn_count = candidates.size
   offers = offers_from(candidates, book.melodies)
   costs = offers.map(offer => cost_of(offer.pairing, book, hymn_count))
@@ -120,16 +162,27 @@ spec fn is_service(pairings: [Pairing], tunes: [Tune], hymns: [Hymn], standard: 
   }
 }
 
-// Whether it lists just the entries that suit one of its hymns, and counts their melodies, and the
-// hymns outnumber those.
-spec fn is_real(shortage: TooFewTunes, book: Tunebook, hymns: [Hymn], standard: Standard) -> Bool {
+// Whether an entry suits a hymn, and is the one that's chosen for it if any is.
+spec fn may_have(tunes: [Tune], index: Int, hymn: Hymn, choice: Int?, standard: Standard) -> Bool {
+  suited_cost(tunes, index, hymn, standard) is not none and (choice is none or choice == index)
+}
+
+// Whether it lists just the entries that one of its hymns may have, and counts their melodies, and
+// the hymns outnumber those.
+spec fn is_real(
+  shortage: TooFewTunes,
+  book: Tunebook,
+  hymns: [Hymn],
+  choices: [Int?],
+  standard: Standard,
+) -> Bool {
   are_indexes(shortage.hymns, hymns.size)
     and (every h in shortage.hymns {
-      has_all_suited(shortage.tunes, book.tunes, hymns[h], standard)
+      has_all_for(shortage.tunes, book.tunes, hymns[h], choice_at(choices, h), standard)
     })
     and (every index in shortage.tunes {
       any h in shortage.hymns {
-        suited_cost(book.tunes, index, hymns[h], standard) is not none
+        may_have(book.tunes, index, hymns[h], choice_at(choices, h), standard)
       }
     })
     and shortage.melody_count() == melodies_among(shortage.tunes, book.melodies).size()
@@ -142,16 +195,22 @@ spec fn are_indexes(indexes: [Size], end: Int) -> Bool {
   }
 }
 
-spec fn has_all_suited(listed: [Size], tunes: [Tune], hymn: Hymn, standard: Standard) -> Bool {
+spec fn has_all_for(
+  listed: [Size],
+  tunes: [Tune],
+  hymn: Hymn,
+  choice: Int?,
+  standard: Standard,
+) -> Bool {
   every index in 0..tunes.size {
-    suited_cost(tunes, index, hymn, standard) is none or listed.has(index)
+    not may_have(tunes, index, hymn, choice, standard) or listed.has(index)
   }
 }
 
 // Returns enough of a hymn's best pairings to have `count` melodies, or else all of them. The other
 // hymns can't take all of those melodies, so it never needs a worse one.
 fn candidates_for(book: Tunebook, hymn: Hymn, standard: Standard, count: Size) -> List<Pairing> {
-  claim are_candidates(result, book, hymn, standard, count)
+  claim are_candidates(result, book, hymn, none, standard, count)
 
   var wanted = count
   loop {

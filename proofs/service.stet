@@ -6,17 +6,20 @@ spec fn Offer.is_among(self, candidates: [List<Pairing>]) -> Bool {
   candidates.get(@hymn) is some(best) and best.has(@pairing)
 }
 
-// Whether these all suit the hymn, and are all that do unless they have `count` melodies.
+// Whether the hymn may have each of these, and no others unless they have `count` melodies.
 spec fn are_candidates(
   best: [Pairing],
   book: Tunebook,
   hymn: Hymn,
+  choice: Int?,
   standard: Standard,
   count: Int,
 ) -> Bool {
-  (every pairing in best { is_suited(pairing, book.tunes, hymn, standard) })
+  (every pairing in best {
+    is_suited(pairing, book.tunes, hymn, standard) and (choice is none or choice == pairing.tune)
+  })
     and (melodies_among(best.map(pairing => pairing.tune), book.melodies).size() >= count
-      or has_all_suited(best.map(pairing => pairing.tune), book.tunes, hymn, standard))
+      or has_all_for(best.map(pairing => pairing.tune), book.tunes, hymn, choice, standard))
 }
 
 // Whether it lists just its hymns' candidates, and the hymns outnumber their melodies.
@@ -33,26 +36,48 @@ spec fn TooFewTunes.is_true_of(self, candidates: [List<Pairing>], melodies: [Siz
     and @melody_count() < @hymns.size
 }
 
+proof fn shortages_are_real(
+  candidates: [List<Pairing>],
+  book: Tunebook,
+  hymns: [Hymn],
+  choices: [Int?],
+  standard: Standard,
+) {
+  require candidates.size == hymns.size
+  require every h, hymn in hymns {
+    are_candidates(candidates[h], book, hymn, choice_at(choices, h), standard, hymns.size)
+  }
+
+  claim every shortage: TooFewTunes {
+    if are_indexes(shortage.hymns, hymns.size) and shortage.is_true_of(candidates, book.melodies) {
+      is_real(shortage, book, hymns, choices, standard)
+    }
+  } by {
+    shortage_is_real(shortage, candidates, book, hymns, choices, standard)
+  }
+}
+
 proof fn shortage_is_real(
   shortage: TooFewTunes,
   candidates: [List<Pairing>],
   book: Tunebook,
   hymns: [Hymn],
+  choices: [Int?],
   standard: Standard,
 ) {
   require candidates.size == hymns.size,
     are_indexes(shortage.hymns, hymns.size),
     shortage.is_true_of(candidates, book.melodies)
   require every h, hymn in hymns {
-    are_candidates(candidates[h], book, hymn, standard, hymns.size)
+    are_candidates(candidates[h], book, hymn, choice_at(choices, h), standard, hymns.size)
   }
 
-  claim is_real(shortage, book, hymns, standard)
+  claim is_real(shortage, book, hymns, choices, standard)
 
   // Each hymn's candidates have fewer melodies than were asked for, so none was left out.
   pigeonhole_in_range(shortage.hymns, h => h, 0, hymns.size)
   prove every h in shortage.hymns {
-    has_all_suited(shortage.tunes, book.tunes, hymns[h], standard)
+    has_all_for(shortage.tunes, book.tunes, hymns[h], choice_at(choices, h), standard)
   } by {
     spec own = candidates[h].map(pairing => pairing.tune)
     fewer_melodies(own, shortage.tunes, book.melodies)
@@ -74,11 +99,14 @@ proof fn rules_out_services(
   shortage: TooFewTunes,
   book: Tunebook,
   hymns: [Hymn],
+  choices: [Int?],
   standard: Standard,
 ) {
-  require is_real(shortage, book, hymns, standard)
-  claim every other: List<Pairing> { not is_service(other, book.tunes, hymns, standard) } by {
-    if is_service(other, book.tunes, hymns, standard) {
+  require is_real(shortage, book, hymns, choices, standard)
+  claim every other: List<Pairing> {
+    not (is_service(other, book.tunes, hymns, standard) and keeps_choices(other, choices))
+  } by {
+    if is_service(other, book.tunes, hymns, standard) and keeps_choices(other, choices) {
       // A service would give these hymns different melodies, all of them among those listed.
       spec sung = shortage.hymns.map(h => book.melodies[other[h].tune])
       pigeonhole(sung, melody => melody, melodies_among(shortage.tunes, book.melodies).keys())
