@@ -1,6 +1,7 @@
 // Times a search of every hymn against every tune, with and without doubling, on a made-up
 // collection in the usual meters and their doubles. It then checks a few hymns by laying each under
-// every tune, and plans a very long service, both from the book and from several copies of it.
+// every tune, and plans a very long service: from the book, from several copies of it, and around
+// chosen tunes.
 import hymnfit { Hymn, Layout, Pairing, Service, Standard, Tune, Tunebook, Verse, Way }
 import random
 import ./hymnals
@@ -101,16 +102,47 @@ fn timed_pairings(book: Tunebook, hymns: [Hymn], standard: Standard) -> List<Lis
 
 // Hymns with few tunes are left out, so that the service is possible.
 fn time_service(book: Tunebook, hymns: [Hymn], found: [List<Pairing>]) -> u8 {
-  var chosen = List<Hymn>()
+  var sung = List<Hymn>()
   for index, hymn in hymns {
-    if chosen.size < service_size and found[index].size >= service_size { chosen.push(hymn) }
+    if sung.size < service_size and found[index].size >= service_size { sung.push(hymn) }
   }
 
-  alone = timed_totals(book, chosen)
+  alone = timed_totals(book, sung)
   joined = Tunebook(List.filled(copy_count, book.tunes).flat_map(tunes => tunes))
-  if timed_totals(joined, chosen) != alone {
+  if timed_totals(joined, sung) != alone {
     Log.line("more copies of the same melodies changed how good a service is")
     return 1
+  }
+
+  time_choices(joined, sung)
+}
+
+// Chooses tunes from the best service, as their last copies, so the totals can't change.
+fn time_choices(joined: Tunebook, hymns: [Hymn]) -> u8 {
+  best = Service.plan(joined, hymns) catch e { panic("it's been planned once, but {e}") }
+  last_copy = joined.tunes.size - joined.tunes.size / copy_count
+  for step in [10, 2, 1] {
+    var choices = List<Int?>.filled(hymns.size, none)
+    for place in 0..hymns.size by step { choices[place] = last_copy + best.pairings[place].tune }
+
+    start = Clock.monotonic()
+    service = Service.plan_around(joined, hymns, choices) catch e {
+      panic("the best service keeps them, but {e}")
+    }
+
+    count = choices.count(choice => choice is not none)
+    Console.print("planned them around {count} choices in {Clock.monotonic() - start}")
+    for place, pairing in service.pairings {
+      if choices[place] is some(index) and pairing.tune != index {
+        Log.line("the tune chosen for hymn {place} was swapped")
+        return 1
+      }
+    }
+
+    if totals_of(service, joined) != totals_of(best, joined) {
+      Log.line("choosing the best service's own melodies changed how good it is")
+      return 1
+    }
   }
 
   0
@@ -123,6 +155,10 @@ fn timed_totals(book: Tunebook, hymns: [Hymn]) -> (Int, Int) {
   Console.print(
     "planned {hymns.size} hymns from {book.tunes.size} tunes in {Clock.monotonic() - start}"
   )
+  totals_of(service, book)
+}
+
+fn totals_of(service: Service, book: Tunebook) -> (Int, Int) {
   (
     service.pairings.sum(pairing => pairing.penalty),
     service.pairings.sum(pairing => book.tunes[pairing.tune].familiarity),
