@@ -46,6 +46,7 @@ demo/ has whole hymns and tunes. Build it with `stet build demo/main.stet -o tmp
 | `book.all_pairings(hymns, standard)` | The same for many hymns, on all cores. |
 | `Layout.of(hymn, tune)` | Each syllable with its notes, and `way`, `penalty()`, `worst_verse()` and `awkward()`. It fails with `Unsingable`, which names the verse. |
 | `Service.plan(book, hymns, standard)` | A different melody for each hymn, with the least total penalty and then the most familiarity. It fails with `TooFewTunes`, which lists the `hymns` that are short of melodies and all the `tunes` that suit them. Its `melody_count()` and its message count the melodies among those. |
+| `Service.plan_around(book, hymns, choices, standard)` | The same, keeping the tunes that are already chosen. It also fails with `ChoiceError`. |
 
 The standard can be left out. It's then
 `Standard { max_penalty: 12, min_familiarity: 1, allows_doubling: true }`, where familiarity is the
@@ -56,6 +57,35 @@ their names match, ignoring capitals, spaces and punctuation, whatever their not
 name that has nothing else in it matches no other. The search lists every suitable entry, and a
 service uses at most one of each melody. Only names are compared, so **one melody under two names
 counts as two, and two melodies that share a name must be named apart.**
+
+## Keeping a tune
+If a hymn's tune is already settled, give that entry's index at the hymn's place in `choices`, and
+`none` for a hymn that's free. Hymns past the end of the list are free too.
+
+```stet
+// The choir has rehearsed the second hymn to St Anne, which is entry 1.
+service = Service.plan_around(book, [hymn, hymn], [none, 1])
+for pairing in service.pairings { Console.print(book.tunes[pairing.tune].name) }
+```
+```text
+New Britain
+St Anne
+```
+
+A hymn with a choice gets that very entry, with its penalty and way. The others get the least total
+penalty that's left, and then the most familiarity. A choice is never swapped, so if it can't be
+kept, the service is refused. Refusals give hymns by their places in the whole service.
+
+| `ChoiceError` | Means |
+|-|-|
+| `:not_in_book(hymn)` | This is the first hymn whose choice isn't an index of the book. |
+| `:unsuitable(hymn)` | Its chosen tune can't carry it, or doesn't meet the standard. |
+| `:same_melody(first, second)` | One melody is chosen for both of these hymns. |
+| `:no_hymn(place)` | There's a choice at this place, beyond the last hymn. |
+
+**A chosen tune has to meet the standard, like any other.** So to keep one that nobody knows yet, or
+an awkward one, loosen the standard. If a choice takes a melody that other hymns can't do without,
+`TooFewTunes` lists its hymn with them. For a hymn with a choice, it lists only that entry.
 
 ## Words and tunes
 `Hymn` and `Tune` are plain records, which an app can build from its own data, or parse from text.
@@ -166,13 +196,18 @@ panic.
   first to stop a way.
 - The awkward syllables are exactly those that cost something, and add up to each verse's penalty.
 
-**A service** is partly proved. Its tunes are picked from each hymn's best few, by a shortcut or by
-a graph library, and the picking isn't proved. So it's checked on every call that each hymn got one
-of its own candidates and no melody is used twice, or else that the hymns in a refusal outnumber
-their candidates' melodies. A failed check panics. From those checks, it's proved that:
+**A service** is partly proved, with choices or without. Its tunes are picked from each hymn's best
+few, or its one choice, by a shortcut or by a graph library, and the picking isn't proved. So it's
+checked on every call that each hymn got one of its own candidates and no melody is used twice, or
+else that the hymns in a refusal outnumber their candidates' melodies. A failed check panics. From
+those checks, it's proved that:
 - Each tune suits its hymn, and has its true penalty and way, and no two are the same melody.
-- `TooFewTunes` lists just the entries that suit one of its hymns, and counts their melodies. The
-  hymns outnumber those, so no service exists.
+- A hymn with a choice has that very entry.
+- `TooFewTunes` lists just the entries that suit one of its hymns, and counts their melodies. For a
+  hymn with a choice, only that entry counts. The hymns outnumber those melodies, so no service
+  exists that keeps the choices.
+- A `ChoiceError` names a fault that the choices really have, so no service could keep them. If any
+  choice isn't an index of the book, the refusal names the first that isn't.
 - `ServiceTooLarge` can't happen with up to 20,000 hymns, if their number times the standard's
   `max_penalty` is at most 40 million.
 
@@ -180,7 +215,9 @@ The rest is only tested, on examples and on random input, against plainer versio
 each module's own tests):
 - Taking the capitals, spaces and punctuation out of a name. The proofs take entries to be the same
   melody when what's left is the same, and isn't empty.
-- No other service has a lower total penalty, or the same with more familiarity.
+- No other service that keeps the choices has a lower total penalty, or the same with more
+  familiarity.
+- With nothing chosen, `plan_around` gives the same service or refusal as `plan`.
 - Which of several equally good layouts or services is chosen.
 - Parsing and printing. Parsing is also tested on known syllables and notes, written out with any of
   Unicode's spaces and line breaks, and for words, its punctuation and digits.
