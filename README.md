@@ -175,8 +175,8 @@ is slower, and bench/unusual.stet times it:
 ## What's proved, and what's tested
 The proofs compare the code with rules.stet, a short plain version of the penalties, slurs, repeats,
 refrains and ways. They cover hymns, tunes and books of any size. They start from `Hymn` and `Tune`
-records, and are about calls that return or fail, so it's only tested that a call ends without a
-panic.
+records, so they don't cover reading your text. That a call finishes, and doesn't panic, is only
+tested.
 
 **The search** (`pairings` and `all_pairings`) is proved, from packing the book to ranking:
 - It gives every suitable tune, once, and no other, in the order described above.
@@ -188,36 +188,36 @@ panic.
 - It has each verse once, in order, and takes the first way that can carry them all. It begins at
   the start of the tune, and a first half is always followed by a second.
 - Each verse has all of its syllables and then the refrain's, and all the notes of its part of the
-  tune, in order, with only the slurs and repeats that the tune allows. Each line has its place in
-  the tune as given, and is marked just if it's the refrain's.
+  tune, in order, with only the slurs and repeats that the tune allows.
+- Each line gives the right section and phrase of the tune, and rightly says whether it's the
+  refrain's.
 - No other slurs and repeats that the tune allows would give a verse a lower penalty in that way.
   The layout's penalty is that of its worst verse, and the same as the search's.
-- It's refused just when no way can carry every verse, and then names the latest verse that's the
-  first to stop a way.
+- It's refused exactly when no way can carry every verse. `Unsingable` then names the verse that
+  stops the way that gets furthest, though another way might carry that verse.
 - The awkward syllables are exactly those that cost something, and add up to each verse's penalty.
 
-**A service** is partly proved, with choices or without. Its tunes are picked from each hymn's best
-few, or its one choice, by a shortcut or by a graph library, and the picking isn't proved. So it's
-checked on every call that each hymn got one of its own candidates and no melody is used twice, or
-else that the hymns in a refusal outnumber their candidates' melodies. A failed check panics. From
-those checks, it's proved that:
+**A service** is partly proved, with choices or without. Picking its tunes isn't proved, so the pick
+or the shortage is checked on every call, and a failed check panics. With those checks, it's proved
+that:
 - Each tune suits its hymn, and has its true penalty and way, and no two are the same melody.
 - A hymn with a choice has that very entry.
-- `TooFewTunes` lists just the entries that suit one of its hymns, and counts their melodies. For a
-  hymn with a choice, only that entry counts. The hymns outnumber those melodies, so no service
-  exists that keeps the choices.
+- `TooFewTunes` is only given when no service could be planned that keeps the choices. The hymns
+  that it lists outnumber the melodies that suit them. It counts those melodies, and lists exactly
+  the entries that suit any of those hymns. For a hymn with a choice, only that entry counts.
 - A `ChoiceError` names a fault that the choices really have, so no service could keep them. If any
   choice isn't an index of the book, the refusal names the first that isn't.
-- `ServiceTooLarge` can't happen with up to 20,000 hymns, if their number times the standard's
-  `max_penalty` is at most 40 million.
+- `ServiceTooLarge`, a refusal for costs too big to add up, can't happen with up to 20,000 hymns, if
+  their number times the standard's `max_penalty` is at most 40 million.
 
-The rest is only tested, on examples and on random input, against plainer versions (plain.tests, and
-each module's own tests):
-- Taking the capitals, spaces and punctuation out of a name. The proofs take entries to be the same
-  melody when what's left is the same, and isn't empty.
-- No other service that keeps the choices has a lower total penalty, or the same with more
-  familiarity.
-- With nothing chosen, `plan_around` gives the same service or refusal as `plan`.
+**The rest is only tested,** on examples, and mostly on random input against plainer versions too
+(plain.tests, and each module's own tests):
+- That a service is the best one: no other that keeps the choices has a lower total penalty, or the
+  same with more familiarity.
+- Which names match. Wherever the proofs say "the same melody", they rely on the code that takes the
+  capitals, spaces and punctuation out of a name.
+- That `TooFewTunes` lists every hymn that's part of the shortage, and no other.
+- That with nothing chosen, `plan_around` gives the same service or refusal as `plan`.
 - Which of several equally good layouts or services is chosen.
 - Parsing and printing. Parsing is also tested on known syllables and notes, written out with any of
   Unicode's spaces and line breaks, and for words, its punctuation and digits.
