@@ -51,3 +51,64 @@ Each of these was seen, and none goes against README.md or NOTES.md.
 8. **Should `Unsingable` name a verse that fits?** Take the tune `G *A` / `second half:` / `B *C`,
    and a hymn whose verses have two lines of two syllables, but whose first has lost a line. The
    message is "verse 2 can't be sung to this tune", since that's where singing in pairs stops.
+
+## 2027-01-09, at a62911f
+One serious bug: an app that uses a `Tunebook` can't be released. One more small one with quotation
+marks. No wrong pairing, penalty or service, and no panic. The code is as it was for the review
+above, so that one's bug and questions still stand.
+
+### What was tried
+Where the review above didn't look, again through separate programs, with stet 20270105-b000e3838.
+- Releasing an app that imports the package, and not just building it.
+- 5,040 services with nothing chosen, against the package as it was before choices (1121253). Each
+  service and each refusal's message was the same, ties included, and long ones were as fast. Forty
+  had books of 2,047 to 4,500 tunes, which eight tasks then searched and planned from at once.
+- The same cases without AVX-512, and 1,204 cases in a development build and as JavaScript. All
+  gave the same answers. Hymns and tunes came back unchanged from JSON.
+- 1,556 services planned again around half of their own tunes, and again with the book shuffled and
+  the hymns reversed. No total of penalty or familiarity changed.
+- 60,865 laid-out verses against a list of all their variants, to see how ties fall (question 5).
+- The solver's limit. Services of 20,000 hymns, five of them free with penalties of about 2,100,
+  were the best possible. A penalty of 2,144 was planned, and 2,148 was `ServiceTooLarge`.
+- 16,059 pairs of names that differ in capitals or in how an accent is typed. Only `ı` and `I`
+  didn't match, as NOTES.md says. About 120 more odd lines of words and music, by hand.
+- Size: 150 psalms on 2,000 chants took 0.2 s, 260 hymns from 50,000 entries of 250 melodies 1.3 s,
+  and refusing 20,000 hymns on 300 tunes 8 s.
+
+### Bugs
+1. **An app that makes a `Tunebook` can't be released,** so it can't ship a search or a service.
+   - Input: `stet new app tool`, and in it `stet add DIR church/hymnfit`. Remove the starter's
+     sample and its tests, put README.md's first example in src/main.stet, and run `stet release`.
+     A main that only prints `Tunebook([]).tunes.size` will do too.
+   - Right: a release. SPEC.md asks for a package that other programs import, this is how README.md
+     says to use it, and `stet release` is how a program is shipped.
+   - Seen: "release: FAILED: the claim at deps/church.hymnfit/proofs/racks.stet:69 isn't proved",
+     with 60 more claims held up by it. It's the same with `--thorough`, with `--fresh` and after
+     `stet prove deps`. The app's `stet prove` fails too.
+   - The gate doesn't see it. In this repository, `stet prove --thorough --fresh`, `stet release`
+     and `stet release demo/main.stet` all pass. In the app, so do `stet build`, `stet prove deps`,
+     and a release that only parses and lays out.
+   - It fails the same way at 1642e95. At af79cc6, before doubling, it fails at a `proved require`
+     in shelves.stet instead, so check a cure by releasing a separate app.
+2. **A German quotation mark that stands alone joins the wrong word.** No syllable or penalty
+   changes.
+   - Input: `Hymn.parse("", marked)`, where `marked` is `er *sprach: „ *Komm “ *und *ging`.
+   - Right: `„Komm“` and then `und`. NOTES.md says that punctuation on its own joins the syllable
+     before it unless it opens a quotation, and this `“` closes one.
+   - Seen: `„Komm` and then `“und`. With `» *Komm «`, both are wrong: `sprach:»`, `Komm`, `«und`.
+
+### For the owner to decide
+Each of these was seen, and none is plainly against README.md or NOTES.md.
+1. **Should a sign that stands alone in music be a note?** `‖`, `/`, `-`, `,` and `𝄇` all are. The
+   tune `G *A ‖` can't carry `a-*bide`, and is offered with penalty 0 for three syllables, the last
+   laid under `‖`.
+2. **Should a look-alike of a mark be refused?** Text copied from a PDF may have `∗` for `*`, or `˜`
+   for `~`. `a-∗bide with ∗me` parses as all unstressed, and costs 6 on `G *A B *C` in place of 0.
+   `G˜A` is one note.
+3. **Should a pasted bullet, or a cue at the end of a line, be sung?** A word processor's bullet
+   (U+F0B7) is a syllable and takes a note. `[Refrain]` or `R.` after a line's last word is one too.
+4. **Should every apostrophe be ignored in a name?** `Ein' feste Burg` matches the name with `’`,
+   but not with `´` or `ʼ`, which Unicode doesn't class as punctuation. A book that has both
+   spellings can get that melody twice in a service.
+5. **Does "repeats latest" mean latest in the tune?** Every tie fell that way. In 10 of 2,521 ties
+   between repeats, another layout would have repeated later in the singing, at the same penalty.
