@@ -6,7 +6,9 @@ set -e
 package=$PWD
 folder=$(mktemp -d)
 trap 'rm -rf "$folder"' EXIT
-cat > "$folder/main.stet"
+
+# The apps in this folder import the package by the name that it has here.
+sed 's|^import hymnfit|import church/hymnfit|' > "$folder/main.stet"
 cd "$folder"
 {
   stet new app tool empty
