@@ -63,7 +63,7 @@ table opening_part(way: Way) -> Part {
 
 // Returns one for each way. `ranking` holds the index of each tune, and a tune's position there is
 // its rank.
-pub fn catalogs_of(tunes: [Tune], ranking: [Size]) -> List<Catalog> {
+internal fn catalogs_of(tunes: [Tune], ranking: [Size]) -> List<Catalog> {
   proved require is_ranking(ranking, tunes)
   claim are_catalogs_of(result, tunes, ranking)
 
@@ -154,7 +154,7 @@ const few = 32
 
 // Returns the best `count` tunes that are sung in its way and meet both limits, with their worst
 // verses' penalties, best first.
-pub simd fn Catalog.hits(
+internal simd fn Catalog.hits(
   self,
   query: Query,
   max_penalty: ExactPenalty,

@@ -89,7 +89,7 @@ pub fn Query.stand_ins(self) -> List<Line> {
 }
 
 // The query for the hymn without its stresses, which is made without copying the hymn.
-pub fn Query.with_stand_ins(self, stand_ins: [Line]) -> Query {
+internal fn Query.with_stand_ins(self, stand_ins: [Line]) -> Query {
   from stand_ins, self
   proved require @is_valid(), every line in stand_ins { is_stand_in(line) }
   claim result.is_valid() and is_light_copy(result.hymn, @hymn)
@@ -145,7 +145,7 @@ pub fn Scanner.new() -> Scanner { Scanner {} }
 
 // Returns a bit for each block that has a tune within both limits, sung in this way. In those
 // blocks, `worst` then has those tunes' penalties, and is over max_penalty in every other lane.
-pub inline fn Scanner.scan(
+internal inline fn Scanner.scan(
   edit self,
   rack: Rack,
   way: Way,
@@ -173,7 +173,7 @@ pub inline fn Scanner.scan(
 
 // The same for just the tunes that no earlier way can carry, at any penalty. The prober finds those
 // that one can, from the hymn without its stresses.
-pub simd fn Scanner.scan_doubled(
+internal simd fn Scanner.scan_doubled(
   edit self,
   edit prober: Scanner,
   rack: Rack,

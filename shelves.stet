@@ -116,7 +116,7 @@ data Pile {
 
 // `ranking` holds the index of each tune, and a tune's position there is its rank. Fewer tunes can
 // share a rack for doubling, so a search of them as written is quicker on racks of its own.
-pub fn shelve(tunes: [Tune], ranking: [Size], is_doubled: Bool) -> List<Rack> {
+internal fn shelve(tunes: [Tune], ranking: [Size], is_doubled: Bool) -> List<Rack> {
   proved require is_ranking(ranking, tunes)
   claim are_racks_of(result, tunes, ranking)
   claim every rack in result { rack.is_doubled() == is_doubled }

@@ -251,7 +251,7 @@ fn Tunebook.pairings_beyond(
 }
 
 // Returns a hymn's pairing with one entry, if that suits it. It isn't a method either.
-pub fn pairing_with(book: Tunebook, hymn: Hymn, index: Size, standard: Standard) -> Pairing? {
+internal fn pairing_with(book: Tunebook, hymn: Hymn, index: Size, standard: Standard) -> Pairing? {
   proved require index < book.tunes.size
   claim (result is none) == (suited_cost(book.tunes, index, hymn, standard) is none)
   claim if result is some(pairing) {

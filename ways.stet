@@ -67,7 +67,7 @@ pub data ShelvedPass {
   later: LineCounts,
 }
 
-pub fn Ways.of(forms: [Form], phrases: [ShelvedPhrase]) -> Ways {
+internal fn Ways.of(forms: [Form], phrases: [ShelvedPhrase]) -> Ways {
   proved require 1 <= forms.size <= max_forms, forms.size == 1 or not is_intricate(forms[0])
   claim every number, form in forms { result.serve(number, form) }
   claim result.have_bounds_from(phrases)
