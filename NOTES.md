@@ -25,6 +25,7 @@
    same penalty and layout, whatever doubling would cost.
 9. A tune that we've chosen is never swapped for another entry, even of the same melody, however
    much better that would fit. If it can't be kept, the service is refused.
+10. An app that imports the package can be released.
 
 ## Other rules
 - A line of words takes exactly one phrase. Lines aren't split or joined.

@@ -221,6 +221,9 @@ that:
 - Which of several equally good layouts or services is chosen.
 - Parsing and printing. Parsing is also tested on known syllables and notes, written out with any of
   Unicode's spaces and line breaks, and for words, its punctuation and digits.
+- That an app which imports the package can be released, and then answers as its ordinary build
+  does. Scripts release the first example above, an app that makes every call, and one whose own
+  claims rest on the package's.
 
 plain.tests lists every variant that fits and every service, and shares nothing with rules.stet. The
 tests compare the search and the layouts with it too, in case rules.stet itself is wrong.

@@ -347,8 +347,13 @@ fn shortage_of(
     shortage.hymns == old hymns and shortage.is_true_of(candidates, melodies)
   }
 
-  tunes =
-    Set.of(hymns.flat_map(hymn => candidates[hymn].map(pairing => pairing.tune))).keys().sorted()
+  entries = hymns.flat_map(hymn => candidates[hymn].map(pairing => pairing.tune))
+  tunes = Set.of(entries).keys().sorted()
+
+  // Without this step, the proof is too long a search for an app that relies on it.
+  prove (every index in entries { tunes.has(index) })
+    and every index in tunes { entries.has(index) }
+
   melody_count = count_melodies(tunes, melodies)
   if melody_count >= hymns.size { return none }
   TooFewTunes { hymns, duplicate_count: tunes.size - melody_count, tunes }

@@ -121,7 +121,9 @@ internal fn shelve(tunes: [Tune], ranking: [Size], is_doubled: Bool) -> List<Rac
   claim are_racks_of(result, tunes, ranking)
   claim every rack in result { rack.is_doubled() == is_doubled }
 
-  parallel.map(piles_of(tunes, ranking, is_doubled), pile => rack_of(pile, tunes, ranking))
+  // Through parallel.map, an app that relies on these claims can't prove what rack_of requires.
+  piles = piles_of(tunes, ranking, is_doubled)
+  parallel.filled_by(piles.size, at => rack_of(piles[at], tunes, ranking))
 }
 
 fn piles_of(tunes: [Tune], ranking: [Size], is_doubled: Bool) -> List<Pile> {

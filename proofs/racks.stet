@@ -64,9 +64,11 @@ spec fn is_cut<T: Exact>(own: [T], all: [T], part: Part, half: Size?) -> Bool {
   }
 }
 
+spec fn repeats_in(form: ways.Form) -> Int { form.count(((_, repeat)) => repeat is not :no_repeat) }
+
 proof fn repeats_of_part(form: ways.Form, cut_form: ways.Form, part: Part, half: Size?) {
   require is_cut(cut_form, form, part, half)
-  claim is_intricate_twice(form) or not is_intricate(cut_form)
+  claim repeats_in(cut_form) <= 2 * repeats_in(form)
 }
 
 // A tune's first sections have its first phrases, and so on.

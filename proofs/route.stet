@@ -307,7 +307,7 @@ proof fn rest_is_a_bound(
   index: Int,
   sung: Int,
 ) {
-  require are_passes(passes, sections), 0 <= index <= passes.size
+  require sections.size <= Size.max_items(), are_passes(passes, sections), 0 <= index <= passes.size
   claim is_no_worse(
     rest_of_verse(lines, sections, passes, 0, 0),
     both(
