@@ -288,3 +288,16 @@ fn plan_as_before(book: Tunebook, hymns: [Hymn]) -> Service fails TooFewTunes | 
 
 expect plan_as_before(trees(), [hymn_of([x]), hymn_of([z])]).pairings
   == [sung_to(ash), sung_to(cedar)]
+
+test "a hymn that lacks a space after a comma is offered the tunes of its own meter" {
+  book = Tunebook([
+    Tune.parse("Eight", 50, "D *G B~G *B A *G E *D"),
+    Tune.parse("Seven", 50, "D *G B *B *G E *D"),
+  ])
+
+  hymn = Hymn.parse("", "A-*maz-ing *grace,how *sweet the *sound")
+  syllables = hymn.verses[0].lines[0].syllables
+  expect syllables.size == 8
+  expect syllables[3] == Syllable { text: "grace,", stress: :stressed, ends_word: true }
+  expect book.pairings(hymn) == [Pairing { tune: 0, penalty: 0 }]
+}

@@ -52,6 +52,29 @@ test "a dash or a typeset hyphen doesn't make two syllables one" {
   expect Hymn.parse("", "A\u{2010}*maz\u{2011}ing") == Hymn.parse("", "A-*maz-ing")
 }
 
+test "signs between two words end the first, even with no space after them" {
+  (marked, spaced) = each(
+    ("*grace,how", "*grace, how"),
+    ("*grace...how", "*grace... how"),
+    ("*grace…how", "*grace… how"),
+    ("*grace?!how", "*grace?! how"),
+    ("*grace,*how", "*grace, *how"),
+    (`*grace,"how`, `*grace, "how`),
+    ("*Ho-ly,ho-ly,ho-ly", "*Ho-ly, ho-ly, ho-ly"),
+  )
+
+  expect Hymn.parse("", marked) == Hymn.parse("", spaced)
+}
+
+test "other signs, and those that lack a letter on one side, divide nothing" {
+  expect syllables_in("o'er him/her") == ["o'er", "him/her"]
+  expect syllables_in("...and") == ["...and"]
+  expect syllables_in(`*grace," he *said`) == [`grace,"`, "he", "said"]
+  expect syllables_in("1.O *Lord") == ["1.O", "Lord"]
+  expect syllables_in("*grace,—how *sweet—,the") == ["grace,—", "how", "sweet—", ",the"]
+  expect not Hymn.parse("", "a,-men").verses[0].lines[0].syllables[0].ends_word
+}
+
 test "a word that would lose or invent a syllable is refused" {
   word = each("a--b", "a-", "-", "*", "a*maz-ing", "*+a")
   expect Hymn.parse("", "fine\n\n{word}") fails :bad_word(3, found) and found == word
