@@ -193,6 +193,35 @@ const digits: List<List<Char>> = [
 
 const signs: List<Char> = all_punctuation.filter(char => not all_dashes.has(char))
 
+const word_endings = ",.;:!?…"
+const other_signs: List<Char> = signs.filter(char => not word_endings.contains("{char}"))
+
+fn some_of(edit rng: Rng, chars: [Char], fewest: Int) -> Text {
+  Text.from_chars(List.filled_by(fewest + rng.below(3), _ => one_of(edit rng, chars)))
+}
+
+test "words with only a run of signs between them are all sung apart" (seed: Int) {
+  var rng = random.new(seed), marked = ""
+  var written = any_syllables(edit rng)
+  for edit syllable in written {
+    letters = if syllable.text == "&" { "and" } else { syllable.text[..] }
+    syllable.text = some_of(edit rng, other_signs, 0) + letters + some_of(edit rng, other_signs, 0)
+    if syllable.ends_word {
+      syllable.text.add(some_of(edit rng, word_endings.char_list(), 1))
+    }
+
+    marked.add(["", "+", "*"][Int(syllable.stress)] + syllable.text)
+    if not syllable.ends_word { marked.add("-") }
+  }
+
+  trace(marked)
+  expect Hymn.parse("", marked).verses[0].lines[0].syllables == written
+}
+
+test "no other sign divides a syllable" {
+  for sign in other_signs { expect syllables_in("him{sign}her") == ["him{sign}her"] }
+}
+
 // Digits of any kind, with any punctuation among them.
 fn any_number(edit rng: Rng) -> Text {
   kind = digits[rng.below(digits.size)]
@@ -262,19 +291,25 @@ fn has_sound(text: Str) -> Bool {
 
 fn is_dash(char: Char) -> Bool { unicode.category(char) is :dash_punctuation }
 
-// A word ends at a space, or where dashes follow one of its syllables.
+fn is_word_ending(char: Char) -> Bool { word_endings.contains("{char}") }
+
+// A word ends at a space, where dashes follow one of its syllables, or after a run of signs that's
+// between two letters of a syllable.
 fn plain_words(line: Str) -> List<Text> {
   var words = List<Text>()
   for spaced in line.replace("\u{2010}", "-").replace("\u{2011}", "-").words() {
     var word = ""
-    for char in spaced.chars {
+    chars = spaced.char_list()
+    for index, char in chars {
       part = word.split('-').last() else ""
-      if has_sound(part)
-          and is_dash(part.char_list()[part.char_count() - 1])
-          and not is_dash(char) {
-        words.push(replace(edit word, ""))
-      }
+      rest = chars[index..index + (chars[index..].find_where(is_dash) else chars.size - index)]
+      follows_dashes = has_sound(part) and is_dash(chars[index - 1]) and not is_dash(char)
+      follows_signs = part.chars.any(unicode.is_letter)
+        and is_word_ending(chars[index - 1])
+        and not is_word_ending(char)
+        and rest.any(unicode.is_letter)
 
+      if follows_dashes or follows_signs { words.push(replace(edit word, "")) }
       word.push_char(char)
     }
 
@@ -375,6 +410,12 @@ const good_pieces: List<Text> = [
   "\nRefrain\nla ",
   "\nchorus",
   ":\n",
+  "x,",
+  "x?!",
+  "…",
+  ".",
+  ";(",
+  "x,2",
 ]
 
 const bad_pieces: List<Text> = ["-", "*", "+", "- ", " -", "* ", "*-", "1", "2. ", " ³ "]
