@@ -61,6 +61,9 @@
   ends a line. An invisible character is dropped if it begins a word or follows punctuation.
 - A typeset hyphen counts as a `-`, and any other dash ends the word before it, with or without a
   space.
+- Where two letters of a syllable have several runs of `,` `.` `;` `:` `!` `?` `…` between them, the
+  word ends after the first, so `grace,"...how` is `grace,` and `"...how`. An error names only the
+  word that's at fault, as if the space had been written.
 - Punctuation or a symbol that stands alone isn't sung, apart from `&`. It joins the syllable before
   it, with no space, or the next one if it begins the line or opens a bracket or a quotation. It's
   refused if it's marked or hyphenated as a syllable, or if the line has nothing else.

@@ -104,6 +104,10 @@ refrain's. Parsing refuses a syllable that has a digit and no letter, so leave o
 too, and spell out a number that's sung. It also refuses a note named `repeat`, in any capitals,
 which is usually a repeat that lacks its colon. Records that an app builds have neither limit.
 
+A run of `,` `.` `;` `:` `!` `?` `…` with a letter before it and after it in one syllable ends the
+word, as a dash does, so `*grace,how` is read as `*grace, how`. **No other sign makes up for a
+missing space,** since `o'er` and `him/her` are each sung as one syllable.
+
 A refrain is written once, after a verse, and runs to the next blank line. Its heading has a line to
 itself, in any capitals, with or without a colon. It's sung after every verse, and is fitted, scored
 and warned of as if it were written at the end of each. Parsing refuses a second refrain, an empty

@@ -1,7 +1,9 @@
-// Keeps the punctuation and numbers in marked words from being sung, and dashes from making two
-// syllables one.
+// Keeps the punctuation and numbers in marked words from being sung, and from making two syllables
+// one.
 
+import masks
 import unicode
+import ./marked { window }
 import ./words { Syllable }
 
 pub inline fn has_letter(text: Str) -> Bool {
@@ -47,6 +49,58 @@ pub fn with_plain_dashes(marked: Str) -> Text {
   }
 
   text
+}
+
+// These signs end a word, if its syllable has a letter on each side of them.
+inline fn is_word_ending(char: Char) -> Bool { char is ',' | '.' | ';' | ':' | '!' | '?' | '…' }
+
+// Puts a space after each run of those signs that ends a word in mid-syllable. The text has to be
+// padded, and to have plain dashes.
+pub fn with_missing_spaces(take marked: Text) -> Text {
+  var text = "", copied = 0, end = 0
+  while next_crowded_sign(marked, end) is some(sign) {
+    start = (marked.bytes[..sign].find_last_where(is_syllable_gap) else -1) + 1
+    end = sign + (marked.bytes[sign..].find_where(is_syllable_gap) else panic("it's padded"))
+    for word_end in word_ends_in(marked[start..end]) {
+      text.add(marked[copied..start + word_end])
+      text.push(' ')
+      copied = start + word_end
+    }
+  }
+
+  if text.is_empty() { marked } else { text + marked[copied..] }
+}
+
+// Finds a byte that may be one of those signs, and doesn't end its syllable. Few texts have any.
+simd fn next_crowded_sign(text: Str, from: Int) -> Int? {
+  for at in from..text.size - window by window {
+    (bytes, next) = (text.bytes[at..at + window], text.bytes[at + 1..at + 1 + window])
+    found = masks.bitmask_x64(k => may_be_word_ending(bytes[k]) & (not is_syllable_gap(next[k])))
+    if found != 0 { return at + masks.first_set_bit(found) }
+  }
+
+  none
+}
+
+// An ellipsis has three bytes, and this looks for its last.
+inline fn may_be_word_ending(byte: u8) -> Bool { is_word_ending(Char(byte)) | (byte == "…"[2]) }
+
+inline fn is_syllable_gap(byte: u8) -> Bool { (byte == '-') | (byte == ' ') | (byte == '\n') }
+
+// Where words end within what's written as one syllable. Between two letters, that's after the
+// first run of signs.
+fn word_ends_in(written: Str) -> List<Int> {
+  var ends = List<Int>(), follows_letter = false, run_end: Int? = none
+  for (at, char) in unicode.char_indices(written) {
+    if unicode.is_letter(char) {
+      follows_letter = true
+      if run_end.take() is some(end) { ends.push(end) }
+    } else if follows_letter and is_word_ending(char) and (run_end else at) == at {
+      run_end = at + char.utf8_size()
+    }
+  }
+
+  ends
 }
 
 // Returns the first word of a line that marks or hyphenates something silent as if it were a

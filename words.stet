@@ -2,8 +2,8 @@
 
 import ./marked { Syntax, first_bad_group, padded, read_pieces, window, without_invisibles }
 import ./punctuation {
-  first_number, first_unsingable_word, has_letter, has_typeset_dash, with_plain_dashes,
-  with_punctuation_joined,
+  first_number, first_unsingable_word, has_letter, has_typeset_dash, with_missing_spaces,
+  with_plain_dashes, with_punctuation_joined,
 }
 
 // A light syllable sits well on any beat. Most small words and secondary stresses are light.
@@ -69,7 +69,7 @@ WordsError is Shown {
 pub fn Hymn.parse(take title: Text, marked: Str) -> Hymn fails WordsError {
   var text = padded(marked)
   if has_typeset_dash(text) { text = with_plain_dashes(text) }
-  (verses, refrain) = parse_verses(text)
+  (verses, refrain) = parse_verses(with_missing_spaces(text))
   if verses.is_empty() { fail :no_words }
   Hymn { title, verses, refrain }
 }

@@ -60,11 +60,14 @@ test "signs between two words end the first, even with no space after them" {
     ("*grace?!how", "*grace?! how"),
     ("*grace,*how", "*grace, *how"),
     (`*grace,"how`, `*grace, "how`),
+    (`*grace,"...how`, `*grace, "...how`),
     ("*Ho-ly,ho-ly,ho-ly", "*Ho-ly, ho-ly, ho-ly"),
   )
 
   expect Hymn.parse("", marked) == Hymn.parse("", spaced)
 }
+
+expect Hymn.parse("", "*grace,a*maz-ing") fails :bad_word(1, "a*maz-ing")
 
 test "other signs, and those that lack a letter on one side, divide nothing" {
   expect syllables_in("o'er him/her") == ["o'er", "him/her"]
