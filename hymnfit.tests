@@ -301,3 +301,11 @@ test "a hymn that lacks a space after a comma is offered the tunes of its own me
   expect syllables[3] == Syllable { text: "grace,", stress: :stressed, ends_word: true }
   expect book.pairings(hymn) == [Pairing { tune: 0, penalty: 0 }]
 }
+
+test "a record may name a note by a sign" {
+  phrase = Phrase { notes: [Note { name: "♩", beat: :weak }, Note { name: "♩", beat: :strong }] }
+  tune = Tune { name: "Tune", familiarity: 50, sections: [Section { phrases: [phrase] }] }
+  hymn = hymn_of(["a-*bide"])
+  expect Tunebook([tune]).pairings(hymn) == [Pairing { tune: 0, penalty: 0 }]
+  expect "{Layout.of(hymn, tune)}".lines()[1..3] == ["♩   *♩", "a-  bide"]
+}

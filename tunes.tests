@@ -44,6 +44,35 @@ test "a repeat with its colon, and notes named by digits, are read as written" {
     and section.phrases.map(phrase => phrase.notes.size) == [4]
 }
 
+const name_advice = "a note's name needs a letter or a digit"
+
+test "a bar line or another sign isn't played as a note" {
+  (music, line, notes) = each(
+    ("G *A ‖", 1, "‖"),
+    ("G *A B *C\nD *E / F *G", 2, "/"),
+    ("G *A~-", 1, "*A~-"),
+    ("G *♩", 1, "*♩"),
+  )
+
+  expect Tune.parse("", 0, music) fails error
+    and "{error}" == "line {line}: {notes} has a sign for a note, and {name_advice}"
+}
+
+test "a name may have signs beside its letter or digit" {
+  (music, count) = each(("*1 2 +3 4", 4), ("F# *B♭ ド", 3), ("G *A‖", 2))
+  expect Tune.parse("", 0, music).sections[0].phrases[0].notes.size == count
+}
+
+test "any other fault in the music is reported before a sign that's written as a note" {
+  (music, line, notes) =
+    each(("G ‖:", 1, "‖:"), ("G -~", 1, "-~"), ("‖ *", 1, "*"), ("‖\nA_", 2, "A_"))
+  expect Tune.parse("", 0, music) fails error
+    and "{error}" == "line {line}: {notes} has an unnamed note or a misplaced mark"
+
+  expect Tune.parse("", 0, "‖~repeat") fails :stray_repeat(1, "‖~repeat")
+  expect Tune.parse("", 0, "‖ | | A") fails :empty_phrase(1)
+}
+
 test "a line may mark where the second half begins" {
   mark = each("second half:", "\n  second\u{a0} half: \r\n")
   expect Tune.parse("", 0, "A | B\nC\n{mark}\nD")
