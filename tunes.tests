@@ -1,4 +1,5 @@
 import random { Rng }
+import unicode
 import ./plain
 
 test "marks give beats and slurs" {
@@ -155,9 +156,36 @@ test "no note is named repeat, wherever it is and however it's written" (seed: I
   _ = Tune.parse("", 0, "{before}{lead}{longer}{tail}{after}")
 }
 
+// A character that can be seen, and that music doesn't use as a mark.
+fn any_char_in(edit rng: Rng, categories: [Text]) -> Char {
+  ranges = unicode.category_ranges(any_of(edit rng, categories)) else panic("it's a category")
+  loop {
+    range = ranges.chunk(rng.below(ranges.size / 2), 2)
+    char = Char.of(u32(range[0] + rng.below(range[1] - range[0] + 1))) else continue
+    if plain.is_visible(char) and not "*+~_|:".contains("{char}") { return char }
+  }
+}
+
+test "a note's name needs a letter or a digit, wherever it is and in any script" (seed: Int) {
+  var rng = random.new(seed)
+  var name = List.filled_by(1 + rng.below(3), _ => any_char_in(edit rng, ["P", "S", "M", "Co"]))
+  before = List.filled_by(rng.below(30), _ => any_of(edit rng, openings)).join("")
+  lead = any_of(edit rng, ["", "", "A~", "*A_"]) + any_of(edit rng, ["", "+", "*"])
+  tail = any_of(edit rng, ["", "", "~B", "_+B"])
+  after = any_of(edit rng, ["", " A", "|A", "\nA", " / A", "\n‖"])
+  notes = "{lead}{Text.from_chars(name)}{tail}"
+  trace("{before}{notes}{after}")
+  expect Tune.parse("", 0, "{before}{notes}{after}") fails error
+    and "{error}".starts_with("line {before.count("\n") + 1}: {notes} ")
+    and "{error}".ends_with(name_advice)
+
+  name.insert(rng.below(name.size + 1), any_char_in(edit rng, ["L", "Nd", "No"]))
+  _ = Tune.parse("", 0, "{before}{lead}{Text.from_chars(name)}{tail}")
+}
+
 // The plain parser, which Tune.parse is tested against.
 fn plain_parse(take name: Text, familiarity: Familiarity, marked: Str) -> Tune fails TuneError {
-  var sections = List<Section>(), marks = List<(Int, Size)>()
+  var sections = List<Section>(), marks = List<(Int, Size)>(), signs = List<TuneError>()
   for index, line in plain.lines_of(marked) {
     if line.is_blank() { continue }
     if line == "second half:" {
@@ -177,6 +205,11 @@ fn plain_parse(take name: Text, familiarity: Familiarity, marked: Str) -> Tune f
         if Text.from_chars(visible).lower_ascii() == "repeat" {
           fail :stray_repeat(index + 1, group)
         }
+
+        labels = visible.map(char => unicode.category(char).label)
+        if not labels.any(label => label.starts_with("L") or label is "Nd" | "No") {
+          signs.push(:bad_note(index + 1, group))
+        }
       }
     }
 
@@ -184,9 +217,9 @@ fn plain_parse(take name: Text, familiarity: Familiarity, marked: Str) -> Tune f
   }
 
   if sections.is_empty() { fail :no_notes }
-  [(line_number, second_half)] = marks else return Tune { name, familiarity, sections }
-  if second_half == sections.size { fail :stray_half(line_number) }
-  Tune { name, familiarity, sections, second_half }
+  if marks is [(line_number, half)] and half == sections.size { fail :stray_half(line_number) }
+  if signs.first() is some(error) { fail error }
+  Tune { name, familiarity, sections, second_half: marks.first().map(mark => mark.1) }
 }
 
 fn plain_split_repeat(line: Str) -> (Repeat, Str) {
@@ -258,7 +291,8 @@ const good_pieces: List<Text> = [
 
 const bad_pieces: List<Text> = [
   "~", "_", "*", "+", ":", "|", "~ ", " _", "* ", "repeat music:", "\nrepeat words:\n",
-  "\nrepeat music ", "REPEAT", "second half:", "\nsecond half\n", "\nSecond Half",
+  "\nrepeat music ", "REPEAT", "second half:", "\nsecond half\n", "\nSecond Half", "‖ ", "/", "*♩",
+  "~-",
 ]
 
 test "music is read as the plain parser reads it, mistakes and all" (seed: Int) {
