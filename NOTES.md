@@ -69,6 +69,8 @@
   refused if it's marked or hyphenated as a syllable, or if the line has nothing else.
 - A digit may be of any script, or a figure such as `²`, `①` or `½`. A number that shares its
   syllable with a letter, as in `7th` or `1.O`, is accepted.
+- A note with no letter and no digit is a `bad_note`, and is only reported if the music has no other
+  fault.
 - A note's name counts as `repeat` even with invisible characters in it, but not with punctuation.
 - A choice that isn't an index of the book is reported before any other fault in a service. Then
   comes the first choice that can't be kept, and only then a shortage of tunes.

@@ -102,7 +102,9 @@ an awkward one, loosen the standard. If a choice takes a melody that other hymns
 Punctuation isn't sung, but anything with a letter is. So leave out headings, apart from the
 refrain's. Parsing refuses a syllable that has a digit and no letter, so leave out verse numbers
 too, and spell out a number that's sung. It also refuses a note named `repeat`, in any capitals,
-which is usually a repeat that lacks its colon. Records that an app builds have neither limit.
+which is usually a repeat that lacks its colon. **A note's name needs a letter or a digit,** in any
+script, so a bar line such as `‖` or `/` is refused too, with its line and the notes as written.
+Records that an app builds have none of these limits.
 
 A run of `,` `.` `;` `:` `!` `?` `…` with a letter before it and after it in one syllable ends the
 word, as a dash does, so `*grace,how` is read as `*grace, how`. **No other sign makes up for a

@@ -65,6 +65,13 @@ pub fn without_invisibles(text: Str) -> Text {
   Text.from_chars(text.chars.filter(char => not is_invisible(char)))
 }
 
+pub inline fn has_letter(text: Str) -> Bool {
+  (text.get(0) is some(byte) and byte.is_letter()) or text.chars.any(unicode.is_letter)
+}
+
+// Verse numbers are often printed raised or circled, which Unicode classes as other numbers.
+pub fn is_digit(char: Char) -> Bool { unicode.category(char) is :decimal_number | :other_number }
+
 // A run of pieces ends at `stop` or a newline. The `joiners` divide a group into pieces, and no
 // piece may hold the `reserved` byte, or a mark except as its first byte.
 pub data Syntax { stop: Ascii, joiners: [Ascii; 2], reserved: u8? }
@@ -119,18 +126,21 @@ pub inline fn read_pieces<T: Owned>(
 // Returns the word, or the group of notes, for which read_pieces refused the run at the text's
 // start.
 pub fn first_bad_group(text: Str, syntax: Syntax) -> Str {
-  for group in text.cut(syntax.stop).0.words() {
-    if syntax.reserved is some(reserved) and group.has(reserved) { return group }
-    for part in group.split(syntax.joiners[0]) {
-      for piece in part.split(syntax.joiners[1]) {
-        // A mark anywhere else usually means a missing hyphen or space, which would lose a piece.
-        letters = piece.strip_prefix("*") else piece.trim_prefix("+")
-        if letters.is_empty() or letters.has('*') or letters.has('+') { return group }
-      }
+  text.cut(syntax.stop).0.words().first_where(group => is_malformed(group, syntax))
+    else panic("the run was refused for one of its groups")
+}
+
+pub fn is_malformed(group: Str, syntax: Syntax) -> Bool {
+  if syntax.reserved is some(reserved) and group.has(reserved) { return true }
+  for part in group.split(syntax.joiners[0]) {
+    for piece in part.split(syntax.joiners[1]) {
+      // A mark anywhere else usually means a missing hyphen or space, which would lose a piece.
+      letters = piece.strip_prefix("*") else piece.trim_prefix("+")
+      if letters.is_empty() or letters.has('*') or letters.has('+') { return true }
     }
   }
 
-  panic("the run was refused for one of its groups")
+  false
 }
 
 inline fn Syntax.joins(self, byte: u8) -> Bool { (byte == @joiners[0]) | (byte == @joiners[1]) }

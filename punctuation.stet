@@ -3,12 +3,8 @@
 
 import masks
 import unicode
-import ./marked { window }
+import ./marked { has_letter, is_digit, window }
 import ./words { Syllable }
-
-pub inline fn has_letter(text: Str) -> Bool {
-  (text.get(0) is some(byte) and byte.is_letter()) or text.chars.any(unicode.is_letter)
-}
 
 // Whether a text has nothing in it to sing.
 fn is_silent(text: Str) -> Bool { text.chars.all(is_silent_char) }
@@ -120,9 +116,6 @@ pub fn first_number(line: Str) -> Str? {
     word.split('-').any(part => part.chars.any(is_digit) and not has_letter(part))
   })
 }
-
-// Verse numbers are often printed raised or circled, which Unicode classes as other numbers.
-fn is_digit(char: Char) -> Bool { unicode.category(char) is :decimal_number | :other_number }
 
 // Joins each silent piece of a line to the syllable before it, or to the next one if it begins the
 // line or opens a bracket or a quotation. At least one of the pieces has to be a syllable.

@@ -1,6 +1,9 @@
 // Tunes, with their beat strengths, slurs and repeats.
 
-import ./marked { Syntax, first_bad_group, padded, read_pieces, window, without_invisibles }
+import ./marked {
+  Syntax, first_bad_group, has_letter, is_digit, is_malformed, padded, read_pieces, window,
+  without_invisibles,
+}
 
 pub type Beat = weak | medium | strong
 
@@ -48,6 +51,9 @@ TuneError is Shown {
       :bad_note(line, notes) if is_bare_half_mark(notes) => {
         "line {line}: {notes} lacks its colon, so write " + `"second half:"`
       }
+      :bad_note(line, notes) if not is_malformed(notes, syntax) => {
+        "line {line}: {notes} has a sign for a note, and a note's name needs a letter or a digit"
+      }
       :bad_note(line, notes) => "line {line}: {notes} has an unnamed note or a misplaced mark"
       :stray_repeat(line, notes) => {
         advice = `begin a line with "repeat music:" or "repeat words:"`
@@ -72,6 +78,9 @@ pub fn Tune.parse(take name: Text, familiarity: Familiarity, marked: Str) -> Tun
 simd fn parse_sections(text: Str) -> (List<Section>, Size?) fails TuneError {
   var sections = List<Section>(), at = 0, line_number = 0
   var second_half: Size? = none, half_line_number = 0
+
+  // Any other fault is reported before this one.
+  var first_sign: TuneError? = none
   while at < text.size - window {
     line_number += 1
     line = text[at..].cut('\n').0
@@ -95,7 +104,12 @@ simd fn parse_sections(text: Str) -> (List<Section>, Size?) fails TuneError {
       }
 
       if phrases.any(phrase => phrase.notes.any(note => reads_as(note.name, "repeat"))) {
-        fail :stray_repeat(line_number, first_group_with_repeat(music))
+        fail :stray_repeat(line_number, first_group_with(music, name => reads_as(name, "repeat")))
+      }
+
+      if first_sign is none
+          and phrases.any(phrase => phrase.notes.any(note => is_sign(note.name))) {
+        first_sign = :bad_note(line_number, first_group_with(music, is_sign))
       }
 
       sections.push(Section { phrases, repeat })
@@ -105,6 +119,7 @@ simd fn parse_sections(text: Str) -> (List<Section>, Size?) fails TuneError {
   }
 
   if second_half == sections.size { fail :stray_half(half_line_number) }
+  if first_sign is some(error) { fail error }
   (sections, second_half)
 }
 
@@ -132,10 +147,17 @@ inline fn reads_as(name: Str, word: Str) -> Bool {
   without_invisibles(name).equals_no_case_ascii(word)
 }
 
-fn first_group_with_repeat(music: Str) -> Str {
-  music.split_in(between_groups)
-      .first_where(group => group.split_in(between_names).any(name => reads_as(name, "repeat")))
-    else panic("one of its notes is named repeat")
+// A name with no letter and no digit is most likely a bar line. Its first byte rules most names out
+// quickly.
+inline fn is_sign(name: Str) -> Bool {
+  if name[0].is_letter() | name[0].is_digit() { return false }
+  not has_letter(name) and not name.chars.any(is_digit)
+}
+
+fn first_group_with(music: Str, is_at_fault: fn(Str) -> Bool) -> Str {
+  music.split_in(between_groups).first_where(group => {
+    group.split_in(between_names).any(name => not name.is_empty() and is_at_fault(name))
+  }) else panic("one of its notes has such a name")
 }
 
 const between_groups = ascii_set(" |")

@@ -1,9 +1,11 @@
 // The words of a hymn, with their syllables and stresses marked.
 
-import ./marked { Syntax, first_bad_group, padded, read_pieces, window, without_invisibles }
+import ./marked {
+  Syntax, first_bad_group, has_letter, padded, read_pieces, window, without_invisibles,
+}
 import ./punctuation {
-  first_number, first_unsingable_word, has_letter, has_typeset_dash, with_missing_spaces,
-  with_plain_dashes, with_punctuation_joined,
+  first_number, first_unsingable_word, has_typeset_dash, with_missing_spaces, with_plain_dashes,
+  with_punctuation_joined,
 }
 
 // A light syllable sits well on any beat. Most small words and secondary stresses are light.
