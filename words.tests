@@ -47,6 +47,36 @@ test "punctuation that stands alone isn't a syllable" {
   expect syllables_in("… il *dit : « Ve-*nez »") == ["…il", "dit:", "«Ve", "nez»"]
 }
 
+test "a quotation mark that stands alone joins the words that it quotes" {
+  expect syllables_in(`he *said, " *Come to *me."`) == ["he", "said,", `"Come`, "to", `me."`]
+  expect syllables_in("er *sprach: „ *Komm “ *und *ging")
+    == ["er", "sprach:", "„Komm“", "und", "ging"]
+  expect syllables_in("er *sprach: » *Komm « *und") == ["er", "sprach:", "»Komm«", "und"]
+  expect syllables_in("il *dit : « *viens » *et") == ["il", "dit:", "«viens»", "et"]
+}
+
+fn texts_of(lines: [Line]) -> List<Text> {
+  lines.map(line => line.syllables.map(syllable => syllable.text).join(" "))
+}
+
+test "quotation marks are counted through a verse or a refrain, and afresh in the next" {
+  expect texts_of(Hymn.parse("", "he *said, \" *Come to\n*me \" and I *came").verses[0].lines)
+    == [`he said, "Come to`, `me" and I came`]
+
+  (open, next) = (`*"Come to *me`, `he *said, " *Come`)
+  expect texts_of(Hymn.parse("", "{open}\n\n{next}").verses[1].lines) == [`he said, "Come`]
+  expect texts_of(Hymn.parse("", "{open}\nRefrain\n{next}").refrain) == [`he said, "Come`]
+}
+
+test "punctuation beside a quotation mark stays in its order" {
+  expect syllables_in(`" *Come [ … ] " he " … *said`) == [`"Come[…]"`, "he", `"…said`]
+}
+
+test "a quotation mark at either end of a line, or in a run of punctuation, isn't placed by count" {
+  expect syllables_in("” a “ b „") == ["”a“", "b„"]
+  expect syllables_in(`a ." b («  c`) == [`a."`, "b", "(«c"]
+}
+
 test "a dash or a typeset hyphen doesn't make two syllables one" {
   expect syllables_in("*grace—how *sweet–the") == ["grace—", "how", "sweet–", "the"]
   expect Hymn.parse("", "A\u{2010}*maz\u{2011}ing") == Hymn.parse("", "A-*maz-ing")
