@@ -255,6 +255,59 @@ test "no other sign divides a syllable" {
   for sign in other_signs { expect syllables_in("him{sign}her") == ["him{sign}her"] }
 }
 
+const quotation_styles: List<(Text, Text)> = [
+  (`"`, `"`),
+  ("“", "”"),
+  ("„", "“"),
+  ("„", "”"),
+  ("”", "”"),
+  ("«", "»"),
+  ("»", "«"),
+  ("»", "»"),
+]
+
+// Makes a verse in which some runs of words are quoted, and the last may be left open. Also returns
+// it as it's written, with a space inside some of the marks.
+fn any_quoting_verse(edit rng: Rng) -> (List<Line>, Text) {
+  var lines = List<Line>(), marked = "", closing: Text? = none
+  for _ in 0..1 + rng.below(4) {
+    var syllables = List<Syllable>()
+    for _ in 0..1 + rng.below(5) {
+      var text = sounds[rng.below(sounds.size)]
+      if closing is none and rng.chance(0.4) {
+        style = quotation_styles[rng.below(quotation_styles.size)]
+        marked.add(style.0 + ["", " "][rng.below(2)] + text)
+        (text, closing) = (style.0 + text, style.1)
+      } else {
+        marked.add(text)
+      }
+
+      if rng.chance(0.4) and closing.take() is some(mark) {
+        marked.add(["", " "][rng.below(2)] + mark)
+        text.add(mark)
+      }
+
+      marked.add(" ")
+      syllables.push(Syllable { text, stress: :unstressed })
+    }
+
+    marked.add("\n")
+    lines.push(Line { syllables })
+  }
+
+  (lines, marked)
+}
+
+test "each quotation mark joins the words that it quotes, in any language's style" (seed: Int) {
+  var rng = random.new(seed)
+  (first, refrain, last) =
+    (any_quoting_verse(edit rng), any_quoting_verse(edit rng), any_quoting_verse(edit rng))
+  marked = first.1 + ["", "\n"][rng.below(2)] + "Refrain\n{refrain.1}\n{last.1}"
+  trace(marked)
+  hymn = Hymn.parse("", marked)
+  expect hymn.verses.map(verse => verse.lines) == [first.0, last.0] and hymn.refrain == refrain.0
+}
+
 // Digits of any kind, with any punctuation among them.
 fn any_number(edit rng: Rng) -> Text {
   kind = digits[rng.below(digits.size)]
@@ -304,7 +357,8 @@ fn plain_parse(take title: Text, marked: Str) -> Hymn fails WordsError {
     } else if text == "" {
       is_in_refrain = false
     } else {
-      line = Line { syllables: parse_syllables(plain_words(text), index + 1) }
+      above = if is_in_refrain { refrain[..] } else { lines[..] }
+      line = Line { syllables: parse_syllables(plain_words(text), above, index + 1) }
       if is_in_refrain { refrain.push(line) } else { lines.push(line) }
     }
   }
@@ -352,7 +406,11 @@ fn plain_words(line: Str) -> List<Text> {
   words
 }
 
-fn parse_syllables(words: [Text], line_number: Int) -> List<Syllable> fails WordsError {
+const quotation_marks: List<Text> = [`"`, "“", "”", "„", "«", "»"]
+
+// `above` holds the earlier lines of its verse or refrain.
+fn parse_syllables(words: [Text], above: [Line], line_number: Int) -> List<Syllable>
+    fails WordsError {
   pieces = parse_pieces(words, line_number)
   for word in words {
     is_marked = word.has('*') or word.has('+') or word.has('-')
@@ -373,12 +431,23 @@ fn parse_syllables(words: [Text], line_number: Int) -> List<Syllable> fails Word
 
   // Each piece's text goes to the syllable whose number this is.
   var syllables = pieces.filter(piece => has_sound(piece.text)).map(s => Syllable { ..s, text: "" })
-  var number = 0, sung = 0
-  for piece in pieces {
+  var number = 0, sung = 0, numbers = List<Int>()
+  for index, piece in pieces {
     opens = piece.text.chars.any(char => unicode.category(char).label is "Ps" | "Pi")
-    if has_sound(piece.text) or opens { number = min(sung, syllables.size - 1) }
+    if quotation_marks.has(piece.text) and 0 < sung < syllables.size {
+      earlier = (above.flat_map(line => line.syllables) + pieces[..index]).map(s => s.text).join("")
+      number = sung - quotation_marks.sum(mark => earlier.count(mark)) % 2
+    } else if has_sound(piece.text) or opens {
+      number = min(sung, syllables.size - 1)
+    }
+
     if has_sound(piece.text) { sung += 1 }
-    syllables[number].text.add(piece.text)
+    numbers.push(number)
+  }
+
+  // Nothing is moved past what was written after it.
+  for index, piece in pieces {
+    syllables[numbers[index..].min() else 0].text.add(piece.text)
   }
 
   syllables
@@ -438,6 +507,10 @@ const good_pieces: List<Text> = [
   "a\u{2011}b",
   " !",
   " « ",
+  ` " `,
+  "„x“",
+  " ” ( ",
+  "», ",
   "& ",
   "7th ",
   "\nRefrain\nla ",
