@@ -67,6 +67,10 @@
 - Punctuation or a symbol that stands alone isn't sung, apart from `&`. It joins the syllable before
   it, with no space, or the next one if it begins the line or opens a bracket or a quotation. It's
   refused if it's marked or hyphenated as a syllable, or if the line has nothing else.
+- A quotation mark is placed by README.md's count only if it has no other sign against it. In a run
+  such as `“,`, and for single quotation marks, Unicode says which marks open a quotation.
+- Punctuation keeps its order. So what follows an opening sign joins the next syllable with it, and
+  what comes before a quotation mark that closes by the count joins the syllable before with that.
 - A digit may be of any script, or a figure such as `²`, `①` or `½`. A number that shares its
   syllable with a letter, as in `7th` or `1.O`, is accepted.
 - A note with no letter and no digit is a `bad_note`, and is only reported if the music has no other

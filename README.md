@@ -110,6 +110,11 @@ A run of `,` `.` `;` `:` `!` `?` `…` with a letter before it and after it in o
 word, as a dash does, so `*grace,how` is read as `*grace, how`. **No other sign makes up for a
 missing space,** since `o'er` and `him/her` are each sung as one syllable.
 
+Languages use `"` `“` `”` `„` `«` `»` differently, so one that stands alone between two syllables of a
+line is placed by counting all of those before it in its verse or refrain. After an even number it
+joins the next syllable, and otherwise the one before. **So a quotation inside another, or carried
+over from the verse before, may be joined wrongly.** To be sure of a mark, write it against its word.
+
 A refrain is written once, after a verse, and runs to the next blank line. Its heading has a line to
 itself, in any capitals, with or without a colon. It's sung after every verse, and is fitted, scored
 and warned of as if it were written at the end of each. Parsing refuses a second refrain, an empty

@@ -119,20 +119,38 @@ pub fn first_number(line: Str) -> Str? {
 
 // Joins each silent piece of a line to the syllable before it, or to the next one if it begins the
 // line or opens a bracket or a quotation. At least one of the pieces has to be a syllable.
-pub fn with_punctuation_joined(take pieces: List<Syllable>) -> List<Syllable> {
-  var syllables = List<Syllable>(), opening = ""
+// `marks_above` counts the quotation marks in the verse's earlier lines.
+pub fn with_punctuation_joined(take pieces: List<Syllable>, marks_above: Int) -> List<Syllable> {
+  var syllables = List<Syllable>(), opening = "", marks = marks_above
   for piece in take pieces {
+    own_marks = count_quotation_marks(piece.text)
+    is_lone_mark = own_marks == 1 and piece.text.char_count() == 1
     if not is_silent(piece.text) {
       syllables.push(Syllable { ..piece, text: replace(edit opening, "") + piece.text })
-    } else if syllables.is_empty() or not opening.is_empty() or piece.text.chars.any(opens) {
+    } else if is_lone_mark and marks % 2 == 1 and not syllables.is_empty() {
+      syllables[syllables.size - 1].text.add(replace(edit opening, "") + piece.text)
+    } else if syllables.is_empty()
+        or not opening.is_empty()
+        or is_lone_mark
+        or piece.text.chars.any(opens) {
       opening.add(piece.text)
     } else {
       syllables[syllables.size - 1].text.add(piece.text)
     }
+
+    marks += own_marks
   }
 
   syllables[syllables.size - 1].text.add(opening)
   syllables
+}
+
+// Languages differ over which of these open a quotation, so they're taken to open and close by
+// turns.
+pub fn count_quotation_marks(text: Str) -> Int {
+  var count = 0
+  for char in text.chars { count += Int(char is '"' | '“' | '”' | '„' | '«' | '»') }
+  count
 }
 
 fn opens(char: Char) -> Bool {

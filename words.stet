@@ -4,8 +4,8 @@ import ./marked {
   Syntax, first_bad_group, has_letter, padded, read_pieces, window, without_invisibles,
 }
 import ./punctuation {
-  first_number, first_unsingable_word, has_typeset_dash, with_missing_spaces, with_plain_dashes,
-  with_punctuation_joined,
+  count_quotation_marks, first_number, first_unsingable_word, has_typeset_dash, with_missing_spaces,
+  with_plain_dashes, with_punctuation_joined,
 }
 
 // A light syllable sits well on any beat. Most small words and secondary stresses are light.
@@ -82,14 +82,17 @@ simd fn parse_verses(text: Str) -> (List<Verse>, List<Line>) fails WordsError {
 
   // The refrain is read as a verse, and taken out at the end.
   var heading: Heading? = none
+
+  // How many quotation marks the verse has before `counted_to`. Few lines need to know.
+  var marks = 0, counted_to = 0
   verses.reserve(8)
   lines.reserve(8)
   while at <= text.size - window {
     line_number += 1
+    if lines.is_empty() { (marks, counted_to) = (0, at) }
     (syllables, next) =
       parse_line(text, at) else fail :bad_word(line_number, first_bad_group(text[at..], syntax))
     line = text[at..next]
-    at = next
     if 1 <= syllables.size <= 2 and is_refrain_heading(line) {
       if heading is not none { fail :second_refrain(line_number) }
       if not lines.is_empty() { verses.push(Verse { lines: lines.take() }) }
@@ -98,7 +101,9 @@ simd fn parse_verses(text: Str) -> (List<Verse>, List<Line>) fails WordsError {
     } else if syllables.any(syllable => not has_letter(syllable.text)) {
       if first_unsingable_word(line) is some(word) { fail :bad_word(line_number, word) }
       if first_number(line) is some(word) { fail :number(line_number, word) }
-      lines.push(Line { syllables: with_punctuation_joined(syllables) })
+      marks += count_quotation_marks(text[counted_to..at])
+      counted_to = at
+      lines.push(Line { syllables: with_punctuation_joined(syllables, marks) })
     } else if not syllables.is_empty() {
       lines.push(Line { syllables })
     } else if not lines.is_empty() {
@@ -109,6 +114,8 @@ simd fn parse_verses(text: Str) -> (List<Verse>, List<Line>) fails WordsError {
     } else if heading?.verses_above == verses.size {
       break  // The refrain is empty.
     }
+
+    at = next
   }
 
   if not lines.is_empty() { verses.push(Verse { lines }) }
