@@ -1,12 +1,5 @@
 # Notes
 
-## Open questions
-- Should a chosen tune be let off the standard? Rule 6 says that we never sing a tune that doesn't
-  suit its hymn, so the service is refused if a choice costs too much, is too little known, or needs
-  doubling that's turned off. An app can loosen its standard, but only for the whole service.
-- May one melody be chosen for two places, as for a hymn that's sung twice? Rule 6 forbids that too,
-  so it's refused.
-
 ## Rules that must always hold
 1. We sing every syllable of every verse, in order, with any refrain after each, and every note has
    a syllable.
@@ -50,7 +43,7 @@
   its standard's `min_familiarity`.
 - A section is repeated at most once, and whole. Repeated words are always the latest ones.
 - Slurs and repeats cost nothing. Repeated words are scored each time that they're sung.
-- Of equally good layouts, the one that slurs and repeats latest is chosen.
+- Of equally good layouts, the one that slurs and repeats latest in the tune is chosen.
 - Equally good and equally familiar tunes are listed in the book's order.
 - In matching names, invisible characters and all of ASCII's signs, such as `#`, are ignored like
   punctuation. Accents and other symbols, such as `♭`, count. Capitals pair as Unicode's do by

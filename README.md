@@ -99,6 +99,8 @@ an awkward one, loosen the standard. If a choice takes a melody that other hymns
 | `Refrain` or `Chorus` | the refrain begins below | `repeat words:` | this section may take the last lines of words again |
 | | | `second half:` | that half begins below |
 
+A stress mark begins its syllable, so it goes before any opening punctuation, as in `*"Ho-ly`.
+
 Punctuation isn't sung, but anything with a letter is. So leave out headings, apart from the
 refrain's. Parsing refuses a syllable that has a digit and no letter, so leave out verse numbers
 too, and spell out a number that's sung. It also refuses a note named `repeat`, in any capitals,
@@ -110,10 +112,11 @@ A run of `,` `.` `;` `:` `!` `?` `…` with a letter before it and after it in o
 word, as a dash does, so `*grace,how` is read as `*grace, how`. **No other sign makes up for a
 missing space,** since `o'er` and `him/her` are each sung as one syllable.
 
-Languages use `"` `“` `”` `„` `«` `»` differently, so one that stands alone between two syllables of a
-line is placed by counting all of those before it in its verse or refrain. After an even number it
+Languages use `"` `“` `”` `„` `«` `»` differently, so one that stands alone between two syllables of
+a line is placed by counting all of those before it in its verse or refrain. After an even number it
 joins the next syllable, and otherwise the one before. **So a quotation inside another, or carried
-over from the verse before, may be joined wrongly.** To be sure of a mark, write it against its word.
+over from the verse before, may be joined wrongly.** To be sure of a mark, write it against its
+word.
 
 A refrain is written once, after a verse, and runs to the next blank line. Its heading has a line to
 itself, in any capitals, with or without a colon. It's sung after every verse, and is fitted, scored
@@ -231,10 +234,10 @@ that:
 - That with nothing chosen, `plan_around` gives the same service or refusal as `plan`.
 - Which of several equally good layouts or services is chosen.
 - Parsing and printing. Parsing is also tested on known syllables and notes, written out with any of
-  Unicode's spaces and line breaks, and for words, its punctuation and digits.
+  Unicode's spaces and line breaks, punctuation and digits, and with quotations in several styles.
 - That an app which imports the package can be released, and then answers as its ordinary build
-  does. Scripts release the first example above, an app that makes every call, and one whose own
-  claims rest on the package's.
+  does. Scripts in test/ release the first example above, and an app that makes every call.
+  slow/claims-app.sh, which is run by hand, releases one whose own claims rest on the package's.
 
 plain.tests lists every variant that fits and every service, and shares nothing with rules.stet. The
 tests compare the search and the layouts with it too, in case rules.stet itself is wrong.

@@ -1,4 +1,7 @@
 # Reviews
+The bugs below are fixed. The owner has since ruled that signs between two letters end a word, and
+that a note's name needs a letter or a digit, as README.md says. Every other question below is
+settled as the package behaved then.
 
 ## 2027-01-09, at 96444eb
 One small bug, in where a quotation mark is printed. No wrong pairing, penalty or service, no panic

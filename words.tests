@@ -108,6 +108,13 @@ test "other signs, and those that lack a letter on one side, divide nothing" {
   expect not Hymn.parse("", "a,-men").verses[0].lines[0].syllables[0].ends_word
 }
 
+test "a stress mark goes before opening punctuation" {
+  expect Hymn.parse("", `*"Ho-ly`).verses[0].lines[0].syllables[0]
+    == Syllable { text: `"Ho`, stress: :stressed, ends_word: false }
+
+  expect Hymn.parse("", `"*Ho-ly`) fails :bad_word(1, `"*Ho-ly`)
+}
+
 test "a word that would lose or invent a syllable is refused" {
   word = each("a--b", "a-", "-", "*", "a*maz-ing", "*+a")
   expect Hymn.parse("", "fine\n\n{word}") fails :bad_word(3, found) and found == word
