@@ -86,6 +86,7 @@ fn line_counts(sections: [read Section]) -> (Int, Int) {
 
   var required = 0, optional = 0
   for index, section in sections {
+    // What's been counted and what's left add up to the whole tune's.
     invariant required + required_from(sections, index) == required_from(sections, 0)
     invariant optional + optional_from(sections, index) == optional_from(sections, 0)
 

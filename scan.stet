@@ -167,6 +167,8 @@ internal inline fn Scanner.scan(
 
   if not can_try(way, query, rack) { return 0 }
   live = @start(rack.whole, min_familiarity)
+
+  // Before any verse is scored, only the tunes that are too little known are ruled out.
   proof search.starts(@worst, live)
   @score_verses(rack, way, query, 0, query.verses.size, live, max_penalty, proof_only(search))
 }

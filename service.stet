@@ -232,8 +232,6 @@ fn offers_from(candidates: [List<Pairing>], melodies: [Size]) -> List<Offer> {
 
   var offers = List<Offer>(), seen = Set<Size>()
   for hymn, best in candidates {
-    invariant offers.size <= hymn * candidates.size
-
     seen.clear()
     for pairing in best {
       invariant seen.size <= candidates.size and offers.size <= hymn * candidates.size + seen.size

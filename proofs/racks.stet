@@ -137,7 +137,6 @@ proof fn Shelf.holds_part(self, whole: Shelf, part: Part, pile: Pile, forms: [wa
         }
     }
   } by {
-    prove whole.has_lane(b, k) and @rows_of(b) == whole.rows_of(b)
     if whole.tune_at(b, k) is some(tune) {
       (own, number) = (as_tune(tune, part), whole.form_at(b, k))
       form_of_part(forms[number], pile.forms[number], tune, part, pile.split)

@@ -339,12 +339,6 @@ proof fn PassScan.row_moves(
   claim @is_row(row, at + 1, sung)
 
   @rows_move(at, sung)
-
-  prove if sung <= high {
-    @is_row(best[sung], at, sung)
-  } else {
-    pass.kind is :plain or @is_out(at, sung)
-  }
 }
 
 proof fn PassScan.gives_up(self, best: [Row], at: Int, low: Int, high: Int) {
