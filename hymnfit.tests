@@ -136,6 +136,21 @@ test "a refrain may take the second time through" {
     == [(:twice_through, 14)]
 }
 
+test "in pairs, the refrain is sung to the end of each half" {
+  verses = ["a-*bide\nRefrain\nwith *me", "a-*gain"]
+  music = "G *A | B *C\nsecond half:\nD *E | *F G"
+  expect offers(verses, music) == [(:in_pairs, 7)]
+
+  layout = layout_of(verses, music)
+  expect layout.verses.map(verse => (verse.part, verse.penalty()))
+    == [(:first_half, 0), (:second_half, 7)]
+  expect layout.verses.all(verse => verse.lines.map(line => line.is_refrain) == [false, true])
+  expect layout.verses.map(verse => verse.lines[1].syllables.map(sung => sung.notes[0].name))
+    == [["B", "C"], ["F", "G"]]
+  expect layout.awkward().map(at => (at.verse, at.line, at.position, at.syllable.text, at.penalty))
+    == [(1, 1, 0, "with", 3), (1, 1, 1, "me", 4)]
+}
+
 test "a refusal names the latest verse that stops a way" {
   expect layout_of([midnight, midnight, first_lines(midnight, 7)], st_anne) fails Unsingable {
     verse: 2,
@@ -279,6 +294,38 @@ test "a choice that can't be kept is refused, and not swapped" {
   expect around([y, x], [none, dale]) fails :unsuitable(1)
   expect around(["{x}\n{x}"], [cedar], undoubled) fails :unsuitable(0)
   expect around([x, y, x], [ash, none, ash]) fails :same_melody(0, 2)
+}
+
+test "a free hymn may be left a tune whose penalty is too high for a lane" {
+  book =
+    Tunebook([Tune.parse("Low", 50, "G ".repeat(40)), Tune.parse("High", 50, "*G ".repeat(40))])
+
+  hymns = List.filled(2, Hymn.parse("", ("*la ".repeat(40) + "\n").repeat(2)))
+  expect Service.plan_around(book, hymns, [none, 1], Standard { max_penalty: 320 }).pairings == [
+    Pairing { tune: 0, penalty: 320, way: :twice_through },
+    Pairing { tune: 1, penalty: 0, way: :twice_through },
+  ]
+
+  expect Service.plan_around(book, hymns, [none, 1], Standard {
+    max_penalty: 319,
+  }) fails TooFewTunes { hymns: [0, 1], tunes: [1], .. }
+}
+
+// These are one melody, since a name's # is ignored.
+fn chants() -> Tunebook {
+  Tunebook([Tune.parse("Chant in F", 50, "G *A"), Tune.parse("Chant in F#", 50, "G *A")])
+}
+
+test "the first choice that can't be kept is refused, before any shortage" {
+  (fits, fits_none) = (hymn_of(["a-*bide"]), hymn_of(["*praise"]))
+  expect Service.plan_around(chants(), [fits, fits, fits_none], [0, 1, 0]) fails :same_melody(0, 1)
+  expect Service.plan_around(chants(), [fits, fits_none], [0, 1]) fails :unsuitable(1)
+  expect Service.plan_around(chants(), [fits_none, fits_none], [none, 0]) fails :unsuitable(1)
+}
+
+test "a service of no hymns is empty, unless a tune is chosen for it" {
+  expect Service.plan_around(chants(), [], [none]).pairings == []
+  expect Service.plan_around(chants(), [], [0]) fails :no_hymn(0)
 }
 
 // An app may list what planning fails with, so a new kind of failure would break it.

@@ -74,6 +74,14 @@ test "any other fault in the music is reported before a sign that's written as a
   expect Tune.parse("", 0, "‖ | | A") fails :empty_phrase(1)
 }
 
+test "a sign for a note is reported after a faulty half mark, and before a later sign" {
+  expect Tune.parse("", 50, "G ‖\nsecond half:") fails :stray_half(2)
+  expect Tune.parse("", 50, "G ‖\nsecond half\nA") fails error
+    and error is :bad_note(2, _)
+    and "{error}" == `line 2: second half lacks its colon, so write "second half:"`
+  expect Tune.parse("", 50, "G ‖\nA /") fails :bad_note(1, "‖")
+}
+
 test "a line may mark where the second half begins" {
   mark = each("second half:", "\n  second\u{a0} half: \r\n")
   expect Tune.parse("", 0, "A | B\nC\n{mark}\nD")

@@ -68,6 +68,11 @@ test "quotation marks are counted through a verse or a refrain, and afresh in th
   expect texts_of(Hymn.parse("", "{open}\nRefrain\n{next}").refrain) == [`he said, "Come`]
 }
 
+test "a quotation mark counts even where its word lacks a space, and lines later" {
+  hymn = Hymn.parse("", "*come,\"rest—in\n*me\n*now \" and\n*say \" yes")
+  expect texts_of(hymn.verses[0].lines) == [`come, "rest— in`, "me", `now" and`, `say "yes`]
+}
+
 test "punctuation beside a quotation mark stays in its order" {
   expect syllables_in(`" *Come [ … ] " he " … *said`) == [`"Come[…]"`, "he", `"…said`]
 }
@@ -171,6 +176,13 @@ test "a refrain is refused by its heading's line if it's early, empty or a secon
   expect Hymn.parse("", "{x}\n\nRefrain" + each("", "\n")) fails :empty_refrain(3)
   expect Hymn.parse("", "{x}\nRefrain:\n{y}\n\n{x}\nChorus\n{y}") fails :second_refrain(6)
   expect Hymn.parse("", "{x}\nRefrain\nChorus\n{y}") fails :second_refrain(3)
+}
+
+test "of two faults, the earlier line's is reported, and on one line a bad word before a number" {
+  expect Hymn.parse("", "1. a*b") fails :bad_word(1, "a*b")
+  expect Hymn.parse("", "1. la\na*b") fails :number(1, "1.")
+  expect Hymn.parse("", "la\nRefrain\n\n1. la") fails :empty_refrain(2)
+  expect Hymn.parse("", "la\nRefrain\n1.") fails :number(3, "1.")
 }
 
 expect "{WordsError.early_refrain(1)}" == "line 1: the refrain has to come after a verse"
