@@ -4,10 +4,10 @@
 import masks
 import unicode
 import ./marked { has_letter, is_digit, window }
-import ./words { Syllable }
+import ./words { Line, Syllable }
 
-// Whether a text has nothing in it to sing.
-fn is_silent(text: Str) -> Bool { text.chars.all(is_silent_char) }
+// Whether a text has nothing in it to sing. Looking for a letter rules most texts out quickly.
+inline fn is_silent(text: Str) -> Bool { not has_letter(text) and text.chars.all(is_silent_char) }
 
 // An ampersand is sung, as "and".
 fn is_silent_char(char: Char) -> Bool { char != '&' and unicode.is_punctuation_or_symbol(char) }
@@ -117,37 +117,56 @@ pub fn first_number(line: Str) -> Str? {
   })
 }
 
-// Joins each silent piece of a line to the syllable before it, or to the next one if it begins the
-// line or opens a bracket or a quotation. At least one of the pieces has to be a syllable.
-// `marks_above` counts the quotation marks in the verse's earlier lines.
-pub fn with_punctuation_joined(take pieces: List<Syllable>, marks_above: Int) -> List<Syllable> {
-  var syllables = List<Syllable>(), opening = "", marks = marks_above
-  for piece in take pieces {
-    own_marks = count_quotation_marks(piece.text)
-    is_lone_mark = own_marks == 1 and piece.text.char_count() == 1
-    if not is_silent(piece.text) {
-      syllables.push(Syllable { ..piece, text: replace(edit opening, "") + piece.text })
-    } else if is_lone_mark and marks % 2 == 1 and not syllables.is_empty() {
-      syllables[syllables.size - 1].text.add(replace(edit opening, "") + piece.text)
-    } else if syllables.is_empty()
-        or not opening.is_empty()
-        or is_lone_mark
-        or piece.text.chars.any(opens) {
-      opening.add(piece.text)
+// Joins each silent piece to a syllable of its own line, which has to have one. Quotation marks are
+// counted from the first of these lines, so that has to begin its verse or refrain.
+pub fn join_punctuation(edit lines: [Line]) {
+  var marks = 0
+  for edit line in lines {
+    if line.syllables.any(piece => is_silent(piece.text)) {
+      line = Line { syllables: with_punctuation_joined(line.syllables, edit marks) }
     } else {
-      syllables[syllables.size - 1].text.add(piece.text)
+      marks += line.syllables.sum(syllable => count_quotation_marks(syllable.text))
     }
+  }
+}
 
-    marks += own_marks
+// `marks` counts the quotation marks so far. At either end of the line, a silent piece has only one
+// syllable to join.
+fn with_punctuation_joined(take pieces: List<Syllable>, edit marks: Int) -> List<Syllable> {
+  // `waiting` holds the punctuation that's on its way to the next syllable.
+  var syllables = List<Syllable>(), waiting = ""
+  syllables.reserve_exact(pieces.size)
+  for piece in take pieces {
+    marks_before = marks
+    marks += count_quotation_marks(piece.text)
+    if not is_silent(piece.text) {
+      syllables.push(piece)
+      syllables[syllables.size - 1].text.insert(0, waiting)
+      waiting.clear()
+    } else if syllables.is_empty() or joins_next(piece.text, marks_before, not waiting.is_empty()) {
+      waiting.add(piece.text)
+    } else {
+      syllables[syllables.size - 1].text.add(replace(edit waiting, "") + piece.text)
+    }
   }
 
-  syllables[syllables.size - 1].text.add(opening)
+  syllables[syllables.size - 1].text.add(waiting)
   syllables
+}
+
+// Whether a silent piece between two syllables joins the next one, and not the one before.
+fn joins_next(piece: Str, marks_before: Int, follows_opening: Bool) -> Bool {
+  if is_lone_quotation_mark(piece) { return marks_before % 2 == 0 }
+  follows_opening or piece.chars.any(opens)
+}
+
+fn is_lone_quotation_mark(piece: Str) -> Bool {
+  count_quotation_marks(piece) == 1 and piece.char_count() == 1
 }
 
 // Languages differ over which of these open a quotation, so they're taken to open and close by
 // turns.
-pub fn count_quotation_marks(text: Str) -> Int {
+fn count_quotation_marks(text: Str) -> Int {
   var count = 0
   for char in text.chars { count += Int(char is '"' | '“' | '”' | '„' | '«' | '»') }
   count

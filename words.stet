@@ -4,8 +4,8 @@ import ./marked {
   Syntax, first_bad_group, has_letter, padded, read_pieces, window, without_invisibles,
 }
 import ./punctuation {
-  count_quotation_marks, first_number, first_unsingable_word, has_typeset_dash, with_missing_spaces,
-  with_plain_dashes, with_punctuation_joined,
+  first_number, first_unsingable_word, has_typeset_dash, join_punctuation, with_missing_spaces,
+  with_plain_dashes,
 }
 
 // A light syllable sits well on any beat. Most small words and secondary stresses are light.
@@ -78,54 +78,74 @@ pub fn Hymn.parse(take title: Text, marked: Str) -> Hymn fails WordsError {
 
 // Also returns the refrain.
 simd fn parse_verses(text: Str) -> (List<Verse>, List<Line>) fails WordsError {
-  var verses = List<Verse>(), lines = List<Line>(), at = 0, line_number = 0
-
-  // The refrain is read as a verse, and taken out at the end.
-  var heading: Heading? = none
-
-  // How many quotation marks the verse has before `counted_to`. Few lines need to know.
-  var marks = 0, counted_to = 0
+  var reader = Reader { text }, verses = List<Verse>(), refrain = List<Line>()
   verses.reserve(8)
-  lines.reserve(8)
-  while at <= text.size - window {
-    line_number += 1
-    if lines.is_empty() { (marks, counted_to) = (0, at) }
-    (syllables, next) =
-      parse_line(text, at) else fail :bad_word(line_number, first_bad_group(text[at..], syntax))
-    line = text[at..next]
-    if 1 <= syllables.size <= 2 and is_refrain_heading(line) {
-      if heading is not none { fail :second_refrain(line_number) }
-      if not lines.is_empty() { verses.push(Verse { lines: lines.take() }) }
-      if verses.is_empty() { fail :early_refrain(line_number) }
-      heading = Heading { line_number, verses_above: verses.size }
-    } else if syllables.any(syllable => not has_letter(syllable.text)) {
-      if first_unsingable_word(line) is some(word) { fail :bad_word(line_number, word) }
-      if first_number(line) is some(word) { fail :number(line_number, word) }
-      marks += count_quotation_marks(text[counted_to..at])
-      counted_to = at
-      lines.push(Line { syllables: with_punctuation_joined(syllables, marks) })
-    } else if not syllables.is_empty() {
-      lines.push(Line { syllables })
-    } else if not lines.is_empty() {
-      // The next verse most likely has as many lines.
-      size = lines.size
-      verses.push(Verse { lines: lines.take() })
-      lines.reserve_exact(size)
-    } else if heading?.verses_above == verses.size {
-      break  // The refrain is empty.
+  while not reader.is_done() {
+    (lines, ends_at_heading) = reader.read_stanza()
+    if not lines.is_empty() { verses.push(Verse { lines }) }
+    if ends_at_heading {
+      if not refrain.is_empty() { fail :second_refrain(reader.line_number) }
+      if verses.is_empty() { fail :early_refrain(reader.line_number) }
+      refrain = reader.read_refrain()
     }
-
-    at = next
   }
 
-  if not lines.is_empty() { verses.push(Verse { lines }) }
-  found = heading else return (verses, [])
-  if found.verses_above == verses.size { fail :empty_refrain(found.line_number) }
-  refrain = verses.remove(found.verses_above).lines
   (verses, refrain)
 }
 
-data Heading { line_number: Int, verses_above: Size }
+// Goes through a padded text. `line_number` is that of the last line that it read, and
+// `likely_size` is a guess at how many lines the next stanza has.
+data Reader { text: Str, at: Int = 0, line_number: Int = 0, likely_size: Size = 8 }
+
+inline fn Reader.is_done(self) -> Bool { @at > @text.size - window }
+
+// Reads the lines below the heading that was just read.
+inline fn Reader.read_refrain(edit self) -> List<Line> fails WordsError {
+  heading_line = @line_number
+  (lines, ends_at_heading) = @read_stanza()
+  if ends_at_heading { fail :second_refrain(@line_number) }
+  if lines.is_empty() { fail :empty_refrain(heading_line) }
+  lines
+}
+
+// A stanza is a verse or the refrain. This reads lines up to a blank one, a refrain's heading or
+// the end of the text, and also returns whether it was a heading.
+inline fn Reader.read_stanza(edit self) -> (List<Line>, Bool) fails WordsError {
+  var lines = List<Line>(), ends_at_heading = false, lines_to_join = 0
+  while not @is_done() {
+    (syllables, written) = @read_line()
+    ends_at_heading = 1 <= syllables.size <= 2 and is_refrain_heading(written)
+    if syllables.is_empty() or ends_at_heading { break }
+
+    // Only a piece with no letter can be a number or punctuation, and few lines have one.
+    if syllables.any(syllable => not has_letter(syllable.text)) {
+      check_is_singable(written, @line_number)
+      lines_to_join = lines.size + 1
+    }
+
+    if lines.is_empty() { lines.reserve_exact(@likely_size) }
+    lines.push(Line { syllables })
+  }
+
+  if lines_to_join > 0 { join_punctuation(edit lines[..lines_to_join]) }
+  if not lines.is_empty() { @likely_size = lines.size }
+  (lines, ends_at_heading)
+}
+
+// Also returns the line as it's written. Punctuation that stands alone still counts as a syllable.
+inline fn Reader.read_line(edit self) -> (List<Syllable>, Str) fails WordsError {
+  start = @at
+  @line_number += 1
+  (syllables, next) = parse_line(@text, start)
+    else fail :bad_word(@line_number, first_bad_group(@text[start..], syntax))
+  @at = next
+  (syllables, @text[start..next])
+}
+
+fn check_is_singable(line: Str, line_number: Int) fails WordsError {
+  if first_unsingable_word(line) is some(word) { fail :bad_word(line_number, word) }
+  if first_number(line) is some(word) { fail :number(line_number, word) }
+}
 
 // Its first letter rules most lines out quickly.
 fn is_refrain_heading(line: Str) -> Bool {
