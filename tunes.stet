@@ -48,13 +48,7 @@ TuneError is Shown {
     match self {
       :no_notes => "the tune has no notes"
       :empty_phrase(line) => "line {line}: a phrase has no notes"
-      :bad_note(line, notes) if is_bare_half_mark(notes) => {
-        "line {line}: {notes} lacks its colon, so write " + `"second half:"`
-      }
-      :bad_note(line, notes) if not is_malformed(notes, syntax) => {
-        "line {line}: {notes} has a sign for a note, and a note's name needs a letter or a digit"
-      }
-      :bad_note(line, notes) => "line {line}: {notes} has an unnamed note or a misplaced mark"
+      :bad_note(line, notes) => "line {line}: {notes} {fault_in(notes).complaint}"
       :stray_repeat(line, notes) => {
         advice = `begin a line with "repeat music:" or "repeat words:"`
         "line {line}: {notes} has a note named repeat, so rename it or {advice}"
@@ -64,63 +58,106 @@ TuneError is Shown {
   }
 }
 
+// The three faults that a bad_note stands for.
+table NoteFault  | complaint: Str {
+  bare_half_mark | `lacks its colon, so write "second half:"`
+  malformed      | "has an unnamed note or a misplaced mark"
+  sign           | "has a sign for a note, and a note's name needs a letter or a digit"
+}
+
+// Apps match on TuneError, so a case or a field that told these apart would break them. The notes
+// that a bad_note quotes are enough to tell which it is.
+fn fault_in(notes: Str) -> NoteFault {
+  if is_bare_half_mark(notes) { return :bare_half_mark }
+  if is_malformed(notes, syntax) { :malformed } else { :sign }
+}
+
 // Reads music such as "D *G B_G *B A *G~F# E *D". A * marks a strong beat and a + a medium one. A ~
 // is an optional slur and a _ a required one. Each line is a section, whose phrases are divided by
 // a |. It may begin with "repeat music:" or "repeat words:". A line that says only "second half:"
 // marks where that half begins.
 pub fn Tune.parse(take name: Text, familiarity: Familiarity, marked: Str) -> Tune fails TuneError {
-  (sections, second_half) = parse_sections(padded(marked))
+  Draft { sections, half_mark, first_sign } = take read_lines(padded(marked))
+
+  // These faults are only reported if no line has another.
   if sections.is_empty() { fail :no_notes }
-  Tune { name, familiarity, sections, second_half }
+  if half_mark is some(mark) and mark.section == sections.size {
+    fail :stray_half(mark.line_number)
+  }
+
+  if first_sign is some(error) { fail error }
+  Tune { name, familiarity, sections, second_half: half_mark?.section }
 }
 
-// Also returns where the second half begins.
-simd fn parse_sections(text: Str) -> (List<Section>, Size?) fails TuneError {
-  var sections = List<Section>(), at = 0, line_number = 0
-  var second_half: Size? = none, half_line_number = 0
+// What's been read of a tune. `first_sign` is the error for the first sign that's written as a
+// note.
+data Draft {
+  sections: List<Section> = [],
+  half_mark: HalfMark? = none,
+  first_sign: TuneError? = none,
+}
 
-  // Any other fault is reported before this one.
-  var first_sign: TuneError? = none
+// `section` is the index of the one that's to come below the mark.
+data HalfMark { line_number: Int, section: Size }
+
+simd fn read_lines(text: Str) -> Draft fails TuneError {
+  var draft = Draft {}, at = 0, line_number = 0
   while at < text.size - window {
     line_number += 1
     line = text[at..].cut('\n').0
-    end = at + line.size
-    if is_half_mark(line) {
-      if sections.is_empty() or second_half is not none { fail :stray_half(line_number) }
-      second_half = sections.size
-      half_line_number = line_number
-    } else if is_bare_half_mark(line) {
-      fail :bad_note(line_number, line.words().list().join(" "))
-    } else if not line.is_blank() {
-      (repeat, music) = split_repeat(line.trim_start())
-      var phrases = List<Phrase>()
-      at = end - music.size
-      while at <= end {
-        (notes, next) = parse_notes(text, at)
-          else fail :bad_note(line_number, first_bad_group(text[at..], syntax))
-        if notes.is_empty() { fail :empty_phrase(line_number) }
-        phrases.push(Phrase { notes })
-        at = next
-      }
-
-      if phrases.any(phrase => phrase.notes.any(note => reads_as(note.name, "repeat"))) {
-        fail :stray_repeat(line_number, first_group_with(music, name => reads_as(name, "repeat")))
-      }
-
-      if first_sign is none
-          and phrases.any(phrase => phrase.notes.any(note => is_sign(note.name))) {
-        first_sign = :bad_note(line_number, first_group_with(music, is_sign))
-      }
-
-      sections.push(Section { phrases, repeat })
+    match kind_of(line) {
+      :blank => {}
+      :section => draft.add_section(text[at..], line, line_number)
+      :half_mark => draft.mark_half(line_number)
+      :bare_half_mark => fail :bad_note(line_number, line.words().list().join(" "))
     }
 
-    at = end + 1
+    at += line.size + 1
   }
 
-  if second_half == sections.size { fail :stray_half(half_line_number) }
-  if first_sign is some(error) { fail error }
-  (sections, second_half)
+  draft
+}
+
+fn Draft.mark_half(edit self, line_number: Int) fails TuneError {
+  if @sections.is_empty() or @half_mark is not none { fail :stray_half(line_number) }
+  @half_mark = HalfMark { line_number, section: @sections.size }
+}
+
+// `text` is the padded text from the line's start.
+inline fn Draft.add_section(edit self, text: Str, line: Str, line_number: Int) fails TuneError {
+  (repeat, music) = split_repeat(line.trim_start())
+  phrases = parse_phrases(text, line.size - music.size, line.size, line_number)
+  if first_group_with(phrases, music, name => reads_as(name, "repeat")) is some(group) {
+    fail :stray_repeat(line_number, group)
+  }
+
+  if @first_sign is none and first_group_with(phrases, music, is_sign) is some(group) {
+    @first_sign = :bad_note(line_number, group)
+  }
+
+  @sections.push(Section { phrases, repeat })
+}
+
+inline fn parse_phrases(text: Str, start: Int, end: Int, line_number: Int) -> List<Phrase>
+    fails TuneError {
+  var phrases = List<Phrase>(), at = start
+  while at <= end {
+    (notes, next) =
+      parse_notes(text, at) else fail :bad_note(line_number, first_bad_group(text[at..], syntax))
+    if notes.is_empty() { fail :empty_phrase(line_number) }
+    phrases.push(Phrase { notes })
+    at = next
+  }
+
+  phrases
+}
+
+type LineKind = blank | section | half_mark | bare_half_mark
+
+inline fn kind_of(line: Str) -> LineKind {
+  if is_half_mark(line) { return :half_mark }
+  if is_bare_half_mark(line) { return :bare_half_mark }
+  if line.is_blank() { :blank } else { :section }
 }
 
 fn is_half_mark(line: Str) -> Bool {
@@ -154,7 +191,12 @@ inline fn is_sign(name: Str) -> Bool {
   not has_letter(name) and not name.chars.any(is_digit)
 }
 
-fn first_group_with(music: Str, is_at_fault: fn(Str) -> Bool) -> Str {
+// Returns the first group of notes, as it's written, in which a note's name is at fault. The
+// phrases that were read from the music are the quicker way to tell that there's none.
+inline fn first_group_with(phrases: [Phrase], music: Str, is_at_fault: fn(Str) -> Bool) -> Str? {
+  from music
+
+  if not phrases.any(phrase => phrase.notes.any(note => is_at_fault(note.name))) { return none }
   music.split_in(between_groups).first_where(group => {
     group.split_in(between_names).any(name => not name.is_empty() and is_at_fault(name))
   }) else panic("one of its notes has such a name")
