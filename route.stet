@@ -2,13 +2,12 @@
 
 part proofs/route
 
+import ./passes { Pass, are_passes, is_pass, pass_after, pass_at, passes_of }
 import ./rules {
   both, either, ends_with_pass, is_no_worse, is_route, lines_cost, pass_cost, route_cost, run_cost,
   sections_cost,
 }
-import ./tunes {
-  Pass, Phrase, Repeat, Section, are_passes, is_pass, pass_after, pass_at, passes_of,
-}
+import ./tunes { Phrase, Repeat, Section }
 import ./underlay { least, line_penalty }
 import ./words { Line }
 

@@ -6,25 +6,26 @@
 part proofs/scan_lines, proofs/scan_passes, proofs/scan_routes, proofs/scan
 
 import masks
-import ./doubling { Part, Way, part_for }
+import ./doubling { Way, part_for }
+import ./passes { pass_at }
 import ./route { cost_after_pass, cost_before }
 import ./rules {
-  both, either, is_no_worse, is_allowed, line_cost, lines_cost, lines_of, part_of, verse_cost,
-  way_cost, worst_cost, rest_of_line, run_cost, syllable_cost,
+  both, either, is_allowed, is_no_worse, line_cost, lines_cost, lines_of, part_of, rest_of_line,
+  run_cost, syllable_cost, way_cost, worst_cost,
 }
 import ./set_bits { set_bits }
 import ./shelves {
   Codes, Rack, Shelf, ShelvedPhrase, StressBits, bit_positions, code_at, forms_row, lane_count,
-  max_blocks, optional_before, stress_bit, unslurred_before,
+  optional_before, stress_bit, unslurred_before,
 }
 import ./stressless {
   all_light, for_free, is_light_copy, is_stand_in, light_copy, light_hymn_is_free,
 }
-import ./tunes { Familiarity, Note, Phrase, Tune, pass_at, phrases_of, section_in_phrases }
+import ./tunes { Familiarity, Note, Phrase, Tune, phrases_of, section_in_phrases }
 import ./underlay { penalties }
 import ./ways {
-  max_forms, LineCounts, Route, ShelvedPass, Sizes, Step, are_passes_of, are_sizes_of, serve_verse,
-  steps_cost, counts_from, sizes_of, unshelved,
+  LineCounts, Route, ShelvedPass, Sizes, Step, are_passes_of, are_sizes_of, counts_from, max_forms,
+  serve_verse, sizes_of, steps_cost, unshelved,
 }
 import ./words { Hymn, Line, Stress, Syllable, Verse, with_refrain }
 

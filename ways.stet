@@ -2,13 +2,11 @@
 
 part proofs/ways
 
-import ./route { cost_after_pass, cost_before }
+import ./passes { Pass, PassKind, are_passes, is_pass, pass_after, pass_at }
+import ./route { cost_before }
 import ./rules { both, is_no_worse, line_cost, lines_cost, pass_cost, run_cost }
 import ./shelves { ShelvedPhrase }
-import ./tunes {
-  Pass, PassKind, Phrase, Repeat, Tune, are_passes, is_pass, pass_after, pass_at, phrases_in,
-  phrases_of, section_in_phrases,
-}
+import ./tunes { Repeat, Tune, phrases_in, phrases_of, section_in_phrases }
 import ./words { Line, Verse }
 
 // The number of phrases in each of a tune's sections, and the repeat that it allows.
