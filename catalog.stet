@@ -4,15 +4,13 @@ part proofs/catalog
 
 import masks
 import sorted/numbers
-import ./doubling { Part, Way, part_for }
-import ./rules { lines_cost, lines_of, sections_of, way_cost, way_of }
-import ./scan {
-  ExactPenalty, Query, QueryVerse, Row, Scanner, Search, agrees, lanes_within, shelf_is_out,
-}
+import ./doubling { Part, Way }
+import ./rules { lines_cost, lines_of, way_cost, way_of }
+import ./scan { ExactPenalty, Query, QueryVerse, Row, Scanner, Search, lanes_within, shelf_is_out }
 import ./set_bits { set_bits }
-import ./shelves { Rack, are_rising, are_racks_of, is_ranking, lane_count, shelve }
+import ./shelved_routes { Route, SizeBounds }
+import ./shelves { Rack, are_racks_of, are_rising, is_ranking, lane_count, shelve }
 import ./tunes { Familiarity, Tune }
-import ./ways { Route, SizeBounds }
 import ./words { Hymn, Line }
 
 // A tune's penalty above its rank, so that the better of two hits is the smaller number.
@@ -93,7 +91,7 @@ fn Catalog.of(way: Way, take racks: Frozen<List<Rack>>, tunes: [Tune], ranking: 
       and lists_routes(by_line_count, racks, part, index)
 
     shelf = rack.shelf(part) else continue
-    :listed(routes) = shelf.ways else {
+    :listed(routes) = shelf.routes else {
       intricate.push(index)
       continue
     }
@@ -125,7 +123,9 @@ inline fn Catalog.racks_for(self, verse: QueryVerse) -> List<Size> {
   proved require verse.has_sizes()
   claim are_different(result) and every index in result { index < @racks.size }
   claim every index, rack in @racks { result.has(index) or is_out(rack, part, verse.lines) } by {
-    if rack.shelf(part) is some(shelf) and shelf.ways is :listed(routes) and not result.has(index) {
+    if rack.shelf(part) is some(shelf)
+        and shelf.routes is :listed(routes)
+        and not result.has(index) {
       shelf_is_out(shelf, routes, verse)
     }
   }

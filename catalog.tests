@@ -3,10 +3,10 @@
 import random { Rng }
 import ./plain
 import ./samples
+import ./shelved_routes { max_forms }
 import ./shelves { max_blocks }
 import ./tunebook { Standard, Tunebook }
 import ./tunes { Beat, Note, Phrase, Repeat, Section }
-import ./ways { max_forms }
 
 // A tune in the given meter, with any beats, slurs, sections and repeats.
 fn tune_in(edit rng: Rng, meter: [Int], slur_chance: F64) -> Tune {

@@ -42,8 +42,10 @@ pub fn forced_route(line_count: Size, sections: [read Section]) -> List<Placemen
     invariant spare == line_count - sung - required_from(sections, index)
     invariant is_route(route, sections, index, sung)
 
-    // Any other way to get this far would leave too many lines for the rest, or too few.
-    invariant every lines: [Line] { is_only_way(route, lines, sections, index, sung, line_count) }
+    // Any other route this far would leave too many lines for the rest, or too few.
+    invariant every lines: [Line] {
+      is_only_route(route, lines, sections, index, sung, line_count)
+    }
 
     size = section.phrases.size
     spec (before, sung_before) = (route, sung)
@@ -51,7 +53,7 @@ pub fn forced_route(line_count: Size, sections: [read Section]) -> List<Placemen
       sung += size
       add_pass(edit route, index, size, sung, :no_repeat)
       if section.repeat is :no_repeat {
-        proof stays_only_way(before, route, sections, index, sung_before, sung, line_count)
+        proof stays_only_route(before, route, sections, index, sung_before, sung, line_count)
         continue
       }
     }
@@ -73,7 +75,7 @@ pub fn forced_route(line_count: Size, sections: [read Section]) -> List<Placemen
       add_pass(edit route, index, size, sung, :words)
     }
 
-    proof stays_only_way(before, route, sections, index, sung_before, sung, line_count)
+    proof stays_only_route(before, route, sections, index, sung_before, sung, line_count)
   }
 
   if spare == 0 { route } else { none }

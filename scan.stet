@@ -14,6 +14,10 @@ import ./rules {
   run_cost, syllable_cost, way_cost, worst_cost,
 }
 import ./set_bits { set_bits }
+import ./shelved_routes {
+  LineCounts, Route, ShelvedPass, Sizes, Step, are_passes_of, are_sizes_of, counts_from, max_forms,
+  serve_verse, sizes_of, steps_cost, unshelved,
+}
 import ./shelves {
   Codes, Rack, Shelf, ShelvedPhrase, StressBits, bit_positions, code_at, forms_row, lane_count,
   optional_before, stress_bit, unslurred_before,
@@ -23,10 +27,6 @@ import ./stressless {
 }
 import ./tunes { Familiarity, Note, Phrase, Tune, phrases_of, section_in_phrases }
 import ./underlay { penalties }
-import ./ways {
-  LineCounts, Route, ShelvedPass, Sizes, Step, are_passes_of, are_sizes_of, counts_from, max_forms,
-  serve_verse, sizes_of, steps_cost, unshelved,
-}
 import ./words { Hymn, Line, Stress, Syllable, Verse, with_refrain }
 
 // A penalty for each tune of a block.
@@ -270,7 +270,7 @@ inline fn Scanner.score_verses(
     shelf =
       rack.shelf(part_for(way, v, query.verses.size)) else panic("the rack has this way's parts")
     spec (worst, was_live) = (@worst, live)
-    outcome = match shelf.ways {
+    outcome = match shelf.routes {
       :listed(routes) =>
         @score_routes(shelf, routes, verse, query.bits[verse.first_line..], live, max_penalty)
       :intricate(passes, counts) =>
@@ -397,7 +397,7 @@ inline fn Scanner.score_routes(
   max_penalty: u8,
 ) -> Outcome {
   proved require shelf.is_packed(),
-    shelf.ways is :listed(own) and own == routes,
+    shelf.routes is :listed(own) and own == routes,
     are_blocks_of(live, shelf)
   proved require verse.is_valid(bits), max_penalty < too_high
   claim @worst == old @worst and @best.size == (old @best).size
@@ -586,7 +586,7 @@ inline fn Scanner.score_passes(
   max_penalty: u8,
 ) -> Outcome {
   proved require shelf.is_packed(),
-    shelf.ways is :intricate(own, own_counts) and own == passes and own_counts == counts,
+    shelf.routes is :intricate(own, own_counts) and own == passes and own_counts == counts,
     are_blocks_of(live, shelf),
     max_penalty < too_high
   claim @worst == old @worst and @best.size == (old @best).size
@@ -628,7 +628,7 @@ simd fn verse_penalties(
   edit by_extras: List<Row>,
 ) -> Row {
   proved require shelf.is_packed(), 0 <= block < shelf.known.size, max_penalty < too_high
-  proved require shelf.ways is :intricate(own, _) and own == passes
+  proved require shelf.routes is :intricate(own, _) and own == passes
   claim is_verse_row(result, shelf, block, lines, max_penalty)
 
   spec scan = PassScan { shelf, block, passes, lines, limit: max_penalty }

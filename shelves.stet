@@ -9,11 +9,12 @@ part proofs/lanes, proofs/racks, proofs/shelves
 import parallel
 import ./doubling { Part }
 import ./rules { sections_of }
+import ./shelved_routes {
+  Form, ShelvedRoutes, form_of, is_form_of, is_intricate, is_intricate_twice, max_forms,
+  repeat_count,
+}
 import ./tunes { Beat, Note, Phrase, Repeat, Tune, phrases_in, phrases_of, section_in_phrases }
 import ./underlay { stress_penalty, unslurred_count }
-import ./ways {
-  Ways, form_of, is_form_of, is_intricate, is_intricate_twice, max_forms, repeat_count,
-}
 import ./words { Stress }
 
 pub const lane_count = 64
@@ -66,7 +67,7 @@ pub data Shelf {
   // For each block, one more than each tune's familiarity, or 0 in a lane that has no tune.
   known: List<[u8; lane_count]>,
   phrases: List<ShelvedPhrase>,
-  ways: Ways,
+  routes: ShelvedRoutes,
   rows_per_block: Size,
   rows: Frozen<List<Codes>>,
 
@@ -111,7 +112,7 @@ data Pile {
   split: Split?,
   ranks: List<u32> = [],
   form_numbers: List<Code> = [],
-  forms: List<ways.Form> = [],
+  forms: List<Form> = [],
 }
 
 // `ranking` holds the index of each tune, and a tune's position there is its rank. Fewer tunes can
@@ -135,7 +136,7 @@ fn piles_of(tunes: [Tune], ranking: [Size], is_doubled: Bool) -> List<Pile> {
     tunes,
     tune => (meter_of(tune), if is_doubled { split_of(tune) } else { none }, form_of(tune)),
   )
-  var piles = List<Pile>(), open_piles = Map<(List<Int>, Split?, ways.Form, Int), Int>()
+  var piles = List<Pile>(), open_piles = Map<(List<Int>, Split?, Form, Int), Int>()
   for rank, index in ranking {
     invariant are_piles_of(piles, tunes, ranking, rank)
     invariant every pile in piles { pile.is_doubled == is_doubled }
@@ -146,7 +147,7 @@ fn piles_of(tunes: [Tune], ranking: [Size], is_doubled: Bool) -> List<Pile> {
     (meter, split, form) = keys[index]
     spec before = piles
 
-    own_form: ways.Form = if needs_own_pile(form, is_doubled) { form } else { [] }
+    own_form: Form = if needs_own_pile(form, is_doubled) { form } else { [] }
 
     // Doubling multiplies the routes through a tune's repeats, and a block is scored along each
     // route that any of its tunes has. So that's quicker if the few with more repeats are apart.
@@ -165,7 +166,7 @@ fn piles_of(tunes: [Tune], ranking: [Size], is_doubled: Bool) -> List<Pile> {
 }
 
 // Tunes with so many repeats that their routes aren't listed have to share their form too.
-fn needs_own_pile(form: ways.Form, is_doubled: Bool) -> Bool {
+fn needs_own_pile(form: Form, is_doubled: Bool) -> Bool {
   if is_doubled { is_intricate_twice(form) } else { is_intricate(form) }
 }
 
@@ -198,11 +199,11 @@ fn split_of(tune: Tune) -> Split? {
   Split { sections: half, phrases }
 }
 
-fn Pile.has_room_for(self, form: ways.Form) -> Bool {
+fn Pile.has_room_for(self, form: Form) -> Bool {
   @ranks.size < max_blocks * lane_count and (@forms.size < max_forms or @forms.has(form))
 }
 
-fn Pile.add(edit self, rank: u32, form: ways.Form) {
+fn Pile.add(edit self, rank: u32, form: Form) {
   claim @is_with(old self, rank, form)
 
   number = @forms.find(form) else @forms.size
@@ -239,7 +240,7 @@ fn Shelf.for_part(self, part: Part, pile: Pile) -> Shelf {
   proof repeats_of_part(pile.forms[0], forms[0], part, pile.split?.sections)
   shelf = Shelf {
     known: @known,
-    ways: Ways.of(forms, phrases),
+    routes: ShelvedRoutes.of(forms, phrases),
     phrases,
     rows_per_block: @rows_per_block,
     rows: @rows,
@@ -288,7 +289,7 @@ fn shelf_of(pile: Pile, tunes: [Tune], ranking: [Size]) -> Shelf {
 
   shelf = Shelf {
     known,
-    ways: Ways.of(pile.forms, phrases),
+    routes: ShelvedRoutes.of(pile.forms, phrases),
     phrases,
     rows_per_block,
     rows: Frozen.of(rows),
@@ -300,7 +301,7 @@ fn shelf_of(pile: Pile, tunes: [Tune], ranking: [Size]) -> Shelf {
   } by {
     prove shelf.rows_of(b) == shelf.rows.chunk(b, rows_per_block)
     if pile.form_numbers.get(b * lane_count + k) is some(number) {
-      shelf.ways.serve_each_tune(number, pile.forms[number], piled[b * lane_count + k])
+      shelf.routes.serve_each_tune(number, pile.forms[number], piled[b * lane_count + k])
     }
   }
 

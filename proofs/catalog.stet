@@ -50,13 +50,13 @@ spec fn are_different(numbers: [Int]) -> Bool {
 }
 
 spec fn is_listed(racks: [Rack], part: Part, index: Int) -> Bool {
-  racks.get(index) is some(rack) and rack.shelf(part) is some(shelf) and shelf.ways is :listed(_)
+  racks.get(index) is some(rack) and rack.shelf(part) is some(shelf) and shelf.routes is :listed(_)
 }
 
 spec fn is_intricate(racks: [Rack], part: Part, index: Int) -> Bool {
   racks.get(index) is some(rack)
     and rack.shelf(part) is some(shelf)
-    and shelf.ways is :intricate(_, _)
+    and shelf.routes is :intricate(_, _)
 }
 
 spec fn serve(racks: [Rack], way: Way) -> Bool {
@@ -79,7 +79,7 @@ spec fn lists_intricate(intricate: [Size], racks: [Rack], part: Part, count: Int
 // Whether each route of the first `count` racks has an entry.
 spec fn lists_routes(by_line_count: [List<Entry>], racks: [Rack], part: Part, count: Int) -> Bool {
   are_entries(by_line_count, racks, part, count) and every index in 0..min(count, racks.size) {
-    if racks[index].shelf(part) is some(shelf) and shelf.ways is :listed(routes) {
+    if racks[index].shelf(part) is some(shelf) and shelf.routes is :listed(routes) {
       every route in routes { lists_route(by_line_count, route, index) }
     }
   }

@@ -64,9 +64,9 @@ spec fn is_cut<T: Exact>(own: [T], all: [T], part: Part, half: Size?) -> Bool {
   }
 }
 
-spec fn repeats_in(form: ways.Form) -> Int { form.count(((_, repeat)) => repeat is not :no_repeat) }
+spec fn repeats_in(form: Form) -> Int { form.count(((_, repeat)) => repeat is not :no_repeat) }
 
-proof fn repeats_of_part(form: ways.Form, cut_form: ways.Form, part: Part, half: Size?) {
+proof fn repeats_of_part(form: Form, cut_form: Form, part: Part, half: Size?) {
   require is_cut(cut_form, form, part, half)
   claim repeats_in(cut_form) <= 2 * repeats_in(form)
 }
@@ -103,7 +103,7 @@ proof fn phrases_of_part(own: Tune, tune: Tune, part: Part, split: Split?) {
   }
 }
 
-proof fn form_of_part(own_form: ways.Form, form: ways.Form, tune: Tune, part: Part, split: Split?) {
+proof fn form_of_part(own_form: Form, form: Form, tune: Tune, part: Part, split: Split?) {
   require is_form_of(form, tune),
     is_split_of(split, tune),
     is_cut(own_form, form, part, split?.sections)
@@ -112,17 +112,17 @@ proof fn form_of_part(own_form: ways.Form, form: ways.Form, tune: Tune, part: Pa
   claim is_form_of(own_form, as_tune(tune, part))
 }
 
-proof fn Shelf.holds_part(self, whole: Shelf, part: Part, pile: Pile, forms: [ways.Form]) {
+proof fn Shelf.holds_part(self, whole: Shelf, part: Part, pile: Pile, forms: [Form]) {
   require whole.is_packed(), whole.has_forms_of(pile)
   require @known == whole.known, @rows_per_block == whole.rows_per_block, @rows == whole.rows
   require @tunes == whole.tunes.map(tune => as_tune(tune, part))
   require is_cut(@phrases, whole.phrases, part, pile.split?.phrases),
-    @ways.have_bounds_from(@phrases)
+    @routes.have_bounds_from(@phrases)
   require forms.size == pile.forms.size,
     every number, form in forms {
       is_cut(form, pile.forms[number], part, pile.split?.sections)
         and form.size <= Size.max_items()
-        and @ways.serve(number, form)
+        and @routes.serve(number, form)
     }
 
   claim @is_part_of(whole, part)
@@ -141,7 +141,7 @@ proof fn Shelf.holds_part(self, whole: Shelf, part: Part, pile: Pile, forms: [wa
       (own, number) = (as_tune(tune, part), whole.form_at(b, k))
       form_of_part(forms[number], pile.forms[number], tune, part, pile.split)
       phrases_of_part(own, tune, part, pile.split)
-      @ways.serve_each_tune(number, forms[number], own)
+      @routes.serve_each_tune(number, forms[number], own)
     }
   }
 

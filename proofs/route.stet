@@ -149,9 +149,9 @@ proof fn needs_line_count(lines: [Line], sections: [Section], count: Int, sung: 
   }
 }
 
-// Whether no other way through the first `count` sections leaves a number of lines that the later
+// Whether no other route through the first `count` sections leaves a number of lines that the later
 // ones could take.
-spec fn is_only_way(
+spec fn is_only_route(
   route: [Placement],
   lines: [Line],
   sections: [Section],
@@ -167,7 +167,7 @@ spec fn is_only_way(
 }
 
 // A section keeps that so if its other choice would leave too many lines or too few.
-proof fn stays_only_way(
+proof fn stays_only_route(
   before: [Placement],
   route: [Placement],
   sections: [Section],
@@ -205,11 +205,11 @@ proof fn stays_only_way(
   }
 
   require every lines: [Line] {
-    is_only_way(before, lines, sections, index, sung_before, line_count)
+    is_only_route(before, lines, sections, index, sung_before, line_count)
   }
 
   claim every lines: [Line] {
-    is_only_way(route, lines, sections, index + 1, sung, line_count)
+    is_only_route(route, lines, sections, index + 1, sung, line_count)
   } by {
     cost_of_last_pass(
       route,

@@ -189,7 +189,7 @@ proof fn passes_are_each_tunes(
   lines: [Line],
 ) {
   require shelf.is_packed(),
-    shelf.ways is :intricate(own, own_counts) and own == passes and own_counts == counts
+    shelf.routes is :intricate(own, own_counts) and own == passes and own_counts == counts
   claim every block in 0..shelf.known.size {
     every k in 0..lane_count {
       if shelf.tune_at(block, k) is some(tune) {
@@ -220,7 +220,7 @@ spec data PassScan {
 spec fn PassScan.is_valid(self) -> Bool {
   0 <= @limit < too_high
     and @passes.size > 0
-    and @shelf.ways is :intricate(_, counts)
+    and @shelf.routes is :intricate(_, counts)
     and (every p in 0..@passes.size { @passes[p].later.are_from(@passes.get(p + 1)) })
     and every k in 0..lane_count {
       if @shelf.tune_at(@block, k) is some(tune) { are_passes_of(@passes, counts, tune) }
@@ -256,10 +256,10 @@ spec fn PassScan.has_band(self, best: [Row], at: Int, low: Int, high: Int) -> Bo
 
 proof fn PassScan.starts(self) {
   require @shelf.is_packed(), 0 <= @block < @shelf.known.size, 0 <= @limit < too_high
-  require @shelf.ways is :intricate(own, _) and own == @passes
+  require @shelf.routes is :intricate(own, _) and own == @passes
   claim @is_valid() and @is_band(0, 0, 0) and @is_row([0; lane_count], 0, 0)
 
-  if @shelf.ways is :intricate(_, counts) {
+  if @shelf.routes is :intricate(_, counts) {
     if @shelf.tune_at(@block, 0) is some(tune) { prove are_passes_of(@passes, counts, tune) }
   }
 }
@@ -298,7 +298,7 @@ proof fn PassScan.rows_move(self, at: Int, sung: Int) {
   claim every k in 0..lane_count {
     if @shelf.tune_at(@block, k) is some(tune) { moves_on(@passes, @lines, tune, at, sung) }
   } by {
-    if @shelf.tune_at(@block, k) is some(tune) and @shelf.ways is :intricate(_, counts) {
+    if @shelf.tune_at(@block, k) is some(tune) and @shelf.routes is :intricate(_, counts) {
       cost_moves(@passes, counts, @lines, tune, at, sung)
     }
   }
@@ -352,7 +352,7 @@ proof fn PassScan.gives_up(self, best: [Row], at: Int, low: Int, high: Int) {
       is_no_worse(@limit + 1, lines_cost(@lines, tune.sections))
     }
   } by {
-    if @shelf.tune_at(@block, k) is some(tune) and @shelf.ways is :intricate(_, counts) {
+    if @shelf.tune_at(@block, k) is some(tune) and @shelf.routes is :intricate(_, counts) {
       stays_above(@passes, counts, @lines, tune, at, @passes.size, @lines.size, @limit + 1)
     }
   }

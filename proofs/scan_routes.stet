@@ -260,7 +260,7 @@ proof fn step_fits_no_tune(steps: [Step], at: Int, shelf: Shelf, lines: [Line]) 
 
 // A shelf none of whose routes admits a verse has no tune that can carry it.
 pub proof fn shelf_is_out(shelf: Shelf, routes: [Route], verse: QueryVerse) {
-  require shelf.is_packed(), shelf.ways is :listed(own) and own == routes, verse.has_sizes()
+  require shelf.is_packed(), shelf.routes is :listed(own) and own == routes, verse.has_sizes()
   require every route in routes {
     route.line_count != verse.lines.size or not route.bounds.include(verse.sizes)
   }
@@ -344,7 +344,7 @@ spec data RouteScan {
 
 spec fn RouteScan.is_valid(self) -> Bool {
   @shelf.is_packed()
-    and @shelf.ways is :listed(own)
+    and @shelf.routes is :listed(own)
     and own == @routes
     and @lines.size > 0
     and 0 <= @limit < too_high

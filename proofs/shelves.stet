@@ -47,7 +47,7 @@ pub spec fn Shelf.is_packed(self) -> Bool {
   @known.size == @tunes.size.ceil_div(lane_count)
     and @known.size <= max_blocks
     and (every phrase in @phrases { phrase.is_valid() })
-    and @ways.have_bounds_from(@phrases)
+    and @routes.have_bounds_from(@phrases)
     and (every i in 0..@tunes.size {
       @tunes[i].familiarity <= @tunes[i - i % lane_count].familiarity
     })
@@ -80,7 +80,7 @@ pub spec fn Shelf.has_lane(self, block: Int, lane: Int) -> Bool {
   tune = @tune_at(block, lane) else return @known[block][lane] == 0
   @known[block][lane] == tune.familiarity + 1
     and lane_holds(@phrases, @rows_of(block), lane, tune)
-    and @ways.serve_tune(@form_at(block, lane), tune)
+    and @routes.serve_tune(@form_at(block, lane), tune)
 }
 
 pub spec fn lane_holds(phrases: [ShelvedPhrase], rows: [Codes], lane: Int, tune: Tune) -> Bool {
@@ -127,7 +127,7 @@ spec fn Pile.has_key(self, meter: [Int], split: Split?, form: [(Int, Repeat)]) -
     and (@forms[0] == form or not needs_own_pile(@forms[0], @is_doubled))
 }
 
-spec fn Pile.is_with(self, before: Pile, rank: Int, form: ways.Form) -> Bool {
+spec fn Pile.is_with(self, before: Pile, rank: Int, form: Form) -> Bool {
   size = before.form_numbers.size
   @meter == before.meter
     and @is_doubled == before.is_doubled
@@ -143,7 +143,7 @@ proof fn stay_piles(
   before: [Pile],
   piles: [Pile],
   at: Int,
-  form: ways.Form,
+  form: Form,
   tunes: [Tune],
   ranking: [Size],
   rank: Int,

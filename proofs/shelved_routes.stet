@@ -1,9 +1,9 @@
 // What it means for a shelf's routes, or its passes, to be those of a tune.
 
-part of ways
+part of shelved_routes
 
-// Whether these are the ways through every tune of a form, which has this number on its shelf.
-pub spec fn Ways.serve(self, number: Int, form: Form) -> Bool {
+// Whether these are the routes through every tune of a form, which has this number on its shelf.
+pub spec fn ShelvedRoutes.serve(self, number: Int, form: Form) -> Bool {
   0 <= number < max_forms and match self {
     :listed(routes) => serve_form(routes, number, form) and every route in routes {
       if route.suits_every_form { route.barred[number] == 0 }
@@ -13,7 +13,7 @@ pub spec fn Ways.serve(self, number: Int, form: Form) -> Bool {
 }
 
 // The same for one tune.
-pub spec fn Ways.serve_tune(self, number: Int, tune: Tune) -> Bool {
+pub spec fn ShelvedRoutes.serve_tune(self, number: Int, tune: Tune) -> Bool {
   opaque
 
   0 <= number < max_forms and match self {
@@ -25,7 +25,7 @@ pub spec fn Ways.serve_tune(self, number: Int, tune: Tune) -> Bool {
   }
 }
 
-pub proof fn Ways.serve_each_tune(self, number: Int, form: Form, tune: Tune) {
+pub proof fn ShelvedRoutes.serve_each_tune(self, number: Int, form: Form, tune: Tune) {
   require @serve(number, form), is_form_of(form, tune)
   claim @serve_tune(number, tune)
 
@@ -378,7 +378,7 @@ pub spec fn Route.has_bounds_from(self, phrases: [ShelvedPhrase]) -> Bool {
   }
 }
 
-pub spec fn Ways.have_bounds_from(self, phrases: [ShelvedPhrase]) -> Bool {
+pub spec fn ShelvedRoutes.have_bounds_from(self, phrases: [ShelvedPhrase]) -> Bool {
   if self is :listed(routes) {
     every route in routes { route.has_bounds_from(phrases) }
   } else {

@@ -1,6 +1,6 @@
-// Works out, once for each shelf, the ways that a verse can go through its tunes' repeats.
+// Works out, once for each shelf, the routes that a verse can take through its tunes' repeats.
 
-part proofs/ways
+part proofs/shelved_routes
 
 import ./passes { Pass, PassKind, are_passes, is_pass, pass_after, pass_at }
 import ./route { cost_before }
@@ -38,7 +38,7 @@ pub fn is_intricate_twice(form: Form) -> Bool { 2 * repeat_count(form) > max_lis
 pub fn repeat_count(form: Form) -> Int { form.count(((_, repeat)) => repeat is not :no_repeat) }
 
 // An intricate form has a shelf to itself, whose passes the search chooses among.
-pub type Ways = listed(List<Route>) | intricate(List<ShelvedPass>, LineCounts)
+pub type ShelvedRoutes = listed(List<Route>) | intricate(List<ShelvedPass>, LineCounts)
 
 // Says that a line of the verse is sung to one of the shelf's phrases.
 pub data Step { line: Size, phrase: Size }
@@ -65,7 +65,7 @@ pub data ShelvedPass {
   later: LineCounts,
 }
 
-internal fn Ways.of(forms: [Form], phrases: [ShelvedPhrase]) -> Ways {
+internal fn ShelvedRoutes.of(forms: [Form], phrases: [ShelvedPhrase]) -> ShelvedRoutes {
   proved require 1 <= forms.size <= max_forms, forms.size == 1 or not is_intricate(forms[0])
   claim every number, form in forms { result.serve(number, form) }
   claim result.have_bounds_from(phrases)
@@ -181,7 +181,7 @@ fn walks_through(form: Form) -> List<Walk> {
   walks
 }
 
-// Takes each walk through a pass, in each way that the pass allows.
+// Takes each walk through a pass, with each option that the pass allows.
 fn make_pass(edit walks: List<Walk>, pass: ShelvedPass) {
   claim go_on_from(walks, old walks, pass, (old walks).size)
 
