@@ -2,7 +2,7 @@
 // book, listed by their places in the service.
 
 import ./melodies { is_same_melody }
-import ./tunebook { Pairing, Standard, Tunebook, is_suited, pairing_with, suited_cost }
+import ./tunebook { Pairing, Standard, Tunebook, is_suited, suited_cost }
 import ./tunes { Tune }
 import ./words { Hymn }
 
@@ -100,7 +100,7 @@ pub fn chosen_pairings(
 
     index = choice else continue
     hymn = hymns.get(place) else fail :no_hymn(place)
-    pairing = pairing_with(book, hymn, index, standard) else fail :unsuitable(place)
+    pairing = book.pairing_with(hymn, index, standard) else fail :unsuitable(place)
     melody = book.melodies[index]
     if places.get(melody) is some(earlier) { fail :same_melody(earlier, place) }
     places[melody] = place

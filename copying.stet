@@ -4,14 +4,14 @@ import ./tunes { Note }
 import ./words { Syllable }
 
 pub inline fn copy_of_syllable(syllable: Syllable) -> Syllable {
-  Syllable { ..syllable, text: copy_of<8>(syllable.text) }
+  Syllable { ..syllable, text: copy_of_text<8>(syllable.text) }
 }
 
-pub inline fn copy_of_note(note: Note) -> Note { Note { ..note, name: copy_of<3>(note.name) } }
+pub inline fn copy_of_note(note: Note) -> Note { Note { ..note, name: copy_of_text<3>(note.name) } }
 
 // An ordinary copy branches on the text's size, which a processor can't predict. For ASCII of up to
 // `room` bytes, this takes the same steps whatever the size.
-inline fn copy_of<room>(text: Str) -> Text {
+inline fn copy_of_text<room>(text: Str) -> Text {
   claim result == text
 
   if not (1 <= text.size <= room) { return text }
@@ -28,5 +28,5 @@ inline fn copy_of<room>(text: Str) -> Text {
 
 test "a copy equals its text" {
   text = each("", "a", "F#", "Bb4", "grace", "strength", "strengths", "ö", "schö")
-  expect copy_of<3>(text) == text and copy_of<8>(text) == text
+  expect copy_of_text<3>(text) == text and copy_of_text<8>(text) == text
 }

@@ -106,7 +106,7 @@ pub inline fn read_pieces<T: Owned>(
       around = Around { before, first: text[start], after: text[end] }
       mark_size = Int(is_mark(around.first))
       if start + mark_size < end {
-        pieces.push(make(copy_of(text, start + mark_size, end), around))
+        pieces.push(make(text_between(text, start + mark_size, end), around))
         stray_marks -= mark_size
       } else if syntax.joins(before) or syntax.joins(around.after) {
         return none
@@ -155,7 +155,7 @@ const least_room = 16
 
 // Copies part of a padded text. Copying a fixed size and cutting it short is quicker than a
 // branch on the size, which a processor can't predict.
-inline fn copy_of(text: Str, start: Int, end: Int) -> Text {
+inline fn text_between(text: Str, start: Int, end: Int) -> Text {
   if end - start > least_room or not text.is_boundary(start + least_room) {
     return text[start..end]
   }

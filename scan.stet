@@ -135,9 +135,10 @@ pub type Scanner {
   // Each block's penalties for this verse, on its best route so far.
   best: List<Row> = [],
 
-  // What there is to add up for this route: single syllables, and lines that have slurs to choose.
+  // What there is to add up for this route: single syllables, and the steps whose lines still need
+  // their slurs worked out.
   terms: List<Term> = [],
-  choices: List<Step> = [],
+  slur_steps: List<Step> = [],
   by_extras: List<Row> = [],
   by_lines_sung: List<Row> = [],
 }
@@ -418,8 +419,8 @@ inline fn Scanner.score_routes(
     proof bounds_admit(shelf, route, verse)
     if not ((route.line_count == verse.lines.size) & route.bounds.admit(verse.sizes)) { continue }
     if not @list_costs(shelf, route, verse.lines, bits) { continue }
-    if route.suits_every_form and @terms.is_empty() and @choices.is_empty() {
-      proof scan.costs_nothing(at, @terms, @choices)
+    if route.suits_every_form and @terms.is_empty() and @slur_steps.is_empty() {
+      proof scan.costs_nothing(at, @terms, @slur_steps)
       return :costs_nothing
     }
 
@@ -437,11 +438,11 @@ inline fn Scanner.score_routes(
       rows = shelf.block(block)
       var cost = plus_terms(looked_up(route.barred, rows[forms_row]), rows, @terms)
       spec start = cost
-      if not @choices.is_empty() {
-        cost = @plus_choices(cost, shelf, block, rows, verse.lines, max_penalty)
+      if not @slur_steps.is_empty() {
+        cost = @plus_slur_steps(cost, shelf, block, rows, verse.lines, max_penalty)
       }
 
-      proof scan.scores_route(at, block, @terms, @choices, start, cost)
+      proof scan.scores_route(at, block, @terms, @slur_steps, start, cost)
       @best[block] = if outcome is :scored { lesser(@best[block], cost) } else { cost }
     }
 
@@ -451,7 +452,7 @@ inline fn Scanner.score_routes(
   outcome
 }
 
-// Fills in `terms` and `choices`, or returns false if a line fits none of the shelf's tunes.
+// Fills in `terms` and `slur_steps`, or returns false if a line fits none of the shelf's tunes.
 inline fn Scanner.list_costs(
   edit self,
   shelf: Shelf,
@@ -462,27 +463,36 @@ inline fn Scanner.list_costs(
   proved require shelf.is_packed(), are_bits_of(bits, lines)
   claim @worst == old @worst and @best == old @best
   claim if result {
-    add_up_to(@terms, @choices, shelf, route.steps, route.steps.size, lines)
+    add_up_to(@terms, @slur_steps, shelf, route.steps, route.steps.size, lines)
   } else {
     fits_no_tune(route.steps, shelf, lines)
   }
 
   @terms.clear()
-  @choices.clear()
+  @slur_steps.clear()
   for at, step in route.steps {
     // In every lane, what's listed costs what the steps so far do.
-    invariant add_up_to(@terms, @choices, shelf, route.steps, at, lines)
+    invariant add_up_to(@terms, @slur_steps, shelf, route.steps, at, lines)
 
-    spec (terms, choices) = (@terms, @choices)
+    spec (terms, slur_steps) = (@terms, @slur_steps)
     phrase = shelf.phrases[step.phrase]
     size = lines[step.line].syllables.size
     if size == phrase.fewest_syllables and size <= bit_positions {
       clashes = bits[step.line] & phrase.costly
       add_terms(edit @terms, clashes, phrase.first_row)
-      proof terms_add_step(terms, @terms, choices, shelf, route.steps, at, lines, bits[step.line])
+      proof terms_add_step(
+        terms,
+        @terms,
+        slur_steps,
+        shelf,
+        route.steps,
+        at,
+        lines,
+        bits[step.line],
+      )
     } else if phrase.fewest_syllables <= size <= phrase.most_syllables {
-      @choices.push(step)
-      proof choice_adds_step(terms, choices, shelf, route.steps, at, lines)
+      @slur_steps.push(step)
+      proof slur_step_adds_up(terms, slur_steps, shelf, route.steps, at, lines)
     } else {
       proof step_fits_no_tune(route.steps, at, shelf, lines)
       return false
@@ -526,7 +536,7 @@ inline fn plus_terms(start: Row, rows: [Codes], terms: [Term]) -> Row {
   cost
 }
 
-inline fn Scanner.plus_choices(
+inline fn Scanner.plus_slur_steps(
   edit self,
   start: Row,
   shelf: Shelf,
@@ -542,29 +552,29 @@ inline fn Scanner.plus_choices(
   claim @worst == old @worst
     and @best == old @best
     and @terms == old @terms
-    and @choices == old @choices
-  claim adds_choices(result, start, @choices, shelf, block, lines, @worst, max_penalty)
+    and @slur_steps == old @slur_steps
+  claim adds_slur_steps(result, start, @slur_steps, shelf, block, lines, @worst, max_penalty)
 
   // Few tunes have enough slurs for several long lines, so counting them rules most blocks out.
   var cost = start
-  for at, step in @choices {
-    invariant has_added(cost, start, @choices, 0, shelf, block, lines)
+  for at, step in @slur_steps {
+    invariant has_added(cost, start, @slur_steps, 0, shelf, block, lines)
 
     phrase = shelf.phrases[step.phrase]
     line = lines[step.line]
     proof {
       lanes_give_line_costs(shelf, block, step.phrase, line)
-      steps_only_grow(@choices, at + 1, shelf, block, lines)
+      steps_only_grow(@slur_steps, at + 1, shelf, block, lines)
     }
 
     extras = u8(min(line.syllables.size - phrase.fewest_syllables, 15))
     cost = where_at_least(rows[phrase.counts_row()], extras, cost)
   }
 
-  for at, step in @choices {
-    invariant has_added(cost, start, @choices, at, shelf, block, lines)
+  for at, step in @slur_steps {
+    invariant has_added(cost, start, @slur_steps, at, shelf, block, lines)
 
-    proof steps_only_grow(@choices, at, shelf, block, lines)
+    proof steps_only_grow(@slur_steps, at, shelf, block, lines)
     if lanes_within(greater(cost, @worst[block]), max_penalty) == 0 { return unsingable }
     line = lines[step.line]
     phrase = shelf.phrases[step.phrase]

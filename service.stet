@@ -5,7 +5,7 @@ part proofs/service
 import graph { Network }
 import ./choices { ChoiceError, are_in_book, choice_at, chosen_pairings, keeps_choices }
 import ./melodies { count_melodies, is_same_melody, melodies_among }
-import ./tunebook { Pairing, Standard, Tunebook, best_pairings, is_suited, suited_cost }
+import ./tunebook { Pairing, Standard, Tunebook, is_suited, suited_cost }
 import ./tunes { Tune }
 import ./words { Hymn }
 
@@ -214,7 +214,7 @@ fn candidates_for(book: Tunebook, hymn: Hymn, standard: Standard, count: Size) -
 
   var wanted = count
   loop {
-    best = best_pairings(book, hymn, standard, wanted)
+    best = book.best_pairings(hymn, standard, wanted)
     if best.size < wanted
         or count_melodies(best.map(pairing => pairing.tune), book.melodies) >= count {
       return best

@@ -51,7 +51,7 @@ pub fn Tunebook.new(take tunes: List<Tune>) -> Tunebook {
 pub fn Tunebook.pairings(self, hymn: Hymn, standard: Standard = Standard {}) -> List<Pairing> {
   claim are_pairings(result, @tunes, hymn, standard)
 
-  found = best_pairings(self, hymn, standard, @tunes.size)
+  found = @best_pairings(hymn, standard, @tunes.size)
   proof best_are_all(found, @tunes, hymn, standard)
   found
 }
@@ -124,14 +124,19 @@ spec fn wins_tie(a: Int, b: Int, tunes: [Tune]) -> Bool {
       or (first.familiarity == second.familiarity and a < b))
 }
 
-// Returns the first `count` of a hymn's pairings. It isn't a method, which callers would see.
-pub fn best_pairings(book: Tunebook, hymn: Hymn, standard: Standard, count: Size) -> List<Pairing> {
-  claim are_best_pairings(result, book.tunes, hymn, standard, count)
+// Returns the first `count` of a hymn's pairings.
+internal fn Tunebook.best_pairings(
+  self,
+  hymn: Hymn,
+  standard: Standard,
+  count: Size,
+) -> List<Pairing> {
+  claim are_best_pairings(result, @tunes, hymn, standard, count)
 
   within = Standard { ..standard, max_penalty: min(standard.max_penalty, too_high - 1) }
-  var found = book.scanned(hymn, within, count)
+  var found = @scanned(hymn, within, count)
   if standard.max_penalty > within.max_penalty and found.size < count {
-    found.append(book.pairings_beyond(found, hymn, standard))
+    found.append(@pairings_beyond(found, hymn, standard))
     found.truncate(count)
   }
 
@@ -250,15 +255,15 @@ fn Tunebook.pairings_beyond(
   found
 }
 
-// Returns a hymn's pairing with one entry, if that suits it. It isn't a method either.
-internal fn pairing_with(book: Tunebook, hymn: Hymn, index: Size, standard: Standard) -> Pairing? {
-  proved require index < book.tunes.size
-  claim (result is none) == (suited_cost(book.tunes, index, hymn, standard) is none)
+// Returns a hymn's pairing with one entry, if that suits it.
+internal fn Tunebook.pairing_with(self, hymn: Hymn, index: Size, standard: Standard) -> Pairing? {
+  proved require index < @tunes.size
+  claim (result is none) == (suited_cost(@tunes, index, hymn, standard) is none)
   claim if result is some(pairing) {
-    pairing.tune == index and is_suited(pairing, book.tunes, hymn, standard)
+    pairing.tune == index and is_suited(pairing, @tunes, hymn, standard)
   }
 
-  tune = book.tunes[index]
+  tune = @tunes[index]
   if tune.familiarity < standard.min_familiarity { return none }
   layout = Layout.of(hymn, tune) catch _ { return none }
   if layout.way is not :as_written and not standard.allows_doubling { return none }

@@ -131,7 +131,7 @@ test "doubled pairings are ranked among the rest, on both sides of what a lane c
   ]
 
   for count in 0..7 {
-    expect best_pairings(book, hymn, Standard { max_penalty: 320 }, count)
+    expect book.best_pairings(hymn, Standard { max_penalty: 320 }, count)
       == expected.first_items(count)
   }
 
@@ -168,11 +168,11 @@ test "pairings equal the plain version's" (seed: Int) {
     expected = plain.pairings(hymn, tunes, standard)
     expect book.pairings(hymn, standard) == expected
     for count in [0, 1, 5, 32, 33] {
-      expect best_pairings(book, hymn, standard, count) == expected.first_items(count)
+      expect book.best_pairings(hymn, standard, count) == expected.first_items(count)
     }
 
     for index in 0..tunes.size {
-      expect pairing_with(book, hymn, index, standard)
+      expect book.pairing_with(hymn, index, standard)
         == expected.first_where(pairing => pairing.tune == index)
     }
   }
@@ -212,6 +212,6 @@ test "penalties on both sides of what a lane can hold are ranked together" {
   expected = plain.pairings(hymn, tunes, standard)
   expect book.pairings(hymn, standard) == expected
   for count in 0..8 {
-    expect best_pairings(book, hymn, standard, count) == expected.first_items(count)
+    expect book.best_pairings(hymn, standard, count) == expected.first_items(count)
   }
 }

@@ -115,10 +115,11 @@ proof fn terms_give_slurred_cost(
   }
 }
 
-// Whether the terms and the choices together cost what the first `count` steps do, in every lane.
+// Whether the terms and the slur steps together cost what the first `count` steps do, in every
+// lane.
 spec fn add_up_to(
   terms: [Term],
-  choices: [Step],
+  slur_steps: [Step],
   shelf: Shelf,
   steps: [Step],
   count: Int,
@@ -126,14 +127,14 @@ spec fn add_up_to(
 ) -> Bool {
   every block in 0..shelf.known.size {
     every k in 0..lane_count {
-      add_up_in(terms, choices, shelf, steps, count, lines, block, k)
+      add_up_in(terms, slur_steps, shelf, steps, count, lines, block, k)
     }
   }
 }
 
 spec fn add_up_in(
   terms: [Term],
-  choices: [Step],
+  slur_steps: [Step],
   shelf: Shelf,
   steps: [Step],
   count: Int,
@@ -145,7 +146,7 @@ spec fn add_up_in(
   capped(steps_cost(steps, count, lines, tune)) == capped(
     both(
       terms_cost(terms, shelf.rows_of(block), lane),
-      steps_cost(choices, choices.size, lines, tune),
+      steps_cost(slur_steps, slur_steps.size, lines, tune),
     )
   )
 }
@@ -153,7 +154,7 @@ spec fn add_up_in(
 proof fn terms_add_step(
   before: [Term],
   terms: [Term],
-  choices: [Step],
+  slur_steps: [Step],
   shelf: Shelf,
   steps: [Step],
   at: Int,
@@ -172,11 +173,11 @@ proof fn terms_add_step(
     has_stresses_of(bits, line.syllables, 0)
   require are_terms_for(terms, before.size, bits & phrase.costly, phrase.first_row),
     terms[..before.size] == before
-  require add_up_to(before, choices, shelf, steps, at, lines)
+  require add_up_to(before, slur_steps, shelf, steps, at, lines)
 
   claim every block in 0..shelf.known.size {
     every k in 0..lane_count {
-      add_up_in(terms, choices, shelf, steps, at + 1, lines, block, k)
+      add_up_in(terms, slur_steps, shelf, steps, at + 1, lines, block, k)
     }
   } by {
     if shelf.tune_at(block, k) is some(tune) {
@@ -189,21 +190,21 @@ proof fn terms_add_step(
   }
 }
 
-proof fn choice_adds_step(
+proof fn slur_step_adds_up(
   terms: [Term],
-  choices: [Step],
+  slur_steps: [Step],
   shelf: Shelf,
   steps: [Step],
   at: Int,
   lines: [Line],
 ) {
-  require 0 <= at < steps.size, add_up_to(terms, choices, shelf, steps, at, lines)
+  require 0 <= at < steps.size, add_up_to(terms, slur_steps, shelf, steps, at, lines)
   claim every block in 0..shelf.known.size {
     every k in 0..lane_count {
-      add_up_in(terms, choices + [steps[at]], shelf, steps, at + 1, lines, block, k)
+      add_up_in(terms, slur_steps + [steps[at]], shelf, steps, at + 1, lines, block, k)
     }
   } by {
-    prove add_up_in(terms, choices, shelf, steps, at, lines, block, k)
+    prove add_up_in(terms, slur_steps, shelf, steps, at, lines, block, k)
   }
 }
 
@@ -294,11 +295,11 @@ proof fn bounds_admit(shelf: Shelf, route: Route, verse: QueryVerse) {
   }
 }
 
-// Whether a row has added the first `count` choices, or has ruled out a tune that one can't fit.
+// Whether a row has added the first `count` slur steps, or has ruled out a tune that one can't fit.
 spec fn has_added(
   row: Row,
   start: Row,
-  choices: [Step],
+  slur_steps: [Step],
   count: Int,
   shelf: Shelf,
   block: Int,
@@ -306,8 +307,8 @@ spec fn has_added(
 ) -> Bool {
   every k in 0..lane_count {
     if shelf.tune_at(block, k) is some(tune) {
-      row[k] == capped(both(start[k], steps_cost(choices, count, lines, tune)))
-        or (row[k] == too_high and steps_cost(choices, choices.size, lines, tune) is none)
+      row[k] == capped(both(start[k], steps_cost(slur_steps, count, lines, tune)))
+        or (row[k] == too_high and steps_cost(slur_steps, slur_steps.size, lines, tune) is none)
     }
   }
 }
@@ -316,10 +317,10 @@ spec fn is_in(worst: [Row], block: Int, lane: Int, limit: Int) -> Bool {
   0 <= block < worst.size and 0 <= lane < lane_count and worst[block][lane] <= limit
 }
 
-spec fn adds_choices(
+spec fn adds_slur_steps(
   row: Row,
   start: Row,
-  choices: [Step],
+  slur_steps: [Step],
   shelf: Shelf,
   block: Int,
   lines: [Line],
@@ -328,7 +329,7 @@ spec fn adds_choices(
 ) -> Bool {
   every k in 0..lane_count {
     if shelf.tune_at(block, k) is some(tune) and is_in(worst, block, k, limit) {
-      agrees(row[k], both(start[k], steps_cost(choices, choices.size, lines, tune)), limit)
+      agrees(row[k], both(start[k], steps_cost(slur_steps, slur_steps.size, lines, tune)), limit)
     }
   }
 }
@@ -408,14 +409,14 @@ proof fn RouteScan.finds_verse_costs(self) {
   }
 }
 
-proof fn RouteScan.costs_nothing(self, at: Int, terms: [Term], choices: [Step]) {
-  require @is_valid(), 0 <= at < @routes.size, terms.is_empty(), choices.is_empty()
+proof fn RouteScan.costs_nothing(self, at: Int, terms: [Term], slur_steps: [Step]) {
+  require @is_valid(), 0 <= at < @routes.size, terms.is_empty(), slur_steps.is_empty()
 
   spec route = @routes[at]
 
   require route.suits_every_form,
     route.line_count == @lines.size,
-    add_up_to(terms, choices, @shelf, route.steps, route.steps.size, @lines)
+    add_up_to(terms, slur_steps, @shelf, route.steps, route.steps.size, @lines)
 
   claim every block in 0..@shelf.known.size {
     every k in 0..lane_count {
@@ -429,7 +430,7 @@ proof fn RouteScan.scores_route(
   at: Int,
   block: Int,
   terms: [Term],
-  choices: [Step],
+  slur_steps: [Step],
   start: Row,
   row: Row,
 ) {
@@ -438,7 +439,7 @@ proof fn RouteScan.scores_route(
   spec route = @routes[at]
 
   require route.line_count == @lines.size,
-    add_up_to(terms, choices, @shelf, route.steps, route.steps.size, @lines)
+    add_up_to(terms, slur_steps, @shelf, route.steps, route.steps.size, @lines)
   require every k in 0..lane_count {
     start[k] == min(
       route.barred[@shelf.form_at(block, k)] + terms_cost(terms, @shelf.rows_of(block), k),
@@ -446,7 +447,7 @@ proof fn RouteScan.scores_route(
     )
   }
 
-  require adds_choices(row, start, choices, @shelf, block, @lines, @worst, @limit)
+  require adds_slur_steps(row, start, slur_steps, @shelf, block, @lines, @worst, @limit)
 
   claim every k in 0..lane_count {
     if @shelf.tune_at(block, k) is some(tune) and is_in(@worst, block, k, @limit) {
@@ -454,6 +455,6 @@ proof fn RouteScan.scores_route(
     }
   } by {
     prove @shelf.has_lane(block, k)
-      and add_up_in(terms, choices, @shelf, route.steps, route.steps.size, @lines, block, k)
+      and add_up_in(terms, slur_steps, @shelf, route.steps, route.steps.size, @lines, block, k)
   }
 }

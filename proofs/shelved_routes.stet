@@ -175,13 +175,13 @@ spec fn Walk.adds_new_words(self, before: Walk, pass: ShelvedPass) -> Bool {
   @line_count == before.line_count + pass.phrase_count and @adds_pass_to(before.steps, pass)
 }
 
-spec fn Walk.has_choice(self, pass: ShelvedPass) -> Bool {
+spec fn Walk.has_option(self, pass: ShelvedPass) -> Bool {
   pass.kind is :may_skip or (pass.kind is :may_echo and @line_count >= pass.phrase_count)
 }
 
 // Whether a walk skips a pass or echoes it, whichever the pass allows.
-spec fn Walk.is_other_choice(self, before: Walk, pass: ShelvedPass) -> Bool {
-  before.has_choice(pass)
+spec fn Walk.is_other_option(self, before: Walk, pass: ShelvedPass) -> Bool {
+  before.has_option(pass)
     and @line_count == before.line_count
     and if pass.kind is :may_skip {
       @steps == before.steps
@@ -190,17 +190,17 @@ spec fn Walk.is_other_choice(self, before: Walk, pass: ShelvedPass) -> Bool {
     }
 }
 
-// Whether the first `count` walks have been taken through a pass, with their other choices at the
+// Whether the first `count` walks have been taken through a pass, with their other options at the
 // end.
 spec fn go_on_from(walks: [Walk], before: [Walk], pass: ShelvedPass, count: Int) -> Bool {
   0 <= count <= before.size <= walks.size
     and (every i in 0..count { walks[i].adds_new_words(before[i], pass) })
     and (every j in before.size..walks.size {
-      any i in 0..count { walks[j].is_other_choice(before[i], pass) }
+      any i in 0..count { walks[j].is_other_option(before[i], pass) }
     })
     and every i in 0..count {
-      if before[i].has_choice(pass) {
-        any j in before.size..walks.size { walks[j].is_other_choice(before[i], pass) }
+      if before[i].has_option(pass) {
+        any j in before.size..walks.size { walks[j].is_other_option(before[i], pass) }
       }
     }
 }
@@ -280,7 +280,7 @@ proof fn walks_go_on_for(
       walks[j].cost(lines, tune),
     )
   } by {
-    if before.first_where(walk => walks[j].is_other_choice(walk, shelved)) is some(walk) {
+    if before.first_where(walk => walks[j].is_other_option(walk, shelved)) is some(walk) {
       if pass.kind is :may_echo { cost_of_added_pass(walks[j], walk, shelved, lines, tune) }
     }
   }
