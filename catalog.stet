@@ -10,6 +10,7 @@ import ./scan { ExactPenalty, Query, QueryVerse, Row, Scanner, Search, lanes_wit
 import ./set_bits { set_bits }
 import ./shelved_routes { Route, SizeBounds }
 import ./shelves { Rack, are_racks_of, are_rising, is_ranking, lane_count, shelve }
+import ./stressless { stressless_lines, stressless_query }
 import ./tunes { Familiarity, Tune }
 import ./words { Hymn, Line }
 
@@ -182,15 +183,23 @@ internal simd fn Catalog.hits(
   }
 
   hits.reserve(few)
-  stand_ins: List<Line> = if @way is :as_written { [] } else { query.stand_ins() }
-  light: Query? = if @way is :as_written { none } else { query.with_stand_ins(stand_ins) }
-  var prober = Scanner.new()
+  lines: List<Line> = if @way is :as_written { [] } else { stressless_lines(query) }
+  stressless: Query? = if @way is :as_written { none } else { stressless_query(query, lines) }
+  var rival_scanner = Scanner.new()
   for at, index in indexes {
     invariant wanted.are_from(hits, count, @racks, indexes, at)
 
     rack = @racks[index]
-    live = if light is some(probe) {
-      scanner.scan_doubled(edit prober, rack, @way, query, probe, limit, min_familiarity)
+    live = if stressless is some(rival_query) {
+      scanner.scan_doubled(
+        edit rival_scanner,
+        rack,
+        @way,
+        query,
+        rival_query,
+        limit,
+        min_familiarity,
+      )
     } else {
       scanner.scan(rack, :as_written, query, limit, min_familiarity)
     }

@@ -22,9 +22,7 @@ import ./shelves {
   Codes, Rack, Shelf, ShelvedPhrase, StressBits, bit_positions, code_at, forms_row, lane_count,
   optional_before, stress_bit, unslurred_before,
 }
-import ./stressless {
-  all_light, for_free, is_light_copy, is_stand_in, light_copy, light_hymn_is_free,
-}
+import ./stressless { for_free, is_stressless_copy, stressless_hymn_is_free }
 import ./tunes { Familiarity, Note, Phrase, Tune, phrases_of, section_in_phrases }
 import ./underlay { penalties }
 import ./words { Hymn, Line, Stress, Syllable, Verse, with_refrain }
@@ -71,44 +69,6 @@ pub inline fn Query.of(hymn: Hymn) -> Query {
   }
 
   Query { verses, bits, hymn: proof_only(hymn) }
-}
-
-// A line without stresses for each size that the hymn's lines have.
-pub fn Query.stand_ins(self) -> List<Line> {
-  claim every line in result { is_stand_in(line) }
-
-  var found = List<Line>()
-  for verse in @verses {
-    for line in verse.lines {
-      if not found.any(other => other.syllables.size == line.syllables.size) {
-        found.push(all_light(line))
-      }
-    }
-  }
-
-  found
-}
-
-// The query for the hymn without its stresses, which is made without copying the hymn.
-internal fn Query.with_stand_ins(self, stand_ins: [Line]) -> Query {
-  from stand_ins, self
-  proved require @is_valid(), every line in stand_ins { is_stand_in(line) }
-  claim result.is_valid() and is_light_copy(result.hymn, @hymn)
-
-  verses = @verses.map(verse => QueryVerse {
-    lines: verse.lines.map(line => stand_in_for(line, stand_ins)),
-    sizes: verse.sizes,
-    first_line: verse.first_line,
-  })
-
-  Query { verses, bits: List.filled(@bits.size, 0), hymn: proof_only(light_copy(@hymn)) }
-}
-
-inline fn stand_in_for(line: Line, stand_ins: [Line]) -> read Line {
-  from stand_ins
-
-  stand_ins.first_where(other => other.syllables.size == line.syllables.size)
-    else panic("each size has a stand-in")
 }
 
 inline fn stresses_of(line: Line) -> StressBits {
@@ -175,20 +135,20 @@ internal inline fn Scanner.scan(
   @score_verses(rack, way, query, 0, query.verses.size, live, max_penalty, proof_only(search))
 }
 
-// The same for just the tunes that no earlier way can carry, at any penalty. The prober finds those
-// that one can, from the hymn without its stresses.
+// The same for just the tunes that no earlier way can carry, at any penalty. `rival_scanner` finds
+// those that one can, by scanning for the stressless hymn.
 internal simd fn Scanner.scan_doubled(
   edit self,
-  edit prober: Scanner,
+  edit rival_scanner: Scanner,
   rack: Rack,
   way: Way,
   query: Query,
-  light: Query,
+  stressless: Query,
   max_penalty: ExactPenalty,
   min_familiarity: Familiarity,
 ) -> u64 {
   proved require rack.is_packed(), rack.is_doubled(), query.is_valid()
-  proved require light.is_valid(), is_light_copy(light.hymn, query.hymn)
+  proved require stressless.is_valid(), is_stressless_copy(stressless.hymn, query.hymn)
   spec search = Search {
     shelf: rack.whole,
     hymn: query.hymn,
@@ -223,11 +183,11 @@ internal simd fn Scanner.scan_doubled(
       return 0
     }
 
-    carried = prober.scan(rack, Way.all[rivals], light, 0, min_familiarity)
+    carried = rival_scanner.scan(rack, Way.all[rivals], stressless, 0, min_familiarity)
     spec (worst, was_live) = (@worst, live)
-    live = @rule_out(live, prober.worst, carried, max_penalty)
+    live = @rule_out(live, rival_scanner.worst, carried, max_penalty)
     proof Search { ..search, rivals }.takes_rival(
-      light.hymn, prober.worst, carried, worst, was_live, @worst, live,
+      stressless.hymn, rival_scanner.worst, carried, worst, was_live, @worst, live,
     )
   }
 

@@ -9,9 +9,11 @@ import ./layout { Layout }
 import ./melodies { are_melodies_of, melodies_of }
 import ./rules { hymn_cost, way_of }
 import ./scan { ExactPenalty, Query, too_high }
+import ./stressless {
+  is_stressless_copy, stressless_hymn_is_free, stressless_lines, stressless_query,
+}
 import ./tunes { Familiarity, Tune }
 import ./words { Hymn }
-import ./stressless { is_light_copy, light_hymn_is_free, without_stresses }
 
 // What a tune has to meet to suit a hymn. The default allows a verse one reversed pair of stresses
 // and a little more, and leaves out the tunes that nobody knows. Without doubling, a tune only
@@ -134,7 +136,7 @@ internal fn Tunebook.best_pairings(
   claim are_best_pairings(result, @tunes, hymn, standard, count)
 
   within = Standard { ..standard, max_penalty: min(standard.max_penalty, too_high - 1) }
-  var found = @scanned(hymn, within, count)
+  var found = @scanned(Query.of(hymn), within, count)
   if standard.max_penalty > within.max_penalty and found.size < count {
     found.append(@pairings_beyond(found, hymn, standard))
     found.truncate(count)
@@ -144,11 +146,11 @@ internal fn Tunebook.best_pairings(
 }
 
 // The same, for a standard whose penalties fit in a lane.
-fn Tunebook.scanned(self, hymn: Hymn, standard: Standard, count: Size) -> List<Pairing> {
-  proved require standard.max_penalty < too_high
+fn Tunebook.scanned(self, query: Query, standard: Standard, count: Size) -> List<Pairing> {
+  spec hymn = query.hymn
+  proved require query.is_valid(), standard.max_penalty < too_high
   claim are_best_pairings(result, @tunes, hymn, standard, count)
 
-  query = Query.of(hymn)
   limit = ExactPenalty(u8(standard.max_penalty))
   var found = List<Pairing>()
   for at, catalog in @catalogs {
@@ -210,8 +212,8 @@ inline fn is_better(a: Pairing, b: Pairing, tunes: [Tune]) -> Bool {
   first > second or (first == second and a.tune < b.tune)
 }
 
-// Returns the pairings whose penalties are too high for a lane. A second scan, without the hymn's
-// stresses, says which tunes to score singly.
+// Returns the pairings whose penalties are too high for a lane. A second scan, for the stressless
+// hymn, says which tunes to score singly.
 fn Tunebook.pairings_beyond(
   self,
   within: [Pairing],
@@ -226,9 +228,11 @@ fn Tunebook.pairings_beyond(
   claim are_pairings_beyond(result, @tunes, hymn, standard)
 
   scored = Set.of(within.map(pairing => pairing.tune))
-  unmarked = without_stresses(hymn)
-  singable = @scanned(unmarked, Standard { ..standard, max_penalty: 0 }, @tunes.size)
-  proof finds_singable(singable, @tunes, hymn, unmarked, standard)
+  query = Query.of(hymn)
+  lines = stressless_lines(query)
+  stressless = stressless_query(query, lines)
+  singable = @scanned(stressless, Standard { ..standard, max_penalty: 0 }, @tunes.size)
+  proof finds_singable(singable, @tunes, hymn, stressless.hymn, standard)
   var found = List<Pairing>()
   for at, candidate in singable {
     spec done = singable[..at]

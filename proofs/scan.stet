@@ -82,7 +82,7 @@ spec fn rules_out(
 
 proof fn Search.takes_rival(
   self,
-  light: Hymn,
+  stressless: Hymn,
   other: [Row],
   carried: u64,
   before: [Row],
@@ -93,19 +93,19 @@ proof fn Search.takes_rival(
   require 0 <= @rivals < 2,
     0 <= @limit < too_high,
     @shelf.known.size <= 64,
-    is_light_copy(light, @hymn)
+    is_stressless_copy(stressless, @hymn)
 
-  spec probe = Search { ..self, hymn: light, way: Way.all[@rivals], rivals: 0, limit: 0 }
+  spec rival = Search { ..self, hymn: stressless, way: Way.all[@rivals], rivals: 0, limit: 0 }
 
-  require @has_found(before, was_live, 1), probe.has_found(other, carried, light.verses.size)
+  require @has_found(before, was_live, 1), rival.has_found(other, carried, stressless.verses.size)
   require rules_out(worst, live, before, was_live, other, was_live & carried, 0, @limit)
 
   claim Search { ..self, rivals: @rivals + 1 }.has_found(worst, live, 1)
 
   prove every tune in @shelf.tunes {
-    way_cost(light, tune, probe.way) == for_free(way_cost(@hymn, tune, probe.way))
+    way_cost(stressless, tune, rival.way) == for_free(way_cost(@hymn, tune, rival.way))
   } by {
-    light_hymn_is_free(light, @hymn, tune, probe.way)
+    stressless_hymn_is_free(stressless, @hymn, tune, rival.way)
   }
 }
 

@@ -157,18 +157,19 @@ spec fn are_pairings_beyond(
     and every index in 0..tunes.size { has_if_beyond(found, index, tunes, hymn, standard) }
 }
 
-// A search for a hymn without its stresses finds each tune that suits it at any penalty, in the way
+// A search for the stressless hymn finds each tune that suits the hymn at any penalty, in the way
 // that it's sung, and in the order in which ties are settled.
 proof fn finds_singable(
   found: [Pairing],
   tunes: [Tune],
   hymn: Hymn,
-  light: Hymn,
+  stressless: Hymn,
   standard: Standard,
 ) {
   spec free = Standard { ..standard, max_penalty: 0 }
 
-  require is_light_copy(light, hymn), are_best_pairings(found, tunes, light, free, tunes.size)
+  require is_stressless_copy(stressless, hymn),
+    are_best_pairings(found, tunes, stressless, free, tunes.size)
 
   claim every i, pairing in found {
     tunes.get(pairing.tune) is some(tune)
@@ -183,13 +184,13 @@ proof fn finds_singable(
       or any pairing in found { pairing.tune == index }
   }
 
-  best_are_all(found, tunes, light, free)
+  best_are_all(found, tunes, stressless, free)
   prove every index in 0..tunes.size {
-    way_of(light, tunes[index]) == way_of(hymn, tunes[index])
-      and hymn_cost(light, tunes[index]) is none | some(0)
+    way_of(stressless, tunes[index]) == way_of(hymn, tunes[index])
+      and hymn_cost(stressless, tunes[index]) is none | some(0)
   } by {
-    light_hymn_is_free(light, hymn, tunes[index], :as_written)
-    light_hymn_is_free(light, hymn, tunes[index], :in_pairs)
-    light_hymn_is_free(light, hymn, tunes[index], :twice_through)
+    stressless_hymn_is_free(stressless, hymn, tunes[index], :as_written)
+    stressless_hymn_is_free(stressless, hymn, tunes[index], :in_pairs)
+    stressless_hymn_is_free(stressless, hymn, tunes[index], :twice_through)
   }
 }
