@@ -1,14 +1,14 @@
 // Scores a hymn against a shelf of tunes, with one tune in each lane of a block.
-//
-// Bytes hold any penalty that's worth singing, and since nothing is ever subtracted, a sum that
-// stops at too_high leaves all the lower ones exact.
 
 part proofs/scan_lines, proofs/scan_passes, proofs/scan_routes, proofs/scan
 
-import masks
 import ./doubling { Way, part_for }
 import ./passes { pass_at }
 import ./route { cost_after_pass, cost_before }
+import ./rows {
+  ExactPenalty, Row, agrees, capped, code_cost, greater, is_without, lanes_within, lesser,
+  looked_up, penalties_on, plus, too_high, unsingable, where_at_least, without,
+}
 import ./rules {
   both, either, is_allowed, is_no_worse, line_cost, lines_cost, lines_of, part_of, rest_of_line,
   run_cost, syllable_cost, way_cost, worst_cost,
@@ -24,18 +24,7 @@ import ./shelves {
 }
 import ./stressless { for_free, is_stressless_copy, stressless_hymn_is_free }
 import ./tunes { Familiarity, Note, Phrase, Tune, phrases_of, section_in_phrases }
-import ./underlay { penalties }
 import ./words { Hymn, Line, Stress, Syllable, Verse, with_refrain }
-
-// A penalty for each tune of a block.
-pub type Row = [u8; lane_count]
-
-// Also stands for something that can't be sung.
-pub const too_high: u8 = 255
-
-pub type ExactPenalty = u8 where it < too_high
-
-const unsingable: Row = [too_high; lane_count]
 
 // A hymn, with what's asked of it again for each shelf worked out once. `bits` has an item for each
 // line, and each verse says where its own begin.
@@ -837,75 +826,4 @@ inline fn with_every_slur(phrase: ShelvedPhrase, rows: [Codes], syllables: [Syll
   }
 
   cost
-}
-
-inline fn penalties_on(beats: Codes, stress: Stress) -> Row {
-  claim every k in 0..lane_count { result[k] == code_cost(stress, beats[k]) }
-
-  looked_up(penalties[Int(stress)], beats)
-}
-
-inline fn looked_up(values: [u8; 16], codes: Codes) -> Row {
-  claim every k in 0..lane_count { result[k] == values[codes[k]] }
-
-  var found = unsingable
-  for k in 0..lane_count { found[k] = values[Int(codes[k])] }
-  found
-}
-
-inline fn plus(a: Row, b: Row) -> Row {
-  claim every k in 0..lane_count { result[k] == min(a[k] + b[k], too_high) }
-
-  var sum = a
-  for k in 0..lane_count { sum[k] = a[k].saturating_add(b[k]) }
-  sum
-}
-
-// Rules out the lanes whose counts are too low.
-inline fn where_at_least(counts: Codes, least: u8, row: Row) -> Row {
-  claim every k in 0..lane_count {
-    result[k] == if counts[k] < least { too_high } else { row[k] }
-  }
-
-  var kept = row
-  for k in 0..lane_count {
-    kept[k] = if counts[k] < least { too_high } else { row[k] }
-  }
-
-  kept
-}
-
-// Rules out the lanes in which the other row is 0.
-inline fn without(row: Row, other: Row) -> Row {
-  claim is_without(result, row, other)
-
-  var kept = row
-  for k in 0..lane_count {
-    kept[k] = if other[k] == 0 { too_high } else { row[k] }
-  }
-
-  kept
-}
-
-inline fn lesser(a: Row, b: Row) -> Row {
-  claim every k in 0..lane_count { result[k] == min(a[k], b[k]) }
-
-  var least = a
-  for k in 0..lane_count { least[k] = min(a[k], b[k]) }
-  least
-}
-
-inline fn greater(a: Row, b: Row) -> Row {
-  claim every k in 0..lane_count { result[k] == max(a[k], b[k]) }
-
-  var most = a
-  for k in 0..lane_count { most[k] = max(a[k], b[k]) }
-  most
-}
-
-pub inline fn lanes_within(row: Row, limit: u8) -> u64 {
-  claim every k in 0..lane_count { has_bit(result, k) == (row[k] <= limit) }
-  claim (result == 0) == every k in 0..lane_count { row[k] > limit }
-
-  masks.bitmask_x64(k => row[k] <= limit)
 }

@@ -52,12 +52,6 @@ pub spec fn Search.has_found(self, worst: [Row], live: u64, count: Int) -> Bool 
     }
 }
 
-spec fn is_without(row: Row, before: Row, other: Row) -> Bool {
-  every k in 0..lane_count {
-    row[k] == if other[k] == 0 { too_high } else { before[k] }
-  }
-}
-
 // Whether the contested blocks, but for those that are left, have lost the other scan's tunes.
 spec fn rules_out(
   worst: [Row],

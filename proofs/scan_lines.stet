@@ -2,20 +2,6 @@
 
 part of scan
 
-// A cost as a lane holds it.
-spec fn capped(cost: Int?) -> Int { min(cost else too_high, too_high) }
-
-spec fn code_cost(stress: Stress, code: Int) -> Int {
-  claim 0 <= result <= too_high
-
-  match code {
-    0 => syllable_cost(stress, :weak)
-    1 => syllable_cost(stress, :medium)
-    2 => syllable_cost(stress, :strong)
-    else => too_high
-  }
-}
-
 spec fn cost_on_row(rows: [Codes], row: Int, lane: Int, syllables: [Syllable], index: Int) -> Int {
   syllable = syllables.get(index) else return too_high
   code_cost(syllable.stress, code_at(rows, row, lane))
@@ -105,11 +91,6 @@ spec fn is_after_slots(phrase: ShelvedPhrase, position: Int, slot: Int) -> Bool 
 
 spec fn is_band(phrase: ShelvedPhrase, slot: Int, extras: Int, low: Int, high: Int) -> Bool {
   low == max(extras - (phrase.slots.size - slot), 0) and high == min(slot, extras)
-}
-
-// Whether a value is a cost, as far as a search with this limit can tell.
-pub spec fn agrees(value: Int, cost: Int?, limit: Int) -> Bool {
-  min(value, limit + 1) == min(capped(cost), limit + 1)
 }
 
 pub spec fn are_blocks_of(live: u64, shelf: Shelf) -> Bool {
