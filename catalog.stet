@@ -5,9 +5,10 @@ part proofs/catalog
 import masks
 import sorted/numbers
 import ./doubling { Part, Way }
+import ./query { Query, QueryVerse }
 import ./rows { ExactPenalty, Row, lanes_within }
 import ./rules { lines_cost, lines_of, way_cost, way_of }
-import ./scan { Query, QueryVerse, Scanner, Search, shelf_is_out }
+import ./scan { Scanner, Search, shelf_is_out }
 import ./set_bits { set_bits }
 import ./shelved_routes { Route, SizeBounds }
 import ./shelves { Rack, are_racks_of, are_rising, is_ranking, lane_count, shelve }

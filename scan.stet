@@ -4,6 +4,7 @@ part proofs/scan_lines, proofs/scan_passes, proofs/scan_routes, proofs/scan
 
 import ./doubling { Way, part_for }
 import ./passes { pass_at }
+import ./query { Query, QueryVerse, are_bits_of, has_stress, has_stresses_of }
 import ./route { cost_after_pass, cost_before }
 import ./rows {
   ExactPenalty, Row, agrees, capped, code_cost, greater, is_without, lanes_within, lesser,
@@ -15,63 +16,16 @@ import ./rules {
 }
 import ./set_bits { set_bits }
 import ./shelved_routes {
-  LineCounts, Route, ShelvedPass, Sizes, Step, are_passes_of, are_sizes_of, counts_from, max_forms,
-  serve_verse, sizes_of, steps_cost, unshelved,
+  LineCounts, Route, ShelvedPass, Step, are_passes_of, are_sizes_of, counts_from, max_forms,
+  serve_verse, steps_cost, unshelved,
 }
 import ./shelves {
   Codes, Rack, Shelf, ShelvedPhrase, StressBits, bit_positions, code_at, forms_row, lane_count,
-  optional_before, stress_bit, unslurred_before,
+  optional_before, unslurred_before,
 }
 import ./stressless { for_free, is_stressless_copy, stressless_hymn_is_free }
 import ./tunes { Familiarity, Note, Phrase, Tune, phrases_of, section_in_phrases }
-import ./words { Hymn, Line, Stress, Syllable, Verse, with_refrain }
-
-// A hymn, with what's asked of it again for each shelf worked out once. `bits` has an item for each
-// line, and each verse says where its own begin.
-pub data Query { verses: List<QueryVerse>, bits: List<StressBits>, hymn: ProofOnly<Hymn> }
-pub data QueryVerse { lines: List<read Line>, sizes: Sizes, first_line: Size }
-
-pub inline fn Query.of(hymn: Hymn) -> Query {
-  claim result.hymn == hymn and result.is_valid()
-
-  words.prefetch(hymn)
-  var verses = List<QueryVerse>(), bits = List<StressBits>()
-  verses.reserve_exact(hymn.verses.size)
-  bits.reserve_exact(hymn.verses.sum(verse => verse.lines.size + hymn.refrain.size))
-  for v, verse in hymn.verses {
-    invariant verses.size == v and every u in 0..v { verses[u].is_of(lines_of(hymn, u), bits) }
-
-    lines = with_refrain(verse, hymn.refrain)
-    first_line = bits.size
-    spec before = bits
-    for at, line in lines {
-      invariant bits.size == before.size + at and bits[..before.size] == before
-      invariant every i in 0..at {
-        has_stresses_of(bits[before.size + i], lines[i].syllables, 0)
-      }
-
-      bits.push(stresses_of(line))
-    }
-
-    sizes = sizes_of(lines, line => line.syllables.size)
-    verses.push(QueryVerse { lines, sizes, first_line })
-  }
-
-  Query { verses, bits, hymn: proof_only(hymn) }
-}
-
-inline fn stresses_of(line: Line) -> StressBits {
-  claim has_stresses_of(result, line.syllables, 0)
-
-  var bits: StressBits = 0
-  for at, syllable in reverse line.syllables.first_items(bit_positions) {
-    invariant has_stresses_of(bits, line.syllables, at)
-
-    bits = (bits <<% 2) | stress_bit(syllable.stress)
-  }
-
-  bits
-}
+import ./words { Hymn, Line, Stress, Syllable, Verse }
 
 // A syllable that costs something in some tune, and the row of the beats that it begins on.
 data Term { row: Size, stress: Stress }

@@ -5,10 +5,10 @@
 part proofs/stressless
 
 import ./doubling { Way }
+import ./query { Query, QueryVerse }
 import ./rules {
   lines_of, part_of, rest_of_line, run_cost, sections_cost, sections_of, verse_cost, way_cost,
 }
-import ./scan { Query, QueryVerse }
 import ./tunes { Note, Phrase, Section, Tune }
 import ./words { Hymn, Line, Syllable, Verse }
 

@@ -7,9 +7,9 @@ import ./catalog { Catalog, Hit, Wanted, are_catalogs_of, catalogs_of, penalty_o
 import ./doubling { Way }
 import ./layout { Layout }
 import ./melodies { are_melodies_of, melodies_of }
+import ./query { Query }
 import ./rows { ExactPenalty, too_high }
 import ./rules { hymn_cost, way_of }
-import ./scan { Query }
 import ./stressless {
   is_stressless_copy, stressless_hymn_is_free, stressless_lines, stressless_query,
 }

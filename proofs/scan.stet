@@ -2,20 +2,6 @@
 
 part of scan
 
-pub spec fn Query.is_valid(self) -> Bool {
-  @verses.size == @hymn.verses.size
-    and every v in 0..@verses.size { @verses[v].is_of(lines_of(@hymn, v), @bits) }
-}
-
-spec fn QueryVerse.is_of(self, lines: [Line], bits: [StressBits]) -> Bool {
-  @lines == lines
-    and are_sizes_of(@sizes, @lines)
-    and @first_line + @lines.size <= bits.size
-    and every i in 0..@lines.size {
-      has_stresses_of(bits[@first_line + i], @lines[i].syllables, 0)
-    }
-}
-
 // What one scan of a rack is about. It leaves out the tunes that the first `rivals` ways can carry.
 pub spec data Search {
   shelf: Shelf,

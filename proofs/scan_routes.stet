@@ -2,29 +2,6 @@
 
 part of scan
 
-spec fn QueryVerse.is_valid(self, bits: [StressBits]) -> Bool {
-  @has_sizes() and are_bits_of(bits, @lines)
-}
-
-pub spec fn QueryVerse.has_sizes(self) -> Bool { @lines.size > 0 and are_sizes_of(@sizes, @lines) }
-
-spec fn are_bits_of(bits: [StressBits], lines: [Line]) -> Bool {
-  lines.size <= bits.size
-    and every i in 0..lines.size { has_stresses_of(bits[i], lines[i].syllables, 0) }
-}
-
-// Whether a set has just the stresses of the syllables from `first` on.
-spec fn has_stresses_of(bits: StressBits, syllables: [Syllable], first: Int) -> Bool {
-  every p in 0..bit_positions {
-    has_bit(bits, 2 * p) == has_stress(syllables, first + p, :unstressed)
-      and has_bit(bits, 2 * p + 1) == has_stress(syllables, first + p, :stressed)
-  }
-}
-
-spec fn has_stress(syllables: [Syllable], index: Int, stress: Stress) -> Bool {
-  0 <= index < min(syllables.size, bit_positions) and syllables[index].stress == stress
-}
-
 spec fn Term.bit(self, first_row: Int) -> Int {
   2 * (@row - first_row) + if @stress is :stressed { 1 } else { 0 }
 }
