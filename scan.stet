@@ -1,6 +1,6 @@
 // Scores a hymn against a shelf of tunes, with one tune in each lane of a block.
 
-part proofs/scan_lines, proofs/scan_passes, proofs/scan_routes, proofs/scan
+part proofs/scan_passes, proofs/scan_routes, proofs/scan
 
 import ./doubling { Way, part_for }
 import ./passes { pass_at }
@@ -11,8 +11,8 @@ import ./rows {
   looked_up, penalties_on, plus, too_high, unsingable, where_at_least, without,
 }
 import ./rules {
-  both, either, is_allowed, is_no_worse, line_cost, lines_cost, lines_of, part_of, rest_of_line,
-  run_cost, syllable_cost, way_cost, worst_cost,
+  both, either, is_allowed, is_no_worse, line_cost, lines_cost, lines_of, part_of, run_cost,
+  way_cost, worst_cost,
 }
 import ./set_bits { set_bits }
 import ./shelved_routes {
@@ -21,10 +21,10 @@ import ./shelved_routes {
 }
 import ./shelves {
   Codes, Rack, Shelf, ShelvedPhrase, StressBits, bit_positions, code_at, forms_row, lane_count,
-  optional_before, unslurred_before,
 }
+import ./slurs { lane_gives_line_cost, lanes_give_line_costs, line_penalties, slurred_cost }
 import ./stressless { for_free, is_stressless_copy, stressless_hymn_is_free }
-import ./tunes { Familiarity, Note, Phrase, Tune, phrases_of, section_in_phrases }
+import ./tunes { Familiarity, Tune, phrases_of, section_in_phrases }
 import ./words { Hymn, Line, Stress, Syllable, Verse }
 
 // A syllable that costs something in some tune, and the row of the beats that it begins on.
@@ -633,150 +633,6 @@ inline fn plus_pass(
     line = lines[first_line + p]
     proof lanes_give_line_costs(shelf, block, pass.first_phrase + p, line)
     cost = plus(cost, line_penalties(phrase, rows, line.syllables, edit by_extras))
-  }
-
-  cost
-}
-
-// Chooses the slurs in a line by a dynamic program. An extra is a syllable that begins on a note
-// which could have been slurred.
-inline fn line_penalties(
-  phrase: ShelvedPhrase,
-  rows: [Codes],
-  syllables: [Syllable],
-  edit best: List<Row>,
-) -> Row {
-  proved require phrase.is_valid()
-  claim every k in 0..lane_count { result[k] == lane_line_cost(phrase, rows, k, syllables) }
-
-  if not (phrase.fewest_syllables <= syllables.size <= phrase.most_syllables) { return unsingable }
-  extras = syllables.size - phrase.fewest_syllables
-  if extras == 0 { return with_every_slur(phrase, rows, syllables) }
-  if extras == 1 { return with_few_extras<2>(phrase, rows, syllables) }
-  if extras == 2 { return with_few_extras<3>(phrase, rows, syllables) }
-
-  // best[n] is the least penalty for the notes so far, with n extras among them. It's only kept for
-  // each n from low to high, which are those that the slots so far allow and the rest can complete.
-  beats = rows[phrase.first_row..]
-  best.grow_to(extras + 1, unsingable)
-  best[0] = [0; lane_count]
-  var low = 0, high = 0, slot = 0
-  for position in 0..phrase.fewest_syllables {
-    invariant is_after_slots(phrase, position, slot)
-      and is_band(phrase, slot, extras, low, high)
-      and best.size > extras
-    invariant every n in low..high + 1 {
-      is_cost_row(best[n], phrase, rows, syllables, position, slot, n)
-    }
-
-    for n in low..high + 1 {
-      invariant every m in low..n {
-        is_cost_row(best[m], phrase, rows, syllables, position + 1, slot, m)
-      }
-
-      best[n] = plus(best[n], penalties_on(beats[position], syllables[position + n].stress))
-    }
-
-    while slot < phrase.slots.size and phrase.slots[slot] == position + 1 {
-      invariant phrase.is_point(position + 1, slot)
-        and is_band(phrase, slot, extras, low, high)
-        and best.size > extras
-
-      if high < extras {
-        high += 1
-        best[high] = unsingable
-      }
-
-      for n in reverse low + 1..high + 1 {
-        invariant every m in n..high + 1 {
-          is_cost_row(best[m], phrase, rows, syllables, position + 1, slot + 1, m)
-        }
-
-        extra = penalties_on(beats[phrase.fewest_syllables + slot], syllables[position + n].stress)
-        best[n] = lesser(best[n], plus(best[n - 1], extra))
-      }
-
-      slot += 1
-      low = max(low, extras - (phrase.slots.size - slot))
-    }
-  }
-
-  best[extras]
-}
-
-// The same program for `counts` - 1 extras, with its rows in registers.
-inline fn with_few_extras<counts>(
-  phrase: ShelvedPhrase,
-  rows: [Codes],
-  syllables: [Syllable],
-) -> Row {
-  proved require phrase.is_valid()
-  claim is_cost_row(
-    result,
-    phrase,
-    rows,
-    syllables,
-    phrase.fewest_syllables,
-    phrase.slots.size,
-    counts - 1,
-  )
-
-  beats = rows[phrase.first_row..]
-  var best = [unsingable; counts], slot = 0
-  best[0] = [0; lane_count]
-  for position in 0..phrase.fewest_syllables {
-    invariant is_after_slots(phrase, position, slot)
-    invariant every n in 0..counts {
-      is_cost_row(best[n], phrase, rows, syllables, position, slot, n)
-    }
-
-    near = syllables[position..position + counts]
-    for n in 0..counts {
-      invariant every m in 0..n {
-        is_cost_row(best[m], phrase, rows, syllables, position + 1, slot, m)
-      }
-
-      invariant every m in n..counts {
-        is_cost_row(best[m], phrase, rows, syllables, position, slot, m)
-      }
-
-      best[n] = plus(best[n], penalties_on(beats[position], near[n].stress))
-    }
-
-    while slot < phrase.slots.size and phrase.slots[slot] == position + 1 {
-      invariant phrase.is_point(position + 1, slot)
-      invariant every n in 0..counts {
-        is_cost_row(best[n], phrase, rows, syllables, position + 1, slot, n)
-      }
-
-      for n in reverse 1..counts {
-        invariant every m in 0..n {
-          is_cost_row(best[m], phrase, rows, syllables, position + 1, slot, m)
-        }
-
-        invariant every m in n..counts {
-          is_cost_row(best[m], phrase, rows, syllables, position + 1, slot + 1, m)
-        }
-
-        extra = penalties_on(beats[phrase.fewest_syllables + slot], near[n].stress)
-        best[n] = lesser(best[n], plus(best[n - 1], extra))
-      }
-
-      slot += 1
-    }
-  }
-
-  best[counts - 1]
-}
-
-inline fn with_every_slur(phrase: ShelvedPhrase, rows: [Codes], syllables: [Syllable]) -> Row {
-  proved require phrase.is_valid()
-  claim is_cost_row(result, phrase, rows, syllables, syllables.size, phrase.slots.size, 0)
-
-  beats = rows[phrase.first_row..]
-  var cost: Row = [0; lane_count]
-  for position, syllable in syllables {
-    cost = plus(cost, penalties_on(beats[position], syllable.stress))
   }
 
   cost

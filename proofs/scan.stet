@@ -89,6 +89,37 @@ proof fn Search.takes_rival(
   }
 }
 
+pub spec fn are_blocks_of(live: u64, shelf: Shelf) -> Bool {
+  every block in 0..64 {
+    if has_bit(live, block) { block < shelf.known.size }
+  }
+}
+
+// Whether `best` is what an outcome says it is. It needn't be right for tunes that are already out.
+spec fn is_outcome(
+  outcome: Outcome,
+  best: [Row],
+  worst: [Row],
+  shelf: Shelf,
+  lines: [Line],
+  live: u64,
+  limit: Int,
+) -> Bool {
+  every block in 0..shelf.known.size {
+    every k in 0..lane_count {
+      if shelf.tune_at(block, k) is some(tune) {
+        match outcome {
+          :no_route => lines_cost(lines, tune.sections) is none
+          :costs_nothing => lines_cost(lines, tune.sections) == 0
+          :scored => if has_bit(live, block) and worst.get(block) is some(row) and row[k] <= limit {
+            block < best.size and agrees(best[block][k], lines_cost(lines, tune.sections), limit)
+          }
+        }
+      }
+    }
+  }
+}
+
 spec fn is_start(row: Row, known: Row, min_familiarity: Int) -> Bool {
   every k in 0..lane_count {
     row[k] == if known[k] > min_familiarity { 0 } else { too_high }

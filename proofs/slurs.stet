@@ -1,6 +1,6 @@
 // Why a lane's sums and minimums give a line's cost.
 
-part of scan
+part of slurs
 
 spec fn cost_on_row(rows: [Codes], row: Int, lane: Int, syllables: [Syllable], index: Int) -> Int {
   syllable = syllables.get(index) else return too_high
@@ -44,7 +44,7 @@ spec fn lane_cost(
 }
 
 // The same with no extras.
-spec fn slurred_cost(
+pub spec fn slurred_cost(
   phrase: ShelvedPhrase,
   rows: [Codes],
   lane: Int,
@@ -59,7 +59,7 @@ spec fn slurred_cost(
     + cost_on_row(rows, phrase.first_row + position - 1, lane, syllables, position - 1)
 }
 
-spec fn lane_line_cost(
+pub spec fn lane_line_cost(
   phrase: ShelvedPhrase,
   rows: [Codes],
   lane: Int,
@@ -93,38 +93,7 @@ spec fn is_band(phrase: ShelvedPhrase, slot: Int, extras: Int, low: Int, high: I
   low == max(extras - (phrase.slots.size - slot), 0) and high == min(slot, extras)
 }
 
-pub spec fn are_blocks_of(live: u64, shelf: Shelf) -> Bool {
-  every block in 0..64 {
-    if has_bit(live, block) { block < shelf.known.size }
-  }
-}
-
-// Whether `best` is what an outcome says it is. It needn't be right for tunes that are already out.
-spec fn is_outcome(
-  outcome: Outcome,
-  best: [Row],
-  worst: [Row],
-  shelf: Shelf,
-  lines: [Line],
-  live: u64,
-  limit: Int,
-) -> Bool {
-  every block in 0..shelf.known.size {
-    every k in 0..lane_count {
-      if shelf.tune_at(block, k) is some(tune) {
-        match outcome {
-          :no_route => lines_cost(lines, tune.sections) is none
-          :costs_nothing => lines_cost(lines, tune.sections) == 0
-          :scored => if has_bit(live, block) and worst.get(block) is some(row) and row[k] <= limit {
-            block < best.size and agrees(best[block][k], lines_cost(lines, tune.sections), limit)
-          }
-        }
-      }
-    }
-  }
-}
-
-proof fn lanes_give_line_costs(shelf: Shelf, block: Int, index: Int, line: Line) {
+pub proof fn lanes_give_line_costs(shelf: Shelf, block: Int, index: Int, line: Line) {
   require shelf.is_packed(), 0 <= block < shelf.known.size, 0 <= index < shelf.phrases.size
   claim every k in 0..lane_count {
     if shelf.tune_at(block, k) is some(tune) { gives_cost(shelf, block, k, tune, index, line) }
@@ -165,7 +134,7 @@ spec fn gives_cost(
 }
 
 // A lane that holds a phrase gives the rules' cost for any line.
-proof fn lane_gives_line_cost(
+pub proof fn lane_gives_line_cost(
   shelved: ShelvedPhrase,
   rows: [Codes],
   lane: Int,
