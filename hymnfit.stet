@@ -6,6 +6,7 @@ import ./choices
 import ./doubling
 import ./layout
 import ./service
+import ./shortages
 import ./tunebook
 import ./tunes
 import ./underlay
@@ -44,5 +45,5 @@ pub type Pairing = tunebook.Pairing
 
 pub type Service = service.Service
 pub type ChoiceError = choices.ChoiceError
-pub type TooFewTunes = service.TooFewTunes
+pub type TooFewTunes = shortages.TooFewTunes
 pub type ServiceTooLarge = service.ServiceTooLarge

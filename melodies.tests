@@ -1,6 +1,7 @@
 // A book may hold one melody several times, under names that match.
 
-import ./service { Service, TooFewTunes }
+import ./service { Service }
+import ./shortages { TooFewTunes }
 import ./tunebook { Pairing, Tunebook }
 import ./tunes { Tune }
 import ./words { Hymn }

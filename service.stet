@@ -5,26 +5,13 @@ part proofs/service
 import graph { Network }
 import ./choices { ChoiceError, are_in_book, choice_at, chosen_pairings, keeps_choices }
 import ./melodies { count_melodies, is_same_melody, melodies_among }
-import ./tunebook { Pairing, Standard, Tunebook, is_suited, suited_cost }
+import ./shortages { TooFewTunes, are_indexes, has_all_for, is_real, shortage_of }
+import ./tunebook { Pairing, Standard, Tunebook, is_suited }
 import ./tunes { Tune }
 import ./words { Hymn }
 
 // Holds a pairing for each hymn, in the hymns' order.
 pub data Service { pairings: List<Pairing> }
-
-// These hymns outnumber the melodies that suit any of them, so the service needs other words, a
-// looser standard or fewer choices. Both lists hold indexes, in rising order. `tunes` has every
-// entry that suits one of the hymns, and `duplicate_count` of them are the same melody as an
-// earlier one. For a hymn with a choice, only that entry counts.
-pub data TooFewTunes { hymns: List<Size>, tunes: List<Size>, duplicate_count: Size = 0 }
-
-pub fn TooFewTunes.melody_count(self) -> Int { @tunes.size - @duplicate_count }
-
-TooFewTunes is Shown {
-  fn text(self) -> Text {
-    "only {@melody_count().with_noun("tune", "tunes")} would do for the hymns at indexes {@hymns}"
-  }
-}
 
 // The solver's costs have 32 bits, which a penalty times the number of hymns outgrows at about 40
 // million.
@@ -162,51 +149,6 @@ spec fn is_service(pairings: [Pairing], tunes: [Tune], hymns: [Hymn], standard: 
   }
 }
 
-// Whether an entry suits a hymn, and is the one that's chosen for it if any is.
-spec fn may_have(tunes: [Tune], index: Int, hymn: Hymn, choice: Int?, standard: Standard) -> Bool {
-  suited_cost(tunes, index, hymn, standard) is not none and (choice is none or choice == index)
-}
-
-// Whether it lists just the entries that one of its hymns may have, and counts their melodies, and
-// the hymns outnumber those.
-spec fn is_real(
-  shortage: TooFewTunes,
-  book: Tunebook,
-  hymns: [Hymn],
-  choices: [Int?],
-  standard: Standard,
-) -> Bool {
-  are_indexes(shortage.hymns, hymns.size)
-    and (every h in shortage.hymns {
-      has_all_for(shortage.tunes, book.tunes, hymns[h], choice_at(choices, h), standard)
-    })
-    and (every index in shortage.tunes {
-      any h in shortage.hymns {
-        may_have(book.tunes, index, hymns[h], choice_at(choices, h), standard)
-      }
-    })
-    and shortage.melody_count() == melodies_among(shortage.tunes, book.melodies).size()
-    and shortage.melody_count() < shortage.hymns.size
-}
-
-spec fn are_indexes(indexes: [Size], end: Int) -> Bool {
-  every i in 0..indexes.size {
-    indexes[i] < end and every j in 0..i { indexes[j] < indexes[i] }
-  }
-}
-
-spec fn has_all_for(
-  listed: [Size],
-  tunes: [Tune],
-  hymn: Hymn,
-  choice: Int?,
-  standard: Standard,
-) -> Bool {
-  every index in 0..tunes.size {
-    not may_have(tunes, index, hymn, choice, standard) or listed.has(index)
-  }
-}
-
 // Returns enough of a hymn's best pairings to have `count` melodies, or else all of them. The other
 // hymns can't take all of those melodies, so it never needs a worse one.
 fn candidates_for(book: Tunebook, hymn: Hymn, standard: Standard, count: Size) -> List<Pairing> {
@@ -333,28 +275,6 @@ fn cheapest_matching(offers: [Offer], costs: [u32], hymn_count: Size) -> List<In
   }
 
   picks
-}
-
-// Lists these hymns' candidates, or returns none if they have a melody for each hymn.
-fn shortage_of(
-  take hymns: List<Size>,
-  candidates: [List<Pairing>],
-  melodies: [Size],
-) -> TooFewTunes? {
-  claim if result is some(shortage) {
-    shortage.hymns == old hymns and shortage.is_true_of(candidates, melodies)
-  }
-
-  entries = hymns.flat_map(hymn => candidates[hymn].map(pairing => pairing.tune))
-  tunes = Set.of(entries).keys().sorted()
-
-  // Without this step, the proof is too long a search for an app that relies on it.
-  prove (every index in entries { tunes.has(index) })
-    and every index in tunes { entries.has(index) }
-
-  melody_count = count_melodies(tunes, melodies)
-  if melody_count >= hymns.size { return none }
-  TooFewTunes { hymns, duplicate_count: tunes.size - melody_count, tunes }
 }
 
 fn indexes_of_true(flags: [Bool]) -> List<Size> {

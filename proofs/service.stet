@@ -22,20 +22,6 @@ spec fn are_candidates(
       or has_all_for(best.map(pairing => pairing.tune), book.tunes, hymn, choice, standard))
 }
 
-// Whether it lists just its hymns' candidates, and the hymns outnumber their melodies.
-spec fn TooFewTunes.is_true_of(self, candidates: [List<Pairing>], melodies: [Size]) -> Bool {
-  (every h in @hymns {
-    h < candidates.size and every pairing in candidates[h] { @tunes.has(pairing.tune) }
-  })
-    and (every index in @tunes {
-      index < melodies.size and any h in @hymns {
-        any pairing in candidates[h] { pairing.tune == index }
-      }
-    })
-    and @melody_count() == melodies_among(@tunes, melodies).size()
-    and @melody_count() < @hymns.size
-}
-
 proof fn shortages_are_real(
   candidates: [List<Pairing>],
   book: Tunebook,
