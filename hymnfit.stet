@@ -5,6 +5,7 @@ pub module
 import ./choices
 import ./doubling
 import ./layout
+import ./matching
 import ./service
 import ./shortages
 import ./tunebook
@@ -46,4 +47,4 @@ pub type Pairing = tunebook.Pairing
 pub type Service = service.Service
 pub type ChoiceError = choices.ChoiceError
 pub type TooFewTunes = shortages.TooFewTunes
-pub type ServiceTooLarge = service.ServiceTooLarge
+pub type ServiceTooLarge = matching.ServiceTooLarge

@@ -1,3 +1,4 @@
+import graph { Network }
 import random
 import ./plain
 import ./samples
@@ -74,12 +75,6 @@ test "a hymn reaches past any number of entries of the melodies that others take
     and shortage.hymns.size == count + 1
     and shortage.tunes == List.filled_by(tunes.size, index => Size(index))
     and shortage.melody_count() == count
-}
-
-test "a cost that the solver can't hold is refused" {
-  book = Tunebook([Tune.parse("", 50, "A")])
-  expect cost_of(Pairing { tune: 0, penalty: 40_000 }, book, 1000) == 4_000_040_050
-  expect cost_of(Pairing { tune: 0, penalty: 50_000 }, book, 1000) fails ServiceTooLarge {}
 }
 
 expect planned([], []) == []

@@ -2,10 +2,6 @@
 
 part of service
 
-spec fn Offer.is_among(self, candidates: [List<Pairing>]) -> Bool {
-  candidates.get(@hymn) is some(best) and best.has(@pairing)
-}
-
 // Whether the hymn may have each of these, and no others unless they have `count` melodies.
 spec fn are_candidates(
   best: [Pairing],
