@@ -2,7 +2,7 @@
 
 import random { Rng }
 import ./plain
-import ./samples
+import ./samples { one_of }
 import ./shelved_routes { max_forms }
 import ./shelves { max_blocks }
 import ./tunebook { Standard, Tunebook }
@@ -14,16 +14,16 @@ fn tune_in(edit rng: Rng, meter: [Int], slur_chance: F64) -> Tune {
   for size in meter {
     var notes = List<Note>()
     for _ in 0..size {
-      notes.push(Note { name: "A", beat: Beat.all[rng.below(3)] })
+      notes.push(Note { name: "A", beat: one_of(edit rng, Beat.all) })
       while rng.chance(slur_chance) {
-        notes.push(Note { name: "B", beat: Beat.all[rng.below(3)], slur: :optional })
+        notes.push(Note { name: "B", beat: one_of(edit rng, Beat.all), slur: :optional })
       }
     }
 
     if not sections.is_empty() and rng.chance(0.2) {
       sections[sections.size - 1].phrases.push(Phrase { notes })
     } else {
-      sections.push(Section { phrases: [Phrase { notes }], repeat: Repeat.all[rng.below(3)] })
+      sections.push(Section { phrases: [Phrase { notes }], repeat: one_of(edit rng, Repeat.all) })
     }
   }
 
@@ -36,7 +36,7 @@ fn tune_in(edit rng: Rng, meter: [Int], slur_chance: F64) -> Tune {
 }
 
 fn agrees_with_plain(edit rng: Rng, tunes: [Tune], max_penalty: Size) -> Bool {
-  hymn = samples.hymn_for(edit rng, tunes[rng.below(tunes.size)])
+  hymn = samples.hymn_for(edit rng, one_of(edit rng, tunes))
   standard = Standard { max_penalty, min_familiarity: 25 * rng.below(2) }
   Tunebook(tunes).pairings(hymn, standard) == plain.pairings(hymn, tunes, standard)
 }

@@ -2,6 +2,7 @@
 
 import random { Rng }
 import unicode
+import ./samples { one_of }
 import ./tunes { Tune }
 import ./words { Hymn }
 
@@ -27,8 +28,8 @@ const invisibles: List<Char> = chars_where(char => {
 fn any_gap(edit rng: Rng) -> Text {
   var gap = ""
   for _ in 0..1 + rng.below(2) {
-    gap.push_char(spaces[rng.below(spaces.size)])
-    if rng.chance(0.2) { gap.push_char(invisibles[rng.below(invisibles.size)]) }
+    gap.push_char(one_of(edit rng, spaces))
+    if rng.chance(0.2) { gap.push_char(one_of(edit rng, invisibles)) }
   }
 
   gap
@@ -36,7 +37,7 @@ fn any_gap(edit rng: Rng) -> Text {
 
 // Writes plainly typed text with other spaces and line breaks, and with gaps around some lines.
 fn pasted(edit rng: Rng, typed: Str) -> Text {
-  line_break = line_breaks[rng.below(line_breaks.size)]
+  line_break = one_of(edit rng, line_breaks)
   var text = ""
   for line in typed.split('\n') {
     if rng.chance(0.3) { text.add(any_gap(edit rng)) }
@@ -52,7 +53,7 @@ fn pasted(edit rng: Rng, typed: Str) -> Text {
 }
 
 fn typed_from(edit rng: Rng, pieces: [Text]) -> Text {
-  List.filled_by(1 + rng.below(30), _ => pieces[rng.below(pieces.size)]).join("")
+  List.filled_by(1 + rng.below(30), _ => one_of(edit rng, pieces)).join("")
 }
 
 const words_pieces: List<Text> = [

@@ -1,4 +1,5 @@
 import random
+import ./samples { one_of }
 import ./tunes { Beat, Repeat }
 import ./words { Stress, Syllable }
 
@@ -22,7 +23,7 @@ const odd_texts: List<Text> = [
 
 fn any_text(edit rng: random.Rng, odd_share: F64) -> Text {
   texts = if rng.chance(odd_share) { odd_texts[..] } else { usual_texts[..] }
-  texts[rng.below(texts.size)]
+  one_of(edit rng, texts)
 }
 
 fn any_sung_line(edit rng: random.Rng, odd_share: F64) -> SungLine {
@@ -30,15 +31,15 @@ fn any_sung_line(edit rng: random.Rng, odd_share: F64) -> SungLine {
   for _ in 0..rng.below(5) {
     var notes = List<Note>()
     for _ in 0..1 + rng.below(3) {
-      notes.push(Note { name: any_text(edit rng, odd_share), beat: Beat.all[rng.below(3)] })
+      notes.push(Note { name: any_text(edit rng, odd_share), beat: one_of(edit rng, Beat.all) })
     }
 
     text = any_text(edit rng, odd_share)
-    syllable = Syllable { text, stress: Stress.all[rng.below(3)], ends_word: rng.chance(0.5) }
+    syllable = Syllable { text, stress: one_of(edit rng, Stress.all), ends_word: rng.chance(0.5) }
     syllables.push(SungSyllable { syllable, notes })
   }
 
-  SungLine { line: 0, section: 0, phrase: 0, repeated: Repeat.all[rng.below(3)], syllables }
+  SungLine { line: 0, section: 0, phrase: 0, repeated: one_of(edit rng, Repeat.all), syllables }
 }
 
 test "a line is printed as the general table would print it, whatever it holds" (seed: Int) {

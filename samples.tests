@@ -6,11 +6,13 @@ import ./plain
 import ./tunes { Beat, Note, Phrase, Repeat, Section, Slur, Tune }
 import ./words { Hymn, Line, Stress, Syllable, Verse }
 
+pub fn one_of<T: Copy>(edit rng: Rng, items: [T]) -> T { items[rng.below(items.size)] }
+
 const slurs: [Slur; 6] = [:unslurred, :unslurred, :optional, :optional, :optional, :required]
 
 // Each syllable and note gets a name of its own, so that a test can tell if two are swapped.
 fn any_syllable(edit rng: Rng) -> Syllable {
-  Syllable { text: "s{rng.below(1_000_000)}", stress: Stress.all[rng.below(3)] }
+  Syllable { text: "s{rng.below(1_000_000)}", stress: one_of(edit rng, Stress.all) }
 }
 
 pub fn any_line(edit rng: Rng, longest: Int) -> Line {
@@ -22,8 +24,8 @@ pub fn any_line(edit rng: Rng, longest: Int) -> Line {
 pub fn any_phrase(edit rng: Rng, longest: Int) -> Phrase {
   var notes = List<Note>()
   for index in 0..1 + rng.below(longest) {
-    slur = if index == 0 { Slur.unslurred } else { slurs[rng.below(slurs.size)] }
-    notes.push(Note { name: "n{rng.below(1_000_000)}", beat: Beat.all[rng.below(3)], slur })
+    slur = if index == 0 { Slur.unslurred } else { one_of(edit rng, slurs) }
+    notes.push(Note { name: "n{rng.below(1_000_000)}", beat: one_of(edit rng, Beat.all), slur })
   }
 
   Phrase { notes }
@@ -40,7 +42,7 @@ pub fn any_tune(edit rng: Rng) -> Tune {
   for _ in 0..1 + rng.below(3) {
     var phrases = List<Phrase>()
     for _ in 0..1 + rng.below(2) { phrases.push(any_phrase(edit rng, 4)) }
-    sections.push(Section { phrases, repeat: Repeat.all[rng.below(3)] })
+    sections.push(Section { phrases, repeat: one_of(edit rng, Repeat.all) })
   }
 
   Tune {
@@ -97,7 +99,7 @@ fn line_for(edit rng: Rng, phrase: Phrase) -> Line {
 // metrical psalm.
 pub fn hymn_for(edit rng: Rng, tune: Tune) -> Hymn {
   count = if rng.chance(0.2) { 4 + rng.below(17) } else { 1 + rng.below(3) }
-  way = if rng.chance(0.5) { plain.ways[0] } else { plain.ways[1 + rng.below(2)] }
+  way = if rng.chance(0.5) { plain.ways[0] } else { one_of(edit rng, plain.ways[1..]) }
   var verses = List<Verse>()
   for music in plain.tunes_by_verse(count, tune, way) else List.filled(count, tune) {
     is_stray = rng.chance(min(0.1, 0.3 / F64(count)))
@@ -135,7 +137,7 @@ pub fn tune_like(edit rng: Rng, model: Tune) -> Tune {
   for edit section in tune.sections {
     for edit phrase in section.phrases {
       if rng.chance(0.3) { phrase = any_phrase(edit rng, 4) }
-      for edit note in phrase.notes { note.beat = Beat.all[rng.below(3)] }
+      for edit note in phrase.notes { note.beat = one_of(edit rng, Beat.all) }
     }
   }
 
@@ -155,8 +157,6 @@ pub fn chars_in(categories: [Str], except: Str) -> List<Char> {
   chars.filter(char => not except.contains("{char}"))
 }
 
-pub fn one_of(edit rng: Rng, chars: [Char]) -> Char { chars[rng.below(chars.size)] }
-
 // These all differ, if only by a digit, an accent or a flat.
 const melody_names: List<Text> = [
   "oldhundredth", "old100th", "old104th", "württemberg", "wurttemberg", "chantine", "chantine♭",
@@ -174,7 +174,7 @@ fn any_spelling(edit rng: Rng, name: Str) -> Text {
   var written = ""
   for letter in name.char_list().map(char => "{char}") + [""] {
     while rng.chance(0.2) {
-      written.push_char(one_of(edit rng, name_fillers[rng.below(name_fillers.size)]))
+      written.push_char(one_of(edit rng, one_of(edit rng, name_fillers)))
     }
 
     written.add(if rng.chance(0.5) { unicode.upper(letter) } else { letter })

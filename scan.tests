@@ -1,6 +1,6 @@
 import random
 import ./plain
-import ./samples
+import ./samples { one_of }
 import ./shelves { shelve }
 
 test "a rack gives each way's penalties, whether or not an earlier way would do" (seed: Int) {
@@ -11,7 +11,7 @@ test "a rack gives each way's penalties, whether or not an earlier way would do"
     .sorted_by(tune => -tune.familiarity)
   racks = shelve(tunes, List.filled_by(tunes.size, index => Size(index)), is_doubled: true)
   for _ in 0..3 {
-    hymn = samples.hymn_for(edit rng, tunes[rng.below(tunes.size)])
+    hymn = samples.hymn_for(edit rng, one_of(edit rng, tunes))
     query = Query.of(hymn)
     for rack in racks {
       for way in plain.ways {

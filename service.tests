@@ -1,7 +1,7 @@
 import graph { Network }
 import random
 import ./plain
-import ./samples
+import ./samples { one_of }
 import ./tunes { Tune }
 
 fn planned(hymns: [Str], tunes: [(Int, Str)], standard: Standard = Standard {}) -> List<Size> {
@@ -93,7 +93,7 @@ test "a service is the best of all that are possible, and is refused only if non
     var tunes = List<Tune>(), hymns = List<Hymn>()
     for _ in 0..1 + rng.below(8) { tunes.push(samples.tune_like(edit rng, model)) }
     for _ in 0..1 + rng.below(4) {
-      hymns.push(samples.hymn_for(edit rng, tunes[rng.below(tunes.size)]))
+      hymns.push(samples.hymn_for(edit rng, one_of(edit rng, tunes)))
     }
 
     // In half of the books, no two names match.
@@ -147,7 +147,7 @@ test "a service is the best that keeps its choices, and is refused only if none 
     var tunes = List<Tune>(), hymns = List<Hymn>()
     for _ in 0..1 + rng.below(10) { tunes.push(samples.tune_like(edit rng, model)) }
     for _ in 0..1 + rng.below(4) {
-      hymns.push(samples.hymn_for(edit rng, tunes[rng.below(tunes.size)]))
+      hymns.push(samples.hymn_for(edit rng, one_of(edit rng, tunes)))
     }
 
     melodies = samples.name_melodies(edit rng, edit tunes)
@@ -234,7 +234,7 @@ fn plan_in_whole_book(book: Tunebook, hymns: [Hymn], standard: Standard) -> List
 test "ties between services fall as they do in a search of the whole book" (seed: Int) {
   var rng = random.new(seed), tunes = List<Tune>()
   for _ in 0..1 + rng.below(150) {
-    music = List.filled_by(1 + rng.below(3), _ => ["A ", "*A ", "+A ", "A~*B "][rng.below(4)])
+    music = List.filled_by(1 + rng.below(3), _ => one_of(edit rng, ["A ", "*A ", "+A ", "A~*B "]))
     tunes.push(Tune.parse("", 1 + rng.below(3), music.join("")))
   }
 
@@ -243,7 +243,7 @@ test "ties between services fall as they do in a search of the whole book" (seed
     hymns = List.filled_by(1 + rng.below(most_hymns), _ => {
       Hymn.parse(
         "",
-        List.filled_by(1 + rng.below(4), _ => ["a ", "*a ", "+a "][rng.below(3)]).join(""),
+        List.filled_by(1 + rng.below(4), _ => one_of(edit rng, ["a ", "*a ", "+a "])).join(""),
       )
     })
 

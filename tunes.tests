@@ -1,6 +1,7 @@
 import random { Rng }
 import unicode
 import ./plain
+import ./samples { one_of }
 
 test "marks give beats and slurs" {
   tune = Tune.parse("Tune", 50, "D *G~F#_+E~D C")
@@ -135,8 +136,6 @@ expect "{TuneError.stray_repeat(1, "A~Repeat")}"
   == "line 1: A~Repeat has a note named repeat, so rename it or "
     + `begin a line with "repeat music:" or "repeat words:"`
 
-fn any_of(edit rng: Rng, texts: [Text]) -> Text { texts[rng.below(texts.size)] }
-
 // Each of these can follow any other, and be followed by a note.
 const openings: List<Text> = [
   "A ", "*G~B♭ ", "+1 | ", "D|", "E_F\n", "G\n\n", "G\nrepeat music: ", "G\n repeat words:",
@@ -146,27 +145,27 @@ const openings: List<Text> = [
 test "no note is named repeat, wherever it is and however it's written" (seed: Int) {
   var rng = random.new(seed), name = ""
   for letter in "repeat".chars {
-    name.add(any_of(edit rng, ["{letter}", "{letter}".upper_ascii()]))
-    if rng.chance(0.05) { name.add(any_of(edit rng, ["\u{ad}", "\u{200b}"])) }
+    name.add(one_of(edit rng, ["{letter}", "{letter}".upper_ascii()]))
+    if rng.chance(0.05) { name.add(one_of(edit rng, ["\u{ad}", "\u{200b}"])) }
   }
 
-  before = List.filled_by(rng.below(30), _ => any_of(edit rng, openings)).join("")
-  lead = any_of(edit rng, ["", "", "A~", "*A_"]) + any_of(edit rng, ["", "+", "*"])
-  tail = any_of(edit rng, ["", "", "~B", "_+B"])
-  after = any_of(edit rng, ["", " music A", " words A", "|A", "\nA"])
+  before = List.filled_by(rng.below(30), _ => one_of(edit rng, openings)).join("")
+  lead = one_of(edit rng, ["", "", "A~", "*A_"]) + one_of(edit rng, ["", "+", "*"])
+  tail = one_of(edit rng, ["", "", "~B", "_+B"])
+  after = one_of(edit rng, ["", " music A", " words A", "|A", "\nA"])
   marked = "{before}{lead}{name}{tail}{after}"
   trace(marked)
   expect Tune.parse("", 0, marked) fails error
     and "{error}".starts_with("line {before.count("\n") + 1}: {lead}{name}{tail} ")
 
   // A longer name is only a name.
-  longer = any_of(edit rng, ["{name}s", "un{name}"])
+  longer = one_of(edit rng, ["{name}s", "un{name}"])
   _ = Tune.parse("", 0, "{before}{lead}{longer}{tail}{after}")
 }
 
 // A character that can be seen, and that music doesn't use as a mark.
 fn any_char_in(edit rng: Rng, categories: [Text]) -> Char {
-  ranges = unicode.category_ranges(any_of(edit rng, categories)) else panic("it's a category")
+  ranges = unicode.category_ranges(one_of(edit rng, categories)) else panic("it's a category")
   loop {
     range = ranges.chunk(rng.below(ranges.size / 2), 2)
     char = Char.of(u32(range[0] + rng.below(range[1] - range[0] + 1))) else continue
@@ -177,10 +176,10 @@ fn any_char_in(edit rng: Rng, categories: [Text]) -> Char {
 test "a note's name needs a letter or a digit, wherever it is and in any script" (seed: Int) {
   var rng = random.new(seed)
   var name = List.filled_by(1 + rng.below(3), _ => any_char_in(edit rng, ["P", "S", "M", "Co"]))
-  before = List.filled_by(rng.below(30), _ => any_of(edit rng, openings)).join("")
-  lead = any_of(edit rng, ["", "", "A~", "*A_"]) + any_of(edit rng, ["", "+", "*"])
-  tail = any_of(edit rng, ["", "", "~B", "_+B"])
-  after = any_of(edit rng, ["", " A", "|A", "\nA", " / A", "\n‖"])
+  before = List.filled_by(rng.below(30), _ => one_of(edit rng, openings)).join("")
+  lead = one_of(edit rng, ["", "", "A~", "*A_"]) + one_of(edit rng, ["", "+", "*"])
+  tail = one_of(edit rng, ["", "", "~B", "_+B"])
+  after = one_of(edit rng, ["", " A", "|A", "\nA", " / A", "\n‖"])
   notes = "{lead}{Text.from_chars(name)}{tail}"
   trace("{before}{notes}{after}")
   expect Tune.parse("", 0, "{before}{notes}{after}") fails error
@@ -309,7 +308,7 @@ test "music is read as the plain parser reads it, mistakes and all" (seed: Int) 
     var marked = ""
     for _ in 0..rng.below(3 + round) {
       pieces = if rng.chance(0.05) { bad_pieces[..] } else { good_pieces[..] }
-      marked.add(pieces[rng.below(pieces.size)])
+      marked.add(one_of(edit rng, pieces))
     }
 
     trace(marked)

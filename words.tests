@@ -199,8 +199,8 @@ const sounds: List<Text> = ["a", "grace", "'tis", "heav’n", "schö", "主", "&
 fn any_syllables(edit rng: Rng) -> List<Syllable> {
   count = 1 + rng.below(20)
   List.filled_by(count, index => Syllable {
-    text: sounds[rng.below(sounds.size)],
-    stress: Stress.all[rng.below(3)],
+    text: one_of(edit rng, sounds),
+    stress: one_of(edit rng, Stress.all),
     ends_word: index == count - 1 or rng.chance(0.7),
   })
 }
@@ -217,7 +217,7 @@ fn punctuated(edit rng: Rng, syllables: [Syllable]) -> Text {
       hyphens.char_list().map(hyphen => "{hyphen}")
     }
 
-    marked.add(endings[rng.below(endings.size)])
+    marked.add(one_of(edit rng, endings))
   }
 
   marked
@@ -292,17 +292,17 @@ fn any_quoting_verse(edit rng: Rng) -> (List<Line>, Text) {
   for _ in 0..1 + rng.below(4) {
     var syllables = List<Syllable>()
     for _ in 0..1 + rng.below(5) {
-      var text = sounds[rng.below(sounds.size)]
+      var text = one_of(edit rng, sounds)
       if closing is none and rng.chance(0.4) {
-        style = quotation_styles[rng.below(quotation_styles.size)]
-        marked.add(style.0 + ["", " "][rng.below(2)] + text)
+        style = one_of(edit rng, quotation_styles)
+        marked.add(style.0 + one_of(edit rng, ["", " "]) + text)
         (text, closing) = (style.0 + text, style.1)
       } else {
         marked.add(text)
       }
 
       if rng.chance(0.4) and closing.take() is some(mark) {
-        marked.add(["", " "][rng.below(2)] + mark)
+        marked.add(one_of(edit rng, ["", " "]) + mark)
         text.add(mark)
       }
 
@@ -321,7 +321,7 @@ test "each quotation mark joins the words that it quotes, in any language's styl
   var rng = random.new(seed)
   (first, refrain, last) =
     (any_quoting_verse(edit rng), any_quoting_verse(edit rng), any_quoting_verse(edit rng))
-  marked = first.1 + ["", "\n"][rng.below(2)] + "Refrain\n{refrain.1}\n{last.1}"
+  marked = first.1 + one_of(edit rng, ["", "\n"]) + "Refrain\n{refrain.1}\n{last.1}"
   trace(marked)
   hymn = Hymn.parse("", marked)
   expect hymn.verses.map(verse => verse.lines) == [first.0, last.0] and hymn.refrain == refrain.0
@@ -329,7 +329,7 @@ test "each quotation mark joins the words that it quotes, in any language's styl
 
 // Digits of any kind, with any punctuation among them.
 fn any_number(edit rng: Rng) -> Text {
-  kind = digits[rng.below(digits.size)]
+  kind = one_of(edit rng, digits)
   var chars = List.filled_by(1 + rng.below(3), _ => one_of(edit rng, kind))
   for _ in 0..rng.below(3) { chars.push(one_of(edit rng, signs)) }
   rng.shuffle(edit chars)
@@ -347,14 +347,14 @@ test "a number is refused wherever it is, unless its syllable has a letter" (see
   lines = List.filled_by(rng.below(4), _ => any_words_or_none(edit rng) + "\n")
   before = lines.join("") + any_words_or_none(edit rng)
   after = any_words_or_none(edit rng)
-  lead = ["", "a-"][rng.below(2)] + ["", "+", "*"][rng.below(3)] + any_number(edit rng)
-  tail = ["", "-*fold"][rng.below(2)]
+  lead = one_of(edit rng, ["", "a-"]) + one_of(edit rng, ["", "+", "*"]) + any_number(edit rng)
+  tail = one_of(edit rng, ["", "-*fold"])
   marked = "{before} {lead}{tail} {after}"
   trace(marked)
   expect Hymn.parse("", marked) fails error
     and "{error}".starts_with("line {lines.size + 1}: {lead}{tail} ")
 
-  letter = ["a", "É", "主"][rng.below(3)]
+  letter = one_of(edit rng, ["a", "É", "主"])
   _ = Hymn.parse("", "{before} {lead}{letter}{tail} {after}")
 }
 
@@ -551,7 +551,7 @@ test "words are read as the plain parser reads them, mistakes and all" (seed: In
     var marked = ""
     for _ in 0..rng.below(3 + round) {
       pieces = if rng.chance(0.04) { bad_pieces[..] } else { good_pieces[..] }
-      marked.add(pieces[rng.below(pieces.size)])
+      marked.add(one_of(edit rng, pieces))
     }
 
     trace(marked)
