@@ -2,20 +2,11 @@
 
 import random { Rng }
 import unicode
-import ./samples { one_of }
+import ./samples { chars_where, one_of }
 import ./tunes { Tune }
 import ./words { Hymn }
 
 const line_breaks: List<Text> = ["\n", "\r\n", "\r", "\u{b}", "\u{85}", "\u{2028}", "\u{2029}"]
-
-fn chars_where(has_it: fn(Char) -> Bool) -> List<Char> {
-  var chars = List<Char>()
-  for code in 0..0x11_0000 {
-    if Char.of(u32(code)) is some(char) and has_it(char) { chars.push(char) }
-  }
-
-  chars
-}
 
 const spaces: List<Char> = chars_where(char => char.is_space() and not line_breaks.has("{char}"))
 

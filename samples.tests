@@ -144,17 +144,19 @@ pub fn tune_like(edit rng: Rng, model: Tune) -> Tune {
   tune
 }
 
-// Every character of these Unicode categories, but for those in `except`.
-pub fn chars_in(categories: [Str], except: Str) -> List<Char> {
+// Every character of Unicode that has some property, in order.
+pub fn chars_where(has_it: fn(Char) -> Bool) -> List<Char> {
   var chars = List<Char>()
-  for category in categories {
-    ranges = unicode.category_ranges(category) else panic("it's a category")
-    for range in ranges.chunks(2) {
-      for code in range[0]..=range[1] { chars.push(Char.of(u32(code)) else continue) }
-    }
+  for code in 0..0x11_0000 {
+    if Char.of(u32(code)) is some(char) and has_it(char) { chars.push(char) }
   }
 
-  chars.filter(char => not except.contains("{char}"))
+  chars
+}
+
+// A category is given by its label, such as "Nd", or by the first letter of several.
+pub fn is_in(char: Char, category: Str) -> Bool {
+  unicode.category(char).label.starts_with(category)
 }
 
 // These all differ, if only by a digit, an accent or a flat.
@@ -165,8 +167,8 @@ const melody_names: List<Text> = [
 
 const name_fillers: List<List<Char>> = [
   " .,'-`\t\n\u{ad}\u{200b}\u{feff}".char_list(),
-  chars_in(["Z"], ""),
-  chars_in(["P"], ""),
+  chars_where(char => is_in(char, "Z")),
+  chars_where(char => is_in(char, "P")),
 ]
 
 // Writes a name as some hymnal might, with any capitals, spaces and punctuation.

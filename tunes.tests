@@ -1,7 +1,7 @@
 import random { Rng }
 import unicode
 import ./plain
-import ./samples { one_of }
+import ./samples { chars_where, is_in, one_of }
 
 test "marks give beats and slurs" {
   tune = Tune.parse("Tune", 50, "D *G~F#_+E~D C")
@@ -163,19 +163,31 @@ test "no note is named repeat, wherever it is and however it's written" (seed: I
   _ = Tune.parse("", 0, "{before}{lead}{longer}{tail}{after}")
 }
 
-// A character that can be seen, and that music doesn't use as a mark.
-fn any_char_in(edit rng: Rng, categories: [Text]) -> Char {
-  ranges = unicode.category_ranges(one_of(edit rng, categories)) else panic("it's a category")
-  loop {
-    range = ranges.chunk(rng.below(ranges.size / 2), 2)
-    char = Char.of(u32(range[0] + rng.below(range[1] - range[0] + 1))) else continue
-    if plain.is_visible(char) and not "*+~_|:".contains("{char}") { return char }
+// A category's characters that can be seen, and that music doesn't use as marks. They're in runs of
+// neighbors, and a run is drawn first, so that the few huge scripts don't crowd out the rest.
+type Runs = List<List<Char>>
+
+fn runs_in(category: Str) -> Runs {
+  var runs = Runs()
+  for char in chars_where(char => is_in(char, category)) {
+    if not plain.is_visible(char) or "*+~_|:".contains("{char}") { continue }
+    if runs.last()?.last().map(last => Int(last) + 1) != Int(char) { runs.push([]) }
+    runs[runs.size - 1].push(char)
   }
+
+  runs
+}
+
+const sign_chars: List<Runs> = ["P", "S", "M", "Co"].map(category => runs_in(category))
+const letters_and_digits: List<Runs> = ["L", "Nd", "No"].map(category => runs_in(category))
+
+fn any_char(edit rng: Rng, categories: [Runs]) -> Char {
+  one_of(edit rng, one_of(edit rng, one_of(edit rng, categories)))
 }
 
 test "a note's name needs a letter or a digit, wherever it is and in any script" (seed: Int) {
   var rng = random.new(seed)
-  var name = List.filled_by(1 + rng.below(3), _ => any_char_in(edit rng, ["P", "S", "M", "Co"]))
+  var name = List.filled_by(1 + rng.below(3), _ => any_char(edit rng, sign_chars))
   before = List.filled_by(rng.below(30), _ => one_of(edit rng, openings)).join("")
   lead = one_of(edit rng, ["", "", "A~", "*A_"]) + one_of(edit rng, ["", "+", "*"])
   tail = one_of(edit rng, ["", "", "~B", "_+B"])
@@ -186,7 +198,7 @@ test "a note's name needs a letter or a digit, wherever it is and in any script"
     and "{error}".starts_with("line {before.count("\n") + 1}: {notes} ")
     and "{error}".ends_with(name_advice)
 
-  name.insert(rng.below(name.size + 1), any_char_in(edit rng, ["L", "Nd", "No"]))
+  name.insert(rng.below(name.size + 1), any_char(edit rng, letters_and_digits))
   _ = Tune.parse("", 0, "{before}{lead}{Text.from_chars(name)}{tail}")
 }
 

@@ -1,7 +1,7 @@
 import random { Rng }
 import unicode
 import ./plain
-import ./samples { chars_in, one_of }
+import ./samples { chars_where, is_in, one_of }
 
 test "marks give stresses, and hyphens divide a word" {
   hymn = Hymn.parse("Grace", "A-*maz-ing +how")
@@ -192,8 +192,14 @@ expect "{WordsError.second_refrain(6)}"
   == "line 6: the hymn already has a refrain, so write it only once"
 
 const hyphens = "-\u{2010}\u{2011}"
-const all_dashes: List<Char> = chars_in(["Pd"], hyphens)
-const all_punctuation: List<Char> = chars_in(["P", "Sm"], "*+&" + hyphens)
+
+const all_dashes: List<Char> =
+  chars_where(char => is_in(char, "Pd") and not hyphens.contains("{char}"))
+
+const all_punctuation: List<Char> = chars_where(char => {
+  (is_in(char, "P") or is_in(char, "Sm")) and not "*+&{hyphens}".contains("{char}")
+})
+
 const sounds: List<Text> = ["a", "grace", "'tis", "heav’n", "schö", "主", "&", "7th"]
 
 fn any_syllables(edit rng: Rng) -> List<Syllable> {
@@ -239,8 +245,8 @@ test "a line has the syllables that it was written from, however it's punctuated
 
 const digits: List<List<Char>> = [
   "0123456789".char_list(),
-  chars_in(["Nd"], ""),
-  chars_in(["No"], ""),
+  chars_where(char => is_in(char, "Nd")),
+  chars_where(char => is_in(char, "No")),
 ]
 
 const signs: List<Char> = all_punctuation.filter(char => not all_dashes.has(char))
