@@ -1,5 +1,7 @@
 // Real hymns and tunes, through the calls that an app makes.
 
+import ./examples { layout_of }
+
 const st_anne = """
   G *E A +G C *C B +C | G *C G +A F# *G
   B *C A +D B *C A +B | G *A C +D B *C
@@ -54,11 +56,11 @@ const lord = """
   *this our *sac-ri-+fice of *praise.
   """
 
-fn hymn_of(verses: [Str]) -> Hymn { Hymn.parse("", verses.join("\n\n")) }
+fn verses_of(verses: [Str]) -> Text { verses.join("\n\n") }
+
+fn hymn_of(marked: Str) -> Hymn { Hymn.parse("", marked) }
 
 fn tune_of(music: Str) -> Tune { Tune.parse("", 50, music) }
-
-fn layout_of(verses: [Str], music: Str) -> Layout { Layout.of(hymn_of(verses), tune_of(music)) }
 
 fn headings_of(layout: Layout) -> List<Text> {
   "{layout}".lines().filter(line => line.starts_with("Verse ")).map(line => copy line)
@@ -67,31 +69,31 @@ fn headings_of(layout: Layout) -> List<Text> {
 fn first_lines(verse: Str, count: Int) -> Text { verse.lines()[..count].join("\n") }
 
 // The way and the penalty of each pairing with a book of one tune.
-fn offers(verses: [Str], music: Str, standard: Standard = Standard {}) -> List<(Way, Size)> {
+fn offers(marked: Str, music: Str, standard: Standard = Standard {}) -> List<(Way, Size)> {
   Tunebook([tune_of(music)])
-    .pairings(hymn_of(verses), standard)
+    .pairings(hymn_of(marked), standard)
     .map(pairing => (pairing.way, pairing.penalty))
 }
 
 const undoubled = Standard { allows_doubling: false }
 
 test "an eight-line verse goes twice through a four-line tune" {
-  layout = layout_of([midnight], st_anne)
+  layout = layout_of(midnight, st_anne)
   expect layout.way is :twice_through and headings_of(layout) == ["Verse 1, tune twice, penalty 7"]
   expect layout.verses[0].lines[4]
     is SungLine { line: 4, section: 0, phrase: 0, repeated: :no_repeat, .. }
   expect not "{layout}".contains("again")
   expect layout.awkward().map(found => (found.line, found.syllable.text, found.penalty))
     == [(4, "Peace", 4), (4, "on", 3)]
-  expect layout_of(["*{midnight}"], st_anne).penalty() == 11
+  expect layout_of("*{midnight}", st_anne).penalty() == 11
 
-  expect offers([midnight], st_anne) == [(:twice_through, 7)]
-  expect offers(["*{midnight}"], st_anne) == [(:twice_through, 11)]
-  expect offers([midnight], st_anne, undoubled) == []
+  expect offers(midnight, st_anne) == [(:twice_through, 7)]
+  expect offers("*{midnight}", st_anne) == [(:twice_through, 11)]
+  expect offers(midnight, st_anne, undoubled) == []
 }
 
 test "four-line verses go in pairs, and an odd last one takes the second half again" {
-  layout = layout_of([calls, calls, calls], joy)
+  layout = layout_of(verses_of([calls, calls, calls]), joy)
   expect layout.way is :in_pairs
     and headings_of(layout) == [
       "Verse 1, first half, penalty 0",
@@ -103,45 +105,45 @@ test "four-line verses go in pairs, and an odd last one takes the second half ag
     == [[0, 0, 1, 1], [2, 2, 3, 3], [2, 2, 3, 3]]
   expect not "{layout}".contains("again")
 
-  expect offers([calls, calls, calls], joy) == [(:in_pairs, 0)]
-  expect offers([calls], joy) == []
-  expect offers([calls, calls, calls], joy, undoubled) == []
-  expect offers([calls, calls, calls], joy.replace("second half:", "")) == []
+  expect offers(verses_of([calls, calls, calls]), joy) == [(:in_pairs, 0)]
+  expect offers(calls, joy) == []
+  expect offers(verses_of([calls, calls, calls]), joy, undoubled) == []
+  expect offers(verses_of([calls, calls, calls]), joy.replace("second half:", "")) == []
 }
 
 test "paired verses each keep their own penalty" {
-  expect layout_of([x, y, x], small).verses.map(verse => verse.penalty()) == [0, 0, 14]
-  expect layout_of([y, x], small).penalty() == 14
-  expect headings_of(layout_of(["{x}\n{y}"], small)) == ["Verse 1, penalty 0"]
+  expect layout_of(verses_of([x, y, x]), small).verses.map(verse => verse.penalty()) == [0, 0, 14]
+  expect layout_of(verses_of([y, x]), small).penalty() == 14
+  expect headings_of(layout_of("{x}\n{y}", small)) == ["Verse 1, penalty 0"]
 
-  expect offers([x, y], small) == [(:in_pairs, 0)]
-  expect offers([x, y, y], small) == [(:in_pairs, 0)]
-  expect offers([x, y, x, y], small) == [(:in_pairs, 0)]
-  expect offers([x, y, x], small) == []
-  expect offers(["{x}\n{y}"], small) == [(:as_written, 0)]
+  expect offers(verses_of([x, y]), small) == [(:in_pairs, 0)]
+  expect offers(verses_of([x, y, y]), small) == [(:in_pairs, 0)]
+  expect offers(verses_of([x, y, x, y]), small) == [(:in_pairs, 0)]
+  expect offers(verses_of([x, y, x]), small) == []
+  expect offers("{x}\n{y}", small) == [(:as_written, 0)]
 }
 
 test "a hymn is sung as written if it can be, though pairs would cost less" {
   music = "G *A B *C\nsecond half:\nrepeat words: *D E *F G"
-  layout = layout_of([x, y], music)
+  layout = layout_of(verses_of([x, y]), music)
   expect layout.way is :as_written and layout.verses.map(verse => verse.penalty()) == [14, 14]
-  expect offers([x, y], music) == []
-  expect offers([x, y], music, Standard { max_penalty: 14 }) == [(:as_written, 14)]
+  expect offers(verses_of([x, y]), music) == []
+  expect offers(verses_of([x, y]), music, Standard { max_penalty: 14 }) == [(:as_written, 14)]
 }
 
 test "a refrain may take the second time through" {
-  layout = layout_of(["{x}\nRefrain\n{y}"], "G *A B *C")
+  layout = layout_of("{x}\nRefrain\n{y}", "G *A B *C")
   expect layout.way is :twice_through and layout.penalty() == 14
-  expect offers(["{x}\nRefrain\n{y}"], "G *A B *C", Standard { max_penalty: 14 })
+  expect offers("{x}\nRefrain\n{y}", "G *A B *C", Standard { max_penalty: 14 })
     == [(:twice_through, 14)]
 }
 
 test "in pairs, the refrain is sung to the end of each half" {
-  verses = ["a-*bide\nRefrain\nwith *me", "a-*gain"]
+  marked = "a-*bide\nRefrain\nwith *me\n\na-*gain"
   music = "G *A | B *C\nsecond half:\nD *E | *F G"
-  expect offers(verses, music) == [(:in_pairs, 7)]
+  expect offers(marked, music) == [(:in_pairs, 7)]
 
-  layout = layout_of(verses, music)
+  layout = layout_of(marked, music)
   expect layout.verses.map(verse => (verse.part, verse.penalty()))
     == [(:first_half, 0), (:second_half, 7)]
   expect layout.verses.all(verse => verse.lines.map(line => line.is_refrain) == [false, true])
@@ -152,18 +154,25 @@ test "in pairs, the refrain is sung to the end of each half" {
 }
 
 test "a refusal names the latest verse that stops a way" {
-  expect layout_of([midnight, midnight, first_lines(midnight, 7)], st_anne) fails Unsingable {
+  expect layout_of(
+    verses_of([midnight, midnight, first_lines(midnight, 7)]),
+    st_anne,
+  ) fails Unsingable { verse: 2 }
+
+  expect layout_of(verses_of([first_lines(midnight, 4), midnight]), st_anne) fails Unsingable {
+    verse: 1,
+  }
+
+  expect layout_of(verses_of([calls, calls, first_lines(calls, 3)]), joy) fails Unsingable {
     verse: 2,
   }
 
-  expect layout_of([first_lines(midnight, 4), midnight], st_anne) fails Unsingable { verse: 1 }
-  expect layout_of([calls, calls, first_lines(calls, 3)], joy) fails Unsingable { verse: 2 }
-  expect layout_of([calls], joy) fails Unsingable { verse: 0 }
+  expect layout_of(calls, joy) fails Unsingable { verse: 0 }
 }
 
 test "a refrain is sung, scored and warned of after every verse" {
   heading = each("\n\nRefrain:", "\n\nCHORUS", "\nRefrain:")
-  hymn = hymn_of(["{beauty}{heading}\n{lord}", beauty])
+  hymn = hymn_of(verses_of(["{beauty}{heading}\n{lord}", beauty]))
   expect hymn.verses.size == 2 and hymn.refrain.size == 2
   expect Tunebook([tune_of(dix)]).pairings(hymn) == [Pairing { tune: 0, penalty: 4 }]
 
@@ -177,7 +186,8 @@ test "a refrain is sung, scored and warned of after every verse" {
     == [(0, 4, 1), (1, 4, 1)]
   expect layout.awkward().all(found => found.syllable.text == "of")
 
-  written_out = Layout.of(hymn_of(["{beauty}\n{lord}", "{beauty}\n{lord}"]), tune_of(dix))
+  written_out =
+    Layout.of(hymn_of(verses_of(["{beauty}\n{lord}", "{beauty}\n{lord}"])), tune_of(dix))
   expect "{layout}" == "{written_out}".replace("lies,\n", "lies,\nRefrain\n")
 }
 
@@ -188,14 +198,14 @@ test "a service may mix the ways, and still uses each melody once" {
     Tune.parse("Joy", 95, joy),
   ])
 
-  hymns = [hymn_of([midnight]), hymn_of([calls, calls])]
+  hymns = [hymn_of(midnight), hymn_of(verses_of([calls, calls]))]
   expect Service.plan(book, hymns).pairings is [
     Pairing { tune: 0 | 1, penalty: 7, way: :twice_through },
     Pairing { tune: 2, penalty: 0, way: :in_pairs },
   ]
 
   expect Service.plan(book, hymns, undoubled) fails TooFewTunes { .. }
-  expect Service.plan(book, [hymns[0], hymn_of([first_lines(midnight, 4)])]) fails TooFewTunes(
+  expect Service.plan(book, [hymns[0], hymn_of(first_lines(midnight, 4))]) fails TooFewTunes(
     shortage
   )
     and shortage.hymns == [0, 1]
@@ -224,7 +234,7 @@ const elm = 4
 
 // Plans a service of hymns that each have one verse.
 fn around(verses: [Str], chosen: [Int?], standard: Standard = Standard {}) -> List<Pairing> {
-  Service.plan_around(trees(), verses.map(verse => hymn_of([verse])), chosen, standard).pairings
+  Service.plan_around(trees(), verses.map(verse => hymn_of(verse)), chosen, standard).pairings
 }
 
 fn sung_to(tune: Size, penalty: Size = 0) -> Pairing { Pairing { tune, penalty } }
@@ -270,7 +280,7 @@ test "a choice that takes a melody that another hymn needs is named with that hy
     Tune.parse("BIRCH", 60, "*G"),
   ])
 
-  hymns = [hymn_of([y]), hymn_of([x]), hymn_of([w])]
+  hymns = [hymn_of(y), hymn_of(x), hymn_of(w)]
   expect Service.plan(book, hymns).pairings.map(pairing => pairing.tune) == [2, 0, 3]
   expect Service.plan_around(book, hymns, [none, 1]) fails TooFewTunes {
     hymns: [1, 2],
@@ -286,7 +296,7 @@ test "a chosen entry isn't swapped for a better one of its melody, which no othe
     Tune.parse("Birch", 60, "G *A B +C"),
   ])
 
-  expect Service.plan_around(book, [hymn_of([x]), hymn_of([x])], [none, 1]).pairings
+  expect Service.plan_around(book, [hymn_of(x), hymn_of(x)], [none, 1]).pairings
     == [sung_to(2), sung_to(1, 2)]
 }
 
@@ -317,7 +327,7 @@ fn chants() -> Tunebook {
 }
 
 test "the first choice that can't be kept is refused, before any shortage" {
-  (fits, fits_none) = (hymn_of(["a-*bide"]), hymn_of(["*praise"]))
+  (fits, fits_none) = (hymn_of("a-*bide"), hymn_of("*praise"))
   expect Service.plan_around(chants(), [fits, fits, fits_none], [0, 1, 0]) fails :same_melody(0, 1)
   expect Service.plan_around(chants(), [fits, fits_none], [0, 1]) fails :unsuitable(1)
   expect Service.plan_around(chants(), [fits_none, fits_none], [none, 0]) fails :unsuitable(1)
@@ -333,8 +343,7 @@ fn plan_as_before(book: Tunebook, hymns: [Hymn]) -> Service fails TooFewTunes | 
   Service.plan(book, hymns, Standard {})
 }
 
-expect plan_as_before(trees(), [hymn_of([x]), hymn_of([z])]).pairings
-  == [sung_to(ash), sung_to(cedar)]
+expect plan_as_before(trees(), [hymn_of(x), hymn_of(z)]).pairings == [sung_to(ash), sung_to(cedar)]
 
 test "a hymn that lacks a space after a comma is offered the tunes of its own meter" {
   book = Tunebook([
@@ -352,7 +361,7 @@ test "a hymn that lacks a space after a comma is offered the tunes of its own me
 test "a record may name a note by a sign" {
   phrase = Phrase { notes: [Note { name: "♩", beat: :weak }, Note { name: "♩", beat: :strong }] }
   tune = Tune { name: "Tune", familiarity: 50, sections: [Section { phrases: [phrase] }] }
-  hymn = hymn_of(["a-*bide"])
+  hymn = hymn_of("a-*bide")
   expect Tunebook([tune]).pairings(hymn) == [Pairing { tune: 0, penalty: 0 }]
   expect "{Layout.of(hymn, tune)}".lines()[1..3] == ["♩   *♩", "a-  bide"]
 }

@@ -1,10 +1,7 @@
 import random
+import ./examples { layout_of }
 import ./plain
 import ./samples
-
-fn layout_of(marked: Str, music: Str) -> Layout {
-  Layout.of(Hymn.parse("", marked), Tune.parse("", 0, music))
-}
 
 test "each stress costs what the README says on each beat" {
   expect ["A", "+A", "*A"].map(music => layout_of("la", music).penalty()) == [0, 2, 3]

@@ -1,6 +1,6 @@
 // A book may hold one melody several times, under names that match.
 
-import ./service { Service }
+import ./examples { grace, help, planned }
 import ./shortages { TooFewTunes }
 import ./tunebook { Pairing, Tunebook }
 import ./tunes { Tune }
@@ -9,23 +9,13 @@ import ./words { Hymn }
 const new_britain = "D *G B~G *B A *G E *D | D *G B~G *B A *D"
 const st_anne = "G *E A +G C *C B +C | G *C G +A F# *G"
 const st_anne_in_d = "A *F# B +A D *D C# +D | A *D A +B G# *A"
-const grace = "A-*maz-ing *grace, +how *sweet the *sound\nthat *saved a *wretch like *me"
-const help = "O *God, our *help in *a-ges *past,\nour *hope for *years to *come"
-
-fn book_of(entries: [(Str, Int, Str)]) -> Tunebook {
-  Tunebook(entries.map(((name, familiarity, music)) => Tune.parse(name, familiarity, music)))
-}
 
 fn joined_hymnals() -> Tunebook {
-  book_of([
-    ("New Britain", 100, new_britain),
-    ("St Anne", 80, st_anne),
-    ("New Britain", 100, new_britain),
+  Tunebook([
+    Tune.parse("New Britain", 100, new_britain),
+    Tune.parse("St Anne", 80, st_anne),
+    Tune.parse("New Britain", 100, new_britain),
   ])
-}
-
-fn planned(book: Tunebook, hymns: [Str]) -> List<Pairing> {
-  Service.plan(book, hymns.map(marked => Hymn.parse("", marked))).pairings
 }
 
 fn entries_used(book: Tunebook, hymns: [Str]) -> List<Size> {
@@ -48,25 +38,31 @@ test "a refusal lists entries, and counts melodies" {
 }
 
 test "the entries of one melody don't crowd out a less familiar one" {
-  book = book_of([
-    ("St Anne", 80, st_anne),
-    ("ST. ANNE", 80, st_anne_in_d),
-    ("st anne", 80, st_anne),
-    ("New Britain", 10, new_britain),
+  book = Tunebook([
+    Tune.parse("St Anne", 80, st_anne),
+    Tune.parse("ST. ANNE", 80, st_anne_in_d),
+    Tune.parse("st anne", 80, st_anne),
+    Tune.parse("New Britain", 10, new_britain),
   ])
 
   expect entries_used(book, [grace, help]) is [0..=2, 3]
 }
 
 test "any entry of a melody may be the one to use" {
-  book =
-    book_of([("Alpha", 100, "G *A B *C"), ("ALPHA", 20, "*G A *B C"), ("Beta", 50, "G +A B +C")])
+  book = Tunebook([
+    Tune.parse("Alpha", 100, "G *A B *C"),
+    Tune.parse("ALPHA", 20, "*G A *B C"),
+    Tune.parse("Beta", 50, "G +A B +C"),
+  ])
   expect planned(book, ["a-*bide with *me", "*ho-ly, *ho-ly"])
     == [Pairing { tune: 2, penalty: 0 }, Pairing { tune: 1, penalty: 0 }]
 }
 
 fn entries_used_of(first: Str, second: Str) -> List<Size> {
-  entries_used(book_of([(first, 50, new_britain), (second, 50, new_britain)]), [grace, help])
+  entries_used(
+    Tunebook([Tune.parse(first, 50, new_britain), Tune.parse(second, 50, new_britain)]),
+    [grace, help],
+  )
 }
 
 test "names that differ, or have nothing in them, are different melodies" {

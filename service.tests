@@ -1,38 +1,37 @@
 import graph { Network }
 import random
+import ./examples { book_of, planned }
 import ./plain
 import ./samples { one_of }
 import ./tunes { Tune }
 
-fn planned(hymns: [Str], tunes: [(Int, Str)], standard: Standard = Standard {}) -> List<Size> {
-  book = Tunebook(tunes.map(((familiarity, music)) => Tune.parse("", familiarity, music)))
-  Service.plan(book, hymns.map(marked => Hymn.parse("", marked)), standard).pairings
-    .map(pairing => pairing.tune)
+fn tunes_for(hymns: [Str], tunes: [(Int, Str)]) -> List<Size> {
+  planned(book_of(tunes), hymns).map(pairing => pairing.tune)
 }
 
 test "a hymn gives up its best tune to one that has no other" {
-  expect planned(["a b", "a"], [(99, "A~B"), (1, "*A *B")]) == [1, 0]
+  expect tunes_for(["a b", "a"], [(99, "A~B"), (1, "*A *B")]) == [1, 0]
 }
 
 test "familiarity settles a tie, but never outweighs a penalty" {
-  expect planned(["a"], [(10, "A"), (20, "A")]) == [1]
-  expect planned(["a", "+a"], [(1, "A"), (100, "+A"), (100, "+A")]) is [0, _]
+  expect tunes_for(["a"], [(10, "A"), (20, "A")]) == [1]
+  expect tunes_for(["a", "+a"], [(1, "A"), (100, "+A"), (100, "+A")]) is [0, _]
 }
 
 test "hymns that have too few tunes between them are named" {
-  expect planned(["a", "a b", "a"], [(50, "A B"), (50, "A")]) fails TooFewTunes {
+  expect tunes_for(["a", "a b", "a"], [(50, "A B"), (50, "A")]) fails TooFewTunes {
     hymns: [0, 2],
     tunes: [1],
     duplicate_count: 0,
   }
 
-  expect planned(["a", "a b"], [(50, "A")]) fails TooFewTunes {
+  expect tunes_for(["a", "a b"], [(50, "A")]) fails TooFewTunes {
     hymns: [1],
     tunes: [],
     duplicate_count: 0,
   }
 
-  expect planned(["a"], []) fails TooFewTunes { hymns: [0], tunes: [], duplicate_count: 0 }
+  expect tunes_for(["a"], []) fails TooFewTunes { hymns: [0], tunes: [], duplicate_count: 0 }
   expect "{TooFewTunes { hymns: [0, 2], tunes: [1] }}"
     == "only 1 tune would do for the hymns at indexes [0, 2]"
 }
@@ -77,7 +76,7 @@ test "a hymn reaches past any number of entries of the melodies that others take
     and shortage.melody_count() == count
 }
 
-expect planned([], []) == []
+expect tunes_for([], []) == []
 
 fn total(pairings: [Pairing], tunes: [Tune]) -> (Int, Int) {
   (

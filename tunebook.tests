@@ -1,10 +1,7 @@
 import random
+import ./examples { book_of }
 import ./plain
 import ./samples
-
-fn book_of(tunes: [(Int, Str)]) -> Tunebook {
-  Tunebook(tunes.map(((familiarity, music)) => Tune.parse("", familiarity, music)))
-}
 
 fn found_in(book: Tunebook, marked: Str, standard: Standard) -> List<(Int, Int)> {
   book.pairings(Hymn.parse("", marked), standard)

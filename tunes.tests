@@ -1,5 +1,6 @@
 import random { Rng }
 import unicode
+import ./examples { outcome_of }
 import ./plain
 import ./samples { chars_where, is_in, one_of }
 
@@ -277,11 +278,6 @@ fn split_mark(marked: Str) -> (Beat, Str) {
   if marked.strip_prefix("*") is some(name) { return (:strong, name) }
   if marked.strip_prefix("+") is some(name) { return (:medium, name) }
   (:weak, marked)
-}
-
-fn outcome_of(parse: fn() -> Tune fails TuneError) -> (Tune?, TuneError?) {
-  tune = parse() catch e { return (none, e) }
-  (tune, none)
 }
 
 const good_pieces: List<Text> = [

@@ -1,5 +1,6 @@
 import random { Rng }
 import unicode
+import ./examples { grace, help, outcome_of }
 import ./plain
 import ./samples { chars_where, is_in, one_of }
 
@@ -129,9 +130,6 @@ test "punctuation can't be marked or hyphenated as a syllable, or be a whole lin
   (line, word) = each(("a *— b", "*—"), ("a-, b", "a-,"), ("b (-a", "(-a"), ("… !", "…"))
   expect Hymn.parse("", "fine\n{line}") fails :bad_word(2, found) and found == word
 }
-
-const grace = "A-*maz-ing *grace, +how *sweet the *sound\nthat *saved a *wretch like *me"
-const help = "O *God, our *help in *a-ges *past,\nour *hope for *years to *come"
 
 test "a verse number, or a number in figures, is refused" {
   (marked, line, word) = each(
@@ -501,11 +499,6 @@ fn split_mark(part: Str) -> (Stress, Str) {
   if part.strip_prefix("*") is some(letters) { return (:stressed, letters) }
   if part.strip_prefix("+") is some(letters) { return (:light, letters) }
   (:unstressed, part)
-}
-
-fn outcome_of(parse: fn() -> Hymn fails WordsError) -> (Hymn?, WordsError?) {
-  hymn = parse() catch e { return (none, e) }
-  (hymn, none)
 }
 
 const good_pieces: List<Text> = [
