@@ -85,27 +85,42 @@ fn total(pairings: [Pairing], tunes: [Tune]) -> (Int, Int) {
   )
 }
 
+// What a service is planned from. `melodies` says which one each tune is.
+data Request { tunes: List<Tune>, melodies: List<Int>, hymns: List<Hymn>, standard: Standard }
+
+// The tunes are much alike, so that the hymns compete for them.
+fn any_request(
+  edit rng: random.Rng,
+  most_tunes: Int,
+  penalty_end: Int,
+  may_share_names: Bool,
+) -> Request {
+  model = samples.any_tune(edit rng)
+  var tunes = List<Tune>(), hymns = List<Hymn>()
+  for _ in 0..1 + rng.below(most_tunes) { tunes.push(samples.tune_like(edit rng, model)) }
+  for _ in 0..1 + rng.below(4) {
+    hymns.push(samples.hymn_for(edit rng, one_of(edit rng, tunes)))
+  }
+
+  var melodies = List.filled_by(tunes.size, index => index)
+  for index, edit tune in tunes { tune.name = "Tune {index}" }
+  if may_share_names { melodies = samples.name_melodies(edit rng, edit tunes) }
+
+  standard = Standard {
+    max_penalty: rng.below(penalty_end),
+    min_familiarity: 25 * rng.below(2),
+    allows_doubling: rng.chance(0.8),
+  }
+
+  Request { tunes, melodies, hymns, standard }
+}
+
 test "a service is the best of all that are possible, and is refused only if none is" (seed: Int) {
   var rng = random.new(seed)
   for round in 0..10 {
-    model = samples.any_tune(edit rng)
-    var tunes = List<Tune>(), hymns = List<Hymn>()
-    for _ in 0..1 + rng.below(8) { tunes.push(samples.tune_like(edit rng, model)) }
-    for _ in 0..1 + rng.below(4) {
-      hymns.push(samples.hymn_for(edit rng, one_of(edit rng, tunes)))
-    }
-
     // In half of the books, no two names match.
-    var melodies = List.filled_by(tunes.size, index => index)
-    for index, edit tune in tunes { tune.name = "Tune {index}" }
-    if round % 2 == 1 { melodies = samples.name_melodies(edit rng, edit tunes) }
-
-    standard = Standard {
-      max_penalty: rng.below(40),
-      min_familiarity: 25 * rng.below(2),
-      allows_doubling: rng.chance(0.8),
-    }
-
+    Request { tunes, melodies, hymns, standard } =
+      any_request(edit rng, most_tunes: 8, penalty_end: 40, may_share_names: round % 2 == 1)
     possible = plain.services(hymns, tunes, melodies, standard)
     service = Service.plan(Tunebook(tunes), hymns, standard) catch TooFewTunes(shortage) {
       melody_count = Set.of(shortage.tunes.map(tune => melodies[tune])).size
@@ -142,20 +157,8 @@ fn any_choices(edit rng: random.Rng, suitable: [List<Pairing>], tune_count: Int)
 test "a service is the best that keeps its choices, and is refused only if none does" (seed: Int) {
   var rng = random.new(seed)
   for _ in 0..10 {
-    model = samples.any_tune(edit rng)
-    var tunes = List<Tune>(), hymns = List<Hymn>()
-    for _ in 0..1 + rng.below(10) { tunes.push(samples.tune_like(edit rng, model)) }
-    for _ in 0..1 + rng.below(4) {
-      hymns.push(samples.hymn_for(edit rng, one_of(edit rng, tunes)))
-    }
-
-    melodies = samples.name_melodies(edit rng, edit tunes)
-    standard = Standard {
-      max_penalty: rng.below(60),
-      min_familiarity: 25 * rng.below(2),
-      allows_doubling: rng.chance(0.8),
-    }
-
+    Request { tunes, melodies, hymns, standard } =
+      any_request(edit rng, most_tunes: 10, penalty_end: 60, may_share_names: true)
     suitable = hymns.map(hymn => plain.pairings(hymn, tunes, standard))
     chosen = any_choices(edit rng, suitable, tunes.size)
     open = List.filled_by(hymns.size, h => {
