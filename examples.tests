@@ -9,6 +9,11 @@ import ./words { Hymn }
 pub const grace = "A-*maz-ing *grace, +how *sweet the *sound\nthat *saved a *wretch like *me"
 pub const help = "O *God, our *help in *a-ges *past,\nour *hope for *years to *come"
 
+// The texts of the first line's syllables.
+pub fn syllables_in(marked: Str) -> List<Text> {
+  Hymn.parse("", marked).verses[0].lines[0].syllables.map(syllable => syllable.text)
+}
+
 pub fn layout_of(marked: Str, music: Str) -> Layout {
   Layout.of(Hymn.parse("", marked), Tune.parse("", 50, music))
 }
