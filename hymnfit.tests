@@ -1,6 +1,8 @@
-// Real hymns and tunes, through the calls that an app makes.
+// Whole hymns and tunes, through the calls that an app makes.
 
 import ./examples { layout_of }
+
+// Real tunes and hymns.
 
 const st_anne = """
   G *E A +G C *C B +C | G *C G +A F# *G
@@ -14,8 +16,6 @@ const joy = """
   *D D +E C *D E~F +E C | *D E~F +E D *C D +G
   *E E +F G *G F +E D | *C C +D E *D C +C
   """
-
-const small = "G *A B *C\nsecond half:\n*D E *F G"
 
 const dix = """
   repeat music: *G F#~G +A G *C C +B | *E F# +G E *D D +D
@@ -40,9 +40,6 @@ const calls = """
   *say-ing, *Chris-tian, *fol-low +me.
   """
 
-const x = "a-*bide with *me"
-const y = "*ho-ly, *ho-ly"
-
 const beauty = """
   +For the *beau-ty +of the *earth,
   +for the *beau-ty +of the *skies,
@@ -56,17 +53,46 @@ const lord = """
   *this our *sac-ri-+fice of *praise.
   """
 
+// Made-up verses of one line, named for their stresses, and tunes for them.
+
+const rising = "a-*bide with *me"
+const lightly_rising = "a-*bide +with *me"
+const falling = "*ho-ly, *ho-ly"
+const one_word = "*praise"
+
+// Its first half suits a rising line, and its second a falling one.
+const rise_and_fall = "G *A B *C\nsecond half:\n*D E *F G"
+
+// The first three rise, and the last two fall.
+fn trees() -> Tunebook {
+  Tunebook([
+    Tune.parse("Ash", 90, "G *A B *C"),
+    Tune.parse("Birch", 60, "G *A B +C"),
+    Tune.parse("Cedar", 80, "G *A +B *C"),
+    Tune.parse("Dale", 70, "*D E *F G"),
+    Tune.parse("Elm", 50, "*D E +F G"),
+  ])
+}
+
+const ash = 0
+const birch = 1
+const cedar = 2
+const dale = 3
+const elm = 4
+
+const undoubled = Standard { allows_doubling: false }
+
 fn verses_of(verses: [Str]) -> Text { verses.join("\n\n") }
 
 fn hymn_of(marked: Str) -> Hymn { Hymn.parse("", marked) }
 
 fn tune_of(music: Str) -> Tune { Tune.parse("", 50, music) }
 
+fn first_lines(verse: Str, count: Int) -> Text { verse.lines()[..count].join("\n") }
+
 fn headings_of(layout: Layout) -> List<Text> {
   "{layout}".lines().filter(line => line.starts_with("Verse ")).map(line => copy line)
 }
-
-fn first_lines(verse: Str, count: Int) -> Text { verse.lines()[..count].join("\n") }
 
 // The way and the penalty of each pairing with a book of one tune.
 fn offers(marked: Str, music: Str, standard: Standard = Standard {}) -> List<(Way, Size)> {
@@ -75,7 +101,30 @@ fn offers(marked: Str, music: Str, standard: Standard = Standard {}) -> List<(Wa
     .map(pairing => (pairing.way, pairing.penalty))
 }
 
-const undoubled = Standard { allows_doubling: false }
+// From text or records to pairings.
+
+test "a hymn that lacks a space after a comma is offered the tunes of its own meter" {
+  book = Tunebook([
+    Tune.parse("Eight", 50, "D *G B~G *B A *G E *D"),
+    Tune.parse("Seven", 50, "D *G B *B *G E *D"),
+  ])
+
+  hymn = Hymn.parse("", "A-*maz-ing *grace,how *sweet the *sound")
+  syllables = hymn.verses[0].lines[0].syllables
+  expect syllables.size == 8
+  expect syllables[3] == Syllable { text: "grace,", stress: :stressed, ends_word: true }
+  expect book.pairings(hymn) == [Pairing { tune: 0, penalty: 0 }]
+}
+
+test "a record may name a note by a sign" {
+  phrase = Phrase { notes: [Note { name: "♩", beat: :weak }, Note { name: "♩", beat: :strong }] }
+  tune = Tune { name: "Tune", familiarity: 50, sections: [Section { phrases: [phrase] }] }
+  hymn = hymn_of("a-*bide")
+  expect Tunebook([tune]).pairings(hymn) == [Pairing { tune: 0, penalty: 0 }]
+  expect "{Layout.of(hymn, tune)}".lines()[1..3] == ["♩   *♩", "a-  bide"]
+}
+
+// The three ways to sing a hymn.
 
 test "an eight-line verse goes twice through a four-line tune" {
   layout = layout_of(midnight, st_anne)
@@ -112,63 +161,40 @@ test "four-line verses go in pairs, and an odd last one takes the second half ag
 }
 
 test "paired verses each keep their own penalty" {
-  expect layout_of(verses_of([x, y, x]), small).verses.map(verse => verse.penalty()) == [0, 0, 14]
-  expect layout_of(verses_of([y, x]), small).penalty() == 14
-  expect headings_of(layout_of("{x}\n{y}", small)) == ["Verse 1, penalty 0"]
+  expect layout_of(verses_of([rising, falling, rising]), rise_and_fall).verses
+      .map(verse => verse.penalty())
+    == [0, 0, 14]
+  expect layout_of(verses_of([falling, rising]), rise_and_fall).penalty() == 14
+  expect headings_of(layout_of("{rising}\n{falling}", rise_and_fall)) == ["Verse 1, penalty 0"]
 
-  expect offers(verses_of([x, y]), small) == [(:in_pairs, 0)]
-  expect offers(verses_of([x, y, y]), small) == [(:in_pairs, 0)]
-  expect offers(verses_of([x, y, x, y]), small) == [(:in_pairs, 0)]
-  expect offers(verses_of([x, y, x]), small) == []
-  expect offers("{x}\n{y}", small) == [(:as_written, 0)]
+  expect offers(verses_of([rising, falling]), rise_and_fall) == [(:in_pairs, 0)]
+  expect offers(verses_of([rising, falling, falling]), rise_and_fall) == [(:in_pairs, 0)]
+  expect offers(verses_of([rising, falling, rising, falling]), rise_and_fall) == [(:in_pairs, 0)]
+  expect offers(verses_of([rising, falling, rising]), rise_and_fall) == []
+  expect offers("{rising}\n{falling}", rise_and_fall) == [(:as_written, 0)]
 }
 
 test "a hymn is sung as written if it can be, though pairs would cost less" {
   music = "G *A B *C\nsecond half:\nrepeat words: *D E *F G"
-  layout = layout_of(verses_of([x, y]), music)
+  layout = layout_of(verses_of([rising, falling]), music)
   expect layout.way is :as_written and layout.verses.map(verse => verse.penalty()) == [14, 14]
-  expect offers(verses_of([x, y]), music) == []
-  expect offers(verses_of([x, y]), music, Standard { max_penalty: 14 }) == [(:as_written, 14)]
-}
-
-test "a refrain may take the second time through" {
-  layout = layout_of("{x}\nRefrain\n{y}", "G *A B *C")
-  expect layout.way is :twice_through and layout.penalty() == 14
-  expect offers("{x}\nRefrain\n{y}", "G *A B *C", Standard { max_penalty: 14 })
-    == [(:twice_through, 14)]
-}
-
-test "in pairs, the refrain is sung to the end of each half" {
-  marked = "a-*bide\nRefrain\nwith *me\n\na-*gain"
-  music = "G *A | B *C\nsecond half:\nD *E | *F G"
-  expect offers(marked, music) == [(:in_pairs, 7)]
-
-  layout = layout_of(marked, music)
-  expect layout.verses.map(verse => (verse.part, verse.penalty()))
-    == [(:first_half, 0), (:second_half, 7)]
-  expect layout.verses.all(verse => verse.lines.map(line => line.is_refrain) == [false, true])
-  expect layout.verses.map(verse => verse.lines[1].syllables.map(sung => sung.notes[0].name))
-    == [["B", "C"], ["F", "G"]]
-  expect layout.awkward().map(at => (at.verse, at.line, at.position, at.syllable.text, at.penalty))
-    == [(1, 1, 0, "with", 3), (1, 1, 1, "me", 4)]
+  expect offers(verses_of([rising, falling]), music) == []
+  expect offers(verses_of([rising, falling]), music, Standard { max_penalty: 14 })
+    == [(:as_written, 14)]
 }
 
 test "a refusal names the latest verse that stops a way" {
-  expect layout_of(
-    verses_of([midnight, midnight, first_lines(midnight, 7)]),
-    st_anne,
-  ) fails Unsingable { verse: 2 }
+  (marked, music, verse) = each(
+    (verses_of([midnight, midnight, first_lines(midnight, 7)]), st_anne, 2),
+    (verses_of([first_lines(midnight, 4), midnight]), st_anne, 1),
+    (verses_of([calls, calls, first_lines(calls, 3)]), joy, 2),
+    (copy calls, joy, 0),
+  )
 
-  expect layout_of(verses_of([first_lines(midnight, 4), midnight]), st_anne) fails Unsingable {
-    verse: 1,
-  }
-
-  expect layout_of(verses_of([calls, calls, first_lines(calls, 3)]), joy) fails Unsingable {
-    verse: 2,
-  }
-
-  expect layout_of(calls, joy) fails Unsingable { verse: 0 }
+  expect layout_of(marked, music) fails Unsingable(refusal) and refusal.verse == verse
 }
+
+// Refrains.
 
 test "a refrain is sung, scored and warned of after every verse" {
   heading = each("\n\nRefrain:", "\n\nCHORUS", "\nRefrain:")
@@ -190,6 +216,30 @@ test "a refrain is sung, scored and warned of after every verse" {
     Layout.of(hymn_of(verses_of(["{beauty}\n{lord}", "{beauty}\n{lord}"])), tune_of(dix))
   expect "{layout}" == "{written_out}".replace("lies,\n", "lies,\nRefrain\n")
 }
+
+test "a refrain may take the second time through" {
+  layout = layout_of("{rising}\nRefrain\n{falling}", "G *A B *C")
+  expect layout.way is :twice_through and layout.penalty() == 14
+  expect offers("{rising}\nRefrain\n{falling}", "G *A B *C", Standard { max_penalty: 14 })
+    == [(:twice_through, 14)]
+}
+
+test "in pairs, the refrain is sung to the end of each half" {
+  marked = "a-*bide\nRefrain\nwith *me\n\na-*gain"
+  music = "G *A | B *C\nsecond half:\nD *E | *F G"
+  expect offers(marked, music) == [(:in_pairs, 7)]
+
+  layout = layout_of(marked, music)
+  expect layout.verses.map(verse => (verse.part, verse.penalty()))
+    == [(:first_half, 0), (:second_half, 7)]
+  expect layout.verses.all(verse => verse.lines.map(line => line.is_refrain) == [false, true])
+  expect layout.verses.map(verse => verse.lines[1].syllables.map(sung => sung.notes[0].name))
+    == [["B", "C"], ["F", "G"]]
+  expect layout.awkward().map(at => (at.verse, at.line, at.position, at.syllable.text, at.penalty))
+    == [(1, 1, 0, "with", 3), (1, 1, 1, "me", 4)]
+}
+
+// Services with nothing chosen.
 
 test "a service may mix the ways, and still uses each melody once" {
   book = Tunebook([
@@ -213,24 +263,15 @@ test "a service may mix the ways, and still uses each melody once" {
     and "{shortage}".starts_with("only 1 tune would do")
 }
 
-const z = "a-*bide +with *me"
-const w = "*praise"
-
-fn trees() -> Tunebook {
-  Tunebook([
-    Tune.parse("Ash", 90, "G *A B *C"),
-    Tune.parse("Birch", 60, "G *A B +C"),
-    Tune.parse("Cedar", 80, "G *A +B *C"),
-    Tune.parse("Dale", 70, "*D E *F G"),
-    Tune.parse("Elm", 50, "*D E +F G"),
-  ])
+// An app may list what planning fails with, so a new kind of failure would break it.
+fn plan_as_before(book: Tunebook, hymns: [Hymn]) -> Service fails TooFewTunes | ServiceTooLarge {
+  Service.plan(book, hymns, Standard {})
 }
 
-const ash = 0
-const birch = 1
-const cedar = 2
-const dale = 3
-const elm = 4
+expect plan_as_before(trees(), [hymn_of(rising), hymn_of(lightly_rising)]).pairings
+  == [sung_to(ash), sung_to(cedar)]
+
+// Services that keep their choices.
 
 // Plans a service of hymns that each have one verse.
 fn around(verses: [Str], chosen: [Int?], standard: Standard = Standard {}) -> List<Pairing> {
@@ -240,53 +281,31 @@ fn around(verses: [Str], chosen: [Int?], standard: Standard = Standard {}) -> Li
 fn sung_to(tune: Size, penalty: Size = 0) -> Pairing { Pairing { tune, penalty } }
 
 test "a chosen tune is kept, though another would fit better" {
-  expect around([x], []) == [sung_to(ash)]
-  expect around([x], [cedar]) == [sung_to(cedar, 2)]
+  expect around([rising], []) == [sung_to(ash)]
+  expect around([rising], [cedar]) == [sung_to(cedar, 2)]
 }
 
 test "the other hymns are planned around a choice" {
-  expect around([x, z], [none, none]) == [sung_to(ash), sung_to(cedar)]
-  expect around([x, z], [none, ash]) == [sung_to(birch), sung_to(ash)]
-  expect around([x, z], [cedar, none]) == [sung_to(cedar, 2), sung_to(ash)]
+  expect around([rising, lightly_rising], [none, none]) == [sung_to(ash), sung_to(cedar)]
+  expect around([rising, lightly_rising], [none, ash]) == [sung_to(birch), sung_to(ash)]
+  expect around([rising, lightly_rising], [cedar, none]) == [sung_to(cedar, 2), sung_to(ash)]
 }
 
 test "every hymn may have a choice, or only some" {
-  expect around([x, y, z], [birch, elm, ash]) == [sung_to(birch), sung_to(elm), sung_to(ash)]
-  expect around([x, y, z], [none, elm, none]) == [sung_to(ash), sung_to(elm), sung_to(cedar)]
+  expect around([rising, falling, lightly_rising], [birch, elm, ash])
+    == [sung_to(birch), sung_to(elm), sung_to(ash)]
+  expect around([rising, falling, lightly_rising], [none, elm, none])
+    == [sung_to(ash), sung_to(elm), sung_to(cedar)]
 }
 
 test "a choice belongs to its place, when a hymn is sung twice" {
-  expect around([x, x], [birch, none]) == [sung_to(birch), sung_to(ash)]
-  expect around([x, x], [none, birch]) == [sung_to(ash), sung_to(birch)]
+  expect around([rising, rising], [birch, none]) == [sung_to(birch), sung_to(ash)]
+  expect around([rising, rising], [none, birch]) == [sung_to(ash), sung_to(birch)]
 }
 
 test "a chosen tune has its own way and penalty" {
-  expect around(["{x}\n{x}"], [cedar]) == [Pairing { tune: cedar, penalty: 4, way: :twice_through }]
-}
-
-test "the first choice that isn't in the book is refused" {
-  expect around([x, y, z], [ash, 5, 9]) fails :not_in_book(1)
-}
-
-test "a shortage gives hymns by their places in the whole service" {
-  expect around([y, w], [elm, none]) fails TooFewTunes { hymns: [1], tunes: [], duplicate_count: 0 }
-}
-
-test "a choice that takes a melody that another hymn needs is named with that hymn" {
-  book = Tunebook([
-    Tune.parse("Ash", 90, "G *A B *C"),
-    Tune.parse("Birch", 60, "G *A B +C"),
-    Tune.parse("Dale", 70, "*D E *F G"),
-    Tune.parse("BIRCH", 60, "*G"),
-  ])
-
-  hymns = [hymn_of(y), hymn_of(x), hymn_of(w)]
-  expect Service.plan(book, hymns).pairings.map(pairing => pairing.tune) == [2, 0, 3]
-  expect Service.plan_around(book, hymns, [none, 1]) fails TooFewTunes {
-    hymns: [1, 2],
-    tunes: [1, 3],
-    duplicate_count: 1,
-  }
+  expect around(["{rising}\n{rising}"], [cedar])
+    == [Pairing { tune: cedar, penalty: 4, way: :twice_through }]
 }
 
 test "a chosen entry isn't swapped for a better one of its melody, which no other hymn gets" {
@@ -296,14 +315,8 @@ test "a chosen entry isn't swapped for a better one of its melody, which no othe
     Tune.parse("Birch", 60, "G *A B +C"),
   ])
 
-  expect Service.plan_around(book, [hymn_of(x), hymn_of(x)], [none, 1]).pairings
+  expect Service.plan_around(book, [hymn_of(rising), hymn_of(rising)], [none, 1]).pairings
     == [sung_to(2), sung_to(1, 2)]
-}
-
-test "a choice that can't be kept is refused, and not swapped" {
-  expect around([y, x], [none, dale]) fails :unsuitable(1)
-  expect around(["{x}\n{x}"], [cedar], undoubled) fails :unsuitable(0)
-  expect around([x, y, x], [ash, none, ash]) fails :same_melody(0, 2)
 }
 
 test "a free hymn may be left a tune whose penalty is too high for a lane" {
@@ -311,14 +324,29 @@ test "a free hymn may be left a tune whose penalty is too high for a lane" {
     Tunebook([Tune.parse("Low", 50, "G ".repeat(40)), Tune.parse("High", 50, "*G ".repeat(40))])
 
   hymns = List.filled(2, Hymn.parse("", ("*la ".repeat(40) + "\n").repeat(2)))
-  expect Service.plan_around(book, hymns, [none, 1], Standard { max_penalty: 320 }).pairings == [
+  (enough, too_low) = (Standard { max_penalty: 320 }, Standard { max_penalty: 319 })
+  expect Service.plan_around(book, hymns, [none, 1], enough).pairings == [
     Pairing { tune: 0, penalty: 320, way: :twice_through },
     Pairing { tune: 1, penalty: 0, way: :twice_through },
   ]
 
-  expect Service.plan_around(book, hymns, [none, 1], Standard {
-    max_penalty: 319,
-  }) fails TooFewTunes { hymns: [0, 1], tunes: [1], .. }
+  expect Service.plan_around(book, hymns, [none, 1], too_low) fails TooFewTunes {
+    hymns: [0, 1],
+    tunes: [1],
+    ..,
+  }
+}
+
+// Services that can't keep their choices.
+
+test "the first choice that isn't in the book is refused" {
+  expect around([rising, falling, lightly_rising], [ash, 5, 9]) fails :not_in_book(1)
+}
+
+test "a choice that can't be kept is refused, and not swapped" {
+  expect around([falling, rising], [none, dale]) fails :unsuitable(1)
+  expect around(["{rising}\n{rising}"], [cedar], undoubled) fails :unsuitable(0)
+  expect around([rising, falling, rising], [ash, none, ash]) fails :same_melody(0, 2)
 }
 
 // These are one melody, since a name's # is ignored.
@@ -327,7 +355,7 @@ fn chants() -> Tunebook {
 }
 
 test "the first choice that can't be kept is refused, before any shortage" {
-  (fits, fits_none) = (hymn_of("a-*bide"), hymn_of("*praise"))
+  (fits, fits_none) = (hymn_of("a-*bide"), hymn_of(one_word))
   expect Service.plan_around(chants(), [fits, fits, fits_none], [0, 1, 0]) fails :same_melody(0, 1)
   expect Service.plan_around(chants(), [fits, fits_none], [0, 1]) fails :unsuitable(1)
   expect Service.plan_around(chants(), [fits_none, fits_none], [none, 0]) fails :unsuitable(1)
@@ -338,30 +366,27 @@ test "a service of no hymns is empty, unless a tune is chosen for it" {
   expect Service.plan_around(chants(), [], [0]) fails :no_hymn(0)
 }
 
-// An app may list what planning fails with, so a new kind of failure would break it.
-fn plan_as_before(book: Tunebook, hymns: [Hymn]) -> Service fails TooFewTunes | ServiceTooLarge {
-  Service.plan(book, hymns, Standard {})
+test "a shortage gives hymns by their places in the whole service" {
+  expect around([falling, one_word], [elm, none]) fails TooFewTunes {
+    hymns: [1],
+    tunes: [],
+    duplicate_count: 0,
+  }
 }
 
-expect plan_as_before(trees(), [hymn_of(x), hymn_of(z)]).pairings == [sung_to(ash), sung_to(cedar)]
-
-test "a hymn that lacks a space after a comma is offered the tunes of its own meter" {
+test "a choice that takes a melody that another hymn needs is named with that hymn" {
   book = Tunebook([
-    Tune.parse("Eight", 50, "D *G B~G *B A *G E *D"),
-    Tune.parse("Seven", 50, "D *G B *B *G E *D"),
+    Tune.parse("Ash", 90, "G *A B *C"),
+    Tune.parse("Birch", 60, "G *A B +C"),
+    Tune.parse("Dale", 70, "*D E *F G"),
+    Tune.parse("BIRCH", 60, "*G"),
   ])
 
-  hymn = Hymn.parse("", "A-*maz-ing *grace,how *sweet the *sound")
-  syllables = hymn.verses[0].lines[0].syllables
-  expect syllables.size == 8
-  expect syllables[3] == Syllable { text: "grace,", stress: :stressed, ends_word: true }
-  expect book.pairings(hymn) == [Pairing { tune: 0, penalty: 0 }]
-}
-
-test "a record may name a note by a sign" {
-  phrase = Phrase { notes: [Note { name: "♩", beat: :weak }, Note { name: "♩", beat: :strong }] }
-  tune = Tune { name: "Tune", familiarity: 50, sections: [Section { phrases: [phrase] }] }
-  hymn = hymn_of("a-*bide")
-  expect Tunebook([tune]).pairings(hymn) == [Pairing { tune: 0, penalty: 0 }]
-  expect "{Layout.of(hymn, tune)}".lines()[1..3] == ["♩   *♩", "a-  bide"]
+  hymns = [hymn_of(falling), hymn_of(rising), hymn_of(one_word)]
+  expect Service.plan(book, hymns).pairings.map(pairing => pairing.tune) == [2, 0, 3]
+  expect Service.plan_around(book, hymns, [none, 1]) fails TooFewTunes {
+    hymns: [1, 2],
+    tunes: [1, 3],
+    duplicate_count: 1,
+  }
 }
