@@ -267,8 +267,6 @@ pub fn Layout.worst_verse(self) -> Size {
 
 // A pairing is judged by its worst verse.
 pub fn Layout.penalty(self) -> Int {
-  claim every verse in @verses { verse.penalty() <= result }
-  claim any verse in @verses { verse.penalty() == result }
   claim every verse in @verses { verse.cost() <= result }
   claim any verse in @verses { verse.cost() == result }
 

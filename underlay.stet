@@ -78,13 +78,7 @@ pub fn line_penalty(line: Line, phrase: Phrase) -> Int? {
 
 // Returns the layout that has the least penalty. In a tie, it slurs as late as it can.
 pub inline fn lay_out_line(line: Line, phrase: Phrase) -> List<SungSyllable>? {
-  claim (result is not none) == can_sing(line, phrase, 0, 0)
-  claim if result is some(sung) { sung.map(each => each.syllable) == line.syllables }
-  claim if result is some(sung) { sung.flat_map(each => each.notes) == phrase.notes }
-  claim if result is some(sung) {
-    every each in sung { slurs_are_allowed(each.notes) }
-  }
-
+  claim if result is some(sung) { is_underlay(sung, line, phrase) }
   claim line_cost(line, phrase) == if result is some(sung) { total_cost(sung) } else { none }
 
   with_every_slur(line, phrase) else with_best_slurs(line, phrase)
@@ -93,13 +87,7 @@ pub inline fn lay_out_line(line: Line, phrase: Phrase) -> List<SungSyllable>? {
 // Most lines have a syllable for each unslurred note and no more, which leaves nothing to choose.
 // Returns none for any other line.
 inline fn with_every_slur(line: Line, phrase: Phrase) -> List<SungSyllable>? {
-  claim if result is some(sung) {
-    can_sing(line, phrase, 0, 0)
-      and sung.map(each => each.syllable) == line.syllables
-      and sung.flat_map(each => each.notes) == phrase.notes
-      and every each in sung { slurs_are_allowed(each.notes) }
-  }
-
+  claim if result is some(sung) { is_underlay(sung, line, phrase) }
   claim if result is some(sung) { line_cost(line, phrase) == total_cost(sung) }
 
   notes = phrase.notes[..]
@@ -141,13 +129,7 @@ inline fn with_every_slur(line: Line, phrase: Phrase) -> List<SungSyllable>? {
 }
 
 fn with_best_slurs(line: Line, phrase: Phrase) -> List<SungSyllable>? {
-  claim (result is not none) == can_sing(line, phrase, 0, 0)
-  claim if result is some(sung) { sung.map(each => each.syllable) == line.syllables }
-  claim if result is some(sung) { sung.flat_map(each => each.notes) == phrase.notes }
-  claim if result is some(sung) {
-    every each in sung { slurs_are_allowed(each.notes) }
-  }
-
+  claim if result is some(sung) { is_underlay(sung, line, phrase) }
   claim line_cost(line, phrase) == if result is some(sung) { total_cost(sung) } else { none }
 
   costs = try Costs.of(line, phrase)
@@ -155,7 +137,7 @@ fn with_best_slurs(line: Line, phrase: Phrase) -> List<SungSyllable>? {
 
   var sung = List<SungSyllable>()
   for index, note in phrase.notes {
-    invariant sung.size <= index and can_sing(line, phrase, sung.size, index)
+    invariant sung.size <= index
     invariant sung.size <= line.syllables.size and index - sung.size <= costs.slur_count
     invariant index == 0 or sung.size > 0
     invariant sung.map(each => each.syllable) == line.syllables[..sung.size]
@@ -229,24 +211,6 @@ pub fn least(a: Int?, b: Int?) -> Int? {
   first = a else return b
   second = b else return a
   min(first, second)
-}
-
-// Whether some choice of slurs fits the syllables from `begun` on to the notes from `played` on.
-spec fn can_sing(line: Line, phrase: Phrase, begun: Int, played: Int) -> Bool {
-  claim if result {
-    line.syllables.size - begun <= phrase.notes.size - played and begun <= line.syllables.size
-  }
-
-  claim if begun >= 0 {
-    result == (rest_of_line(line.syllables, phrase.notes, begun, played) is not none)
-  }
-
-  decreases phrase.notes.size - played
-
-  note = phrase.notes.get(played)
-    else return begun == line.syllables.size and played == phrase.notes.size
-  (note.slur is not :required and can_sing(line, phrase, begun + 1, played + 1))
-    or (note.slur is not :unslurred and can_sing(line, phrase, begun, played + 1))
 }
 
 // Whether these are all of the line's syllables and all of the phrase's notes, in order, with only

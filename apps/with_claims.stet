@@ -1,6 +1,6 @@
 // An app whose own claims rest on the package's, for each call that has any. Its release has to
 // prove the package's claims again, as that of every_call.stet doesn't.
-import hymnfit { Awkward, Hymn, Layout, Pairing, Service, Tune, Tunebook }
+import hymnfit { Awkward, Hymn, Layout, Pairing, Service, TooFewTunes, Tune, Tunebook }
 
 fn search(tunes: List<Tune>, hymn: Hymn) -> List<Pairing> {
   claim every pairing in result { pairing.tune < tunes.size and pairing.penalty <= 12 }
@@ -23,6 +23,16 @@ fn lay_out(hymn: Hymn, tune: Tune) -> Layout {
   Layout.of(hymn, tune)
 }
 
+// Layout.penalty only claims the first two of these, and SungVerse.penalty has to give the rest.
+fn highest_penalty(layout: Layout) -> Int {
+  claim every verse in layout.verses { verse.cost() <= result }
+  claim any verse in layout.verses { verse.cost() == result }
+  claim every verse in layout.verses { verse.penalty() <= result }
+  claim any verse in layout.verses { verse.penalty() == result }
+
+  layout.penalty()
+}
+
 fn worst_penalty(layout: Layout) -> Int {
   claim result == layout.penalty()
 
@@ -37,6 +47,7 @@ fn warnings(layout: Layout) -> List<Awkward> {
 
 fn plan(book: Tunebook, hymns: [Hymn]) -> Service {
   claim if succeeds { result.pairings.all_distinct(pairing => pairing.tune) }
+  claim if fails TooFewTunes(shortage) { shortage.melody_count() < shortage.hymns.size }
 
   Service.plan(book, hymns)
 }
@@ -54,5 +65,5 @@ fn main() {
   Console.print("{plan(book, [hymn]).pairings} {keep_first_tune(book, hymn).pairings}")
 
   layout = lay_out(hymn, book.tunes[0])
-  Console.print("{worst_penalty(layout)} {warnings(layout).size}")
+  Console.print("{highest_penalty(layout)} {worst_penalty(layout)} {warnings(layout).size}")
 }
