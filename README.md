@@ -1,14 +1,57 @@
 # hymnfit
-Fits hymn texts to tunes by syllables and stress, so that a congregation can sing new words to a
-melody that it knows. It ranks the tunes that carry every verse, lays the words under the notes,
-points out the awkward syllables, and picks different melodies for a service.
+A congregation can sing new words at once if it knows the tune and the stresses fall in the right
+places. hymnfit is a Stet package that finds such tunes. Your app gives it hymns with their stresses
+marked, and tunes with their beats marked. It ranks the tunes that can carry every verse, lays the
+words under the notes, points out the awkward syllables, and picks different melodies for a service.
 
-Add it with `stet add DIR church/hymnfit`, where DIR is this folder.
+## Writing a hymn
+Write each line of the hymn on a line of its own, and leave a blank line between verses. Put a `-`
+between the syllables of a word, and a `*` before each stressed syllable. Put a `+` before a light
+one, which sits well on any beat, as most small words do. The rest are unstressed.
+
+```
+A-*maz-ing *grace, +how *sweet the *sound
+that *saved a *wretch like *me
+```
+
+If the hymn has a refrain, write it once, after a verse, below a line that says only `Refrain` or
+`Chorus`. It runs to the next blank line, and is sung after every verse. Leave out verse numbers and
+other headings.
+
+## Writing a tune
+Write the notes with spaces between them. Their names are only for display, so they can be pitches,
+sol-fa or numbers. Put a `*` before a note on a strong beat, and a `+` before one on a medium beat.
+The rest are weak. A phrase is the music for exactly one line of words, and a `|` divides two
+phrases.
+
+```
+D *G B~G *B A *G E *D | D *G B~G *B A *D
+```
+
+A slur holds one syllable over several notes. `B~G` may be slurred or not, as each verse needs, and
+`B_G` is always slurred.
+
+Each line of music is a section of the tune. A section that begins with `repeat music:` may be
+played twice, to new words. One that begins with `repeat words:` may take the last lines of words
+again. A line that says only `second half:` marks where that half of the tune begins, so that short
+verses can take a half each.
+
+## A first program
+Make an app and add the package to it, where DIR is the full path of this folder:
+
+```sh
+stet new app tool empty
+cd app
+stet add DIR church/hymnfit
+```
+
+Replace src/main.stet with this program, and run it with `stet run src/main.stet`.
 
 ```stet
 import church/hymnfit { Hymn, Layout, Service, Tune, Tunebook }
 
 fn main() {
+  // The number says how well the congregation knows the tune, from 0 to 100.
   book = Tunebook([
     Tune.parse("New Britain", 100, "D *G B~G *B A *G E *D | D *G B~G *B A *D"),
     Tune.parse("St Anne", 80, "G *E A +G C *C B +C | G *C G +A F# *G"),
@@ -19,14 +62,19 @@ fn main() {
     thy *saints have *dwelt se-*cure
     """)
 
+  // List the tunes that suit the hymn, best first.
   for pairing in book.pairings(hymn) {
     Console.print("{book.tunes[pairing.tune].name}: {pairing.penalty}")
   }
 
+  // Pick a tune for each hymn of a service, and print the words under its notes.
   service = Service.plan(book, [hymn])
   Console.print("{Layout.of(hymn, book.tunes[service.pairings[0].tune])}")
 }
 ```
+
+It prints this:
+
 ```text
 New Britain: 7
 St Anne: 7
@@ -37,8 +85,48 @@ Un-  der  the  shad-  ow  of  thy  throne
 D    *G      B_G   *B     A    *D
 thy  saints  have  dwelt  se-  cure
 ```
-demo/ has whole hymns and tunes. Build it with `stet build demo/main.stet -o tmp/demo`.
 
+The 7 is a penalty, and 0 would be a perfect fit. Each `^` marks an awkward syllable. Here the
+stressed "Un" falls on a weak beat, and the unstressed "der" on a strong one. The two tunes fit
+equally well, so the more familiar comes first.
+
+demo/ has whole hymns and tunes. To run it, type `stet run demo/main.stet` in this folder.
+
+## How a tune is judged
+A syllable's penalty depends on the beat that it starts on, and it's awkward if that isn't 0. A
+verse's penalty is the sum, with the slurs and repeats that suit that verse best. A pairing of a hymn
+and a tune has the penalty of its worst verse.
+
+| | weak | medium | strong |
+|-|-:|-:|-:|
+| unstressed | 0 | 2 | 3 |
+| light | 0 | 0 | 0 |
+| stressed | 4 | 0 | 0 |
+
+A tune suits a hymn if it can carry every verse and meets your standard. The default is
+`Standard { max_penalty: 12, min_familiarity: 1, allows_doubling: true }`. Beyond that, familiarity
+only breaks ties, so raise `min_familiarity` if you want better-known tunes.
+
+### Three ways to sing a hymn
+All of a hymn's verses are sung in the first of these ways that can carry every one of them,
+whatever its penalty. If that way costs too much, the tune isn't offered. The last two are called
+doubling.
+
+| `way` | Each verse takes | Its `part` | Its printed heading adds |
+|-|-|-|-|
+| `:as_written` | The whole tune. | `:whole` | |
+| `:in_pairs` | The two halves by turns, and an odd last verse the second half again. It needs two verses, and a tune that marks its halves. | `:first_half` or `:second_half` | `first half` or `second half` |
+| `:twice_through` | The tune twice, as if its sections were written out twice. | `:twice` | `tune twice` |
+
+Each verse keeps its own penalty, so both times through are added together, and paired verses
+aren't. A layout's sections are those of the tune as given. Starting it again isn't a repeat, and a
+line's `is_second_time` says which time it's in.
+
+With `allows_doubling: false`, the search and the service offer only pairings as written. A layout
+always tries all three ways. If none will do, each that applies has a first verse that it can't
+carry, and `Unsingable` names the latest of those.
+
+## The calls
 | Call | What it gives |
 |-|-|
 | `Tunebook(tunes)` | The tunes, packed for searching. Make it once. |
@@ -48,25 +136,28 @@ demo/ has whole hymns and tunes. Build it with `stet build demo/main.stet -o tmp
 | `Service.plan(book, hymns, standard)` | A different melody for each hymn, with the least total penalty and then the most familiarity. It fails with `TooFewTunes`, which lists the `hymns` that are short of melodies and all the `tunes` that suit them. Its `melody_count()` and its message count the melodies among those. |
 | `Service.plan_around(book, hymns, choices, standard)` | The same, keeping the tunes that are already chosen. It also fails with `ChoiceError`. |
 
-The standard can be left out. It's then
-`Standard { max_penalty: 12, min_familiarity: 1, allows_doubling: true }`, where familiarity is the
-app's rating from 0 to 100. Results refer to things by their indexes, from 0.
+The standard can be left out. Results refer to things by their indexes, from 0.
 
+### One melody in several entries
 A book may hold a melody several times, as joined hymnals do. Two entries are the same melody when
 their names match, ignoring capitals, spaces and punctuation, whatever their notes or familiarity. A
 name that has nothing else in it matches no other. The search lists every suitable entry, and a
 service uses at most one of each melody. Only names are compared, so **one melody under two names
 counts as two, and two melodies that share a name must be named apart.**
 
-## Keeping a tune
+### Keeping a tune
 If a hymn's tune is already settled, give that entry's index at the hymn's place in `choices`, and
-`none` for a hymn that's free. Hymns past the end of the list are free too.
+`none` for a hymn that's free. Hymns past the end of the list are free too. Add these lines to the
+end of the first program's `main`:
 
 ```stet
 // The choir has rehearsed the second hymn to St Anne, which is entry 1.
-service = Service.plan_around(book, [hymn, hymn], [none, 1])
-for pairing in service.pairings { Console.print(book.tunes[pairing.tune].name) }
+kept = Service.plan_around(book, [hymn, hymn], [none, 1])
+for pairing in kept.pairings { Console.print(book.tunes[pairing.tune].name) }
 ```
+
+It then prints these two names as well:
+
 ```text
 New Britain
 St Anne
@@ -86,105 +177,6 @@ kept, the service is refused. Refusals give hymns by their places in the whole s
 **A chosen tune has to meet the standard, like any other.** So to keep one that nobody knows yet, or
 an awkward one, loosen the standard. If a choice takes a melody that other hymns can't do without,
 `TooFewTunes` lists its hymn with them. For a hymn with a choice, it lists only that entry.
-
-## Words and tunes
-`Hymn` and `Tune` are plain records, which an app can build from its own data, or parse from text.
-
-| In words | Means | In a tune | Means |
-|-|-|-|-|
-| `*la`, `+la`, `la` | stressed, light, unstressed | `*G`, `+G`, `G` | strong, medium, weak beat |
-| `a-men` | two syllables of one word | `G~A`, `G_A` | an optional slur, a required slur |
-| a line | the words for one phrase | a line | a section, with `\|` between its phrases |
-| a blank line | the end of a verse | `repeat music:` | this section may be played twice, to new words |
-| `Refrain` or `Chorus` | the refrain begins below | `repeat words:` | this section may take the last lines of words again |
-| | | `second half:` | that half begins below |
-
-A stress mark begins its syllable, so it goes before any opening punctuation, as in `*"Ho-ly`.
-
-Punctuation isn't sung, but anything with a letter is. So leave out headings, apart from the
-refrain's. Parsing refuses a syllable that has a digit and no letter, so leave out verse numbers
-too, and spell out a number that's sung. It also refuses a note named `repeat`, in any capitals,
-which is usually a repeat that lacks its colon. **A note's name needs a letter or a digit,** in any
-script, so a bar line such as `‖` or `/` is refused too, with its line and the notes as written.
-Records that an app builds have none of these limits.
-
-A run of `,` `.` `;` `:` `!` `?` `…` with a letter before it and after it in one syllable ends the
-word, as a dash does, so `*grace,how` is read as `*grace, how`. **No other sign makes up for a
-missing space,** since `o'er` and `him/her` are each sung as one syllable.
-
-Languages use `"` `“` `”` `„` `«` `»` differently, so one that stands alone between two syllables of
-a line is placed by counting all of those before it in its verse or refrain. After an even number it
-joins the next syllable, and otherwise the one before. **So a quotation inside another, or carried
-over from the verse before, may be joined wrongly.** To be sure of a mark, write it against its
-word.
-
-A refrain is written once, after a verse, and runs to the next blank line. Its heading has a line to
-itself, in any capitals, with or without a colon. It's sung after every verse, and is fitted, scored
-and warned of as if it were written at the end of each. Parsing refuses a second refrain, an empty
-one, and one before the first verse. In a record, it's the hymn's `refrain`. A layout numbers its
-lines on from the verse's, marks them `is_refrain`, and prints `Refrain` above the first.
-
-`second half:` has a line to itself too, once, between two sections. Parsing refuses a line that
-holds only those words without the colon, in any capitals. In a record, the tune's `second_half` is
-the index of the section that begins that half, which can't be the first.
-
-A syllable's penalty depends on the beat that it starts on, and it's awkward if that isn't 0. A
-verse's penalty is the sum, with the slurs and repeats that suit it best. A pairing's is that of its
-worst verse.
-
-| | weak | medium | strong |
-|-|-:|-:|-:|
-| unstressed | 0 | 2 | 3 |
-| light | 0 | 0 | 0 |
-| stressed | 4 | 0 | 0 |
-
-## Three ways to sing a hymn
-All of a hymn's verses are sung in the first of these ways that can carry every one of them,
-whatever its penalty.
-
-| `way` | Each verse takes | Its `part` | Its printed heading adds |
-|-|-|-|-|
-| `:as_written` | The whole tune. | `:whole` | |
-| `:in_pairs` | The two halves by turns, and an odd last verse the second half again. It needs two verses, and a tune that marks its halves. | `:first_half` or `:second_half` | `first half` or `second half` |
-| `:twice_through` | The tune twice, as if its sections were written out twice. | `:twice` | `tune twice` |
-
-Each verse keeps its own penalty, so both times through are added together, and paired verses
-aren't. A layout's sections are those of the tune as given. Starting it again isn't a repeat, and a
-line's `is_second_time` says which time it's in.
-
-With `allows_doubling: false`, the search and the service offer only pairings as written. A layout
-always tries all three ways. If none will do, each that applies has a first verse that it can't
-carry, and `Unsingable` names the latest of those.
-
-## Speed
-The search keeps tunes of one meter together and scores 64 of them at once, a byte each. It adds up
-only the syllables that clash with some tune, and chooses slurs only for lines that have extra
-syllables. `Tunebook` and `all_pairings` use all cores.
-
-bench/load.stet times an app's pass over made-up hymnals, which takes about 0.36 s and 250 MB on
-four cores of an AMD EPYC:
-
-| Part of the pass | ms |
-|-|-:|
-| Parse 10,000 hymns and 5,000 tunes | 28 |
-| Make the tunebook | 6 |
-| Find all 5.5 million pairings | 21, and about 3.5 times that on one core |
-| Make 29,000 layouts with their awkward syllables, and print a third of them | 194 |
-| Copy five hymns and plan a service, 2,000 times | 109 |
-
-With doubling off, the search and the services take about three quarters as long. Few of those
-pairings are doubled. In bench/main.stet a third are, and the search takes about two and a half
-times as long as with doubling off.
-
-A layout owns a copy of each syllable and note, and allocating those is most of its time. Some input
-is slower, and bench/unusual.stet times it:
-- A penalty over 254 doesn't fit in a lane, so if your standard allows those, they're worked out by
-  laying out each pair.
-- Tunes fill a vector only if they share a meter, and with more than four repeats, their sections
-  too. For doubling that's more than two, and they have to share their halves and number of repeats.
-- Doubling multiplies the ways through a tune's repeats. In a book of a few similar meters where
-  most sections may be repeated, it has made searching and planning take about five times as long.
-- Text that isn't ASCII takes longer to parse and to print.
 
 ## What's proved, and what's tested
 The proofs compare the code with rules.stet, a short plain version of the penalties, slurs, repeats,
@@ -241,3 +233,70 @@ that:
 
 plain.tests lists every variant that fits and every service, and shares nothing with rules.stet. The
 tests compare the search and the layouts with it too, in case rules.stet itself is wrong.
+
+## Limits on words and music
+`Hymn` and `Tune` are plain records, so an app can also build them from its own data. The limits on
+text in this section are only those of `Hymn.parse` and `Tune.parse`, which fail with a `WordsError`
+or a `TuneError`.
+
+### Words
+A stress mark begins its syllable, so it goes before any opening punctuation, as in `*"Ho-ly`.
+
+Punctuation isn't sung, but anything with a letter is, and that includes any heading but the
+refrain's. Parsing refuses a syllable that has a digit and no letter, such as a verse number, so
+spell out a number that's sung.
+
+A run of `,` `.` `;` `:` `!` `?` `…` with a letter before it and after it in one syllable ends the
+word, as a dash does, so `*grace,how` is read as `*grace, how`. **No other sign makes up for a
+missing space,** since `o'er` and `him/her` are each sung as one syllable.
+
+Languages use `"` `“` `”` `„` `«` `»` differently, so one that stands alone between two syllables of
+a line is placed by counting all of those before it in its verse or refrain. After an even number it
+joins the next syllable, and otherwise the one before. **So a quotation inside another, or carried
+over from the verse before, may be joined wrongly.** To be sure of a mark, write it against its
+word.
+
+A refrain's heading has a line to itself, in any capitals, with or without a colon. Parsing refuses
+a second refrain, an empty one, and one before the first verse. In a record, it's the hymn's
+`refrain`. It's fitted, scored and warned of as if it were written at the end of each verse. A
+layout numbers its lines on from the verse's, marks them `is_refrain`, and prints `Refrain` above
+the first.
+
+### Music
+**A note's name needs a letter or a digit,** in any script, so a bar line such as `‖` or `/` is
+refused, with its line and the notes as written. Parsing also refuses a note named `repeat`, in any
+capitals, which is usually a repeat that lacks its colon.
+
+`second half:` has a line to itself, once, between two sections. Parsing refuses a line that
+holds only those words without the colon, in any capitals. In a record, the tune's `second_half` is
+the index of the section that begins that half, which can't be the first.
+
+## Speed
+The search keeps tunes of one meter together and scores 64 of them at once, a byte each. It adds up
+only the syllables that clash with some tune, and chooses slurs only for lines that have extra
+syllables. `Tunebook` and `all_pairings` use all cores.
+
+bench/load.stet times an app's pass over made-up hymnals, which takes about 0.36 s and 250 MB on
+four cores of an AMD EPYC:
+
+| Part of the pass | ms |
+|-|-:|
+| Parse 10,000 hymns and 5,000 tunes | 28 |
+| Make the tunebook | 6 |
+| Find all 5.5 million pairings | 21, and about 3.5 times that on one core |
+| Make 29,000 layouts with their awkward syllables, and print a third of them | 194 |
+| Copy five hymns and plan a service, 2,000 times | 109 |
+
+With doubling off, the search and the services take about three quarters as long. Few of those
+pairings are doubled. In bench/main.stet a third are, and the search takes about two and a half
+times as long as with doubling off.
+
+A layout owns a copy of each syllable and note, and allocating those is most of its time. Some input
+is slower, and bench/unusual.stet times it:
+- A penalty over 254 doesn't fit in a lane, so if your standard allows those, they're worked out by
+  laying out each pair.
+- Tunes fill a vector only if they share a meter, and with more than four repeats, their sections
+  too. For doubling that's more than two, and they have to share their halves and number of repeats.
+- Doubling multiplies the ways through a tune's repeats. In a book of a few similar meters where
+  most sections may be repeated, it has made searching and planning take about five times as long.
+- Text that isn't ASCII takes longer to parse and to print.
