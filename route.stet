@@ -89,6 +89,8 @@ fn line_counts(sections: [read Section]) -> (Int, Int) {
   for index, section in sections {
     // What's been counted and what's left add up to the whole tune's.
     invariant required + required_from(sections, index) == required_from(sections, 0)
+
+    // The same goes for the lines that the repeats may take.
     invariant optional + optional_from(sections, index) == optional_from(sections, 0)
 
     if section.repeat is not :words { required += section.phrases.size }
