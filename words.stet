@@ -117,7 +117,8 @@ inline fn Reader.read_stanza(edit self) -> (List<Line>, Bool) fails WordsError {
     ends_at_heading = 1 <= syllables.size <= 2 and is_refrain_heading(written)
     if syllables.is_empty() or ends_at_heading { break }
 
-    // Only a piece with no letter can be a number or punctuation, and few lines have one.
+    // Only a piece with no letter can be a number or punctuation. Few lines have one, so joining
+    // punctuation stops after the last that does.
     if syllables.any(syllable => not has_letter(syllable.text)) {
       check_is_singable(written, @line_number)
       lines_to_join = lines.size + 1
