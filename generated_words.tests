@@ -3,17 +3,15 @@
 
 import random { Rng }
 import ./examples { syllables_in }
-import ./samples { chars_where, is_in, one_of }
+import ./samples { chars_in, one_of }
 import ./words { Hymn, Line, Stress, Syllable }
 
 const hyphens = "-\u{2010}\u{2011}"
 
-const all_dashes: List<Char> =
-  chars_where(char => is_in(char, "Pd") and not hyphens.contains("{char}"))
+const all_dashes: List<Char> = chars_in(["Pd"]).filter(char => not hyphens.contains("{char}"))
 
-const all_punctuation: List<Char> = chars_where(char => {
-  (is_in(char, "P") or is_in(char, "Sm")) and not "*+&{hyphens}".contains("{char}")
-})
+const all_punctuation: List<Char> =
+  chars_in(["P", "Sm"]).filter(char => not "*+&{hyphens}".contains("{char}"))
 
 const sounds: List<Text> = ["a", "grace", "'tis", "heav’n", "schö", "主", "&", "7th"]
 
@@ -58,11 +56,7 @@ test "a line has the syllables that it was written from, however it's punctuated
     == marked.char_list().filter(char => not " *+{hyphens}".contains("{char}"))
 }
 
-const digits: List<List<Char>> = [
-  "0123456789".char_list(),
-  chars_where(char => is_in(char, "Nd")),
-  chars_where(char => is_in(char, "No")),
-]
+const digits: List<List<Char>> = ["0123456789".char_list(), chars_in(["Nd"]), chars_in(["No"])]
 
 const signs: List<Char> = all_punctuation.filter(char => not all_dashes.has(char))
 

@@ -2,15 +2,18 @@
 
 import random { Rng }
 import unicode
-import ./samples { chars_where, one_of }
+import ./samples { chars_in, one_of }
 import ./tunes { Tune }
 import ./words { Hymn }
 
 const line_breaks: List<Text> = ["\n", "\r\n", "\r", "\u{b}", "\u{85}", "\u{2028}", "\u{2029}"]
 
-const spaces: List<Char> = chars_where(char => char.is_space() and not line_breaks.has("{char}"))
+const all_chars: List<Char> = chars_in(["C", "L", "M", "N", "P", "S", "Z"])
 
-const invisibles: List<Char> = chars_where(char => {
+const spaces: List<Char> =
+  all_chars.filter(char => char.is_space() and not line_breaks.has("{char}"))
+
+const invisibles: List<Char> = all_chars.filter(char => {
   is_control = unicode.category(char) is :control and not char.is_space()
   is_control or unicode.is_default_ignorable(char)
 })

@@ -144,19 +144,18 @@ pub fn tune_like(edit rng: Rng, model: Tune) -> Tune {
   tune
 }
 
-// Every character of Unicode that has some property, in order.
-pub fn chars_where(has_it: fn(Char) -> Bool) -> List<Char> {
+// Every character of these Unicode categories. Each is given by its label, such as "Nd", or by the
+// first letter of several.
+pub fn chars_in(categories: [Str]) -> List<Char> {
   var chars = List<Char>()
-  for code in 0..0x11_0000 {
-    if Char.of(u32(code)) is some(char) and has_it(char) { chars.push(char) }
+  for category in categories {
+    ranges = unicode.category_ranges(category) else panic("it's a category")
+    for range in ranges.chunks(2) {
+      for code in range[0]..=range[1] { chars.push(Char.of(u32(code)) else continue) }
+    }
   }
 
   chars
-}
-
-// A category is given by its label, such as "Nd", or by the first letter of several.
-pub fn is_in(char: Char, category: Str) -> Bool {
-  unicode.category(char).label.starts_with(category)
 }
 
 // These all differ, if only by a digit, an accent or a flat.
@@ -167,8 +166,8 @@ const melody_names: List<Text> = [
 
 const name_fillers: List<List<Char>> = [
   " .,'-`\t\n\u{ad}\u{200b}\u{feff}".char_list(),
-  chars_where(char => is_in(char, "Z")),
-  chars_where(char => is_in(char, "P")),
+  chars_in(["Z"]),
+  chars_in(["P"]),
 ]
 
 // Writes a name as some hymnal might, with any capitals, spaces and punctuation.

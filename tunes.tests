@@ -2,7 +2,7 @@ import random { Rng }
 import unicode
 import ./examples { outcome_of }
 import ./plain
-import ./samples { chars_where, is_in, one_of }
+import ./samples { chars_in, one_of }
 
 test "marks give beats and slurs" {
   tune = Tune.parse("Tune", 50, "D *G~F#_+E~D C")
@@ -170,8 +170,8 @@ type Runs = List<List<Char>>
 
 fn runs_in(category: Str) -> Runs {
   var runs = Runs()
-  for char in chars_where(char => is_in(char, category)) {
-    if not plain.is_visible(char) or "*+~_|:".contains("{char}") { continue }
+  for char in chars_in([category]) {
+    if not plain.is_visible(char) or char is '*' | '+' | '~' | '_' | '|' | ':' { continue }
     if runs.last()?.last().map(last => Int(last) + 1) != Int(char) { runs.push([]) }
     runs[runs.size - 1].push(char)
   }
