@@ -6,8 +6,10 @@ import unicode
 import ./marked { has_letter, is_digit, window }
 import ./words { Line, Syllable }
 
-// Whether a text has nothing in it to sing. Looking for a letter rules most texts out quickly.
-inline fn is_silent(text: Str) -> Bool { not has_letter(text) and text.chars.all(is_silent_char) }
+// Whether a text has nothing in it to sing. Its first byte rules most texts out quickly.
+inline fn is_silent(text: Str) -> Bool {
+  not (text.get(0) is some(byte) and byte.is_letter()) and text.chars.all(is_silent_char)
+}
 
 // An ampersand is sung, as "and".
 fn is_silent_char(char: Char) -> Bool { char != '&' and unicode.is_punctuation_or_symbol(char) }
@@ -155,20 +157,19 @@ fn with_punctuation_joined(take pieces: List<Syllable>, edit marks: Int) -> List
 }
 
 // Whether a silent piece between two syllables joins the next one, and not the one before.
-fn joins_next(piece: Str, marks_before: Int, follows_opening: Bool) -> Bool {
-  if is_lone_quotation_mark(piece) { return marks_before % 2 == 0 }
+inline fn joins_next(piece: Str, marks_before: Int, follows_opening: Bool) -> Bool {
+  is_lone_mark = piece.chars.all(is_quotation_mark) and piece.char_count() == 1
+  if is_lone_mark { return marks_before % 2 == 0 }
   follows_opening or piece.chars.any(opens)
-}
-
-fn is_lone_quotation_mark(piece: Str) -> Bool {
-  count_quotation_marks(piece) == 1 and piece.char_count() == 1
 }
 
 // Languages differ over which of these open a quotation, so they're taken to open and close by
 // turns.
+inline fn is_quotation_mark(char: Char) -> Bool { char is '"' | '“' | '”' | '„' | '«' | '»' }
+
 fn count_quotation_marks(text: Str) -> Int {
   var count = 0
-  for char in text.chars { count += Int(char is '"' | '“' | '”' | '„' | '«' | '»') }
+  for char in text.chars { count += Int(is_quotation_mark(char)) }
   count
 }
 

@@ -160,6 +160,7 @@ const syntax = Syntax { stop: '\n', joiners: ['-', '-'], reserved: none }
 
 // Also returns where the next line starts, or returns none if the line has a bad word.
 inline fn parse_line(text: Str, start: Int) -> (List<Syllable>, Int)? {
+  if text[start] == '\n' { return ([], start + 1) }
   read_pieces(text, start, syntax, (take letters, around) => {
     Syllable {
       text: letters,
